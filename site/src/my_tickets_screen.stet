@@ -1,0 +1,42 @@
+// A customer's own tickets.
+import extra/data_table
+import widgets/relative_time { RelativeTime }
+import ../../src/tickets
+import ./layout { Shell }
+
+view MyTickets() at "/" in Shell {
+  live mine = await Server.tickets.mine()
+
+  <title>"Your tickets"</title>
+  <header><h1>"Your tickets"</h1></header>
+  if @mine.is_empty() {
+    <p class="empty">"You have no tickets yet."</p>
+  } else {
+    <TicketTable rows={@mine}/>
+  }
+}
+
+view TicketTable(rows: List<tickets.Listed>) {
+  live columns = [
+    data_table.column("subject", "Subject", cell_class: "wrap"),
+    data_table.column("status", "Status", cell_class: "card-top", searchable: false),
+    data_table.column("topic", "Topic", searchable: false),
+    data_table.column("id", "Reference"),
+    data_table.column("updated_at", "Last activity"),
+  ]
+  live table = data_table.table(rows, row => row.id, @columns, default_sort: "-updated_at")
+
+  <data_table.Search table={@table}/>
+  <data_table.Table table={@table} label="Your tickets">
+    view cell(row, field) {
+      match field {
+        "subject" => "{row.subject}"
+        "status" => "{row.status.for_customer}"
+        "topic" => "{row.topic.label}"
+        "id" => <span class="reference">{row.id}</span>
+        else => <RelativeTime at={row.updated_at} is_past={true}/>
+      }
+    }
+  </data_table.Table>
+  <data_table.Footer table={@table}/>
+}
