@@ -1,0 +1,83 @@
+// A customer's private names, and where they stand whole in a text.
+import ./words { Run }
+
+// A kind's stem begins its stand-ins, so that an engineer can tell a table from a column.
+pub table Kind | stem: Str | label: Str {
+  of_table     | "table"   | "Tables"
+  of_column    | "column"  | "Columns"
+  other        | "name"    | "Other names"
+}
+
+// A name may have several words, as "Order Details" and db1.example.com do.
+const max_words = 10
+
+pub type NameText = Text
+  where is_name(it),
+    "A name begins and ends with a letter, a digit or _, and has up to 128 characters and 10 words."
+
+pub data PrivateName { text: NameText, kind: Kind }
+
+pub fn is_name(text: Str) -> Bool {
+  if text.char_count() > 128 or text.has_controls() { return false }
+  runs = words.split(text)
+  runs.first()?.is_word == true and runs.last()?.is_word == true and runs.size < 2 * max_words
+}
+
+// Looks up a list of names, however they're capitalized.
+pub type Finder { kinds: Map<Text, Kind>, most_runs: Size }
+
+pub fn Finder.new(names: [PrivateName]) -> Finder {
+  claim every key: Text {
+    result.has_key(key) == names.any(name => words.key(name.text) == key)
+  }
+
+  var kinds = Map<Text, Kind>()
+  for name in names { _ = kinds.get_or_insert(words.key(name.text), name.kind) }
+  Finder { kinds, most_runs: names.map(name => words.split(name.text).size).max() else 0 }
+}
+
+pub fn Finder.has_key(self, key: Str) -> Bool { @kinds.has(key) }
+
+// Returns none if this isn't a spelling of any of the names.
+pub fn Finder.kind_of(self, spelling: Str) -> Kind? { @kinds.get(words.key(spelling)) }
+
+// Splits a text as `words.split` does, except that a name of several words is one run. Of the names
+// that begin at the same word, the longest wins.
+pub fn Finder.split(self, text: Str) -> List<Run> {
+  claim words.joined(result) == text and words.takes_turns(result)
+  claim every run in result {
+    words.is_run_of(run.text, run.is_word) or (run.is_word and @kind_of(run.text) is not none)
+  }
+
+  runs = words.split(text)
+  var merged = List<Run>(), at = 0
+  while at < runs.size {
+    invariant 0 <= at <= runs.size and words.joined(merged) == words.joined(runs[..at])
+    invariant words.takes_turns(merged) and (merged.size == 0) == (at == 0)
+    invariant if at > 0 { merged[merged.size - 1].is_word == runs[at - 1].is_word }
+
+    end = at + @runs_in_first_name(runs[at..])
+    merged.push(Run { text: words.join(runs[at..end]), is_word: runs[at].is_word })
+    at = end
+  }
+
+  merged
+}
+
+// Returns 1 if the runs don't begin with a name of several words.
+fn Finder.runs_in_first_name(self, runs: [Run]) -> Size {
+  require runs.size > 0
+  claim 1 <= result <= runs.size
+  claim if result > 1 {
+    runs[0].is_word
+      and runs[result - 1].is_word
+      and @kind_of(words.join(runs[..result])) is not none
+  }
+
+  if not runs[0].is_word { return 1 }
+  for last in reverse 1..min(@most_runs, runs.size) {
+    if runs[last].is_word and @kind_of(words.join(runs[..last + 1])) is not none { return last + 1 }
+  }
+
+  1
+}

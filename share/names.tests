@@ -1,0 +1,30 @@
+pub fn tables(texts: [NameText]) -> List<PrivateName> {
+  texts.map(text => PrivateName { text, kind: :of_table })
+}
+
+pub fn columns(texts: [NameText]) -> List<PrivateName> {
+  texts.map(text => PrivateName { text, kind: :of_column })
+}
+
+fn found(listed: [NameText], text: Str) -> List<Text> {
+  finder = Finder(tables(listed))
+  finder.split(text).map(run => run.text).filter(run => finder.kind_of(run) is not none)
+}
+
+expect found(["orders"], "orders, ORDERS.id, `Orders`") == ["orders", "ORDERS", "Orders"]
+expect found(["orders"], "orders_2024 reorders orders$log orders2 ordersé").is_empty()
+expect found([], "orders").is_empty()
+
+test "the longest name wins, and one of several words may be wrapped" {
+  listed: [NameText] = ["Order", "Order Details", "db1.example.com"]
+  expect found(listed, "[order details] or [Order]") == ["order details", "Order"]
+  expect found(listed, "Order\n  Details") == ["Order\n  Details"]
+  expect found(listed, "Order Details2 Order, Details") == ["Order", "Order"]
+  expect found(listed, "at db1.example.com. Not db1.example.community") == ["db1.example.com"]
+}
+
+test "a name begins and ends with a word, and isn't too long" {
+  expect is_name(each("a", "_x$", "Order Details", "a.b.c.d.e.f.g.h.i.j", "größe"))
+  expect not is_name(each("", " a", "a.", "--", "a\nb", "a.b.c.d.e.f.g.h.i.j.k"))
+  expect is_name("é".repeat(128)) and not is_name("é".repeat(129))
+}
