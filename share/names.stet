@@ -46,7 +46,8 @@ pub fn Finder.kind_of(self, spelling: Str) -> Kind? { @kinds.get(words.key(spell
 pub fn Finder.split(self, text: Str) -> List<Run> {
   claim words.joined(result) == text and words.takes_turns(result)
   claim every run in result {
-    words.is_run_of(run.text, run.is_word) or (run.is_word and @kind_of(run.text) is not none)
+    (run.is_word and @kind_of(run.text) is not none)
+      or (words.is_run_of(run.text, run.is_word) and words.split(text).has(run))
   }
 
   runs = words.split(text)
