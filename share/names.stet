@@ -27,9 +27,8 @@ pub fn is_name(text: Str) -> Bool {
 pub type Finder { kinds: Map<Text, Kind>, most_runs: Size }
 
 pub fn Finder.new(names: [PrivateName]) -> Finder {
-  claim every key: Text {
-    result.has_key(key) == names.any(name => words.key(name.text) == key)
-  }
+  claim every name in names { result.has_key(words.key(name.text)) }
+  claim every key: Text { if result.has_key(key) { any name in names { words.key(name.text) == key } } }
 
   var kinds = Map<Text, Kind>()
   for name in names { _ = kinds.get_or_insert(words.key(name.text), name.kind) }

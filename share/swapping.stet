@@ -112,7 +112,7 @@ spec fn stands_for(swaps: Swaps, finder: Finder, taken: Set<Text>, shown: Run, r
     } else if swaps.get(shown.text) is some(real) {
       real == run.text
     } else {
-      shown == run and taken.has(words.key(run.text)) and finder.kind_of(run.text) is none
+      shown == run and taken.has(words.key(run.text)) and not finder.has_key(words.key(run.text))
     }
 }
 
@@ -130,7 +130,7 @@ pub spec fn has_grown(before: Swaps, after: Swaps, taken: Set<Text>) -> Bool {
 // Apart from its stand-ins, no word of the text is a spelling of a private name.
 pub spec fn names_nothing(swaps: Swaps, finder: Finder, text: Str) -> Bool {
   every run in words.split(text) {
-    not run.is_word or swaps.has(run.text) or finder.kind_of(run.text) is none
+    not run.is_word or swaps.has(run.text) or not finder.has_key(words.key(run.text))
   }
 }
 

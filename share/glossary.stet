@@ -1,0 +1,132 @@
+// One ticket's private names and their stand-ins, from its question through each follow-up. The
+// page previews with these functions, and the server saves what they return.
+import ./names { Finder, PrivateName }
+import ./stand_ins { Swaps }
+import ./swapping
+import ./words
+
+// A name only gets a stand-in once it's used, so one that's never used leaves no trace.
+pub data Glossary { names: List<PrivateName> = [], swaps: Swaps = Map() }
+
+pub fn Glossary.restore(self, text: Str) -> Text { swapping.restore(@swaps, text) }
+
+// A question or a follow-up as engineers get it, and the glossary that swaps it back.
+pub data HiddenQuestion { glossary: Glossary, subject: Text, body: Text }
+pub data HiddenFollowUp { glossary: Glossary, body: Text }
+
+pub fn hide_question(listed: [PrivateName], subject: Str, body: Str) -> HiddenQuestion {
+  // Swapping there and back returns the customer's text exactly.
+  claim if succeeds and result.glossary.restore(result.subject) returns back { back == subject }
+  claim if succeeds and result.glossary.restore(result.body) returns back { back == body }
+
+  // No stand-in matches a word that's already in the question.
+  claim if succeeds {
+    every stand_in, _ in result.glossary.swaps {
+      not has_word(subject, stand_in) and not has_word(body, stand_in)
+    }
+  }
+
+  // No word that engineers get is a private name.
+  claim if succeeds and words.split(result.subject) returns runs { names_none(runs, listed) }
+  claim if succeeds and words.split(result.body) returns runs { names_none(runs, listed) }
+
+  var swaps = Swaps(), taken = keys_of_names(listed)
+  take_words(edit taken, subject)
+  take_words(edit taken, body)
+  finder = Finder(listed)
+  hidden_subject = swapping.hide(edit swaps, finder, taken, subject)
+  spec after_subject = swaps
+  hidden_body = swapping.hide(edit swaps, finder, taken, body)
+  proof swapping.reads_the_same(after_subject, swaps, taken, hidden_subject)
+  HiddenQuestion {
+    glossary: Glossary { names: listed, swaps },
+    subject: hidden_subject,
+    body: hidden_body,
+  }
+}
+
+// `earlier` is the ticket's subject and messages, as engineers see them. It mustn't have their
+// notes, since a number that was skipped would tell the customer what's in one.
+pub fn Glossary.hide_follow_up(
+  self,
+  added: [PrivateName],
+  body: Str,
+  earlier: [Text],
+) -> HiddenFollowUp {
+  // Swapping there and back returns the customer's text exactly.
+  claim if succeeds { result.glossary.restore(result.body) == body }
+
+  // The substitutions stay the same, and everything that was sent before reads as it did.
+  claim if succeeds { result.glossary.extends(self) }
+  claim if succeeds {
+    every text in earlier { result.glossary.restore(text) == @restore(text) }
+  }
+
+  // No new stand-in matches a word of the follow-up, or stands for a spelling that has another.
+  claim if succeeds {
+    every stand_in, real in result.glossary.swaps {
+      @swaps.has(stand_in) or (not has_word(body, stand_in) and not @swaps.values().has(real))
+    }
+  }
+
+  // Apart from stand-ins, no word that engineers get is a private name.
+  claim if succeeds and words.split(result.body) returns runs {
+    every run in runs {
+      result.glossary.swaps.has(run.text)
+        or every name in result.glossary.names { not is_spelling(run, name.text) }
+    }
+  }
+
+  claim if succeeds { result.glossary.names == @names + added }
+
+  listed = @names + added
+  var swaps = copy @swaps, taken = keys_of_names(listed)
+  take_words(edit taken, body)
+  for text in earlier { take_words(edit taken, text, except: @swaps) }
+  hidden = swapping.hide(edit swaps, Finder(listed), taken, body)
+  prove every text in earlier { swapping.restore(swaps, text) == @restore(text) } by {
+    swapping.reads_the_same(@swaps, swaps, taken, text)
+  }
+
+  HiddenFollowUp { glossary: Glossary { names: listed, swaps }, body: hidden }
+}
+
+// Whether every name is still listed, and every stand-in still has its meaning.
+pub fn Glossary.extends(self, earlier: Glossary) -> Bool {
+  earlier.names.all(name => @names.has(name))
+    and earlier.swaps.all((stand_in, real) => @swaps.get(stand_in) == real)
+}
+
+fn keys_of_names(listed: [PrivateName]) -> Set<Text> {
+  claim every name in listed { result.has(words.key(name.text)) }
+
+  Set.of(listed.map(name => words.key(name.text)))
+}
+
+// Keeps new stand-ins clear of a text's words. Those that are stand-ins already are left out, so
+// that table_1 in an earlier message doesn't rule out TABLE_1 for the same name in capitals.
+fn take_words(edit taken: Set<Text>, text: Str, except: Swaps = Map()) {
+  claim swapping.is_settled(except, taken, text)
+  claim every key in old taken { taken.has(key) }
+
+  for run in words.split(text) {
+    if run.is_word and not except.has(run.text) { taken.add(words.key(run.text)) }
+  }
+}
+
+// ## What the claims mean
+
+spec fn is_spelling(run: words.Run, word: Str) -> Bool {
+  run.is_word and words.key(run.text) == words.key(word)
+}
+
+// Whether the text has this word, in whatever capitals.
+spec fn has_word(text: Str, word: Str) -> Bool {
+  any run in words.split(text) { is_spelling(run, word) }
+}
+
+spec fn names_none(runs: [words.Run], listed: [PrivateName]) -> Bool {
+  every run in runs {
+    every name in listed { not is_spelling(run, name.text) }
+  }
+}

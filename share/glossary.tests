@@ -1,0 +1,85 @@
+import ./names { NameText, columns, tables }
+
+test "the subject and the question share their stand-ins, which match no word of either" {
+  asked = hide_question(tables(["patients", "table_3"]), "patients or table_2?", "Table_1 patients")
+  expect (asked.subject, asked.body) == ("table_4 or table_2?", "Table_1 table_4")
+}
+
+test "a follow-up keeps the stand-ins, and new ones avoid what the engineer has written" {
+  asked = hide_question(tables(["patients"]) + columns(["dob"]), "Slow", "FROM patients")
+  earlier: [Text] = [asked.body, "Copy table_1 to table_2."]
+  next =
+    asked.glossary.hide_follow_up(tables(["visits"]), "visits, PATIENTS, patients.dob", earlier)
+  expect next.body == "table_3, TABLE_1, table_1.column_1"
+  expect next.glossary.restore(earlier[1]) == "Copy patients to table_2."
+}
+
+test "a name that's listed after it became a stand-in is swapped like any other" {
+  asked = hide_question(tables(["patients"]), "Slow", "patients")
+  next = asked.glossary.hide_follow_up(tables(["table_1"]), "table_1 patients", [asked.body])
+  expect next.body == "table_2 table_1"
+}
+
+test "a question is refused only when it needs over a thousand stand-ins" {
+  many = List.filled_by(1_001, i => NameText.of("n{i}") else panic("that's a name"))
+  expect hide_question(columns(many), "n0", many[..1_000].join(" ")).body.ends_with("column_1000")
+  expect hide_question(columns(many), "n0", many.join(" ")) fails swapping.TooManySwaps {}
+}
+
+// Random text seldom has a name in it, so these texts are built from pieces that are meant to
+// clash.
+const pieces: List<Text> = [
+  "orders", "Orders", "ORDERS", "order details", "Order\nDetails", "order", "details", "table_1",
+  "TABLE_1", "table_2", "Table_1_2", "word_1", "é", "e\u{301}", "_", "$", " ", " ", " ", ".", "\"",
+]
+
+const pool: List<NameText> = ["orders", "order details", "details", "table_1", "word_1", "é"]
+
+fn text_from(picks: [u8]) -> Text { picks.map(pick => pieces[Int(pick) % pieces.size]).join("") }
+
+fn names_from(picks: [u8]) -> List<PrivateName> {
+  tables(picks.map(pick => pool[Int(pick) % pool.size]))
+}
+
+// A plain search, which tries every stretch of the text that has no part of a word beside it.
+fn stands_whole(text: Str, name: Str) -> Bool {
+  chars = text.char_list()
+  for start in 0..chars.size {
+    if start > 0 and words.is_word_char(chars[start - 1]) { continue }
+    var stretch = ""
+    for end in start..min(start + 20, chars.size) {
+      stretch.push_char(chars[end])
+      is_whole = end + 1 == chars.size or not words.is_word_char(chars[end + 1])
+      if is_whole and words.key(stretch) == words.key(name) { return true }
+    }
+  }
+
+  false
+}
+
+test "no listed name of any length is left whole, and nothing else is replaced" (
+  listed: List<u8>,
+  picks: List<u8>,
+) {
+  (private, body) = (names_from(listed), text_from(picks))
+  asked = hide_question(private, "", body)
+  expect private.all(name => not stands_whole(asked.body, name.text))
+  for stand_in, real in asked.glossary.swaps {
+    expect private.any(name => words.key(name.text) == words.key(real))
+    expect stands_whole(body, real) and stands_whole(asked.body, stand_in)
+  }
+}
+
+test "after a whole conversation, each of the customer's texts comes back exactly" (
+  turns: List<(List<u8>, List<u8>, List<u8>)>,
+) {
+  var glossary = Glossary {}, earlier = List<Text>(), sent = List<(Text, Text)>()
+  for (added, written, reply) in turns {
+    next = glossary.hide_follow_up(names_from(added), text_from(written), earlier)
+    glossary = next.glossary
+    earlier.extend([next.body, text_from(reply)])
+    sent.push((text_from(written), next.body))
+  }
+
+  for (written, hidden) in sent { expect glossary.restore(hidden) == written }
+}
