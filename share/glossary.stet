@@ -1,5 +1,6 @@
 // One ticket's private names and their stand-ins, from its question through each follow-up. The
 // page previews with these functions, and the server saves what they return.
+import json { Json }
 import ./names { Finder, PrivateName }
 import ./stand_ins { Swaps }
 import ./swapping
@@ -8,7 +9,12 @@ import ./words
 // A name only gets a stand-in once it's used, so one that's never used leaves no trace.
 pub data Glossary { names: List<PrivateName> = [], swaps: Swaps = Map() }
 
+pub Glossary is Json  // Its customer is sent all of it.
+
 pub fn Glossary.restore(self, text: Str) -> Text { swapping.restore(@swaps, text) }
+
+// Engineers may see these, since each is in a text that they've been sent.
+pub fn Glossary.stand_ins(self) -> List<Text> { @swaps.keys().map(stand_in => Text(stand_in)) }
 
 // A question or a follow-up as engineers get it, and the glossary that swaps it back.
 pub data HiddenQuestion { glossary: Glossary, subject: Text, body: Text }

@@ -28,7 +28,11 @@ pub type Finder { kinds: Map<Text, Kind>, most_runs: Size }
 
 pub fn Finder.new(names: [PrivateName]) -> Finder {
   claim every name in names { result.has_key(words.key(name.text)) }
-  claim every key: Text { if result.has_key(key) { any name in names { words.key(name.text) == key } } }
+  claim every key: Text {
+    if result.has_key(key) {
+      any name in names { words.key(name.text) == key }
+    }
+  }
 
   var kinds = Map<Text, Kind>()
   for name in names { _ = kinds.get_or_insert(words.key(name.text), name.kind) }
@@ -80,4 +84,14 @@ fn Finder.runs_in_first_name(self, runs: [Run]) -> Size {
   }
 
   1
+}
+
+// Those of `added` that aren't among `listed` in any spelling, each once.
+pub fn not_yet_in(listed: [PrivateName], added: [PrivateName]) -> List<PrivateName> {
+  var keys = Set.of(listed.map(name => words.key(name.text))), fresh = List<PrivateName>()
+  for name in added {
+    if keys.add(words.key(name.text)) { fresh.push(name) }
+  }
+
+  fresh
 }

@@ -28,3 +28,5 @@ test "a name begins and ends with a word, and isn't too long" {
   expect not is_name(each("", " a", "a.", "--", "a\nb", "a.b.c.d.e.f.g.h.i.j.k"))
   expect is_name("é".repeat(128)) and not is_name("é".repeat(129))
 }
+
+expect not_yet_in(tables(["a"]), columns(["A", "b", "B", "c"])) == columns(["b", "c"])

@@ -13,7 +13,8 @@ pub type Swaps = Map<StandIn, Text>
 // For a word of the customer's own that would be mistaken for one of the ticket's stand-ins.
 pub const literal_stem = "word"
 
-// Makes a stand-in for a spelling that has none. `taken` has the keys of the words to stay clear of.
+// Makes a stand-in for a spelling that has none. `taken` has the keys of the words to stay clear
+// of.
 pub fn choose(swaps: Swaps, spelling: Str, stem: Str, taken: Set<Text>) -> StandIn {
   claim not swaps.has(result) and not taken.has(words.key(result))
 

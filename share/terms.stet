@@ -21,3 +21,5 @@ pub table Status | for_customer: Str     | for_staff: Str {
   answered       | "Answered"            | "Waiting on customer"
   closed         | "Closed"              | "Closed"
 }
+
+pub type Side = customer | support

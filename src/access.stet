@@ -1,9 +1,45 @@
 // Who may see and do what. Queries and mutations get their rows from these functions, and don't
 // test the user themselves.
+import calls
 import server/backend { User }
+import server/private_rows { Private }
+import ../share/glossary { Glossary }
+import ./roles { Role }
 import ./state { State, Ticket }
 
-// The tickets that `user` has opened, each with its id.
+// ## Customers
+// Someone who has become an engineer is no longer one, even for the tickets that they opened.
+
+fn is_customer(user: User) -> Bool { user.role < Role.engineer.rank() }
+
+pub fn check_may_open(user: User) {
+  if not is_customer(user) { fail calls.forbidden("Only customers can open tickets.") }
+}
+
+// Each is paired with its id.
 pub fn own_tickets(db: State, user: User) -> List<(Text, Ticket)> {
+  if not is_customer(user) { return [] }
   db.tickets.all_with_key(it => it.customer, user.id).to_list()
+}
+
+// Someone else's ticket is refused just as one that doesn't exist is.
+pub fn own_ticket(db: State, user: User, id: Str) -> Ticket {
+  claim succeeds
+    == (user.role < Role.engineer.rank() and db.tickets.row(id)?.customer_id == user.id)
+
+  if is_customer(user) and db.tickets.get(id) is some(ticket) and ticket.customer_id == user.id {
+    return ticket
+  }
+
+  fail calls.not_found("You have no such ticket. It may have been deleted.")
+}
+
+// The only way to a ticket's private names.
+pub fn own_glossary(db: State, user: User, id: Str) -> Glossary? {
+  claim if result is not none { db.glossaries.row(id)?.owner == user.id }
+  claim if roles.with_rank(user.role) is :engineer | :admin { result is none }
+
+  if not is_customer(user) { return none }
+  stored = try db.glossaries.get(id)
+  stored.read(private_rows.read_as(user.id))
 }

@@ -1,8 +1,10 @@
 import server/access_test { Customer }
 import server/scenarios { anonymous }
 import server/two_worlds
+import ../share/names { tables }
 import ./account { joined, signed_in }
 import ./main { play }
+import ./opening { asking }
 import ./people { invited }
 
 // This fails if a user can see or change what's another's, or use what's only for staff. It finds
@@ -43,6 +45,7 @@ fn set_up_users(name: Str) -> Customer {
   expect signed_out.post("/_calls/sign_out", "").status() == 204
   ((clerk, _), (leaver, leaver_id)) =
     (invited("clerk-{name}", :engineer), invited("left-{name}", :engineer))
+  _ = user.send(asking(tables(["{name}_secrets"]), "From {name}", "{name} has {name}_secrets"))
   Customer {
     people: [user],
     staff: [copy admin, copy clerk],  // They may see every user's data.

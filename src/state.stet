@@ -1,9 +1,11 @@
 // What the server saves, and the rules that it follows. Rows are held in memory, and each change is
 // synced to a log on disk before the reply is sent.
 import server/members
+import server/private_rows { Private }
 import server/saved_state
 import server/store
-import ../share/terms { Status, Topic, Urgency }
+import ../share/glossary { Glossary }
+import ../share/terms { Side, Status, Topic, Urgency }
 import ./roles { Role }
 
 // A form shows the message that follows each `where`.
@@ -16,10 +18,15 @@ pub data Ticket {
   subject: Text,
   topic: Topic,
   urgency: Urgency,
+  stand_ins: List<Text>,  // Those that the customer's texts have used.
   status: Status = :needs_reply,
+  status_since: Moment,
   opened_at: Moment,
   updated_at: Moment,
 }
+
+// The question, a follow-up or a reply, as engineers see it.
+pub data Message { side: Side, author_id: Text, body: Text, sent_at: Moment }
 
 pub data TicketIndexes { customer: store.Index<Text> }
 
@@ -31,6 +38,12 @@ pub type State {
   // By user id. Show these to others, and not email addresses.
   pub names: store.Table<Text, UserName> = store.Table(),
   pub tickets: store.Table<Text, Ticket, store.InMemory, TicketIndexes> = store.Table(),
+
+  // By ticket id and position. The first is the question.
+  pub messages: store.Table<(Text, Int), Message> = store.Table(),
+
+  // By ticket id. This is the only table that has private names, and each row is its customer's.
+  pub glossaries: store.Table<Text, Private<Glossary>> = store.Table(),
 }
 
 pub State is store.Tables
@@ -57,7 +70,7 @@ pub State is saved_state.Stored {
   // nothing is saved. To add a rule, copy one of these, and test it in state.tests.
   fn rules(before: State, after: State, edit tx: saved_state.Tx) {
     // A new table won't compile until it's listed here. Give it a rule, or write `name: _`.
-    State { names, tickets } = after
+    State { names, tickets, messages: _, glossaries: _ } = after
 
     only_own_name = names.all_changes(before.names, (member_id, _, _) => member_id == tx.user_id)
     tx.guard_rule(

@@ -29,6 +29,8 @@ fn ticket_of(customer_id: Str) -> Ticket {
     subject: "table_1 is slow",
     topic: :slow_query,
     urgency: :normal,
+    stand_ins: ["table_1"],
+    status_since: Moment.epoch(),
     opened_at: Moment.epoch(),
     updated_at: Moment.epoch(),
   }

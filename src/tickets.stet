@@ -1,20 +1,49 @@
 // What a customer does with their own tickets.
 import fields
 import server/backend { User }
-import ../share/terms { Status, Topic }
+import ../share/glossary { Glossary }
+import ../share/terms { Status, Topic, Urgency }
 import ./access
 import ./state { State }
+import ./threads { Entry }
 
+// Its subject has the real names.
 pub data Listed { id: Text, subject: Text, topic: Topic, status: Status, updated_at: Moment }
 
 pub Listed is fields.Fields
 
+// Its texts have stand-ins, so that the page can show it both ways.
+pub data OwnTicket {
+  id: Text,
+  subject: Text,
+  topic: Topic,
+  urgency: Urgency,
+  status: Status,
+  opened_at: Moment,
+  entries: List<Entry>,
+  glossary: Glossary?,
+}
+
 export query mine(user: User, db: State) -> List<Listed> {
   access.own_tickets(db, user).map(((id, ticket)) => Listed {
     id,
-    subject: ticket.subject,
+    subject: (access.own_glossary(db, user, id) else Glossary {}).restore(ticket.subject),
     topic: ticket.topic,
     status: ticket.status,
     updated_at: ticket.updated_at,
   })
+}
+
+export query one(user: User, db: State, id: Text) -> OwnTicket {
+  ticket = access.own_ticket(db, user, id)
+  OwnTicket {
+    id,
+    subject: ticket.subject,
+    topic: ticket.topic,
+    urgency: ticket.urgency,
+    status: ticket.status,
+    opened_at: ticket.opened_at,
+    entries: threads.entries(db, id),
+    glossary: access.own_glossary(db, user, id),
+  }
 }

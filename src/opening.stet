@@ -1,0 +1,88 @@
+// How a customer opens a ticket.
+import calls
+import server/backend { After, Tx, User }
+import server/private_rows { Private }
+import ../share/glossary { HiddenQuestion }
+import ../share/limits { Body, NameList, Subject }
+import ../share/names
+import ../share/terms { Topic, Urgency }
+import ./access
+import ./refusals
+import ./state { Message, State, Ticket }
+
+pub data Question { topic: Topic, urgency: Urgency, names: NameList, subject: Subject, body: Body }
+
+// What the customer was shown that engineers would get.
+pub data Preview { subject: Text, body: Text }
+
+// This keeps one customer from burying the queue.
+const max_open_tickets = 50
+
+// Returns the new ticket's id. The names are swapped here, and the preview is only compared.
+export mutation open(user: User, question: Question, previewed: Preview) -> After<Opening, Text> {
+  access.check_may_open(user)
+  listed = names.not_yet_in([], question.names)
+  hidden = glossary.hide_question(listed, question.subject, question.body) catch _ {
+    fail refusals.too_many_names()
+  }
+
+  if hidden.subject != previewed.subject or hidden.body != previewed.body {
+    fail refusals.not_as_previewed()
+  }
+
+  After(Opening { id: new_reference(), topic: question.topic, urgency: question.urgency, hidden })
+}
+
+data Opening { id: Text, topic: Topic, urgency: Urgency, hidden: HiddenQuestion }
+
+Opening is backend.Change {
+  fn save(self, user: User, edit db: State, edit tx: Tx) -> Text {
+    check_room(db, user)
+    if db.tickets.has(@id) {
+      fail calls.invalid("That didn't go through. Please send it again.")
+    }
+
+    db.tickets.insert(@id, Ticket {
+      customer_id: tx.user_id,
+      subject: @hidden.subject,
+      topic: @topic,
+      urgency: @urgency,
+      stand_ins: @hidden.glossary.stand_ins(),
+      status_since: tx.now,
+      opened_at: tx.now,
+      updated_at: tx.now,
+    })
+
+    question = Message {
+      side: :customer,
+      author_id: tx.user_id,
+      body: @hidden.body,
+      sent_at: tx.now,
+    }
+
+    db.messages.insert((@id, 0), question)
+    db.glossaries.insert(@id, Private(tx.user_id, @hidden.glossary))
+    @id
+  }
+}
+
+fn check_room(db: State, user: User) {
+  open_count = access.own_tickets(db, user).count(((_, ticket)) => ticket.status is not :closed)
+  if open_count >= max_open_tickets {
+    fail calls.invalid("You have {max_open_tickets} open tickets. Close one to open another.")
+  }
+}
+
+// An id such as 7K2M-9QXD, which can be read out on a call. It's random, since a running number
+// would tell a customer how many tickets the others open.
+fn new_reference() -> Text {
+  symbols = "23456789ABCDEFGHJKMNPQRSTUVWXYZ"
+  var reference = ""
+  for position in 0..8 {
+    if position == 4 { reference.add("-") }
+    at = Random.below(symbols.size)
+    reference.add(symbols[at..at + 1])
+  }
+
+  reference
+}

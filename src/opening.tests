@@ -1,0 +1,81 @@
+import calls { ExportCall }
+import server/scenarios { TestClient, anonymous, kill, start }
+import ../share/names { PrivateName, columns, tables }
+import ./account { joined, signed_in }
+import ./main { play }
+import ./tickets
+
+// The call that the page would make, with its preview.
+pub fn asking(
+  listed: [PrivateName],
+  subject: Subject,
+  body: Body,
+  urgency: Urgency = :normal,
+) -> ExportCall<Text> {
+  hidden = glossary.hide_question(listed, subject, body) catch _ { panic("too many names") }
+  question = Question { topic: :slow_query, urgency, names: listed, subject, body }
+  Server.opening.open(question, Preview { subject: hidden.subject, body: hidden.body })
+}
+
+// Opens the ticket that most scenes start from, and returns its id. Engineers get "table_1 is slow"
+// and "SELECT column_1 FROM table_1;". It doesn't use the name `visits`, which is listed too.
+pub fn ask_about_patients(customer: TestClient) -> Text {
+  listed = tables(["visits", "patients"]) + columns(["hiv_status"])
+  customer.send(asking(listed, "patients is slow", "SELECT hiv_status FROM patients;"))
+}
+
+test "a question is saved with stand-ins, and only once if it's sent again after a crash"
+    with scenarios {
+  play(() => {
+    ann = joined("ann")
+    same_call = ann.with_header("idempotency-key", "k1")
+    id = ask_about_patients(same_call)
+    kill()
+    start([])
+    expect ask_about_patients(same_call) == id
+    expect ann.send(Server.tickets.mine()).map(row => row.subject) == ["patients is slow"]
+
+    ticket = ann.send(Server.tickets.one(id))
+    expect ticket.subject == "table_1 is slow" and ticket.status is :needs_reply
+    expect ticket.entries.map(entry => entry.body) == ["SELECT column_1 FROM table_1;"]
+    expect ticket.glossary?.restore("column_1 table_1 table_2") == "hiv_status patients table_2"
+  })
+}
+
+test "a question that wouldn't go out as it was previewed isn't saved" with scenarios {
+  play(() => {
+    ann = joined("ann")
+    question = Question { topic: :other, urgency: :low, names: [], subject: "a", body: "b" }
+    for previewed in [
+      Preview { subject: "table_1", body: "b" },
+      Preview { subject: "a", body: "table_1" },
+    ] {
+      expect ann.send(Server.opening.open(question, previewed)) fails e
+        and e.message.contains("Check the preview")
+    }
+
+    expect ann.send(Server.tickets.mine()).is_empty()
+  })
+}
+
+test "only a customer opens a ticket, and only they can read it as theirs" with scenarios {
+  play(() => {
+    (ann, bo, admin) = (joined("ann"), joined("bo"), signed_in("admin"))
+    id = ask_about_patients(ann)
+    expect ask_about_patients(admin) fails e and e.message == "Only customers can open tickets."
+    expect ask_about_patients(anonymous()) fails e and e.kind is :signed_out
+    for other in [bo, admin] {
+      expect other.send(Server.tickets.one(id)) fails e and e.kind is :not_found
+      expect other.send(Server.tickets.mine()).is_empty()
+    }
+  })
+}
+
+test "a customer can have fifty tickets open" with scenarios {
+  play(() => {
+    ann = joined("ann")
+    for _ in 0..50 { _ = ask_about_patients(ann) }
+    expect ask_about_patients(ann) fails e and e.message.contains("You have 50 open tickets")
+    _ = ask_about_patients(joined("bo"))
+  })
+}
