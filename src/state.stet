@@ -7,6 +7,7 @@ import server/store
 import ../share/glossary { Glossary }
 import ../share/terms { Side, Status, Topic, Urgency }
 import ./roles { Role }
+import ./rules
 
 // A form shows the message that follows each `where`.
 pub type UserName = Text
@@ -67,18 +68,52 @@ pub State is saved_state.Stored {
   staff_role = Role.engineer.rank()  // The lowest rank for an export that takes `Staff`.
 
   // This runs after every change, whichever mutation, job or sign-up made it. If a rule is broken,
-  // nothing is saved. To add a rule, copy one of these, and test it in state.tests.
+  // nothing is saved. `stet prove` shows that no mutation breaks one that has a `proved require`.
   fn rules(before: State, after: State, edit tx: saved_state.Tx) {
-    // A new table won't compile until it's listed here. Give it a rule, or write `name: _`.
-    State { names, tickets, messages: _, glossaries: _ } = after
+    // A new table won't compile until it's listed here.
+    State { names, tickets, messages: _, glossaries } = after
+    is_staff = tx.role >= Role.engineer.rank()
 
     only_own_name = names.all_changes(before.names, (member_id, _, _) => member_id == tx.user_id)
+    tx.guard_rule("only staff can set someone else's name", only_own_name or is_staff)
+
+    in_own_name = rules.is_in_own_name(before, after, tx.user_id)
+    kept_own_name = tx.keeps_rule("nobody writes in someone else's name", in_own_name)
+    proved require kept_own_name
+
+    may_change = rules.may_change_tickets(before, after, tx.user_id, is_staff)
     tx.guard_rule(
-      "only staff can set someone else's name",
-      only_own_name or tx.role >= Role.engineer.rank(),
+      "only its customer or staff change a ticket, and staff can't delete it",
+      may_change,
     )
 
-    is_own = tickets.all_new_values(before.tickets, it => it.customer_id, id => id == tx.user_id)
-    tx.guard_rule("nobody opens a ticket in someone else's name", is_own)
+    on_own_side = rules.is_on_own_side(before, after, tx.user_id, is_staff)
+    tx.guard_rule("only staff reply, and customers only write on their own tickets", on_own_side)
+
+    unedited = rules.leaves_what_was_sent(before, after)
+    kept_unedited =
+      tx.keeps_rule("what was sent is never edited, and only goes with its ticket", unedited)
+    proved require kept_unedited
+
+    stays_closed = rules.leaves_closed_tickets(before, after)
+    kept_closed = tx.keeps_rule("a closed ticket stays closed, and takes no messages", stays_closed)
+    proved require kept_closed
+
+    own_glossaries = rules.changes_own_glossaries(before, after, tx.user_id)
+    tx.guard_rule("only its customer changes a list of private names", own_glossaries)
+
+    // This looks inside private rows, so it isn't a function that a query could call.
+    same_substitutions = glossaries.all_changes(before.glossaries, (id, old_row, new_row) => {
+      previous = old_row else return true
+      if tickets.get(id)?.status is none | some(:closed) { return true }
+      reader = private_rows.read_as(previous.owner)
+      new_row?.read(reader) is some(now) and previous.read(reader) is some(was) and now.extends(was)
+    })
+
+    kept_substitutions = tx.keeps_rule(
+      "the substitutions stay the same until the ticket is closed",
+      same_substitutions,
+    )
+    proved require kept_substitutions
   }
 }

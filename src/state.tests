@@ -1,37 +1,125 @@
 // These tests break each rule in `State.rules` on purpose. The mutations never do, so nothing else
 // would notice if a rule were weakened or removed.
+import ../share/names { tables }
 
-// Returns whether the rules let `user_id` make this edit, starting from a State in which Ann has
-// one ticket.
-fn is_allowed(user_id: Str, role: Int = 0, make_edit: fn(edit State)) -> Bool {
-  var before = State {}
-  before.tickets.insert("1", ticket_of("ann"))
-  var after = copy before, tx = saved_state.fake_tx(user_id, Moment.epoch(), role)
-  make_edit(edit after)
-  saved_state.run_rules(before, after, edit tx)
-  tx.broken_rule is none  // It's an Error, whose text() is the rule's message, or else its name.
+// Ann and Bo are customers, and Eve is an engineer. Ann has two tickets, "open" and "closed".
+fn sample_state() -> State {
+  var sample = State {}
+  for (id, status) in [("open", Status.answered), ("closed", Status.closed)] {
+    sample.tickets.insert(id, ticket_of("ann", status))
+    sample.messages.insert((id, 0), message_from("ann", :customer))
+    sample.glossaries.insert(id, glossary_of("ann", "patients"))
+  }
+
+  sample
 }
 
-test "only staff can set someone else's name" {
-  expect is_allowed("ann", current => current.names.put("ann", "Ann"))
-  expect not is_allowed("bo", current => current.names.put("ann", "Ann"))
-  expect is_allowed("bo", Role.engineer.rank(), current => current.names.put("ann", "Ann"))
-}
-
-test "nobody opens a ticket in someone else's name" {
-  expect is_allowed("ann", current => current.tickets.put("2", ticket_of("ann")))
-  expect not is_allowed("bo", current => current.tickets.put(each("1", "2"), ticket_of("cy")))
-}
-
-fn ticket_of(customer_id: Str) -> Ticket {
+fn ticket_of(customer_id: Str, status: Status = :needs_reply) -> Ticket {
   Ticket {
     customer_id,
     subject: "table_1 is slow",
     topic: :slow_query,
     urgency: :normal,
     stand_ins: ["table_1"],
+    status,
     status_since: Moment.epoch(),
     opened_at: Moment.epoch(),
     updated_at: Moment.epoch(),
   }
+}
+
+fn message_from(author_id: Str, side: Side) -> Message {
+  Message { side, author_id, body: "Hello", sent_at: Moment.epoch() }
+}
+
+// It lists `patients`, and table_1 stands for `real`.
+fn glossary_of(owner: Str, real: Str) -> Private<Glossary> {
+  var glossary = Glossary { names: tables(["patients"]) }
+  glossary.swaps["table_1"] = real
+  Private(owner, glossary)
+}
+
+fn is_allowed(user_id: Str, make_edit: fn(edit State)) -> Bool {
+  before = sample_state()
+  role = if user_id == "eve" { Role.engineer } else { Role.customer }
+  var after = copy before, tx = saved_state.fake_tx(user_id, Moment.epoch(), role.rank())
+  make_edit(edit after)
+  saved_state.run_rules(before, after, edit tx)
+  tx.broken_rule is none
+}
+
+fn may_post(user_id: Str, ticket_id: Str, message: Message) -> Bool {
+  is_allowed(user_id, db => db.messages.put((ticket_id, 1), message))
+}
+
+fn delete(edit db: State, id: Str) {
+  db.tickets.remove(id)
+  db.messages.remove((id, 0))
+  db.glossaries.remove(id)
+}
+
+test "only staff can set someone else's name" {
+  expect is_allowed(each("ann", "eve"), db => db.names.put("ann", "Ann"))
+  expect not is_allowed("bo", db => db.names.put("ann", "Ann"))
+}
+
+test "nobody writes in someone else's name" {
+  expect is_allowed("ann", db => db.tickets.put("new", ticket_of("ann")))
+  expect not is_allowed(each("bo", "eve"), db => db.tickets.put("new", ticket_of("ann")))
+  expect not may_post("eve", "open", message_from("ann", :support))
+}
+
+test "only its customer or staff change a ticket, and staff can't delete it" {
+  expect is_allowed(each("ann", "eve"), db => db.tickets.put("open", ticket_of("ann", :closed)))
+  expect not is_allowed("bo", db => db.tickets.put("open", ticket_of("ann", :closed)))
+  expect is_allowed("ann", db => delete(edit db, each("open", "closed")))
+  expect not is_allowed("eve", db => {
+    db.tickets.remove("open")
+    db.messages.remove(("open", 0))
+  })
+}
+
+test "only staff reply, and customers only write on their own tickets" {
+  expect may_post("ann", "open", message_from("ann", :customer))
+  expect may_post("eve", "open", message_from("eve", :support))
+  expect not may_post("ann", "open", message_from("ann", :support))
+  expect not may_post("eve", "open", message_from("eve", :customer))
+  expect not may_post("bo", "open", message_from("bo", :customer))
+}
+
+test "what was sent is never edited, and only goes with its ticket" {
+  edited = Message { ..message_from("ann", :customer), body: "Goodbye" }
+  expect not is_allowed("ann", db => db.messages.put(("open", 0), edited))
+  expect not is_allowed("ann", db => db.messages.remove(("open", 0)))
+  expect not is_allowed("ann", db => db.tickets.put("open", Ticket {
+    ..ticket_of("ann"),
+    subject: "Hi",
+  }))
+}
+
+test "a closed ticket stays closed, and takes no messages" {
+  expect not is_allowed(each("ann", "eve"), db => db.tickets.put("closed", ticket_of("ann")))
+  expect not may_post("ann", "closed", message_from("ann", :customer))
+  expect not may_post("eve", "closed", message_from("eve", :support))
+}
+
+test "only its customer changes a list of private names" {
+  expect is_allowed("ann", db => db.glossaries.remove("closed"))
+  expect not is_allowed(each("bo", "eve"), db => db.glossaries.remove("closed"))
+  expect not is_allowed(
+    each("ann", "eve"),
+    db => db.glossaries.put("closed", glossary_of("eve", "patients")),
+  )
+}
+
+test "the substitutions stay the same until the ticket is closed" {
+  var grown = Glossary { names: tables(["patients", "visits"]) }
+  grown.swaps["table_1"] = "patients"
+  grown.swaps["table_2"] = "visits"
+  expect is_allowed("ann", db => db.glossaries.put("open", Private("ann", grown)))
+
+  unlisted = Glossary { ..grown, names: tables(["visits"]) }
+  expect not is_allowed("ann", db => db.glossaries.put("open", Private("ann", unlisted)))
+  expect not is_allowed("ann", db => db.glossaries.put("open", glossary_of("ann", "visits")))
+  expect not is_allowed("ann", db => db.glossaries.remove("open"))
 }

@@ -1,0 +1,50 @@
+// What every change to the saved data has to keep true. `State.rules` names each of these. They
+// read only the rows that a change has touched.
+import ./state { State }
+
+pub fn is_in_own_name(before: State, after: State, user_id: Str) -> Bool {
+  after.tickets.all_new_values(before.tickets, it => it.customer_id, id => id == user_id)
+    and after.messages.all_new_values(before.messages, it => it.author_id, id => id == user_id)
+}
+
+pub fn may_change_tickets(before: State, after: State, user_id: Str, is_staff: Bool) -> Bool {
+  after.tickets.all_changes(before.tickets, (_, old_ticket, new_ticket) => {
+    previous = old_ticket else return true
+    previous.customer_id == user_id or (is_staff and new_ticket is not none)
+  })
+}
+
+pub fn is_on_own_side(before: State, after: State, user_id: Str, is_staff: Bool) -> Bool {
+  after.messages.all_changes(before.messages, (key, _, message) => match message?.side {
+    some(:support) => is_staff
+    some(:customer) => not is_staff and after.tickets.get(key.0)?.customer_id == user_id
+    none => true
+  })
+}
+
+pub fn leaves_what_was_sent(before: State, after: State) -> Bool {
+  keeps_messages = after.messages.all_changes(before.messages, (key, old_message, new_message) => {
+    old_message is none or (new_message is none and not after.tickets.has(key.0))
+  })
+
+  keeps_messages and after.tickets.all_changes(before.tickets, (_, old_ticket, new_ticket) => {
+    old_ticket is none or new_ticket is none or old_ticket?.subject == new_ticket?.subject
+  })
+}
+
+pub fn leaves_closed_tickets(before: State, after: State) -> Bool {
+  stays_closed = after.tickets.all_changes(before.tickets, (_, old_ticket, new_ticket) => {
+    old_ticket?.status != :closed or new_ticket is none
+  })
+
+  stays_closed and after.messages.all_changes(before.messages, (key, _, message) => {
+    message is none or before.tickets.get(key.0)?.status != :closed
+  })
+}
+
+pub fn changes_own_glossaries(before: State, after: State, user_id: Str) -> Bool {
+  after.glossaries.all_changes(before.glossaries, (_, old_row, new_row) => {
+    (old_row is none or old_row?.owner == user_id)
+      and (new_row is none or new_row?.owner == user_id)
+  })
+}
