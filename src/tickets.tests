@@ -1,8 +1,9 @@
-// A customer's tickets, called as the page would.
-import test_tabs { open_tab }
+// A customer's screens.
+import test_tabs { css, open_tab }
 import server/scenarios { anonymous }
-import ./account { join_by_form }
+import ./account { join_by_form, joined }
 import ./main { play }
+import ./opening { ask_about_patients }
 
 test "a new customer has no tickets, and a sign-out clears every tab" with scenarios, test_tabs {
   play(() => {
@@ -12,5 +13,33 @@ test "a new customer has no tickets, and a sign-out clears every tab" with scena
     open_tab("/").click("Sign out")
     expect tab.is_visible("Sign in") and not tab.is_visible("Your tickets")
     expect anonymous().send(Server.tickets.mine()) fails e and e.kind is :signed_out
+  })
+}
+
+test "a customer reads their ticket with their own names, or as engineers do"
+    with scenarios, test_tabs {
+  play(() => {
+    ann = joined("ann")
+    _ = ask_about_patients(ann)
+    tab = ann.open_tab("/")
+    tab.click("patients is slow")
+    expect tab.texts(css("h1")) == ["patients is slow"] and tab.is_visible("Waiting for support")
+    expect tab.has_text(css(".message"), "SELECT hiv_status FROM patients;")
+    expect tab.texts(css(".glossary td"))
+      == ["patients", "table_1", "hiv_status", "column_1", "visits", "not used yet"]
+
+    tab.click("As engineers see it")
+    expect tab.texts(css("h1")) == ["table_1 is slow"]
+    tab.click("Copy the whole message")
+    expect tab.copied() == "SELECT column_1 FROM table_1;"
+  })
+}
+
+test "someone else's ticket looks like one that doesn't exist" with scenarios, test_tabs {
+  play(() => {
+    for id in [ask_about_patients(joined("ann")), "2222-2222"] {
+      tab = joined("bo-{id}").open_tab("/tickets/{id}", browser: id)
+      expect tab.texts(css("h1")) == ["You have no such ticket. It may have been deleted."]
+    }
   })
 }

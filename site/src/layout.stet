@@ -2,6 +2,8 @@
 import avatar { Avatar }
 import icons { Icon }
 import router
+import widgets/toasts
+import widgets/tooltips
 import ../../src/account
 import ./sign_in { SignInAgain }
 
@@ -52,6 +54,8 @@ pub view Shell(children: view()) in Layout {
     </header>
     <main class="flow">children()</main>
   </div>
+  <toasts.ToastList/>
+  <tooltips.Tooltips/>
 }
 
 // The `aria-current` of a link that stands for the addresses which begin with one of `sections`.

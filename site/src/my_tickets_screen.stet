@@ -2,6 +2,7 @@
 import extra/data_table
 import widgets/relative_time { RelativeTime }
 import ../../src/tickets
+import ./badges { StatusBadge }
 import ./layout { Shell }
 
 view MyTickets() at "/" in Shell {
@@ -30,8 +31,8 @@ view TicketTable(rows: List<tickets.Listed>) {
   <data_table.Table table={@table} label="Your tickets">
     view cell(row, field) {
       match field {
-        "subject" => "{row.subject}"
-        "status" => "{row.status.for_customer}"
+        "subject" => <a class="row-link" href="/tickets/{row.id}">{row.subject}</a>
+        "status" => <StatusBadge status={row.status} reader={:customer}/>
         "topic" => "{row.topic.label}"
         "id" => <span class="reference">{row.id}</span>
         else => <RelativeTime at={row.updated_at} is_past={true}/>
