@@ -37,3 +37,21 @@ h1 { overflow-wrap: anywhere }
 @media (max-width: 56rem) {
   .ticket { grid-template-columns: minmax(0, 1fr) }
 }
+
+/* Writing a question or a message */
+.compose { display: grid; grid-template-columns: repeat(auto-fit, minmax(min(100%, 24rem), 1fr)); align-items: start; gap: 2rem; max-width: none; counter-reset: step }
+.compose > .stack { min-width: 0 }
+.step { display: flex; align-items: center; gap: 0.6rem; font-size: 1.05rem; counter-increment: step }
+.step:not(:first-child) { margin-top: 1rem }
+.step::before { content: counter(step); display: grid; place-items: center; width: 1.6rem; height: 1.6rem; border-radius: 50%; background: var(--selected); color: var(--primary-text); font-size: 0.85rem }
+.step + .muted { margin-top: -0.5rem }
+.pair { display: grid; grid-template-columns: repeat(auto-fit, minmax(min(100%, 13rem), 1fr)); gap: 1rem }
+.name-fields { display: grid; grid-template-columns: auto minmax(0, 1fr); align-items: baseline; gap: 0.6rem 1rem }
+.name-fields .chip { font-family: var(--font-mono, monospace) }
+.writing { min-height: 7rem; max-height: 70vh; font-family: var(--font-mono, monospace); font-size: 0.9rem; line-height: 1.55 }
+.writing.tall { min-height: 16rem }
+.preview > header { display: flex; flex-wrap: wrap; align-items: center; justify-content: space-between; gap: 0.5rem }
+.sheet { display: grid; grid-template-columns: minmax(0, 1fr); gap: 0.75rem; padding: 1rem; border: 1px solid var(--border); border-radius: var(--radius); background: var(--card) }
+.sheet h3 { overflow-wrap: anywhere }
+.sheet pre { margin: 0; padding: 0; border: 0; background: none; white-space: pre-wrap; overflow-wrap: anywhere; font-size: 0.9rem; line-height: 1.7 }
+.sheet pre mark { font-size: 1em }

@@ -1,5 +1,6 @@
 import calls { ExportCall }
-import server/scenarios { TestClient, anonymous, kill, start }
+import test_tabs { BrowserTab, css }
+import server/scenarios { TestClient, anonymous, kill, start, wait }
 import ../share/names { PrivateName, columns, tables }
 import ./account { joined, signed_in }
 import ./main { play }
@@ -77,5 +78,71 @@ test "a customer can have fifty tickets open" with scenarios {
     for _ in 0..50 { _ = ask_about_patients(ann) }
     expect ask_about_patients(ann) fails e and e.message.contains("You have 50 open tickets")
     _ = ask_about_patients(joined("bo"))
+  })
+}
+
+// ## Through the page
+
+pub fn list_names(tab: BrowserTab, field: Str, text: Str) {
+  tab.type(field, text)
+  tab.press_in(field, "enter")
+}
+
+test "a customer previews a question, and nothing is sent until they send it"
+    with scenarios, test_tabs {
+  play(() => {
+    ann = joined("ann")
+    tab = ann.open_tab("/")
+    tab.click("Ask a question")
+    tab.type("Subject", "Why is Patients slow?")
+    tab.type("Question", "SELECT dob FROM clinic.patients, patients_old, table_1;")
+    expect tab.is_visible("Nothing is replaced")
+
+    list_names(tab, "Tables", "clinic.patients")
+    list_names(tab, "Columns", "dob, ssn")
+    tab.press_in("Subject", "enter")
+    expect tab.texts(css(".sheet h3")) == ["Why is Table_2 slow?"]
+    expect tab.texts(css(".sheet pre"))
+      == ["SELECT column_1 FROM name_1.table_2, patients_old, table_1;"]
+    expect tab.is_visible("4 replacements")
+    expect ann.send(Server.tickets.mine()).is_empty()
+
+    tab.type("Topic", "error")
+    tab.type("Urgency", "urgent")
+    tab.click("Send to support")
+    expect tab.texts(css("h1")) == ["Why is Patients slow?"]
+    ticket = ann.send(Server.tickets.one(ann.send(Server.tickets.mine())[0].id))
+    expect ticket.entries[0].body == "SELECT column_1 FROM name_1.table_2, patients_old, table_1;"
+    expect ticket.topic is :error and ticket.urgency is :urgent
+  })
+}
+
+test "a blank question, or a name that can't be hidden, is explained and isn't sent"
+    with scenarios, test_tabs {
+  play(() => {
+    ann = joined("ann")
+    tab = ann.open_tab("/tickets/new")
+    tab.click("Send to support")
+    expect tab.is_visible("Enter a subject of up to 150 characters.")
+    tab.type("Subject", "Slow")
+    tab.type("Question", "It's slow.")
+    list_names(tab, "Tables", "x".repeat(129))
+    tab.click("Send to support")
+    expect tab.has_text(css(".form-error"), "can't be a name")
+    expect ann.send(Server.tickets.mine()).is_empty()
+  })
+}
+
+test "a ticket is opened once, whatever the network does" with scenarios, test_tabs {
+  play(() => {
+    ann = joined("ann")
+    tab = ann.open_tab("/tickets/new")
+    tab.type("Subject", "Slow")
+    tab.type("Question", "It's slow.")
+    tab.set_network(each(:lost_request(1), :lost_reply(1), :repeat(5s)))
+    tab.click("Send to support")
+    wait(45s)
+    [only] = ann.send(Server.tickets.mine()) else panic("there should be one ticket")
+    expect tab.address() == "/tickets/{only.id}"
   })
 }

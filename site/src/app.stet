@@ -6,6 +6,7 @@ import ./layout { Layout }
 import ./account_screen
 import ./my_ticket_screen
 import ./my_tickets_screen
+import ./new_ticket_screen
 import ./people_screen
 import ./reset_screens
 import ./sign_in { SignInForm }

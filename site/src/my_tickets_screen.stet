@@ -1,4 +1,5 @@
 // A customer's own tickets.
+import icons { Icon }
 import extra/data_table
 import widgets/relative_time { RelativeTime }
 import ../../src/tickets
@@ -9,7 +10,10 @@ view MyTickets() at "/" in Shell {
   live mine = await Server.tickets.mine()
 
   <title>"Your tickets"</title>
-  <header><h1>"Your tickets"</h1></header>
+  <header>
+    <h1>"Your tickets"</h1>
+    <a class="button primary" href="/tickets/new"><Icon name={icons.plus}/>"Ask a question"</a>
+  </header>
   if @mine.is_empty() {
     <p class="empty">"You have no tickets yet."</p>
   } else {

@@ -1,0 +1,114 @@
+// Where a customer lists their private names, writes a question and previews it.
+import calls
+import icons { Icon }
+import router
+import ../../share/glossary { HiddenQuestion }
+import ../../share/limits { Body, NameList, Subject }
+import ../../share/terms { Topic, Urgency }
+import ../../src/opening { Question }
+import ./glossary_table { GlossaryTable }
+import ./layout { Shell }
+import ./name_fields { NameFields }
+import ./preview { Preview }
+import ./typed_names { TypedName }
+
+view NewTicket() at "/tickets/new" in Shell {
+  var typed = List<TypedName>()
+  var subject_text = ""
+  var body_text = ""
+  live hidden = preview_of(@typed, @subject_text, @body_text)
+
+  task guard_typing {
+    run while not @body_text.is_blank()
+
+    await router.ask_before_leaving("Leave without sending your question?")
+  }
+
+  action send(subject: Subject, body: Body, topic: Topic, urgency: Urgency) {
+    skip if running
+
+    if typed_names.problem(@typed) is some(problem) { fail calls.invalid(problem) }
+    names = NameList.of(typed_names.usable(@typed)) else fail calls.invalid(preview.too_many_names)
+    shown = @hidden else fail calls.invalid(preview.too_many_names)
+    previewed = opening.Preview { subject: shown.subject, body: shown.body }
+    id = await Server.opening.open(Question { topic, urgency, names, subject, body }, previewed)
+    router.push("/tickets/{id}")
+  }
+
+  <title>"New ticket"</title>
+  <header>
+    <hgroup>
+      <h1>"Ask a question"</h1>
+      <p>
+        "Write with your real names. Engineers get stand-ins, and their answer comes back in your names."
+      </p>
+    </hgroup>
+  </header>
+  <form class="compose" data-never-store="" on.submit={send(form)}>
+    // While a form's first button is disabled, Enter in a field can't send it before it's been
+    // read.
+    <button hidden disabled></button>
+    <div class="stack">
+      <h2 class="step">"List your private names"</h2>
+      <p class="muted">"Type or paste them, with commas between. Capitals don't matter."</p>
+      <NameFields typed={edit @typed}/>
+      <h2 class="step">"Write your question"</h2>
+      <QuestionFields subject={edit @subject_text} body={edit @body_text}/>
+    </div>
+    <div class="stack">
+      <h2 class="step">"Check it, and send it"</h2>
+      if @hidden is some(hidden) {
+        <Preview glossary={hidden.glossary} subject={hidden.subject} body={hidden.body}/>
+      } else {
+        <p class="alert danger">{preview.too_many_names}</p>
+      }
+      <button class="primary"><Icon name={icons.send}/>"Send to support"</button>
+      if @hidden is some(hidden) and not hidden.glossary.names.is_empty() {
+        <GlossaryTable glossary={hidden.glossary}/>
+      }
+    </div>
+  </form>
+}
+
+// Returns none if it needs too many stand-ins.
+fn preview_of(typed: [TypedName], subject: Str, body: Str) -> HiddenQuestion? {
+  glossary.hide_question(typed_names.usable(typed), subject, body) catch _ { return none }
+}
+
+view QuestionFields(edit subject: Text, edit body: Text) {
+  <div>
+    <label>
+      "Subject"
+      <input name="subject" value={edit @subject} autocomplete="off" spellcheck="false"/>
+    </label>
+  </div>
+  <div class="pair">
+    <label>
+      "Topic"
+      <select name="topic" value="slow_query">
+        for topic in Topic.all key topic { <option value={topic.name}>{topic.label}</option> }
+      </select>
+    </label>
+    <label>
+      "Urgency"
+      <select name="urgency" value="normal">
+        for urgency in Urgency.all key urgency {
+          <option value={urgency.name}>"{urgency.label}: {urgency.meaning}"</option>
+        }
+      </select>
+    </label>
+  </div>
+  <div>
+    <label>
+      "Question"
+      // Some browsers send what they spell-check to another company.
+      <textarea
+        class="writing tall"
+        name="body"
+        value={edit @body}
+        spellcheck="false"
+        placeholder="Say what's wrong, and paste the query, its plan or the error."
+      ></textarea>
+    </label>
+  </div>
+}

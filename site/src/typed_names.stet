@@ -1,0 +1,53 @@
+// Turns what a customer has typed or pasted in the name fields into private names.
+import ../../share/names { Kind, NameText, PrivateName }
+import ../../share/words
+
+// One chip in a field.
+pub data TypedName { text: Text, kind: Kind }
+
+// Quotes and brackets aren't part of a name. A table or a column may be qualified, as in
+// billing.invoices, and each part is then listed by itself, since a query may use it alone.
+pub fn read(text: Str, kind: Kind) -> List<TypedName> {
+  parts: List<Str> = if kind is :other { [text] } else { text.split('.').list() }
+  found = parts.map(without_outer_marks).filter(part => not part.is_empty())
+  if found.is_empty() { return [TypedName { text, kind }] }
+
+  var typed = List<TypedName>()
+  for at, part in found {
+    qualifiers_below = found.size - 1 - at
+    typed.push(TypedName { text: part, kind: qualifier_kind(kind, qualifiers_below) })
+  }
+
+  typed
+}
+
+// In schema.table.column, each part is one kind up from the next.
+table qualifier_kind(kind: Kind, steps_up: Int) -> Kind {
+  :of_column | 0 => :of_column
+  :of_column | 1 => :of_table
+  :of_table  | 0 => :of_table
+  _          | _ => :other
+}
+
+fn without_outer_marks(text: Str) -> Text {
+  runs = words.split(text)
+  first = runs.find_where(run => run.is_word) else return ""
+  last = runs.find_last_where(run => run.is_word) else return ""
+  words.join(runs[first..last + 1])
+}
+
+// Keeps only the first of each name, however it's capitalized.
+pub fn without_repeats(typed: [TypedName]) -> List<TypedName> {
+  var keys = Set<Text>()
+  typed.filter(name => keys.add(words.key(name.text)))
+}
+
+pub fn usable(typed: [TypedName]) -> List<PrivateName> {
+  typed.filter_map(name => PrivateName { text: try NameText.of(name.text), kind: name.kind })
+}
+
+// A name that can't be used wouldn't be hidden, so nothing is sent while there is one.
+pub fn problem(typed: [TypedName]) -> Text? {
+  name = try typed.first_where(name => not names.is_name(name.text))
+  "“{name.text.first_chars(40)}” can't be a name, which needs a letter or a digit, and has up to 128 characters and 10 words. Correct it or remove it."
+}

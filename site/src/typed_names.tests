@@ -1,0 +1,16 @@
+fn shown(text: Str, kind: Kind) -> List<Text> {
+  read(text, kind).map(name => "{name.kind.stem} {name.text}")
+}
+
+expect shown(each("orders", " \"orders\" ", "`orders`", "#orders"), :of_table) == ["table orders"]
+expect shown("[Order Details]", :of_table) == ["table Order Details"]
+expect shown("\"billing\".\"orders\"", :of_table) == ["name billing", "table orders"]
+expect shown("billing.orders.total", :of_column) == ["name billing", "table orders", "column total"]
+expect shown("db1.example.com.", :other) == ["name db1.example.com"]
+
+test "what can't be a name is kept, so that the customer is told" {
+  typed = read("orders", :of_table) + read(each("--", "x".repeat(129)[..]), :of_column)
+  expect usable(typed).size == 1 and problem(typed) is not none and problem(typed[..1]) is none
+}
+
+expect without_repeats(read("a", :of_table) + read("A", :other)) == read("a", :of_table)
