@@ -25,7 +25,9 @@ mark.is-other { background: var(--tint-5); color: var(--ink-5) }
 h1 { overflow-wrap: anywhere }
 .facts { display: flex; flex-wrap: wrap; align-items: center; gap: 0.25rem 0.9rem; margin-top: 0.5rem }
 .ticket { display: grid; grid-template-columns: minmax(0, 1fr) 20rem; align-items: start; gap: 1.5rem }
-.panel { display: grid; grid-template-columns: minmax(0, 1fr); gap: 0.6rem; padding: 1rem; border: 1px solid var(--border); border-radius: var(--radius); background: var(--sidebar) }
+.panel { display: grid; grid-template-columns: minmax(0, 1fr); gap: 0.6rem; padding: 1rem; border: 1px solid var(--border); border-radius: var(--radius); background: var(--card) }
+.panel.preview { background: var(--sidebar) }
+:is(.panel, .message, .hints, .sheet) > p { margin: 0 }
 .panel h2 { display: flex; align-items: center; gap: 0.45rem; font-size: 1rem }
 .panel > p.muted { font-size: 0.9em }
 .thread { display: grid; grid-template-columns: minmax(0, 1fr); gap: 1rem; margin: 0; padding: 0; list-style: none }
@@ -55,3 +57,9 @@ h1 { overflow-wrap: anywhere }
 .sheet h3 { overflow-wrap: anywhere }
 .sheet pre { margin: 0; padding: 0; border: 0; background: none; white-space: pre-wrap; overflow-wrap: anywhere; font-size: 0.9rem; line-height: 1.7 }
 .sheet pre mark { font-size: 1em }
+.hints { display: grid; grid-template-columns: minmax(0, 1fr); gap: 0.5rem; padding: 0.8rem 1rem; border: 1px dashed var(--border); border-radius: var(--radius); font-size: 0.92em }
+.hints.revealing { border: 1px solid var(--warning-mark); background: var(--warning-soft) }
+.hints.revealing strong { color: var(--warning) }
+.hints strong { display: flex; align-items: center; gap: 0.45rem }
+.hints .row { --gap: 0.4rem }
+button.word { max-width: 100%; overflow: hidden; font-family: var(--font-mono, monospace); font-weight: 400 }

@@ -146,3 +146,18 @@ test "a ticket is opened once, whatever the network does" with scenarios, test_t
     expect tab.address() == "/tickets/{only.id}"
   })
 }
+
+test "a word that would give a name away is pointed out, and one press hides it"
+    with scenarios, test_tabs {
+  play(() => {
+    tab = joined("ann").open_tab("/tickets/new")
+    tab.click("Try an example")
+    expect tab.texts(css(".revealing .word")) == ["idx_lab_results_taken"]
+    expect tab.texts(css(".others .word")) == ["patient_ref", "taken_at"]
+    tab.click("Hide idx_lab_results_taken")
+    tab.click("Hide all 2")
+    expect tab.count(css(".hints")) == 0
+    expect tab.has_text(css(".sheet"), "JOIN table_2 r ON r.column_3 = p.id")
+    expect tab.has_text(css(".sheet"), "We have name_1, but")
+  })
+}

@@ -6,7 +6,9 @@ import ../../share/glossary { HiddenQuestion }
 import ../../share/limits { Body, NameList, Subject }
 import ../../share/terms { Topic, Urgency }
 import ../../src/opening { Question }
+import ./example
 import ./glossary_table { GlossaryTable }
+import ./hint_list { HintList }
 import ./layout { Shell }
 import ./name_fields { NameFields }
 import ./preview { Preview }
@@ -43,6 +45,15 @@ view NewTicket() at "/tickets/new" in Shell {
         "Write with your real names. Engineers get stand-ins, and their answer comes back in your names."
       </p>
     </hgroup>
+    if @typed.is_empty() and @subject_text.is_blank() and @body_text.is_blank() {
+      <button
+        on.click={
+          (@typed, @subject_text, @body_text) = (example.names, example.subject, example.body)
+        }
+      >
+        "Try an example"
+      </button>
+    }
   </header>
   <form class="compose" data-never-store="" on.submit={send(form)}>
     // While a form's first button is disabled, Enter in a field can't send it before it's been
@@ -59,6 +70,11 @@ view NewTicket() at "/tickets/new" in Shell {
       <h2 class="step">"Check it, and send it"</h2>
       if @hidden is some(hidden) {
         <Preview glossary={hidden.glossary} subject={hidden.subject} body={hidden.body}/>
+        <HintList
+          glossary={hidden.glossary}
+          hidden={[hidden.subject, hidden.body]}
+          typed={edit @typed}
+        />
       } else {
         <p class="alert danger">{preview.too_many_names}</p>
       }

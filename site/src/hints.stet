@@ -1,0 +1,87 @@
+// Points out words that engineers would see, and that the customer may have meant to hide. These
+// are guesses, so the customer decides.
+import text_search
+import unicode
+import ../../share/glossary { Glossary }
+import ../../share/names { Kind, PrivateName }
+import ../../share/words { Run }
+import ./blocks
+import ./sql_words
+
+// A word is revealing if it gives away some or all of a name that's listed.
+pub data Hint { key text: Text, kind: Kind, is_revealing: Bool }
+
+// `hidden` are texts as engineers would get them. Each word is given once.
+pub fn find(glossary: Glossary, hidden: [Text]) -> List<Hint> {
+  secrets = secrets_of(glossary.names)
+  var hints = Map<Text, Hint>()
+  for block in hidden.flat_map(text => blocks.split(text)) {
+    runs = words.split(block.text)
+    for at, run in runs {
+      if not run.is_word or glossary.swaps.has(run.text) { continue }
+      key = words.key(run.text)
+      if hints.has(key) or not names.is_name(run.text) or sql_words.has(key) { continue }
+      is_revealing = secrets.are_in(run.text)
+      if is_revealing or looks_like_a_name(runs, at, block.is_code) {
+        hints[key] = Hint { text: run.text, kind: likely_kind(runs, at), is_revealing }
+      }
+    }
+  }
+
+  hints.values()
+}
+
+// The words of the listed names, without capitals or accents.
+data Secrets { folded: List<Text> }
+
+fn secrets_of(listed: [PrivateName]) -> Secrets {
+  all = listed.flat_map(name => words.all_in(text_search.fold(name.text)))
+  Secrets { folded: all.filter(word => word.size > 1) }
+}
+
+// A short name such as `id` only counts between underscores, or `valid` would be pointed out.
+fn Secrets.are_in(self, word: Str) -> Bool {
+  folded = text_search.fold(word)
+  parts = folded.split('_').list()
+  @folded.any(secret => if secret.size >= 4 { folded.contains(secret) } else { parts.has(secret) })
+}
+
+fn looks_like_a_name(runs: [Run], at: Size, is_code: Bool) -> Bool {
+  word = runs[at].text
+  is_call = runs.get(at + 1)?.text.starts_with("(") == true
+  if word.char_count() < 3 or word[0] is '0'..='9' | '$' { return false }
+  if is_call and likely_kind(runs, at) is not :of_table { return false }
+  is_code or word.has('_') or is_camel_case(word) or introduces_a_table(word_before(runs, at))
+}
+
+fn is_camel_case(word: Str) -> Bool {
+  chars = word.char_list()
+  chars.find_where(unicode.is_lower) is some(first) and chars[first..].any(unicode.is_upper)
+}
+
+fn word_before(runs: [Run], at: Size) -> Text { runs.get(at - 2)?.text else "" }
+
+// Only capitals count outside of code, where "from" is usually English.
+fn introduces_a_table(word: Str) -> Bool { word is "FROM" | "JOIN" | "INTO" | "UPDATE" | "TABLE" }
+
+fn likely_kind(runs: [Run], at: Size) -> Kind {
+  before = word_before(runs, at).upper_ascii()
+  is_qualifier = runs.get(at + 1)?.text == "." and at + 2 < runs.size
+  if introduces_a_table(before) {
+    return if is_qualifier { :other } else { :of_table }
+  }
+
+  if runs.get(at - 1)?.text == "."
+      and introduces_a_table(word_before(runs, max(at - 2, 0)).upper_ascii()) {
+    return :of_table
+  }
+
+  is_index =
+    runs[at].text.lower_ascii().split('_').any(part => part is "idx" | "ix" | "pkey" | "fkey")
+  is_value = runs.get(at - 1)?.text.ends_with("'") == true
+  if is_index or is_value or before is "INDEX" | "USING" | "CONSTRAINT" {
+    :other
+  } else {
+    :of_column
+  }
+}

@@ -1,0 +1,38 @@
+import ../../share/names { NameText }
+
+fn hints_for(listed: [NameText], text: Str) -> List<Text> {
+  private = listed.map(name => PrivateName { text: name, kind: :of_table })
+  hidden = glossary.hide_question(private, "", text)
+  find(hidden.glossary, [hidden.body]).map(hint => {
+    if hint.is_revealing { "{hint.text}!" } else { "{hint.kind.stem} {hint.text}" }
+  })
+}
+
+test "a word that gives away a listed name is pointed out, once" {
+  expect hints_for(
+    ["patients"],
+    "patients, idx_patients_dob, IDX_PATIENTS_DOB, \\npatients, patients表",
+  ) == ["idx_patients_dob!", "npatients!", "patients表!"]
+  expect hints_for(["café"], "The cafe") == ["cafe!"]
+  expect hints_for(["id"], "A valid id, user_id") == ["user_id!"]
+}
+
+test "so is a word of a longer name, as when a comma was left out of the list" {
+  expect hints_for(["patients visits"], "It joins visits to patients.") == ["visits!", "patients!"]
+}
+
+test "names in a query are suggested with a likely kind, but keywords and functions aren't" {
+  query = "select p.dob, lower(surname) from clinic.patients p join visits on kind = 'oncology';"
+  expect hints_for([], query) == [
+    "column dob", "column surname", "name clinic", "table patients", "table visits", "column kind",
+    "name oncology",
+  ]
+  expect hints_for([], "INSERT INTO visits(id) VALUES (1000);") == ["table visits"]
+}
+
+test "in a sentence, only what's spelled like a name is suggested" {
+  expect hints_for([], "From the start, visit_date and lastSeen are slow in PostgreSQL FROM wards.")
+    == ["column visit_date", "column lastSeen", "table wards"]
+}
+
+test "any text can be searched" (text: Text) { _ = hints_for(["a b"], text) }

@@ -1,0 +1,21 @@
+// Words that are the database's own, in queries and in their plans, and so are nobody's secret.
+
+const listed = """
+  actual add aggregate all alter analyze and any append array asc avg begin between bigint bigserial
+  bitmap boolean btree buffers call cascade case cast char check column commit concurrently cond
+  conflict constraint cost count create cross current_date current_timestamp date day days decimal
+  default delete desc distinct double drop else end except execution exists explain false fetch
+  filter first float for foreign from full function gather grant group hash having heap hit ilike
+  include index inner insert int integer intersect interval into join json jsonb key last lateral
+  left like limit loop loops materialized max memory merge method min month mysql nested not nothing
+  null nulls numeric offset only order outer over parallel partition planning postgresql primary read
+  recheck recursive references reindex removed replace returning right rollback row rows scan select
+  seq serial set shared smallint sort sqlite sum table temp text then time timestamp timestamptz true
+  truncate union unique update using uuid vacuum values varchar view when where width window with
+  work_mem year
+  """
+
+const all = Set.of(listed.words().list().map(word => Text(word)))
+
+// `key` is in lower case.
+pub fn has(key: Str) -> Bool { all.has(key) or key.starts_with("pg_") }
