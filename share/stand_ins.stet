@@ -3,7 +3,8 @@
 // SQL mostly ignores capitals, and yet each spelling of a name has to come back as it was typed. So
 // the spellings of one name share a number, and each has a stand-in with capitals like its own.
 import unicode
-import ./words
+import ./names { Kind }
+import ./words { Run }
 
 pub type StandIn = Text where words.is_word(it)
 
@@ -53,4 +54,44 @@ fn with_capitals_of(spelling: Str, stand_in: Str) -> StandIn {
   }
 
   StandIn.of(styled) else panic("a stem and its numbers make one word")
+}
+
+// ## In an engineer's reply
+// These go by the stand-ins that a ticket has `used`, and never by what those stand for.
+
+// An engineer may write Table_1 where the ticket only has table_1, and it should still be swapped.
+pub fn respell(used: [Text], reply: Str) -> Text {
+  var first_spellings = Map<Text, Text>()
+  for stand_in in used {
+    _ = first_spellings.get_or_insert(stand_in.lower_ascii(), stand_in)
+  }
+
+  words.join(words.split(reply).map(run => {
+    if first_spellings.get(run.text.lower_ascii()) is some(known) and not used.has(run.text) {
+      Run { ..run, text: known }
+    } else {
+      run
+    }
+  }))
+}
+
+// The words that look like a stand-in, or have one inside them, and won't be swapped back.
+pub fn strays(used: [Text], reply: Str) -> List<Text> {
+  var found = Set<Text>()
+  for word in words.all_in(respell(used, reply)) {
+    if has_stem_and_number(word) and not used.has(word) { found.add(word) }
+  }
+
+  found.keys()
+}
+
+fn has_stem_and_number(word: Str) -> Bool {
+  lower = word.lower_ascii()
+  parts = lower.split('_').list()
+  for at in 1..parts.size {
+    is_stem = parts[at - 1] == literal_stem or Kind.all.any(kind => kind.stem == parts[at - 1])
+    if is_stem and parts[at].to_u64() is not none { return true }
+  }
+
+  false
 }

@@ -63,3 +63,8 @@ h1 { overflow-wrap: anywhere }
 .hints strong { display: flex; align-items: center; gap: 0.45rem }
 .hints .row { --gap: 0.4rem }
 button.word { max-width: 100%; overflow: hidden; font-family: var(--font-mono, monospace); font-weight: 400 }
+.composer { display: grid; grid-template-columns: minmax(0, 1fr); gap: 0.75rem; max-width: none }
+.composer > footer { align-items: center; justify-content: flex-start; margin: 0 }
+.composer .alert { overflow-wrap: anywhere }
+.inserts { --gap: 0.4rem; max-height: 6.5rem; overflow-y: auto }
+.inserts .plain { width: auto }

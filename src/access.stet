@@ -1,7 +1,7 @@
 // Who may see and do what. Queries and mutations get their rows from these functions, and don't
 // test the user themselves.
 import calls
-import server/backend { User }
+import server/backend { Staff, User }
 import server/private_rows { Private }
 import ../share/glossary { Glossary }
 import ./roles { Role }
@@ -42,4 +42,12 @@ pub fn own_glossary(db: State, user: User, id: Str) -> Glossary? {
   if not is_customer(user) { return none }
   stored = try db.glossaries.get(id)
   stored.read(private_rows.read_as(user.id))
+}
+
+// ## Engineers and admins
+// They all work on every ticket. The server only makes a `Staff` for one of them.
+
+pub fn desk_ticket(db: State, _staff: Staff, id: Str) -> Ticket {
+  db.tickets.get(id)
+    else fail calls.not_found("There's no such ticket. Its customer may have deleted it.")
 }

@@ -1,7 +1,9 @@
 // A ticket's conversation, which its customer and the engineers both get with stand-ins in it.
-import ../share/terms { Side }
+import calls { Seen }
+import server/backend { Tx }
+import ../share/terms { Side, Status }
 import ./account
-import ./state { State }
+import ./state { Message, State, Ticket }
 
 pub data Entry { key position: Int, side: Side, author: Text, body: Text, sent_at: Moment }
 
@@ -13,4 +15,27 @@ pub fn entries(db: State, ticket_id: Str) -> List<Entry> {
     body: message.body,
     sent_at: message.sent_at,
   })
+}
+
+pub fn check_open(ticket: Ticket) {
+  if ticket.status is :closed { fail calls.invalid("This ticket has been closed.") }
+}
+
+// Messages are only ever added, so their number tells whether someone has been shown them all.
+pub fn check_all_seen(db: State, ticket_id: Str, seen: Seen<Int>) {
+  seen.check_unchanged(
+    db.messages.count_under(ticket_id),
+    message: "There's a new message on this ticket. Read it, and then try again.",
+  )
+}
+
+// Adds a message, and saves the ticket as waiting for the other side.
+pub fn post(edit db: State, tx: Tx, id: Str, take ticket: Ticket, side: Side, body: Str) {
+  position = db.messages.count_under(id)
+  db.messages.insert((id, position), Message { side, author_id: tx.user_id, body, sent_at: tx.now })
+  status: Status = if side is :customer { :needs_reply } else { :answered }
+
+  // A customer who adds to their question keeps their place in the queue.
+  status_since = if status == ticket.status { ticket.status_since } else { tx.now }
+  db.tickets.put(id, Ticket { ..ticket, status, status_since, updated_at: tx.now })
 }

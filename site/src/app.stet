@@ -4,6 +4,7 @@ import calls { CallError }
 import site
 import ./layout { Layout }
 import ./account_screen
+import ./desk_ticket_screen
 import ./my_ticket_screen
 import ./my_tickets_screen
 import ./new_ticket_screen

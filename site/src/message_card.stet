@@ -6,12 +6,17 @@ import widgets/relative_time { RelativeTime }
 import widgets/toasts
 import ../../share/stand_ins { Swaps }
 import ../../share/swapping
+import ../../share/terms { Side }
 import ./blocks
 import ./marked_text { MarkedText }
 
 pub table Voice | label: Str | style: Literal {
   customer      | "Customer" | "from-customer"
   support       | "Support"  | "from-support"
+}
+
+pub fn Voice.of(side: Side) -> Voice {
+  if side is :customer { :customer } else { :support }
 }
 
 // `body` has stand-ins, and what's shown and copied has what `swaps` gives for them.

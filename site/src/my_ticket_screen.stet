@@ -1,13 +1,13 @@
 // One ticket, as its customer reads it.
 import icons { Icon }
-import widgets/relative_time { RelativeTime }
 import ../../share/glossary { Glossary }
 import ../../src/tickets
 import ./badges { StatusBadge }
 import ./glossary_table { GlossaryTable }
 import ./layout { Shell }
-import ./marked_text { MarkedText }
-import ./message_card { MessageCard }
+import ./marked_text
+import ./message_card { MessageCard, Voice }
+import ./ticket_heading { TicketHeading }
 
 view MyTicket(id: Text) at "/tickets/{id}" in Shell {
   live ticket = await Server.tickets.one(id)
@@ -19,18 +19,17 @@ view MyTicket(id: Text) at "/tickets/{id}" in Shell {
     marked_text.unswapped(@glossary.stand_ins())
   }
 
-  // The browser's history keeps the title, so it has no private name in it.
-  <title>"Ticket {id}"</title>
   <header>
-    <hgroup>
-      <h1><MarkedText text={@ticket.subject} swaps={@swaps}/></h1>
-      <p class="facts">
-        <StatusBadge status={@ticket.status} reader={:customer}/>
-        <span class="reference">{id}</span>
-        <span>"{@ticket.topic.label} · {@ticket.urgency.label}"</span>
-        <span>"Opened " <RelativeTime at={@ticket.opened_at} is_past={true}/></span>
-      </p>
-    </hgroup>
+    <TicketHeading
+      id={id}
+      subject={@ticket.subject}
+      swaps={@swaps}
+      topic={@ticket.topic}
+      urgency={@ticket.urgency}
+      opened_at={@ticket.opened_at}
+    >
+      <StatusBadge status={@ticket.status} reader={:customer}/>
+    </TicketHeading>
     if @ticket.glossary is not none { <ReadingSwitch shows_real={edit @shows_real}/> }
   </header>
   <div class="ticket">
@@ -39,7 +38,7 @@ view MyTicket(id: Text) at "/tickets/{id}" in Shell {
         for entry in @ticket.entries {
           <MessageCard
             author={entry.author}
-            voice={if entry.side is :customer { :customer } else { :support }}
+            voice={Voice.of(entry.side)}
             sent_at={entry.sent_at}
             body={entry.body}
             swaps={@swaps}

@@ -1,0 +1,56 @@
+// One ticket, as engineers read it.
+import icons { Icon }
+import ../../src/desk
+import ./badges { StatusBadge }
+import ./layout { Shell }
+import ./marked_text
+import ./message_card { MessageCard, Voice }
+import ./reply_form { ReplyForm }
+import ./ticket_heading { TicketHeading }
+
+view DeskTicketScreen(id: Text) at "/queue/{id}" in Shell {
+  live ticket = await Server.desk.ticket(id)
+  live swaps = marked_text.unswapped(@ticket.stand_ins)
+
+  <header>
+    <TicketHeading
+      id={id}
+      subject={@ticket.subject}
+      swaps={@swaps}
+      topic={@ticket.topic}
+      urgency={@ticket.urgency}
+      opened_at={@ticket.opened_at}
+    >
+      <StatusBadge status={@ticket.status} reader={:support}/>
+    </TicketHeading>
+  </header>
+  <div class="ticket">
+    <div class="stack">
+      <ol class="thread">
+        for entry in @ticket.entries {
+          <MessageCard
+            author={entry.author}
+            voice={Voice.of(entry.side)}
+            sent_at={entry.sent_at}
+            body={entry.body}
+            swaps={@swaps}
+          />
+        }
+      </ol>
+      <ReplyForm ticket={@ticket}/>
+    </div>
+    <aside class="stack"><AboutStandIns/></aside>
+  </div>
+}
+
+view AboutStandIns() {
+  <section class="panel">
+    <h2><Icon name={icons.venetian_mask}/>"About stand-ins"</h2>
+    <p class="muted">
+      "The customer's private names have been replaced. Write with the stand-ins, and they get your answer in their own names."
+    </p>
+    <p class="muted">
+      "table_1, TABLE_1 and Table_1_2 are one name, typed with different capitals. word_1 is a word of theirs that looked like a stand-in."
+    </p>
+  </section>
+}

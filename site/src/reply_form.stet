@@ -1,0 +1,87 @@
+// Where an engineer writes to the customer.
+import browser
+import calls
+import icons { Icon }
+import ../../share/stand_ins
+import ../../share/words
+import ../../src/desk { DeskTicket }
+import ./marked_text { Mark }
+
+pub view ReplyForm(ticket: DeskTicket) {
+  var draft = ""
+  live decision = calls.deciding_on(Int(ticket.entries.size))
+
+  <form
+    class="composer"
+    key={ticket.id}
+    on.submit={
+      await Server.desk.reply(ticket.id, @decision.seen, form)
+      @draft = ""
+    }
+  >
+    <DeskField id="reply" label="Reply" ticket={ticket} draft={edit @draft}/>
+    <StrayWarning ticket={ticket} draft={@draft}/>
+    <footer>
+      <button class="primary"><Icon name={icons.send}/>"Send reply"</button>
+      <span class="muted">"{ticket.customer} reads it with their own names."</span>
+    </footer>
+  </form>
+}
+
+// A text field, with buttons that type a stand-in or a block of SQL at the caret.
+view DeskField(id: HtmlName, label: Str, ticket: DeskTicket, edit draft: Text) {
+  var field: HTMLTextAreaElement? = none
+
+  fn insert(before_caret: Str, after_caret: Str = "") {
+    textarea = @field else return
+    head = String.slice(@draft, 0, textarea.selection_start) + before_caret
+    tail = String.slice(@draft, textarea.selection_end, @draft.utf16_size())
+    @draft = head + after_caret + tail
+    Window.focus(id)
+    Window.place_caret(id, head)
+  }
+
+  <div>
+    <textarea
+      id={id}
+      class="writing"
+      name="body"
+      aria-label={label}
+      value={edit @draft}
+      on.mount={@field = element}
+    ></textarea>
+  </div>
+  <div class="row inserts">
+    <button type="button" class="small" on.click={insert("\n```sql\n", "\n```\n")}>
+      <Icon name={icons.code}/>
+      "SQL block"
+    </button>
+    for stand_in in ticket.stand_ins {
+      <button
+        type="button"
+        class="plain"
+        aria-label="Insert {stand_in}"
+        on.click={insert(stand_in)}
+      >
+        <Mark stand_in={stand_in} text={stand_in}/>
+      </button>
+    }
+  </div>
+}
+
+view StrayWarning(ticket: DeskTicket, draft: Str) {
+  // The customer may really have a table that's called table_1.
+  live customers_words = Set.of(
+    words.all_in(ticket.subject) + ticket.entries
+      .filter(entry => entry.side is :customer)
+      .flat_map(entry => words.all_in(entry.body))
+  )
+  live strays =
+    stand_ins.strays(ticket.stand_ins, draft).filter(word => not @customers_words.has(word))
+
+  if not @strays.is_empty() {
+    <p class="alert warning" role="status">
+      "Only this ticket's stand-ins are swapped back, and only as whole words. The customer will read these as they are: {@strays.join(", ")}"
+    </p>
+  }
+}

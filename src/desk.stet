@@ -1,0 +1,53 @@
+// What engineers do with a ticket. Nothing here reads a private name.
+import calls { Seen }
+import server/backend { Staff, Tx }
+import ../share/limits { Body }
+import ../share/stand_ins
+import ../share/terms { Status, Topic, Urgency }
+import ./access
+import ./account
+import ./state { State }
+import ./threads { Entry }
+
+pub data DeskTicket {
+  id: Text,
+  subject: Text,
+  customer: Text,
+  topic: Topic,
+  urgency: Urgency,
+  status: Status,
+  opened_at: Moment,
+  stand_ins: List<Text>,
+  entries: List<Entry>,
+}
+
+export query ticket(staff: Staff, db: State, id: Text) -> DeskTicket {
+  saved = access.desk_ticket(db, staff, id)
+  DeskTicket {
+    id,
+    subject: saved.subject,
+    customer: account.name_of(db, saved.customer_id),
+    topic: saved.topic,
+    urgency: saved.urgency,
+    status: saved.status,
+    opened_at: saved.opened_at,
+    stand_ins: saved.stand_ins,
+    entries: threads.entries(db, id),
+  }
+}
+
+// `seen` is how many messages the engineer was shown. A reply takes the ticket out of the queue, so
+// one that crossed with a follow-up would leave that unread.
+export mutation reply(
+  staff: Staff,
+  edit db: State,
+  edit tx: Tx,
+  id: Text,
+  seen: Seen<Int>,
+  body: Body,
+) {
+  saved = access.desk_ticket(db, staff, id)
+  threads.check_open(saved)
+  threads.check_all_seen(db, id, seen)
+  threads.post(edit db, tx, id, saved, :support, stand_ins.respell(saved.stand_ins, body))
+}

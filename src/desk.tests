@@ -1,0 +1,83 @@
+import calls { ExportCall }
+import test_tabs { css }
+import server/scenarios { TestClient, becomes_true }
+import ./account { joined }
+import ./main { play }
+import ./opening { ask_about_patients }
+import ./people { invited }
+
+pub fn engineer(name: Str) -> TestClient { invited(name, :engineer).0 }
+
+// A reply from someone who has read the whole ticket.
+pub fn replying(staff: TestClient, id: Str, body: Body) -> ExportCall<()> {
+  Server.desk.reply(id, Seen.of(Int(staff.send(Server.desk.ticket(id)).entries.size)), body)
+}
+
+test "an engineer answers in stand-ins, and the customer copies it with their names"
+    with scenarios, test_tabs {
+  play(() => {
+    ann = joined("ann")
+    id = ask_about_patients(ann)
+    (theirs, ours) = (ann.open_tab("/tickets/{id}"), engineer("eve").open_tab("/queue/{id}"))
+    expect ours.texts(css("h1")) == ["table_1 is slow"]
+    expect ours.texts(css(".inserts mark")) == ["table_1", "column_1"]
+    ours.type("Reply", "Table_1 needs an index.\n\nCREATE INDEX ON table_1 (COLUMN_1);")
+    ours.click("Send reply")
+    expect ours.is_visible("Waiting on customer") and ours.value("Reply") == ""
+
+    expect becomes_true(15s, () => theirs.is_visible("Answered"))
+    expect theirs.texts(css(".from-support .prose")) == ["patients needs an index."]
+    theirs.click(css(".from-support button[aria-label='Copy code']"))
+    expect theirs.copied() == "CREATE INDEX ON patients (hiv_status);"
+    for name in ["patients", "hiv_status", "visits"] {
+      expect not ours.received_text().contains(name)
+    }
+  })
+}
+
+test "an engineer inserts stand-ins, and is warned of words that won't be swapped back"
+    with scenarios, test_tabs {
+  play(() => {
+    tab = engineer("eve").open_tab("/queue/{ask_about_patients(joined("ann"))}")
+    tab.type("Reply", "Vacuum ")
+    tab.click("Insert table_1")
+    expect tab.value("Reply") == "Vacuum table_1" and tab.count(css(".alert")) == 0
+    tab.type("Reply", "Join TABLE_1 to table_2 with idx_column_1")
+    expect tab.has_text(css(".alert"), "as they are: table_2, idx_column_1")
+  })
+}
+
+test "a reply that guesses at a private name is saved as it was written" with scenarios {
+  play(() => {
+    (id, eve) = (ask_about_patients(joined("ann")), engineer("eve"))
+    eve.send(replying(eve, id, "Is it patients, visits or orders?"))
+    expect eve.send(Server.desk.ticket(id)).entries[1].body == "Is it patients, visits or orders?"
+  })
+}
+
+test "of two engineers who answer at once, the second is asked to read the first"
+    with scenarios, test_tabs {
+  play(() => {
+    (id, eve) = (ask_about_patients(joined("ann")), engineer("eve"))
+    tab = engineer("fay").open_tab("/queue/{id}")
+    tab.type("Reply", "Try an index.")
+    tab.set_network(:late_request(2s))
+    tab.click("Send reply")
+    eve.send(replying(eve, id, "Try ANALYZE."))
+    expect becomes_true(10s, () => tab.has_text(css("body"), "There's a new message"))
+    expect tab.value("Reply") == "Try an index." and tab.count(css(".message")) == 2
+
+    tab.set_network(:ok)
+    tab.click("Send reply")
+    expect becomes_true(10s, () => tab.count(css(".message")) == 3)
+  })
+}
+
+test "a customer can't use the engineers' desk, even for their own ticket" with scenarios {
+  play(() => {
+    ann = joined("ann")
+    id = ask_about_patients(ann)
+    expect ann.send(Server.desk.ticket(id)) fails e and e.kind is :forbidden
+    expect ann.send(Server.desk.reply(id, Seen.of(1), "Hello")) fails e and e.kind is :forbidden
+  })
+}
