@@ -2,6 +2,7 @@
 // test the user themselves.
 import calls
 import server/backend { Staff, User }
+import server/members { Member }
 import server/private_rows { Private }
 import ../share/glossary { Glossary }
 import ./roles { Role }
@@ -50,4 +51,8 @@ pub fn own_glossary(db: State, user: User, id: Str) -> Glossary? {
 pub fn desk_ticket(db: State, _staff: Staff, id: Str) -> Ticket {
   db.tickets.get(id)
     else fail calls.not_found("There's no such ticket. Its customer may have deleted it.")
+}
+
+pub fn works_the_desk(member: Member) -> Bool {
+  member.role >= Role.engineer.rank() and not member.disabled and not member.invited
 }

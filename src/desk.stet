@@ -6,6 +6,7 @@ import ../share/stand_ins
 import ../share/terms { Status, Topic, Urgency }
 import ./access
 import ./account
+import ./assigning { Colleague }
 import ./state { State }
 import ./threads { Entry }
 
@@ -16,6 +17,7 @@ pub data DeskTicket {
   topic: Topic,
   urgency: Urgency,
   status: Status,
+  assignee: Colleague?,
   opened_at: Moment,
   stand_ins: List<Text>,
   entries: List<Entry>,
@@ -30,6 +32,7 @@ export query ticket(staff: Staff, db: State, id: Text) -> DeskTicket {
     topic: saved.topic,
     urgency: saved.urgency,
     status: saved.status,
+    assignee: saved.assignee_id.map(it => assigning.colleague(db, staff, it)),
     opened_at: saved.opened_at,
     stand_ins: saved.stand_ins,
     entries: threads.entries(db, id),
@@ -46,8 +49,9 @@ export mutation reply(
   seen: Seen<Int>,
   body: Body,
 ) {
-  saved = access.desk_ticket(db, staff, id)
+  var saved = access.desk_ticket(db, staff, id)
   threads.check_open(saved)
   threads.check_all_seen(db, id, seen)
+  if saved.assignee_id is none { saved.assignee_id = staff.id }
   threads.post(edit db, tx, id, saved, :support, stand_ins.respell(saved.stand_ins, body))
 }

@@ -22,6 +22,7 @@ pub data Ticket {
   stand_ins: List<Text>,  // Those that the customer's texts have used.
   status: Status = :needs_reply,
   status_since: Moment,
+  assignee_id: Text? = none,
   opened_at: Moment,
   updated_at: Moment,
 }

@@ -1,6 +1,8 @@
 // One ticket, as engineers read it.
 import icons { Icon }
+import ../../src/assigning
 import ../../src/desk
+import ./assignment { Assignment }
 import ./badges { StatusBadge }
 import ./layout { Shell }
 import ./marked_text
@@ -10,6 +12,7 @@ import ./ticket_heading { TicketHeading }
 
 view DeskTicketScreen(id: Text) at "/queue/{id}" in Shell {
   live ticket = await Server.desk.ticket(id)
+  live colleagues = await Server.assigning.colleagues()
   live swaps = marked_text.unswapped(@ticket.stand_ins)
 
   <header>
@@ -39,7 +42,10 @@ view DeskTicketScreen(id: Text) at "/queue/{id}" in Shell {
       </ol>
       <ReplyForm ticket={@ticket}/>
     </div>
-    <aside class="stack"><AboutStandIns/></aside>
+    <aside class="stack">
+      <Assignment ticket={@ticket} colleagues={@colleagues}/>
+      <AboutStandIns/>
+    </aside>
   </div>
 }
 
