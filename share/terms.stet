@@ -23,3 +23,12 @@ pub table Status | for_customer: Str     | for_staff: Str {
 }
 
 pub type Side = customer | support
+
+// The lists that engineers work from.
+pub table Tray | label: Str            | default_sort: Str | when_empty: Str {
+  needs_reply  | "Needs a reply"       | "urgency"         | "Nobody is waiting for a reply."
+  mine         | "Mine"                | "status"          | "No open ticket is assigned to you."
+  answered     | "Waiting on customer" | "since"           | "No ticket is waiting on a customer."
+  closed       | "Closed"              | "-since"          | "No ticket has been closed yet."
+  everything   | "All"                 | "-since"          | "No ticket has been opened yet."
+}

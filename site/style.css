@@ -68,3 +68,8 @@ button.word { max-width: 100%; overflow: hidden; font-family: var(--font-mono, m
 .composer .alert { overflow-wrap: anywhere }
 .inserts { --gap: 0.4rem; max-height: 6.5rem; overflow-y: auto }
 .inserts .plain { width: auto }
+
+/* Lists of tickets */
+.count { color: var(--muted-foreground); font-variant-numeric: tabular-nums }
+.under { display: block; color: var(--muted-foreground); font-weight: 400 }
+.row-link { font-weight: 500; overflow-wrap: anywhere }

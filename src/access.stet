@@ -5,6 +5,7 @@ import server/backend { Staff, User }
 import server/members { Member }
 import server/private_rows { Private }
 import ../share/glossary { Glossary }
+import ../share/terms { Status, Tray }
 import ./roles { Role }
 import ./state { State, Ticket }
 
@@ -51,6 +52,34 @@ pub fn own_glossary(db: State, user: User, id: Str) -> Glossary? {
 pub fn desk_ticket(db: State, _staff: Staff, id: Str) -> Ticket {
   db.tickets.get(id)
     else fail calls.not_found("There's no such ticket. Its customer may have deleted it.")
+}
+
+// Each is paired with its id.
+pub fn tray_tickets(db: State, staff: Staff, tray: Tray) -> List<(Text, Ticket)> {
+  if status_of(tray) is some(status) {
+    db.tickets.all_with_key(it => it.status, Int(status)).to_list()
+  } else if tray is :mine {
+    db.tickets.all_with_key(it => it.open_with, staff.id).to_list()
+  } else {
+    db.tickets.all().to_list()
+  }
+}
+
+pub fn tray_size(db: State, staff: Staff, tray: Tray) -> Int {
+  if status_of(tray) is some(status) {
+    db.tickets.count_by(it => it.status, Int(status))
+  } else if tray is :mine {
+    db.tickets.count_by(it => it.open_with, staff.id)
+  } else {
+    db.tickets.size()
+  }
+}
+
+table status_of(tray: Tray) -> Status? {
+  :needs_reply         => :needs_reply
+  :answered            => :answered
+  :closed              => :closed
+  :mine or :everything => none
 }
 
 pub fn works_the_desk(member: Member) -> Bool {

@@ -7,6 +7,7 @@ import ./assigning
 import ./desk
 import ./opening
 import ./people
+import ./queue
 import ./reset
 import ./state { database }
 import ./tickets
@@ -25,6 +26,7 @@ pub fn add(edit router: backend.Router) {
   desk.add_routes(edit router)
   opening.add_routes(edit router)
   people.add_routes(edit router)
+  queue.add_routes(edit router)
   reset.add_routes(edit router)
   tickets.add_routes(edit router)
   backend.add_sign_out(edit router, database)

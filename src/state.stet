@@ -30,10 +30,18 @@ pub data Ticket {
 // The question, a follow-up or a reply, as engineers see it.
 pub data Message { side: Side, author_id: Text, body: Text, sent_at: Moment }
 
-pub data TicketIndexes { customer: store.Index<Text> }
+pub data TicketIndexes {
+  customer: store.Index<Text>,
+  status: store.Index<Int>,
+  open_with: store.Index<Text>,
+}
 
 pub TicketIndexes is store.Indexes<Text, Ticket> {
-  fn add_keys(edit self, _id: Text, ticket: Ticket) { @customer.add(ticket.customer_id) }
+  fn add_keys(edit self, _id: Text, ticket: Ticket) {
+    @customer.add(ticket.customer_id)
+    @status.add(Int(ticket.status))
+    if ticket.assignee_id is some(id) and ticket.status is not :closed { @open_with.add(id) }
+  }
 }
 
 pub type State {

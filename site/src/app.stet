@@ -9,6 +9,7 @@ import ./my_ticket_screen
 import ./my_tickets_screen
 import ./new_ticket_screen
 import ./people_screen
+import ./queue_screen
 import ./reset_screens
 import ./sign_in { SignInForm }
 

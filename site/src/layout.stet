@@ -33,14 +33,17 @@ pub view Shell(children: view()) in Layout {
     <header>
       <a class="brand" href="/"><Icon name={icons.venetian_mask}/>"Stand-in Desk"</a>
       <nav>
-        <a href="/" aria-current={current_if(["", "tickets"])}>
-          <Icon name={icons.inbox}/>
-          "Tickets"
-        </a>
         if @is_staff {
+          <a href="/queue" aria-current={current_if(["queue"])}>
+            <Icon name={icons.inbox}/>"Queue"
+          </a>
           <a href="/people" aria-current={current_if(["people"])}>
             <Icon name={icons.users}/>
             "People"
+          </a>
+        } else {
+          <a href="/" aria-current={current_if(["", "tickets"])}>
+            <Icon name={icons.inbox}/>"Tickets"
           </a>
         }
       </nav>

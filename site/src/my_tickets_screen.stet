@@ -1,14 +1,25 @@
 // A customer's own tickets.
 import icons { Icon }
+import router
 import extra/data_table
 import widgets/relative_time { RelativeTime }
+import ../../src/account
 import ../../src/tickets
 import ./badges { StatusBadge }
 import ./layout { Shell }
 
 view MyTickets() at "/" in Shell {
   live mine = await Server.tickets.mine()
+  live is_staff = await Server.account.is_staff()
 
+  // Everyone signs in at this address, and staff have no tickets of their own.
+  task go_to_queue {
+    run while @is_staff
+
+    router.replace("/queue")
+  }
+
+  if @is_staff { return }
   <title>"Your tickets"</title>
   <header>
     <h1>"Your tickets"</h1>

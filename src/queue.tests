@@ -1,0 +1,66 @@
+import test_tabs { BrowserTab, css }
+import server/scenarios { TestClient, becomes_true, wait }
+import ../share/names { tables }
+import ./account { joined }
+import ./desk { engineer, replying }
+import ./main { play }
+import ./opening { ask_about_patients, asking }
+
+// Four tickets are opened an hour apart, and Eve, whom it returns, answers the last.
+fn busy_morning() -> TestClient {
+  (ann, bo, eve) = (joined("ann"), joined("bo"), engineer("eve"))
+  _ = ann.send(asking([], "Low", "Whenever", :low))
+  wait(1h)
+  _ = bo.send(asking([], "Older", "A deadlock"))
+  wait(1h)
+  _ = ann.send(asking(tables(["patients"]), "Newer", "patients has a deadlock"))
+  wait(1h)
+  _ = bo.send(asking([], "Urgent", "It's down", :urgent))
+  eve.send(replying(eve, ann.send(asking([], "Answered", "Hello")), "Hello"))
+  eve
+}
+
+fn subjects(tab: BrowserTab) -> List<Text> { tab.texts(css("a.row-link")) }
+
+test "the queue has the most urgent first, and then whoever has waited longest"
+    with scenarios, test_tabs {
+  play(() => {
+    tab = busy_morning().open_tab("/")
+    expect tab.address() == "/queue"
+    expect tab.texts(css("[role=tab]"))
+      == ["Needs a reply 4", "Mine 1", "Waiting on customer 1", "Closed 0", "All 5"]
+    expect subjects(tab) == ["Urgent", "Older", "Newer", "Low"]
+    expect tab.texts(css("td time")) == ["now", "2 hours ago", "1 hour ago", "3 hours ago"]
+    tab.click("Urgency")
+    expect subjects(tab) == ["Low", "Older", "Newer", "Urgent"]
+    tab.click("Customer")
+    expect subjects(tab) == ["Low", "Newer", "Older", "Urgent"]
+
+    tab.click("Mine 1")
+    expect subjects(tab) == ["Answered"] and tab.has_text(css("tbody"), "eve")
+    tab.click("Closed 0")
+    expect tab.is_visible("No ticket has been closed yet.")
+  })
+}
+
+test "a search finds what engineers can read, and never a private name" with scenarios, test_tabs {
+  play(() => {
+    tab = busy_morning().open_tab("/queue")
+    for (typed, found) in [("DEADLOCK", 2), ("deadlock ann", 1), ("patients", 0), ("table_1", 1)] {
+      tab.type("Search tickets", typed)
+      wait(2s)
+      expect subjects(tab).size == found
+    }
+  })
+}
+
+test "a new ticket appears in a queue that's already open" with scenarios, test_tabs {
+  play(() => {
+    tab = engineer("eve").open_tab("/queue")
+    expect tab.is_visible("Nobody is waiting for a reply.")
+    _ = ask_about_patients(joined("ann"))
+    expect becomes_true(15s, () => subjects(tab) == ["table_1 is slow"])
+    tab.click("table_1 is slow")
+    expect tab.has_text(css(".message"), "SELECT column_1 FROM table_1;")
+  })
+}
