@@ -2,6 +2,7 @@
 import ./names { PrivateName }
 
 pub const max_names = 500
+pub const too_many_names = "That's more private names than one ticket can hold."
 
 pub type Subject = Text
   where not it.is_blank() and it.char_count() <= 150, "Enter a subject of up to 150 characters."

@@ -1,8 +1,9 @@
 import server/access_test { Customer }
 import server/scenarios { anonymous }
 import server/two_worlds
-import ../share/names { tables }
+import ../share/names { Kind, PrivateName }
 import ./account { joined, signed_in }
+import ./follow_ups { following_up }
 import ./main { play }
 import ./opening { asking }
 import ./people { invited }
@@ -45,7 +46,9 @@ fn set_up_users(name: Str) -> Customer {
   expect signed_out.post("/_calls/sign_out", "").status() == 204
   ((clerk, _), (leaver, leaver_id)) =
     (invited("clerk-{name}", :engineer), invited("left-{name}", :engineer))
-  _ = user.send(asking(tables(["{name}_secrets"]), "From {name}", "{name} has {name}_secrets"))
+  listed = Kind.all.map(kind => PrivateName { text: "{name}_{kind.stem}", kind })
+  id = user.send(asking(listed, "From {name}", "{name} has {name}_table"))
+  user.send(following_up(user, id, "{name} has {name}_column", added: listed))
   Customer {
     people: [user],
     staff: [copy admin, copy clerk],  // They may see every user's data.

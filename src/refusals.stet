@@ -1,9 +1,8 @@
 // The refusals that several mutations give.
 import calls { CallError }
+import ../share/limits
 
-pub fn too_many_names() -> CallError {
-  calls.invalid("That's more private names than one ticket can hold.")
-}
+pub fn too_many_names() -> CallError { calls.invalid(limits.too_many_names) }
 
 pub fn not_as_previewed() -> CallError {
   calls.invalid("Nothing was sent, because the stand-ins have changed. Check the preview again.")

@@ -5,6 +5,7 @@ import ./account
 import ./account_mail
 import ./assigning
 import ./desk
+import ./follow_ups
 import ./opening
 import ./people
 import ./queue
@@ -24,6 +25,7 @@ pub fn add(edit router: backend.Router) {
   account.add_routes(edit router)
   assigning.add_routes(edit router)
   desk.add_routes(edit router)
+  follow_ups.add_routes(edit router)
   opening.add_routes(edit router)
   people.add_routes(edit router)
   queue.add_routes(edit router)

@@ -3,6 +3,7 @@ import icons { Icon }
 import ../../share/glossary { Glossary }
 import ../../src/tickets
 import ./badges { StatusBadge }
+import ./follow_up_form { FollowUpForm }
 import ./glossary_table { GlossaryTable }
 import ./layout { Shell }
 import ./marked_text
@@ -45,6 +46,11 @@ view MyTicket(id: Text) at "/tickets/{id}" in Shell {
           />
         }
       </ol>
+      <FollowUpForm
+        id={id}
+        glossary={@glossary}
+        earlier={[@ticket.subject] + @ticket.entries.map(entry => entry.body)}
+      />
     </div>
     <aside class="stack">
       <section class="panel">

@@ -3,7 +3,7 @@ import calls
 import icons { Icon }
 import router
 import ../../share/glossary { HiddenQuestion }
-import ../../share/limits { Body, NameList, Subject }
+import ../../share/limits { Body, Subject }
 import ../../share/terms { Topic, Urgency }
 import ../../src/opening { Question }
 import ./example
@@ -29,9 +29,8 @@ view NewTicket() at "/tickets/new" in Shell {
   action send(subject: Subject, body: Body, topic: Topic, urgency: Urgency) {
     skip if running
 
-    if typed_names.problem(@typed) is some(problem) { fail calls.invalid(problem) }
-    names = NameList.of(typed_names.usable(@typed)) else fail calls.invalid(preview.too_many_names)
-    shown = @hidden else fail calls.invalid(preview.too_many_names)
+    names = typed_names.to_send(@typed)
+    shown = @hidden else fail calls.invalid(limits.too_many_names)
     previewed = opening.Preview { subject: shown.subject, body: shown.body }
     id = await Server.opening.open(Question { topic, urgency, names, subject, body }, previewed)
     router.push("/tickets/{id}")
@@ -56,9 +55,7 @@ view NewTicket() at "/tickets/new" in Shell {
     }
   </header>
   <form class="compose" data-never-store="" on.submit={send(form)}>
-    // While a form's first button is disabled, Enter in a field can't send it before it's been
-    // read.
-    <button hidden disabled></button>
+    <preview.NoSendingByEnter/>
     <div class="stack">
       <h2 class="step">"List your private names"</h2>
       <p class="muted">"Type or paste them, with commas between. Capitals don't matter."</p>
@@ -76,7 +73,7 @@ view NewTicket() at "/tickets/new" in Shell {
           typed={edit @typed}
         />
       } else {
-        <p class="alert danger">{preview.too_many_names}</p>
+        <p class="alert danger">{limits.too_many_names}</p>
       }
       <button class="primary"><Icon name={icons.send}/>"Send to support"</button>
       if @hidden is some(hidden) and not hidden.glossary.names.is_empty() {

@@ -36,4 +36,6 @@ pub view Preview(glossary: Glossary, subject: Str = "", body: Str) {
   </section>
 }
 
-pub const too_many_names = "That's more private names than one ticket can hold."
+// Draw this first in a form. While a form's first button is disabled, Enter in a field can't send
+// it before its preview has been read.
+pub view NoSendingByEnter() { <button hidden disabled>"Not yet"</button> }

@@ -1,4 +1,6 @@
 // Turns what a customer has typed or pasted in the name fields into private names.
+import calls
+import ../../share/limits { NameList }
 import ../../share/names { Kind, NameText, PrivateName }
 import ../../share/words
 
@@ -47,6 +49,11 @@ pub fn usable(typed: [TypedName]) -> List<PrivateName> {
 }
 
 // A name that can't be used wouldn't be hidden, so nothing is sent while there is one.
+pub fn to_send(typed: [TypedName]) -> NameList {
+  if problem(typed) is some(message) { fail calls.invalid(message) }
+  NameList.of(usable(typed)) else fail calls.invalid(limits.too_many_names)
+}
+
 pub fn problem(typed: [TypedName]) -> Text? {
   name = try typed.first_where(name => not names.is_name(name.text))
   "“{name.text.first_chars(40)}” can't be a name, which needs a letter or a digit, and has up to 128 characters and 10 words. Correct it or remove it."

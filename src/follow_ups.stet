@@ -1,0 +1,42 @@
+// How a customer writes again on their ticket.
+import calls
+import server/backend { Tx, User }
+import server/private_rows { Private }
+import ../share/limits { Body, NameList }
+import ../share/names
+import ./access
+import ./refusals
+import ./state { State }
+import ./threads
+
+// Each follow-up is checked against all that came before it, and this bounds that work.
+const max_messages = 200
+
+// `added` are more private names, and `previewed` is what the customer was shown that engineers
+// would get. A message that has arrived since can change which stand-ins are free.
+export mutation send(
+  user: User,
+  edit db: State,
+  edit tx: Tx,
+  id: Text,
+  added: NameList,
+  body: Body,
+  previewed: Text,
+) {
+  var ticket = access.own_ticket(db, user, id)
+  threads.check_open(ticket)
+  earlier = [ticket.subject] + db.messages.all().under(id).values().map(message => message.body)
+  if earlier.size > max_messages {
+    fail calls.invalid("This ticket has {max_messages} messages. Please open a new one.")
+  }
+
+  glossary = access.own_glossary(db, user, id) else panic("an open ticket has its names")
+  fresh = names.not_yet_in(glossary.names, added)
+  if glossary.names.size + fresh.size > limits.max_names { fail refusals.too_many_names() }
+  hidden = glossary.hide_follow_up(fresh, body, earlier) catch _ { fail refusals.too_many_names() }
+  if hidden.body != previewed { fail refusals.not_as_previewed() }
+
+  ticket.stand_ins = hidden.glossary.stand_ins()
+  db.glossaries.put(id, Private(user.id, hidden.glossary))
+  threads.post(edit db, tx, id, ticket, :customer, hidden.body)
+}
