@@ -73,3 +73,6 @@ button.word { max-width: 100%; overflow: hidden; font-family: var(--font-mono, m
 .count { color: var(--muted-foreground); font-variant-numeric: tabular-nums }
 .under { display: block; color: var(--muted-foreground); font-weight: 400 }
 .row-link { font-weight: 500; overflow-wrap: anywhere }
+
+/* Notes look unlike anything that a customer gets, so that nobody writes in the wrong box. */
+.message.is-note, .composer.is-note .writing { border: 1px dashed var(--warning-mark); background: var(--warning-soft) }

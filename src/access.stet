@@ -7,7 +7,7 @@ import server/private_rows { Private }
 import ../share/glossary { Glossary }
 import ../share/terms { Status, Tray }
 import ./roles { Role }
-import ./state { State, Ticket }
+import ./state { Note, State, Ticket }
 
 // ## Customers
 // Someone who has become an engineer is no longer one, even for the tickets that they opened.
@@ -80,6 +80,12 @@ table status_of(tray: Tray) -> Status? {
   :answered            => :answered
   :closed              => :closed
   :mine or :everything => none
+}
+
+// The only way to a ticket's notes. Each is paired with its position.
+pub fn notes(db: State, _staff: Staff, id: Str) -> List<(Int, Note)> {
+  reader = private_rows.read_as(state.notes_owner)
+  db.notes.all().under(id).to_list().filter_map(((key, stored)) => (key.1, try stored.read(reader)))
 }
 
 pub fn works_the_desk(member: Member) -> Bool {

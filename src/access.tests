@@ -52,7 +52,10 @@ fn set_up_users(name: Str) -> Customer {
   Customer {
     people: [user],
     staff: [copy admin, copy clerk],  // They may see every user's data.
-    staff_only: ["/_calls/assigning/*", "/_calls/desk/*", "/_calls/people/*", "/_calls/queue/*"],
+    staff_only: [
+      "/_calls/assigning/*", "/_calls/desk/*", "/_calls/notes/*", "/_calls/people/*",
+      "/_calls/queue/*",
+    ],
     refused: [(signed_out, "/_calls/account/my_name"), (clerk, only_for_admins)],
     leavers: [(leaver, admin.new_call(Server.people.set_disabled(leaver_id, true)))],
   }

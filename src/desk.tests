@@ -21,9 +21,9 @@ test "an engineer answers in stand-ins, and the customer copies it with their na
     (theirs, ours) = (ann.open_tab("/tickets/{id}"), engineer("eve").open_tab("/queue/{id}"))
     expect ours.texts(css("h1")) == ["table_1 is slow"]
     expect ours.texts(css(".inserts mark")) == ["table_1", "column_1"]
-    ours.type("Reply", "Table_1 needs an index.\n\nCREATE INDEX ON table_1 (COLUMN_1);")
+    ours.type("Your reply", "Table_1 needs an index.\n\nCREATE INDEX ON table_1 (COLUMN_1);")
     ours.click("Send reply")
-    expect ours.is_visible("Waiting on customer") and ours.value("Reply") == ""
+    expect ours.is_visible("Waiting on customer") and ours.value("Your reply") == ""
 
     expect becomes_true(15s, () => theirs.is_visible("Answered"))
     expect theirs.texts(css(".from-support .prose")) == ["patients needs an index."]
@@ -39,10 +39,10 @@ test "an engineer inserts stand-ins, and is warned of words that won't be swappe
     with scenarios, test_tabs {
   play(() => {
     tab = engineer("eve").open_tab("/queue/{ask_about_patients(joined("ann"))}")
-    tab.type("Reply", "Vacuum ")
+    tab.type("Your reply", "Vacuum ")
     tab.click("Insert table_1")
-    expect tab.value("Reply") == "Vacuum table_1" and tab.count(css(".alert")) == 0
-    tab.type("Reply", "Join TABLE_1 to table_2 with idx_column_1")
+    expect tab.value("Your reply") == "Vacuum table_1" and tab.count(css(".alert")) == 0
+    tab.type("Your reply", "Join TABLE_1 to table_2 with idx_column_1")
     expect tab.has_text(css(".alert"), "as they are: table_2, idx_column_1")
   })
 }
@@ -60,12 +60,12 @@ test "of two engineers who answer at once, the second is asked to read the first
   play(() => {
     (id, eve) = (ask_about_patients(joined("ann")), engineer("eve"))
     tab = engineer("fay").open_tab("/queue/{id}")
-    tab.type("Reply", "Try an index.")
+    tab.type("Your reply", "Try an index.")
     tab.set_network(:late_request(2s))
     tab.click("Send reply")
     eve.send(replying(eve, id, "Try ANALYZE."))
     expect becomes_true(10s, () => tab.has_text(css("body"), "There's a new message"))
-    expect tab.value("Reply") == "Try an index." and tab.count(css(".message")) == 2
+    expect tab.value("Your reply") == "Try an index." and tab.count(css(".message")) == 2
 
     tab.set_network(:ok)
     tab.click("Send reply")

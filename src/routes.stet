@@ -6,6 +6,7 @@ import ./account_mail
 import ./assigning
 import ./desk
 import ./follow_ups
+import ./notes
 import ./opening
 import ./people
 import ./queue
@@ -26,6 +27,7 @@ pub fn add(edit router: backend.Router) {
   assigning.add_routes(edit router)
   desk.add_routes(edit router)
   follow_ups.add_routes(edit router)
+  notes.add_routes(edit router)
   opening.add_routes(edit router)
   people.add_routes(edit router)
   queue.add_routes(edit router)

@@ -22,6 +22,12 @@ pub fn is_on_own_side(before: State, after: State, user_id: Str, is_staff: Bool)
   })
 }
 
+pub fn keeps_notes(before: State, after: State, is_staff: Bool) -> Bool {
+  after.notes.all_changes(before.notes, (key, old_note, new_note) => {
+    if old_note is none { is_staff } else { new_note is none and not after.tickets.has(key.0) }
+  })
+}
+
 pub fn leaves_what_was_sent(before: State, after: State) -> Bool {
   keeps_messages = after.messages.all_changes(before.messages, (key, old_message, new_message) => {
     old_message is none or (new_message is none and not after.tickets.has(key.0))

@@ -30,6 +30,12 @@ pub data Ticket {
 // The question, a follow-up or a reply, as engineers see it.
 pub data Message { side: Side, author_id: Text, body: Text, sent_at: Moment }
 
+// `messages_before` places it in the conversation.
+pub data Note { author_id: Text, body: Text, written_at: Moment, messages_before: Int }
+
+// Notes belong to all the staff together. This is no member's id.
+pub const notes_owner = "support"
+
 pub data TicketIndexes {
   customer: store.Index<Text>,
   status: store.Index<Int>,
@@ -51,6 +57,8 @@ pub type State {
 
   // By ticket id and position. The first is the question.
   pub messages: store.Table<(Text, Int), Message> = store.Table(),
+
+  pub notes: store.Table<(Text, Int), Private<Note>> = store.Table(),  // keyed in the same way
 
   // By ticket id. This is the only table that has private names, and each row is its customer's.
   pub glossaries: store.Table<Text, Private<Glossary>> = store.Table(),
@@ -80,7 +88,7 @@ pub State is saved_state.Stored {
   // nothing is saved. `stet prove` shows that no mutation breaks one that has a `proved require`.
   fn rules(before: State, after: State, edit tx: saved_state.Tx) {
     // A new table won't compile until it's listed here.
-    State { names, tickets, messages: _, glossaries } = after
+    State { names, tickets, messages: _, notes: _, glossaries } = after
     is_staff = tx.role >= Role.engineer.rank()
 
     only_own_name = names.all_changes(before.names, (member_id, _, _) => member_id == tx.user_id)
@@ -98,6 +106,11 @@ pub State is saved_state.Stored {
 
     on_own_side = rules.is_on_own_side(before, after, tx.user_id, is_staff)
     tx.guard_rule("only staff reply, and customers only write on their own tickets", on_own_side)
+
+    tx.guard_rule(
+      "only staff add notes, which stay until their ticket goes",
+      rules.keeps_notes(before, after, is_staff),
+    )
 
     unedited = rules.leaves_what_was_sent(before, after)
     kept_unedited =

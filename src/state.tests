@@ -8,6 +8,7 @@ fn sample_state() -> State {
   for (id, status) in [("open", Status.answered), ("closed", Status.closed)] {
     sample.tickets.insert(id, ticket_of("ann", status))
     sample.messages.insert((id, 0), message_from("ann", :customer))
+    sample.notes.insert((id, 0), note_saying("Hmm"))
     sample.glossaries.insert(id, glossary_of("ann", "patients"))
   }
 
@@ -30,6 +31,15 @@ fn ticket_of(customer_id: Str, status: Status = :needs_reply) -> Ticket {
 
 fn message_from(author_id: Str, side: Side) -> Message {
   Message { side, author_id, body: "Hello", sent_at: Moment.epoch() }
+}
+
+fn note_saying(body: Str) -> Private<Note> {
+  Private(notes_owner, Note {
+    author_id: "eve",
+    body,
+    written_at: Moment.epoch(),
+    messages_before: 1,
+  })
 }
 
 // It lists `patients`, and table_1 stands for `real`.
@@ -55,6 +65,7 @@ fn may_post(user_id: Str, ticket_id: Str, message: Message) -> Bool {
 fn delete(edit db: State, id: Str) {
   db.tickets.remove(id)
   db.messages.remove((id, 0))
+  db.notes.remove((id, 0))
   db.glossaries.remove(id)
 }
 
@@ -85,6 +96,13 @@ test "only staff reply, and customers only write on their own tickets" {
   expect not may_post("ann", "open", message_from("ann", :support))
   expect not may_post("eve", "open", message_from("eve", :customer))
   expect not may_post("bo", "open", message_from("bo", :customer))
+}
+
+test "only staff add notes, which stay until their ticket goes" {
+  expect is_allowed("eve", db => db.notes.put((each("open", "closed"), 1), note_saying("Aha")))
+  expect not is_allowed("ann", db => db.notes.put(("open", 1), note_saying("Aha")))
+  expect not is_allowed("eve", db => db.notes.put(("open", 0), note_saying("Aha")))
+  expect not is_allowed(each("ann", "eve"), db => db.notes.remove(("open", 0)))
 }
 
 test "what was sent is never edited, and only goes with its ticket" {

@@ -2,16 +2,18 @@
 import icons { Icon }
 import ../../src/assigning
 import ../../src/desk
+import ../../src/notes
 import ./assignment { Assignment }
 import ./badges { StatusBadge }
+import ./desk_forms { DeskForms }
 import ./layout { Shell }
 import ./marked_text
 import ./message_card { MessageCard, Voice }
-import ./reply_form { ReplyForm }
 import ./ticket_heading { TicketHeading }
 
 view DeskTicketScreen(id: Text) at "/queue/{id}" in Shell {
   live ticket = await Server.desk.ticket(id)
+  live notes = await Server.notes.list(id)
   live colleagues = await Server.assigning.colleagues()
   live swaps = marked_text.unswapped(@ticket.stand_ins)
 
@@ -38,9 +40,18 @@ view DeskTicketScreen(id: Text) at "/queue/{id}" in Shell {
             body={entry.body}
             swaps={@swaps}
           />
+          for note in @notes if note.messages_before == entry.position + 1 {
+            <MessageCard
+              author={note.author}
+              voice={:note}
+              sent_at={note.written_at}
+              body={note.body}
+              swaps={@swaps}
+            />
+          }
         }
       </ol>
-      <ReplyForm ticket={@ticket}/>
+      <DeskForms ticket={@ticket}/>
     </div>
     <aside class="stack">
       <Assignment ticket={@ticket} colleagues={@colleagues}/>

@@ -10,9 +10,10 @@ import ../../share/terms { Side }
 import ./blocks
 import ./marked_text { MarkedText }
 
-pub table Voice | label: Str | style: Literal {
-  customer      | "Customer" | "from-customer"
-  support       | "Support"  | "from-support"
+pub table Voice | label: Str      | style: Literal {
+  customer      | "Customer"      | "from-customer"
+  support       | "Support"       | "from-support"
+  note          | "Internal note" | "is-note"
 }
 
 pub fn Voice.of(side: Side) -> Voice {

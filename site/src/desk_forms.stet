@@ -1,29 +1,74 @@
-// Where an engineer writes to the customer.
+// Where an engineer writes a reply or a note.
 import browser
 import calls
 import icons { Icon }
+import widgets/tabs
 import ../../share/stand_ins
 import ../../share/words
 import ../../src/desk { DeskTicket }
+import ../../src/notes
 import ./marked_text { Mark }
 
-pub view ReplyForm(ticket: DeskTicket) {
-  var draft = ""
+table Mode | label: Str {
+  reply    | "Reply"
+  note     | "Internal note"
+}
+
+// Each form has a draft of its own, so a change of tab can't turn a note into a reply.
+pub view DeskForms(ticket: DeskTicket) {
+  var mode = Mode.reply
+  var reply = ""
+  var note = ""
   live decision = calls.deciding_on(Int(ticket.entries.size))
 
+  <tabs.Tabs
+    id="write"
+    aria-label="Write"
+    items={Mode.all}
+    selected={@mode}
+    on.select={@mode = value}
+  >
+    view label(item) { {item.label} }
+  </tabs.Tabs>
+  <tabs.Panel id="write">
+    match @mode {
+      :reply => <ReplyForm ticket={ticket} seen={@decision.seen} draft={edit @reply}/>
+      :note => <NoteForm ticket={ticket} draft={edit @note}/>
+    }
+  </tabs.Panel>
+}
+
+view ReplyForm(ticket: DeskTicket, seen: calls.Seen<Int>, edit draft: Text) {
   <form
     class="composer"
     key={ticket.id}
     on.submit={
-      await Server.desk.reply(ticket.id, @decision.seen, form)
+      await Server.desk.reply(ticket.id, seen, form)
       @draft = ""
     }
   >
-    <DeskField id="reply" label="Reply" ticket={ticket} draft={edit @draft}/>
+    <DeskField id="reply" label="Your reply" ticket={ticket} draft={edit @draft}/>
     <StrayWarning ticket={ticket} draft={@draft}/>
     <footer>
       <button class="primary"><Icon name={icons.send}/>"Send reply"</button>
       <span class="muted">"{ticket.customer} reads it with their own names."</span>
+    </footer>
+  </form>
+}
+
+view NoteForm(ticket: DeskTicket, edit draft: Text) {
+  <form
+    class="composer is-note"
+    key={ticket.id}
+    on.submit={
+      await Server.notes.add(ticket.id, form)
+      @draft = ""
+    }
+  >
+    <DeskField id="note" label="Your note" ticket={ticket} draft={edit @draft}/>
+    <footer>
+      <button><Icon name={icons.sticky_note}/>"Add note"</button>
+      <span class="muted">"Only engineers and administrators see it."</span>
     </footer>
   </form>
 }
