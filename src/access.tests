@@ -1,8 +1,10 @@
+import calls { Seen }
 import server/access_test { Customer }
 import server/scenarios { anonymous }
 import server/two_worlds
 import ../share/names { Kind, PrivateName }
 import ./account { joined, signed_in }
+import ./ending
 import ./follow_ups { following_up }
 import ./main { play }
 import ./opening { asking }
@@ -49,6 +51,9 @@ fn set_up_users(name: Str) -> Customer {
   listed = Kind.all.map(kind => PrivateName { text: "{name}_{kind.stem}", kind })
   id = user.send(asking(listed, "From {name}", "{name} has {name}_table"))
   user.send(following_up(user, id, "{name} has {name}_column", added: listed))
+  closed = user.send(asking(listed, "Solved for {name}", "{name} had {name}_table"))
+  user.send(Server.ending.close(closed, Seen.of(1)))
+  user.send(Server.ending.erase_names(closed))
   Customer {
     people: [user],
     staff: [copy admin, copy clerk],  // They may see every user's data.

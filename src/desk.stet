@@ -55,3 +55,8 @@ export mutation reply(
   if saved.assignee_id is none { saved.assignee_id = staff.id }
   threads.post(edit db, tx, id, saved, :support, stand_ins.respell(saved.stand_ins, body))
 }
+
+export mutation close(staff: Staff, edit db: State, edit tx: Tx, id: Text, seen: Seen<Int>) {
+  saved = access.desk_ticket(db, staff, id)
+  threads.close(edit db, tx, id, saved, seen)
+}

@@ -5,6 +5,7 @@ import ./account
 import ./account_mail
 import ./assigning
 import ./desk
+import ./ending
 import ./follow_ups
 import ./notes
 import ./opening
@@ -26,6 +27,7 @@ pub fn add(edit router: backend.Router) {
   account.add_routes(edit router)
   assigning.add_routes(edit router)
   desk.add_routes(edit router)
+  ending.add_routes(edit router)
   follow_ups.add_routes(edit router)
   notes.add_routes(edit router)
   opening.add_routes(edit router)

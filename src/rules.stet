@@ -54,3 +54,12 @@ pub fn changes_own_glossaries(before: State, after: State, user_id: Str) -> Bool
       and (new_row is none or new_row?.owner == user_id)
   })
 }
+
+pub fn leaves_no_remains(before: State, after: State) -> Bool {
+  after.tickets.all_changes(before.tickets, (id, _, ticket) => {
+    ticket is not none
+      or (after.messages.count_under(id) == 0
+        and after.notes.count_under(id) == 0
+        and not after.glossaries.has(id))
+  })
+}

@@ -138,4 +138,12 @@ pub State is saved_state.Stored {
     )
     proved require kept_substitutions
   }
+
+  // A release also tests this on the rows that it starts with.
+  fn invariants(before: State, after: State, edit checks: saved_state.Checks) {
+    checks.guard_rule(
+      "a deleted ticket leaves nothing behind",
+      rules.leaves_no_remains(before, after),
+    )
+  }
 }

@@ -2,7 +2,8 @@
 // would notice if a rule were weakened or removed.
 import ../share/names { tables }
 
-// Ann and Bo are customers, and Eve is an engineer. Ann has two tickets, "open" and "closed".
+// Ann and Bo are customers, and Eve is an engineer. Ann has the tickets "open" and "closed", and
+// "erased", which has no private names.
 fn sample_state() -> State {
   var sample = State {}
   for (id, status) in [("open", Status.answered), ("closed", Status.closed)] {
@@ -12,6 +13,7 @@ fn sample_state() -> State {
     sample.glossaries.insert(id, glossary_of("ann", "patients"))
   }
 
+  sample.tickets.insert("erased", ticket_of("ann", :closed))
   sample
 }
 
@@ -84,10 +86,7 @@ test "only its customer or staff change a ticket, and staff can't delete it" {
   expect is_allowed(each("ann", "eve"), db => db.tickets.put("open", ticket_of("ann", :closed)))
   expect not is_allowed("bo", db => db.tickets.put("open", ticket_of("ann", :closed)))
   expect is_allowed("ann", db => delete(edit db, each("open", "closed")))
-  expect not is_allowed("eve", db => {
-    db.tickets.remove("open")
-    db.messages.remove(("open", 0))
-  })
+  expect not is_allowed("eve", db => delete(edit db, "erased"))
 }
 
 test "only staff reply, and customers only write on their own tickets" {
@@ -140,4 +139,14 @@ test "the substitutions stay the same until the ticket is closed" {
   expect not is_allowed("ann", db => db.glossaries.put("open", Private("ann", unlisted)))
   expect not is_allowed("ann", db => db.glossaries.put("open", glossary_of("ann", "visits")))
   expect not is_allowed("ann", db => db.glossaries.remove("open"))
+}
+
+test "a deleted ticket leaves nothing behind" {
+  left = each("message", "note", "names")
+  expect not is_allowed("ann", db => {
+    db.tickets.remove("open")
+    if left != "message" { db.messages.remove(("open", 0)) }
+    if left != "note" { db.notes.remove(("open", 0)) }
+    if left != "names" { db.glossaries.remove("open") }
+  })
 }

@@ -39,3 +39,9 @@ pub fn post(edit db: State, tx: Tx, id: Str, take ticket: Ticket, side: Side, bo
   status_since = if status == ticket.status { ticket.status_since } else { tx.now }
   db.tickets.put(id, Ticket { ..ticket, status, status_since, updated_at: tx.now })
 }
+
+pub fn close(edit db: State, tx: Tx, id: Str, take ticket: Ticket, seen: Seen<Int>) {
+  check_open(ticket)
+  check_all_seen(db, id, seen)
+  db.tickets.put(id, Ticket { ..ticket, status: :closed, status_since: tx.now, updated_at: tx.now })
+}

@@ -20,8 +20,9 @@ pub data OwnTicket {
   urgency: Urgency,
   status: Status,
   opened_at: Moment,
+  stand_ins: List<Text>,
   entries: List<Entry>,
-  glossary: Glossary?,
+  glossary: Glossary?,  // It's none once the customer has erased it.
 }
 
 export query mine(user: User, db: State) -> List<Listed> {
@@ -43,6 +44,7 @@ export query one(user: User, db: State, id: Text) -> OwnTicket {
     urgency: ticket.urgency,
     status: ticket.status,
     opened_at: ticket.opened_at,
+    stand_ins: ticket.stand_ins,
     entries: threads.entries(db, id),
     glossary: access.own_glossary(db, user, id),
   }

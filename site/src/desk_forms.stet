@@ -16,17 +16,19 @@ table Mode | label: Str {
 
 // Each form has a draft of its own, so a change of tab can't turn a note into a reply.
 pub view DeskForms(ticket: DeskTicket) {
-  var mode = Mode.reply
+  var chosen = Mode.reply
   var reply = ""
   var note = ""
+  live modes: List<Mode> = if ticket.status is :closed { [:note] } else { Mode.all }
+  live mode = if @modes.has(@chosen) { @chosen } else { Mode.note }
   live decision = calls.deciding_on(Int(ticket.entries.size))
 
   <tabs.Tabs
     id="write"
     aria-label="Write"
-    items={Mode.all}
+    items={@modes}
     selected={@mode}
-    on.select={@mode = value}
+    on.select={@chosen = value}
   >
     view label(item) { {item.label} }
   </tabs.Tabs>
@@ -57,6 +59,7 @@ view ReplyForm(ticket: DeskTicket, seen: calls.Seen<Int>, edit draft: Text) {
 }
 
 view NoteForm(ticket: DeskTicket, edit draft: Text) {
+  // allow(unchecked-edit): the draft starts empty, and is added as a new note.
   <form
     class="composer is-note"
     key={ticket.id}

@@ -6,6 +6,7 @@ import ../../src/notes
 import ./assignment { Assignment }
 import ./badges { StatusBadge }
 import ./desk_forms { DeskForms }
+import ./ending_buttons { CloseButton }
 import ./layout { Shell }
 import ./marked_text
 import ./message_card { MessageCard, Voice }
@@ -28,6 +29,9 @@ view DeskTicketScreen(id: Text) at "/queue/{id}" in Shell {
     >
       <StatusBadge status={@ticket.status} reader={:support}/>
     </TicketHeading>
+    if @ticket.status is not :closed {
+      <CloseButton id={id} message_count={@ticket.entries.size} side={:support}/>
+    }
   </header>
   <div class="ticket">
     <div class="stack">

@@ -3,6 +3,7 @@ import icons { Icon }
 import ../../share/glossary { Glossary }
 import ../../src/tickets
 import ./badges { StatusBadge }
+import ./ending_buttons { CloseButton, DeleteButton, EraseNamesButton }
 import ./follow_up_form { FollowUpForm }
 import ./glossary_table { GlossaryTable }
 import ./layout { Shell }
@@ -14,10 +15,10 @@ view MyTicket(id: Text) at "/tickets/{id}" in Shell {
   live ticket = await Server.tickets.one(id)
   var shows_real = true
   live glossary = @ticket.glossary else Glossary {}
-  live swaps = if @shows_real {
+  live swaps = if @shows_real and @ticket.glossary is not none {
     @glossary.swaps
   } else {
-    marked_text.unswapped(@glossary.stand_ins())
+    marked_text.unswapped(@ticket.stand_ins)
   }
 
   <header>
@@ -46,20 +47,40 @@ view MyTicket(id: Text) at "/tickets/{id}" in Shell {
           />
         }
       </ol>
-      <FollowUpForm
-        id={id}
-        glossary={@glossary}
-        earlier={[@ticket.subject] + @ticket.entries.map(entry => entry.body)}
-      />
+      if @ticket.status is :closed {
+        <p class="alert">"This ticket is closed. If you need more help, ask a new question."</p>
+      } else {
+        <FollowUpForm
+          id={id}
+          glossary={@glossary}
+          earlier={[@ticket.subject] + @ticket.entries.map(entry => entry.body)}
+        />
+      }
     </div>
-    <aside class="stack">
-      <section class="panel">
-        <h2><Icon name={icons.lock}/>"Private names"</h2>
-        <p class="muted">"Engineers and administrators can't see this list."</p>
-        <GlossaryTable glossary={@glossary}/>
-      </section>
-    </aside>
+    <Sidebar ticket={@ticket}/>
   </div>
+}
+
+view Sidebar(ticket: tickets.OwnTicket) {
+  <aside class="stack">
+    <section class="panel">
+      <h2><Icon name={icons.lock}/>"Private names"</h2>
+      if ticket.glossary is some(glossary) {
+        <p class="muted">"Engineers and administrators can't see this list."</p>
+        <GlossaryTable glossary={glossary}/>
+      } else {
+        <p class="muted">"You've erased them, so this ticket now has only stand-ins."</p>
+      }
+    </section>
+    <div class="row">
+      if ticket.status is not :closed {
+        <CloseButton id={ticket.id} message_count={ticket.entries.size} side={:customer}/>
+      } else if ticket.glossary is not none {
+        <EraseNamesButton id={ticket.id}/>
+      }
+      <DeleteButton id={ticket.id}/>
+    </div>
+  </aside>
 }
 
 view ReadingSwitch(edit shows_real: Bool) {
