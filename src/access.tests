@@ -1,14 +1,20 @@
 import calls { Seen }
+import extra/data_table { Query }
 import server/access_test { Customer }
 import server/scenarios { anonymous }
 import server/two_worlds
-import ../share/names { Kind, PrivateName }
+import ../share/names { Kind, PrivateName, tables }
 import ./account { joined, signed_in }
+import ./desk { engineer, replying }
 import ./ending
 import ./follow_ups { following_up }
 import ./main { play }
-import ./opening { asking }
+import ./notes
+import ./opening { ask_about_patients, asking }
 import ./people { invited }
+import ./queue
+import ./tickets
+import ./reset
 
 // This fails if a user can see or change what's another's, or use what's only for staff. It finds
 // each export by itself. If the app is meant to share something, list that here.
@@ -20,8 +26,61 @@ test "each route keeps users apart" with scenarios {
   ])
 }
 
-// The test above lets a `:shared` route send anything. This one plays a scene twice, changing only
-// a secret, and fails if any route then sends an outsider something different.
+// Each of these plays a scene twice, changing only a secret, and fails if any route then sends an
+// outsider something different.
+test "engineers and admins can't tell what a ticket's private names are" with scenarios {
+  set_time_limit(5m)
+  two_worlds.run(play, worlds => {
+    (ann, eve, admin) = (joined("ann"), engineer("eve"), signed_in("admin"))
+    _ = worlds.secretly_either(
+      owner: ann,
+      outsiders: [eve, admin],
+      () => ann.post_call(asking(tables(["unused", "patients"]), "Slow", "FROM patients")),
+      () => ann.post_call(asking(tables(["orders"]), "Slow", "FROM orders")),
+    )
+
+    id = copy ann.send(Server.tickets.mine())[0].id
+    eve.send(replying(eve, id, "Is it patients, orders or unused?"))
+    eve.send(Server.notes.add(id, "It may be patients."))
+    ann.send(following_up(ann, id, "Guess again."))
+    for staff in [copy eve, copy admin] {
+      _ = staff.post_call(asking([], "patients", "patients"))
+      _ = staff.post_call(Server.follow_ups.send(id, [], "patients", "table_1"))
+      _ = staff.post_call(Server.queue.list(:everything, Query { search: "patients" }))
+    }
+  })
+}
+
+test "a customer can't tell that their ticket has notes" with scenarios {
+  set_time_limit(5m)
+  two_worlds.run(play, worlds => {
+    (ann, eve) = (joined("ann"), engineer("eve"))
+    id = ask_about_patients(ann)
+    _ = worlds.secretly(owner: eve, outsiders: [ann], () => {
+      eve.post_call(Server.notes.add(id, "Copy it to table_2."))
+    })
+
+    ann.send(following_up(ann, id, "It joins visits."))
+    ann.send(Server.ending.close(id, Seen.of(2)))
+    _ = ask_about_patients(ann)
+  })
+}
+
+test "a customer can't tell that another has a ticket" with scenarios {
+  set_time_limit(5m)
+  two_worlds.run(play, worlds => {
+    (ann, bo) = (joined("ann"), joined("bo"))
+    opening = asking(tables(["patients"]), "Slow", "FROM patients")
+    reply = worlds.secretly(owner: ann, outsiders: [bo, anonymous()], () => ann.post_call(opening))
+    id = opening.result_in(reply.body) else panic("it was opened")
+    for outsider in [copy bo, anonymous()] {
+      _ = outsider.post_call(opening)
+      _ = outsider.post_call(Server.follow_ups.send(id, [], "patients", "table_1"))
+      _ = outsider.post_call(Server.reset.set_password(id, "a-password"))
+    }
+  })
+}
+
 test "only staff can tell what a member's email address is" with scenarios {
   set_time_limit(5m)
   two_worlds.run(play, worlds => {
@@ -32,6 +91,23 @@ test "only staff can tell what a member's email address is" with scenarios {
       () => admin.post_call(Server.people.invite("Ann", "ann@example.com", :customer)),
       () => admin.post_call(Server.people.invite("Ann", "amy@example.com", :customer)),
     )
+
+    _ = ask_about_patients(bo)
+    _ = anonymous().post_call(asking([], "Slow", "Hello"))
+  })
+}
+
+test "a customer who is made an engineer stops seeing their private names" with scenarios {
+  play(() => {
+    ((ann, ann_id), admin) = (invited("ann"), signed_in("admin"))
+    id = ask_about_patients(ann)
+    admin.send(Server.people.set_role(ann_id, each(:engineer, :admin)))
+    expect ann.send(Server.tickets.one(id)) fails e and e.kind is :not_found
+    expect ann.send(Server.tickets.mine()).is_empty()
+    expect ann.send(Server.desk.ticket(id)).subject == "table_1 is slow"
+
+    admin.send(Server.people.set_role(ann_id, :customer))
+    expect ann.send(Server.tickets.mine())[0].subject == "patients is slow"
   })
 }
 
