@@ -7,6 +7,7 @@ import ../share/terms { Status, Topic, Urgency }
 import ./access
 import ./account
 import ./assigning { Colleague }
+import ./reply_mail
 import ./state { State }
 import ./threads { Entry }
 
@@ -53,6 +54,7 @@ export mutation reply(
   threads.check_open(saved)
   threads.check_all_seen(db, id, seen)
   if saved.assignee_id is none { saved.assignee_id = staff.id }
+  reply_mail.add(edit tx, saved.customer_id, id)
   threads.post(edit db, tx, id, saved, :support, stand_ins.respell(saved.stand_ins, body))
 }
 

@@ -11,6 +11,7 @@ import ./notes
 import ./opening
 import ./people
 import ./queue
+import ./reply_mail
 import ./reset
 import ./state { database }
 import ./tickets
@@ -38,6 +39,7 @@ pub fn add(edit router: backend.Router) {
   backend.add_sign_out(edit router, database)
   router.background(() => account_mail.send_codes(database))
   router.background(() => account_mail.send_links(database))
+  router.background(() => reply_mail.send_all())
 }
 
 // Says who sent each request.
