@@ -76,3 +76,16 @@ button.word { max-width: 100%; overflow: hidden; font-family: var(--font-mono, m
 
 /* Notes look unlike anything that a customer gets, so that nobody writes in the wrong box. */
 .message.is-note, .composer.is-note .writing { border: 1px dashed var(--warning-mark); background: var(--warning-soft) }
+
+/* The visitor's screen */
+.welcome { display: grid; grid-template-columns: minmax(0, 3fr) minmax(0, 2fr); align-items: center; align-content: center; gap: 2rem 4rem; max-width: 66rem; min-height: 100dvh; margin-inline: auto; padding: 2rem 1.25rem }
+.welcome .name { display: flex; align-items: center; gap: 0.5rem; color: var(--primary-text); font-size: 1.1rem; font-weight: 600 }
+.welcome h1 { font-size: clamp(1.8rem, 4vw, 2.7rem); line-height: 1.12 }
+.welcome h1 + p { font-size: 1.1rem }
+.panel.demo { grid-template-columns: auto minmax(0, 1fr); align-items: baseline; gap: 0.9rem 1.25rem; background: var(--sidebar) }
+.demo dt { color: var(--muted-foreground) }
+.demo dd { margin: 0; font-family: var(--font-mono, monospace) }
+
+@media (max-width: 56rem) {
+  .welcome { grid-template-columns: minmax(0, 1fr) }
+}

@@ -69,7 +69,7 @@ test "a customer can't tell that their ticket has notes" with scenarios {
 test "a customer can't tell that another has a ticket" with scenarios {
   set_time_limit(5m)
   two_worlds.run(play, worlds => {
-    (ann, bo) = (joined("ann"), joined("bo"))
+    (ann, bo) = (joined("ann"), invited("bo").0)
     opening = asking(tables(["patients"]), "Slow", "FROM patients")
     reply = worlds.secretly(owner: ann, outsiders: [bo, anonymous()], () => ann.post_call(opening))
     id = opening.result_in(reply.body) else panic("it was opened")

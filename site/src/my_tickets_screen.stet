@@ -26,7 +26,13 @@ view MyTickets() at "/" in Shell {
     <a class="button primary" href="/tickets/new"><Icon name={icons.plus}/>"Ask a question"</a>
   </header>
   if @mine.is_empty() {
-    <p class="empty">"You have no tickets yet."</p>
+    <div class="empty">
+      <Icon name={icons.venetian_mask}/>
+      <h2>"You have no tickets yet."</h2>
+      <p>
+        "List your private names, paste your question, and check what our engineers will see before you send it."
+      </p>
+    </div>
   } else {
     <TicketTable rows={@mine}/>
   }
