@@ -1,7 +1,9 @@
 // What a customer does with their own tickets.
+import calls
 import fields
 import server/backend { User }
 import ../share/glossary { Glossary }
+import ../share/names { PrivateName }
 import ../share/terms { Status, Topic, Urgency }
 import ./access
 import ./state { State }
@@ -48,4 +50,11 @@ export query one(user: User, db: State, id: Text) -> OwnTicket {
     entries: threads.entries(db, id),
     glossary: access.own_glossary(db, user, id),
   }
+}
+
+// The names that a new question starts with: those of an earlier ticket, or else none.
+export query names_from(user: User, db: State, id: Text?) -> List<PrivateName> {
+  earlier = id else return []
+  access.own_glossary(db, user, earlier)?.names
+    else fail calls.not_found("That ticket's private names are no longer here.")
 }

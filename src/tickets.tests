@@ -43,3 +43,16 @@ test "someone else's ticket looks like one that doesn't exist" with scenarios, t
     }
   })
 }
+
+test "a new question can start with the names of one's own earlier ticket"
+    with scenarios, test_tabs {
+  play(() => {
+    ann = joined("ann")
+    id = ask_about_patients(ann)
+    tab = ann.open_tab("/tickets/{id}")
+    tab.click("Ask another question with these names")
+    tab.type("Question", "SELECT hiv_status FROM visits, patients")
+    expect tab.texts(css(".sheet pre")) == ["SELECT column_1 FROM table_1, table_2"]
+    expect joined("bo").send(Server.tickets.names_from(id)) fails e and e.kind is :not_found
+  })
+}

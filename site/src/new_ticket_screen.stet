@@ -6,6 +6,7 @@ import ../../share/glossary { HiddenQuestion }
 import ../../share/limits { Body, Subject }
 import ../../share/terms { Topic, Urgency }
 import ../../src/opening { Question }
+import ../../src/tickets
 import ./example
 import ./glossary_table { GlossaryTable }
 import ./hint_list { HintList }
@@ -14,8 +15,10 @@ import ./name_fields { NameFields }
 import ./preview { Preview }
 import ./typed_names { TypedName }
 
-view NewTicket() at "/tickets/new" in Shell {
-  var typed = List<TypedName>()
+// `like` is an earlier ticket, whose private names this one starts with.
+view NewTicket(like: Text? = none) at "/tickets/new" in Shell {
+  live earlier_names = await Server.tickets.names_from(like)
+  var typed = @earlier_names.map(name => TypedName { text: name.text, kind: name.kind })
   var subject_text = ""
   var body_text = ""
   live hidden = preview_of(@typed, @subject_text, @body_text)
