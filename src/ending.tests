@@ -56,6 +56,23 @@ test "once an engineer has closed a ticket, it only takes notes" with scenarios,
   })
 }
 
+test "what someone was writing isn't lost when another closes the ticket"
+    with scenarios, test_tabs {
+  play(() => {
+    (ann, eve, fay) = (joined("ann"), engineer("eve"), engineer("fay"))
+    id = ask_about_patients(ann)
+    (theirs, ours) = (ann.open_tab("/tickets/{id}"), eve.open_tab("/queue/{id}"))
+    theirs.type("Follow up", "One more thing")
+    ours.type("Your reply", "A long answer")
+    fay.send(Server.desk.close(id, Seen.of(1)))
+    expect becomes_true(15s, () => theirs.is_visible("Closed") and ours.is_visible("Closed"))
+    ours.click("Send reply")
+    expect ours.is_visible("This ticket has been closed.")
+    expect theirs.value("Follow up") == "One more thing"
+      and ours.value("Your reply") == "A long answer"
+  })
+}
+
 test "of a close and a follow-up that cross, just one is saved" with scenarios {
   play(() => {
     simulate(only: [], () => {

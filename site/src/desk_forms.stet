@@ -19,7 +19,14 @@ pub view DeskForms(ticket: DeskTicket) {
   var chosen = Mode.reply
   var reply = ""
   var note = ""
-  live modes: List<Mode> = if ticket.status is :closed { [:note] } else { Mode.all }
+
+  // A reply that was being written when the ticket was closed stays, so that it can be copied.
+  live modes: List<Mode> = if ticket.status is :closed and @reply.is_blank() {
+    [:note]
+  } else {
+    Mode.all
+  }
+
   live mode = if @modes.has(@chosen) { @chosen } else { Mode.note }
   live decision = calls.deciding_on(Int(ticket.entries.size))
 

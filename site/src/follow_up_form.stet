@@ -12,7 +12,7 @@ import ./preview { Preview }
 import ./typed_names { TypedName }
 
 // `earlier` is the ticket's subject and messages, as engineers see them.
-pub view FollowUpForm(id: Text, glossary: Glossary, earlier: List<Text>) {
+pub view FollowUpForm(id: Text, glossary: Glossary, earlier: List<Text>, is_closed: Bool) {
   var typed = List<TypedName>()
   var draft = ""
   var is_adding_names = false
@@ -34,6 +34,12 @@ pub view FollowUpForm(id: Text, glossary: Glossary, earlier: List<Text>) {
     (@typed, @draft, @is_adding_names) = ([], "", false)
   }
 
+  if is_closed {
+    <p class="alert">"This ticket is closed. If you need more help, ask a new question."</p>
+  }
+
+  // What was being written when the ticket was closed stays, so that it can be copied.
+  if is_closed and @draft.is_blank() { return }
   <form class="composer" data-never-store="" on.submit={send(form)}>
     <preview.NoSendingByEnter/>
     <div>

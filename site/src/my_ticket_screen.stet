@@ -47,15 +47,12 @@ view MyTicket(id: Text) at "/tickets/{id}" in Shell {
           />
         }
       </ol>
-      if @ticket.status is :closed {
-        <p class="alert">"This ticket is closed. If you need more help, ask a new question."</p>
-      } else {
-        <FollowUpForm
-          id={id}
-          glossary={@glossary}
-          earlier={[@ticket.subject] + @ticket.entries.map(entry => entry.body)}
-        />
-      }
+      <FollowUpForm
+        id={id}
+        glossary={@glossary}
+        earlier={[@ticket.subject] + @ticket.entries.map(entry => entry.body)}
+        is_closed={@ticket.status is :closed}
+      />
     </div>
     <Sidebar ticket={@ticket}/>
   </div>
