@@ -24,7 +24,7 @@ mark.is-other { background: var(--tint-5); color: var(--ink-5) }
 /* A ticket */
 h1 { overflow-wrap: anywhere }
 .facts { display: flex; flex-wrap: wrap; align-items: center; gap: 0.25rem 0.9rem; margin-top: 0.5rem }
-.ticket { display: grid; grid-template-columns: minmax(0, 1fr) 20rem; align-items: start; gap: 1.5rem }
+.with-sidebar { display: grid; grid-template-columns: minmax(0, 1fr) 20rem; align-items: start; gap: 1.5rem }
 .panel { display: grid; grid-template-columns: minmax(0, 1fr); gap: 0.6rem; padding: 1rem; border: 1px solid var(--border); border-radius: var(--radius); background: var(--card) }
 .panel.preview { background: var(--sidebar) }
 :is(.panel, .message, .hints, .sheet) > p { margin: 0 }
@@ -37,7 +37,7 @@ h1 { overflow-wrap: anywhere }
 .prose { white-space: pre-wrap; overflow-wrap: anywhere; line-height: 1.6 }
 
 @media (max-width: 56rem) {
-  .ticket { grid-template-columns: minmax(0, 1fr) }
+  .with-sidebar { grid-template-columns: minmax(0, 1fr) }
 }
 
 /* Writing a question or a message */

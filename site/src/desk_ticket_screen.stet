@@ -33,7 +33,7 @@ view DeskTicketScreen(id: Text) at "/queue/{id}" in Shell {
       <CloseButton id={id} message_count={@ticket.entries.size} side={:support}/>
     }
   </header>
-  <div class="ticket">
+  <div class="with-sidebar">
     <div class="stack">
       <ol class="thread">
         for entry in @ticket.entries {

@@ -34,7 +34,7 @@ view MyTicket(id: Text) at "/tickets/{id}" in Shell {
     </TicketHeading>
     if @ticket.glossary is not none { <ReadingSwitch shows_real={edit @shows_real}/> }
   </header>
-  <div class="ticket">
+  <div class="with-sidebar">
     <div class="stack">
       <ol class="thread">
         for entry in @ticket.entries {
