@@ -22,19 +22,19 @@ mark.is-other { background: var(--tint-5); color: var(--ink-5) }
 .glossary code { padding: 0; background: none; white-space: normal; overflow-wrap: anywhere }
 
 /* A ticket */
-h1 { overflow-wrap: anywhere }
+h1 { overflow-wrap: anywhere; line-height: 1.35 }
 .facts { display: flex; flex-wrap: wrap; align-items: center; gap: 0.25rem 0.9rem; margin-top: 0.5rem }
 .with-sidebar { display: grid; grid-template-columns: minmax(0, 1fr) 20rem; align-items: start; gap: 1.5rem }
 .panel { display: grid; grid-template-columns: minmax(0, 1fr); gap: 0.6rem; padding: 1rem; border: 1px solid var(--border); border-radius: var(--radius); background: var(--card) }
 .panel.preview { background: var(--sidebar) }
 :is(.panel, .message, .hints, .sheet) > p { margin: 0 }
-.panel h2 { display: flex; align-items: center; gap: 0.45rem; font-size: 1rem }
+.panel h2 { display: flex; align-items: center; gap: 0.45rem; margin: 0; font-size: 1rem }
 .panel > p.muted { font-size: 0.9em }
 .thread { display: grid; grid-template-columns: minmax(0, 1fr); gap: 1rem; margin: 0; padding: 0; list-style: none }
 .message { display: grid; grid-template-columns: minmax(0, 1fr); gap: 0.75rem; padding: 0.9rem 1.1rem 1.1rem; border: 1px solid var(--border); border-radius: var(--radius); background: var(--card) }
 .message > header { display: flex; flex-wrap: wrap; align-items: center; gap: 0.55rem }
 .message.from-support { border-inline-start: 3px solid var(--primary) }
-.prose { white-space: pre-wrap; overflow-wrap: anywhere; line-height: 1.6 }
+.message .prose { max-width: none; white-space: pre-wrap; overflow-wrap: anywhere; line-height: 1.6 }
 
 @media (max-width: 56rem) {
   .with-sidebar { grid-template-columns: minmax(0, 1fr) }
@@ -64,15 +64,17 @@ h1 { overflow-wrap: anywhere }
 .hints .row { --gap: 0.4rem }
 button.word { max-width: 100%; overflow: hidden; font-family: var(--font-mono, monospace); font-weight: 400 }
 .composer { display: grid; grid-template-columns: minmax(0, 1fr); gap: 0.75rem; max-width: none }
-.composer > footer { align-items: center; justify-content: flex-start; margin: 0 }
-.composer .alert { overflow-wrap: anywhere }
+.composer > footer { align-items: center; justify-content: flex-start; margin: 0; padding: 0; border: 0 }
+p.alert { max-width: none; margin: 0; overflow-wrap: anywhere }
 .inserts { --gap: 0.4rem; max-height: 6.5rem; overflow-y: auto }
 .inserts .plain { width: auto }
 
 /* Lists of tickets */
-.count { color: var(--muted-foreground); font-variant-numeric: tabular-nums }
+.count { min-width: 1.5em; padding: 0 0.4em; border-radius: 1em; background: var(--secondary); font-size: 0.85em; text-align: center }
+[aria-selected=true] > .count { background: var(--primary); color: var(--primary-foreground) }
+.ticket-list tbody tr { height: 3.75rem }
 .under { display: block; color: var(--muted-foreground); font-weight: 400 }
-.row-link { font-weight: 500; overflow-wrap: anywhere }
+.ticket-list a.row-link { font-weight: 600; overflow-wrap: anywhere }
 
 /* Notes look unlike anything that a customer gets, so that nobody writes in the wrong box. */
 .message.is-note, .composer.is-note .writing { border: 1px dashed var(--warning-mark); background: var(--warning-soft) }

@@ -121,7 +121,7 @@ test "a blank question, or a name that can't be hidden, is explained and isn't s
     with scenarios, test_tabs {
   play(() => {
     ann = joined("ann")
-    tab = ann.open_tab("/tickets/new")
+    tab = ann.open_tab("/new")
     tab.click("Send to support")
     expect tab.is_visible("Enter a subject of up to 150 characters.")
     tab.type("Subject", "Slow")
@@ -136,7 +136,7 @@ test "a blank question, or a name that can't be hidden, is explained and isn't s
 test "a ticket is opened once, whatever the network does" with scenarios, test_tabs {
   play(() => {
     ann = joined("ann")
-    tab = ann.open_tab("/tickets/new")
+    tab = ann.open_tab("/new")
     tab.type("Subject", "Slow")
     tab.type("Question", "It's slow.")
     tab.set_network(each(:lost_request(1), :lost_reply(1), :repeat(5s)))
@@ -150,7 +150,7 @@ test "a ticket is opened once, whatever the network does" with scenarios, test_t
 test "a word that would give a name away is pointed out, and one press hides it"
     with scenarios, test_tabs {
   play(() => {
-    tab = joined("ann").open_tab("/tickets/new")
+    tab = joined("ann").open_tab("/new")
     tab.click("Try an example")
     expect tab.texts(css(".revealing .word")) == ["idx_lab_results_taken"]
     expect tab.texts(css(".others .word")) == ["patient_ref", "taken_at"]

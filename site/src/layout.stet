@@ -35,17 +35,13 @@ pub view Shell(children: view()) in Layout {
       <a class="brand" href="/"><Icon name={icons.venetian_mask}/>"Stand-in Desk"</a>
       <nav>
         if @is_staff {
-          <a href="/queue" aria-current={current_if(["queue"])}>
-            <Icon name={icons.inbox}/>"Queue"
-          </a>
-          <a href="/people" aria-current={current_if(["people"])}>
-            <Icon name={icons.users}/>
-            "People"
+          <a href="/queue" aria-current={current_if("queue")}><Icon name={icons.inbox}/>"Queue"</a>
+          <a href="/people" aria-current={current_if("people")}>
+            <Icon name={icons.users}/>"People"
           </a>
         } else {
-          <a href="/" aria-current={current_if(["", "tickets"])}>
-            <Icon name={icons.inbox}/>"Tickets"
-          </a>
+          <a href="/" aria-current={current_if("")}><Icon name={icons.inbox}/>"Tickets"</a>
+          <a href="/new" aria-current={current_if("new")}><Icon name={icons.plus}/>"New ticket"</a>
         }
       </nav>
       <div class="row">
@@ -63,9 +59,9 @@ pub view Shell(children: view()) in Layout {
   <tooltips.Tooltips/>
 }
 
-// The `aria-current` of a link that stands for the addresses which begin with one of `sections`.
-fn current_if(sections: [Str]) -> Literal? {
-  if sections.has(router.segments().first() else "") { "page" } else { none }
+// The `aria-current` of a link that stands for the addresses which begin with `section`.
+fn current_if(section: Str) -> Literal? {
+  if (router.segments().first() else "") == section { "page" } else { none }
 }
 
 // An input and its label. If what's typed is refused, Stet puts the reason after the label, inside

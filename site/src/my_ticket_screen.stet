@@ -66,7 +66,7 @@ view Sidebar(ticket: tickets.OwnTicket) {
         <p class="muted">"Engineers and administrators can't see this list."</p>
         <GlossaryTable glossary={glossary}/>
         if not glossary.names.is_empty() {
-          <a href="/tickets/new?like={ticket.id}">"Ask another question with these names"</a>
+          <a href="/new?like={ticket.id}">"Ask another question with these names"</a>
         }
       } else {
         <p class="muted">"You've erased them, so this ticket now has only stand-ins."</p>

@@ -23,7 +23,7 @@ view MyTickets() at "/" in Shell {
   <title>"Your tickets"</title>
   <header>
     <h1>"Your tickets"</h1>
-    <a class="button primary" href="/tickets/new"><Icon name={icons.plus}/>"Ask a question"</a>
+    <a class="button primary" href="/new"><Icon name={icons.plus}/>"Ask a question"</a>
   </header>
   if @mine.is_empty() {
     <div class="empty">
@@ -49,7 +49,7 @@ view TicketTable(rows: List<tickets.Listed>) {
   live table = data_table.table(rows, row => row.id, @columns, default_sort: "-updated_at")
 
   <data_table.Search table={@table}/>
-  <data_table.Table table={@table} label="Your tickets">
+  <data_table.Table class="ticket-list" table={@table} label="Your tickets">
     view cell(row, field) {
       match field {
         "subject" => <a class="row-link" href="/tickets/{row.id}">{row.subject}</a>

@@ -16,7 +16,7 @@ import ./preview { Preview }
 import ./typed_names { TypedName }
 
 // `like` is an earlier ticket, whose private names this one starts with.
-view NewTicket(like: Text? = none) at "/tickets/new" in Shell {
+view NewTicket(like: Text? = none) at "/new" in Shell {
   live earlier_names = await Server.tickets.names_from(like)
   var typed = @earlier_names.map(name => TypedName { text: name.text, kind: name.kind })
   var subject_text = ""

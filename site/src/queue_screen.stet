@@ -45,8 +45,10 @@ view QueueScreen(
 
   <title>"Queue"</title>
   <header>
-    <h1>"Queue"</h1>
-    <data_table.Search table={@table} label="Search tickets"/>
+    <hgroup>
+      <h1>"Queue"</h1><p>"Customers' private names have been replaced with stand-ins."</p>
+    </hgroup>
+    <div><data_table.Search table={@table} label="Search tickets"/></div>
   </header>
   <tabs.Tabs
     id="trays"
@@ -61,7 +63,13 @@ view QueueScreen(
     }
   </tabs.Tabs>
   <tabs.Panel id="trays" class="stack">
-    <data_table.Table table={@table} label="Tickets" empty={@tray.when_empty} cell={QueueCell}/>
+    <data_table.Table
+      class="ticket-list"
+      table={@table}
+      label="Tickets"
+      empty={@tray.when_empty}
+      cell={QueueCell}
+    />
     if @found.total > 0 { <data_table.Footer table={@table}/> }
   </tabs.Panel>
 }
@@ -69,7 +77,7 @@ view QueueScreen(
 fn columns_of(tray: Tray) -> List<data_table.Column> {
   [
     data_table.column("subject", "Subject", cell_class: "wrap"),
-    data_table.column("urgency", "Urgency"),
+    data_table.column("urgency", "Urgency", cell_class: "card-top"),
     data_table.column("status", "Status", hidden: tray is not :mine | :everything),
     data_table.column("customer", "Customer"),
     data_table.column("assignee", "Assigned to"),

@@ -14,7 +14,7 @@ pub view Welcome() {
       <p class="name"><Icon name={icons.venetian_mask}/>"Stand-in Desk"</p>
       <h1>"Database support, without your table names"</h1>
       <p class="muted">
-        "List the names that are confidential. Our engineers only ever get stand-ins for them, and their answer comes back ready to run."
+        "List the names that are confidential. Our engineers get stand-ins for them, and their answer comes back in your names, ready to copy."
       </p>
       <dl class="panel demo">
         <dt>"You ask"</dt>
