@@ -1,6 +1,7 @@
 // How much a person may write. A form shows the message that follows each `where`.
 import ./names { PrivateName }
 
+pub const max_body = 20_000
 pub const max_names = 500
 pub const too_many_names = "That's more private names than one ticket can hold."
 
@@ -8,6 +9,6 @@ pub type Subject = Text
   where not it.is_blank() and it.char_count() <= 150, "Enter a subject of up to 150 characters."
 
 pub type Body = Text
-  where not it.is_blank() and it.char_count() <= 20_000, "Write up to 20,000 characters."
+  where not it.is_blank() and it.char_count() <= max_body, "Write up to 20,000 characters."
 
 pub type NameList = List<PrivateName> where it.size <= max_names, "List up to 500 names."

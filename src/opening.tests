@@ -161,3 +161,13 @@ test "a word that would give a name away is pointed out, and one press hides it"
     expect tab.has_text(css(".sheet"), "We have name_1, but")
   })
 }
+
+test "a question that's too long says so at once" with scenarios, test_tabs {
+  play(() => {
+    tab = joined("ann").open_tab("/new")
+    tab.type("Question", "é".repeat(20_000))
+    expect tab.is_visible("Nothing is replaced")
+    tab.type("Question", "é".repeat(20_001))
+    expect tab.is_visible("That's 20,001 characters, and one message holds 20,000.")
+  })
+}

@@ -10,6 +10,7 @@ const statement_words: List<Text> = [
 // Code is whatever lies between two fences, and any statement that was pasted without them.
 pub fn split(message: Str) -> List<Block> {
   lines = message.lines()
+  ends = statement_ends(lines)
   var blocks = List<Block>(), prose = List<Str>(), at = 0
   while at < lines.size {
     rest = lines[at..]
@@ -18,10 +19,10 @@ pub fn split(message: Str) -> List<Block> {
       add(edit blocks, replace(edit prose, []), is_code: false)
       add(edit blocks, rest[1..size + 1], is_code: true)
       at += size + 2
-    } else if lines_in_statements(rest) is some(size) {
+    } else if end_of_statements(lines, ends, at) is some(end) {
       add(edit blocks, replace(edit prose, []), is_code: false)
-      add(edit blocks, rest[..size], is_code: true)
-      at += size
+      add(edit blocks, lines[at..end], is_code: true)
+      at = end
     } else {
       prose.push(rest[0])
       at += 1
@@ -43,26 +44,34 @@ fn add(edit blocks: List<Block>, lines: [Str], is_code: Bool = false) {
 }
 
 // Statements that follow one another are one block, so that a ROLLBACK is copied with the rest.
-fn lines_in_statements(lines: [Str]) -> Int? {
-  var size = try lines_in_statement(lines)
+fn end_of_statements(lines: [Str], ends: [Int?], start: Int) -> Int? {
+  var end = try ends[start]
   loop {
-    blanks = lines[size..].find_where(line => not line.is_blank()) else return size
-    size += blanks + (lines_in_statement(lines[size + blanks..]) else return size)
+    blanks = lines[end..].find_where(line => not line.is_blank()) else return end
+    end = ends[end + blanks] else return end
   }
 }
 
-// Only a statement that reaches its semicolon counts, since half of a DELETE mustn't be offered to
-// copy. A sentence seldom begins with one of these words unless it has just one capital.
-fn lines_in_statement(lines: [Str]) -> Int? {
-  (first_word, _) = lines[0].trim().cut_in(ascii_set(" \t(;"))
-  lower = first_word.lower_ascii()
-  is_one_case = first_word == lower or first_word == first_word.upper_ascii()
-  if not (is_one_case and statement_words.has(lower)) { return none }
+// For each line that begins a statement, this has the position after the statement's last line.
+// Only one that reaches its semicolon counts, since half of a DELETE mustn't be offered to copy.
+fn statement_ends(lines: [Str]) -> List<Int?> {
+  var ends = List<Int?>.filled(lines.size, none), end: Int? = none
+  for at, line in reverse lines {
+    if line.is_blank() or is_fence(line) or line.trim().ends_with(":") {
+      end = none
+    } else if line.cut_text("--").0.trim().ends_with(";") {
+      end = at + 1
+    }
 
-  for at, line in lines {
-    if line.is_blank() or is_fence(line) or line.trim().ends_with(":") { return none }
-    if line.cut_text("--").0.trim().ends_with(";") { return at + 1 }
+    if begins_statement(line) { ends[at] = end }
   }
 
-  none
+  ends
+}
+
+// A sentence that begins with one of these words has just one capital.
+fn begins_statement(line: Str) -> Bool {
+  (word, _) = line.trim().cut_in(ascii_set(" \t(;"))
+  lower = word.lower_ascii()
+  statement_words.has(lower) and (word == lower or word == word.upper_ascii())
 }

@@ -26,3 +26,6 @@ test "a sentence or half of a statement isn't offered as code" {
 test "any message can be split, and no block is blank" (message: Text) {
   expect split(message).all(block => not block.text.is_blank())
 }
+
+// Looking ahead from each of these lines would freeze the engineer's tab.
+expect split("set x\n".repeat(30_000)).size == 1

@@ -5,6 +5,7 @@ import router
 import ../../share/glossary { Glossary, HiddenFollowUp }
 import ../../share/limits { Body }
 import ../../share/names { Finder }
+import ../../share/words
 import ../../src/follow_ups
 import ./hint_list { HintList }
 import ./name_fields { NameFields }
@@ -16,7 +17,10 @@ pub view FollowUpForm(id: Text, glossary: Glossary, earlier: List<Text>, is_clos
   var typed = List<TypedName>()
   var draft = ""
   var is_adding_names = false
-  live hidden = preview_of(glossary, @typed, @draft, earlier)
+
+  // Only which words came earlier matters, so a long ticket isn't read again at every key.
+  live earlier_words = Set.of(earlier.flat_map(text => words.all_in(text))).keys()
+  live hidden = preview_of(glossary, @typed, @draft, @earlier_words)
   live too_late = already_sent(glossary, @typed, earlier)
 
   task guard_typing {
@@ -63,6 +67,8 @@ pub view FollowUpForm(id: Text, glossary: Glossary, earlier: List<Text>, is_clos
     if @hidden is some(hidden) and not @draft.is_blank() {
       <Preview glossary={hidden.glossary} body={hidden.body}/>
       <HintList glossary={hidden.glossary} hidden={[hidden.body]} typed={edit @typed}/>
+    } else if @hidden is none {
+      <preview.Unavailable body={@draft}/>
     }
     <footer>
       <button class="primary"><Icon name={icons.send}/>"Send follow-up"</button>
@@ -76,13 +82,14 @@ pub view FollowUpForm(id: Text, glossary: Glossary, earlier: List<Text>, is_clos
   </form>
 }
 
-// Returns none if it needs too many stand-ins.
+// Returns none if it's too long, or needs too many stand-ins.
 fn preview_of(
   glossary: Glossary,
   typed: [TypedName],
   body: Str,
   earlier: [Text],
 ) -> HiddenFollowUp? {
+  if preview.is_too_long(body) { return none }
   glossary.hide_follow_up(typed_names.usable(typed), body, earlier) catch _ { return none }
 }
 

@@ -76,7 +76,7 @@ view NewTicket(like: Text? = none) at "/new" in Shell {
           typed={edit @typed}
         />
       } else {
-        <p class="alert danger">{limits.too_many_names}</p>
+        <preview.Unavailable body={@body_text}/>
       }
       <button class="primary"><Icon name={icons.send}/>"Send to support"</button>
       if @hidden is some(hidden) and not hidden.glossary.names.is_empty() {
@@ -86,8 +86,9 @@ view NewTicket(like: Text? = none) at "/new" in Shell {
   </form>
 }
 
-// Returns none if it needs too many stand-ins.
+// Returns none if it's too long, or needs too many stand-ins.
 fn preview_of(typed: [TypedName], subject: Str, body: Str) -> HiddenQuestion? {
+  if preview.is_too_long(body) { return none }
   glossary.hide_question(typed_names.usable(typed), subject, body) catch _ { return none }
 }
 

@@ -2,6 +2,7 @@
 // leaves the device until they send it.
 import icons { Icon }
 import ../../share/glossary { Glossary }
+import ../../share/limits
 import ../../share/words
 import ./marked_text { MarkedText }
 
@@ -34,6 +35,19 @@ pub view Preview(glossary: Glossary, subject: Str = "", body: Str) {
       }
     </div>
   </section>
+}
+
+// A whole log that's pasted by mistake would take seconds to preview, and couldn't be sent anyway.
+pub fn is_too_long(body: Str) -> Bool { body.char_count() > limits.max_body }
+
+pub view Unavailable(body: Str) {
+  <p class="alert danger" role="alert">
+    if is_too_long(body) {
+      "That's {body.char_count().with_commas()} characters, and one message holds {limits.max_body.with_commas()}."
+    } else {
+      "{limits.too_many_names}"
+    }
+  </p>
 }
 
 // Draw this first in a form. While a form's first button is disabled, Enter in a field can't send
