@@ -3,7 +3,7 @@
 import json { Json }
 import ./names { Finder, PrivateName }
 import ./stand_ins { Swaps }
-import ./swapping
+import ./swapping { Plan }
 import ./words
 
 // A name only gets a stand-in once it's used, so one that's never used leaves no trace.
@@ -32,6 +32,13 @@ pub fn hide_question(listed: [PrivateName], subject: Str, body: Str) -> HiddenQu
     }
   }
 
+  // A stand-in only ever stands for a whole listed name.
+  claim if succeeds {
+    every _, real in result.glossary.swaps {
+      any name in listed { words.key(name.text) == words.key(real) }
+    }
+  }
+
   // No word that engineers get is a private name.
   claim if succeeds and words.split(result.subject) returns runs { names_none(runs, listed) }
   claim if succeeds and words.split(result.body) returns runs { names_none(runs, listed) }
@@ -39,11 +46,14 @@ pub fn hide_question(listed: [PrivateName], subject: Str, body: Str) -> HiddenQu
   var swaps = Swaps(), taken = keys_of_names(listed)
   take_words(edit taken, subject)
   take_words(edit taken, body)
-  finder = Finder(listed)
-  hidden_subject = swapping.hide(edit swaps, finder, taken, subject)
+  plan = Plan { finder: Finder(listed), taken }
+  hidden_subject = swapping.hide(edit swaps, plan, subject)
+  proof gives_nothing_away(listed, plan, swaps, hidden_subject)
   spec after_subject = swaps
-  hidden_body = swapping.hide(edit swaps, finder, taken, body)
-  proof swapping.reads_the_same(after_subject, swaps, taken, hidden_subject)
+  hidden_body = swapping.hide(edit swaps, plan, body)
+  proof gives_nothing_away(listed, plan, swaps, hidden_body)
+  proof swapping.reads_the_same(after_subject, swaps, plan.taken, hidden_subject)
+
   HiddenQuestion {
     glossary: Glossary { names: listed, swaps },
     subject: hidden_subject,
@@ -60,7 +70,7 @@ pub fn Glossary.hide_follow_up(
   earlier: [Text],
 ) -> HiddenFollowUp {
   // Swapping there and back returns the customer's text exactly.
-  claim if succeeds { result.glossary.restore(result.body) == body }
+  claim if succeeds and result.glossary.restore(result.body) returns back { back == body }
 
   // The substitutions stay the same, and everything that was sent before reads as it did.
   claim if succeeds { result.glossary.extends(self) }
@@ -89,9 +99,11 @@ pub fn Glossary.hide_follow_up(
   var swaps = copy @swaps, taken = keys_of_names(listed)
   take_words(edit taken, body)
   for text in earlier { take_words(edit taken, text, except: @swaps) }
-  hidden = swapping.hide(edit swaps, Finder(listed), taken, body)
+  stand_in_keys = Set.of(swaps.keys().map(stand_in => words.key(stand_in)))
+  plan = Plan { finder: Finder(listed), earlier: stand_in_keys, taken }
+  hidden = swapping.hide(edit swaps, plan, body)
   prove every text in earlier { swapping.restore(swaps, text) == @restore(text) } by {
-    swapping.reads_the_same(@swaps, swaps, taken, text)
+    swapping.reads_the_same(@swaps, swaps, plan.taken, text)
   }
 
   HiddenFollowUp { glossary: Glossary { names: listed, swaps }, body: hidden }
@@ -135,4 +147,15 @@ spec fn names_none(runs: [words.Run], listed: [PrivateName]) -> Bool {
   every run in runs {
     every name in listed { not is_spelling(run, name.text) }
   }
+}
+
+// A question's stand-ins can't be private names themselves, since those are taken.
+proof fn gives_nothing_away(listed: [PrivateName], plan: Plan, swaps: Swaps, hidden: Str) {
+  require every name in listed {
+    plan.finder.has_key(words.key(name.text)) and plan.taken.has(words.key(name.text))
+  }
+
+  require every stand_in, _ in swaps { not plan.taken.has(words.key(stand_in)) }
+  require swapping.names_nothing(swaps, plan.finder, hidden)
+  claim if words.split(hidden) returns runs { names_none(runs, listed) }
 }

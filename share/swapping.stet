@@ -10,80 +10,80 @@ pub data TooManySwaps {}
 
 // Replaces each word that's a stand-in with what it stands for, and changes nothing else.
 pub fn restore(swaps: Swaps, text: Str) -> Text {
-  words.join(restore_runs(swaps, words.split(text)))
-}
+  claim words.split(text) returns _
+  claim result == meaning(swaps, words.split(text))
 
-fn restore_runs(swaps: Swaps, runs: [Run]) -> List<Run> {
-  claim result.size == runs.size
-  claim every i, run in runs { result[i] == restore_run(swaps, run) }
-
-  runs.map(run => restore_run(swaps, run))
+  var restored = ""
+  for run in words.split(text) { restored.add(restore_run(swaps, run).text) }
+  restored
 }
 
 pub fn restore_run(swaps: Swaps, run: Run) -> Run {
   if run.is_word and swaps.get(run.text) is some(real) { Run { ..run, text: real } } else { run }
 }
 
-// Returns the text for engineers, and adds any stand-ins that it needs to `swaps`. `taken` has the
-// keys of the words that a new stand-in mustn't match, which include the text's own.
-pub fn hide(edit swaps: Swaps, finder: Finder, taken: Set<Text>, text: Str) -> Text {
-  proved require is_taken(taken, text)
-  claim if succeeds { restore(swaps, result) == text }
+// What to replace, and what to stay clear of. The sets hold words by their `words.key`.
+pub data Plan {
+  finder: Finder,
+
+  // The ticket's earlier stand-ins. A follow-up may have a word, such as table_1, that was made one
+  // before it was written. It would come back as a private name, so it gets a stand-in of its own.
+  earlier: Set<Text> = Set(),
+
+  // The words that a new stand-in mustn't match, which include the text's own.
+  taken: Set<Text>,
+}
+
+// Returns the text for engineers, and adds any stand-ins that it needs to `swaps`.
+pub fn hide(edit swaps: Swaps, plan: Plan, text: Str) -> Text {
+  proved require is_taken(plan.taken, text) and knows_stand_ins(plan, swaps)
+  claim if succeeds and words.split(result) returns found { meaning(swaps, found) == text }
   claim if succeeds {
-    names_nothing(swaps, finder, result) and is_settled(swaps, taken, result)
+    names_nothing(swaps, plan.finder, result) and is_settled(swaps, plan.taken, result)
   }
 
-  claim has_grown(old swaps, swaps, taken)
+  claim has_grown(old swaps, swaps, plan.taken) and follows(plan, old swaps, swaps)
   claim if fails { swaps.size >= max_swaps }
 
   spec before = swaps
-  stand_in_keys = Set.of(swaps.keys().map(stand_in => words.key(stand_in)))
-  runs = finder.split(text)
+  runs = plan.finder.split(text)
   var hidden = List<Run>()
   for at, run in runs {
-    invariant has_grown(before, swaps, taken) and hidden.size == at
-    invariant every i, shown in hidden { stands_for(swaps, finder, taken, shown, runs[i]) }
+    invariant has_grown(before, swaps, plan.taken) and follows(plan, before, swaps)
+    invariant hidden.size == at
+      and every i, shown in hidden { stands_for(swaps, plan, shown, runs[i]) }
 
-    hidden.push(hide_run(edit swaps, finder, taken, stand_in_keys, run))
+    hidden.push(hide_run(edit swaps, plan, run))
   }
 
+  proof reads_back(swaps, plan, hidden, runs)
   result = words.join(hidden)
   proof words.splits_one_way(words.split(result), hidden)
   result
 }
 
-fn hide_run(
-  edit swaps: Swaps,
-  finder: Finder,
-  taken: Set<Text>,
-  stand_in_keys: Set<Text>,
-  run: Run,
-) -> Run {
-  proved require (run.is_word and finder.kind_of(run.text) is not none)
+fn hide_run(edit swaps: Swaps, plan: Plan, run: Run) -> Run {
+  proved require knows_stand_ins(plan, swaps)
+  proved require (run.is_word and plan.finder.kind_of(run.text) is not none)
     or (words.is_run_of(run.text, run.is_word)
-      and (not run.is_word or taken.has(words.key(run.text))))
-  proved require every stand_in, _ in swaps {
-    stand_in_keys.has(words.key(stand_in)) or not taken.has(words.key(stand_in))
-  }
-
-  claim if succeeds { stands_for(swaps, finder, taken, result, run) }
-  claim has_grown(old swaps, swaps, taken)
+      and (not run.is_word or plan.taken.has(words.key(run.text))))
+  claim if succeeds { stands_for(swaps, plan, result, run) }
+  claim has_grown(old swaps, swaps, plan.taken) and follows(plan, old swaps, swaps)
   claim if fails { swaps.size >= max_swaps }
 
   if not run.is_word { return run }
-  if finder.kind_of(run.text) is some(kind) {
-    return Run { ..run, text: stand_in_for(edit swaps, run.text, kind.stem, taken) }
+  if plan.finder.kind_of(run.text) is some(kind) {
+    return Run { ..run, text: stand_in_for(edit swaps, run.text, kind.stem, plan.taken) }
   }
 
-  // A follow-up may have a word, such as table_1, that was made a stand-in before it was written.
-  // It would come back as a private name, so it gets a stand-in of its own.
-  if not stand_in_keys.has(words.key(run.text)) { return run }
-  Run { ..run, text: stand_in_for(edit swaps, run.text, stand_ins.literal_stem, taken) }
+  if not plan.earlier.has(words.key(run.text)) { return run }
+  Run { ..run, text: stand_in_for(edit swaps, run.text, stand_ins.literal_stem, plan.taken) }
 }
 
 // A spelling that has had a stand-in gets the same one again.
 fn stand_in_for(edit swaps: Swaps, spelling: Str, stem: Str, taken: Set<Text>) -> StandIn {
   claim if succeeds { swaps.get(result) == spelling }
+  claim every stand_in, real in swaps { (old swaps).has(stand_in) or real == spelling }
   claim has_grown(old swaps, swaps, taken)
   claim if fails { swaps.size >= max_swaps }
 
@@ -99,12 +99,21 @@ fn stand_in_for(edit swaps: Swaps, spelling: Str, stem: Str, taken: Set<Text>) -
 
 // ## What the claims mean
 
+// What a text's runs say, once each stand-in is read as what it stands for.
+pub spec fn meaning(swaps: Swaps, runs: [Run]) -> [u8] {
+  runs.flat_map(run => if run.is_word and swaps.get(run.text) is some(real) {
+    real.bytes
+  } else {
+    run.text.bytes
+  })
+}
+
 pub spec fn is_taken(taken: Set<Text>, text: Str) -> Bool {
   every run in words.split(text) { not run.is_word or taken.has(words.key(run.text)) }
 }
 
 // `shown` is the stand-in for `run`, or else is `run` itself, which is safe to show.
-spec fn stands_for(swaps: Swaps, finder: Finder, taken: Set<Text>, shown: Run, run: Run) -> Bool {
+spec fn stands_for(swaps: Swaps, plan: Plan, shown: Run, run: Run) -> Bool {
   shown.is_word == run.is_word
     and words.is_run_of(shown.text, shown.is_word)
     and if not run.is_word {
@@ -112,7 +121,9 @@ spec fn stands_for(swaps: Swaps, finder: Finder, taken: Set<Text>, shown: Run, r
     } else if swaps.get(shown.text) is some(real) {
       real == run.text
     } else {
-      shown == run and taken.has(words.key(run.text)) and not finder.has_key(words.key(run.text))
+      shown == run
+        and plan.taken.has(words.key(run.text))
+        and not plan.finder.has_key(words.key(run.text))
     }
 }
 
@@ -125,6 +136,22 @@ pub spec fn has_grown(before: Swaps, after: Swaps, taken: Set<Text>) -> Bool {
         or (not taken.has(words.key(stand_in))
           and every other, its_real in after { its_real != real or other == stand_in })
     }
+}
+
+// A stand-in that's also a word of the text is among the plan's earlier ones.
+pub spec fn knows_stand_ins(plan: Plan, swaps: Swaps) -> Bool {
+  every stand_in, _ in swaps {
+    plan.earlier.has(words.key(stand_in)) or not plan.taken.has(words.key(stand_in))
+  }
+}
+
+// Each new stand-in is for something that the plan says to replace.
+pub spec fn follows(plan: Plan, before: Swaps, after: Swaps) -> Bool {
+  every stand_in, real in after {
+    before.has(stand_in)
+      or plan.finder.has_key(words.key(real))
+      or plan.earlier.has(words.key(real))
+  }
 }
 
 // Apart from its stand-ins, no word of the text is a spelling of a private name.
@@ -144,7 +171,15 @@ pub spec fn is_settled(swaps: Swaps, taken: Set<Text>, text: Str) -> Bool {
 // So new stand-ins never change how such a text reads.
 pub proof fn reads_the_same(before: Swaps, after: Swaps, taken: Set<Text>, text: Str) {
   require is_settled(before, taken, text), has_grown(before, after, taken)
-  claim restore(after, text) == restore(before, text)
+  claim meaning(after, words.split(text)) == meaning(before, words.split(text))
+}
 
-  prove restore_runs(after, words.split(text)) == restore_runs(before, words.split(text))
+// If each run stands for one of the text's, then together they say just what the text does.
+proof fn reads_back(swaps: Swaps, plan: Plan, hidden: [Run], runs: [Run]) {
+  require hidden.size == runs.size,
+    every i, shown in hidden { stands_for(swaps, plan, shown, runs[i]) }
+  claim meaning(swaps, hidden) == words.joined(runs)
+  decreases runs.size
+
+  if runs.size > 0 { reads_back(swaps, plan, hidden[1..], runs[1..]) }
 }

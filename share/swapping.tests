@@ -2,7 +2,8 @@ import ./names { PrivateName, columns, tables }
 
 fn hidden(edit swaps: Swaps, listed: [PrivateName], text: Str) -> Text {
   taken = Set.of(words.all_in(text).map(words.key))
-  result = hide(edit swaps, Finder(listed), taken, text)
+  earlier = Set.of(swaps.keys().map(stand_in => words.key(stand_in)))
+  result = hide(edit swaps, Plan { finder: Finder(listed), earlier, taken }, text)
   expect restore(swaps, result) == text
   result
 }

@@ -165,9 +165,9 @@ test "a word that would give a name away is pointed out, and one press hides it"
 test "a question that's too long says so at once" with scenarios, test_tabs {
   play(() => {
     tab = joined("ann").open_tab("/new")
-    tab.type("Question", "é".repeat(20_000))
+    tab.paste("Question", "é".repeat(20_000))
     expect tab.is_visible("Nothing is replaced")
-    tab.type("Question", "é".repeat(20_001))
+    tab.paste("Question", "é")
     expect tab.is_visible("That's 20,001 characters, and one message holds 20,000.")
   })
 }
