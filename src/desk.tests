@@ -2,6 +2,7 @@ import calls { ExportCall }
 import test_tabs { css }
 import server/scenarios { TestClient, becomes_true }
 import ./account { joined }
+import ./follow_ups { following_up }
 import ./main { play }
 import ./opening { ask_about_patients }
 import ./people { invited }
@@ -70,6 +71,22 @@ test "of two engineers who answer at once, the second is asked to read the first
     tab.set_network(:ok)
     tab.click("Send reply")
     expect becomes_true(10s, () => tab.count(css(".message")) == 3)
+  })
+}
+
+test "a follow-up that appears while an engineer is typing stops their reply once"
+    with scenarios, test_tabs {
+  play(() => {
+    ann = joined("ann")
+    id = ask_about_patients(ann)
+    tab = engineer("eve").open_tab("/queue/{id}")
+    tab.type("Your reply", "Try an index.")
+    ann.send(following_up(ann, id, "It's down now."))
+    expect becomes_true(15s, () => tab.is_visible("It's down now."))
+    tab.click("Send reply")
+    expect tab.has_text(css("body"), "has changed since") and tab.count(css(".message")) == 2
+    tab.click("Send reply")
+    expect tab.count(css(".message")) == 3
   })
 }
 

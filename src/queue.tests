@@ -3,6 +3,7 @@ import server/scenarios { TestClient, becomes_true, wait }
 import ../share/names { tables }
 import ./account { joined }
 import ./desk { engineer, replying }
+import ./follow_ups { following_up }
 import ./main { play }
 import ./opening { ask_about_patients, asking }
 
@@ -62,5 +63,37 @@ test "a new ticket appears in a queue that's already open" with scenarios, test_
     expect becomes_true(15s, () => subjects(tab) == ["table_1 is slow"])
     tab.click("table_1 is slow")
     expect tab.has_text(css(".message"), "SELECT column_1 FROM table_1;")
+  })
+}
+
+test "adding to a question keeps its place, and a follow-up to an answer goes to the back"
+    with scenarios {
+  play(() => {
+    (ann, eve) = (joined("ann"), engineer("eve"))
+    var ids = List<Text>()
+    for _ in 0..3 {
+      ids.push(ask_about_patients(ann))
+      wait(1m)
+    }
+
+    eve.send(replying(eve, ids[0], "Hello"))
+    for id in ids[..2] { ann.send(following_up(ann, id, "More")) }
+    waiting = eve.send(Server.queue.list(:needs_reply, Query {})).rows
+    expect waiting.map(row => row.id) == [ids[1], ids[2], ids[0]]
+  })
+}
+
+test "the second page of the queue starts where the first one ends" with scenarios, test_tabs {
+  play(() => {
+    ann = joined("ann")
+    for number in 1..=27 {
+      _ = ann.send(asking([], "Number {number}", "Hello"))
+      wait(1s)
+    }
+
+    tab = engineer("eve").open_tab("/queue?page=2")
+    expect subjects(tab) == ["Number 26", "Number 27"]
+    tab.click("All 27")
+    expect subjects(tab).size == 25 and subjects(tab)[0] == "Number 27"
   })
 }

@@ -1,9 +1,11 @@
 // A customer's screens.
 import test_tabs { css, open_tab }
-import server/scenarios { anonymous }
+import server/scenarios { anonymous, wait }
+import ../share/names { tables }
 import ./account { join_by_form, joined }
+import ./desk { engineer, replying }
 import ./main { play }
-import ./opening { ask_about_patients }
+import ./opening { ask_about_patients, asking }
 
 test "a new customer has no tickets, and a sign-out clears every tab" with scenarios, test_tabs {
   play(() => {
@@ -54,5 +56,22 @@ test "a new question can start with the names of one's own earlier ticket"
     tab.type("Question", "SELECT hiv_status FROM visits, patients")
     expect tab.texts(css(".sheet pre")) == ["SELECT column_1 FROM table_1, table_2"]
     expect joined("bo").send(Server.tickets.names_from(id)) fails e and e.kind is :not_found
+  })
+}
+
+test "a customer's list has each ticket in its own names, with the latest activity first"
+    with scenarios, test_tabs {
+  play(() => {
+    (ann, eve) = (joined("ann"), engineer("eve"))
+    first = ask_about_patients(ann)
+    wait(1h)
+    second = ann.send(asking(tables(["wards"]), "wards is slow", "Hello"))
+    _ = ask_about_patients(joined("bo"))
+    wait(2h)
+    eve.send(replying(eve, first, "Hello"))
+    expect ann.open_tab("/").texts(css("tbody td")) == [
+      "patients is slow", "Answered", "Slow query", first, "now",
+      "wards is slow", "Waiting for support", "Slow query", second, "2 hours ago",
+    ]
   })
 }
