@@ -4,7 +4,7 @@ import server/scenarios { TestClient, becomes_true }
 import ./account { joined }
 import ./follow_ups { following_up }
 import ./main { play }
-import ./opening { ask_about_patients }
+import ./opening { ask_about_patients, asking }
 import ./people { invited }
 
 pub fn engineer(name: Str) -> TestClient { invited(name, :engineer).0 }
@@ -45,6 +45,15 @@ test "an engineer inserts stand-ins, and is warned of words that won't be swappe
     expect tab.value("Your reply") == "Vacuum table_1" and tab.count(css(".alert")) == 0
     tab.type("Your reply", "Join TABLE_1 to table_2 with idx_column_1")
     expect tab.has_text(css(".alert"), "as they are: table_2, idx_column_1")
+  })
+}
+
+test "an engineer isn't warned of a name that's really the customer's" with scenarios, test_tabs {
+  play(() => {
+    id = joined("ann").send(asking([], "Slow", "Our table_7 is slow."))
+    tab = engineer("eve").open_tab("/queue/{id}")
+    tab.type("Your reply", "Join table_7 to table_8")
+    expect tab.has_text(css(".alert"), "as they are: table_8")
   })
 }
 

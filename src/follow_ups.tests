@@ -42,7 +42,10 @@ test "a follow-up has the same stand-ins after a restart, and goes back in the q
     expect tab.texts(css(".sheet pre")) == [sent]
     tab.click("Send follow-up")
     expect last_read_by(eve, id) == sent and tab.value("Follow up") == ""
-    expect eve.send(Server.desk.ticket(id)).status is :needs_reply
+    on_desk = eve.send(Server.desk.ticket(id))
+    expect on_desk.status is :needs_reply
+    expect on_desk.stand_ins
+      == ["table_1", "column_1", "TABLE_1_2", "table_3", "column_2", "word_1"]
 
     eve.send(replying(eve, id, "Index table_3 (column_2), and drop word_1."))
     expect becomes_true(
@@ -64,7 +67,10 @@ test "a customer who lists a name late is told that it has already been sent"
     ann.send(following_up(ann, id, "It joins Wards."))
     tab = ann.open_tab("/tickets/{id}")
     tab.click("Add private names")
+    tab.type("Follow up", "Not ready yet")
     list_names(tab, "Tables", "wards, beds")
+    tab.press_in("Columns", "enter")
+    expect tab.count(css(".message")) == 2
     expect tab.has_text(css(".alert"), "Engineers can already read Wards earlier")
   })
 }

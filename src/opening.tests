@@ -1,8 +1,9 @@
-import calls { ExportCall }
+import calls { ExportCall, Seen }
 import test_tabs { BrowserTab, css }
 import server/scenarios { TestClient, anonymous, kill, start, wait }
 import ../share/names { PrivateName, columns, tables }
 import ./account { joined, signed_in }
+import ./ending
 import ./main { play }
 import ./tickets
 
@@ -78,6 +79,8 @@ test "a customer can have fifty tickets open" with scenarios {
     for _ in 0..50 { _ = ask_about_patients(ann) }
     expect ask_about_patients(ann) fails e and e.message.contains("You have 50 open tickets")
     _ = ask_about_patients(joined("bo"))
+    ann.send(Server.ending.close(ann.send(Server.tickets.mine())[0].id, Seen.of(1)))
+    _ = ask_about_patients(ann)
   })
 }
 

@@ -30,6 +30,9 @@ test "a customer reads their ticket with their own names, or as engineers do"
     expect tab.texts(css(".glossary td"))
       == ["patients", "table_1", "hiv_status", "column_1", "visits", "not used yet"]
 
+    tab.click("Copy the whole message")
+    expect tab.copied() == "SELECT hiv_status FROM patients;"
+
     tab.click("As engineers see it")
     expect tab.texts(css("h1")) == ["table_1 is slow"]
     tab.click("Copy the whole message")
