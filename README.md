@@ -16,7 +16,7 @@ Then open http://127.0.0.1:8081. Anyone can join as a customer, with a code that
 - Apart from stand-ins, no word of the swapped text is a listed name. That covers names of one word, and those of several are only tested.
 - A follow-up keeps every earlier substitution, and the earlier texts that it's given read as they did.
 - The one function that reads a saved list of names for a caller only gives it to its owner, and never to an engineer or an admin.
-- No mutation changes a ticket's substitutions before it's closed, edits what was sent, writes in someone else's name, or reopens or adds a message to a closed ticket.
+- No mutation changes a ticket's substitutions before it's closed, edits what was sent, puts a ticket or a message in someone else's name, or reopens or adds a message to a closed ticket.
 
 These take as given what a word is and which spellings are one name (share/words.stet), which is only tested. That a new stand-in is a single word is checked on every call.
 

@@ -111,6 +111,15 @@ pub fn Glossary.hide_follow_up(
 
 // Whether every name is still listed, and every stand-in still has its meaning.
 pub fn Glossary.extends(self, earlier: Glossary) -> Bool {
+  // The store's rule and the claim above both call this, so only these would notice a slip in it.
+  claim if result {
+    every name in earlier.names { @names.has(name) }
+  }
+
+  claim if result {
+    every stand_in, real in earlier.swaps { @swaps.get(stand_in) == real }
+  }
+
   earlier.names.all(name => @names.has(name))
     and earlier.swaps.all((stand_in, real) => @swaps.get(stand_in) == real)
 }
