@@ -1,10 +1,7 @@
 # Notes
 
 ## Open questions
-- **What does closing do to the private names?** The brief keeps the substitutions "until the ticket is closed". An engineer can close a ticket before its customer has read the answer, so closing doesn't erase them. The customer erases them, once the ticket is closed, with one button.
-- **Should a name that's listed late be taken out of earlier messages?** It isn't. Rewriting them would show engineers exactly which word is on the list. The customer is told that the name has already been sent, and can delete the ticket.
-- **What if a follow-up has a word that's already a stand-in?** The brief wants both the same substitutions and an exact round trip. The stand-in keeps its meaning, and the customer's word gets a stand-in of its own.
-- **Is a private name inside a longer name hidden?** The brief says that only whole names are replaced, so `patients` stays visible in `idx_patients_dob`. The preview warns of each such word, and offers to hide it too.
+There are none.
 
 ## Rules that always hold
 Who may do what:
@@ -33,12 +30,14 @@ Tickets:
 ## Other rules
 Names and stand-ins:
 - A word is a run of letters, digits, `_` and `$`, in any script. A name is whole if no such character is beside it.
+- A name inside a longer word stays, as `patients` does in `idx_patients_dob`. The preview warns of each such word, and offers to hide it too.
+- A name that's listed late isn't taken out of earlier messages, since that would show engineers which word is on the list. The customer is told that it has already been sent, and can delete the ticket.
 - A name matches in any capitals, and wherever it stands, even in prose, in a string or as a keyword.
 - A name may have several words, such as `Order Details` or a host. The longest listed name wins. It's swapped back without adding quotes.
 - In the Tables and Columns fields, `schema.table` lists each part. Quotes and brackets around a name are dropped.
 - Stand-ins are `table_N`, `column_N` and `name_N`, numbered as they're first used on each ticket. So engineers learn a name's kind, and nothing of the names that aren't used.
 - Each spelling of a name has its own stand-in, with the same number and similar capitals: `table_1`, `TABLE_1`, `Table_1`, and then `Table_1_2`.
-- If a follow-up has a word that's already a stand-in, that word is sent as `word_N`.
+- If a follow-up has a word that's already a stand-in, the stand-in keeps its meaning, and that word gets one of its own, `word_N`.
 - In a reply, a stand-in in other capitals is respelled so that it's swapped back. One that's unknown, or inside a longer word, stays as it is, and the engineer is warned.
 - The preview is made in the browser, and Enter in a field never sends a question or a follow-up. What a customer has typed isn't kept on their device, so the page asks before they leave.
 - Engineers see a customer's own name and email address.
@@ -47,6 +46,7 @@ Tickets:
 - A follow-up puts a ticket in "Needs a reply", and a reply in "Waiting on customer". The queue has the most urgent first, and then the longest waiting. Adding to an unanswered question doesn't lose its place.
 - Any engineer may reply to, reassign or close any ticket. The first to reply gets a ticket that has nobody.
 - Each reply mails the customer a link, with none of the ticket's text.
+- Closing doesn't erase the private names, since the customer may not have read the answer yet. They erase them afterward, with one button.
 - A closed ticket still takes notes. Deleting a ticket deletes its notes.
 - Text between ``` lines is shown as code to copy, and so is an SQL statement that ends in a semicolon.
 - A subject has up to 150 characters, a message 20,000, and a name 128 and 10 words. A ticket has up to 500 names and 1,000 stand-ins, and takes no follow-up after 200 messages. A customer may have 50 open.
