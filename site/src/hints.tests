@@ -35,4 +35,20 @@ test "in a sentence, only what's spelled like a name is suggested" {
     == ["column visit_date", "column lastSeen", "table wards"]
 }
 
+test "names are suggested in a statement that begins in the middle of a paragraph" {
+  expect hints_for([], "This one is slow\nselect dob\nfrom visits;\nThanks again")
+    == ["column dob", "table visits"]
+  expect hints_for([], "IF @n > 0\n  delete from visits;") == ["table visits"]
+}
+
+test "but not in a sentence that only begins like a statement" {
+  gap: Str = each("\n\n", ":\n", "\n```\n```\n")
+  expect hints_for([], "with luck{gap}This works;").is_empty()
+}
+
+test "the word after a fence's backticks is sent too, so it's searched like any other" {
+  expect hints_for(["patients"], "```patients_db\n```") == ["patients_db!"]
+  expect hints_for([], "```sql\ndob\n```") == ["column dob"]
+}
+
 test "any text can be searched" (text: Text) { _ = hints_for(["a b"], text) }
