@@ -2,35 +2,63 @@
 
 pub data Block { text: Text, is_code: Bool }
 
+// What one line of a message is.
+pub type Role = fence | prose | code
+
 const statement_words: List<Text> = [
   "alter", "analyze", "begin", "call", "commit", "create", "delete", "drop", "explain", "grant",
   "insert", "merge", "reindex", "rollback", "select", "set", "truncate", "update", "vacuum", "with",
 ]
 
-// Code is whatever lies between two fences, and any statement that was pasted without them.
 pub fn split(message: Str) -> List<Block> {
   lines = message.lines()
+  group(lines, roles_of(lines))
+}
+
+// Neighboring lines that have the same role make a block. Fences aren't shown.
+pub fn group(lines: [Str], roles: [Role]) -> List<Block> {
+  require roles.size == lines.size
+
+  var blocks = List<Block>(), start = 0
+  for at, role in roles {
+    if roles.get(at + 1) == role { continue }
+    if role is not :fence {
+      add(edit blocks, lines[start..at + 1], is_code: role is :code)
+    }
+
+    start = at + 1
+  }
+
+  blocks
+}
+
+// Code is whatever lies between two fences, and any statement that was pasted without them.
+pub fn roles_of(lines: [Str]) -> List<Role> {
+  var roles = List<Role>(), is_fenced = false
+  loop {
+    rest = lines[roles.size..]
+    size = rest.find_where(is_fence) else rest.size
+    roles.append(if is_fenced { List.filled(size, Role.code) } else { guess_roles(rest[..size]) })
+    if size == rest.size { return roles }
+    roles.push(:fence)
+    is_fenced = not is_fenced
+  }
+}
+
+// For lines that are outside any fences, and have none among them.
+fn guess_roles(lines: [Str]) -> List<Role> {
   ends = statement_ends(lines)
-  var blocks = List<Block>(), prose = List<Str>(), at = 0
+  var roles = List.filled(lines.size, Role.prose), at = 0
   while at < lines.size {
-    rest = lines[at..]
-    if is_fence(rest[0]) {
-      size = rest[1..].find_where(is_fence) else rest.size - 1
-      add(edit blocks, replace(edit prose, []), is_code: false)
-      add(edit blocks, rest[1..size + 1], is_code: true)
-      at += size + 2
-    } else if end_of_statements(lines, ends, at) is some(end) {
-      add(edit blocks, replace(edit prose, []), is_code: false)
-      add(edit blocks, lines[at..end], is_code: true)
+    if end_of_statements(lines, ends, at) is some(end) {
+      roles[at..end].fill(:code)
       at = end
     } else {
-      prose.push(rest[0])
       at += 1
     }
   }
 
-  add(edit blocks, prose, is_code: false)
-  blocks
+  roles
 }
 
 // A fence may name a language, and has nothing else on its line.
@@ -57,11 +85,7 @@ fn end_of_statements(lines: [Str], ends: [Int?], start: Int) -> Int? {
 fn statement_ends(lines: [Str]) -> List<Int?> {
   var ends = List<Int?>.filled(lines.size, none), end: Int? = none
   for at, line in reverse lines {
-    if line.is_blank() or is_fence(line) or line.trim().ends_with(":") {
-      end = none
-    } else if line.cut_text("--").0.trim().ends_with(";") {
-      end = at + 1
-    }
+    if ends_paragraph(line) { end = none } else if ends_statement(line) { end = at + 1 }
 
     if begins_statement(line) { ends[at] = end }
   }
@@ -69,8 +93,14 @@ fn statement_ends(lines: [Str]) -> List<Int?> {
   ends
 }
 
+pub fn ends_paragraph(line: Str) -> Bool {
+  line.is_blank() or is_fence(line) or line.trim().ends_with(":")
+}
+
+pub fn ends_statement(line: Str) -> Bool { line.cut_text("--").0.trim().ends_with(";") }
+
 // A sentence that begins with one of these words has just one capital.
-fn begins_statement(line: Str) -> Bool {
+pub fn begins_statement(line: Str) -> Bool {
   (word, _) = line.trim().cut_in(ascii_set(" \t(;"))
   lower = word.lower_ascii()
   statement_words.has(lower) and (word == lower or word == word.upper_ascii())

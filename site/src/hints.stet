@@ -5,7 +5,7 @@ import unicode
 import ../../share/glossary { Glossary }
 import ../../share/names { Kind, PrivateName }
 import ../../share/words { Run }
-import ./blocks
+import ./blocks { Block, Role }
 import ./sql_words
 
 // A word is revealing if it gives away some or all of a name that's listed.
@@ -15,7 +15,7 @@ pub data Hint { key text: Text, kind: Kind, is_revealing: Bool }
 pub fn find(glossary: Glossary, hidden: [Text]) -> List<Hint> {
   secrets = secrets_of(glossary.names)
   var hints = Map<Text, Hint>()
-  for block in hidden.flat_map(text => blocks.split(text)) {
+  for block in hidden.flat_map(text => passages(text)) {
     runs = words.split(block.text)
     for at, run in runs {
       if not run.is_word or glossary.swaps.has(run.text) { continue }
@@ -29,6 +29,24 @@ pub fn find(glossary: Glossary, hidden: [Text]) -> List<Hint> {
   }
 
   hints.values()
+}
+
+// Engineers get every line, so a fence is searched too. A wrong guess at SQL only costs a needless
+// hint, so any statement counts, whether or not it's safe to offer for copying.
+fn passages(text: Str) -> List<Block> {
+  lines = text.lines()
+  var roles = blocks.roles_of(lines).map(role => if role is :fence { Role.prose } else { role })
+  var start: Int? = none
+  for at, line in lines {
+    if start is none and blocks.begins_statement(line) { start = at }
+    if blocks.ends_statement(line) and start.take() is some(first) {
+      roles[first..at + 1].fill(:code)
+    }
+
+    if blocks.ends_paragraph(line) { start = none }
+  }
+
+  blocks.group(lines, roles)
 }
 
 // The words of the listed names, without capitals or accents.
