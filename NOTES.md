@@ -48,5 +48,8 @@ Tickets:
 - Each reply mails the customer a link, with none of the ticket's text.
 - Closing doesn't erase the private names, since the customer may not have read the answer yet. They erase them afterward, with one button.
 - A closed ticket still takes notes. Deleting a ticket deletes its notes.
-- Text between ``` lines is shown as code to copy, and so is an SQL statement that ends in a semicolon.
 - A subject has up to 150 characters, a message 20,000, and a name 128 and 10 words. A ticket has up to 500 names and 1,000 stand-ins, and takes no follow-up after 200 messages. A customer may have 50 open.
+
+Code in a question, follow-up, reply or note:
+- A fence is a line of three backticks, alone or followed by any one word with no backtick in it. Text is a box to copy from one fence to the next, or else to the end of the message.
+- Without fences, an SQL statement that ends in a semicolon is a box too.

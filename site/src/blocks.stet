@@ -1,4 +1,5 @@
 // Finds the code in a message, so that each query can be shown with a button that copies it.
+import unicode
 
 pub data Block { text: Text, is_code: Bool }
 
@@ -61,8 +62,12 @@ fn guess_roles(lines: [Str]) -> List<Role> {
   roles
 }
 
-// A fence may name a language, and has nothing else on its line.
-fn is_fence(line: Str) -> Bool { line.trim().lower_ascii() is "```" | "```sql" | "```text" }
+// One word may follow the backticks, such as the name of a language or a database.
+fn is_fence(line: Str) -> Bool {
+  unicode.trim(line).strip_prefix("```") is some(label)
+    and not label.has('`')
+    and unicode.words(label).size <= 1
+}
 
 // Leaves out the blank lines at each end.
 fn add(edit blocks: List<Block>, lines: [Str], is_code: Bool = false) {
