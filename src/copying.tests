@@ -5,8 +5,10 @@ import ../share/limits { Body }
 import ../share/names { columns, tables }
 import ./account { joined }
 import ./desk { engineer, replying }
+import ./follow_ups { following_up }
 import ./main { play }
 import ./opening { asking }
+import ./notes
 
 type Part = prose(Text) | box(Text)
 
@@ -66,4 +68,110 @@ test "each pair of fences makes a box, whatever they name" with scenarios, test_
     :prose("But back it up first."),
     :box("SELECT 1 FROM dual"),
   ])
+}
+
+test "a trial run is copied whole, with its comments" with scenarios, test_tabs {
+  gap: Str = each("\n", "\n\n")
+  trial = """
+    BEGIN;
+    -- remove the old rows:
+    DELETE FROM table_1 WHERE column_1 IS NULL;
+    -- this is only a trial
+    ROLLBACK;
+    """
+
+  copied = """
+    BEGIN;
+    -- remove the old rows:
+    DELETE FROM patients WHERE surname IS NULL;
+    -- this is only a trial
+    ROLLBACK;
+    """
+
+  expect_customer_gets(trial.replace("\n", gap), [:box(copied.replace("\n", gap))])
+}
+
+test "a function is copied to its end" with scenarios, test_tabs {
+  reply = """
+    Add this:
+    CREATE FUNCTION tidy() RETURNS void AS $$
+    BEGIN
+      DELETE FROM table_1 WHERE column_1 IS NULL;
+    END;
+    $$ LANGUAGE plpgsql;
+    Run it nightly.
+    """
+
+  copied = """
+    CREATE FUNCTION tidy() RETURNS void AS $$
+    BEGIN
+      DELETE FROM patients WHERE surname IS NULL;
+    END;
+    $$ LANGUAGE plpgsql;
+    """
+
+  expect_customer_gets(reply, [:prose("Add this:"), :box(copied), :prose("Run it nightly.")])
+}
+
+test "a SET isn't offered without its UPDATE" with scenarios, test_tabs {
+  expect_customer_gets("Update table_1\nSET column_1 = NULL\nWHERE id = 4;", [
+    :prose("Update patients SET surname = NULL WHERE id = 4;"),
+  ])
+}
+
+test "a SHOW is copied with the comment above it" with scenarios, test_tabs {
+  expect_customer_gets("-- which indexes are there?\nSHOW INDEX FROM table_1;", [
+    :box("-- which indexes are there?\nSHOW INDEX FROM patients;"),
+  ])
+}
+
+test "a DELETE isn't offered without its condition" with scenarios, test_tabs {
+  expect_customer_gets("IF @copies > 0\n  DELETE FROM table_1;", [
+    :prose("IF @copies > 0 DELETE FROM patients;"),
+  ])
+}
+
+test "a sentence that ends in a colon keeps two statements apart" with scenarios, test_tabs {
+  expect_customer_gets("ANALYZE table_1;\nIf that doesn't help:\nVACUUM table_1;", [
+    :box("ANALYZE patients;"),
+    :prose("If that doesn't help:"),
+    :box("VACUUM patients;"),
+  ])
+}
+
+fn trial_on(name: Str) -> Text { "BEGIN;\n-- a trial\nDELETE FROM {name};\nROLLBACK;" }
+
+test "every kind of message has the same boxes, which copy the names that their reader sees"
+    with scenarios, test_tabs {
+  play(() => {
+    (ann, eve) = (joined("ann"), engineer("eve"))
+    (real, hidden) = (trial_on("patients"), trial_on("table_1"))
+    id = ask(ann, "Is this safe:\n{real}")
+    ann.send(following_up(ann, id, "Is this safe:\n{real}"))
+    eve.send(replying(eve, id, "Is this safe:\n{hidden}"))
+    eve.send(Server.notes.add(id, "Is this safe:\n{hidden}"))
+
+    (theirs, ours) = (ann.open_tab("/tickets/{id}"), eve.open_tab("/queue/{id}"))
+    messages = [1, 2, 3, 4].map(position => ".message:nth-child({position})")
+    for message in messages {
+      expect parts_of(ours, message) == [:prose("Is this safe:"), :box(hidden)]
+    }
+
+    for (reading, copied) in [("Your names", real), ("As engineers see it", hidden)] {
+      theirs.click(reading)
+      for message in messages[..3] {
+        expect parts_of(theirs, message) == [:prose("Is this safe:"), :box(copied)]
+      }
+    }
+  })
+}
+
+test "a copy of the whole message keeps its fences and its blank lines" with scenarios, test_tabs {
+  play(() => {
+    ann = joined("ann")
+    question = "Why?\n\n```mysql\nSELECT surname FROM patients\n```\n"
+    tab = ann.open_tab("/tickets/{ask(ann, question)}")
+    tab.click("Copy the whole message")
+    expect tab.copied() == question
+  })
 }
