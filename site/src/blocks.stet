@@ -48,6 +48,26 @@ pub fn roles_of(lines: [Str]) -> List<Role> {
 
 // For lines that are outside any fences, and have none among them.
 fn guess_roles(lines: [Str]) -> List<Role> {
+  claim result.size == lines.size and not result.has(:fence)
+
+  // A box never begins in the middle of a paragraph.
+  claim every at in 1..lines.size {
+    if result[at] is :code { result[at - 1] is :code or ends_paragraph(lines[at - 1]) }
+  }
+
+  // It ends at a semicolon, and never leaves a later one of that paragraph behind.
+  claim every at in 0..lines.size {
+    if result[at] is :code and result.get(at + 1) != :code { ends_statement(lines[at]) }
+  }
+
+  claim every last in 0..lines.size {
+    every at in 0..last {
+      if result[at] is :code and ends_statement(lines[last]) and result[last] is not :code {
+        any between in at..last { ends_paragraph(lines[between]) }
+      }
+    }
+  }
+
   ends = statement_ends(lines)
   var roles = List.filled(lines.size, Role.prose), at = 0
   while at < lines.size {

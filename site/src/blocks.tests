@@ -59,6 +59,96 @@ test "a sentence or half of a statement isn't offered as code" {
   expect shapes(message) == [message]
 }
 
+test "each of the words begins a statement, in capitals or in small letters" {
+  listed = """
+    alter analyze begin call commit create declare delete describe do drop exec explain grant insert
+    merge refresh reindex rollback select set show truncate update use vacuum with
+    """
+
+  for word in listed.words() {
+    for statement in ["{word} a;", "{word.upper_ascii()} a;"] {
+      expect shapes(statement) == ["code: {statement}"]
+    }
+
+    for sentence in ["{word[..1].upper_ascii()}{word[1..]} a;", "{word}s a;"] {
+      expect shapes(sentence) == [sentence]
+    }
+  }
+}
+
+// What the rule asks about a line is written out here, so the model shares no helper with the code.
+table Line        | text: Str               | begins: Bool | has_semicolon: Bool | is_last: Bool | is_comment: Bool {
+  statement       | "DELETE FROM a; -- all" | true         | true                | false         | false
+  head            | "update a -- set b;"    | true         | false               | false         | false
+  tail            | "  WHERE b;"            | false        | true                | false         | false
+  words           | "Update the rest"       | false        | false               | false         | false
+  lead_in         | "Then run:"             | false        | false               | true          | false
+  small_lead_in   | "use this: "            | true         | false               | true          | false
+  noted           | "BEGIN; -- first:"      | true         | true                | true          | false
+  comment         | "  -- DROP TABLE a;"    | false        | false               | false         | true
+  comment_lead_in | "-- next:"              | false        | false               | false         | true
+  blank           | " "                     | false        | false               | true          | false
+  fence           | "```"                   | false        | false               | true          | false
+}
+
+fn is_fenced(lines: [Line], at: Int) -> Bool { lines[..at].count(line => line is :fence) % 2 == 1 }
+
+// Whether a line is in its own paragraph's code.
+fn is_in_piece(lines: [Line], at: Int) -> Bool {
+  if lines[at] is :blank | :fence or is_fenced(lines, at) { return false }
+  var start = at, end = at + 1
+  while start > 0 and not lines[start - 1].is_last { start -= 1 }
+  while end < lines.size and not lines[end - 1].is_last { end += 1 }
+  lines[start..end].first_where(line => not line.is_comment)?.begins == true
+    and lines[at..end].any(line => line.has_semicolon)
+}
+
+fn is_in_box(lines: [Line], at: Int) -> Bool {
+  if is_fenced(lines, at) or is_in_piece(lines, at) { return true }
+  var before = at, after = at
+  while before > 0 and (lines[before] is :blank or lines[before].is_comment) { before -= 1 }
+  while after < lines.size - 1 and (lines[after] is :blank or lines[after].is_comment) {
+    after += 1
+  }
+
+  is_in_piece(lines, before) and is_in_piece(lines, after)
+}
+
+// A slow model of `shapes`, from the words of the rule.
+fn model_shapes(lines: [Line]) -> List<Text> {
+  var found = List<Text>(), last_shown: Int? = none
+  for at, line in lines {
+    if line is :fence { last_shown = none }
+    if line is :fence | :blank { continue }
+    if last_shown is some(last)
+        and every other in last..at { is_in_box(lines, other) == is_in_box(lines, at) } {
+      for added in lines[last + 1..at + 1] { found[found.size - 1].add("\n{added.text}") }
+    } else {
+      found.push(if is_in_box(lines, at) { "code: {line.text}" } else { line.text })
+    }
+
+    last_shown = at
+  }
+
+  found
+}
+
+fn expect_as_modeled(lines: [Line]) {
+  expect shapes(lines.map(line => line.text).join("\n")) == model_shapes(lines)
+}
+
+test "a message is split as the rule says" (lines: List<Line>) { expect_as_modeled(lines) }
+
+test "so is every message of four such lines" {
+  for a in Line.all {
+    for b in Line.all {
+      for c in Line.all {
+        for d in Line.all { expect_as_modeled([a, b, c, d]) }
+      }
+    }
+  }
+}
+
 test "any message can be split, and no block is blank" (message: Text) {
   expect split(message).all(block => not block.text.is_blank())
 }
