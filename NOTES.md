@@ -1,7 +1,7 @@
 # Notes
 
 ## Open questions
-There are none.
+- **Should a colon at the end of a trailing comment end a paragraph?** It does, since the rule only excepts a line that is a `--` comment, and `Try this -- it's faster:` should lead in to a query. But then `UPDATE t -- change these:` above `SET a = 1;` gives a box with just the SET. Fences avoid it.
 
 ## Rules that always hold
 Who may do what:
@@ -27,6 +27,11 @@ Tickets:
 - A closed ticket stays closed, and takes no more messages.
 - Nobody answers or closes a ticket over a message that they haven't been shown.
 
+Showing a message:
+- Copy gives exactly the lines that its box shows, with the names that the reader sees there.
+- Apart from fences and blank lines, every line of a message is shown once, in order.
+- Without fences, a box never begins in the middle of a paragraph.
+
 ## Other rules
 Names and stand-ins:
 - A word is a run of letters, digits, `_` and `$`, in any script. A name is whole if no such character is beside it.
@@ -50,6 +55,11 @@ Tickets:
 - A closed ticket still takes notes. Deleting a ticket deletes its notes.
 - A subject has up to 150 characters, a message 20,000, and a name 128 and 10 words. A ticket has up to 500 names and 1,000 stand-ins, and takes no follow-up after 200 messages. A customer may have 50 open.
 
-Code in a question, follow-up, reply or note:
+Code in a question, follow-up, reply or note, whenever it was sent:
 - A fence is a line of three backticks, alone or followed by any one word with no backtick in it. Text is a box to copy from one fence to the next, or else to the end of the message.
-- Without fences, an SQL statement that ends in a semicolon is a box too.
+- Outside fences, a paragraph ends at a blank line, at a fence, or with a line that ends in a colon and isn't a `--` comment.
+- A paragraph has code only if its first line, `--` comment lines aside, begins with one of these, all in capitals or all in small letters: ALTER, ANALYZE, BEGIN, CALL, COMMIT, CREATE, DECLARE, DELETE, DESCRIBE, DO, DROP, EXEC, EXPLAIN, GRANT, INSERT, MERGE, REFRESH, REINDEX, ROLLBACK, SELECT, SET, SHOW, TRUNCATE, UPDATE, USE, VACUUM, WITH.
+- Its code runs from its very first line to its last line that ends in a semicolon, a trailing `--` comment aside. The rest is prose, and with no such line it all is.
+- Pieces of such code with only blank lines or `--` comment lines between them are one box, with those lines in it.
+- Boxes are found in the text that has stand-ins, so a customer and an engineer get the same ones. A keyword that's listed as a name doesn't begin a statement.
+- The preview's hints cover the word after a fence, and a statement in the middle of a paragraph, though neither is in a box.

@@ -6,6 +6,8 @@ A support desk for a database vendor. A customer lists their confidential table 
 
 Then open http://127.0.0.1:8081. Anyone can join as a customer, with a code that `stet run` prints in place of mailing it, and "Try an example" fills in a question. The admin invites engineers on the People screen. Admins can demote or disable each other. Running it and testing it need Node 22.15 or later.
 
+Each query in a message gets a box with a Copy button. Lines between ``` fences are always a box, and without fences it's a guess. **SQL needs fences if it has a blank line inside a statement, or follows a sentence with no colon or blank line between.**
+
 **Private names are hidden from everyone who uses the app, but not from whoever runs the server.** They're saved unencrypted, and a name that's erased may remain in the store's log and in backups.
 
 ## What's proved

@@ -7,8 +7,9 @@ pub data Block { text: Text, is_code: Bool }
 pub type Role = fence | prose | code
 
 const statement_words: List<Text> = [
-  "alter", "analyze", "begin", "call", "commit", "create", "delete", "drop", "explain", "grant",
-  "insert", "merge", "reindex", "rollback", "select", "set", "truncate", "update", "vacuum", "with",
+  "alter", "analyze", "begin", "call", "commit", "create", "declare", "delete", "describe", "do",
+  "drop", "exec", "explain", "grant", "insert", "merge", "refresh", "reindex", "rollback", "select",
+  "set", "show", "truncate", "update", "use", "vacuum", "with",
 ]
 
 pub fn split(message: Str) -> List<Block> {
@@ -33,7 +34,14 @@ pub fn group(lines: [Str], roles: [Role]) -> List<Block> {
   blocks
 }
 
-// Code is whatever lies between two fences, and any statement that was pasted without them.
+// Leaves out the blank lines at each end.
+fn add(edit blocks: List<Block>, lines: [Str], is_code: Bool = false) {
+  first = lines.find_where(line => not line.is_blank()) else return
+  last = lines.find_last_where(line => not line.is_blank()) else return
+  blocks.push(Block { text: lines[first..last + 1].join("\n"), is_code })
+}
+
+// Code is whatever lies between two fences, and any paragraph of SQL that was pasted without them.
 pub fn roles_of(lines: [Str]) -> List<Role> {
   var roles = List<Role>(), is_fenced = false
   loop {
@@ -68,18 +76,32 @@ fn guess_roles(lines: [Str]) -> List<Role> {
     }
   }
 
-  ends = statement_ends(lines)
-  var roles = List.filled(lines.size, Role.prose), at = 0
-  while at < lines.size {
-    if end_of_statements(lines, ends, at) is some(end) {
-      roles[at..end].fill(:code)
-      at = end
-    } else {
-      at += 1
+  var roles = List.filled(lines.size, Role.prose), start = 0, box_end: Size? = none
+  for at, line in lines {
+    invariant start == 0 or start == lines.size or ends_paragraph(lines[start - 1])
+    invariant if box_end is some(end) { 0 < end <= start and roles[end - 1] is :code }
+
+    if not ends_paragraph(line) and at + 1 < lines.size { continue }
+    if size_of_code(lines[start..at + 1]) is some(size) {
+      // Pieces that follow one another are one box, so that a ROLLBACK is copied with the rest.
+      from = if box_end is some(end) and lines[end..start].all(is_filler) { end } else { start }
+      roles[from..start + size].fill(:code)
+      box_end = start + size
     }
+
+    start = at + 1
   }
 
   roles
+}
+
+// How many of a paragraph's first lines are code. A statement that doesn't reach its semicolon
+// isn't, since half of a DELETE mustn't be offered to copy.
+fn size_of_code(paragraph: [Str]) -> Size? {
+  first = try paragraph.first_where(line => not is_comment(line))
+  if not begins_statement(first) { return none }
+  last = try paragraph.find_last_where(ends_statement)
+  last + 1
 }
 
 // One word may follow the backticks, such as the name of a language or a database.
@@ -89,44 +111,19 @@ fn is_fence(line: Str) -> Bool {
     and unicode.words(label).size <= 1
 }
 
-// Leaves out the blank lines at each end.
-fn add(edit blocks: List<Block>, lines: [Str], is_code: Bool = false) {
-  first = lines.find_where(line => not line.is_blank()) else return
-  last = lines.find_last_where(line => not line.is_blank()) else return
-  blocks.push(Block { text: lines[first..last + 1].join("\n"), is_code })
-}
+fn is_comment(line: Str) -> Bool { unicode.trim(line).starts_with("--") }
 
-// Statements that follow one another are one block, so that a ROLLBACK is copied with the rest.
-fn end_of_statements(lines: [Str], ends: [Int?], start: Int) -> Int? {
-  var end = try ends[start]
-  loop {
-    blanks = lines[end..].find_where(line => not line.is_blank()) else return end
-    end = ends[end + blanks] else return end
-  }
-}
-
-// For each line that begins a statement, this has the position after the statement's last line.
-// Only one that reaches its semicolon counts, since half of a DELETE mustn't be offered to copy.
-fn statement_ends(lines: [Str]) -> List<Int?> {
-  var ends = List<Int?>.filled(lines.size, none), end: Int? = none
-  for at, line in reverse lines {
-    if ends_paragraph(line) { end = none } else if ends_statement(line) { end = at + 1 }
-
-    if begins_statement(line) { ends[at] = end }
-  }
-
-  ends
-}
+fn is_filler(line: Str) -> Bool { line.is_blank() or is_comment(line) }
 
 pub fn ends_paragraph(line: Str) -> Bool {
-  line.is_blank() or is_fence(line) or line.trim().ends_with(":")
+  line.is_blank() or is_fence(line) or (unicode.trim(line).ends_with(":") and not is_comment(line))
 }
 
-pub fn ends_statement(line: Str) -> Bool { line.cut_text("--").0.trim().ends_with(";") }
+pub fn ends_statement(line: Str) -> Bool { unicode.trim(line.cut_text("--").0).ends_with(";") }
 
 // A sentence that begins with one of these words has just one capital.
 pub fn begins_statement(line: Str) -> Bool {
-  (word, _) = line.trim().cut_in(ascii_set(" \t(;"))
+  (word, _) = unicode.trim(line).cut_in(ascii_set(" \t(;"))
   lower = word.lower_ascii()
   statement_words.has(lower) and (word == lower or word == word.upper_ascii())
 }
