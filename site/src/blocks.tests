@@ -54,6 +54,13 @@ test "a statement needs no fences, if it ends in a semicolon" {
   expect shapes("SELECT is slow here:\nSELECT 1;") == ["SELECT is slow here:", "code: SELECT 1;"]
 }
 
+test "two dashes in a string don't begin a comment" {
+  script = "BEGIN;\nUPDATE a SET b = '--';"
+  expect shapes(script) == ["code: {script}"]
+  unfinished = "DELETE FROM a WHERE b = '; --'\nAND c"
+  expect shapes(unfinished) == [unfinished]
+}
+
 test "a sentence or half of a statement isn't offered as code" {
   message: Str = each("Create an index first;", "DELETE FROM a\n\nWHERE b;", "SELECT 1")
   expect shapes(message) == [message]
