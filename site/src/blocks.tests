@@ -61,6 +61,46 @@ test "two dashes in a string don't begin a comment" {
   expect shapes(unfinished) == [unfinished]
 }
 
+table Quotes | open: Str | close: Str {
+  string     | "'"       | "'"
+  name       | "\""      | "\""
+  mysql_name | "`"       | "`"
+  remark     | "/*"      | "*/"
+}
+
+table Bit    | text: Str {
+  dashes     | "--"
+  semicolon  | ";"
+  letter     | "a"
+  space      | " "
+  apostrophe | "'"
+  quote      | "\""
+}
+
+fn text_of(bits: [Bit]) -> Text { bits.map(bit => bit.text).join("") }
+
+test "only a semicolon outside quotes and comments ends a statement" (
+  quoted: List<(Quotes, List<Bit>)>,
+  has_semicolon: Bool,
+  comment: List<Bit>?,
+) {
+  var line = "SELECT 1"
+  for (quotes, bits) in quoted {
+    inside = text_of(bits).replace(quotes.close, quotes.close.repeat(2))
+    line.add(", {quotes.open}{inside}{quotes.close}")
+  }
+
+  if has_semicolon { line.add(";") }
+  if comment is some(bits) { line.add(" --{text_of(bits)}") }
+  expect shapes(line) == [if has_semicolon { "code: {line}" } else { line }]
+}
+
+test "a quote that's escaped, or was opened on an earlier line, doesn't hide a comment" {
+  statement: Str = each("SELECT 'it\\'s';", "SELECT 'two\nlines';")
+  comment: Str = each("-- fast", "-- it's fast")
+  expect shapes("{statement} {comment}") == ["code: {statement} {comment}"]
+}
+
 test "a sentence or half of a statement isn't offered as code" {
   message: Str = each("Create an index first;", "DELETE FROM a\n\nWHERE b;", "SELECT 1")
   expect shapes(message) == [message]
