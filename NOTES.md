@@ -60,6 +60,7 @@ Code in a question, follow-up, reply or note, whenever it was sent:
 - Outside fences, a paragraph ends at a blank line, at a fence, or with a line that ends in a colon and isn't a `--` comment.
 - A paragraph has code only if its first line, `--` comment lines aside, begins with one of these, all in capitals or all in small letters: ALTER, ANALYZE, BEGIN, CALL, COMMIT, CREATE, DECLARE, DELETE, DESCRIBE, DO, DROP, EXEC, EXPLAIN, GRANT, INSERT, MERGE, REFRESH, REINDEX, ROLLBACK, SELECT, SET, SHOW, TRUNCATE, UPDATE, USE, VACUUM, WITH.
 - Its code runs from its very first line to its last line that ends in a semicolon, a trailing `--` comment aside. The rest is prose, and with no such line it all is.
+- Two dashes don't begin a comment if they're inside quotes or `/* */` that open and close on their line.
 - Pieces of such code with only blank lines or `--` comment lines between them are one box, with those lines in it.
 - Boxes are found in the text that has stand-ins, so a customer and an engineer get the same ones. A keyword that's listed as a name doesn't begin a statement.
 - The preview's hints cover the word after a fence, and a statement in the middle of a paragraph, though neither is in a box.

@@ -119,7 +119,37 @@ pub fn ends_paragraph(line: Str) -> Bool {
   line.is_blank() or is_fence(line) or (unicode.trim(line).ends_with(":") and not is_comment(line))
 }
 
-pub fn ends_statement(line: Str) -> Bool { unicode.trim(line.cut_text("--").0).ends_with(";") }
+pub fn ends_statement(line: Str) -> Bool { unicode.trim(without_comment(line)).ends_with(";") }
+
+// Two dashes begin a comment, unless they're in quotes that close on this line. A quote that never
+// closes may be an escaped one, or the end of a string from an earlier line.
+fn without_comment(line: Str) -> Str {
+  var awaited: Literal? = none, dashes: Size? = none
+  for at in 0..line.size {
+    rest = line.bytes[at..]
+    if dashes is none and rest.starts_with("--") { dashes = at }
+    if awaited is some(mark) {
+      // The apostrophe in "-- it's fast" closes nothing.
+      is_apostrophe = dashes is not none and rest.get(1) is some('a'..='z' | 'A'..='Z')
+      if rest.starts_with(mark) and not is_apostrophe { (awaited, dashes) = (none, none) }
+    } else if dashes is none {
+      awaited = closing_mark(rest)
+    }
+  }
+
+  line[..dashes else line.size]
+}
+
+// What ends the string, the quoted name or the /* comment that these bytes begin with.
+fn closing_mark(bytes: [u8]) -> Literal? {
+  match bytes {
+    ['\'', ..] => "'"
+    ['"', ..] => "\""
+    ['`', ..] => "`"
+    ['/', '*', ..] => "*/"
+    else => none
+  }
+}
 
 // A sentence that begins with one of these words has just one capital.
 pub fn begins_statement(line: Str) -> Bool {
