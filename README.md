@@ -19,22 +19,25 @@ Each query in a message gets a box with a Copy button. Lines between ``` fences 
 - A follow-up keeps every earlier substitution, and the earlier texts that it's given read as they did.
 - The one function that reads a saved list of names for a caller only gives it to its owner, and never to an engineer or an admin.
 - No mutation changes a ticket's substitutions before it's closed, edits what was sent, puts a ticket or a message in someone else's name, or reopens or adds a message to a closed ticket.
+- When a message is split into prose and boxes, every line comes out once and in order, apart from fences and blank lines.
+- Outside fences, the lines that are picked as code never begin in the middle of a paragraph. They end at a semicolon, and never leave a later line of that paragraph that ends in one.
 
-These take as given what a word is and which spellings are one name (share/words.stet), which is only tested. That a new stand-in is a single word is checked on every call.
+These take as given what a word is and which spellings are one name (share/words.stet), and which lines are fences, end a paragraph or end in a semicolon (site/src/blocks.stet). Those are only tested. That a new stand-in is a single word is checked on every call.
 
 ## What's only tested
 - That the mutations save the swapped text, and only if it's what the customer previewed.
 - That no route tells staff a private name, or tells a customer of a note or of another's ticket. Each of those tests plays a scene with the secret and without it, and compares every reply.
 - The rest of who may do what. `State.rules` also checks each change for most of that.
 - That a text is only refused when it's over a limit. test/largest_ticket.py fills a ticket to those on the built server.
-- The queue, assignment, mail, races, lost replies and restarts, and everything on the page. The page's hints about forgotten names are guesses, and can miss one.
+- Which paragraphs are code, and that their lines make one box, by comparison with a slow model of the rule. That Copy gives what its box shows, in the reader's names.
+- The queue, assignment, mail, races, lost replies and restarts, and the rest of the page. The page's hints about forgotten names are guesses, and can miss one.
 
 To check it all, run `stet prove --thorough` and `stet test --thorough --scripts`.
 
 ## Where things are
 - share/ does the swapping, for both the preview and the server. Read words, names, stand_ins, swapping and glossary in that order.
 - src/ is the server. state.stet has the data and its rules, and access.stet says who may see what. After changing a saved type, run `stet accept`.
-- site/ is the page, which starts in site/src/app.stet.
+- site/ is the page, which starts in site/src/app.stet. blocks.stet there finds a message's boxes.
 
 The page uses Stet's data_table, code_view, MultiSelect, dialog, menus, tabs, toasts and tooltips. It leaves code_view's `CodeField`, since a question is mostly prose and that doesn't wrap lines. The preview isn't a code_view or a diff_view, since it has to mark single words and show nothing but what engineers get. The two columns aren't panes, since they stack on a phone and scroll with the page. There are too few commands to need shortcuts.
 

@@ -1,7 +1,9 @@
 // Finds the code in a message, so that each query can be shown with a button that copies it.
 import unicode
 
-pub data Block { text: Text, is_code: Bool }
+pub data Block { lines: List<Str>, is_code: Bool }
+
+pub fn Block.text(self) -> Text { @lines.join("\n") }
 
 // What one line of a message is.
 pub type Role = fence | prose | code
@@ -13,21 +15,30 @@ const statement_words: List<Text> = [
 ]
 
 pub fn split(message: Str) -> List<Block> {
+  // Apart from fences and blank lines, every line is shown once, in order.
+  claim if message.lines() returns all { shown(result) == written(all) }
+
   lines = message.lines()
   group(lines, roles_of(lines))
 }
 
 // Neighboring lines that have the same role make a block. Fences aren't shown.
 pub fn group(lines: [Str], roles: [Role]) -> List<Block> {
-  require roles.size == lines.size
+  proved require roles.size == lines.size
+  proved require every at, role in roles { role is not :fence or is_fence(lines[at]) }
+  claim shown(result) == written(lines)
 
   var blocks = List<Block>(), start = 0
   for at, role in roles {
+    invariant 0 <= start <= at and shown(blocks) == written(lines[..start])
+    invariant every earlier in start..at { at < roles.size and roles[earlier] == roles[at] }
+
     if roles.get(at + 1) == role { continue }
     if role is not :fence {
       add(edit blocks, lines[start..at + 1], is_code: role is :code)
     }
 
+    prove lines[..at + 1] == lines[..start] + lines[start..at + 1]
     start = at + 1
   }
 
@@ -36,13 +47,22 @@ pub fn group(lines: [Str], roles: [Role]) -> List<Block> {
 
 // Leaves out the blank lines at each end.
 fn add(edit blocks: List<Block>, lines: [Str], is_code: Bool = false) {
+  from lines
+
+  claim shown(blocks) == shown(old blocks) + written(lines)
+
   first = lines.find_where(line => not line.is_blank()) else return
   last = lines.find_last_where(line => not line.is_blank()) else return
-  blocks.push(Block { text: lines[first..last + 1].join("\n"), is_code })
+  prove lines == lines[..first] + lines[first..last + 1] + lines[last + 1..]
+  prove written(lines[..first]).size == 0 and written(lines[last + 1..]).size == 0
+  blocks.push(Block { lines: copy lines[first..last + 1], is_code })
 }
 
 // Code is whatever lies between two fences, and any paragraph of SQL that was pasted without them.
 pub fn roles_of(lines: [Str]) -> List<Role> {
+  claim result.size == lines.size
+  claim every at, line in lines { (result[at] is :fence) == is_fence(line) }
+
   var roles = List<Role>(), is_fenced = false
   loop {
     rest = lines[roles.size..]
@@ -156,4 +176,12 @@ pub fn begins_statement(line: Str) -> Bool {
   (word, _) = unicode.trim(line).cut_in(ascii_set(" \t(;"))
   lower = word.lower_ascii()
   statement_words.has(lower) and (word == lower or word == word.upper_ascii())
+}
+
+// ## What the claims mean
+
+spec fn shown(blocks: [Block]) -> [[u8]] { blocks.flat_map(block => written(block.lines)) }
+
+spec fn written(lines: [Str]) -> [[u8]] {
+  lines.filter(line => not line.is_blank() and not is_fence(line)).map(line => line.bytes)
 }

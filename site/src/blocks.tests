@@ -1,7 +1,7 @@
 import unicode
 
 fn shapes(message: Str) -> List<Text> {
-  split(message).map(block => if block.is_code { "code: {block.text}" } else { block.text })
+  split(message).map(block => if block.is_code { "code: {block.text()}" } else { block.text() })
 }
 
 expect shapes("").is_empty()
@@ -197,7 +197,7 @@ test "so is every message of four such lines" {
 }
 
 test "any message can be split, and no block is blank" (message: Text) {
-  expect split(message).all(block => not block.text.is_blank())
+  expect split(message).all(block => not block.text().is_blank())
 }
 
 // Looking ahead from each of these lines would freeze the engineer's tab.

@@ -16,7 +16,7 @@ pub fn find(glossary: Glossary, hidden: [Text]) -> List<Hint> {
   secrets = secrets_of(glossary.names)
   var hints = Map<Text, Hint>()
   for block in hidden.flat_map(text => passages(text)) {
-    runs = words.split(block.text)
+    runs = words.split(block.text())
     for at, run in runs {
       if not run.is_word or glossary.swaps.has(run.text) { continue }
       key = words.key(run.text)

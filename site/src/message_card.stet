@@ -45,12 +45,12 @@ pub view MessageBody(body: Str, swaps: Swaps) {
   for at, block in blocks.split(body) key at {
     if block.is_code {
       <code_view.Code
-        text={swapping.restore(swaps, block.text)}
+        text={swapping.restore(swaps, block.text())}
         language="sql"
         line_numbers={false}
       />
     } else {
-      <p class="prose"><MarkedText text={block.text} swaps={swaps}/></p>
+      <p class="prose"><MarkedText text={block.text()} swaps={swaps}/></p>
     }
   }
 }
