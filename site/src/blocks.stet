@@ -38,7 +38,6 @@ pub fn group(lines: [Str], roles: [Role]) -> List<Block> {
       add(edit blocks, lines[start..at + 1], is_code: role is :code)
     }
 
-    prove lines[..at + 1] == lines[..start] + lines[start..at + 1]
     start = at + 1
   }
 
@@ -53,7 +52,6 @@ fn add(edit blocks: List<Block>, lines: [Str], is_code: Bool = false) {
 
   first = lines.find_where(line => not line.is_blank()) else return
   last = lines.find_last_where(line => not line.is_blank()) else return
-  prove lines == lines[..first] + lines[first..last + 1] + lines[last + 1..]
   prove written(lines[..first]).size == 0 and written(lines[last + 1..]).size == 0
   blocks.push(Block { lines: copy lines[first..last + 1], is_code })
 }
