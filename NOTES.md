@@ -62,5 +62,5 @@ Code in a question, follow-up, reply or note, whenever it was sent:
 - Its code runs from its very first line to its last line that ends in a semicolon, a trailing `--` comment aside. The rest is prose, and with no such line it all is.
 - Two dashes don't begin a comment if they're inside quotes or `/* */` that open and close on their line.
 - Pieces of such code with only blank lines or `--` comment lines between them are one box, with those lines in it.
-- Boxes are found in the text that has stand-ins, so a customer and an engineer get the same ones. A keyword that's listed as a name doesn't begin a statement.
+- Boxes are found in the text that has stand-ins, so a customer and an engineer get the same ones. A keyword that was replaced by a stand-in doesn't begin a statement.
 - The preview's hints cover the word after a fence, and a statement in the middle of a paragraph, though neither is in a box.

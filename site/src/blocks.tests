@@ -202,3 +202,7 @@ test "any message can be split, and no block is blank" (message: Text) {
 
 // Looking ahead from each of these lines would freeze the engineer's tab.
 expect split("set x\n".repeat(30_000)).size == 1
+
+// So would looking back from each of these pieces, or ahead from each of these quotes.
+expect split("set x;\n\n-- next\n\n".repeat(30_000) + "set y;").size == 1
+expect split("set x " + "/* ".repeat(100_000) + ";").size == 1
