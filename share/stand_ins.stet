@@ -61,18 +61,50 @@ fn with_capitals_of(spelling: Str, stand_in: Str) -> StandIn {
 
 // An engineer may write Table_1 where the ticket only has table_1, and it should still be swapped.
 pub fn respell(used: [Text], reply: Str) -> Text {
-  var first_spellings = Map<Text, Text>()
-  for stand_in in used {
-    _ = first_spellings.get_or_insert(stand_in.lower_ascii(), stand_in)
+  // Nothing changes but capitals.
+  claim result.lower_ascii() == reply.lower_ascii()
+
+  // Those only change in a word that becomes a stand-in, and every word that can become one does.
+  claim if words.split(reply) returns written and words.split(result) returns saved {
+    saved.size == written.size and every at, run in written { is_respelled(used, run, saved[at]) }
   }
 
-  words.join(words.split(reply).map(run => {
-    if first_spellings.get(run.text.lower_ascii()) is some(known) and not used.has(run.text) {
-      Run { ..run, text: known }
+  firsts = first_spellings(used)
+  runs = words.split(reply)
+  var respelled = List<Run>()
+  for at, run in runs {
+    invariant respelled.size == at
+      and every i, saved in respelled { is_respelled(used, runs[i], saved) }
+
+    if run.is_word
+        and firsts.get(run.text.lower_ascii()) is some(known)
+        and not used.has(run.text) {
+      respelled.push(Run { ..run, text: known })
     } else {
-      run
+      respelled.push(run)
     }
-  }))
+  }
+
+  proof only_capitals_differ(used, runs, respelled)
+  result = words.join(respelled)
+  proof words.splits_one_way(words.split(result), respelled)
+  result
+}
+
+// Each stand-in as it was first used, by its spelling in small letters.
+fn first_spellings(used: [Text]) -> Map<Text, StandIn> {
+  claim every lower, stand_in in result { used.has(stand_in) and stand_in.lower_ascii() == lower }
+  claim every text in used {
+    not words.is_run_of(text, true) or result.has(text.lower_ascii())
+  }
+
+  var firsts = Map<Text, StandIn>()
+  for text in used {
+    stand_in = StandIn.of(text) else continue
+    _ = firsts.get_or_insert(stand_in.lower_ascii(), stand_in)
+  }
+
+  firsts
 }
 
 // The words that look like a stand-in, or have one inside them, and won't be swapped back.
@@ -94,4 +126,36 @@ fn has_stem_and_number(word: Str) -> Bool {
   }
 
   false
+}
+
+// ## What the claims mean
+
+// A word that's a stand-in in other capitals is saved as that stand-in, and all else as it was.
+spec fn is_respelled(used: [Text], written: Run, saved: Run) -> Bool {
+  lower = written.text.lower_ascii()
+  is_misspelled = written.is_word and not used.has(written.text) and any stand_in in used {
+    words.is_run_of(stand_in, true) and stand_in.lower_ascii() == lower
+  }
+
+  if is_misspelled {
+    saved.is_word
+      and words.is_run_of(saved.text, true)
+      and used.has(saved.text)
+      and saved.text.lower_ascii() == lower
+  } else {
+    saved == written
+  }
+}
+
+proof fn only_capitals_differ(used: [Text], written: [Run], saved: [Run]) {
+  require saved.size == written.size, every i, run in saved { is_respelled(used, written[i], run) }
+  claim words.joined(saved).map(byte => byte.lower_ascii())
+    == words.joined(written).map(byte => byte.lower_ascii())
+  decreases written.size
+
+  if written.size == 0 { return }
+  only_capitals_differ(used, written[1..], saved[1..])
+  prove saved[0].text.lower_ascii() == written[0].text.lower_ascii()
+  prove words.joined(saved) == saved[0].text.bytes + words.joined(saved[1..])
+  prove words.joined(written) == written[0].text.bytes + words.joined(written[1..])
 }

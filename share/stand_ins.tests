@@ -3,6 +3,12 @@ const used: List<Text> = ["table_1", "TABLE_1", "Column_1"]
 expect respell(used, "Table_1 TABLE_1 table_1.column_1 Table_2")
   == "table_1 TABLE_1 table_1.Column_1 Table_2"
 
+// Other words keep their capitals, even if they have a stand-in inside them.
+expect respell(used, "SELECT Ünit, IDX_TABLE_1 -- TABLE_10")
+  == "SELECT Ünit, IDX_TABLE_1 -- TABLE_10"
+
+expect respell([], "Table_1") == "Table_1" and respell(used, "") == ""
+
 expect strays(used, "Table_1 table_2 COLUMN_7 table_2 idx_table_1_x table_1_2")
   == ["table_2", "COLUMN_7", "idx_table_1_x", "table_1_2"]
 
