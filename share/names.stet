@@ -1,4 +1,5 @@
 // A customer's private names, and where they stand whole in a text.
+import unicode
 import ./words { Run }
 
 // A kind's stem begins its stand-ins, so that an engineer can tell a table from a column.
@@ -36,7 +37,12 @@ pub fn Finder.new(names: [PrivateName]) -> Finder {
 
   var kinds = Map<Text, Kind>()
   for name in names { _ = kinds.get_or_insert(words.key(name.text), name.kind) }
-  Finder { kinds, most_runs: names.map(name => words.split(name.text).size).max() else 0 }
+  Finder { kinds, most_runs: names.map(name => most_runs_of(name.text)).max() else 0 }
+}
+
+// A symbol such as ≠ can also be typed as = and a mark, and that mark counts as a word.
+pub fn most_runs_of(name: Str) -> Size {
+  max(words.split(name).size, words.split(unicode.nfd(name)).size)
 }
 
 pub fn Finder.has_key(self, key: Str) -> Bool { @kinds.has(key) }

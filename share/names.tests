@@ -23,6 +23,23 @@ test "the longest name wins, and one of several words may be wrapped" {
   expect found(listed, "at db1.example.com. Not db1.example.community") == ["db1.example.com"]
 }
 
+test "a name is found even if a symbol in it is typed in two parts" {
+  expect found(["a ≠ b"], "a =\u{338} b, a ≠ b") == ["a =\u{338} b", "a ≠ b"]
+  expect found(["a =\u{338} b"], "a =\u{338} b, a ≠ b") == ["a =\u{338} b", "a ≠ b"]
+}
+
+// `Finder` looks no further than a name's own runs reach, which these facts make enough.
+test "no spelling of a name has more runs than its decomposed one" {
+  set_time_limit(2m)
+  for code in 0..0x11_0000 {
+    char = Char.of(u32(code)) else continue
+    is_word = words.is_word_char(char)
+    expect words.is_word_char(unicode.fold_char(char)) == is_word
+    parts = unicode.nfd("{char}").char_list()
+    expect words.is_word_char(parts[0]) == is_word and parts[1..].all(words.is_word_char)
+  }
+}
+
 test "a name begins and ends with a word, and isn't too long" {
   expect is_name(each("a", "_x$", "Order Details", "a.b.c.d.e.f.g.h.i.j", "größe"))
   expect not is_name(each("", " a", "a.", "--", "a\nb", "a.b.c.d.e.f.g.h.i.j.k"))
