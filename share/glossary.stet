@@ -85,6 +85,15 @@ pub fn Glossary.hide_follow_up(
     }
   }
 
+  // Nor does it match a word that was sent before, whether that was replaced or not.
+  claim if succeeds {
+    every stand_in, _ in result.glossary.swaps {
+      @swaps.has(stand_in)
+        or ((every _, real in @swaps { not has_word(real, stand_in) })
+          and every text in earlier { not has_own_word(@swaps, text, stand_in) })
+    }
+  }
+
   // Apart from stand-ins, no word that engineers get is a private name.
   claim if succeeds and words.split(result.body) returns runs {
     every run in runs {
@@ -97,6 +106,7 @@ pub fn Glossary.hide_follow_up(
 
   listed = @names + added
   var swaps = copy @swaps, taken = keys_of_names(listed)
+  take_replaced_words(edit taken, @swaps)
   take_words(edit taken, body)
   for text in earlier { take_words(edit taken, text, except: @swaps) }
   stand_in_keys = Set.of(swaps.keys().map(stand_in => words.key(stand_in)))
@@ -141,6 +151,14 @@ fn take_words(edit taken: Set<Text>, text: Str, except: Swaps = Map()) {
   }
 }
 
+// A name of several words may have one that looks like a stand-in, and no saved text shows that.
+fn take_replaced_words(edit taken: Set<Text>, swaps: Swaps) {
+  claim every _, real in swaps { swapping.is_taken(taken, real) }
+  claim every key in old taken { taken.has(key) }
+
+  for _, real in swaps { take_words(edit taken, real) }
+}
+
 // ## What the claims mean
 
 spec fn is_spelling(run: words.Run, word: Str) -> Bool {
@@ -150,6 +168,11 @@ spec fn is_spelling(run: words.Run, word: Str) -> Bool {
 // Whether the text has this word, in whatever capitals.
 spec fn has_word(text: Str, word: Str) -> Bool {
   any run in words.split(text) { is_spelling(run, word) }
+}
+
+// The same, leaving out the text's stand-ins.
+spec fn has_own_word(swaps: Swaps, text: Str, word: Str) -> Bool {
+  any run in words.split(text) { is_spelling(run, word) and not swaps.has(run.text) }
 }
 
 spec fn names_none(runs: [words.Run], listed: [PrivateName]) -> Bool {

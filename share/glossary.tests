@@ -20,6 +20,13 @@ test "a name that's listed after it became a stand-in is swapped like any other"
   expect next.body == "table_2 table_1"
 }
 
+test "a follow-up's stand-in matches no word of the question, even one inside a longer name" {
+  listed = tables(["patients", "visits", "table_2 archive"])
+  asked = hide_question(listed, "Slow", "patients, table_2 archive")
+  expect asked.body == "table_1, table_3"
+  expect asked.glossary.hide_follow_up([], "visits", [asked.body]).body == "table_4"
+}
+
 test "a question is refused only when it needs over a thousand stand-ins" {
   many = List.filled_by(1_001, i => NameText.of("n{i}") else panic("that's a name"))
   expect hide_question(columns(many), "n0", many[..1_000].join(" ")).body.ends_with("column_1000")
