@@ -39,6 +39,17 @@ pub fn hide_question(listed: [PrivateName], subject: Str, body: Str) -> HiddenQu
     }
   }
 
+  // Every stand-in is in the text, so the list of them tells engineers nothing more.
+  claim if succeeds
+      and words.split(result.subject) returns first
+      and words.split(result.body) returns second {
+    every stand_in, _ in result.glossary.swaps {
+      swapping.shows(first, stand_in) or swapping.shows(second, stand_in)
+    }
+  }
+
+  claim if succeeds { result.glossary.names == listed }
+
   // No word that engineers get is a private name.
   claim if succeeds and words.split(result.subject) returns runs { names_none(runs, listed) }
   claim if succeeds and words.split(result.body) returns runs { names_none(runs, listed) }
@@ -91,6 +102,23 @@ pub fn Glossary.hide_follow_up(
       @swaps.has(stand_in)
         or ((every _, real in @swaps { not has_word(real, stand_in) })
           and every text in earlier { not has_own_word(@swaps, text, stand_in) })
+    }
+  }
+
+  // All that's replaced is a whole listed name, or a word that would be taken for a stand-in.
+  claim if succeeds and words.split(result.body) returns runs {
+    every run in runs {
+      if run.is_word and result.glossary.swaps.get(run.text) is some(real) {
+        (any name in @names + added { words.key(name.text) == words.key(real) })
+          or any stand_in, _ in @swaps { words.key(stand_in) == words.key(real) }
+      }
+    }
+  }
+
+  // Every new stand-in is in the text, so the list of them tells engineers nothing more.
+  claim if succeeds and words.split(result.body) returns runs {
+    every stand_in, _ in result.glossary.swaps {
+      @swaps.has(stand_in) or swapping.shows(runs, stand_in)
     }
   }
 

@@ -42,6 +42,11 @@ pub fn hide(edit swaps: Swaps, plan: Plan, text: Str) -> Text {
     names_nothing(swaps, plan.finder, result) and is_settled(swaps, plan.taken, result)
   }
 
+  claim if succeeds { replaces_as_planned(swaps, plan, result) }
+  claim if succeeds and words.split(result) returns found {
+    every stand_in, _ in swaps { (old swaps).has(stand_in) or shows(found, stand_in) }
+  }
+
   claim has_grown(old swaps, swaps, plan.taken) and follows(plan, old swaps, swaps)
   claim if fails { swaps.size >= max_swaps }
 
@@ -52,6 +57,7 @@ pub fn hide(edit swaps: Swaps, plan: Plan, text: Str) -> Text {
     invariant has_grown(before, swaps, plan.taken) and follows(plan, before, swaps)
     invariant hidden.size == at
       and every i, shown in hidden { stands_for(swaps, plan, shown, runs[i]) }
+    invariant every stand_in, _ in swaps { before.has(stand_in) or shows(hidden, stand_in) }
 
     hidden.push(hide_run(edit swaps, plan, run))
   }
@@ -68,6 +74,12 @@ fn hide_run(edit swaps: Swaps, plan: Plan, run: Run) -> Run {
     or (words.is_run_of(run.text, run.is_word)
       and (not run.is_word or plan.taken.has(words.key(run.text))))
   claim if succeeds { stands_for(swaps, plan, result, run) }
+  claim if succeeds {
+    every stand_in, _ in swaps {
+      (old swaps).has(stand_in) or (result.is_word and result.text == stand_in)
+    }
+  }
+
   claim has_grown(old swaps, swaps, plan.taken) and follows(plan, old swaps, swaps)
   claim if fails { swaps.size >= max_swaps }
 
@@ -83,6 +95,10 @@ fn hide_run(edit swaps: Swaps, plan: Plan, run: Run) -> Run {
 // A spelling that has had a stand-in gets the same one again.
 fn stand_in_for(edit swaps: Swaps, spelling: Str, stem: Str, taken: Set<Text>) -> StandIn {
   claim if succeeds { swaps.get(result) == spelling }
+  claim if succeeds {
+    every stand_in, _ in swaps { (old swaps).has(stand_in) or stand_in == result }
+  }
+
   claim every stand_in, real in swaps { (old swaps).has(stand_in) or real == spelling }
   claim has_grown(old swaps, swaps, taken)
   claim if fails { swaps.size >= max_swaps }
@@ -119,7 +135,7 @@ spec fn stands_for(swaps: Swaps, plan: Plan, shown: Run, run: Run) -> Bool {
     and if not run.is_word {
       shown == run
     } else if swaps.get(shown.text) is some(real) {
-      real == run.text
+      real == run.text and is_planned(plan, real)
     } else {
       shown == run
         and plan.taken.has(words.key(run.text))
@@ -147,11 +163,23 @@ pub spec fn knows_stand_ins(plan: Plan, swaps: Swaps) -> Bool {
 
 // Each new stand-in is for something that the plan says to replace.
 pub spec fn follows(plan: Plan, before: Swaps, after: Swaps) -> Bool {
-  every stand_in, real in after {
-    before.has(stand_in)
-      or plan.finder.has_key(words.key(real))
-      or plan.earlier.has(words.key(real))
+  every stand_in, real in after { before.has(stand_in) or is_planned(plan, real) }
+}
+
+// So is each stand-in that's in the text, whether it's new or not.
+pub spec fn replaces_as_planned(swaps: Swaps, plan: Plan, text: Str) -> Bool {
+  every run in words.split(text) {
+    if run.is_word and swaps.get(run.text) is some(real) { is_planned(plan, real) }
   }
+}
+
+pub spec fn is_planned(plan: Plan, real: Str) -> Bool {
+  plan.finder.has_key(words.key(real)) or plan.earlier.has(words.key(real))
+}
+
+// Whether one of the runs is this word, in just these capitals.
+pub spec fn shows(runs: [Run], word: Str) -> Bool {
+  any run in runs { run.is_word and run.text == word }
 }
 
 // Apart from its stand-ins, no word of the text is a spelling of a private name.
