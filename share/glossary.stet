@@ -54,6 +54,15 @@ pub fn hide_question(listed: [PrivateName], subject: Str, body: Str) -> HiddenQu
   claim if succeeds and words.split(result.subject) returns runs { names_none(runs, listed) }
   claim if succeeds and words.split(result.body) returns runs { names_none(runs, listed) }
 
+  // Nor do several words in a row make one.
+  claim if succeeds and words.split(result.subject) returns runs {
+    leaves_none_whole(result.glossary, runs)
+  }
+
+  claim if succeeds and words.split(result.body) returns runs {
+    leaves_none_whole(result.glossary, runs)
+  }
+
   var swaps = Swaps(), taken = keys_of_names(listed)
   take_words(edit taken, subject)
   take_words(edit taken, body)
@@ -64,12 +73,10 @@ pub fn hide_question(listed: [PrivateName], subject: Str, body: Str) -> HiddenQu
   hidden_body = swapping.hide(edit swaps, plan, body)
   proof gives_nothing_away(listed, plan, swaps, hidden_body)
   proof swapping.reads_the_same(after_subject, swaps, plan.taken, hidden_subject)
-
-  HiddenQuestion {
-    glossary: Glossary { names: listed, swaps },
-    subject: hidden_subject,
-    body: hidden_body,
-  }
+  glossary = Glossary { names: listed, swaps }
+  proof hides_whole_names(glossary, plan.finder, after_subject, hidden_subject)
+  proof hides_whole_names(glossary, plan.finder, glossary.swaps, hidden_body)
+  HiddenQuestion { glossary, subject: hidden_subject, body: hidden_body }
 }
 
 // `earlier` is the ticket's subject and messages, as engineers see them. It mustn't have their
@@ -128,6 +135,11 @@ pub fn Glossary.hide_follow_up(
       result.glossary.swaps.has(run.text)
         or every name in result.glossary.names { not is_spelling(run, name.text) }
     }
+  }
+
+  // Nor do several words in a row make one.
+  claim if succeeds and words.split(result.body) returns runs {
+    leaves_none_whole(result.glossary, runs)
   }
 
   claim if succeeds { result.glossary.names == @names + added }
@@ -209,6 +221,23 @@ spec fn names_none(runs: [words.Run], listed: [PrivateName]) -> Bool {
   }
 }
 
+// No runs in a row spell a listed name, unless a stand-in happens to be among them.
+spec fn leaves_none_whole(glossary: Glossary, runs: [words.Run]) -> Bool {
+  every end in 1..runs.size + 1 {
+    every start in 0..end {
+      swapping.has_stand_in(glossary.swaps, runs[start..end])
+        or every name in glossary.names { not spells(runs[start..end], name.text) }
+    }
+  }
+}
+
+// This leaves out a spelling with more words than the name has, which is only tested.
+spec fn spells(runs: [words.Run], name: Str) -> Bool {
+  words.is_phrase(runs) and runs.size <= words.split(name).size and any spelling: Text {
+    spelling == words.joined(runs) and words.key(spelling) == words.key(name)
+  }
+}
+
 // A question's stand-ins can't be private names themselves, since those are taken.
 proof fn gives_nothing_away(listed: [PrivateName], plan: Plan, swaps: Swaps, hidden: Str) {
   require every name in listed {
@@ -218,4 +247,15 @@ proof fn gives_nothing_away(listed: [PrivateName], plan: Plan, swaps: Swaps, hid
   require every stand_in, _ in swaps { not plan.taken.has(words.key(stand_in)) }
   require swapping.names_nothing(swaps, plan.finder, hidden)
   claim if words.split(hidden) returns runs { names_none(runs, listed) }
+}
+
+// `swaps` are those that the glossary had once this text was hidden.
+proof fn hides_whole_names(glossary: Glossary, finder: Finder, swaps: Swaps, hidden: Str) {
+  require every name in glossary.names {
+    finder.has_key(words.key(name.text)) and finder.looks_ahead(words.split(name.text).size)
+  }
+
+  require every stand_in, _ in swaps { glossary.swaps.has(stand_in) }
+  require if words.split(hidden) returns runs { swapping.leaves_no_name(swaps, finder, runs) }
+  claim if words.split(hidden) returns runs { leaves_none_whole(glossary, runs) }
 }

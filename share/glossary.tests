@@ -27,6 +27,12 @@ test "a follow-up's stand-in matches no word of the question, even one inside a 
   expect asked.glossary.hide_follow_up([], "visits", [asked.body]).body == "table_4"
 }
 
+test "of two listed names that overlap, the first is replaced and the second is broken up" {
+  listed = tables(["order details", "details archive"])
+  asked = hide_question(listed, "details archive", "order details archive")
+  expect (asked.subject, asked.body) == ("table_1", "table_2 archive")
+}
+
 test "a question is refused only when it needs over a thousand stand-ins" {
   many = List.filled_by(1_001, i => NameText.of("n{i}") else panic("that's a name"))
   expect hide_question(columns(many), "n0", many[..1_000].join(" ")).body.ends_with("column_1000")

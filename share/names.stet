@@ -35,13 +35,15 @@ pub fn Finder.new(names: [PrivateName]) -> Finder {
     }
   }
 
+  claim every name in names { result.looks_ahead(words.split(name.text).size) }
+
   var kinds = Map<Text, Kind>()
   for name in names { _ = kinds.get_or_insert(words.key(name.text), name.kind) }
   Finder { kinds, most_runs: names.map(name => most_runs_of(name.text)).max() else 0 }
 }
 
 // A symbol such as ≠ can also be typed as = and a mark, and that mark counts as a word.
-pub fn most_runs_of(name: Str) -> Size {
+fn most_runs_of(name: Str) -> Size {
   max(words.split(name).size, words.split(unicode.nfd(name)).size)
 }
 
@@ -59,15 +61,22 @@ pub fn Finder.split(self, text: Str) -> List<Run> {
       or (words.is_run_of(run.text, run.is_word) and words.split(text).has(run))
   }
 
+  claim @leaves_no_name(result)
+
   runs = words.split(text)
   var merged = List<Run>(), at = 0
+  spec var plain = 0  // How many runs there have been since the last name.
   while at < runs.size {
     invariant 0 <= at <= runs.size and words.joined(merged) == words.joined(runs[..at])
     invariant words.takes_turns(merged) and (merged.size == 0) == (at == 0)
     invariant if at > 0 { merged[merged.size - 1].is_word == runs[at - 1].is_word }
+    invariant @leaves_no_name(merged) and @has_passed(runs, at, merged, plain)
 
     end = at + @runs_in_first_name(runs[at..])
-    merged.push(Run { text: words.join(runs[at..end]), is_word: runs[at].is_word })
+    run = Run { text: words.join(runs[at..end]), is_word: runs[at].is_word }
+    proof passes_one_more(self, runs, at, merged, plain, run, end)
+    spec plain = if @is_name(run) { 0 } else { plain + 1 }
+    merged.push(run)
     at = end
   }
 
@@ -83,6 +92,9 @@ fn Finder.runs_in_first_name(self, runs: [Run]) -> Size {
       and runs[result - 1].is_word
       and @kind_of(words.join(runs[..result])) is not none
   }
+
+  // No longer name begins there.
+  claim every size in result + 1..runs.size + 1 { not @finds(runs[..size]) }
 
   if not runs[0].is_word { return 1 }
   for last in reverse 1..min(@most_runs, runs.size) {
@@ -100,4 +112,75 @@ pub fn not_yet_in(listed: [PrivateName], added: [PrivateName]) -> List<PrivateNa
   }
 
   fresh
+}
+
+// ## What the claims mean
+
+pub spec fn Finder.looks_ahead(self, run_count: Int) -> Bool { run_count <= @most_runs }
+
+pub spec fn Finder.is_name(self, run: Run) -> Bool { run.is_word and @has_key(words.key(run.text)) }
+
+// Whether these runs together are one of the names.
+pub spec fn Finder.finds(self, runs: [Run]) -> Bool {
+  opaque
+
+  words.is_phrase(runs) and @looks_ahead(runs.size) and any spelling: Text {
+    spelling == words.joined(runs) and @has_key(words.key(spelling))
+  }
+}
+
+// Wherever some runs in a row make a name, one of them has been picked out as a name itself.
+pub spec fn Finder.leaves_no_name(self, runs: [Run]) -> Bool {
+  every end in 1..runs.size + 1 {
+    every start in 0..end {
+      if @finds(runs[start..end]) {
+        any at in start..end { @is_name(runs[at]) }
+      }
+    }
+  }
+}
+
+// The last `plain` of `merged` follow a name or the text's start. They're the runs before `at` as
+// they were, and no name begins at any of them.
+spec fn Finder.has_passed(self, runs: [Run], at: Int, merged: [Run], plain: Int) -> Bool {
+  0 <= plain <= at <= runs.size
+    and plain <= merged.size
+    and merged[merged.size - plain..] == runs[at - plain..at]
+    and (plain == merged.size or @is_name(merged[merged.size - plain - 1]))
+    and every start in at - plain..at {
+      every end in start + 1..runs.size + 1 { not @finds(runs[start..end]) }
+    }
+}
+
+proof fn passes_one_more(
+  finder: Finder,
+  runs: [Run],
+  at: Int,
+  merged: [Run],
+  plain: Int,
+  run: Run,
+  next: Int,
+) {
+  require finder.has_passed(runs, at, merged, plain),
+    finder.leaves_no_name(merged),
+    at < next <= runs.size
+  require finder.is_name(run)
+    or (next == at + 1
+      and run == runs[at]
+      and every size in 1..runs.size - at + 1 { not finder.finds(runs[at..][..size]) })
+  claim finder.has_passed(
+    runs,
+    next,
+    merged + [run],
+    if finder.is_name(run) { 0 } else { plain + 1 },
+  )
+  claim finder.leaves_no_name(merged + [run])
+
+  prove if not finder.is_name(run) {
+    every end in at + 1..runs.size + 1 { not finder.finds(runs[at..end]) }
+  } by {
+    prove every end in at + 1..runs.size + 1 {
+      runs[at..][..end - at] == runs[at..end] and not finder.finds(runs[at..end])
+    }
+  }
 }

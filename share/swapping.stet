@@ -42,6 +42,10 @@ pub fn hide(edit swaps: Swaps, plan: Plan, text: Str) -> Text {
     names_nothing(swaps, plan.finder, result) and is_settled(swaps, plan.taken, result)
   }
 
+  claim if succeeds and words.split(result) returns found {
+    leaves_no_name(swaps, plan.finder, found)
+  }
+
   claim if succeeds { replaces_as_planned(swaps, plan, result) }
   claim if succeeds and words.split(result) returns found {
     every stand_in, _ in swaps { (old swaps).has(stand_in) or shows(found, stand_in) }
@@ -63,6 +67,7 @@ pub fn hide(edit swaps: Swaps, plan: Plan, text: Str) -> Text {
   }
 
   proof reads_back(swaps, plan, hidden, runs)
+  proof hides_each_name(swaps, plan, hidden, runs)
   result = words.join(hidden)
   proof words.splits_one_way(words.split(result), hidden)
   result
@@ -189,6 +194,19 @@ pub spec fn names_nothing(swaps: Swaps, finder: Finder, text: Str) -> Bool {
   }
 }
 
+// Nor do several words in a row make one, unless a stand-in happens to be among them.
+pub spec fn leaves_no_name(swaps: Swaps, finder: Finder, runs: [Run]) -> Bool {
+  every end in 1..runs.size + 1 {
+    every start in 0..end {
+      not finder.finds(runs[start..end]) or has_stand_in(swaps, runs[start..end])
+    }
+  }
+}
+
+pub spec fn has_stand_in(swaps: Swaps, runs: [Run]) -> Bool {
+  any run in runs { run.is_word and swaps.has(run.text) }
+}
+
 // No word of the text can become a stand-in later, since each is one already or is taken.
 pub spec fn is_settled(swaps: Swaps, taken: Set<Text>, text: Str) -> Bool {
   every run in words.split(text) {
@@ -210,4 +228,26 @@ proof fn reads_back(swaps: Swaps, plan: Plan, hidden: [Run], runs: [Run]) {
   decreases runs.size
 
   if runs.size > 0 { reads_back(swaps, plan, hidden[1..], runs[1..]) }
+}
+
+// Runs that have no stand-in among them are as the finder left them.
+proof fn hides_each_name(swaps: Swaps, plan: Plan, hidden: [Run], runs: [Run]) {
+  require hidden.size == runs.size,
+    plan.finder.leaves_no_name(runs),
+    every i, shown in hidden { stands_for(swaps, plan, shown, runs[i]) }
+  claim leaves_no_name(swaps, plan.finder, hidden)
+
+  prove every end in 1..runs.size + 1 {
+    every start in 0..end {
+      if not has_stand_in(swaps, hidden[start..end]) { not plan.finder.finds(hidden[start..end]) }
+    }
+  } by {
+    prove every at in start..end {
+      hidden[start..end][at - start] == hidden[at]
+        and hidden[at] == runs[at]
+        and not plan.finder.is_name(runs[at])
+    }
+
+    prove hidden[start..end] == runs[start..end]
+  }
 }

@@ -62,6 +62,11 @@ pub spec fn is_run_of(text: Str, is_word: Bool) -> Bool {
   text.size > 0 and every code in utf8_chars(text) { is_word_code(code) == is_word }
 }
 
+// They begin and end with a word, so no part of a word is beside them.
+pub spec fn is_phrase(runs: [Run]) -> Bool {
+  runs.size > 0 and runs[0].is_word and runs[runs.size - 1].is_word
+}
+
 // Words and gaps take turns, so no run could be any longer.
 pub spec fn takes_turns(runs: [Run]) -> Bool {
   every i in 1..runs.size { runs[i - 1].is_word != runs[i].is_word }
