@@ -14,7 +14,13 @@ pub Glossary is Json  // Its customer is sent all of it.
 pub fn Glossary.restore(self, text: Str) -> Text { swapping.restore(@swaps, text) }
 
 // Engineers may see these, since each is in a text that they've been sent.
-pub fn Glossary.stand_ins(self) -> List<Text> { @swaps.keys().map(stand_in => Text(stand_in)) }
+pub fn Glossary.stand_ins(self) -> List<Text> {
+  // The store's rule and the mutations both call this, so only these would notice a slip in it.
+  claim every stand_in in result { @swaps.has(stand_in) }
+  claim every stand_in, _ in @swaps { result.has(stand_in) }
+
+  @swaps.keys().map(stand_in => Text(stand_in))
+}
 
 // A question or a follow-up as engineers get it, and the glossary that swaps it back.
 pub data HiddenQuestion { glossary: Glossary, subject: Text, body: Text }

@@ -1,5 +1,6 @@
 // What every change to the saved data has to keep true. `State.rules` names each of these. They
 // read only the rows that a change has touched.
+import server/private_rows { Reader }
 import ./state { State }
 
 pub fn is_in_own_name(before: State, after: State, user_id: Str) -> Bool {
@@ -53,6 +54,13 @@ pub fn changes_own_glossaries(before: State, after: State, user_id: Str) -> Bool
     (old_row is none or old_row?.owner == user_id)
       and (new_row is none or new_row?.owner == user_id)
   })
+}
+
+pub fn lists_agree(after: State, id: Str, reader: Reader) -> Bool {
+  after.tickets.get(id) is some(ticket)
+    and after.glossaries.get(id) is some(stored)
+    and stored.read(reader) is some(glossary)
+    and ticket.stand_ins == glossary.stand_ins()
 }
 
 pub fn leaves_no_remains(before: State, after: State) -> Bool {

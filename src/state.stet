@@ -137,6 +137,23 @@ pub State is saved_state.Stored {
       same_substitutions,
     )
     proved require kept_substitutions
+
+    // Engineers' replies are respelled and checked by the ticket's list, and swapped back by the
+    // glossary's. A closed ticket keeps its list when its glossary is erased.
+    new_glossaries_agree = glossaries.all_changes(before.glossaries, (id, _, row) => {
+      stored = row else return true
+      rules.lists_agree(after, id, private_rows.read_as(stored.owner))
+    })
+
+    new_lists_agree = tickets.all_changes(before.tickets, (id, old_ticket, new_ticket) => {
+      ticket = new_ticket else return true
+      old_ticket?.stand_ins == ticket.stand_ins
+        or rules.lists_agree(after, id, private_rows.read_as(ticket.customer_id))
+    })
+
+    lists_agree = new_glossaries_agree and new_lists_agree
+    kept_lists = tx.keeps_rule("a ticket's list of stand-ins is its glossary's", lists_agree)
+    proved require kept_lists
   }
 
   // A release also tests this on the rows that it starts with.

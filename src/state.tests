@@ -52,12 +52,30 @@ fn glossary_of(owner: Str, real: Str) -> Private<Glossary> {
 }
 
 fn is_allowed(user_id: Str, make_edit: fn(edit State)) -> Bool {
+  broken_rule(user_id, make_edit) is none
+}
+
+// The name of the first rule that the edit breaks.
+fn broken_rule(user_id: Str, make_edit: fn(edit State)) -> Text? {
   before = sample_state()
   role = if user_id == "eve" { Role.engineer } else { Role.customer }
   var after = copy before, tx = saved_state.fake_tx(user_id, Moment.epoch(), role.rank())
   make_edit(edit after)
   saved_state.run_rules(before, after, edit tx)
-  tx.broken_rule is none
+  tx.broken_rule.map(broken => "{broken.text()}")
+}
+
+fn may_open(user_id: Str, ticket: Ticket) -> Bool {
+  is_allowed(user_id, db => {
+    db.tickets.put("new", ticket)
+    db.glossaries.put("new", glossary_of(user_id, "patients"))
+  })
+}
+
+// Saves a glossary of Ann's open ticket, and the list that goes with it.
+fn save_glossary(edit db: State, glossary: Glossary) {
+  db.glossaries.put("open", Private("ann", glossary))
+  db.tickets.put("open", Ticket { ..ticket_of("ann"), stand_ins: glossary.stand_ins() })
 }
 
 fn may_post(user_id: Str, ticket_id: Str, message: Message) -> Bool {
@@ -77,8 +95,10 @@ test "only staff can set someone else's name" {
 }
 
 test "nobody writes in someone else's name" {
-  expect is_allowed("ann", db => db.tickets.put("new", ticket_of("ann")))
-  expect not is_allowed(each("bo", "eve"), db => db.tickets.put("new", ticket_of("ann")))
+  expect may_open("ann", ticket_of("ann"))
+  expect not may_open(each("bo", "eve"), ticket_of("ann"))
+  expect broken_rule(each("bo", "eve"), db => db.tickets.put("new", ticket_of("ann")))
+    == "nobody writes in someone else's name"
   expect not may_post("eve", "open", message_from("ann", :support))
 }
 
@@ -133,12 +153,27 @@ test "the substitutions stay the same until the ticket is closed" {
   var grown = Glossary { names: tables(["patients", "visits"]) }
   grown.swaps["table_1"] = "patients"
   grown.swaps["table_2"] = "visits"
-  expect is_allowed("ann", db => db.glossaries.put("open", Private("ann", grown)))
+  expect is_allowed("ann", db => save_glossary(edit db, grown))
 
   unlisted = Glossary { ..grown, names: tables(["visits"]) }
-  expect not is_allowed("ann", db => db.glossaries.put("open", Private("ann", unlisted)))
+  expect not is_allowed("ann", db => save_glossary(edit db, unlisted))
   expect not is_allowed("ann", db => db.glossaries.put("open", glossary_of("ann", "visits")))
   expect not is_allowed("ann", db => db.glossaries.remove("open"))
+}
+
+test "a ticket's list of stand-ins is its glossary's" {
+  rule = "a ticket's list of stand-ins is its glossary's"
+  listed = each<List<Text>>([], ["table_2"], ["table_1", "visits"])
+  wrong = Ticket { ..ticket_of("ann"), stand_ins: listed }
+  expect broken_rule(each("ann", "eve"), db => db.tickets.put("open", wrong)) == rule
+  expect not may_open("ann", wrong)
+  expect broken_rule("ann", db => db.tickets.put("new", ticket_of("ann"))) == rule
+  expect broken_rule("ann", db => db.glossaries.put("new", glossary_of("ann", "patients"))) == rule
+
+  var grown = Glossary { names: tables(["patients", "visits"]) }
+  grown.swaps["table_1"] = "patients"
+  grown.swaps["table_2"] = "visits"
+  expect broken_rule("ann", db => db.glossaries.put("open", Private("ann", grown))) == rule
 }
 
 test "a deleted ticket leaves nothing behind" {
