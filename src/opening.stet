@@ -37,6 +37,7 @@ data Opening { id: Text, topic: Topic, urgency: Urgency, hidden: HiddenQuestion 
 
 Opening is backend.Change {
   fn save(self, user: User, edit db: State, edit tx: Tx) -> Text {
+    access.check_may_open(user)  // They may have been made an engineer meanwhile.
     check_room(db, user)
     if db.tickets.has(@id) {
       fail calls.invalid("That didn't go through. Please send it again.")

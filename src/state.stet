@@ -92,25 +92,29 @@ pub State is saved_state.Stored {
     is_staff = tx.role >= Role.engineer.rank()
 
     only_own_name = names.all_changes(before.names, (member_id, _, _) => member_id == tx.user_id)
-    tx.guard_rule("only staff can set someone else's name", only_own_name or is_staff)
+    kept_names = tx.keeps_rule("only staff can set someone else's name", only_own_name or is_staff)
+    proved require kept_names
 
     in_own_name = rules.is_in_own_name(before, after, tx.user_id)
     kept_own_name = tx.keeps_rule("nobody writes in someone else's name", in_own_name)
     proved require kept_own_name
 
     may_change = rules.may_change_tickets(before, after, tx.user_id, is_staff)
-    tx.guard_rule(
+    kept_may_change = tx.keeps_rule(
       "only its customer or staff change a ticket, and staff can't delete it",
       may_change,
     )
+    proved require kept_may_change
 
     on_own_side = rules.is_on_own_side(before, after, tx.user_id, is_staff)
-    tx.guard_rule("only staff reply, and customers only write on their own tickets", on_own_side)
+    kept_on_own_side =
+      tx.keeps_rule("only staff reply, and customers only write on their own tickets", on_own_side)
+    proved require kept_on_own_side
 
-    tx.guard_rule(
-      "only staff add notes, which stay until their ticket goes",
-      rules.keeps_notes(before, after, is_staff),
-    )
+    keeps_notes = rules.keeps_notes(before, after, is_staff)
+    kept_notes =
+      tx.keeps_rule("only staff add notes, which stay until their ticket goes", keeps_notes)
+    proved require kept_notes
 
     unedited = rules.leaves_what_was_sent(before, after)
     kept_unedited =
@@ -158,9 +162,8 @@ pub State is saved_state.Stored {
 
   // A release also tests this on the rows that it starts with.
   fn invariants(before: State, after: State, edit checks: saved_state.Checks) {
-    checks.guard_rule(
-      "a deleted ticket leaves nothing behind",
-      rules.leaves_no_remains(before, after),
-    )
+    no_remains = rules.leaves_no_remains(before, after)
+    kept_no_remains = checks.keeps_rule("a deleted ticket leaves nothing behind", no_remains)
+    proved require kept_no_remains
   }
 }
