@@ -207,6 +207,13 @@ fn take_replaced_words(edit taken: Set<Text>, swaps: Swaps) {
 
 // ## What the claims mean
 
+// `hidden` swaps back to `written`, and has none of this glossary's names, which include `listed`.
+pub spec fn Glossary.stands_for(self, hidden: Str, written: Str, listed: [PrivateName]) -> Bool {
+  @restore(hidden) == written
+    and leaves_none_whole(self, words.split(hidden))
+    and every name in listed { names.has_name(@names, name.text) }
+}
+
 spec fn is_spelling(run: words.Run, word: Str) -> Bool {
   run.is_word and words.key(run.text) == words.key(word)
 }
@@ -228,7 +235,7 @@ spec fn names_none(runs: [words.Run], listed: [PrivateName]) -> Bool {
 }
 
 // No runs in a row spell a listed name, unless a stand-in happens to be among them.
-spec fn leaves_none_whole(glossary: Glossary, runs: [words.Run]) -> Bool {
+pub spec fn leaves_none_whole(glossary: Glossary, runs: [words.Run]) -> Bool {
   every end in 1..runs.size + 1 {
     every start in 0..end {
       swapping.has_stand_in(glossary.swaps, runs[start..end])

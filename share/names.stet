@@ -106,6 +106,10 @@ fn Finder.runs_in_first_name(self, runs: [Run]) -> Size {
 
 // Those of `added` that aren't among `listed` in any spelling, each once.
 pub fn not_yet_in(listed: [PrivateName], added: [PrivateName]) -> List<PrivateName> {
+  // No name is lost, and none is made up.
+  claim every name in added { has_name(listed, name.text) or has_name(result, name.text) }
+  claim every name in result { added.has(name) }
+
   var keys = Set.of(listed.map(name => words.key(name.text))), fresh = List<PrivateName>()
   for name in added {
     if keys.add(words.key(name.text)) { fresh.push(name) }
@@ -115,6 +119,10 @@ pub fn not_yet_in(listed: [PrivateName], added: [PrivateName]) -> List<PrivateNa
 }
 
 // ## What the claims mean
+
+pub spec fn has_name(names: [PrivateName], spelling: Str) -> Bool {
+  any name in names { words.key(name.text) == words.key(spelling) }
+}
 
 pub spec fn Finder.looks_ahead(self, run_count: Int) -> Bool { run_count <= @most_runs }
 

@@ -50,6 +50,15 @@ export mutation reply(
   seen: Seen<Int>,
   body: Body,
 ) {
+  spec position = (old db).messages.count_under(id)
+  claim if succeeds { seen.value == position }
+
+  // What's saved is what they wrote, respelled by this ticket's stand-ins.
+  claim if succeeds {
+    (old db).tickets.row(id) is some(ticket)
+      and db.messages.row((id, position))?.body == stand_ins.respell(ticket.stand_ins, body)
+  }
+
   var saved = access.desk_ticket(db, staff, id)
   threads.check_open(saved)
   threads.check_all_seen(db, id, seen)

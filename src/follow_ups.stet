@@ -23,6 +23,27 @@ export mutation send(
   body: Body,
   previewed: Text,
 ) {
+  spec position = (old db).messages.count_under(id)
+
+  // The one message that's saved is what the customer previewed.
+  claim if succeeds { db.messages.row((id, position))?.body == previewed }
+  claim db.messages.differs_only_at(old db.messages, (id, position))
+
+  // By the glossary that's saved with it, it swaps back to what they wrote, and has none of the
+  // names that they've listed.
+  claim if succeeds {
+    access.own_glossary(db, user, id) is some(saved) and saved.stands_for(previewed, body, added)
+  }
+
+  // Every earlier message reads as it did.
+  claim if succeeds
+      and access.own_glossary(old db, user, id) is some(was)
+      and access.own_glossary(db, user, id) is some(saved) {
+    every message in (old db).messages.all().under(id).values() {
+      saved.restore(message.body) == was.restore(message.body)
+    }
+  }
+
   var ticket = access.own_ticket(db, user, id)
   threads.check_open(ticket)
   earlier = [ticket.subject] + db.messages.all().under(id).values().map(message => message.body)

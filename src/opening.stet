@@ -20,6 +20,17 @@ const max_open_tickets = 50
 
 // Returns the new ticket's id. The names are swapped here, and the preview is only compared.
 export mutation open(user: User, question: Question, previewed: Preview) -> After<Opening, Text> {
+  // What's to be saved is what the customer previewed.
+  claim if succeeds {
+    result.value.hidden.subject == previewed.subject and result.value.hidden.body == previewed.body
+  }
+
+  // It swaps back to what they wrote, and has none of the names that they listed.
+  claim if succeeds {
+    result.value.hidden.glossary.stands_for(previewed.subject, question.subject, question.names)
+      and result.value.hidden.glossary.stands_for(previewed.body, question.body, question.names)
+  }
+
   access.check_may_open(user)
   listed = names.not_yet_in([], question.names)
   hidden = glossary.hide_question(listed, question.subject, question.body) catch _ {
@@ -37,6 +48,15 @@ data Opening { id: Text, topic: Topic, urgency: Urgency, hidden: HiddenQuestion 
 
 Opening is backend.Change {
   fn save(self, user: User, edit db: State, edit tx: Tx) -> Text {
+    claim if succeeds {
+      db.tickets.row(result)?.subject == @hidden.subject
+        and db.messages.row((result, 0))?.body == @hidden.body
+        and db.glossaries.row(result) == Private(tx.user_id, @hidden.glossary)
+    }
+
+    claim db.tickets.differs_only_at(old db.tickets, @id)
+      and db.messages.differs_only_at(old db.messages, (@id, 0))
+
     access.check_may_open(user)  // They may have been made an engineer meanwhile.
     check_room(db, user)
     if db.tickets.has(@id) {
