@@ -180,8 +180,25 @@ pub fn Glossary.extends(self, earlier: Glossary) -> Bool {
     and earlier.swaps.all((stand_in, real) => @swaps.get(stand_in) == real)
 }
 
+// Whether a word of the text, apart from its stand-ins, is a listed name.
+pub fn Glossary.is_given_away_by(self, text: Str) -> Bool {
+  // The store refuses such a text, and this is just what the claims above rule out.
+  claim if words.split(text) returns runs {
+    result == any run in runs {
+      not @swaps.has(run.text) and any name in @names { is_spelling(run, name.text) }
+    }
+  }
+
+  listed = keys_of_names(@names)
+  words.split(text)
+    .any(run => run.is_word and not @swaps.has(run.text) and listed.has(words.key(run.text)))
+}
+
 fn keys_of_names(listed: [PrivateName]) -> Set<Text> {
   claim every name in listed { result.has(words.key(name.text)) }
+  claim every key in result {
+    any name in listed { words.key(name.text) == key }
+  }
 
   Set.of(listed.map(name => words.key(name.text)))
 }

@@ -63,6 +63,12 @@ pub fn lists_agree(after: State, id: Str, reader: Reader) -> Bool {
     and ticket.stand_ins == glossary.stand_ins()
 }
 
+// A text that can't be checked, for want of a glossary, counts too.
+pub fn gives_a_name_away(after: State, id: Str, text: Str, reader: Reader) -> Bool {
+  stored = after.glossaries.get(id) else return true
+  stored.read(reader)?.is_given_away_by(text) else true
+}
+
 pub fn leaves_no_remains(before: State, after: State) -> Bool {
   after.tickets.all_changes(before.tickets, (id, _, ticket) => {
     ticket is not none

@@ -88,7 +88,7 @@ pub State is saved_state.Stored {
   // nothing is saved. `stet prove` shows that no mutation breaks one that has a `proved require`.
   fn rules(before: State, after: State, edit tx: saved_state.Tx) {
     // A new table won't compile until it's listed here.
-    State { names, tickets, messages: _, notes: _, glossaries } = after
+    State { names, tickets, messages, notes: _, glossaries } = after
     is_staff = tx.role >= Role.engineer.rank()
 
     only_own_name = names.all_changes(before.names, (member_id, _, _) => member_id == tx.user_id)
@@ -158,6 +158,24 @@ pub State is saved_state.Stored {
     lists_agree = new_glossaries_agree and new_lists_agree
     kept_lists = tx.keeps_rule("a ticket's list of stand-ins is its glossary's", lists_agree)
     proved require kept_lists
+
+    // Today's mutations have claims that say more, and this covers any that's added.
+    subjects_are_hidden = tickets.all_changes(before.tickets, (id, old_ticket, new_ticket) => {
+      ticket = new_ticket else return true
+      old_ticket is not none
+        or not rules.gives_a_name_away(after, id, ticket.subject, private_rows.read_as(tx.user_id))
+    })
+
+    bodies_are_hidden = messages.all_changes(before.messages, (key, _, new_message) => {
+      message = new_message else return true
+      message.side is :support
+        or not rules.gives_a_name_away(after, key.0, message.body, private_rows.read_as(tx.user_id))
+    })
+
+    tx.guard_rule(
+      "a customer's text is saved without its private names",
+      subjects_are_hidden and bodies_are_hidden,
+    )
   }
 
   // A release also tests this on the rows that it starts with.

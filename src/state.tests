@@ -113,8 +113,10 @@ test "only staff reply, and customers only write on their own tickets" {
   expect may_post("ann", "open", message_from("ann", :customer))
   expect may_post("eve", "open", message_from("eve", :support))
   expect not may_post("ann", "open", message_from("ann", :support))
-  expect not may_post("eve", "open", message_from("eve", :customer))
-  expect not may_post("bo", "open", message_from("bo", :customer))
+  for other in ["eve", "bo"] {
+    expect broken_rule(other, db => db.messages.put(("open", 1), message_from(other, :customer)))
+      == "only staff reply, and customers only write on their own tickets"
+  }
 }
 
 test "only staff add notes, which stay until their ticket goes" {
@@ -174,6 +176,18 @@ test "a ticket's list of stand-ins is its glossary's" {
   grown.swaps["table_1"] = "patients"
   grown.swaps["table_2"] = "visits"
   expect broken_rule("ann", db => db.glossaries.put("open", Private("ann", grown))) == rule
+}
+
+test "a customer's text is saved without its private names" {
+  text: Text = each("patients", "FROM PATIENTS;")
+  asked = Message { ..message_from("ann", :customer), body: text }
+  expect broken_rule("ann", db => db.messages.put(("open", 1), asked))
+    == "a customer's text is saved without its private names"
+  expect not may_open("ann", Ticket { ..ticket_of("ann"), subject: text })
+  expect may_post("ann", "open", Message { ..asked, body: "table_1, patients_old" })
+
+  // Refusing an engineer's guess would tell them that it's right.
+  expect may_post("eve", "open", Message { ..message_from("eve", :support), body: text })
 }
 
 test "a deleted ticket leaves nothing behind" {
