@@ -23,6 +23,35 @@ export mutation send(
   body: Body,
   previewed: Text,
 ) {
+  var ticket = access.own_ticket(db, user, id)
+  threads.check_open(ticket)
+  earlier = [ticket.subject] + db.messages.all().under(id).values().map(message => message.body)
+  if earlier.size > max_messages {
+    fail calls.invalid("This ticket has {max_messages} messages. Please open a new one.")
+  }
+
+  glossary = access.own_glossary(db, user, id) else panic("an open ticket has its names")
+  fresh = names.not_yet_in(glossary.names, added)
+  if glossary.names.size + fresh.size > limits.max_names { fail refusals.too_many_names() }
+  hidden = glossary.hide_follow_up(fresh, body, earlier) catch _ { fail refusals.too_many_names() }
+  if hidden.body != previewed { fail refusals.not_as_previewed() }
+
+  ticket.stand_ins = hidden.glossary.stand_ins()
+  db.glossaries.put(id, Private(user.id, hidden.glossary))
+  threads.post(edit db, tx, id, ticket, :customer, hidden.body)
+}
+
+// What `send` saves. Nothing calls this. On `send` itself, these claims would make the proofs in
+// privacy.stet too slow.
+pub fn claims_of_send(
+  user: User,
+  edit db: State,
+  edit tx: Tx,
+  id: Text,
+  added: NameList,
+  body: Body,
+  previewed: Text,
+) {
   spec position = (old db).messages.count_under(id)
 
   // The one message that's saved is what the customer previewed.
@@ -44,20 +73,5 @@ export mutation send(
     }
   }
 
-  var ticket = access.own_ticket(db, user, id)
-  threads.check_open(ticket)
-  earlier = [ticket.subject] + db.messages.all().under(id).values().map(message => message.body)
-  if earlier.size > max_messages {
-    fail calls.invalid("This ticket has {max_messages} messages. Please open a new one.")
-  }
-
-  glossary = access.own_glossary(db, user, id) else panic("an open ticket has its names")
-  fresh = names.not_yet_in(glossary.names, added)
-  if glossary.names.size + fresh.size > limits.max_names { fail refusals.too_many_names() }
-  hidden = glossary.hide_follow_up(fresh, body, earlier) catch _ { fail refusals.too_many_names() }
-  if hidden.body != previewed { fail refusals.not_as_previewed() }
-
-  ticket.stand_ins = hidden.glossary.stand_ins()
-  db.glossaries.put(id, Private(user.id, hidden.glossary))
-  threads.post(edit db, tx, id, ticket, :customer, hidden.body)
+  send(user, edit db, edit tx, id, added, body, previewed)
 }

@@ -44,9 +44,9 @@ export mutation open(user: User, question: Question, previewed: Preview) -> Afte
   After(Opening { id: new_reference(), topic: question.topic, urgency: question.urgency, hidden })
 }
 
-data Opening { id: Text, topic: Topic, urgency: Urgency, hidden: HiddenQuestion }
+pub data Opening { id: Text, topic: Topic, urgency: Urgency, hidden: HiddenQuestion }
 
-Opening is backend.Change {
+pub Opening is backend.Change {
   fn save(self, user: User, edit db: State, edit tx: Tx) -> Text {
     claim if succeeds {
       db.tickets.row(result)?.subject == @hidden.subject
