@@ -162,7 +162,9 @@ pub fn Glossary.hide_follow_up(
     swapping.reads_the_same(@swaps, swaps, plan.taken, text)
   }
 
-  HiddenFollowUp { glossary: Glossary { names: listed, swaps }, body: hidden }
+  glossary = Glossary { names: listed, swaps }
+  proof hides_whole_names(glossary, plan.finder, glossary.swaps, hidden)
+  HiddenFollowUp { glossary, body: hidden }
 }
 
 // Whether every name is still listed, and every stand-in still has its meaning.

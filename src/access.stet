@@ -20,6 +20,19 @@ pub fn check_may_open(user: User) {
 
 // Each is paired with its id.
 pub fn own_tickets(db: State, user: User) -> List<(Text, Ticket)> {
+  // They're this customer's tickets and no others, in the order of their ids.
+  claim every (id, ticket) in result {
+    db.tickets.row(id) == ticket and ticket.customer_id == user.id
+  }
+
+  claim every id: Text {
+    if is_customer(user) and db.tickets.row(id) is some(ticket) and ticket.customer_id == user.id {
+      result.has((id, ticket))
+    }
+  }
+
+  claim result.strictly_sorted((a, b) => a.0 < b.0) and (is_customer(user) or result.is_empty())
+
   if not is_customer(user) { return [] }
   db.tickets.all_with_key(it => it.customer, user.id).to_list()
 }

@@ -25,7 +25,7 @@ export mutation send(
 ) {
   var ticket = access.own_ticket(db, user, id)
   threads.check_open(ticket)
-  earlier = [ticket.subject] + db.messages.all().under(id).values().map(message => message.body)
+  earlier = [ticket.subject] + threads.messages(db, id).map(((_, message)) => message.body)
   if earlier.size > max_messages {
     fail calls.invalid("This ticket has {max_messages} messages. Please open a new one.")
   }
@@ -68,7 +68,7 @@ pub fn claims_of_send(
   claim if succeeds
       and access.own_glossary(old db, user, id) is some(was)
       and access.own_glossary(db, user, id) is some(saved) {
-    every message in (old db).messages.all().under(id).values() {
+    every (_, message) in threads.messages(old db, id) {
       saved.restore(message.body) == was.restore(message.body)
     }
   }

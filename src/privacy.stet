@@ -3,9 +3,12 @@
 import calls { Seen }
 import extra/data_table { Query, ServerPage }
 import server/backend { Staff, Tx, User }
+import server/private_rows { Private }
+import ../share/glossary { Glossary }
 import ../share/limits { Body, NameList }
 import ../share/names { PrivateName }
 import ../share/terms { Tray }
+import ./access
 import ./assigning
 import ./desk
 import ./ending
@@ -14,7 +17,8 @@ import ./notes
 import ./opening { Opening }
 import ./queue
 import ./roles
-import ./state { State }
+import ./state { Message, State, Ticket }
+import ./threads
 import ./tickets
 
 // ## The calls
@@ -192,6 +196,99 @@ pub fn notes_change_no_customer_mutation(
   proof_only(identical(one, other) and agree_but_for_notes(first.db, second.db))
 }
 
+// ## Customers can't tell anything about another's ticket
+
+// What one ticket, its glossary and one of its messages are changed to, where none removes a row.
+// Any other tickets at all can be reached by such changes, one after another.
+pub type Rows {
+  id: Text,
+  ticket: Ticket?,
+  glossary: Private<Glossary>?,
+  position: Int,
+  message: Message?,
+}
+
+fn Rows.save(self, edit db: State) {
+  key = (@id, @position)
+  if @ticket is some(ticket) { db.tickets.put(@id, ticket) } else { db.tickets.remove(@id) }
+  if @glossary is some(row) { db.glossaries.put(@id, row) } else { db.glossaries.remove(@id) }
+  if @message is some(message) { db.messages.put(key, message) } else { db.messages.remove(key) }
+}
+
+// Whether the ticket or its glossary is the user's, before the change or after it.
+fn Rows.belong_to(self, db: State, user: User) -> Bool {
+  db.tickets.get(@id)?.customer_id == user.id
+    or db.glossaries.get(@id)?.owner == user.id
+    or @ticket?.customer_id == user.id
+    or @glossary?.owner == user.id
+}
+
+pub fn other_tickets_change_no_query(
+  edit db: State,
+  rows: Rows,
+  user: User,
+  query: UserQuery,
+) -> ProofOnly<Bool> fails nothing {
+  claim result
+
+  if rows.belong_to(db, user) { return proof_only(true) }
+  before = outcome(() => query.run(db, user))
+  spec unchanged = db
+  rows.save(edit db)
+  proof finds_same_tickets(unchanged, db, user)
+  proof if query is :one(id) and id != rows.id { finds_same_messages(unchanged, db, id) }
+  after = outcome(() => query.run(db, user))
+  proof_only(identical(before, after))
+}
+
+// This one has a proof of its own, since the two together take too long.
+pub fn other_tickets_change_no_follow_up(
+  edit first: World,
+  edit second: World,
+  rows: Rows,
+  user: User,
+  mutation: UserMutation,
+) -> ProofOnly<Bool> fails nothing {
+  claim result
+
+  :follow_up(id, _, _, _) = mutation else return proof_only(true)
+  if rows.belong_to(first.db, user) { return proof_only(true) }
+  second = copy first
+  rows.save(edit second.db)
+  prove if id != rows.id {
+    first.db.messages.count_under(id) == second.db.messages.count_under(id)
+  }
+
+  proof if id != rows.id { finds_same_messages(first.db, second.db, id) }
+  one = outcome(() => mutation.run(edit first.db, edit first.tx, user))
+  other = outcome(() => mutation.run(edit second.db, edit second.tx, user))
+  prove identical(one, other)
+  proof_only(identical(one, other) and agree_but_for_ticket(first.db, second.db, rows.id))
+}
+
+pub fn other_tickets_change_no_other_mutation(
+  edit first: World,
+  edit second: World,
+  rows: Rows,
+  user: User,
+  mutation: UserMutation,
+) -> ProofOnly<Bool> fails nothing {
+  claim result
+
+  if rows.belong_to(first.db, user) or mutation is :follow_up(_, _, _, _) {
+    return proof_only(true)
+  }
+
+  // A new ticket is refused if it has drawn another's id, which its customer is never told.
+  if mutation is :open(change) and change.id == rows.id { return proof_only(true) }
+  second = copy first
+  rows.save(edit second.db)
+  proof finds_same_tickets(first.db, second.db, user)
+  one = outcome(() => mutation.run(edit first.db, edit first.tx, user))
+  other = outcome(() => mutation.run(edit second.db, edit second.tx, user))
+  proof_only(identical(one, other) and agree_but_for_ticket(first.db, second.db, rows.id))
+}
+
 // ## What the claims mean
 // A mutation could copy a secret into another table, where a later query would show it.
 
@@ -204,8 +301,53 @@ spec fn agree_but_for_notes(first: State, second: State) -> Bool {
     and identical(first.glossaries.contents(), second.glossaries.contents())
 }
 
+spec fn agree_but_for_ticket(first: State, second: State, hidden_id: Text) -> Bool {
+  (every id: Text {
+    id == hidden_id
+      or (identical(first.tickets.row(id), second.tickets.row(id))
+        and identical(first.glossaries.row(id), second.glossaries.row(id)))
+  })
+    and every key: (Text, Int) {
+      key.0 == hidden_id or first.messages.row(key) == second.messages.row(key)
+    }
+}
+
 spec fn have_same_tickets(first: State, second: State) -> Bool {
   identical(first.names.contents(), second.names.contents())
     and identical(first.tickets.contents(), second.tickets.contents())
     and identical(first.messages.contents(), second.messages.contents())
+}
+
+// A walk gives its rows in order, so it gives the same list wherever those rows are the same.
+proof fn finds_same_tickets(first: State, second: State, user: User) {
+  require every id: Text {
+    first.tickets.row(id) == second.tickets.row(id)
+      or (first.tickets.row(id)?.customer_id != user.id
+        and second.tickets.row(id)?.customer_id != user.id)
+  }
+
+  claim if access.own_tickets(first, user) returns these
+      and access.own_tickets(second, user) returns those {
+    identical(these, those)
+  }
+
+  if access.own_tickets(first, user) returns these
+      and access.own_tickets(second, user) returns those {
+    same_members_sorted(these, those, (a, b) => a.0 < b.0)
+  }
+}
+
+proof fn finds_same_messages(first: State, second: State, id: Text) {
+  require every key: (Text, Int) {
+    key.0 != id or first.messages.row(key) == second.messages.row(key)
+  }
+
+  claim if threads.messages(first, id) returns these
+      and threads.messages(second, id) returns those {
+    identical(these, those)
+  }
+
+  if threads.messages(first, id) returns these and threads.messages(second, id) returns those {
+    same_members_sorted(these, those, (a, b) => a.0.1 < b.0.1)
+  }
 }

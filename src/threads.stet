@@ -7,8 +7,21 @@ import ./state { Message, State, Ticket }
 
 pub data Entry { key position: Int, side: Side, author: Text, body: Text, sent_at: Moment }
 
+// Each is paired with its key.
+pub fn messages(db: State, ticket_id: Str) -> List<((Text, Int), Message)> {
+  // They're this ticket's messages and no others, in the order that they were sent.
+  claim every (key, message) in result { key.0 == ticket_id and db.messages.row(key) == message }
+  claim every key: (Text, Int) {
+    if key.0 == ticket_id and db.messages.row(key) is some(message) { result.has((key, message)) }
+  }
+
+  claim result.strictly_sorted((a, b) => a.0.1 < b.0.1)
+
+  db.messages.all().under(ticket_id).to_list()
+}
+
 pub fn entries(db: State, ticket_id: Str) -> List<Entry> {
-  db.messages.all().under(ticket_id).to_list().map(((key, message)) => Entry {
+  messages(db, ticket_id).map(((key, message)) => Entry {
     position: key.1,
     side: message.side,
     author: account.name_of(db, message.author_id),
