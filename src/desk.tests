@@ -4,6 +4,7 @@ import server/scenarios { TestClient, becomes_true }
 import ./account { joined }
 import ./follow_ups { following_up }
 import ./main { play }
+import ./notes
 import ./opening { ask_about_patients, asking }
 import ./people { invited }
 
@@ -105,5 +106,30 @@ test "a customer can't use the engineers' desk, even for their own ticket" with 
     id = ask_about_patients(ann)
     expect ann.send(Server.desk.ticket(id)) fails e and e.kind is :forbidden
     expect ann.send(Server.desk.reply(id, Seen.of(1), "Hello")) fails e and e.kind is :forbidden
+  })
+}
+
+test "a long ticket is drawn as it's scrolled through, with every message and note in its place"
+    with scenarios, test_tabs {
+  set_time_limit(2m)
+  play(() => {
+    (ann, eve) = (joined("ann"), engineer("eve"))
+    id = ask_about_patients(ann)
+    var expected = List<Text>()
+    for number in 1..=12 {
+      eve.send(replying(eve, id, "Reply {number} on table_1" + " and so on".repeat(500)))
+      eve.send(Server.notes.add(id, "Note {number} on table_1"))
+      expected.extend(["Reply {number}", "Note {number}"])
+    }
+
+    tab = eve.open_tab("/queue/{id}")
+    expect tab.count(css(".message")) < 25
+    var seen = Set<Text>()
+    for _ in 0..40 {
+      for text in tab.texts(css(".message .prose")) { seen.add(text.cut_text(" on ").0) }
+      tab.scroll_by(css("html"), 0.0, 600.0)
+    }
+
+    expect seen.keys() == expected
   })
 }

@@ -3,13 +3,14 @@ import icons { Icon }
 import ../../src/assigning
 import ../../src/desk
 import ../../src/notes
+import ../../src/threads { Entry }
 import ./assignment { Assignment }
 import ./badges { StatusBadge }
 import ./desk_forms { DeskForms }
 import ./ending_buttons { CloseButton }
 import ./layout { Shell }
 import ./marked_text
-import ./message_card { MessageCard, Voice }
+import ./message_card { Card, Thread }
 import ./ticket_heading { TicketHeading }
 
 view DeskTicketScreen(id: Text) at "/queue/{id}" in Shell {
@@ -35,26 +36,7 @@ view DeskTicketScreen(id: Text) at "/queue/{id}" in Shell {
   </header>
   <div class="with-sidebar">
     <div class="stack">
-      <ol class="thread">
-        for entry in @ticket.entries {
-          <MessageCard
-            author={entry.author}
-            voice={Voice.of(entry.side)}
-            sent_at={entry.sent_at}
-            body={entry.body}
-            swaps={@swaps}
-          />
-          for note in @notes if note.messages_before == entry.position + 1 {
-            <MessageCard
-              author={note.author}
-              voice={:note}
-              sent_at={note.written_at}
-              body={note.body}
-              swaps={@swaps}
-            />
-          }
-        }
-      </ol>
+      <Thread cards={cards_of(@ticket.entries, @notes)} swaps={@swaps}/>
       <DeskForms ticket={@ticket}/>
     </div>
     <aside class="stack">
@@ -62,6 +44,26 @@ view DeskTicketScreen(id: Text) at "/queue/{id}" in Shell {
       <AboutStandIns/>
     </aside>
   </div>
+}
+
+// Each note follows the message that was the latest when it was written.
+fn cards_of(entries: [Entry], written: [notes.ShownNote]) -> List<Card> {
+  var cards = List<Card>()
+  for entry in entries {
+    cards.push(Card.of(entry))
+    for note in written {
+      if note.messages_before != entry.position + 1 { continue }
+      cards.push(Card {
+        id: "note-{note.position}",
+        author: note.author,
+        voice: :note,
+        sent_at: note.written_at,
+        body: note.body,
+      })
+    }
+  }
+
+  cards
 }
 
 view AboutStandIns() {

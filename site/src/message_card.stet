@@ -7,6 +7,7 @@ import widgets/toasts
 import ../../share/stand_ins { Swaps }
 import ../../share/swapping
 import ../../share/terms { Side }
+import ../../src/threads { Entry }
 import ./blocks
 import ./marked_text { MarkedText }
 
@@ -16,12 +17,41 @@ pub table Voice | label: Str      | style: Literal {
   note          | "Internal note" | "is-note"
 }
 
-pub fn Voice.of(side: Side) -> Voice {
+fn Voice.of(side: Side) -> Voice {
   if side is :customer { :customer } else { :support }
 }
 
-// `body` has stand-ins, and what's shown and copied has what `swaps` gives for them.
-pub view MessageCard(author: Str, voice: Voice, sent_at: Moment, body: Str, swaps: Swaps) {
+// A message or a note. `body` has stand-ins.
+pub data Card { key id: Text, author: Text, voice: Voice, sent_at: Moment, body: Text }
+
+pub fn Card.of(entry: Entry) -> Card {
+  Card {
+    id: "message-{entry.position}",
+    author: entry.author,
+    voice: Voice.of(entry.side),
+    sent_at: entry.sent_at,
+    body: entry.body,
+  }
+}
+
+// A full ticket would take minutes to draw. Above this many bytes, a card is only drawn while it's
+// near the screen.
+const most_drawn_at_once = 40_000
+
+// What's shown and copied has what `swaps` gives for each stand-in.
+pub view Thread(cards: List<Card>, swaps: Swaps) {
+  <ol class="thread">
+    if cards.sum(card => card.body.size) <= most_drawn_at_once {
+      for card in cards { <MessageCard card={card} swaps={swaps}/> }
+    } else {
+      for card in cards row_height 1000 { <MessageCard card={card} swaps={swaps}/> }
+    }
+  </ol>
+}
+
+view MessageCard(card: Card, swaps: Swaps) {
+  Card { author, voice, sent_at, body, .. } = card
+
   <li class="message {voice.style}">
     <header>
       <Avatar name={author}/>

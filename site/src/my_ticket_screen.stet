@@ -8,7 +8,7 @@ import ./follow_up_form { FollowUpForm }
 import ./glossary_table { GlossaryTable }
 import ./layout { Shell }
 import ./marked_text
-import ./message_card { MessageCard, Voice }
+import ./message_card { Card, Thread }
 import ./ticket_heading { TicketHeading }
 
 view MyTicket(id: Text) at "/tickets/{id}" in Shell {
@@ -36,17 +36,7 @@ view MyTicket(id: Text) at "/tickets/{id}" in Shell {
   </header>
   <div class="with-sidebar">
     <div class="stack">
-      <ol class="thread">
-        for entry in @ticket.entries {
-          <MessageCard
-            author={entry.author}
-            voice={Voice.of(entry.side)}
-            sent_at={entry.sent_at}
-            body={entry.body}
-            swaps={@swaps}
-          />
-        }
-      </ol>
+      <Thread cards={@ticket.entries.map(Card.of)} swaps={@swaps}/>
       <FollowUpForm
         id={id}
         glossary={@glossary}
