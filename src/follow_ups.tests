@@ -64,14 +64,14 @@ test "a customer who lists a name late is told that it has already been sent"
   play(() => {
     ann = joined("ann")
     id = ask_about_patients(ann)
-    ann.send(following_up(ann, id, "It joins Wards."))
+    ann.send(following_up(ann, id, "It joins Wards to Night\n  Shifts, and not bedside."))
     tab = ann.open_tab("/tickets/{id}")
     tab.click("Add private names")
     tab.type("Follow up", "Not ready yet")
-    list_names(tab, "Tables", "wards, beds")
+    list_names(tab, "Tables", "wards, beds, night shifts")
     tab.press_in("Columns", "enter")
     expect tab.count(css(".message")) == 2
-    expect tab.has_text(css(".alert"), "Engineers can already read Wards earlier")
+    expect tab.has_text(css(".alert"), "Engineers can already read Wards, Night Shifts earlier")
   })
 }
 

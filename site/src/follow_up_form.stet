@@ -97,7 +97,15 @@ fn preview_of(
 fn already_sent(glossary: Glossary, typed: [TypedName], earlier: [Text]) -> List<Text> {
   if typed.is_empty() { return [] }
   finder = Finder(typed_names.usable(typed))
-  found = earlier.flat_map(text => finder.split(text)).map(run => run.text)
+
+  // Looking for whole names in every message of a full ticket would take half a minute.
+  keys = typed.map(name => words.key(name.text))
+  likely = earlier.filter(text => {
+    folded = words.key(text)
+    keys.any(key => folded.contains(key))
+  })
+
+  found = likely.flat_map(text => finder.split(text)).map(run => run.text)
   Set.of(found.filter(text => finder.kind_of(text) is not none and not glossary.swaps.has(text)))
     .keys()
 }
