@@ -1,0 +1,74 @@
+"""Runs the built server with no data, for the scripts here and in slow/. It prints its mail."""
+import contextlib
+import http.client
+import json
+import os
+import re
+import subprocess
+import time
+import uuid
+
+PORT = int(os.environ["PORT"])
+
+# The longest that each call has taken, in seconds.
+slowest = {}
+
+
+class Client:
+    cookie = ""
+
+    def call(self, path, **arguments):
+        connection = http.client.HTTPConnection("127.0.0.1", PORT, timeout=60)
+        headers = {
+            "content-type": "application/json",
+            "origin": f"http://127.0.0.1:{PORT}",
+            "idempotency-key": str(uuid.uuid4()),
+            "cookie": self.cookie,
+        }
+        start = time.monotonic()
+        connection.request("POST", f"/_calls/{path}", json.dumps(arguments), headers)
+        reply = connection.getresponse()
+        body = reply.read()
+        slowest[path] = max(slowest.get(path, 0), time.monotonic() - start)
+        assert reply.status < 300, (path, reply.status, body[:300])
+        self.cookie = (reply.getheader("set-cookie") or self.cookie).split(";")[0]
+        return json.loads(body) if body else None
+
+    def open_ticket(self, names, written, hidden):
+        """The names are columns. `hidden` is the preview, which the server checks."""
+        question = {
+            "topic": "other",
+            "urgency": "low",
+            "names": [{"text": name, "kind": "of_column"} for name in names],
+            "subject": "Large",
+            "body": written,
+        }
+        return self.call("opening/open", question=question, previewed={"subject": "Large", "body": hidden})
+
+
+def wait_for_log(pattern):
+    for _ in range(300):
+        with open("server.log") as log:
+            if found := re.search(pattern, log.read()):
+                return found
+        time.sleep(0.1)
+    raise AssertionError(f"the server never logged {pattern}")
+
+
+@contextlib.contextmanager
+def running():
+    """Gives a customer and an admin, who are both signed in."""
+    settings = {"ADMIN_EMAIL": "admin@example.com", "ADMIN_PASSWORD": "a-password", "SMTP": "log"}
+    with open("server.log", "w") as output:
+        server = subprocess.Popen([os.environ["PROGRAM"]], env=os.environ | settings, stdout=output, stderr=output)
+    try:
+        wait_for_log("listening")
+        customer, admin = Client(), Client()
+        details = {"name": "Ann", "email": "ann@example.com", "password": "a-password"}
+        customer.call("account/join", **details, code=None)
+        customer.call("account/join", **details, code=wait_for_log(r"mail: +(\w{4}-\w{4}-\w{4})")[1])
+        admin.call("account/sign_in", email="admin@example.com", password="a-password")
+        yield customer, admin
+    finally:
+        server.terminate()
+        server.wait()
