@@ -96,3 +96,38 @@ test "after a whole conversation, each of the customer's texts comes back exactl
 
   for (written, hidden) in sent { expect glossary.restore(hidden) == written }
 }
+
+test "a name that's never used makes no difference to what engineers get" (
+  listed: List<u8>,
+  question: List<u8>,
+  follow_up: List<u8>,
+) {
+  unused = columns(["wards", "order lines and their details"])
+  seen = [names_from(listed), unused + names_from(listed)].map(private => {
+    asked = hide_question(private, "", text_from(question))
+    next = asked.glossary.hide_follow_up([], text_from(follow_up), [asked.body])
+    (asked.body, next.body, next.glossary.stand_ins())
+  })
+
+  expect seen[0] == seen[1]
+}
+
+// See the open question in NOTES.md.
+test "a listed name that looks like a stand-in is never made one, even if it isn't used" {
+  expect hide_question(tables(["patients", "table_1"]), "", "patients").body == "table_2"
+}
+
+// The page passes just the earlier words, and leaves in a name that's listed twice.
+test "the page and the server swap a follow-up alike" (
+  listed: List<u8>,
+  added: List<u8>,
+  texts: (List<u8>, List<u8>, List<u8>),
+) {
+  asked = hide_question(names_from(listed), "", text_from(texts.0))
+  (earlier, body) = ([asked.body, text_from(texts.1)], text_from(texts.2))
+  typed = names_from(added).map(name => PrivateName { ..name, kind: :other })
+  earlier_words = Set.of(earlier.flat_map(text => words.all_in(text))).keys()
+  on_server =
+    asked.glossary.hide_follow_up(names.not_yet_in(asked.glossary.names, typed), body, earlier)
+  expect asked.glossary.hide_follow_up(typed, body, earlier_words).body == on_server.body
+}

@@ -51,6 +51,8 @@ export mutation reply(
   body: Body,
 ) {
   spec position = (old db).messages.count_under(id)
+
+  // They had been shown every message.
   claim if succeeds { seen.value == position }
 
   // What's saved is what they wrote, respelled by this ticket's stand-ins.
@@ -68,6 +70,8 @@ export mutation reply(
 }
 
 export mutation close(staff: Staff, edit db: State, edit tx: Tx, id: Text, seen: Seen<Int>) {
+  claim if succeeds { seen.value == (old db).messages.count_under(id) }
+
   saved = access.desk_ticket(db, staff, id)
   threads.close(edit db, tx, id, saved, seen)
 }

@@ -7,6 +7,8 @@ import ./threads
 
 // `seen` is how many messages they were shown.
 export mutation close(user: User, edit db: State, edit tx: Tx, id: Text, seen: Seen<Int>) {
+  claim if succeeds { seen.value == (old db).messages.count_under(id) }
+
   ticket = access.own_ticket(db, user, id)
   threads.close(edit db, tx, id, ticket, seen)
 }

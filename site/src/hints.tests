@@ -17,6 +17,11 @@ test "a word that gives away a listed name is pointed out, once" {
   expect hints_for(["id"], "A valid id, user_id") == ["user_id!"]
 }
 
+// See the open question in NOTES.md.
+test "so is a name that an emoji's invisible mark has kept from being replaced" {
+  expect hints_for(["patients"], "\u{26a0}\u{fe0f}patients is slow") == ["\u{fe0f}patients!"]
+}
+
 test "so is a word of a longer name, as when a comma was left out of the list" {
   expect hints_for(["patients visits"], "It joins visits to patients.") == ["visits!", "patients!"]
 }
