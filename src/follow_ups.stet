@@ -64,13 +64,15 @@ pub fn claims_of_send(
     access.own_glossary(db, user, id) is some(saved) and saved.stands_for(previewed, body, added)
   }
 
-  // Every earlier message reads as it did.
+  // The subject and every earlier message read as they did.
   claim if succeeds
       and access.own_glossary(old db, user, id) is some(was)
       and access.own_glossary(db, user, id) is some(saved) {
-    every (_, message) in threads.messages(old db, id) {
-      saved.restore(message.body) == was.restore(message.body)
-    }
+    (old db).tickets.row(id) is some(ticket)
+      and saved.restore(ticket.subject) == was.restore(ticket.subject)
+      and every (_, message) in threads.messages(old db, id) {
+        saved.restore(message.body) == was.restore(message.body)
+      }
   }
 
   send(user, edit db, edit tx, id, added, body, previewed)
