@@ -77,11 +77,11 @@ pub fn hide_question(listed: [PrivateName], subject: Str, body: Str) -> HiddenQu
   proof gives_nothing_away(listed, plan, swaps, hidden_subject)
   spec after_subject = swaps
   hidden_body = swapping.hide(edit swaps, plan, body)
-  proof gives_nothing_away(listed, plan, swaps, hidden_body)
+  proof gives_nothing_away(listed, plan, swaps, hidden_body)  // as for the subject
   proof swapping.reads_the_same(after_subject, swaps, plan.taken, hidden_subject)
   glossary = Glossary { names: listed, swaps }
   proof hides_whole_names(glossary, plan.finder, after_subject, hidden_subject)
-  proof hides_whole_names(glossary, plan.finder, glossary.swaps, hidden_body)
+  proof hides_whole_names(glossary, plan.finder, glossary.swaps, hidden_body)  // likewise
   HiddenQuestion { glossary, subject: hidden_subject, body: hidden_body }
 }
 

@@ -70,6 +70,8 @@ pub fn Finder.split(self, text: Str) -> List<Run> {
     invariant 0 <= at <= runs.size and words.joined(merged) == words.joined(runs[..at])
     invariant words.takes_turns(merged) and (merged.size == 0) == (at == 0)
     invariant if at > 0 { merged[merged.size - 1].is_word == runs[at - 1].is_word }
+
+    // A name that was missed would have to begin among the last `plain` runs, and none does.
     invariant @leaves_no_name(merged) and @has_passed(runs, at, merged, plain)
 
     end = at + @runs_in_first_name(runs[at..])
@@ -183,12 +185,4 @@ proof fn passes_one_more(
     if finder.is_name(run) { 0 } else { plain + 1 },
   )
   claim finder.leaves_no_name(merged + [run])
-
-  prove if not finder.is_name(run) {
-    every end in at + 1..runs.size + 1 { not finder.finds(runs[at..end]) }
-  } by {
-    prove every end in at + 1..runs.size + 1 {
-      runs[at..][..end - at] == runs[at..end] and not finder.finds(runs[at..end])
-    }
-  }
 }

@@ -155,7 +155,5 @@ proof fn only_capitals_differ(used: [Text], written: [Run], saved: [Run]) {
 
   if written.size == 0 { return }
   only_capitals_differ(used, written[1..], saved[1..])
-  prove saved[0].text.lower_ascii() == written[0].text.lower_ascii()
   prove words.joined(saved) == saved[0].text.bytes + words.joined(saved[1..])
-  prove words.joined(written) == written[0].text.bytes + words.joined(written[1..])
 }

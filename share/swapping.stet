@@ -236,18 +236,4 @@ proof fn hides_each_name(swaps: Swaps, plan: Plan, hidden: [Run], runs: [Run]) {
     plan.finder.leaves_no_name(runs),
     every i, shown in hidden { stands_for(swaps, plan, shown, runs[i]) }
   claim leaves_no_name(swaps, plan.finder, hidden)
-
-  prove every end in 1..runs.size + 1 {
-    every start in 0..end {
-      if not has_stand_in(swaps, hidden[start..end]) { not plan.finder.finds(hidden[start..end]) }
-    }
-  } by {
-    prove every at in start..end {
-      hidden[start..end][at - start] == hidden[at]
-        and hidden[at] == runs[at]
-        and not plan.finder.is_name(runs[at])
-    }
-
-    prove hidden[start..end] == runs[start..end]
-  }
 }

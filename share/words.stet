@@ -87,7 +87,6 @@ pub proof fn splits_one_way(first: [Run], second: [Run]) {
   starts_with_first_run(first)
   starts_with_first_run(second)
   utf8_back(first[0].text, second[0].text)
-  prove first[0] == second[0]
   splits_one_way(first[1..], second[1..])
 }
 
@@ -101,6 +100,5 @@ proof fn starts_with_first_run(runs: [Run]) {
   claim 0 < run.size <= codes.size and codes[..run.size] == run
   claim run.size == codes.size or is_word_code(codes[run.size]) != runs[0].is_word
 
-  utf8_chars_join(runs[0].text, joined(runs[1..]))
   if runs.size > 1 { utf8_chars_join(runs[1].text, joined(runs[2..])) }
 }

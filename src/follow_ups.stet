@@ -26,6 +26,7 @@ export mutation send(
   var ticket = access.own_ticket(db, user, id)
   threads.check_open(ticket)
   earlier = [ticket.subject] + threads.messages(db, id).map(((_, message)) => message.body)
+  prove earlier[0] == ticket.subject and earlier.has(ticket.subject)  // for `claims_of_send`
   if earlier.size > max_messages {
     fail calls.invalid("This ticket has {max_messages} messages. Please open a new one.")
   }

@@ -286,6 +286,7 @@ pub fn other_tickets_change_no_other_mutation(
   proof finds_same_tickets(first.db, second.db, user)
   one = outcome(() => mutation.run(edit first.db, edit first.tx, user))
   other = outcome(() => mutation.run(edit second.db, edit second.tx, user))
+  prove identical(one, other) by { cases mutation }
   proof_only(identical(one, other) and agree_but_for_ticket(first.db, second.db, rows.id))
 }
 
