@@ -20,6 +20,7 @@ test "a word that gives away a listed name is pointed out, once" {
 // See the open question in NOTES.md.
 test "so is a name that an emoji's invisible mark has kept from being replaced" {
   expect hints_for(["patients"], "\u{26a0}\u{fe0f}patients is slow") == ["\u{fe0f}patients!"]
+  expect hints_for(["dob"], "\u{26a0}\u{fe0f}dob is null") == ["\u{fe0f}dob!"]
 }
 
 test "so is a word of a longer name, as when a comma was left out of the list" {
