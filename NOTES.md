@@ -2,6 +2,8 @@
 
 ## Open questions
 - **Should a colon at the end of a trailing comment end a paragraph?** It does, since the rule only excepts a line that is a `--` comment, and `Try this -- it's faster:` should lead in to a query. But then `UPDATE t -- change these:` above `SET a = 1;` gives a box with just the SET. Fences avoid it.
+- **Should stand-ins skip a listed name that looks like one, even if it's never used?** They do, so that no word that engineers get is on the list. But if `table_1` is listed, the first table becomes `table_2`, and an engineer could guess why. Not skipping would show them `table_1`, though nothing would say that it's listed.
+- **Should the invisible mark that ends some emoji count as part of a word?** It does, as accents do, so a name that follows ⚠️ with no space isn't replaced. The preview warns of it. Changing that would make a saved name that ends in such an emoji invalid.
 
 ## Rules that always hold
 Who may do what:
@@ -16,6 +18,7 @@ Private names:
 - A listed name is replaced wherever it stands whole, in the subject and in every message that the customer sends from then on.
 - Only whole names are replaced.
 - No stand-in matches a word that's already in the question.
+- Respelling a reply changes only the capitals of a stand-in.
 - Swapping there and back returns the customer's text exactly.
 - Engineers get exactly what the customer previewed.
 - A stand-in keeps its meaning, and a listed name stays listed, until the ticket is closed.
@@ -34,13 +37,13 @@ Showing a message:
 
 ## Other rules
 Names and stand-ins:
-- A word is a run of letters, digits, `_` and `$`, in any script. A name is whole if no such character is beside it.
+- A word is a run of letters, their marks, digits, `_` and `$`, in any script. A name is whole if no such character is beside it.
 - A name inside a longer word stays, as `patients` does in `idx_patients_dob`. The preview warns of each such word, and offers to hide it too.
 - A name that's listed late isn't taken out of earlier messages, since that would show engineers which word is on the list. The customer is told that it has already been sent, and can delete the ticket.
 - A name matches in any capitals, and wherever it stands, even in prose, in a string or as a keyword.
-- A name may have several words, such as `Order Details` or a host. The longest listed name wins. It's swapped back without adding quotes.
+- A name may have several words, such as `Order Details` or a host. Of names that overlap, the first wins, and then the longest. It's swapped back without adding quotes.
 - In the Tables and Columns fields, `schema.table` lists each part. Quotes and brackets around a name are dropped.
-- Stand-ins are `table_N`, `column_N` and `name_N`, numbered as they're first used on each ticket. So engineers learn a name's kind, and nothing of the names that aren't used.
+- Stand-ins are `table_N`, `column_N` and `name_N`, numbered as they're first used on each ticket. So engineers learn a name's kind, and nothing of the names that aren't used, unless one looks like a stand-in.
 - Each spelling of a name has its own stand-in, with the same number and similar capitals: `table_1`, `TABLE_1`, `Table_1`, and then `Table_1_2`.
 - If a follow-up has a word that's already a stand-in, the stand-in keeps its meaning, and that word gets one of its own, `word_N`.
 - In a reply, a stand-in in other capitals is respelled so that it's swapped back. One that's unknown, or inside a longer word, stays as it is, and the engineer is warned.
@@ -52,6 +55,7 @@ Tickets:
 - Any engineer may reply to, reassign or close any ticket. The first to reply gets a ticket that has nobody.
 - Each reply mails the customer a link, with none of the ticket's text.
 - Closing doesn't erase the private names, since the customer may not have read the answer yet. They erase them afterward, with one button.
+- If a ticket's texts come to over 40 KB, each message is only drawn while it's near the screen.
 - A closed ticket still takes notes. Deleting a ticket deletes its notes.
 - A subject has up to 150 characters, a message 20,000, and a name 128 and 10 words. A ticket has up to 500 names and 1,000 stand-ins, and takes no follow-up after 200 messages. A customer may have 50 open.
 

@@ -11,32 +11,60 @@ Each query in a message gets a box with a Copy button. Lines between ``` fences 
 **Private names are hidden from everyone who uses the app, but not from whoever runs the server.** They're saved unencrypted, and a name that's erased may remain in the store's log and in backups.
 
 ## What's proved
-`stet prove` shows these for every input, as long as memory doesn't run out.
-- Swapping there and back returns the customer's text exactly, for a subject, a question and a follow-up.
-- No stand-in matches a word of the question, in any capitals. No new one matches a word of the follow-up that brings it.
-- In a question, a stand-in only ever stands for a whole listed name.
-- Apart from stand-ins, no word of the swapped text is a listed name. That covers names of one word, and those of several are only tested.
-- A follow-up keeps every earlier substitution, and the earlier texts that it's given read as they did.
-- The one function that reads a saved list of names for a caller only gives it to its owner, and never to an engineer or an admin.
-- No mutation changes a ticket's substitutions before it's closed, edits what was sent, puts a ticket or a message in someone else's name, or reopens or adds a message to a closed ticket.
+`stet prove` shows these for every input, as long as memory doesn't run out. It takes the store's word for what its tables do.
+
+Swapping, in a subject, a question and a follow-up:
+- Swapping there and back returns the customer's text exactly.
+- No stand-in matches a word of the question, in any capitals. A follow-up's new stand-ins match no word of that follow-up, no word that was replaced before, and no word of the earlier texts that it's given, apart from their stand-ins.
+- All that's replaced is a whole listed name or, in a follow-up, a word that would be taken for an earlier stand-in.
+- Apart from stand-ins, no word of the swapped text is a listed name, and no words in a row make one. That leaves out a spelling with more words than the listed name has, as when ≠ is typed as = and a mark, which is only tested.
+- Each stand-in is in the text that brought it.
+- A follow-up keeps every earlier substitution.
+- Respelling an engineer's reply changes nothing but capitals. It changes them in just the words that are one of the ticket's stand-ins in other capitals, and makes each of those a stand-in.
+
+What's saved:
+- Opening a ticket and following up save the text that the customer previewed. By the glossary that's saved with it, that swaps back to what they wrote and has none of the names that they listed, in the sense above. After a follow-up, the subject and the earlier messages read as they did.
+- A reply is saved as it was written, respelled.
+- A reply or a close is only accepted with the ticket's present number of messages. That the page sends the number that it showed is only tested.
+- No mutation, including any that's added later, does any of these:
+  - changes a ticket's substitutions before it's closed, or makes its list of stand-ins differ from its glossary's
+  - edits what was sent, reopens or adds a message to a closed ticket, or leaves part of a deleted ticket behind
+  - puts a ticket or a message in someone else's name, or lets a customer set another's name
+  - lets a customer change another's ticket, write on it, reply or add a note, or lets staff delete another's ticket
+  - edits a note, or removes one while its ticket is there
+
+Who can learn what, in src/privacy.stet:
+- No call about tickets by an engineer or an admin depends on any ticket's private names.
+- No call about tickets by a customer depends on notes, or on another's ticket. The exception is that a new ticket is refused if its random id is taken.
+- Those cover the reply, any refusal, and what the call saves in the desk's other rows. They're about the exports that are listed in that file, and trust the server to pass each the real caller. They leave out accounts, people, the list of colleagues, mail, the store's own checks and how long a call takes. They take the swapped text as it is, and NOTES.md has a case in which its numbers give a hint.
+- Only one function reads a saved list of names for a caller. It only gives it to its owner, and never to an engineer or an admin.
+
+Showing a message:
 - When a message is split into prose and boxes, every line comes out once and in order, apart from fences and blank lines.
 - Outside fences, the lines that are picked as code never begin in the middle of a paragraph. They end at a semicolon, and never leave a later line of that paragraph that ends in one.
 
-These take as given what a word is and which spellings are one name (share/words.stet), and which lines are fences, end a paragraph or end in a semicolon (site/src/blocks.stet). Those are only tested. That a new stand-in is a single word is checked on every call.
+These take as given what a word is and which spellings are one name (share/words.stet), and which lines are fences, end a paragraph or end in a semicolon (site/src/blocks.stet). Those are only tested. A server that refused everything would keep most of these rules, so that it accepts what it should is tested too.
+
+## What's checked at run time
+- That a new stand-in is a single word.
+- That only its customer changes a list of private names.
+- That no word of a customer's text is a listed name when it's saved. Today's mutations are proved to pass, and this check is for any that's added.
 
 ## What's only tested
-- That the mutations save the swapped text, and only if it's what the customer previewed.
-- That no route tells staff a private name, or tells a customer of a note or of another's ticket. Each of those tests plays a scene with the secret and without it, and compares every reply.
-- The rest of who may do what. `State.rules` also checks each change for most of that.
+- That no route at all tells staff a private name, or tells a customer of a note or of another's ticket. Those tests find each export by themselves, play a scene with the secret and without it, and compare every reply.
+- The rest of who may do what, such as that a customer can't call what's for staff.
+- That a name which is never used makes no difference to the swapped text, and that the page swaps as the server does.
 - That a text is only refused when it's over a limit. test/largest_ticket.py fills a ticket to those on the built server.
+- Races. src/races.tests takes any three of ten calls on a ticket, and compares how they end with a model. It overlaps them in all 720 orders of arrival, and also starts each three at the same instant, in a few orders of the server's tasks.
 - Which paragraphs are code, and that their lines make one box, by comparison with a slow model of the rule. That Copy gives what its box shows, in the reader's names.
-- The queue, assignment, mail, races, lost replies and restarts, and the rest of the page. The page's hints about forgotten names are guesses, and can miss one.
+- The queue, assignment, mail, lost replies and restarts, and the rest of the page. The page's hints about forgotten names are guesses, and can miss one.
+- The page's speed. slow/page_times.py times it in Chromium on four kinds of ticket with 200 full messages. Each opened within about 2 s, and a key took up to 0.6 s in a customer's full message. It doesn't time the browser's Find or printing, which draw every message, or listing a name late that's in every message, which can take tens of seconds.
 
-To check it all, run `stet prove --thorough` and `stet test --thorough --scripts`.
+To check it all, run `stet prove --thorough` and `stet test --thorough --scripts`, which needs Chromium. Then run `stet build` and `slow/page_times.py`.
 
 ## Where things are
 - share/ does the swapping, for both the preview and the server. Read words, names, stand_ins, swapping and glossary in that order.
-- src/ is the server. state.stet has the data and its rules, and access.stet says who may see what. After changing a saved type, run `stet accept`.
+- src/ is the server. state.stet has the data and its rules, access.stet says who may see what, and privacy.stet proves what they can't learn. After changing a saved type, run `stet accept`.
 - site/ is the page, which starts in site/src/app.stet. blocks.stet there finds a message's boxes.
 
 The page uses Stet's data_table, code_view, MultiSelect, dialog, menus, tabs, toasts and tooltips. It leaves code_view's `CodeField`, since a question is mostly prose and that doesn't wrap lines. The preview isn't a code_view or a diff_view, since it has to mark single words and show nothing but what engineers get. The two columns aren't panes, since they stack on a phone and scroll with the page. There are too few commands to need shortcuts.
