@@ -33,6 +33,19 @@ test "of two listed names that overlap, the first is replaced and the second is 
   expect (asked.subject, asked.body) == ("table_1", "table_2 archive")
 }
 
+// Returns the question as engineers get it, once it's known to swap back.
+fn as_sent(name: NameText, body: Str) -> Text {
+  asked = hide_question(tables([name]), "", body)
+  expect asked.glossary.restore(asked.body) == body
+  copy asked.body
+}
+
+test "a name is replaced in German and Turkish capitals" {
+  expect as_sent("größe", "größe GRÖSSE") == "table_1 TABLE_1"
+  expect as_sent("kullanıcı", "kullanıcı KULLANICI") == "table_1 TABLE_1"
+  expect as_sent("İŞÇİ", "İŞÇİ işçi") == "TABLE_1 table_1"
+}
+
 test "a question is refused only when it needs over a thousand stand-ins" {
   many = List.filled_by(1_001, i => NameText.of("n{i}") else panic("that's a name"))
   expect hide_question(columns(many), "n0", many[..1_000].join(" ")).body.ends_with("column_1000")
