@@ -1,3 +1,4 @@
+import unicode
 import ./names { NameText, columns, tables }
 
 test "the subject and the question share their stand-ins, which match no word of either" {
@@ -44,6 +45,34 @@ test "a name is replaced in German and Turkish capitals" {
   expect as_sent("größe", "größe GRÖSSE") == "table_1 TABLE_1"
   expect as_sent("kullanıcı", "kullanıcı KULLANICI") == "table_1 TABLE_1"
   expect as_sent("İŞÇİ", "İŞÇİ işçi") == "TABLE_1 table_1"
+}
+
+// The ways that a database or a person changes a text's capitals. Turkish pairs i with İ, and ı
+// with I.
+fn recased(text: Str) -> List<Text> {
+  [
+    unicode.upper(text),
+    unicode.lower(text),
+    unicode.fold_full(text),
+    unicode.upper(text.replace("i", "İ")),
+    unicode.lower(text.replace("I", "ı").replace("İ", "i")),
+  ]
+}
+
+// The claims take `words.key` as given, so this doesn't use it.
+test "a name with any letter is replaced, however its capitals are changed" {
+  set_time_limit(2m)
+  for code in 0..0x11_0000 {
+    char = Char.of(u32(code)) else continue
+    if unicode.category(char) is not :uppercase_letter | :lowercase_letter | :titlecase_letter {
+      continue
+    }
+
+    name = NameText.of("{char}x{char}") else panic("letters make a name")
+    for spelling in recased(name).flat_map(text => [copy text, unicode.nfd(text)]) {
+      expect (name, as_sent(name, spelling).lower_ascii()) == (name, "table_1")
+    }
+  }
 }
 
 test "a question is refused only when it needs over a thousand stand-ins" {
