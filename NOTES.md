@@ -40,7 +40,7 @@ Names and stand-ins:
 - A word is a run of letters, their marks, digits, `_` and `$`, in any script. A name is whole if no such character is beside it.
 - A name inside a longer word stays, as `patients` does in `idx_patients_dob`. The preview warns of each such word, and offers to hide it too.
 - A name that's listed late isn't taken out of earlier messages, since that would show engineers which word is on the list. The customer is told that it has already been sent, and can delete the ticket.
-- A name matches in any capitals, and wherever it stands, even in prose, in a string or as a keyword.
+- A name matches in any capitals, and wherever it stands, even in prose, in a string or as a keyword. So ß counts as ss, and ı and İ as i. Other accents have to match.
 - A name may have several words, such as `Order Details` or a host. Of names that overlap, the first wins, and then the longest. It's swapped back without adding quotes.
 - In the Tables and Columns fields, `schema.table` lists each part. Quotes and brackets around a name are dropped.
 - Stand-ins are `table_N`, `column_N` and `name_N`, numbered as they're first used on each ticket. So engineers learn a name's kind, and nothing of the names that aren't used, unless one looks like a stand-in.

@@ -34,9 +34,11 @@ test "no spelling of a name has more runs than its decomposed one" {
   for code in 0..0x11_0000 {
     char = Char.of(u32(code)) else continue
     is_word = words.is_word_char(char)
-    expect words.is_word_char(unicode.fold_char(char)) == is_word
-    parts = unicode.nfd("{char}").char_list()
-    expect words.is_word_char(parts[0]) == is_word and parts[1..].all(words.is_word_char)
+    for form in [unicode.nfd("{char}"), words.key("{char}")] {
+      parts = form.char_list()
+      if parts.is_empty() and unicode.trim("{char}").is_empty() { continue }
+      expect words.is_word_char(parts[0]) == is_word and parts[1..].all(words.is_word_char)
+    }
   }
 }
 

@@ -17,7 +17,11 @@ pub fn is_word(text: Str) -> Bool {
 // Two spellings are the same name if they have the same key. It ignores capitals, how an accent was
 // typed, and which white space lies between the words of a name.
 pub fn key(spelling: Str) -> Text {
-  unicode.fold_simple(unicode.nfc(unicode.words(spelling).join(" ")))
+  spaced = unicode.words(spelling).join(" ")
+  if spaced.is_ascii() { return spaced.lower_ascii() }
+
+  // ß and ss have the same capitals, and so do ı and i. Turkish writes the capital of i as İ.
+  unicode.fold_full(unicode.upper(unicode.nfd(spaced))).replace("i\u{307}", "i")
 }
 
 pub fn split(text: Str) -> List<Run> {
