@@ -75,6 +75,11 @@ test "a name with any letter is replaced, however its capitals are changed" {
   }
 }
 
+test "a name is replaced straight after an emoji, and swapped back there" {
+  expect as_sent("patients", "\u{26a0}\u{fe0f}patients") == "\u{26a0}\u{fe0f}table_1"
+  expect as_sent("patients", "1\u{fe0f}\u{20e3}patients") == "1\u{fe0f}\u{20e3}table_1"
+}
+
 test "a question is refused only when it needs over a thousand stand-ins" {
   many = List.filled_by(1_001, i => NameText.of("n{i}") else panic("that's a name"))
   expect hide_question(columns(many), "n0", many[..1_000].join(" ")).body.ends_with("column_1000")
