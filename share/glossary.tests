@@ -80,6 +80,32 @@ test "a name is replaced straight after an emoji, and swapped back there" {
   expect as_sent("patients", "1\u{fe0f}\u{20e3}patients") == "1\u{fe0f}\u{20e3}table_1"
 }
 
+// Every emoji with each ending that one can have, and by itself too unless it's a letter or a
+// digit.
+fn all_emoji() -> List<Text> {
+  (as_text, as_picture, keycap) = ("\u{fe0e}", "\u{fe0f}", "\u{20e3}")
+  bounds = unicode.property_ranges("Emoji") else panic("that's a property")
+  var found = List<Text>()
+  for at in 0..bounds.size by 2 {
+    for code in bounds[at]..=bounds[at + 1] {
+      char = Char.of(u32(code)) else panic("an emoji is a character")
+      for ending in [as_text, as_picture, keycap, "{as_picture}{keycap}", "{as_picture}\u{e007f}"] {
+        found.push("{char}{ending}")
+      }
+
+      if not unicode.is_letter(char) and not char.is_digit() { found.push("{char}") }
+    }
+  }
+
+  found
+}
+
+// The claims take `words.is_word_char` as given, so this doesn't use it.
+test "a name is whole after any emoji" {
+  set_time_limit(2m)
+  for emoji in all_emoji() { expect as_sent("dob", "{emoji}dob") == "{emoji}table_1" }
+}
+
 test "a question is refused only when it needs over a thousand stand-ins" {
   many = List.filled_by(1_001, i => NameText.of("n{i}") else panic("that's a name"))
   expect hide_question(columns(many), "n0", many[..1_000].join(" ")).body.ends_with("column_1000")
