@@ -3,7 +3,6 @@
 ## Open questions
 - **Should a colon at the end of a trailing comment end a paragraph?** It does, since the rule only excepts a line that is a `--` comment, and `Try this -- it's faster:` should lead in to a query. But then `UPDATE t -- change these:` above `SET a = 1;` gives a box with just the SET. Fences avoid it.
 - **Should stand-ins skip a listed name that looks like one, even if it's never used?** They do, so that no word that engineers get is on the list. But if `table_1` is listed, the first table becomes `table_2`, and an engineer could guess why. Not skipping would show them `table_1`, though nothing would say that it's listed.
-- **Should the invisible mark that ends some emoji count as part of a word?** It does, as accents do, so a name that follows ⚠️ with no space isn't replaced. The preview warns of it. Changing that would make a saved name that ends in such an emoji invalid.
 
 ## Rules that always hold
 Who may do what:
@@ -37,7 +36,7 @@ Showing a message:
 
 ## Other rules
 Names and stand-ins:
-- A word is a run of letters, their marks, digits, `_` and `$`, in any script. A name is whole if no such character is beside it.
+- A word is a run of letters, their marks, digits, `_` and `$`, in any script. The marks that end an emoji aren't among those. A name is whole if no such character is beside it.
 - A name inside a longer word stays, as `patients` does in `idx_patients_dob`. The preview warns of each such word, and offers to hide it too.
 - A name that's listed late isn't taken out of earlier messages, since that would show engineers which word is on the list. The customer is told that it has already been sent, and can delete the ticket.
 - A name matches in any capitals, and wherever it stands, even in prose, in a string or as a keyword. So ß counts as ss, and ı and İ as i. Other accents have to match.

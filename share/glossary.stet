@@ -1,7 +1,8 @@
 // One ticket's private names and their stand-ins, from its question through each follow-up. The
 // page previews with these functions, and the server saves what they return.
+import bytes
 import json { Json }
-import ./names { Finder, PrivateName }
+import ./names { Finder, Kind, PrivateName }
 import ./stand_ins { Swaps }
 import ./swapping { Plan }
 import ./words
@@ -10,6 +11,24 @@ import ./words
 pub data Glossary { names: List<PrivateName> = [], swaps: Swaps = Map() }
 
 pub Glossary is Json  // Its customer is sent all of it.
+
+pub Glossary is bytes.Bytes<bytes.InStore> {
+  version = 2
+
+  fn upgrade(take old: GlossaryV1) -> Glossary {
+    Glossary { names: relisted(old.names), swaps: old.swaps }
+  }
+}
+
+// As it was saved when `names.is_name` accepted more.
+data GlossaryV1 { names: List<PrivateNameV1> = [], swaps: Swaps = Map() }
+data PrivateNameV1 { text: Text, kind: Kind }
+
+pub GlossaryV1 is bytes.Bytes<bytes.InStore>
+
+fn relisted(saved: [PrivateNameV1]) -> List<PrivateName> {
+  names.not_yet_in([], saved.flat_map(name => names.that_cover(name.text, name.kind)))
+}
 
 pub fn Glossary.restore(self, text: Str) -> Text { swapping.restore(@swaps, text) }
 

@@ -204,3 +204,9 @@ test "the page and the server swap a follow-up alike" (
     asked.glossary.hide_follow_up(names.not_yet_in(asked.glossary.names, typed), body, earlier)
   expect asked.glossary.hide_follow_up(typed, body, earlier_words).body == on_server.body
 }
+
+test "the names in a glossary of the first version are still listed, each once" {
+  texts: [Text] = ["\u{fe0f}patients", "patients", "done \u{2714}\u{fe0f}"]
+  expect relisted(texts.map(text => PrivateNameV1 { text, kind: :of_table }))
+    == tables(["patients", "done"])
+}

@@ -24,6 +24,14 @@ pub fn is_name(text: Str) -> Bool {
   runs.first()?.is_word == true and runs.last()?.is_word == true and runs.size < 2 * max_words
 }
 
+// What to list so that a text is hidden: all from its first word to its last, or if that's too much
+// for one name, each of its words.
+pub fn that_cover(text: Str, kind: Kind) -> List<PrivateName> {
+  whole = words.trim(text)
+  parts: List<Text> = if is_name(whole) { [whole] } else { words.all_in(text) }
+  parts.filter_map(part => PrivateName { text: try NameText.of(part), kind })
+}
+
 // Looks up a list of names, however they're capitalized.
 pub type Finder { kinds: Map<Text, Kind>, most_runs: Size }
 

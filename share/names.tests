@@ -49,3 +49,10 @@ test "a name begins and ends with a word, and isn't too long" {
 }
 
 expect not_yet_in(tables(["a"]), columns(["A", "b", "B", "c"])) == columns(["b", "c"])
+
+test "a text that's no longer a name is still covered by some" {
+  expect that_cover("Order Details", :of_table) == tables(["Order Details"])
+  expect that_cover(each("\u{fe0f}done", "done \u{2714}\u{fe0f}"), :of_table) == tables(["done"])
+  expect that_cover("a\u{fe0f}".repeat(11), :of_table) == tables(List.filled(11, "a"))
+  expect that_cover("\u{fe0f}", :of_table).is_empty()
+}

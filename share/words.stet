@@ -6,7 +6,12 @@ import unicode
 pub data Run { text: Text, is_word: Bool }
 
 // These are the characters of an unquoted name in SQL, so `orders` isn't a word of `orders_2024`.
-pub fn is_word_char(char: Char) -> Bool { char is '_' | '$' or unicode.is_word_char(char) }
+pub fn is_word_char(char: Char) -> Bool {
+  char is '_' | '$' or (unicode.is_word_char(char) and not ends_an_emoji(char))
+}
+
+// To Unicode these are marks, as accents are, but they belong to the picture before them.
+fn ends_an_emoji(char: Char) -> Bool { char is '\u{fe0e}' | '\u{fe0f}' | '\u{20e3}' }
 
 pub fn is_word(text: Str) -> Bool {
   claim result == is_run_of(text, true)
@@ -51,6 +56,14 @@ pub fn join(runs: [Run]) -> Text {
 // The words of a text, in order.
 pub fn all_in(text: Str) -> List<Text> {
   split(text).filter(run => run.is_word).map(run => run.text)
+}
+
+// All from a text's first word to its last.
+pub fn trim(text: Str) -> Text {
+  runs = split(text)
+  first = runs.find_where(run => run.is_word) else return ""
+  last = runs.find_last_where(run => run.is_word) else return ""
+  join(runs[first..last + 1])
 }
 
 // ## What the claims mean

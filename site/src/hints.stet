@@ -59,7 +59,7 @@ fn secrets_of(listed: [PrivateName]) -> Secrets {
 
 // A short name such as `id` only counts between underscores, or `valid` would be pointed out.
 fn Secrets.are_in(self, word: Str) -> Bool {
-  folded = text_search.fold(word.replace("\u{fe0f}", ""))  // An emoji can leave this before a word.
+  folded = text_search.fold(word)
   parts = folded.split('_').list()
   @folded.any(secret => if secret.size >= 4 { folded.contains(secret) } else { parts.has(secret) })
 }

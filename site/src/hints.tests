@@ -17,13 +17,12 @@ test "a word that gives away a listed name is pointed out, once" {
   expect hints_for(["id"], "A valid id, user_id") == ["user_id!"]
 }
 
-// See the open question in NOTES.md.
-test "so is a name that an emoji's invisible mark has kept from being replaced" {
-  expect hints_for(["patients"], "\u{26a0}\u{fe0f}patients is slow") == ["\u{fe0f}patients!"]
-  expect hints_for(["dob"], "\u{26a0}\u{fe0f}dob is null") == ["\u{fe0f}dob!"]
+test "a name that follows an emoji is replaced, and needs no hint" {
+  expect hints_for(["patients"], "\u{26a0}\u{fe0f}patients is slow").is_empty()
+  expect hints_for(["dob"], "\u{26a0}\u{fe0f}dob is null").is_empty()
 }
 
-test "so is a word of a longer name, as when a comma was left out of the list" {
+test "a word of a longer name is pointed out, as when a comma was left out of the list" {
   expect hints_for(["patients visits"], "It joins visits to patients.") == ["visits!", "patients!"]
 }
 

@@ -11,7 +11,7 @@ pub data TypedName { text: Text, kind: Kind }
 // billing.invoices, and each part is then listed by itself, since a query may use it alone.
 pub fn read(text: Str, kind: Kind) -> List<TypedName> {
   parts: List<Str> = if kind is :other { [text] } else { text.split('.').list() }
-  found = parts.map(without_outer_marks).filter(part => not part.is_empty())
+  found = parts.map(words.trim).filter(part => not part.is_empty())
   if found.is_empty() { return [TypedName { text, kind }] }
 
   var typed = List<TypedName>()
@@ -29,13 +29,6 @@ table qualifier_kind(kind: Kind, steps_up: Int) -> Kind {
   :of_column | 1 => :of_table
   :of_table  | 0 => :of_table
   _          | _ => :other
-}
-
-fn without_outer_marks(text: Str) -> Text {
-  runs = words.split(text)
-  first = runs.find_where(run => run.is_word) else return ""
-  last = runs.find_last_where(run => run.is_word) else return ""
-  words.join(runs[first..last + 1])
 }
 
 // Keeps only the first of each name, however it's capitalized.
