@@ -18,6 +18,11 @@ class Client:
     cookie = ""
 
     def call(self, path, **arguments):
+        status, result = self.post(path, **arguments)
+        assert status < 300, (path, status, result)
+        return result
+
+    def post(self, path, **arguments):
         connection = http.client.HTTPConnection("127.0.0.1", PORT, timeout=60)
         headers = {
             "content-type": "application/json",
@@ -30,9 +35,8 @@ class Client:
         reply = connection.getresponse()
         body = reply.read()
         slowest[path] = max(slowest.get(path, 0), time.monotonic() - start)
-        assert reply.status < 300, (path, reply.status, body[:300])
         self.cookie = (reply.getheader("set-cookie") or self.cookie).split(";")[0]
-        return json.loads(body) if body else None
+        return reply.status, json.loads(body) if body else None
 
     def open_ticket(self, names, written, hidden):
         """The names are columns. `hidden` is the preview, which the server checks."""

@@ -1,0 +1,69 @@
+#!/usr/bin/env python3
+"""Times follow-ups that are made to be costly, on the built server.
+
+Anyone can join, and nobody else can save while a follow-up is swapped. So none may take much longer
+than a full message of ordinary words does on the same machine.
+"""
+import time
+
+import built_server
+
+MOST_TIMES_AS_LONG = 5
+SHORT = [f"n{i}" for i in range(490)]
+
+# Earlier messages, as they're written and as engineers get them. The ticket lists the column "a b".
+HISTORIES = {
+    "ordinary words": [("x " * 10_000,) * 2] * 20,
+    "the first 28,000 numbers": [
+        (" ".join(f"column_{n + 1}" for n in range(first, first + 1_400)),) * 2 for first in range(0, 28_000, 1_400)
+    ],
+    "a name with wide gaps": [
+        ("a" + "\u2003" * (19_000 + i) + "b", f"column_1_{i + 1}" if i else "column_1") for i in range(20)
+    ],
+}
+
+# The names that the follow-up adds, beside the short ones.
+NAMES = {
+    "ten words": ["é " * 9 + "z"],
+    "126 symbols": ["é" + "≠" * 126 + "z"],
+}
+
+BODIES = {
+    "ordinary words": "é " * 10_000,
+    "980 new stand-ins": " ".join(f"{name} {name.upper()}" for name in SHORT),
+}
+
+
+def ticket_with(customer, history):
+    ticket = customer.open_ticket(["a b"], "Hello", "Hello")
+    for written, hidden in history:
+        customer.call("follow_ups/send", id=ticket, added=[], body=written, previewed=hidden)
+    return ticket
+
+
+def seconds_for(customer, ticket, names, body):
+    """The preview is wrong, so all the work is done and nothing is saved. It can be sent without end."""
+    added = [{"text": name, "kind": "of_column"} for name in SHORT + names]
+    times = []
+    for _ in range(3):
+        start = time.monotonic()
+        status, refusal = customer.post("follow_ups/send", id=ticket, added=added, body=body, previewed="")
+        times.append(time.monotonic() - start)
+        expected = ["Check the preview"] + ["10 words"] * (names == NAMES["126 symbols"])
+        assert status == 400 and any(text in refusal["message"] for text in expected), (status, refusal)
+    return min(times)
+
+
+with built_server.running() as (customer, _):
+    tickets = {label: ticket_with(customer, history) for label, history in HISTORIES.items()}
+    usual = seconds_for(customer, tickets["ordinary words"], NAMES["ten words"], BODIES["ordinary words"])
+    too_slow = []
+    for history, names, body in [
+        ("the first 28,000 numbers", "ten words", "980 new stand-ins"),
+        ("a name with wide gaps", "ten words", "980 new stand-ins"),
+        ("ordinary words", "126 symbols", "ordinary words"),
+    ]:
+        seconds = seconds_for(customer, tickets[history], NAMES[names], BODIES[body])
+        if seconds > MOST_TIMES_AS_LONG * usual:
+            too_slow.append(f"{seconds:.2f} s for {body}, with a name of {names}, after {history}")
+    assert not too_slow, "\n".join([f"ordinary words took {usual:.2f} s, but it took"] + too_slow)
