@@ -45,6 +45,9 @@ pub fn Finder.new(names: [PrivateName]) -> Finder {
 
   claim every name in names { result.looks_ahead(words.split(name.text).size) }
 
+  // Every word of a text is tried with all those that it looks ahead to, so that has to be few.
+  claim not result.looks_ahead(2 * max_words)
+
   var kinds = Map<Text, Kind>()
   for name in names { _ = kinds.get_or_insert(words.key(name.text), name.kind) }
   Finder { kinds, most_runs: names.map(name => most_runs_of(name.text)).max() else 0 }

@@ -1,9 +1,10 @@
 #!/usr/bin/env python3
-"""Times follow-ups that are made to be costly, on the built server.
+"""Times every mix of costly earlier messages, names and follow-ups, on the built server.
 
 Anyone can join, and nobody else can save while a follow-up is swapped. So none may take much longer
 than a full message of ordinary words does on the same machine.
 """
+import itertools
 import time
 
 import built_server
@@ -20,17 +21,24 @@ HISTORIES = {
     "a name with wide gaps": [
         ("a" + "\u2003" * (19_000 + i) + "b", f"column_1_{i + 1}" if i else "column_1") for i in range(20)
     ],
+    "words that all differ": [(" ".join(chr(0x20000 + i * 2_000 + n) for n in range(10_000)),) * 2 for i in range(20)],
 }
 
 # The names that the follow-up adds, beside the short ones.
 NAMES = {
     "ten words": ["é " * 9 + "z"],
+    "nine symbols": ["é" + "≠" * 9 + "z"],
     "126 symbols": ["é" + "≠" * 126 + "z"],
 }
 
 BODIES = {
     "ordinary words": "é " * 10_000,
     "980 new stand-ins": " ".join(f"{name} {name.upper()}" for name in SHORT),
+    "500 spellings of one name": " ".join(
+        "a" + "".join(" \t"[i >> bit & 1] for bit in range(9)) + "b" for i in range(500)
+    ) + "".join(f" column_1_{n}" for n in range(2, 1_000)),
+    "symbols in two parts": "=\u0338" * 10_000,
+    "marks out of order": "é " * 10 + "é" + "\u0301" * 9_900 + "\u0316" * 9_900,
 }
 
 
@@ -41,7 +49,7 @@ def ticket_with(customer, history):
     return ticket
 
 
-def seconds_for(customer, ticket, names, body):
+def seconds_for(customer, ticket, names, body, enough=0):
     """The preview is wrong, so all the work is done and nothing is saved. It can be sent without end."""
     added = [{"text": name, "kind": "of_column"} for name in SHORT + names]
     times = []
@@ -51,19 +59,17 @@ def seconds_for(customer, ticket, names, body):
         times.append(time.monotonic() - start)
         expected = ["Check the preview"] + ["10 words"] * (names == NAMES["126 symbols"])
         assert status == 400 and any(text in refusal["message"] for text in expected), (status, refusal)
+        if times[-1] <= enough:
+            break
     return min(times)
 
 
 with built_server.running() as (customer, _):
     tickets = {label: ticket_with(customer, history) for label, history in HISTORIES.items()}
     usual = seconds_for(customer, tickets["ordinary words"], NAMES["ten words"], BODIES["ordinary words"])
-    too_slow = []
-    for history, names, body in [
-        ("the first 28,000 numbers", "ten words", "980 new stand-ins"),
-        ("a name with wide gaps", "ten words", "980 new stand-ins"),
-        ("ordinary words", "126 symbols", "ordinary words"),
-    ]:
-        seconds = seconds_for(customer, tickets[history], NAMES[names], BODIES[body])
-        if seconds > MOST_TIMES_AS_LONG * usual:
+    allowed, too_slow = MOST_TIMES_AS_LONG * usual, []
+    for history, names, body in itertools.product(HISTORIES, NAMES, BODIES):
+        seconds = seconds_for(customer, tickets[history], NAMES[names], BODIES[body], enough=allowed)
+        if seconds > allowed:
             too_slow.append(f"{seconds:.2f} s for {body}, with a name of {names}, after {history}")
     assert not too_slow, "\n".join([f"ordinary words took {usual:.2f} s, but it took"] + too_slow)
