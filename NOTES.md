@@ -56,7 +56,7 @@ Tickets:
 - Closing doesn't erase the private names, since the customer may not have read the answer yet. They erase them afterward, with one button.
 - If a ticket's texts come to over 40 KB, each message is only drawn while it's near the screen.
 - A closed ticket still takes notes. Deleting a ticket deletes its notes.
-- A subject has up to 150 characters, a message 20,000, and a name 128 and 10 words. A ticket has up to 500 names and 1,000 stand-ins, and takes no follow-up after 200 messages. A customer may have 50 open.
+- A subject has up to 150 characters, a message 20,000, and a name 128 and 10 words, where a symbol that can be typed in two parts, such as ≠, counts as one. A ticket has up to 500 names and 1,000 stand-ins, and takes no follow-up after 200 messages. A customer may have 50 open.
 
 Code in a question, follow-up, reply or note, whenever it was sent:
 - A fence is a line of three backticks, alone or followed by any one word with no backtick in it. Text is a box to copy from one fence to the next, or else to the end of the message.

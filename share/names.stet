@@ -21,7 +21,9 @@ pub data PrivateName { text: NameText, kind: Kind }
 pub fn is_name(text: Str) -> Bool {
   if text.char_count() > 128 or text.has_controls() { return false }
   runs = words.split(text)
-  runs.first()?.is_word == true and runs.last()?.is_word == true and runs.size < 2 * max_words
+  runs.first()?.is_word == true
+    and runs.last()?.is_word == true
+    and most_runs_of(text) < 2 * max_words
 }
 
 // What to list so that a text is hidden: all from its first word to its last, or if that's too much
@@ -55,7 +57,14 @@ pub fn Finder.new(names: [PrivateName]) -> Finder {
 
 // A symbol such as ≠ can also be typed as = and a mark, and that mark counts as a word.
 fn most_runs_of(name: Str) -> Size {
-  max(words.split(name).size, words.split(unicode.nfd(name)).size)
+  words.split(name).size + 2 * name.char_list().count(is_symbol_with_mark)
+}
+
+fn is_symbol_with_mark(char: Char) -> Bool {
+  if words.is_word_char(char) { return false }
+  var parts = List<Int>()
+  unicode.push_nfd_codes(edit parts, char)
+  parts.size > 1
 }
 
 pub fn Finder.has_key(self, key: Str) -> Bool { @kinds.has(key) }

@@ -42,10 +42,17 @@ test "no spelling of a name has more runs than its decomposed one" {
   }
 }
 
+test "so the finder looks far enough ahead" (picks: List<u8>) {
+  pieces: [Str] = ["a", " ", "≠", "=", "\u{338}", "\u{385}", "é"]
+  name = picks.map(pick => pieces[Int(pick) % pieces.size]).join("")
+  expect words.split(unicode.nfd(name)).size <= most_runs_of(name)
+}
+
 test "a name begins and ends with a word, and isn't too long" {
   expect is_name(each("a", "_x$", "Order Details", "a.b.c.d.e.f.g.h.i.j", "größe"))
   expect not is_name(each("", " a", "a.", "--", "a\nb", "a.b.c.d.e.f.g.h.i.j.k"))
   expect is_name("é".repeat(128)) and not is_name("é".repeat(129))
+  expect is_name("a" + "≠".repeat(8) + "b") and not is_name("a" + "≠".repeat(9) + "b")
 }
 
 expect not_yet_in(tables(["a"]), columns(["A", "b", "B", "c"])) == columns(["b", "c"])

@@ -14,36 +14,68 @@ pub type Swaps = Map<StandIn, Text>
 // For a word of the customer's own that would be mistaken for one of the ticket's stand-ins.
 pub const literal_stem = "word"
 
-// Makes a stand-in for a spelling that has none. `taken` has the keys of the words to stay clear
-// of.
-pub fn choose(swaps: Swaps, spelling: Str, stem: Str, taken: Set<Text>) -> StandIn {
+// Makes the new stand-ins for one text. It remembers what it has been through, since going through
+// a long ticket again for each of them would keep everyone else from saving for seconds.
+pub type Chooser {
+  // These have stand-ins in lower case. `firsts` has each name's first, by its `words.key`.
+  in_use: Set<Text> = Set(),
+  firsts: Map<Text, Text> = Map(),
+
+  // For each prefix, the first number that hasn't been ruled out.
+  next_numbers: Map<Text, Int> = Map(),
+}
+
+pub fn Chooser.new(swaps: Swaps) -> Chooser {
+  var chooser = Chooser {}
+  for stand_in, real in swaps { chooser.remember(stand_in, real) }
+  chooser
+}
+
+// Makes a stand-in for a spelling that has none, which the caller then adds to `swaps`. `taken` has
+// the keys of the words to stay clear of.
+pub fn Chooser.choose(
+  edit self,
+  swaps: Swaps,
+  spelling: Str,
+  stem: Str,
+  taken: Set<Text>,
+) -> StandIn {
   claim not swaps.has(result) and not taken.has(words.key(result))
 
-  var prefix: Text = stem, number = 1
-  if shared_with_other_spellings(swaps, spelling) is some(shared) {
+  stand_in = @first_free(swaps, spelling, stem, taken)
+  @remember(stand_in, spelling)
+  stand_in
+}
+
+fn Chooser.first_free(
+  edit self,
+  swaps: Swaps,
+  spelling: Str,
+  stem: Str,
+  taken: Set<Text>,
+) -> StandIn {
+  claim not swaps.has(result) and not taken.has(words.key(result))
+
+  var prefix: Text = stem, first_number = 1
+  if @firsts.get(words.key(spelling)) is some(shared) {
     candidate = with_capitals_of(spelling, shared)
     if not swaps.has(candidate) and not taken.has(words.key(candidate)) { return candidate }
-    (prefix, number) = (shared, 2)
+    (prefix, first_number) = (shared, 2)
   }
 
-  in_use = Set.of(swaps.keys().map(stand_in => stand_in.lower_ascii()))
+  edit number = @next_numbers.get_or_insert(prefix, first_number)
   loop {
     numbered: Text = "{prefix}_{number}"
     number += 1
-    if in_use.has(numbered) { continue }
+    if @in_use.has(numbered) or taken.has(numbered) { continue }
     candidate = with_capitals_of(spelling, numbered)
     if not swaps.has(candidate) and not taken.has(words.key(candidate)) { return candidate }
   }
 }
 
-// The first stand-in of any spelling of this name, in lower case.
-fn shared_with_other_spellings(swaps: Swaps, spelling: Str) -> Text? {
-  key = words.key(spelling)
-  for stand_in, real in swaps {
-    if words.key(real) == key { return stand_in.lower_ascii() }
-  }
-
-  none
+fn Chooser.remember(edit self, stand_in: Str, real: Str) {
+  @in_use.add(stand_in.lower_ascii())
+  _ = @firsts.get_or_insert(words.key(real), stand_in.lower_ascii())
 }
 
 fn with_capitals_of(spelling: Str, stand_in: Str) -> StandIn {

@@ -13,3 +13,27 @@ expect strays(used, "Table_1 table_2 COLUMN_7 table_2 idx_table_1_x table_1_2")
   == ["table_2", "COLUMN_7", "idx_table_1_x", "table_1_2"]
 
 expect strays(used, "table_name information_schema.tables mytable_1 column_").is_empty()
+
+test "a chooser that has been used chooses just as a new one would" (
+  asked: List<(u8, Kind)>,
+  numbers_taken: List<(Kind, u8, u8)>,
+) {
+  spellings: [Str] = ["ab", "AB", "Ab", "aB", "c d", "c  d", "C D", "c\nd", "e", "f", "g"]
+  taken = Set.of(numbers_taken.map(((kind, number, second)) => {
+    if second % 4 < 2 {
+      "{kind.stem}_{number % 6}"
+    } else {
+      "{kind.stem}_{number % 6}_{second % 4}"
+    }
+  }))
+
+  var swaps = Swaps(), kept = Chooser(Swaps())
+  for (pick, kind) in asked {
+    spelling = spellings[Int(pick) % spellings.size]
+    if swaps.values().has(spelling) { continue }
+    var fresh = Chooser(swaps)
+    stand_in = kept.choose(swaps, spelling, kind.stem, taken)
+    expect stand_in == fresh.choose(swaps, spelling, kind.stem, taken)
+    swaps[stand_in] = spelling
+  }
+}

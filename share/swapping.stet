@@ -1,6 +1,6 @@
 // Swaps the private names in one text for stand-ins, and swaps them back.
 import ./names { Finder }
-import ./stand_ins { StandIn, Swaps }
+import ./stand_ins { Chooser, StandIn, Swaps }
 import ./words { Run }
 
 // This bounds the work that one ticket can ask of the server.
@@ -56,14 +56,14 @@ pub fn hide(edit swaps: Swaps, plan: Plan, text: Str) -> Text {
 
   spec before = swaps
   runs = plan.finder.split(text)
-  var hidden = List<Run>()
+  var hidden = List<Run>(), chooser = Chooser(swaps)
   for at, run in runs {
     invariant has_grown(before, swaps, plan.taken) and follows(plan, before, swaps)
     invariant hidden.size == at
       and every i, shown in hidden { stands_for(swaps, plan, shown, runs[i]) }
     invariant every stand_in, _ in swaps { before.has(stand_in) or shows(hidden, stand_in) }
 
-    hidden.push(hide_run(edit swaps, plan, run))
+    hidden.push(hide_run(edit swaps, edit chooser, plan, run))
   }
 
   proof reads_back(swaps, plan, hidden, runs)
@@ -73,7 +73,7 @@ pub fn hide(edit swaps: Swaps, plan: Plan, text: Str) -> Text {
   result
 }
 
-fn hide_run(edit swaps: Swaps, plan: Plan, run: Run) -> Run {
+fn hide_run(edit swaps: Swaps, edit chooser: Chooser, plan: Plan, run: Run) -> Run {
   proved require knows_stand_ins(plan, swaps)
   proved require (run.is_word and plan.finder.kind_of(run.text) is not none)
     or (words.is_run_of(run.text, run.is_word)
@@ -89,16 +89,20 @@ fn hide_run(edit swaps: Swaps, plan: Plan, run: Run) -> Run {
   claim if fails { swaps.size >= max_swaps }
 
   if not run.is_word { return run }
-  if plan.finder.kind_of(run.text) is some(kind) {
-    return Run { ..run, text: stand_in_for(edit swaps, run.text, kind.stem, plan.taken) }
-  }
-
-  if not plan.earlier.has(words.key(run.text)) { return run }
-  Run { ..run, text: stand_in_for(edit swaps, run.text, stand_ins.literal_stem, plan.taken) }
+  kind = plan.finder.kind_of(run.text)
+  if kind is none and not plan.earlier.has(words.key(run.text)) { return run }
+  stem = kind?.stem else stand_ins.literal_stem
+  Run { ..run, text: stand_in_for(edit swaps, edit chooser, run.text, stem, plan.taken) }
 }
 
 // A spelling that has had a stand-in gets the same one again.
-fn stand_in_for(edit swaps: Swaps, spelling: Str, stem: Str, taken: Set<Text>) -> StandIn {
+fn stand_in_for(
+  edit swaps: Swaps,
+  edit chooser: Chooser,
+  spelling: Str,
+  stem: Str,
+  taken: Set<Text>,
+) -> StandIn {
   claim if succeeds { swaps.get(result) == spelling }
   claim if succeeds {
     every stand_in, _ in swaps { (old swaps).has(stand_in) or stand_in == result }
@@ -113,7 +117,7 @@ fn stand_in_for(edit swaps: Swaps, spelling: Str, stem: Str, taken: Set<Text>) -
   }
 
   if swaps.size >= max_swaps { fail TooManySwaps {} }
-  stand_in = stand_ins.choose(swaps, spelling, stem, taken)
+  stand_in = chooser.choose(swaps, spelling, stem, taken)
   swaps[stand_in] = spelling
   stand_in
 }

@@ -27,7 +27,7 @@ HISTORIES = {
 # The names that the follow-up adds, beside the short ones.
 NAMES = {
     "ten words": ["é " * 9 + "z"],
-    "nine symbols": ["é" + "≠" * 9 + "z"],
+    "eight symbols": ["é" + "≠" * 8 + "z"],
     "126 symbols": ["é" + "≠" * 126 + "z"],
 }
 
