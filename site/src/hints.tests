@@ -17,6 +17,17 @@ test "a word that gives away a listed name is pointed out, once" {
   expect hints_for(["id"], "A valid id, user_id") == ["user_id!"]
 }
 
+test "so is one that has a short name, begins as Postgres's own do, or is very long" {
+  expect hints_for(["ssn"], "ssn2, \\nssn and ssn$$") == ["ssn2!", "nssn!", "ssn$$!"]
+  expect hints_for(["patients"], "pg_patients_backup") == ["pg_patients_backup!"]
+  long = "patients" + "x".repeat(121)
+  expect hints_for(["patients"], long) == ["{long}!"]
+}
+
+test "so is a name that has something invisible inside it" {
+  expect hints_for(["patients"], "pa\u{ad}tients is slow") == ["pa\u{ad}tients!"]
+}
+
 test "a name that follows an emoji is replaced, and needs no hint" {
   expect hints_for(["patients"], "\u{26a0}\u{fe0f}patients is slow").is_empty()
   expect hints_for(["dob"], "\u{26a0}\u{fe0f}dob is null").is_empty()
