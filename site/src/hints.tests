@@ -28,6 +28,44 @@ test "so is a name that has something invisible inside it" {
   expect hints_for(["patients"], "pa\u{ad}tients is slow") == ["pa\u{ad}tients!"]
 }
 
+// What engineers get once the customer has hidden each word that's said to give a name away.
+fn after_warnings(name: NameText, text: Str) -> Text {
+  listed: List<PrivateName> = [PrivateName { text: name, kind: :of_table }]
+  first = glossary.hide_question(listed, "", text)
+  warned = find(first.glossary, [first.body]).filter(hint => hint.is_revealing)
+  added =
+    warned.filter_map(hint => PrivateName { text: try NameText.of(hint.text), kind: hint.kind })
+  copy glossary.hide_question(listed + added, "", text).body
+}
+
+const invisible: List<Text> = ["", "\u{ad}", "\u{200b}", "\u{200d}", "\u{2060}", "\u{fe0f}"]
+
+test "a customer who heeds the warnings sends nothing in which a listed name can be read" {
+  set_time_limit(2m)
+  listed: [NameText] = ["ssn", "a_b", "patients", "lab_results", "größe", "患者"]
+  beside: [Str] = ["", "x", "X", "2", "_", "$$", "pg_", "表", "é", "\\n", "'"]
+  for name in listed {
+    for mark in invisible {
+      written = "{name.first_chars(1)}{mark}{name[name.first_chars(1).size..]}"
+      for before in beside {
+        for after in beside {
+          var read = after_warnings(name, "See {before}{written}{after}.")
+          for unseen in invisible[1..] { read = read.replace(unseen, "") }
+          expect not read.contains(name)
+        }
+      }
+    }
+  }
+}
+
+// Two letters are in too many words to warn of each.
+test "so does one whose name has two letters, unless they run on into others like them" {
+  before: Str = each("", "user_", "t2", "$", "表")
+  after: Str = each("", "_old", "2", "$$", "が", "Old")
+  expect not after_warnings("id", "{before}id{after}").contains("id")
+  expect not after_warnings("id", "userID{after}").contains("ID")
+}
+
 test "a name that follows an emoji is replaced, and needs no hint" {
   expect hints_for(["patients"], "\u{26a0}\u{fe0f}patients is slow").is_empty()
   expect hints_for(["dob"], "\u{26a0}\u{fe0f}dob is null").is_empty()
