@@ -37,7 +37,7 @@ Showing a message:
 ## Other rules
 Names and stand-ins:
 - A word is a run of letters, their marks, digits, `_` and `$`, in any script. The marks that end an emoji aren't among those. A name is whole if no such character is beside it.
-- A name inside a longer word stays, as `patients` does in `idx_patients_dob`. The preview warns of each such word, and offers to hide it too.
+- A name inside a longer word stays, as `patients` does in `idx_patients_dob`. The preview warns of each such word, and offers to hide it too, and likewise a name with an invisible character inside it. It doesn't for SQL's own words, for a name of one letter, or for one of two that runs on into other letters, as `id` does in `valid`.
 - A name that's listed late isn't taken out of earlier messages, since that would show engineers which word is on the list. The customer is told that it has already been sent, and can delete the ticket.
 - A name matches in any capitals, and wherever it stands, even in prose, in a string or as a keyword. So ß counts as ss, and ı and İ as i. Other accents have to match.
 - A name may have several words, such as `Order Details` or a host. Of names that overlap, the first wins, and then the longest. It's swapped back without adding quotes.

@@ -16,11 +16,11 @@ pub fn find(glossary: Glossary, hidden: [Text]) -> List<Hint> {
   secrets = secrets_of(glossary.names)
   var hints = Map<Text, Hint>()
   for block in hidden.flat_map(text => passages(text)) {
-    runs = words.split(block.text())
+    runs = runs_as_read(glossary, block.text())
     for at, run in runs {
       if not run.is_word or glossary.swaps.has(run.text) { continue }
       key = words.key(run.text)
-      if hints.has(key) or not names.is_name(run.text) or sql_words.has(key) { continue }
+      if hints.has(key) or sql_words.has(key) { continue }
       is_revealing = secrets.are_in(run.text)
       if is_revealing or looks_like_a_name(runs, at, block.is_code) {
         hints[key] = Hint { text: run.text, kind: likely_kind(runs, at), is_revealing }
@@ -29,6 +29,34 @@ pub fn find(glossary: Glossary, hidden: [Text]) -> List<Hint> {
   }
 
   hints.values()
+}
+
+// Two words with only something invisible between them, such as a soft hyphen, read as one.
+fn runs_as_read(glossary: Glossary, text: Str) -> List<Run> {
+  var runs = List<Run>()
+  for run in words.split(text) {
+    if run.is_word
+        and runs.size >= 2
+        and visible_part(runs[runs.size - 1].text).is_empty()
+        and not glossary.swaps.has(runs[runs.size - 2].text)
+        and not glossary.swaps.has(run.text) {
+      gap = runs.remove(runs.size - 1)
+      runs[runs.size - 1].text.add(gap.text + run.text)
+    } else {
+      runs.push(run)
+    }
+  }
+
+  runs
+}
+
+fn visible_part(text: Str) -> Text {
+  var visible = ""
+  for char in text.chars {
+    if not unicode.is_default_ignorable(char) { visible.push_char(char) }
+  }
+
+  visible
 }
 
 // Engineers get every line, so a fence is searched too. A wrong guess at SQL only costs a needless
@@ -54,20 +82,39 @@ data Secrets { folded: List<Text> }
 
 fn secrets_of(listed: [PrivateName]) -> Secrets {
   all = listed.flat_map(name => words.all_in(text_search.fold(name.text)))
-  Secrets { folded: all.filter(word => word.size > 1) }
+  Secrets { folded: all.map(word => visible_part(word)).filter(word => word.size > 1) }
 }
 
-// A short name such as `id` only counts between underscores, or `valid` would be pointed out.
+// A name as short as `id` has to be set off from the rest, or `valid` would be pointed out.
 fn Secrets.are_in(self, word: Str) -> Bool {
-  folded = text_search.fold(word)
-  parts = folded.split('_').list()
-  @folded.any(secret => if secret.size >= 4 { folded.contains(secret) } else { parts.has(secret) })
+  visible = visible_part(word)
+  folded = text_search.fold(visible)
+  @folded.any(
+    secret => folded.contains(secret) and (secret.size > 2 or is_set_off(secret, visible))
+  )
+}
+
+fn is_set_off(part: Str, word: Str) -> Bool {
+  text_search.find_all(word, part)
+    .any(span => not runs_on(word, span.start) and not runs_on(word, span.end))
+}
+
+// Whether there are letters on both sides of this position, and the second doesn't begin a new part
+// by its capital, as in userId or IDCard.
+fn runs_on(word: Str, at: Size) -> Bool {
+  if at == 0 { return false }
+  match word.bytes[at - 1..] {
+    ['A'..='Z', 'A'..='Z', 'a'..='z', ..] => false
+    ['A'..='Z', 'A'..='Z', ..] | ['a'..='z' | 'A'..='Z', 'a'..='z', ..] => true
+    else => false
+  }
 }
 
 fn looks_like_a_name(runs: [Run], at: Size, is_code: Bool) -> Bool {
   word = runs[at].text
   is_call = runs.get(at + 1)?.text.starts_with("(") == true
-  if word.char_count() < 3 or word[0] is '0'..='9' | '$' { return false }
+  if word.char_count() < 3 or word[0] is '0'..='9' | '$' or not names.is_name(word) { return false }
+  if sql_words.is_like_a_catalog(word) { return false }
   if is_call and likely_kind(runs, at) is not :of_table { return false }
   is_code or word.has('_') or is_camel_case(word) or introduces_a_table(word_before(runs, at))
 }

@@ -15,6 +15,8 @@ test "a word that gives away a listed name is pointed out, once" {
   ) == ["idx_patients_dob!", "npatients!", "patients表!"]
   expect hints_for(["café"], "The cafe") == ["cafe!"]
   expect hints_for(["id"], "A valid id, user_id") == ["user_id!"]
+  expect hints_for(["id"], "VALID Idle, IDENTITY, IDCard") == ["IDCard!"]
+  expect hints_for(["date"], "UPDATE pg_class").is_empty()
 }
 
 test "so is one that has a short name, begins as Postgres's own do, or is very long" {

@@ -18,4 +18,7 @@ const listed = """
 const all = Set.of(listed.words().list().map(word => Text(word)))
 
 // `key` is in lower case.
-pub fn has(key: Str) -> Bool { all.has(key) or key.starts_with("pg_") }
+pub fn has(key: Str) -> Bool { all.has(key) }
+
+// Postgres begins its own names so, but a customer may too.
+pub fn is_like_a_catalog(word: Str) -> Bool { word.lower_ascii().starts_with("pg_") }
