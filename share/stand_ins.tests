@@ -37,3 +37,8 @@ test "a chooser that has been used chooses just as a new one would" (
     swaps[stand_in] = spelling
   }
 }
+
+test "an engineer is warned of a stand-in that runs into a closing quote or a letter" {
+  expect strays(used, "DO $$BEGIN DELETE FROM table_1$$ to all the table_1s")
+    == ["table_1$$", "table_1s"]
+}
