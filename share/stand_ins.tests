@@ -1,3 +1,5 @@
+import ./swapping
+
 const used: List<Text> = ["table_1", "TABLE_1", "Column_1"]
 
 expect respell(used, "Table_1 TABLE_1 table_1.column_1 Table_2")
@@ -41,4 +43,18 @@ test "a chooser that has been used chooses just as a new one would" (
 test "an engineer is warned of a stand-in that runs into a closing quote or a letter" {
   expect strays(used, "DO $$BEGIN DELETE FROM table_1$$ to all the table_1s")
     == ["table_1$$", "table_1s"]
+}
+
+test "an engineer is warned of every word in which the customer would still read a stand-in" {
+  swaps: Swaps = Map.of(used, stand_in => (StandIn.of(stand_in) else panic("a word"), "real"))
+  beside: [Str] = ["", "x", "X", "2", "_", "$", "$$", "に", "é", ".", " "]
+  for stand_in in ["table_1", "Table_1", "COLUMN_1"] {
+    for before in beside {
+      for after in beside {
+        reply = "Use {before}{stand_in}{after}, please."
+        read = swapping.restore(swaps, respell(used, reply))
+        expect strays(used, reply) == words.all_in(read).filter(word => word.contains(stand_in))
+      }
+    }
+  }
 }
