@@ -141,16 +141,17 @@ fn first_spellings(used: [Text]) -> Map<Text, StandIn> {
 
 // The words that look like a stand-in, or have one inside them, and won't be swapped back.
 pub fn strays(used: [Text], reply: Str) -> List<Text> {
-  var found = Set<Text>()
-  for word in words.all_in(respell(used, reply)) {
-    if has_stem_and_number(word) and not used.has(word) { found.add(word) }
-  }
-
-  found.keys()
+  known = Set.of(used.map(stand_in => stand_in.lower_ascii())).keys()
+  written = Set.of(words.all_in(respell(used, reply))).keys()
+  written.filter(word => {
+    lower = word.lower_ascii()
+    lower.has('_')
+      and not used.has(word)
+      and (has_stem_and_number(lower) or known.any(stand_in => lower.contains(stand_in)))
+  })
 }
 
-fn has_stem_and_number(word: Str) -> Bool {
-  lower = word.lower_ascii()
+fn has_stem_and_number(lower: Str) -> Bool {
   parts = lower.split('_').list()
   for at in 1..parts.size {
     is_stem = parts[at - 1] == literal_stem or Kind.all.any(kind => kind.stem == parts[at - 1])

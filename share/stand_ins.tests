@@ -14,7 +14,8 @@ expect respell([], "Table_1") == "Table_1" and respell(used, "") == ""
 expect strays(used, "Table_1 table_2 COLUMN_7 table_2 idx_table_1_x table_1_2")
   == ["table_2", "COLUMN_7", "idx_table_1_x", "table_1_2"]
 
-expect strays(used, "table_name information_schema.tables mytable_1 column_").is_empty()
+expect strays(used, "table_name information_schema.tables mytable_2 column_").is_empty()
+expect strays(used, "mytable_1") == ["mytable_1"]
 
 test "a chooser that has been used chooses just as a new one would" (
   asked: List<(u8, Kind)>,
