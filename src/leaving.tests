@@ -1,9 +1,12 @@
 // What someone has typed isn't lost unless they agree to that.
+import calls { Seen }
 import test_tabs { BrowserTab }
 import server/scenarios { wait }
+import ../share/names { tables }
 import ./account { joined }
 import ./desk { engineer }
 import ./ending
+import ./follow_ups { following_up }
 import ./main { play }
 import ./opening { ask_about_patients, list_names }
 
@@ -41,5 +44,69 @@ test "a question stays if the ticket whose names it began with is deleted"
     tab.click("Send to support")
     tab.click("As engineers see it")
     expect tab.is_visible("FROM table_1")
+  })
+}
+
+// Each field that can be written in, with what's pressed before and after that.
+table Place    | screen: Str | before: Str         | field: Str    | after: Str {
+  tables       | "new"       | ""                  | "Tables"      | ""
+  columns      | "new"       | ""                  | "Columns"     | ""
+  others       | "new"       | ""                  | "Other names" | ""
+  subject      | "new"       | ""                  | "Subject"     | ""
+  question     | "new"       | ""                  | "Question"    | ""
+  follow_up    | "tickets"   | ""                  | "Follow up"   | ""
+  late_names   | "tickets"   | "Add private names" | "Tables"      | ""
+  reply        | "queue"     | ""                  | "Your reply"  | ""
+  hidden_reply | "queue"     | ""                  | "Your reply"  | "Internal note"
+  note         | "queue"     | "Internal note"     | "Your note"   | ""
+  hidden_note  | "queue"     | "Internal note"     | "Your note"   | "Reply"
+}
+
+// The tab says no if it's asked whether to leave. Returns false if it wasn't.
+fn is_asked_at_a_link(tab: BrowserTab) -> Bool {
+  tab.click("Your account")
+  tab.address() != "/account"
+}
+
+test "whatever is typed, the page asks before it's left, or has it on the way back"
+    with scenarios, test_tabs {
+  set_time_limit(2m)
+  place = each(Place.all)
+  play(() => {
+    ann = joined("ann")
+    id = ask_about_patients(ann)
+    address: Text = if place.screen == "new" { "/new?like={id}" } else { "/{place.screen}/{id}" }
+    tab = (if place.screen == "queue" { engineer("eve") } else { copy ann }).open_tab(address)
+    expect not is_asked_at_a_link(tab)
+    tab.back()
+
+    if not place.before.is_empty() { tab.click(place.before) }
+    tab.type(place.field, "precious")
+    if not place.after.is_empty() { tab.click(place.after) }
+    if not is_asked_at_a_link(tab) {
+      tab.back()
+      expect tab.screen().contains("precious")
+    }
+  })
+}
+
+test "whatever becomes of an earlier ticket, a question that began with its names is as it was"
+    with scenarios, test_tabs {
+  play(() => {
+    ann = joined("ann")
+    id = ask_about_patients(ann)
+    tab = ann.open_tab("/new?like={id}")
+    tab.type("Question", "FROM visits")
+    before = tab.screen()
+    for call in [
+      following_up(ann, id, "And wards", added: tables(["wards"])),
+      Server.ending.close(id, Seen.of(2)),
+      Server.ending.erase_names(id),
+      Server.ending.delete(id),
+    ] {
+      ann.send(call)
+      wait(20s)
+      expect tab.screen() == before
+    }
   })
 }
