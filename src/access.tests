@@ -127,6 +127,7 @@ fn set_up_users(name: Str) -> Customer {
   listed = Kind.all.map(kind => PrivateName { text: "{name}_{kind.stem}", kind })
   id = user.send(asking(listed, "From {name}", "{name} has {name}_table"))
   user.send(following_up(user, id, "{name} has {name}_column", added: listed))
+  _ = user.send(Server.tickets.names_from(id))
   closed = user.send(asking(listed, "Solved for {name}", "{name} had {name}_table"))
   user.send(Server.ending.close(closed, Seen.of(1)))
   user.send(Server.ending.erase_names(closed))

@@ -49,7 +49,7 @@ type Reply =
   | queue(ServerPage<queue.Row>)
   | own_tickets(List<tickets.Listed>)
   | own_ticket(tickets.OwnTicket)
-  | names(List<PrivateName>)
+  | names(List<PrivateName>?)
   | id(Text)
   | done(())
 

@@ -52,9 +52,9 @@ export query one(user: User, db: State, id: Text) -> OwnTicket {
   }
 }
 
-// The names that a new question starts with: those of an earlier ticket, or else none.
-export query names_from(user: User, db: State, id: Text?) -> List<PrivateName> {
-  earlier = id else return []
+// The names that a new question starts with, which are an earlier ticket's if one is given. Returns
+// none if those have gone, since a refusal would take the place of a question that's being written.
+export query names_from(user: User, db: State, id: Text?) -> List<PrivateName>? {
+  earlier = id else return some([])
   access.own_glossary(db, user, earlier)?.names
-    else fail calls.not_found("That ticket's private names are no longer here.")
 }

@@ -4,6 +4,7 @@ import server/scenarios { anonymous, wait }
 import ../share/names { tables }
 import ./account { join_by_form, joined }
 import ./desk { engineer, replying }
+import ./ending
 import ./main { play }
 import ./opening { ask_about_patients, asking }
 
@@ -58,7 +59,9 @@ test "a new question can start with the names of one's own earlier ticket"
     tab.click("Ask another question with these names")
     tab.type("Question", "SELECT hiv_status FROM visits, patients")
     expect tab.texts(css(".sheet pre")) == ["SELECT column_1 FROM table_1, table_2"]
-    expect joined("bo").send(Server.tickets.names_from(id)) fails e and e.kind is :not_found
+    expect joined("bo").send(Server.tickets.names_from(id)) is none
+    ann.send(Server.ending.delete(id))
+    expect ann.open_tab("/new?like={id}").has_text(css(".alert"), "are no longer here")
   })
 }
 

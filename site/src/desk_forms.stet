@@ -2,6 +2,7 @@
 import browser
 import calls
 import icons { Icon }
+import router
 import widgets/tabs
 import ../../share/stand_ins
 import ../../share/words
@@ -29,6 +30,13 @@ pub view DeskForms(ticket: DeskTicket) {
 
   live mode = if @modes.has(@chosen) { @chosen } else { Mode.note }
   live decision = calls.deciding_on(Int(ticket.entries.size))
+
+  // The page keeps what's in a field by itself, but the other tab's draft isn't in one.
+  task guard_other_draft {
+    run while not (if @mode is :reply { @note } else { @reply }).is_blank()
+
+    await router.ask_before_leaving("Leave without sending what's in the other tab?")
+  }
 
   <tabs.Tabs
     id="write"

@@ -24,7 +24,7 @@ pub view FollowUpForm(id: Text, glossary: Glossary, earlier: List<Text>, is_clos
   live too_late = already_sent(glossary, @typed, earlier)
 
   task guard_typing {
-    run while not @draft.is_blank()
+    run while not @draft.is_blank() or not (@typed.is_empty() or is_closed)
 
     await router.ask_before_leaving("Leave without sending your follow-up?")
   }

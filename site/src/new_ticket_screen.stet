@@ -18,13 +18,16 @@ import ./typed_names { TypedName }
 // `like` is an earlier ticket, whose private names this one starts with.
 view NewTicket(like: Text? = none) at "/new" in Shell {
   live earlier_names = await Server.tickets.names_from(like)
-  var typed = @earlier_names.map(name => TypedName { text: name.text, kind: name.kind })
+  var first_names = @earlier_names.map(listed => listed.map(TypedName.of))
+  var typed = @first_names else []
   var subject_text = ""
   var body_text = ""
   live hidden = preview_of(@typed, @subject_text, @body_text)
+  live has_typed =
+    @typed != (@first_names else []) or not @subject_text.is_blank() or not @body_text.is_blank()
 
   task guard_typing {
-    run while not @body_text.is_blank()
+    run while @has_typed
 
     await router.ask_before_leaving("Leave without sending your question?")
   }
@@ -62,6 +65,11 @@ view NewTicket(like: Text? = none) at "/new" in Shell {
     <div class="stack">
       <h2 class="step">"List your private names"</h2>
       <p class="muted">"Type or paste them, with commas between. Capitals don't matter."</p>
+      if @first_names is none {
+        <p class="alert warning">
+          "That ticket's private names are no longer here, so list them again."
+        </p>
+      }
       <NameFields typed={edit @typed}/>
       <h2 class="step">"Write your question"</h2>
       <QuestionFields subject={edit @subject_text} body={edit @body_text}/>

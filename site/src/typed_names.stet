@@ -7,6 +7,10 @@ import ../../share/words
 // One chip in a field.
 pub data TypedName { text: Text, kind: Kind }
 
+pub fn TypedName.of(name: PrivateName) -> TypedName {
+  TypedName { text: name.text, kind: name.kind }
+}
+
 // Quotes and brackets aren't part of a name. A table or a column may be qualified, as in
 // billing.invoices, and each part is then listed by itself, since a query may use it alone.
 pub fn read(text: Str, kind: Kind) -> List<TypedName> {
