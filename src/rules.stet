@@ -3,9 +3,19 @@
 import server/private_rows { Reader }
 import ./state { State }
 
-pub fn is_in_own_name(before: State, after: State, user_id: Str) -> Bool {
+pub fn is_in_own_name(before: State, after: State, user_id: Str, notes_reader: Reader) -> Bool {
   after.tickets.all_new_values(before.tickets, it => it.customer_id, id => id == user_id)
     and after.messages.all_new_values(before.messages, it => it.author_id, id => id == user_id)
+    and after.notes.all_changes(before.notes, (_, old_note, new_note) => {
+      stored = new_note else return true
+      old_note is not none or stored.read(notes_reader)?.author_id == user_id
+    })
+}
+
+pub fn keeps_customers(before: State, after: State) -> Bool {
+  after.tickets.all_changes(before.tickets, (_, old_ticket, new_ticket) => {
+    old_ticket is none or new_ticket is none or old_ticket?.customer_id == new_ticket?.customer_id
+  })
 }
 
 pub fn may_change_tickets(before: State, after: State, user_id: Str, is_staff: Bool) -> Bool {

@@ -95,9 +95,13 @@ pub State is saved_state.Stored {
     kept_names = tx.keeps_rule("only staff can set someone else's name", only_own_name or is_staff)
     proved require kept_names
 
-    in_own_name = rules.is_in_own_name(before, after, tx.user_id)
+    in_own_name = rules.is_in_own_name(before, after, tx.user_id, private_rows.read_as(notes_owner))
     kept_own_name = tx.keeps_rule("nobody writes in someone else's name", in_own_name)
     proved require kept_own_name
+
+    same_customers = rules.keeps_customers(before, after)
+    kept_customers = tx.keeps_rule("a ticket stays its customer's", same_customers)
+    proved require kept_customers
 
     may_change = rules.may_change_tickets(before, after, tx.user_id, is_staff)
     kept_may_change = tx.keeps_rule(

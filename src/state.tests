@@ -35,13 +35,8 @@ fn message_from(author_id: Str, side: Side) -> Message {
   Message { side, author_id, body: "Hello", sent_at: Moment.epoch() }
 }
 
-fn note_saying(body: Str) -> Private<Note> {
-  Private(notes_owner, Note {
-    author_id: "eve",
-    body,
-    written_at: Moment.epoch(),
-    messages_before: 1,
-  })
+fn note_saying(body: Str, by: Str = "eve") -> Private<Note> {
+  Private(notes_owner, Note { author_id: by, body, written_at: Moment.epoch(), messages_before: 1 })
 }
 
 // It lists `patients`, and table_1 stands for `real`.
@@ -100,6 +95,13 @@ test "nobody writes in someone else's name" {
   expect broken_rule(each("bo", "eve"), db => db.tickets.put("new", ticket_of("ann")))
     == "nobody writes in someone else's name"
   expect not may_post("eve", "open", message_from("ann", :support))
+  expect broken_rule("eve", db => db.notes.put(("open", 1), note_saying("Aha", by: "fay")))
+    == "nobody writes in someone else's name"
+}
+
+test "a ticket stays its customer's" {
+  expect broken_rule("eve", db => db.tickets.put(each("open", "closed"), ticket_of("eve", :closed)))
+    == "a ticket stays its customer's"
 }
 
 test "only its customer or staff change a ticket, and staff can't delete it" {
