@@ -185,6 +185,26 @@ test "a name that's never used makes no difference to what engineers get" (
   expect seen[0] == seen[1]
 }
 
+// The claims would allow a stand-in such as patients_1, or one that gave a name's length.
+test "what engineers get is the same, whatever a name is" (
+  letters: List<u8>,
+  uses: List<(u8, Bool)>,
+) {
+  other = "qq" + letters[..min(letters.size, 100)].map(pick => "{Char('a' + pick % 26)}").join("")
+  seen = ["patients", other].map(name => {
+    spellings: [Text] = [name, name.upper_ascii(), name[..1].upper_ascii() + name[1..], "visits"]
+    written = [true, false].map(is_first => {
+      uses.filter(it => it.1 == is_first).map(it => spellings[Int(it.0) % 4]).join(" ")
+    })
+
+    listed = tables([NameText.of(name) else panic("letters make a name"), "visits"])
+    asked = hide_question(listed, "", written[0])
+    (asked.body, asked.glossary.hide_follow_up([], written[1], [asked.body]).body)
+  })
+
+  expect seen[0] == seen[1]
+}
+
 // See the open question in NOTES.md.
 test "a listed name that looks like a stand-in is never made one, even if it isn't used" {
   expect hide_question(tables(["patients", "table_1"]), "", "patients").body == "table_2"

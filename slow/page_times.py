@@ -31,6 +31,7 @@ SHAPES = {
     ),
     "every word replaced": (["a"], "a " * 9_999, "column_1 " * 9_999),
     "names of ten words": (LONG_NAMES, "a " * 9_999, "a " * 9_999),
+    "words with accents": (LONG_NAMES, "é " * 9_999, "é " * 9_999),
     "2,222 boxes a message": (["a"], "DO ;\n\nx\n\n" * 2_222, "DO ;\n\nx\n\n" * 2_222),
 }
 
