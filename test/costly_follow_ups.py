@@ -50,15 +50,18 @@ def ticket_with(customer, history):
 
 
 def seconds_for(customer, ticket, names, body, enough=0):
-    """The preview is wrong, so all the work is done and nothing is saved. It can be sent without end."""
+    """The best of three tries, or the first that's quick `enough`.
+
+    The preview is wrong, so all the work is done and nothing is saved.
+    """
     added = [{"text": name, "kind": "of_column"} for name in SHORT + names]
     times = []
     for _ in range(3):
         start = time.monotonic()
         status, refusal = customer.post("follow_ups/send", id=ticket, added=added, body=body, previewed="")
         times.append(time.monotonic() - start)
-        expected = ["Check the preview"] + ["10 words"] * (names == NAMES["126 symbols"])
-        assert status == 400 and any(text in refusal["message"] for text in expected), (status, refusal)
+        expected = "10 words" if names == NAMES["126 symbols"] else "Check the preview"
+        assert status == 400 and expected in refusal["message"], (status, refusal)
         if times[-1] <= enough:
             break
     return min(times)
