@@ -1,8 +1,11 @@
 # Notes
 
 ## Open questions
-- **Should a colon at the end of a trailing comment end a paragraph?** It does, since the rule only excepts a line that is a `--` comment, and `Try this -- it's faster:` should lead in to a query. But then `UPDATE t -- change these:` above `SET a = 1;` gives a box with just the SET. Fences avoid it.
-- **Should stand-ins skip a listed name that looks like one, even if it's never used?** They do, so that no word that engineers get is on the list. But if `table_1` is listed, the first table becomes `table_2`, and an engineer could guess why. Not skipping would show them `table_1`, though nothing would say that it's listed.
+- **Should SQL without fences get a box when the line above may belong to it?** It does, as the rule says. So `EXPLAIN -- just the plan:` above `DELETE FROM t;` gives a box that copies just the DELETE, and so does EXPLAIN and a blank line. Fences avoid it. The alternative is no box after a statement that hasn't reached its semicolon, but then `use this:` couldn't lead in to a query.
+- **Should one account's use be limited?** It isn't, apart from 50 open tickets, and anyone can join. A full ticket keeps up to 18 MB in memory, and closing it makes room for another. A follow-up on one keeps others from saving for up to half a second, and can be repeated. A quota of bytes and `calls_per_tenant_per_second` would bound those, and so would joining by invitation only.
+- **Should stand-ins skip a listed name that looks like one?** They do, so that no word that engineers get is on the list. But if `column_1` is listed, the first column becomes `column_2`, and an engineer who sees no `column_1` can guess that it's on the list. If the name is used, the spec requires the skip. Random numbers would hide it, and be harder to read.
+- **Should `$$`, or a change of script, end a word?** Neither does, so the name in `$$SELECT * FROM patients$$` or `patientsが遅い` isn't replaced, and a stand-in there isn't swapped back. Both sides are warned. The alternative would replace part of a name such as `orders$$log` or `patients表`.
+- **Should a name be able to begin or end with a sign?** It can't, so `Order #` is listed as `Order`, which also replaces the ORDER of ORDER BY. `"Amount (USD)"` is sent as `"Column_1)"`, and an engineer who leaves out that bracket sends back a broken name.
 
 ## Rules that always hold
 Who may do what:
@@ -13,7 +16,7 @@ Who may do what:
 
 Private names:
 - Only the customer who opened a ticket sees its private names. Engineers and administrators never do, even on a ticket that they opened while they were a customer.
-- Nothing that an engineer sends is compared with the private names, so guessing tells them nothing.
+- Nothing that an engineer sends is compared with the private names, so guessing tells them nothing, unless the customer pastes the guess into a follow-up.
 - A listed name is replaced wherever it stands whole, in the subject and in every message that the customer sends from then on.
 - Only whole names are replaced.
 - No stand-in matches a word that's already in the question.
@@ -26,6 +29,7 @@ Tickets:
 - Customers never see internal notes, and can't tell that there are any.
 - Nobody writes in someone else's name.
 - What has been sent is never edited. It goes only when its customer deletes the whole ticket.
+- A ticket stays its customer's.
 - A closed ticket stays closed, and takes no more messages.
 - Nobody answers or closes a ticket over a message that they haven't been shown.
 
@@ -41,8 +45,8 @@ Names and stand-ins:
 - A name that's listed late isn't taken out of earlier messages, since that would show engineers which word is on the list. The customer is told that it has already been sent, and can delete the ticket.
 - A name matches in any capitals, and wherever it stands, even in prose, in a string or as a keyword. So ß counts as ss, and ı and İ as i. Other accents have to match.
 - A name may have several words, such as `Order Details` or a host. Of names that overlap, the first wins, and then the longest. It's swapped back without adding quotes.
-- In the Tables and Columns fields, `schema.table` lists each part. Quotes and brackets around a name are dropped.
-- Stand-ins are `table_N`, `column_N` and `name_N`, numbered as they're first used on each ticket. So engineers learn a name's kind, and nothing of the names that aren't used, unless one looks like a stand-in.
+- In the Tables and Columns fields, `schema.table` lists each part. Quotes, brackets and other signs around a name are dropped.
+- Stand-ins are `table_N`, `column_N` and `name_N`, numbered as they're first used on each ticket. So engineers learn a name's kind, and nothing else of the list, unless a name on it looks like a stand-in.
 - Each spelling of a name has its own stand-in, with the same number and similar capitals: `table_1`, `TABLE_1`, `Table_1`, and then `Table_1_2`.
 - If a follow-up has a word that's already a stand-in, the stand-in keeps its meaning, and that word gets one of its own, `word_N`.
 - In a reply, a stand-in in other capitals is respelled so that it's swapped back. One that's unknown, or inside a longer word, stays as it is, and the engineer is warned.
@@ -56,7 +60,7 @@ Tickets:
 - Closing doesn't erase the private names, since the customer may not have read the answer yet. They erase them afterward, with one button.
 - If a ticket's texts come to over 40 KB, each message is only drawn while it's near the screen.
 - A closed ticket still takes notes. Deleting a ticket deletes its notes.
-- A subject has up to 150 characters, a message 20,000, and a name 128 and 10 words, where a symbol that can be typed in two parts, such as ≠, counts as one. A ticket has up to 500 names and 1,000 stand-ins, and takes no follow-up after 200 messages. A customer may have 50 open.
+- A subject has up to 150 characters, a message 20,000, and a name 128 and 10 words. A symbol that can be typed in two parts, such as ≠, counts as a word. A ticket has up to 500 names and 1,000 stand-ins, and takes no follow-up after 200 messages. A customer may have 50 open.
 
 Code in a question, follow-up, reply or note, whenever it was sent:
 - A fence is a line of three backticks, alone or followed by any one word with no backtick in it. Text is a box to copy from one fence to the next, or else to the end of the message.

@@ -29,7 +29,7 @@ What's saved:
 - No mutation, including any that's added later, does any of these:
   - changes a ticket's substitutions before it's closed, or makes its list of stand-ins differ from its glossary's
   - edits what was sent, reopens or adds a message to a closed ticket, or leaves part of a deleted ticket behind
-  - puts a ticket or a message in someone else's name, or lets a customer set another's name
+  - puts a ticket, a message or a note in someone else's name, changes whose a ticket is, or lets a customer set another's name
   - lets a customer change another's ticket, write on it, reply or add a note, or lets staff delete another's ticket
   - edits a note, or removes one while its ticket is there
 
@@ -53,12 +53,14 @@ These take as given what a word is and which spellings are one name (share/words
 ## What's only tested
 - That no route at all tells staff a private name, or tells a customer of a note or of another's ticket. Those tests find each export by themselves, play a scene with the secret and without it, and compare every reply.
 - The rest of who may do what, such as that a customer can't call what's for staff.
-- That a name which is never used makes no difference to the swapped text, and that the page swaps as the server does.
-- That a text is only refused when it's over a limit. test/largest_ticket.py fills a ticket to those on the built server.
+- That a stand-in tells nothing of its name but its kind and its capitals, that a name which is never used makes no difference to the swapped text, and that the page swaps as the server does.
+- That a name is found in the capitals of any letter, and after any emoji.
+- That the customer is warned of a name inside a longer word, and an engineer of a stand-in inside one.
+- That a text is only refused when it's over a limit. test/largest_ticket.py fills a ticket to those on the built server, and test/costly_follow_ups.py tries to keep it busy. Nothing limits how much one account stores.
 - Races. src/races.tests takes any three of ten calls on a ticket, and compares how they end with a model. It overlaps them in all 720 orders of arrival, and also starts each three at the same instant, in a few orders of the server's tasks.
 - Which paragraphs are code, and that their lines make one box, by comparison with a slow model of the rule. That Copy gives what its box shows, in the reader's names.
-- The queue, assignment, mail, lost replies and restarts, and the rest of the page. The page's hints about forgotten names are guesses, and can miss one.
-- The page's speed. slow/page_times.py times it in Chromium on four kinds of ticket with 200 full messages. Each opened within about 2 s, and a key took up to 0.6 s in a customer's full message. It doesn't time the browser's Find or printing, which draw every message, or listing a name late that's in every message, which can take tens of seconds.
+- The queue, assignment, mail, lost replies and restarts, and the rest of the page. The page's hints about unlisted names are guesses, and can miss one.
+- The page's speed. slow/page_times.py times it in Chromium on five kinds of ticket with 200 full messages. Each opened within about 2 s, and a key took up to about 1 s in a customer's full message. It doesn't time the browser's Find or printing, which draw every message, or listing a name late that's in every message, which can take tens of seconds.
 
 To check it all, run `stet prove --thorough` and `stet test --thorough --scripts`, which needs Chromium. Then run `stet build` and `slow/page_times.py`.
 
