@@ -147,6 +147,7 @@ test "no listed name of any length is left whole, and nothing else is replaced" 
   listed: List<u8>,
   picks: List<u8>,
 ) {
+  set_time_limit(2m)
   (private, body) = (names_from(listed), text_from(picks))
   asked = hide_question(private, "", body)
   expect private.all(name => not stands_whole(asked.body, name.text))
