@@ -7,8 +7,9 @@ import ./account { joined }
 import ./desk { engineer, replying }
 import ./follow_ups { following_up }
 import ./main { play }
-import ./opening { asking }
+import ./opening { asking, list_names }
 import ./notes
+import ./tickets
 
 type Part = prose(Text) | box(Text)
 
@@ -173,5 +174,23 @@ test "a copy of the whole message keeps its fences and its blank lines" with sce
     tab = ann.open_tab("/tickets/{ask(ann, question)}")
     tab.click("Copy the whole message")
     expect tab.copied() == question
+  })
+}
+
+test "a name's signs go into its stand-in, and come back with it" with scenarios, test_tabs {
+  play(() => {
+    (ann, eve) = (joined("ann"), engineer("eve"))
+    tab = ann.open_tab("/new")
+    list_names(tab, "Columns", "Amount (USD), Order #")
+    tab.type("Subject", "Slow")
+    tab.type("Question", `SELECT sum("Amount (USD)"), [Order #] FROM t ORDER BY 2;`)
+    tab.click("Send to support")
+    id = copy ann.send(Server.tickets.mine())[0].id
+    expect eve.send(Server.desk.ticket(id)).entries[0].body
+      == `SELECT sum("Column_1"), [Column_2] FROM t ORDER BY 2;`
+
+    eve.send(replying(eve, id, `CREATE INDEX ON t ("Column_1");`))
+    tab.reload()
+    expect parts_of(tab, ".from-support") == [:box(`CREATE INDEX ON t ("Amount (USD)");`)]
   })
 }

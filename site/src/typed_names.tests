@@ -14,3 +14,11 @@ test "what can't be a name is kept, so that the customer is told" {
 }
 
 expect without_repeats(read("a", :of_table) + read("A", :other)) == read("a", :of_table)
+
+test "a name keeps a # or % that ends it, and a bracket whose partner lies between its words" {
+  typed: [Str] = [
+    "[Amount (USD)]", "Weight [kg]", "\"Order #\"", "Margin %", "(total)", "risk()", "#tmp",
+  ]
+  expect usable(typed.flat_map(text => read(text, :of_column))).map(name => name.text)
+    == ["Amount (USD)", "Weight [kg]", "Order #", "Margin %", "total", "risk", "tmp"]
+}
