@@ -22,3 +22,15 @@ test "a name keeps a # or % that ends it, and a bracket whose partner lies betwe
   expect usable(typed.flat_map(text => read(text, :of_column))).map(name => name.text)
     == ["Amount (USD)", "Weight [kg]", "Order #", "Margin %", "total", "risk", "tmp"]
 }
+
+test "a name is listed with all its own signs, whatever it's wrapped in" {
+  for first in ["a", "(a) b", "[a] b", "((a) b) c", "[(a) b] c", "(-a) b"] {
+    for last in ["", "#", " #", " %", "-#", " ##", " (d)", "[d]", " (d [e])", " (in %)", " (d) %"] {
+      for (open, close) in [
+        ("", ""), (" ", " "), ("\"", "\""), ("[", "]"), ("('", "');"), ("#", "()"),
+      ] {
+        expect shown("{open}{first}{last}{close}", :of_column) == ["column {first}{last}"]
+      }
+    }
+  }
+}

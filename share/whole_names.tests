@@ -1,0 +1,79 @@
+// Compares what's replaced with a plain model of the rules in NOTES.md. It tries every stretch of a
+// text, and knows nothing of how the text is cut into words.
+import ./glossary
+import ./names { NameText, PrivateName }
+import ./words
+
+fn is_in_a_word(chars: [Char], at: Int) -> Bool {
+  chars.get(at) is some(char) and words.is_word_char(char)
+}
+
+// Where the longest name ends that stands whole from `start`.
+fn end_of_name(listed: [Text], chars: [Char], start: Int) -> Int? {
+  if is_in_a_word(chars, start - 1) or chars[start].is_space() { return none }
+  keys = listed.map(name => words.key(name))
+  var stretch = "", found: Int? = none
+  for at in start..chars.size {
+    stretch.push_char(chars[at])
+    if is_in_a_word(chars, at + 1) or chars[at].is_space() { continue }
+    if keys.has(words.key(stretch)) { found = at + 1 }
+  }
+
+  found
+}
+
+// The text with «» around what each stand-in should replace. Names that touch share one.
+fn by_the_rules(listed: [Text], text: Str) -> Text {
+  chars = text.char_list()
+  var marked = "", at = 0
+  while at < chars.size {
+    end = end_of_name(listed, chars, at)
+    stretch = chars[at..end else (at + 1)].map(char => "{char}").join("")
+    marked.add(if end is none { copy stretch } else { "«{stretch}»" })
+    at += stretch.char_count()
+  }
+
+  marked.replace("»«", "")
+}
+
+fn as_replaced(listed: [Text], text: Str) -> Text {
+  private = listed.filter_map(name => PrivateName { text: try NameText.of(name), kind: :other })
+  asked = glossary.hide_question(private, "", text)
+  expect asked.glossary.restore(asked.body) == text
+  var marked = copy asked.body
+  for stand_in in asked.glossary.stand_ins().sorted_by(stand_in => -stand_in.size) {
+    marked = marked.replace(stand_in, "«{asked.glossary.restore(stand_in)}»")
+  }
+
+  marked
+}
+
+const pool: List<Text> = [
+  "a", "b", "a b", "a #", "a#", "a %", "a ##", "a (b)", "a(b)", "a (b", "a (b) %", "a [b %]",
+  "(a) b", "( a) b", "[(a) b] a", "(a) (b)", "b) a",
+]
+
+const signs: List<Text> = ["(", ")", "[", "]", "#", "%", " ", "\n ", ",", "é", "A", "B", "1"]
+
+type Picks = List<u8> where it.size <= 12
+
+test "a name is replaced wherever it stands whole, and nowhere else" (listed: Picks, picks: Picks) {
+  set_time_limit(2m)
+  chosen = listed.map(pick => pool[Int(pick) % pool.size])
+  pieces = chosen + signs
+  text = picks.map(pick => pieces[Int(pick) % pieces.size]).join("")
+  expect as_replaced(chosen, text) == by_the_rules(chosen, text)
+}
+
+test "so are any two names, whatever lies between them and around them" {
+  set_time_limit(2m)
+  for first in pool {
+    for second in pool {
+      for beside in signs + [""] {
+        for text in ["{first}{beside}{second}", "{beside}{first}{second}{beside}"] {
+          expect as_replaced([first, second], text) == by_the_rules([first, second], text)
+        }
+      }
+    }
+  }
+}
