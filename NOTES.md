@@ -5,7 +5,6 @@
 - **Should one account's use be limited?** It isn't, apart from 50 open tickets, and anyone can join. A full ticket keeps up to 18 MB in memory, and closing it makes room for another. A follow-up on one keeps others from saving for up to half a second, and can be repeated. A quota of bytes and `calls_per_tenant_per_second` would bound those, and so would joining by invitation only.
 - **Should stand-ins skip a listed name that looks like one?** They do, so that no word that engineers get is on the list. But if `column_1` is listed, the first column becomes `column_2`, and an engineer who sees no `column_1` can guess that it's on the list. If the name is used, the spec requires the skip. Random numbers would hide it, and be harder to read.
 - **Should `$$`, or a change of script, end a word?** Neither does, so the name in `$$SELECT * FROM patients$$` or `patientsが遅い` isn't replaced, and a stand-in there isn't swapped back. Both sides are warned. The alternative would replace part of a name such as `orders$$log` or `patients表`.
-- **Should a name be able to begin or end with a sign?** It can't, so `Order #` is listed as `Order`, which also replaces the ORDER of ORDER BY. `"Amount (USD)"` is sent as `"Column_1)"`, and an engineer who leaves out that bracket sends back a broken name.
 
 ## Rules that always hold
 Who may do what:
@@ -45,7 +44,10 @@ Names and stand-ins:
 - A name that's listed late isn't taken out of earlier messages, since that would show engineers which word is on the list. The customer is told that it has already been sent, and can delete the ticket.
 - A name matches in any capitals, and wherever it stands, even in prose, in a string or as a keyword. So ß counts as ss, and ı and İ as i. Other accents have to match.
 - A name may have several words, such as `Order Details` or a host. Of names that overlap, the first wins, and then the longest. It's swapped back without adding quotes.
-- In the Tables and Columns fields, `schema.table` lists each part. Quotes, brackets and other signs around a name are dropped.
+- In the Tables and Columns fields, `schema.table` lists each part.
+- A listed name keeps a `#` or `%` that ends it, and a round or square bracket at either end whose partner lies between its words. Other signs around it are dropped, and so is a `#` or `%` that lies beyond half of a dropped pair, as in `Margin (%)`.
+- The signs that a name keeps are part of it, and have to be in the text. Where its words appear otherwise, they stay, and the preview warns of them. A name that's already saved stays as it was listed.
+- Names that touch, as in `Order #(net) total`, share one stand-in, `name_N`, since two in a row would be one word.
 - Stand-ins are `table_N`, `column_N` and `name_N`, numbered as they're first used on each ticket. So engineers learn a name's kind, and nothing else of the list, unless a name on it looks like a stand-in.
 - Each spelling of a name has its own stand-in, with the same number and similar capitals: `table_1`, `TABLE_1`, `Table_1`, and then `Table_1_2`.
 - If a follow-up has a word that's already a stand-in, the stand-in keeps its meaning, and that word gets one of its own, `word_N`.

@@ -284,7 +284,7 @@ pub spec fn leaves_none_whole(glossary: Glossary, runs: [words.Run]) -> Bool {
 
 // This leaves out a spelling with more words than the name has, which is only tested.
 spec fn spells(runs: [words.Run], name: Str) -> Bool {
-  words.is_phrase(runs) and runs.size <= words.split(name).size and any spelling: Text {
+  words.is_phrase(runs) and runs.size <= names.run_count(name) and any spelling: Text {
     spelling == words.joined(runs) and words.key(spelling) == words.key(name)
   }
 }
@@ -303,7 +303,7 @@ proof fn gives_nothing_away(listed: [PrivateName], plan: Plan, swaps: Swaps, hid
 // `swaps` are those that the glossary had once this text was hidden.
 proof fn hides_whole_names(glossary: Glossary, finder: Finder, swaps: Swaps, hidden: Str) {
   require every name in glossary.names {
-    finder.has_key(words.key(name.text)) and finder.looks_ahead(words.split(name.text).size)
+    finder.has_key(words.key(name.text)) and finder.looks_ahead(names.run_count(name.text))
   }
 
   require every stand_in, _ in swaps { glossary.swaps.has(stand_in) }

@@ -34,6 +34,13 @@ test "of two listed names that overlap, the first is replaced and the second is 
   expect (asked.subject, asked.body) == ("table_1", "table_2 archive")
 }
 
+test "names that touch share a stand-in, since two in a row would be one word" {
+  listed = columns(["Order #", "(net) total"])
+  asked = hide_question(listed, "Order # (net) total", "Order #(net) total")
+  expect (asked.subject, asked.body) == ("Column_1 column_2", "Name_1")
+  expect asked.glossary.restore(asked.body) == "Order #(net) total"
+}
+
 // Returns the question as engineers get it, once it's known to swap back.
 fn as_sent(name: NameText, body: Str) -> Text {
   asked = hide_question(tables([name]), "", body)
@@ -117,9 +124,12 @@ test "a question is refused only when it needs over a thousand stand-ins" {
 const pieces: List<Text> = [
   "orders", "Orders", "ORDERS", "order details", "Order\nDetails", "order", "details", "table_1",
   "TABLE_1", "table_2", "Table_1_2", "word_1", "é", "e\u{301}", "_", "$", " ", " ", " ", ".", "\"",
+  "order #", "(é) order", "#", "(",
 ]
 
-const pool: List<NameText> = ["orders", "order details", "details", "table_1", "word_1", "é"]
+const pool: List<NameText> = [
+  "orders", "order details", "details", "table_1", "word_1", "é", "order #", "(é) order",
+]
 
 fn text_from(picks: [u8]) -> Text { picks.map(pick => pieces[Int(pick) % pieces.size]).join("") }
 

@@ -1,5 +1,6 @@
 // A customer's private names, and where they stand whole in a text.
 import unicode
+import ./signs { Extent }
 import ./words { Run }
 
 // A kind's stem begins its stand-ins, so that an engineer can tell a table from a column.
@@ -14,16 +15,13 @@ const max_words = 10
 
 pub type NameText = Text
   where is_name(it),
-    "A name begins and ends with a letter, a digit or _, and has up to 128 characters and 10 words."
+    "A name needs a letter or a digit, has no signs around it, and has up to 128 characters and 10 words."
 
 pub data PrivateName { text: NameText, kind: Kind }
 
 pub fn is_name(text: Str) -> Bool {
   if text.char_count() > 128 or text.has_controls() { return false }
-  runs = words.split(text)
-  runs.first()?.is_word == true
-    and runs.last()?.is_word == true
-    and most_runs_of(text) < 2 * max_words
+  not text.is_empty() and signs.trim(text) == text and most_runs_of(text) < 2 * max_words
 }
 
 // What to list so that a text is hidden: all from its first word to its last, or if that's too much
@@ -35,7 +33,7 @@ pub fn that_cover(text: Str, kind: Kind) -> List<PrivateName> {
 }
 
 // Looks up a list of names, however they're capitalized.
-pub type Finder { kinds: Map<Text, Kind>, most_runs: Size }
+pub type Finder { kinds: Map<Text, Kind>, signed: signs.Index, most_runs: Size }
 
 pub fn Finder.new(names: [PrivateName]) -> Finder {
   claim every name in names { result.has_key(words.key(name.text)) }
@@ -45,19 +43,23 @@ pub fn Finder.new(names: [PrivateName]) -> Finder {
     }
   }
 
-  claim every name in names { result.looks_ahead(words.split(name.text).size) }
+  claim every name in names { result.looks_ahead(run_count(name.text)) }
 
   // Every word of a text is tried with all those that it looks ahead to, so that has to be few.
   claim not result.looks_ahead(2 * max_words)
 
-  var kinds = Map<Text, Kind>()
+  var kinds = Map<Text, Kind>(), signed = signs.Index()
   for name in names { _ = kinds.get_or_insert(words.key(name.text), name.kind) }
-  Finder { kinds, most_runs: names.map(name => most_runs_of(name.text)).max() else 0 }
+  for name in names { signed.add(name.text) }
+  Finder { kinds, signed, most_runs: names.map(name => most_runs_of(name.text)).max() else 0 }
 }
+
+// How many runs there are from a name's first word to its last.
+pub fn run_count(name: Str) -> Size { words.split(words.trim(name)).size }
 
 // A symbol such as ≠ can also be typed as = and a mark, and that mark counts as a word.
 fn most_runs_of(name: Str) -> Size {
-  words.split(name).size + 2 * name.char_list().count(is_symbol_with_mark)
+  run_count(name) + 2 * name.char_list().count(is_symbol_with_mark)
 }
 
 fn is_symbol_with_mark(char: Char) -> Bool {
@@ -72,8 +74,17 @@ pub fn Finder.has_key(self, key: Str) -> Bool { @kinds.has(key) }
 // Returns none if this isn't a spelling of any of the names.
 pub fn Finder.kind_of(self, spelling: Str) -> Kind? { @kinds.get(words.key(spelling)) }
 
-// Splits a text as `words.split` does, except that a name of several words is one run. Of the names
-// that begin at the same word, the longest wins.
+// The kind of name that a run from `split` is, or none if it isn't to be replaced.
+pub fn Finder.kind_of_run(self, run: Run) -> Kind? {
+  if not run.is_word { return none }
+  if @kind_of(run.text) is some(kind) { return kind }
+  if words.is_word(run.text) { none } else { :other }  // It's several names that touch.
+}
+
+// Splits a text as `words.split` does, except that a name is one run, with all its words and signs.
+// Of names that overlap, the first wins, and then the longest. Names that touch, as in
+// `Order #(net) total`, are one run too, since two stand-ins with nothing between would be one
+// word.
 pub fn Finder.split(self, text: Str) -> List<Run> {
   claim words.joined(result) == text and words.takes_turns(result)
   claim every run in result {
@@ -95,6 +106,13 @@ pub fn Finder.split(self, text: Str) -> List<Run> {
     invariant @leaves_no_name(merged) and @has_passed(runs, at, merged, plain)
 
     end = at + @runs_in_first_name(runs[at..])
+    if @signed_name_at(runs, at, end, room: merged.last()?.text else "") is some(found) {
+      add_signed(edit merged, found)
+      at = found.next
+      spec plain = 0
+      continue
+    }
+
     run = Run { text: words.join(runs[at..end]), is_word: runs[at].is_word }
     proof passes_one_more(self, runs, at, merged, plain, run, end)
     spec plain = if @is_name(run) { 0 } else { plain + 1 }
@@ -103,6 +121,31 @@ pub fn Finder.split(self, text: Str) -> List<Run> {
   }
 
   merged
+}
+
+// A name with its signs, and what's left of the gap on each side. `next` is the run after those.
+data Signed { left: Text, text: Text, right: Text, next: Size }
+
+// The name with signs whose first word is `runs[at]`, unless one without any, which ends at
+// `plain_end`, is longer. `room` is what earlier names have left of the gap before it.
+fn Finder.signed_name_at(self, runs: [Run], at: Size, plain_end: Size, room: Str) -> Signed? {
+  if not runs[at].is_word { return none }
+  extent = try @signed.find(runs, at, room.size, @most_runs)
+  if extent < (Extent { before: 0, run_count: plain_end - at, after: 0 }) { return none }
+  end = at + extent.run_count
+  (start, gap) = (room.size - extent.before, signs.text_at(runs, end))
+  text = room[start..] + words.join(runs[at..end]) + gap[..extent.after]
+  if @kind_of(text) is none { return none }
+  Signed { left: room[..start], text, right: gap[extent.after..], next: min(end + 1, runs.size) }
+}
+
+// The last of `merged`, if there is one, is the gap before the name.
+fn add_signed(edit merged: List<Run>, name: Signed) {
+  _ = merged.pop()
+  if not name.left.is_empty() { merged.push(Run { text: name.left, is_word: false }) }
+  if merged.last()?.is_word != true { merged.push(Run { text: "", is_word: true }) }
+  merged[merged.size - 1].text.add(name.text)
+  if not name.right.is_empty() { merged.push(Run { text: name.right, is_word: false }) }
 }
 
 // Returns 1 if the runs don't begin with a name of several words.
@@ -146,7 +189,7 @@ pub spec fn has_name(names: [PrivateName], spelling: Str) -> Bool {
   any name in names { words.key(name.text) == words.key(spelling) }
 }
 
-pub spec fn Finder.looks_ahead(self, run_count: Int) -> Bool { run_count <= @most_runs }
+pub spec fn Finder.looks_ahead(self, count: Int) -> Bool { count <= @most_runs }
 
 pub spec fn Finder.is_name(self, run: Run) -> Bool { run.is_word and @has_key(words.key(run.text)) }
 

@@ -28,6 +28,20 @@ test "a name is found even if a symbol in it is typed in two parts" {
   expect found(["a =\u{338} b"], "a =\u{338} b, a ≠ b") == ["a =\u{338} b", "a ≠ b"]
 }
 
+test "so is one that has such a symbol among its signs" {
+  name: NameText = each("a (b ≠)", "a (b =\u{338})")
+  expect found([name], "a (b =\u{338}), a (b ≠)") == ["a (b =\u{338})", "a (b ≠)"]
+}
+
+test "a name's signs may be spaced in any way, but not left out" {
+  expect found(["Order #"], "order\n  #, Order#, Order, Order # 1") == ["order\n  #", "Order #"]
+  expect found(["( net) total"], "((\u{2003}net) total)") == ["(\u{2003}net) total"]
+}
+
+test "of two names that want the same sign, the first gets it" {
+  expect found(["a (b [)", "[) c] d"], "a (b [) c] d") == ["a (b [)"]
+}
+
 // `Finder` looks no further than a name's own runs reach, which these facts make enough.
 test "no spelling of a name has more runs than its decomposed one" {
   set_time_limit(2m)
@@ -45,10 +59,11 @@ test "no spelling of a name has more runs than its decomposed one" {
 test "so the finder looks far enough ahead" (picks: List<u8>) {
   pieces: [Str] = ["a", " ", "≠", "=", "\u{338}", "\u{385}", "é"]
   name = picks.map(pick => pieces[Int(pick) % pieces.size]).join("")
-  expect words.split(unicode.nfd(name)).size <= most_runs_of(name)
+  expect run_count(unicode.nfd(name)) <= most_runs_of(name)
 }
 
-test "a name begins and ends with a word, and isn't too long" {
+test "a name has no signs around it but those that it keeps, and isn't too long" {
+  expect is_name(each("Order #", "(a) b.c.d.e.f.g.h.i (j)")) and not is_name(each("#", "(a)", "#a"))
   expect is_name(each("a", "_x$", "Order Details", "a.b.c.d.e.f.g.h.i.j", "größe"))
   expect not is_name(each("", " a", "a.", "--", "a\nb", "a.b.c.d.e.f.g.h.i.j.k"))
   expect is_name("é".repeat(128)) and not is_name("é".repeat(129))

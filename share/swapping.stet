@@ -89,7 +89,7 @@ fn hide_run(edit swaps: Swaps, edit chooser: Chooser, plan: Plan, run: Run) -> R
   claim if fails { swaps.size >= max_swaps }
 
   if not run.is_word { return run }
-  kind = plan.finder.kind_of(run.text)
+  kind = plan.finder.kind_of_run(run)
   if kind is none and not plan.earlier.has(words.key(run.text)) { return run }
   stem = kind?.stem else stand_ins.literal_stem
   Run { ..run, text: stand_in_for(edit swaps, edit chooser, run.text, stem, plan.taken) }

@@ -58,12 +58,18 @@ pub fn all_in(text: Str) -> List<Text> {
   split(text).filter(run => run.is_word).map(run => run.text)
 }
 
+// Where a text's first word begins, and where its last one ends.
+pub fn bounds(text: Str) -> (Size, Size)? {
+  runs = split(text)
+  first = try runs.find_where(run => run.is_word)
+  last = try runs.find_last_where(run => run.is_word)
+  (join(runs[..first]).size, text.size - join(runs[last + 1..]).size)
+}
+
 // All from a text's first word to its last.
 pub fn trim(text: Str) -> Text {
-  runs = split(text)
-  first = runs.find_where(run => run.is_word) else return ""
-  last = runs.find_last_where(run => run.is_word) else return ""
-  join(runs[first..last + 1])
+  (start, end) = bounds(text) else return ""
+  text[start..end]
 }
 
 // ## What the claims mean

@@ -29,6 +29,7 @@ NAMES = {
     "ten words": ["é " * 9 + "z"],
     "eight symbols": ["é" + "≠" * 8 + "z"],
     "126 symbols": ["é" + "≠" * 126 + "z"],
+    "signs": ["(" + "é " * count + "é)" + " é" * (8 - count) + " é %" for count in range(9)],
 }
 
 BODIES = {
@@ -38,6 +39,7 @@ BODIES = {
         "a" + "".join(" \t"[i >> bit & 1] for bit in range(9)) + "b" for i in range(500)
     ) + "".join(f" column_1_{n}" for n in range(2, 1_000)),
     "symbols in two parts": "=\u0338" * 10_000,
+    "brackets": "(é) " * 5_000,
     "marks out of order": "é " * 10 + "é" + "\u0301" * 9_900 + "\u0316" * 9_900,
 }
 
@@ -49,12 +51,12 @@ def ticket_with(customer, history):
     return ticket
 
 
-def seconds_for(customer, ticket, names, body, enough=0):
+def seconds_for(customer, ticket, names, body, enough=0, short=SHORT):
     """The best of three tries, or the first that's quick `enough`.
 
     The preview is wrong, so all the work is done and nothing is saved.
     """
-    added = [{"text": name, "kind": "of_column"} for name in SHORT + names]
+    added = [{"text": name, "kind": "of_column"} for name in short + names]
     times = []
     for _ in range(3):
         start = time.monotonic()
@@ -75,4 +77,11 @@ with built_server.running() as (customer, _):
         seconds = seconds_for(customer, tickets[history], NAMES[names], BODIES[body], enough=allowed)
         if seconds > allowed:
             too_slow.append(f"{seconds:.2f} s for {body}, with a name of {names}, after {history}")
+
+    # Every name has the same word, and only its signs tell it from the rest.
+    alike = [f"é{'#' * hashes}{'%' * percents}" for hashes in range(1, 100) for percents in range(5)]
+    for body in ["é " * 10_000, "é# " * 6_666, f"{alike[-1]} " * 190]:
+        seconds = seconds_for(customer, tickets["ordinary words"], alike, body, enough=allowed, short=[])
+        if seconds > allowed:
+            too_slow.append(f"{seconds:.2f} s for names that differ only in their signs")
     assert not too_slow, "\n".join([f"ordinary words took {usual:.2f} s, but it took"] + too_slow)

@@ -105,7 +105,7 @@ fn already_sent(glossary: Glossary, typed: [TypedName], earlier: [Text]) -> List
     keys.any(key => folded.contains(key))
   })
 
-  found = likely.flat_map(text => finder.split(text)).map(run => run.text)
-  Set.of(found.filter(text => finder.kind_of(text) is not none and not glossary.swaps.has(text)))
-    .keys()
+  found =
+    likely.flat_map(text => finder.split(text)).filter(run => finder.kind_of_run(run) is not none)
+  Set.of(found.map(run => run.text).filter(text => not glossary.swaps.has(text))).keys()
 }

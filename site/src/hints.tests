@@ -77,6 +77,13 @@ test "a word of a longer name is pointed out, as when a comma was left out of th
   expect hints_for(["patients visits"], "It joins visits to patients.") == ["visits!", "patients!"]
 }
 
+test "so is the word of a name whose sign isn't there, or runs on into a word" {
+  listed: [PrivateName] = [PrivateName { text: "Patient #", kind: :of_column }]
+  asked = glossary.hide_question(listed, "", "Patient #, but Patient #12")
+  expect asked.body == "Column_1, but Patient #12"
+  expect hints_for(["Patient #"], each("Patient #, but Patient #12", "Patient")) == ["Patient!"]
+}
+
 test "names in a query are suggested with a likely kind, but keywords and functions aren't" {
   query = "select p.dob, lower(surname) from clinic.patients p join visits on kind = 'oncology';"
   expect hints_for([], query) == [

@@ -2,6 +2,7 @@
 import calls
 import ../../share/limits { NameList }
 import ../../share/names { Kind, NameText, PrivateName }
+import ../../share/signs
 import ../../share/words
 
 // One chip in a field.
@@ -11,11 +12,11 @@ pub fn TypedName.of(name: PrivateName) -> TypedName {
   TypedName { text: name.text, kind: name.kind }
 }
 
-// Quotes and brackets aren't part of a name. A table or a column may be qualified, as in
+// Quotes and brackets around a name aren't part of it. A table or a column may be qualified, as in
 // billing.invoices, and each part is then listed by itself, since a query may use it alone.
 pub fn read(text: Str, kind: Kind) -> List<TypedName> {
   parts: List<Str> = if kind is :other { [text] } else { text.split('.').list() }
-  found = parts.map(words.trim).filter(part => not part.is_empty())
+  found = parts.map(signs.trim).filter(part => not part.is_empty())
   if found.is_empty() { return [TypedName { text, kind }] }
 
   var typed = List<TypedName>()
