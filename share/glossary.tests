@@ -48,6 +48,14 @@ fn as_sent(name: NameText, body: Str) -> Text {
   copy asked.body
 }
 
+test "two dollar signs end a word, and one doesn't" {
+  written = "orders$1, v$orders, orders$$log, $$table_1$$"
+  expect as_sent("orders", written) == "orders$1, v$orders, table_2$$log, $$table_1$$"
+  asked = hide_question(tables(["orders", "orders$$log"]), "", written)
+  expect asked.body == "orders$1, v$orders, table_2, $$table_1$$"
+  expect asked.glossary.restore(asked.body) == written
+}
+
 test "a name is replaced in German and Turkish capitals" {
   expect as_sent("größe", "größe GRÖSSE") == "table_1 TABLE_1"
   expect as_sent("kullanıcı", "kullanıcı KULLANICI") == "table_1 TABLE_1"

@@ -1,6 +1,7 @@
 import calls { ExportCall }
 import test_tabs { css }
 import server/scenarios { TestClient, becomes_true }
+import ../share/names { tables }
 import ./account { joined }
 import ./follow_ups { following_up }
 import ./main { play }
@@ -46,6 +47,20 @@ test "an engineer inserts stand-ins, and is warned of words that won't be swappe
     expect tab.value("Your reply") == "Vacuum table_1" and tab.count(css(".alert")) == 0
     tab.type("Your reply", "Join TABLE_1 to table_2 with idx_column_1")
     expect tab.has_text(css(".alert"), "as they are: table_2, idx_column_1")
+  })
+}
+
+test "a function's body in dollar quotes is swapped both ways" with scenarios, test_tabs {
+  play(() => {
+    (ann, eve) = (joined("ann"), engineer("eve"))
+    id = ann.send(asking(tables(["patients"]), "Slow", "AS $$SELECT count(*) FROM patients$$"))
+    tab = eve.open_tab("/queue/{id}")
+    expect tab.texts(css(".prose")) == ["AS $$SELECT count(*) FROM table_1$$"]
+    tab.type("Your reply", "AS $$SELECT 1 FROM TABLE_1$$")
+    expect tab.count(css(".alert")) == 0
+    tab.click("Send reply")
+    expect ann.open_tab("/tickets/{id}").texts(css(".from-support .prose"))
+      == ["AS $$SELECT 1 FROM patients$$"]
   })
 }
 
