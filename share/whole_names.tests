@@ -2,20 +2,30 @@
 // text, and knows nothing of how the text is cut into words.
 import ./glossary
 import ./names { NameText, PrivateName }
+import ./stand_ins
 import ./words
 
 fn is_in_a_word(chars: [Char], at: Int) -> Bool {
-  chars.get(at) is some(char) and words.is_word_char(char)
+  chars.get(at) is some(char)
+    and words.is_word_char(char)
+    and not (are_dollars(chars, at) or are_dollars(chars, at + 1))
 }
+
+// Whether this position lies between two dollar signs.
+fn are_dollars(chars: [Char], at: Int) -> Bool { chars.get(at - 1) == '$' and chars.get(at) == '$' }
 
 // Where the longest name ends that stands whole from `start`.
 fn end_of_name(listed: [Text], chars: [Char], start: Int) -> Int? {
   if is_in_a_word(chars, start - 1) or chars[start].is_space() { return none }
+  if are_dollars(chars, start) { return none }
   keys = listed.map(name => words.key(name))
   var stretch = "", found: Int? = none
   for at in start..chars.size {
     stretch.push_char(chars[at])
-    if is_in_a_word(chars, at + 1) or chars[at].is_space() { continue }
+    if is_in_a_word(chars, at + 1) or chars[at].is_space() or are_dollars(chars, at + 1) {
+      continue
+    }
+
     if keys.has(words.key(stretch)) { found = at + 1 }
   }
 
@@ -50,10 +60,12 @@ fn as_replaced(listed: [Text], text: Str) -> Text {
 
 const pool: List<Text> = [
   "a", "b", "a b", "a #", "a#", "a %", "a ##", "a (b)", "a(b)", "a (b", "a (b) %", "a [b %]",
-  "(a) b", "( a) b", "[(a) b] a", "(a) (b)", "b) a",
+  "(a) b", "( a) b", "[(a) b] a", "(a) (b)", "b) a", "a$", "$a", "a$$b",
 ]
 
-const signs: List<Text> = ["(", ")", "[", "]", "#", "%", " ", "\n ", ",", "é", "A", "B", "1"]
+const signs: List<Text> = [
+  "(", ")", "[", "]", "#", "%", " ", "\n ", ",", "é", "A", "B", "1", "$", "$$",
+]
 
 type Picks = List<u8> where it.size <= 12
 
@@ -74,6 +86,22 @@ test "so are any two names, whatever lies between them and around them" {
           expect as_replaced([first, second], text) == by_the_rules([first, second], text)
         }
       }
+    }
+  }
+}
+
+test "a stand-in in a reply is swapped back or warned of, among any number of dollar signs" {
+  asked =
+    glossary.hide_question([PrivateName { text: "patients", kind: :of_table }], "", "patients")
+  used = asked.glossary.stand_ins()
+  for before in ["", "$", "$$", "$$$", "x$", "x$$", "$body$"] {
+    for after in ["", "$", "$$", "$$$", "$x", "$$x", "$body$"] {
+      reply = "{before}TABLE_1{after}"
+      is_whole =
+        (before is "" or before.ends_with("$$")) and (after is "" or after.starts_with("$$"))
+      read = asked.glossary.restore(stand_ins.respell(used, reply))
+      expect read == if is_whole { "{before}patients{after}" } else { reply }
+      expect stand_ins.strays(used, reply).is_empty() == is_whole
     }
   }
 }
