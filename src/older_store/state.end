@@ -1,0 +1,2 @@
+
+1737571990 10274 15 2 5030
