@@ -4,7 +4,6 @@
 - **Should SQL without fences get a box when the line above may belong to it?** It does, as the rule says. So `EXPLAIN -- just the plan:` above `DELETE FROM t;` gives a box that copies just the DELETE, and so does EXPLAIN and a blank line. Fences avoid it. The alternative is no box after a statement that hasn't reached its semicolon, but then `use this:` couldn't lead in to a query.
 - **Should one account's use be limited?** It isn't, apart from 50 open tickets, and anyone can join. A full ticket keeps up to 18 MB in memory, and closing it makes room for another. A follow-up on one keeps others from saving for up to half a second, and can be repeated. A quota of bytes and `calls_per_tenant_per_second` would bound those, and so would joining by invitation only.
 - **Should stand-ins skip a listed name that looks like one?** They do, so that no word that engineers get is on the list. But if `column_1` is listed, the first column becomes `column_2`, and an engineer who sees no `column_1` can guess that it's on the list. If the name is used, the spec requires the skip. Random numbers would hide it, and be harder to read.
-- **Should `$$`, or a change of script, end a word?** Neither does, so the name in `$$SELECT * FROM patients$$` or `patientsが遅い` isn't replaced, and a stand-in there isn't swapped back. Both sides are warned. The alternative would replace part of a name such as `orders$$log` or `patients表`.
 
 ## Rules that always hold
 Who may do what:
@@ -39,7 +38,10 @@ Showing a message:
 
 ## Other rules
 Names and stand-ins:
-- A word is a run of letters, their marks, digits, `_` and `$`, in any script. The marks that end an emoji aren't among those. A name is whole if no such character is beside it.
+- A word is a run of letters, their marks, digits, `_` and `$`, in any script. The marks that end an emoji aren't among those, and nor are two or more dollar signs in a row. So `orders$$log` is two words, and may be listed whole. A name is whole if no character of a word is beside it.
+- A name's own `$` isn't there if it runs into another, so `obj$` stays in `obj$$$`, with a warning.
+- A subject or a message that was saved while `$$` was part of a word is still read that way, replies included. What's added to its ticket follows today's rule.
+- A name that was listed then, such as `patients$$`, is still replaced with its dollar signs, unless it has nothing else. A new question that starts with such names lists them as if they had just been typed.
 - A name inside a longer word stays, as `patients` does in `idx_patients_dob`. The preview warns of each such word, and offers to hide it too, and likewise a name with an invisible character inside it. It doesn't for SQL's own words, for a name of one letter, or for one of two that runs on into other letters, as `id` does in `valid`.
 - A name that's listed late isn't taken out of earlier messages, since that would show engineers which word is on the list. The customer is told that it has already been sent, and can delete the ticket.
 - A name matches in any capitals, and wherever it stands, even in prose, in a string or as a keyword. So ß counts as ss, and ı and İ as i. Other accents have to match.

@@ -5,7 +5,7 @@ import json { Json }
 import ./names { Finder, Kind, PrivateName }
 import ./stand_ins { Swaps }
 import ./swapping { Plan }
-import ./words
+import ./words { Dollars }
 
 // A name only gets a stand-in once it's used, so one that's never used leaves no trace.
 pub data Glossary { names: List<PrivateName> = [], swaps: Swaps = Map() }
@@ -30,7 +30,9 @@ fn relisted(saved: [PrivateNameV1]) -> List<PrivateName> {
   names.not_yet_in([], saved.flat_map(name => names.that_cover(name.text, name.kind)))
 }
 
-pub fn Glossary.restore(self, text: Str) -> Text { swapping.restore(@swaps, text) }
+pub fn Glossary.restore(self, text: Str, dollars: Dollars = :end_words) -> Text {
+  swapping.restore(@swaps, text, dollars: dollars)
+}
 
 // Engineers may see these, since each is in a text that they've been sent.
 pub fn Glossary.stand_ins(self) -> List<Text> {

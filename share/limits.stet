@@ -11,4 +11,6 @@ pub type Subject = Text
 pub type Body = Text
   where not it.is_blank() and it.char_count() <= max_body, "Write up to 20,000 characters."
 
-pub type NameList = List<PrivateName> where it.size <= max_names, "List up to 500 names."
+pub type NameList = List<PrivateName>
+  where it.size <= max_names and it.all(name => names.is_name(name.text)),
+    "List up to 500 names, each of up to 10 words."

@@ -14,7 +14,7 @@ pub table Kind | stem: Str | label: Str {
 const max_words = 10
 
 pub type NameText = Text
-  where is_name(it),
+  where is_name(it) or was_name(it),
     "A name needs a letter or a digit, has no signs around it, and has up to 128 characters and 10 words."
 
 pub data PrivateName { text: NameText, kind: Kind }
@@ -24,11 +24,15 @@ pub fn is_name(text: Str) -> Bool {
   not text.is_empty() and signs.trim(text) == text and most_runs_of(text) < 2 * max_words
 }
 
+// A name that was listed while $$ was part of a word, such as patients$$, stays as it was listed.
+// Those dollar signs are now its signs.
+fn was_name(text: Str) -> Bool { is_name(text.replace("$", "_")) }
+
 // What to list so that a text is hidden: all from its first word to its last, or if that's too much
 // for one name, each of its words.
 pub fn that_cover(text: Str, kind: Kind) -> List<PrivateName> {
-  whole = words.trim(text)
-  parts: List<Text> = if is_name(whole) { [whole] } else { words.all_in(text) }
+  whole = if was_name(text) { Text(text) } else { words.trim(text) }
+  parts: List<Text> = if was_name(whole) { [whole] } else { words.all_in(text) }
   parts.filter_map(part => PrivateName { text: try NameText.of(part), kind })
 }
 
@@ -46,7 +50,7 @@ pub fn Finder.new(names: [PrivateName]) -> Finder {
   claim every name in names { result.looks_ahead(run_count(name.text)) }
 
   // Every word of a text is tried with all those that it looks ahead to, so that has to be few.
-  claim not result.looks_ahead(2 * max_words)
+  claim if names.all(name => is_name(name.text)) { not result.looks_ahead(2 * max_words) }
 
   var kinds = Map<Text, Kind>(), signed = signs.Index()
   for name in names { _ = kinds.get_or_insert(words.key(name.text), name.kind) }
@@ -133,7 +137,7 @@ fn Finder.signed_name_at(self, runs: [Run], at: Size, plain_end: Size, room: Str
   extent = try @signed.find(runs, at, room.size, @most_runs)
   if extent < (Extent { before: 0, run_count: plain_end - at, after: 0 }) { return none }
   end = at + extent.run_count
-  (start, gap) = (room.size - extent.before, signs.text_at(runs, end))
+  (start, gap) = (room.size - extent.before, words.text_at(runs, end))
   text = room[start..] + words.join(runs[at..end]) + gap[..extent.after]
   if @kind_of(text) is none { return none }
   Signed { left: room[..start], text, right: gap[extent.after..], next: min(end + 1, runs.size) }

@@ -66,6 +66,7 @@ test "a name has no signs around it but those that it keeps, and isn't too long"
   expect is_name(each("Order #", "(a) b.c.d.e.f.g.h.i (j)")) and not is_name(each("#", "(a)", "#a"))
   expect is_name(each("a", "_x$", "Order Details", "a.b.c.d.e.f.g.h.i.j", "größe"))
   expect not is_name(each("", " a", "a.", "--", "a\nb", "a.b.c.d.e.f.g.h.i.j.k"))
+  expect is_name("a$$".repeat(9) + "a") and not is_name(each("a$$".repeat(10) + "a", "a$$", "$$"))
   expect is_name("é".repeat(128)) and not is_name("é".repeat(129))
   expect is_name("a" + "≠".repeat(8) + "b") and not is_name("a" + "≠".repeat(9) + "b")
 }
@@ -77,4 +78,14 @@ test "a text that's no longer a name is still covered by some" {
   expect that_cover(each("\u{fe0f}done", "done \u{2714}\u{fe0f}"), :of_table) == tables(["done"])
   expect that_cover("a\u{fe0f}".repeat(11), :of_table) == tables(List.filled(11, "a"))
   expect that_cover("\u{fe0f}", :of_table).is_empty()
+}
+
+test "a name that could be listed while $$ was part of a word can still be read" (picks: List<u8>) {
+  pieces: [Str] = ["a", "$", "$$", "$$a", " ", "(", ")", "#", "≠"]
+  text = "$" + picks.map(pick => pieces[Int(pick) % pieces.size]).join("") + "$"
+  chars = text.char_list().map(words.is_word_char)
+  word_count =
+    1 + List.filled_by(chars.size - 1, at => chars[at + 1] and not chars[at]).count(it => it)
+  if chars.size > 128 or word_count + text.char_list().count(char => char == '≠') > 10 { return }
+  expect that_cover(text, :of_table).map(name => name.text) == [text]
 }

@@ -81,7 +81,7 @@ pub fn Index.find(self, runs: [Run], at: Size, room: Size, most_runs: Size) -> E
   var found = List<Extent>()
   for end in at + 1..=min(at + most_runs, runs.size) by 2 {
     listed = @by_words.get(words.key(words.join(runs[at..end]))) else continue
-    (left, right) = (text_at(runs, at - 1), text_at(runs, end))
+    (left, right) = (words.text_at(runs, at - 1), words.text_at(runs, end))
     (before, after) = (normalized(left), normalized(right))
     for signs in listed {
       if not (after.starts_with(signs.after) and before.ends_with(signs.before)) { continue }
@@ -99,11 +99,12 @@ pub fn Index.find(self, runs: [Run], at: Size, room: Size, most_runs: Size) -> E
 // No word is beside it, so it only takes all of a gap if that begins or ends the text.
 fn is_whole(runs: [Run], at: Size, extent: Extent) -> Bool {
   end = at + extent.run_count
-  (left, right) = (text_at(runs, at - 1), text_at(runs, end))
-  (extent.before < left.size or at <= 1) and (extent.after < right.size or end >= runs.size - 1)
+  (left, right) = (words.text_at(runs, at - 1), words.text_at(runs, end))
+  (extent.before < left.size or at <= 1)
+    and (extent.after < right.size or end >= runs.size - 1)
+    and not words.is_between_dollars(left, left.size - extent.before)
+    and not words.is_between_dollars(right, extent.after)
 }
-
-pub fn text_at(runs: [Run], at: Int) -> Str { runs.get(at)?.text else "" }
 
 // How many of a gap's bytes these signs take. It may be spaced otherwise, so this counts its way to
 // the outermost sign, which is always ASCII.

@@ -6,7 +6,7 @@ import unicode
 import ./names { Kind }
 import ./words { Run }
 
-pub type StandIn = Text where words.is_word(it)
+pub type StandIn = Text where not it.is_empty() and it.char_list().all(words.is_word_char)
 
 // What each stand-in stands for, in the order that they were first needed.
 pub type Swaps = Map<StandIn, Text>
@@ -124,16 +124,18 @@ pub fn respell(used: [Text], reply: Str) -> Text {
 }
 
 // Each stand-in as it was first used, by its spelling in small letters.
-fn first_spellings(used: [Text]) -> Map<Text, StandIn> {
-  claim every lower, stand_in in result { used.has(stand_in) and stand_in.lower_ascii() == lower }
+fn first_spellings(used: [Text]) -> Map<Text, Text> {
+  claim every lower, stand_in in result {
+    used.has(stand_in) and words.is_run_of(stand_in, true) and stand_in.lower_ascii() == lower
+  }
+
   claim every text in used {
     not words.is_run_of(text, true) or result.has(text.lower_ascii())
   }
 
-  var firsts = Map<Text, StandIn>()
-  for text in used {
-    stand_in = StandIn.of(text) else continue
-    _ = firsts.get_or_insert(stand_in.lower_ascii(), stand_in)
+  var firsts = Map<Text, Text>()
+  for stand_in in used {
+    if words.is_word(stand_in) { _ = firsts.get_or_insert(stand_in.lower_ascii(), stand_in) }
   }
 
   firsts

@@ -42,8 +42,8 @@ test "a chooser that has been used chooses just as a new one would" (
 }
 
 test "an engineer is warned of a stand-in that runs into a closing quote or a letter" {
-  expect strays(used, "DO $$BEGIN DELETE FROM table_1$$ to all the table_1s")
-    == ["table_1$$", "table_1s"]
+  expect strays(used, "DO $body$BEGIN DELETE FROM table_1$body$ to all the table_1s")
+    == ["table_1$body$", "table_1s"]
 }
 
 test "an engineer is warned of every word in which the customer would still read a stand-in" {

@@ -1,7 +1,7 @@
 // Swaps the private names in one text for stand-ins, and swaps them back.
 import ./names { Finder }
 import ./stand_ins { Chooser, StandIn, Swaps }
-import ./words { Run }
+import ./words { Dollars, Run }
 
 // This bounds the work that one ticket can ask of the server.
 pub const max_swaps = 1_000
@@ -9,12 +9,12 @@ pub const max_swaps = 1_000
 pub data TooManySwaps {}
 
 // Replaces each word that's a stand-in with what it stands for, and changes nothing else.
-pub fn restore(swaps: Swaps, text: Str) -> Text {
-  claim words.split(text) returns _
-  claim result == meaning(swaps, words.split(text))
+pub fn restore(swaps: Swaps, text: Str, dollars: Dollars = :end_words) -> Text {
+  claim words.split_saved(text, dollars) returns _
+  claim result == meaning(swaps, words.split_saved(text, dollars))
 
   var restored = ""
-  for run in words.split(text) { restored.add(restore_run(swaps, run).text) }
+  for run in words.split_saved(text, dollars) { restored.add(restore_run(swaps, run).text) }
   restored
 }
 
@@ -92,7 +92,9 @@ fn hide_run(edit swaps: Swaps, edit chooser: Chooser, plan: Plan, run: Run) -> R
   kind = plan.finder.kind_of_run(run)
   if kind is none and not plan.earlier.has(words.key(run.text)) { return run }
   stem = kind?.stem else stand_ins.literal_stem
-  Run { ..run, text: stand_in_for(edit swaps, edit chooser, run.text, stem, plan.taken) }
+  stand_in = stand_in_for(edit swaps, edit chooser, run.text, stem, plan.taken)
+  if stand_in.has('$') { panic("a stand-in has to stay a word of its own beside $$") }
+  Run { ..run, text: stand_in }
 }
 
 // A spelling that has had a stand-in gets the same one again.

@@ -46,3 +46,25 @@ test "only whole stand-ins are swapped back, and only once" {
   expect restore(swaps, "table_1.x, table_2, table_10, idx_table_1")
     == "table_2.x, visits, table_10, idx_table_1"
 }
+
+// How a text was swapped back while $$ was part of a word.
+fn restored_as_before(swaps: Swaps, text: Str) -> Text {
+  var restored = "", word = ""
+  for char in "{text} ".chars {
+    if words.is_word_char(char) {
+      word.push_char(char)
+    } else {
+      restored.add("{swaps.get(word) else word}{char}")
+      word.clear()
+    }
+  }
+
+  restored[..restored.size - 1]
+}
+
+test "an older text is swapped back just as it was then" (picks: List<u8>) {
+  swaps: Swaps = Map.of([("table_1", "patients"), ("table_2", "wards$$")], pair => pair)
+  pieces: [Str] = ["table_1", "table_2", "$", "$$", " ", "é", "."]
+  text = picks.map(pick => pieces[Int(pick) % pieces.size]).join("")
+  expect restore(swaps, text, dollars: :continue_words) == restored_as_before(swaps, text)
+}

@@ -61,6 +61,7 @@ fn as_replaced(listed: [Text], text: Str) -> Text {
 const pool: List<Text> = [
   "a", "b", "a b", "a #", "a#", "a %", "a ##", "a (b)", "a(b)", "a (b", "a (b) %", "a [b %]",
   "(a) b", "( a) b", "[(a) b] a", "(a) (b)", "b) a", "a$", "$a", "a$$b",
+  "a$$", "$$b",  // These two could only be listed while $$ was part of a word.
 ]
 
 const signs: List<Text> = [

@@ -6,6 +6,7 @@ import unicode
 pub data Run { text: Text, is_word: Bool }
 
 // These are the characters of an unquoted name in SQL, so `orders` isn't a word of `orders_2024`.
+// Two or more dollar signs in a row are an exception, since they quote a function's body.
 pub fn is_word_char(char: Char) -> Bool {
   char is '_' | '$' or (unicode.is_word_char(char) and not ends_an_emoji(char))
 }
@@ -16,7 +17,7 @@ fn ends_an_emoji(char: Char) -> Bool { char is '\u{fe0e}' | '\u{fe0f}' | '\u{20e
 pub fn is_word(text: Str) -> Bool {
   claim result == is_run_of(text, true)
 
-  not text.is_empty() and text.char_list().all(is_word_char)
+  not text.is_empty() and text.char_list().all(is_word_char) and not text.contains("$$")
 }
 
 // Two spellings are the same name if they have the same key. It ignores capitals, how an accent was
@@ -33,16 +34,41 @@ pub fn split(text: Str) -> List<Run> {
   claim joined(result) == text
   claim is_split(result)
 
-  var runs = List<Run>()
-  for char in text.chars {
-    invariant joined(runs) + _rest.bytes == text and is_split(runs)
-
-    in_word = is_word_char(char)
+  var runs = List<Run>(), rest = text, follows_dollar = false
+  while rest.next_char() is some(char) {
+    is_doubled = char == '$' and (follows_dollar or rest.starts_with("$"))
+    follows_dollar = char == '$'
+    in_word = is_word_char(char) and not is_doubled
     if runs.last()?.is_word != in_word { runs.push(Run { text: "", is_word: in_word }) }
     runs[runs.size - 1].text.push_char(char)
   }
 
   runs
+}
+
+// What two dollar signs in a row did when a text was saved. It goes on being read that way, since
+// in an older question $$table_1$$ is what the customer typed, and not a stand-in.
+pub type Dollars = continue_words | end_words
+
+// Splits a saved text. What was only part of a word when it was saved doesn't count as one.
+pub fn split_saved(text: Str, dollars: Dollars) -> List<Run> {
+  var runs = split(text)
+  if dollars is :end_words { return runs }
+  for at in 0..runs.size {
+    if text_at(runs, at - 1).ends_with("$") or text_at(runs, at + 1).starts_with("$") {
+      runs[at].is_word = false
+    }
+  }
+
+  runs
+}
+
+// It's empty before the first run, and after the last.
+pub fn text_at(runs: [Run], at: Int) -> Str { runs.get(at)?.text else "" }
+
+// Whether a cut here would come between two dollar signs, and so might make one part of a word.
+pub fn is_between_dollars(text: [u8], at: Int) -> Bool {
+  text.get(at - 1) == '$' and text.get(at) == '$'
 }
 
 pub fn join(runs: [Run]) -> Text {

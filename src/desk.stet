@@ -4,6 +4,7 @@ import server/backend { Staff, Tx }
 import ../share/limits { Body }
 import ../share/stand_ins
 import ../share/terms { Status, Topic, Urgency }
+import ../share/words { Dollars }
 import ./access
 import ./account
 import ./assigning { Colleague }
@@ -14,6 +15,7 @@ import ./threads { Entry }
 pub data DeskTicket {
   id: Text,
   subject: Text,
+  subject_dollars: Dollars,
   customer: Text,
   topic: Topic,
   urgency: Urgency,
@@ -29,6 +31,7 @@ export query ticket(staff: Staff, db: State, id: Text) -> DeskTicket {
   DeskTicket {
     id,
     subject: saved.subject,
+    subject_dollars: saved.subject_dollars,
     customer: account.name_of(db, saved.customer_id),
     topic: saved.topic,
     urgency: saved.urgency,

@@ -2,9 +2,11 @@
 // build left it, with Ann's two tickets.
 import test_tabs { css }
 import server/scenarios { TestClient, anonymous, checkpoint, kill, start, write_file }
+import ../share/names { tables }
 import ./account { mailed_code, signed_in }
+import ./desk { replying }
+import ./follow_ups { following_up }
 import ./main { play }
-import ./desk
 import ./reset
 import ./tickets
 
@@ -14,6 +16,10 @@ const older_store = embed "older_store/"
 
 // It lists `patients`, and each of its texts has $$table_1$$ as it was typed.
 const about_patients = "FRKX-S3WN"
+
+// It lists names that would now be listed otherwise, or not at all.
+const with_older_names = "HKGJ-5WQ4"
+const eleven_words = "a$$b$$c$$d$$e$$f$$g$$h$$i$$j$$k"
 
 // The scene is given Ann and an admin.
 fn play_on_older_store(scene: fn(TestClient, TestClient)) {
@@ -52,5 +58,44 @@ test "both sides read an older ticket just as they did" {
     ]
     theirs.click(css(".from-customer button[aria-label='Copy the whole message']"))
     expect theirs.copied() == "patients and $$table_1$$"
+  })
+}
+
+test "what's added to an older ticket follows today's rule, and the rest reads as it did" {
+  play_on_older_store((ann, admin) => {
+    ann.send(following_up(ann, about_patients, "$$patients$$ isn't $$table_1$$"))
+    admin.send(replying(admin, about_patients, "Try $$TABLE_1$$ or $$word_1$$"))
+    kill()
+    start([])
+    expect admin.send(Server.desk.ticket(about_patients)).entries[2].body
+      == "$$table_1$$ isn't $$word_1$$"
+    expect ann.open_tab("/tickets/{about_patients}").texts(css("h1, .prose")) == [
+      "patients or $$table_1$$?",
+      "patients and $$table_1$$",
+      "Is patients the same as $$table_1$$?",
+      "$$patients$$ isn't $$table_1$$",
+      "Try $$patients$$ or $$table_1$$",
+    ]
+  })
+}
+
+test "older names stay as they were listed, and are still replaced" {
+  play_on_older_store((ann, admin) => {
+    expect ann.send(Server.tickets.names_from(with_older_names))
+      == tables(["wards$$", "$$beds", eleven_words, "$$", "Amount (USD"])
+    ann.send(
+      following_up(
+        ann,
+        with_older_names,
+        `wards$$ $$beds a$$b$$c$$d$$e$$f$$g$$h$$i$$j$$k "Amount (USD)"`,
+      )
+    )
+    expect admin.send(Server.desk.ticket(with_older_names)).entries.map(entry => entry.body)
+      == List.filled(2, `table_1 table_2 table_3 "Table_4)"`)
+
+    tab = ann.open_tab("/new?like={with_older_names}")
+    tab.type("Question", "$$beds, wards$$")
+    expect tab.texts(css(".sheet pre")) == ["$$table_1, table_2$$"]
+    expect tab.has_text(css(".alert"), "can't be a name")
   })
 }

@@ -66,6 +66,7 @@ pub Opening is backend.Change {
     db.tickets.insert(@id, Ticket {
       customer_id: tx.user_id,
       subject: @hidden.subject,
+      subject_dollars: :end_words,
       topic: @topic,
       urgency: @urgency,
       stand_ins: @hidden.glossary.stand_ins(),
@@ -78,6 +79,7 @@ pub Opening is backend.Change {
       side: :customer,
       author_id: tx.user_id,
       body: @hidden.body,
+      dollars: :end_words,
       sent_at: tx.now,
     }
 

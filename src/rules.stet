@@ -45,8 +45,18 @@ pub fn leaves_what_was_sent(before: State, after: State) -> Bool {
   })
 
   keeps_messages and after.tickets.all_changes(before.tickets, (_, old_ticket, new_ticket) => {
-    old_ticket is none or new_ticket is none or old_ticket?.subject == new_ticket?.subject
+    (some(was), some(now)) = (old_ticket, new_ticket) else return true
+    now.subject == was.subject and now.subject_dollars == was.subject_dollars
   })
+}
+
+pub fn has_dollars_end_words(before: State, after: State) -> Bool {
+  after.messages.all_new_values(before.messages, it => it.dollars, it => it is :end_words)
+    and after.tickets.all_new_values(
+      before.tickets,
+      it => it.subject_dollars,
+      it => it is :end_words,
+    )
 }
 
 pub fn leaves_closed_tickets(before: State, after: State) -> Bool {

@@ -6,6 +6,7 @@ import server/saved_state
 import server/store
 import ../share/glossary { Glossary }
 import ../share/terms { Side, Status, Topic, Urgency }
+import ../share/words { Dollars }
 import ./roles { Role }
 import ./rules
 
@@ -17,6 +18,7 @@ pub type UserName = Text
 pub data Ticket {
   customer_id: Text,
   subject: Text,
+  subject_dollars: Dollars = :continue_words,  // The default is for older rows.
   topic: Topic,
   urgency: Urgency,
   stand_ins: List<Text>,  // Those that the customer's texts have used.
@@ -28,7 +30,13 @@ pub data Ticket {
 }
 
 // The question, a follow-up or a reply, as engineers see it.
-pub data Message { side: Side, author_id: Text, body: Text, sent_at: Moment }
+pub data Message {
+  side: Side,
+  author_id: Text,
+  body: Text,
+  dollars: Dollars = :continue_words,  // The default is for older rows.
+  sent_at: Moment,
+}
 
 // `messages_before` places it in the conversation.
 pub data Note { author_id: Text, body: Text, written_at: Moment, messages_before: Int }
@@ -124,6 +132,10 @@ pub State is saved_state.Stored {
     kept_unedited =
       tx.keeps_rule("what was sent is never edited, and only goes with its ticket", unedited)
     proved require kept_unedited
+
+    ends_words = rules.has_dollars_end_words(before, after)
+    kept_dollars = tx.keeps_rule("$$ ends a word in every new text", ends_words)
+    proved require kept_dollars
 
     stays_closed = rules.leaves_closed_tickets(before, after)
     kept_closed = tx.keeps_rule("a closed ticket stays closed, and takes no messages", stays_closed)

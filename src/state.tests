@@ -21,6 +21,7 @@ fn ticket_of(customer_id: Str, status: Status = :needs_reply) -> Ticket {
   Ticket {
     customer_id,
     subject: "table_1 is slow",
+    subject_dollars: :end_words,
     topic: :slow_query,
     urgency: :normal,
     stand_ins: ["table_1"],
@@ -32,7 +33,7 @@ fn ticket_of(customer_id: Str, status: Status = :needs_reply) -> Ticket {
 }
 
 fn message_from(author_id: Str, side: Side) -> Message {
-  Message { side, author_id, body: "Hello", sent_at: Moment.epoch() }
+  Message { side, author_id, body: "Hello", dollars: :end_words, sent_at: Moment.epoch() }
 }
 
 fn note_saying(body: Str, by: Str = "eve") -> Private<Note> {
@@ -136,6 +137,12 @@ test "what was sent is never edited, and only goes with its ticket" {
     ..ticket_of("ann"),
     subject: "Hi",
   }))
+}
+
+test "$$ ends a word in every new text" {
+  older = Message { ..message_from("ann", :customer), dollars: :continue_words }
+  expect not may_post("ann", "open", older)
+  expect not may_open("ann", Ticket { ..ticket_of("ann"), subject_dollars: :continue_words })
 }
 
 test "a closed ticket stays closed, and takes no messages" {

@@ -2,10 +2,18 @@
 import calls { Seen }
 import server/backend { Tx }
 import ../share/terms { Side, Status }
+import ../share/words { Dollars }
 import ./account
 import ./state { Message, State, Ticket }
 
-pub data Entry { key position: Int, side: Side, author: Text, body: Text, sent_at: Moment }
+pub data Entry {
+  key position: Int,
+  side: Side,
+  author: Text,
+  body: Text,
+  dollars: Dollars,
+  sent_at: Moment,
+}
 
 // Each is paired with its key.
 pub fn messages(db: State, ticket_id: Str) -> List<((Text, Int), Message)> {
@@ -26,6 +34,7 @@ pub fn entries(db: State, ticket_id: Str) -> List<Entry> {
     side: message.side,
     author: account.name_of(db, message.author_id),
     body: message.body,
+    dollars: message.dollars,
     sent_at: message.sent_at,
   })
 }
@@ -45,7 +54,8 @@ pub fn check_all_seen(db: State, ticket_id: Str, seen: Seen<Int>) {
 // Adds a message, and saves the ticket as waiting for the other side.
 pub fn post(edit db: State, tx: Tx, id: Str, take ticket: Ticket, side: Side, body: Str) {
   position = db.messages.count_under(id)
-  db.messages.insert((id, position), Message { side, author_id: tx.user_id, body, sent_at: tx.now })
+  message = Message { side, author_id: tx.user_id, body, dollars: :end_words, sent_at: tx.now }
+  db.messages.insert((id, position), message)
   status: Status = if side is :customer { :needs_reply } else { :answered }
 
   // A customer who adds to their question keeps their place in the queue.

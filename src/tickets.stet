@@ -5,6 +5,7 @@ import server/backend { User }
 import ../share/glossary { Glossary }
 import ../share/names { PrivateName }
 import ../share/terms { Status, Topic, Urgency }
+import ../share/words { Dollars }
 import ./access
 import ./state { State }
 import ./threads { Entry }
@@ -18,6 +19,7 @@ pub Listed is fields.Fields
 pub data OwnTicket {
   id: Text,
   subject: Text,
+  subject_dollars: Dollars,
   topic: Topic,
   urgency: Urgency,
   status: Status,
@@ -30,7 +32,10 @@ pub data OwnTicket {
 export query mine(user: User, db: State) -> List<Listed> {
   access.own_tickets(db, user).map(((id, ticket)) => Listed {
     id,
-    subject: (access.own_glossary(db, user, id) else Glossary {}).restore(ticket.subject),
+    subject: (access.own_glossary(db, user, id) else Glossary {}).restore(
+      ticket.subject,
+      dollars: ticket.subject_dollars,
+    ),
     topic: ticket.topic,
     status: ticket.status,
     updated_at: ticket.updated_at,
@@ -42,6 +47,7 @@ export query one(user: User, db: State, id: Text) -> OwnTicket {
   OwnTicket {
     id,
     subject: ticket.subject,
+    subject_dollars: ticket.subject_dollars,
     topic: ticket.topic,
     urgency: ticket.urgency,
     status: ticket.status,

@@ -29,6 +29,7 @@ NAMES = {
     "ten words": ["é " * 9 + "z"],
     "eight symbols": ["é" + "≠" * 8 + "z"],
     "126 symbols": ["é" + "≠" * 126 + "z"],
+    "43 words between dollar signs": ["é$$" * 42 + "z"],
     "signs": ["(" + "é " * count + "é)" + " é" * (8 - count) + " é %" for count in range(9)],
 }
 
@@ -39,6 +40,7 @@ BODIES = {
         "a" + "".join(" \t"[i >> bit & 1] for bit in range(9)) + "b" for i in range(500)
     ) + "".join(f" column_1_{n}" for n in range(2, 1_000)),
     "symbols in two parts": "=\u0338" * 10_000,
+    "dollar signs": "é$$" * 6_666,
     "brackets": "(é) " * 5_000,
     "marks out of order": "é " * 10 + "é" + "\u0301" * 9_900 + "\u0316" * 9_900,
 }
@@ -62,7 +64,7 @@ def seconds_for(customer, ticket, names, body, enough=0, short=SHORT):
         start = time.monotonic()
         status, refusal = customer.post("follow_ups/send", id=ticket, added=added, body=body, previewed="")
         times.append(time.monotonic() - start)
-        expected = "10 words" if names == NAMES["126 symbols"] else "Check the preview"
+        expected = "10 words" if names in (NAMES["126 symbols"], NAMES["43 words between dollar signs"]) else "Check the preview"
         assert status == 400 and expected in refusal["message"], (status, refusal)
         if times[-1] <= enough:
             break

@@ -23,6 +23,7 @@ view DeskTicketScreen(id: Text) at "/queue/{id}" in Shell {
     <TicketHeading
       id={id}
       subject={@ticket.subject}
+      dollars={@ticket.subject_dollars}
       swaps={@swaps}
       topic={@ticket.topic}
       urgency={@ticket.urgency}
@@ -59,6 +60,7 @@ fn cards_of(entries: [Entry], written: [notes.ShownNote]) -> List<Card> {
         voice: :note,
         sent_at: note.written_at,
         body: note.body,
+        dollars: :end_words,  // A note is never swapped back.
       })
     }
   }

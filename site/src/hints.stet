@@ -21,7 +21,7 @@ pub fn find(glossary: Glossary, hidden: [Text]) -> List<Hint> {
       if not run.is_word or glossary.swaps.has(run.text) { continue }
       key = words.key(run.text)
       if hints.has(key) or sql_words.has(key) { continue }
-      is_revealing = secrets.are_in(run.text)
+      is_revealing = secrets.are_in(with_dollars(runs, at))
       if is_revealing or looks_like_a_name(runs, at, block.is_code) {
         hints[key] = Hint { text: run.text, kind: likely_kind(runs, at), is_revealing }
       }
@@ -29,6 +29,13 @@ pub fn find(glossary: Glossary, hidden: [Text]) -> List<Hint> {
   }
 
   hints.values()
+}
+
+// In obj$$$ the word is obj, and yet the name obj$ can be read there.
+fn with_dollars(runs: [Run], at: Size) -> Text {
+  before = if words.text_at(runs, at - 1).ends_with("$") { "$" } else { "" }
+  after = if words.text_at(runs, at + 1).starts_with("$") { "$" } else { "" }
+  "{before}{runs[at].text}{after}"
 }
 
 // Two words with only something invisible between them, such as a soft hyphen, read as one.

@@ -20,10 +20,16 @@ test "a word that gives away a listed name is pointed out, once" {
 }
 
 test "so is one that has a short name, begins as Postgres's own do, or is very long" {
-  expect hints_for(["ssn"], "ssn2, \\nssn and ssn$$") == ["ssn2!", "nssn!", "ssn$$!"]
+  expect hints_for(["ssn"], "ssn2, \\nssn and ssn$ or ssn$$") == ["ssn2!", "nssn!", "ssn$!"]
   expect hints_for(["patients"], "pg_patients_backup") == ["pg_patients_backup!"]
   long = "patients" + "x".repeat(121)
   expect hints_for(["patients"], long) == ["{long}!"]
+}
+
+test "so is a name whose own dollar sign runs into others, or that's beside a tag" {
+  expect hints_for(["obj$", "$rowid"], "$$$rowid from obj$$$") == ["rowid!", "obj!"]
+  expect hints_for(["obj$"], "from obj").is_empty()
+  expect hints_for(["patients"], "from patients$body$") == ["patients$body$!"]
 }
 
 test "so is a name that has something invisible inside it" {
@@ -45,7 +51,7 @@ const invisible: List<Text> = ["", "\u{ad}", "\u{200b}", "\u{200d}", "\u{2060}",
 test "a customer who heeds the warnings sends nothing in which a listed name can be read" {
   set_time_limit(2m)
   listed: [NameText] = ["ssn", "a_b", "patients", "lab_results", "größe", "患者"]
-  beside: [Str] = ["", "x", "X", "2", "_", "$$", "pg_", "表", "é", "\\n", "'"]
+  beside: [Str] = ["", "x", "X", "2", "_", "$", "$$", "pg_", "表", "é", "\\n", "'"]
   for name in listed {
     for mark in invisible {
       written = "{name.first_chars(1)}{mark}{name[name.first_chars(1).size..]}"

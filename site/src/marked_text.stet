@@ -1,7 +1,7 @@
 // Draws a text that has stand-ins, and marks each one in the color of its kind.
 import ../../share/stand_ins { StandIn, Swaps }
 import ../../share/swapping
-import ../../share/words
+import ../../share/words { Dollars }
 
 // With these swaps, a text is drawn with its stand-ins as they are.
 pub fn unswapped(used: [Text]) -> Swaps {
@@ -10,8 +10,8 @@ pub fn unswapped(used: [Text]) -> Swaps {
 
 data Piece { text: Text, stand_in: Text? = none }
 
-pub view MarkedText(text: Str, swaps: Swaps) {
-  for at, piece in pieces(text, swaps) key at {
+pub view MarkedText(text: Str, swaps: Swaps, dollars: Dollars = :end_words) {
+  for at, piece in pieces(text, swaps, dollars) key at {
     if piece.stand_in is some(stand_in) {
       <Mark stand_in={stand_in} text={piece.text}/>
     } else {
@@ -36,10 +36,10 @@ fn color_of(stand_in: Str) -> Literal {
 }
 
 // All that lies between two stand-ins is one piece, so that a long text makes few elements.
-fn pieces(text: Str, swaps: Swaps) -> List<Piece> {
+fn pieces(text: Str, swaps: Swaps, dollars: Dollars) -> List<Piece> {
   var found: List<Piece> = [Piece { text: "" }]
-  for run in words.split(text) {
-    if swaps.has(run.text) {
+  for run in words.split_saved(text, dollars) {
+    if run.is_word and swaps.has(run.text) {
       found.push(Piece { text: swapping.restore_run(swaps, run).text, stand_in: run.text })
       found.push(Piece { text: "" })
     } else {

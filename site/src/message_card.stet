@@ -7,6 +7,7 @@ import widgets/toasts
 import ../../share/stand_ins { Swaps }
 import ../../share/swapping
 import ../../share/terms { Side }
+import ../../share/words { Dollars }
 import ../../src/threads { Entry }
 import ./blocks
 import ./marked_text { MarkedText }
@@ -22,7 +23,14 @@ fn Voice.of(side: Side) -> Voice {
 }
 
 // A message or a note. `body` has stand-ins.
-pub data Card { key id: Text, author: Text, voice: Voice, sent_at: Moment, body: Text }
+pub data Card {
+  key id: Text,
+  author: Text,
+  voice: Voice,
+  sent_at: Moment,
+  body: Text,
+  dollars: Dollars,
+}
 
 pub fn Card.of(entry: Entry) -> Card {
   Card {
@@ -31,6 +39,7 @@ pub fn Card.of(entry: Entry) -> Card {
     voice: Voice.of(entry.side),
     sent_at: entry.sent_at,
     body: entry.body,
+    dollars: entry.dollars,
   }
 }
 
@@ -50,7 +59,7 @@ pub view Thread(cards: List<Card>, swaps: Swaps) {
 }
 
 view MessageCard(card: Card, swaps: Swaps) {
-  Card { author, voice, sent_at, body, .. } = card
+  Card { author, voice, sent_at, body, dollars, .. } = card
 
   <li class="message {voice.style}">
     <header>
@@ -62,25 +71,25 @@ view MessageCard(card: Card, swaps: Swaps) {
         class="ghost icon small end"
         aria-label="Copy the whole message"
         data-tip="Copy the whole message"
-        on.click={await copy_text(swapping.restore(swaps, body))}
+        on.click={await copy_text(swapping.restore(swaps, body, dollars: dollars))}
       >
         <Icon name={icons.clipboard}/>
       </button>
     </header>
-    <MessageBody body={body} swaps={swaps}/>
+    <MessageBody body={body} swaps={swaps} dollars={dollars}/>
   </li>
 }
 
-pub view MessageBody(body: Str, swaps: Swaps) {
+pub view MessageBody(body: Str, swaps: Swaps, dollars: Dollars) {
   for at, block in blocks.split(body) key at {
     if block.is_code {
       <code_view.Code
-        text={swapping.restore(swaps, block.text())}
+        text={swapping.restore(swaps, block.text(), dollars: dollars)}
         language="sql"
         line_numbers={false}
       />
     } else {
-      <p class="prose"><MarkedText text={block.text()} swaps={swaps}/></p>
+      <p class="prose"><MarkedText text={block.text()} swaps={swaps} dollars={dollars}/></p>
     }
   }
 }

@@ -25,6 +25,7 @@ view MyTicket(id: Text) at "/tickets/{id}" in Shell {
     <TicketHeading
       id={id}
       subject={@ticket.subject}
+      dollars={@ticket.subject_dollars}
       swaps={@swaps}
       topic={@ticket.topic}
       urgency={@ticket.urgency}

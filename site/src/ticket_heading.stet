@@ -2,6 +2,7 @@
 import widgets/relative_time { RelativeTime }
 import ../../share/stand_ins { Swaps }
 import ../../share/terms { Topic, Urgency }
+import ../../share/words { Dollars }
 import ./badges { UrgencyBadge }
 import ./marked_text { MarkedText }
 
@@ -9,6 +10,7 @@ import ./marked_text { MarkedText }
 pub view TicketHeading(
   id: Str,
   subject: Str,
+  dollars: Dollars,
   swaps: Swaps,
   topic: Topic,
   urgency: Urgency,
@@ -18,7 +20,7 @@ pub view TicketHeading(
   // The browser's history keeps the title, so it has no private name in it.
   <title>"Ticket {id}"</title>
   <hgroup>
-    <h1><MarkedText text={subject} swaps={swaps}/></h1>
+    <h1><MarkedText text={subject} swaps={swaps} dollars={dollars}/></h1>
     <p class="facts">
       children()
       <UrgencyBadge urgency={urgency}/>

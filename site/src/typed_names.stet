@@ -8,8 +8,10 @@ import ../../share/words
 // One chip in a field.
 pub data TypedName { text: Text, kind: Kind }
 
+// An older ticket may list patients$$, which a new one lists as patients.
 pub fn TypedName.of(name: PrivateName) -> TypedName {
-  TypedName { text: name.text, kind: name.kind }
+  trimmed = signs.trim(name.text)
+  TypedName { text: if trimmed.is_empty() { name.text } else { trimmed }, kind: name.kind }
 }
 
 // Quotes and brackets around a name aren't part of it. A table or a column may be qualified, as in
@@ -43,7 +45,9 @@ pub fn without_repeats(typed: [TypedName]) -> List<TypedName> {
 }
 
 pub fn usable(typed: [TypedName]) -> List<PrivateName> {
-  typed.filter_map(name => PrivateName { text: try NameText.of(name.text), kind: name.kind })
+  typed
+    .filter(name => names.is_name(name.text))
+    .filter_map(name => PrivateName { text: try NameText.of(name.text), kind: name.kind })
 }
 
 // A name that can't be used wouldn't be hidden, so nothing is sent while there is one.
