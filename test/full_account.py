@@ -1,0 +1,43 @@
+#!/usr/bin/env python3
+"""Fills one account to exactly its 50,000,000 bytes, on the built server."""
+import built_server
+
+EMOJI = "\U0001f600"
+
+
+def ask(customer, body):
+    question = {"topic": "other", "urgency": "low", "names": [], "subject": "s", "body": body}
+    return customer.post("opening/open", question=question, previewed={"subject": "s", "body": body})
+
+
+def follow_up(customer, ticket, body):
+    return customer.post("follow_ups/send", id=ticket, added=[], body=body, previewed=body)
+
+
+def is_accepted(reply):
+    status, result = reply
+    assert status < 300 or (status == 400 and "Delete an old ticket" in result["message"]), reply
+    return status < 300
+
+
+with built_server.running() as (customer, admin):
+    closed = []
+    for _ in range(624):
+        status, ticket = ask(customer, EMOJI * 20_000)
+        assert status == 200, ticket
+        customer.call("ending/close", id=ticket, seen=1)
+        closed.append(ticket)
+    assert not is_accepted(ask(customer, EMOJI * 20_000)), "a 625th ticket was accepted"
+    assert not is_accepted(ask(customer, EMOJI * 19_843 + "abcd"))
+
+    status, last = ask(customer, EMOJI * 19_843 + "abc")
+    assert status == 200, last
+    assert not is_accepted(follow_up(customer, last, "x"))
+    admin.call("desk/reply", id=last, seen=1, body="Hello")
+    admin.call("notes/add", id=last, body="Hmm")
+    assert len(customer.call("tickets/mine")) == 625
+    assert len(customer.call("tickets/one", id=last)["entries"]) == 2
+
+    customer.call("ending/delete", id=closed.pop())
+    assert is_accepted(follow_up(customer, last, "x"))
+    print({path: f"{seconds:.3f} s" for path, seconds in built_server.slowest.items()})
