@@ -59,10 +59,10 @@ pub fn hide_question(listed: [PrivateName], subject: Str, body: Str) -> HiddenQu
     }
   }
 
-  // A stand-in only ever stands for a whole listed name.
-  claim if succeeds {
+  // A stand-in only ever stands for a whole listed name, or for several that touch.
+  claim if succeeds and Finder(listed) returns finder {
     every _, real in result.glossary.swaps {
-      any name in listed { words.key(name.text) == words.key(real) }
+      (any name in listed { words.key(name.text) == words.key(real) }) or finder.are_touching(real)
     }
   }
 
@@ -99,7 +99,7 @@ pub fn hide_question(listed: [PrivateName], subject: Str, body: Str) -> HiddenQu
   spec after_subject = swaps
   hidden_body = swapping.hide(edit swaps, plan, body)
   proof gives_nothing_away(listed, plan, swaps, hidden_body)  // as for the subject
-  proof swapping.reads_the_same(after_subject, swaps, plan.taken, hidden_subject)
+  proof swapping.reads_the_same(after_subject, swaps, plan.taken, hidden_subject, :end_words)
   glossary = Glossary { names: listed, swaps }
   proof hides_whole_names(glossary, plan.finder, after_subject, hidden_subject)
   proof hides_whole_names(glossary, plan.finder, glossary.swaps, hidden_body)  // likewise
@@ -120,7 +120,7 @@ pub fn Glossary.hide_follow_up(
   // The substitutions stay the same, and everything that was sent before reads as it did.
   claim if succeeds { result.glossary.extends(self) }
   claim if succeeds {
-    every text in earlier { result.glossary.restore(text) == @restore(text) }
+    every text in earlier { result.glossary.reads_like(self, text) }
   }
 
   // No new stand-in matches a word of the follow-up, or stands for a spelling that has another.
@@ -139,11 +139,15 @@ pub fn Glossary.hide_follow_up(
     }
   }
 
-  // All that's replaced is a whole listed name, or a word that would be taken for a stand-in.
-  claim if succeeds and words.split(result.body) returns runs {
+  // All that's replaced is a whole listed name, several that touch, or a word that would be taken
+  // for a stand-in.
+  claim if succeeds
+      and words.split(result.body) returns runs
+      and Finder(result.glossary.names) returns finder {
     every run in runs {
       if run.is_word and result.glossary.swaps.get(run.text) is some(real) {
         (any name in @names + added { words.key(name.text) == words.key(real) })
+          or finder.are_touching(real)
           or any stand_in, _ in @swaps { words.key(stand_in) == words.key(real) }
       }
     }
@@ -179,11 +183,12 @@ pub fn Glossary.hide_follow_up(
   stand_in_keys = Set.of(swaps.keys().map(stand_in => words.key(stand_in)))
   plan = Plan { finder: Finder(listed), earlier: stand_in_keys, taken }
   hidden = swapping.hide(edit swaps, plan, body)
-  prove every text in earlier { swapping.restore(swaps, text) == @restore(text) } by {
-    swapping.reads_the_same(@swaps, swaps, plan.taken, text)
+  glossary = Glossary { names: listed, swaps }
+  prove every text in earlier { glossary.reads_like(self, text) } by {
+    swapping.reads_the_same(@swaps, glossary.swaps, plan.taken, text, :end_words)
+    swapping.reads_the_same(@swaps, glossary.swaps, plan.taken, text, :continue_words)
   }
 
-  glossary = Glossary { names: listed, swaps }
   proof hides_whole_names(glossary, plan.finder, glossary.swaps, hidden)
   HiddenFollowUp { glossary, body: hidden }
 }
@@ -252,6 +257,12 @@ pub spec fn Glossary.stands_for(self, hidden: Str, written: Str, listed: [Privat
   @restore(hidden) == written
     and leaves_none_whole(self, words.split(hidden))
     and every name in listed { names.has_name(@names, name.text) }
+}
+
+// Both swap a text back alike, whenever it was saved.
+pub spec fn Glossary.reads_like(self, other: Glossary, text: Str) -> Bool {
+  @restore(text) == other.restore(text)
+    and @restore(text, dollars: :continue_words) == other.restore(text, dollars: :continue_words)
 }
 
 spec fn is_spelling(run: words.Run, word: Str) -> Bool {

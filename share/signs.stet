@@ -3,14 +3,19 @@
 import unicode
 import ./words { Run }
 
-// Drops the signs around a name, apart from a # or % that ends it, and a bracket whose partner lies
-// between its words.
 pub fn trim(text: Str) -> Text {
-  (first, last) = words.bounds(text) else return ""
+  (start, end) = bounds(text) else return ""
+  text[start..end]
+}
+
+// Where the name in a text begins and ends. It leaves out the signs around it, apart from a # or %
+// that ends it, and a bracket whose partner lies between its words.
+pub fn bounds(text: Str) -> (Int, Int)? {
+  (first, last) = try words.bounds(text)
   partners = partners_in(text)
-  var start = first, end = last
+  var start = Int(first), end = Int(last)
   for at, partner in partners {
-    if first <= partner < last { (start, end) = (min(start, at), max(end, at + 1)) }
+    if first <= partner < last { (start, end) = (min(start, at), max(end, Int(at) + 1)) }
   }
 
   // A name never reaches past half of a pair, so the % in Margin (%) goes with its brackets.
@@ -26,7 +31,7 @@ pub fn trim(text: Str) -> Text {
     at += 1
   }
 
-  text[start..end]
+  (start, end)
 }
 
 // The position of each bracket that has a partner, and that of its partner.
@@ -77,6 +82,8 @@ pub data Extent is Ordered { before: Size, run_count: Size, after: Size }
 // Finds a name that has signs, stands whole, and has the word `runs[at]` as its first. An earlier
 // name has left it the last `room` bytes of the gap before that.
 pub fn Index.find(self, runs: [Run], at: Size, room: Size, most_runs: Size) -> Extent? {
+  claim if result is some(extent) { extent.before <= room and is_whole(runs, at, extent) }
+
   if @by_words.is_empty() { return none }
   var found = List<Extent>()
   for end in at + 1..=min(at + most_runs, runs.size) by 2 {
@@ -96,11 +103,14 @@ pub fn Index.find(self, runs: [Run], at: Size, room: Size, most_runs: Size) -> E
   found.filter(extent => extent.before <= room and is_whole(runs, at, extent)).max()
 }
 
-// No word is beside it, so it only takes all of a gap if that begins or ends the text.
+// It ends with a word, and no other is beside it, so it only takes all of a gap if that begins or
+// ends the text.
 fn is_whole(runs: [Run], at: Size, extent: Extent) -> Bool {
   end = at + extent.run_count
   (left, right) = (words.text_at(runs, at - 1), words.text_at(runs, end))
-  (extent.before < left.size or at <= 1)
+  at < end
+    and runs.get(end - 1)?.is_word == true
+    and (extent.before < left.size or at <= 1)
     and (extent.after < right.size or end >= runs.size - 1)
     and not words.is_between_dollars(left, left.size - extent.before)
     and not words.is_between_dollars(right, extent.after)

@@ -118,6 +118,7 @@ pub fn respell(used: [Text], reply: Str) -> Text {
   }
 
   proof only_capitals_differ(used, runs, respelled)
+  proof keeps_dollars_in_place(used, runs, respelled)
   result = words.join(respelled)
   proof words.splits_one_way(words.split(result), respelled)
   result
@@ -191,4 +192,18 @@ proof fn only_capitals_differ(used: [Text], written: [Run], saved: [Run]) {
   if written.size == 0 { return }
   only_capitals_differ(used, written[1..], saved[1..])
   prove words.joined(saved) == saved[0].text.bytes + words.joined(saved[1..])
+}
+
+proof fn keeps_dollars_in_place(used: [Text], written: [Run], saved: [Run]) {
+  require saved.size == written.size, every i, run in saved { is_respelled(used, written[i], run) }
+  require words.keeps_dollars_together(written)
+  claim words.keeps_dollars_together(saved)
+
+  prove every i, run in saved {
+    run.text.size == written[i].text.size
+      and every at in 0..run.text.size { (run.text[at] == '$') == (written[i].text[at] == '$') }
+  } by {
+    prove run.text.lower_ascii() == written[i].text.lower_ascii()
+    prove every at in 0..run.text.size { run.text[at].lower_ascii() == run.text.lower_ascii()[at] }
+  }
 }

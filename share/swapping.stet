@@ -10,7 +10,7 @@ pub data TooManySwaps {}
 
 // Replaces each word that's a stand-in with what it stands for, and changes nothing else.
 pub fn restore(swaps: Swaps, text: Str, dollars: Dollars = :end_words) -> Text {
-  claim words.split_saved(text, dollars) returns _
+  claim words.split(text) returns _ and words.split_saved(text, dollars) returns _
   claim result == meaning(swaps, words.split_saved(text, dollars))
 
   var restored = ""
@@ -66,6 +66,7 @@ pub fn hide(edit swaps: Swaps, plan: Plan, text: Str) -> Text {
     hidden.push(hide_run(edit swaps, edit chooser, plan, run))
   }
 
+  proof stays_split(swaps, plan, hidden, runs)
   proof reads_back(swaps, plan, hidden, runs)
   proof hides_each_name(swaps, plan, hidden, runs)
   result = words.join(hidden)
@@ -75,9 +76,9 @@ pub fn hide(edit swaps: Swaps, plan: Plan, text: Str) -> Text {
 
 fn hide_run(edit swaps: Swaps, edit chooser: Chooser, plan: Plan, run: Run) -> Run {
   proved require knows_stand_ins(plan, swaps)
-  proved require (run.is_word and plan.finder.kind_of(run.text) is not none)
-    or (words.is_run_of(run.text, run.is_word)
-      and (not run.is_word or plan.taken.has(words.key(run.text))))
+  proved require words.is_run_of(run.text, run.is_word)
+    or (plan.finder.is_name(run) and plan.finder.covers(run.text))
+  proved require plan.finder.is_name(run) or not run.is_word or plan.taken.has(words.key(run.text))
   claim if succeeds { stands_for(swaps, plan, result, run) }
   claim if succeeds {
     every stand_in, _ in swaps {
@@ -146,11 +147,9 @@ spec fn stands_for(swaps: Swaps, plan: Plan, shown: Run, run: Run) -> Bool {
     and if not run.is_word {
       shown == run
     } else if swaps.get(shown.text) is some(real) {
-      real == run.text and is_planned(plan, real)
+      real == run.text and is_planned(plan, real) and not shown.text.has('$')
     } else {
-      shown == run
-        and plan.taken.has(words.key(run.text))
-        and not plan.finder.has_key(words.key(run.text))
+      shown == run and plan.taken.has(words.key(run.text)) and not plan.finder.is_name(run)
     }
 }
 
@@ -185,7 +184,9 @@ pub spec fn replaces_as_planned(swaps: Swaps, plan: Plan, text: Str) -> Bool {
 }
 
 pub spec fn is_planned(plan: Plan, real: Str) -> Bool {
-  plan.finder.has_key(words.key(real)) or plan.earlier.has(words.key(real))
+  plan.finder.has_key(words.key(real))
+    or plan.finder.are_touching(real)
+    or plan.earlier.has(words.key(real))
 }
 
 // Whether one of the runs is this word, in just these capitals.
@@ -221,9 +222,24 @@ pub spec fn is_settled(swaps: Swaps, taken: Set<Text>, text: Str) -> Bool {
 }
 
 // So new stand-ins never change how such a text reads.
-pub proof fn reads_the_same(before: Swaps, after: Swaps, taken: Set<Text>, text: Str) {
+pub proof fn reads_the_same(
+  before: Swaps,
+  after: Swaps,
+  taken: Set<Text>,
+  text: Str,
+  dollars: Dollars,
+) {
   require is_settled(before, taken, text), has_grown(before, after, taken)
-  claim meaning(after, words.split(text)) == meaning(before, words.split(text))
+  claim meaning(after, words.split_saved(text, dollars))
+    == meaning(before, words.split_saved(text, dollars))
+}
+
+// No stand-in runs into what's beside it.
+proof fn stays_split(swaps: Swaps, plan: Plan, hidden: [Run], runs: [Run]) {
+  require hidden.size == runs.size,
+    plan.finder.is_split(runs),
+    every i, shown in hidden { stands_for(swaps, plan, shown, runs[i]) }
+  claim words.is_split(hidden)
 }
 
 // If each run stands for one of the text's, then together they say just what the text does.

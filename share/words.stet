@@ -36,6 +36,9 @@ pub fn split(text: Str) -> List<Run> {
 
   var runs = List<Run>(), rest = text, follows_dollar = false
   while rest.next_char() is some(char) {
+    invariant joined(runs) + rest.bytes == text and is_split_before(runs, rest)
+    invariant follows_dollar == (runs.last() is some(last) and last.text.bytes.last() == '$')
+
     is_doubled = char == '$' and (follows_dollar or rest.starts_with("$"))
     follows_dollar = char == '$'
     in_word = is_word_char(char) and not is_doubled
@@ -52,6 +55,10 @@ pub type Dollars = continue_words | end_words
 
 // Splits a saved text. What was only part of a word when it was saved doesn't count as one.
 pub fn split_saved(text: Str, dollars: Dollars) -> List<Run> {
+  claim split(text) returns _
+  claim if dollars is :end_words { identical(result, split(text)) }
+  claim every run in result { not run.is_word or split(text).has(run) }
+
   var runs = split(text)
   if dollars is :end_words { return runs }
   for at in 0..runs.size {
@@ -69,6 +76,16 @@ pub fn text_at(runs: [Run], at: Int) -> Str { runs.get(at)?.text else "" }
 // Whether a cut here would come between two dollar signs, and so might make one part of a word.
 pub fn is_between_dollars(text: [u8], at: Int) -> Bool {
   text.get(at - 1) == '$' and text.get(at) == '$'
+}
+
+pub fn cut_gap(gap: Str, at: Size) -> (Text, Text) {
+  require not is_between_dollars(gap, at)
+  claim result.0.bytes + result.1.bytes == gap and result.0.size == at
+  claim if is_gap(gap) { is_gap(result.0) and is_gap(result.1) }
+
+  (left, right) = (Text(gap[..at]), Text(gap[at..]))
+  proof if 0 < at < gap.size { cuts_into_runs(left, right, false) }
+  (left, right)
 }
 
 pub fn join(runs: [Run]) -> Text {
@@ -89,13 +106,15 @@ pub fn bounds(text: Str) -> (Size, Size)? {
   runs = split(text)
   first = try runs.find_where(run => run.is_word)
   last = try runs.find_last_where(run => run.is_word)
-  (join(runs[..first]).size, text.size - join(runs[last + 1..]).size)
+  (join(runs[..first]).size, join(runs[..last + 1]).size)
 }
 
 // All from a text's first word to its last.
 pub fn trim(text: Str) -> Text {
-  (start, end) = bounds(text) else return ""
-  text[start..end]
+  runs = split(text)
+  first = runs.find_where(run => run.is_word) else return ""
+  last = runs.find_last_where(run => run.is_word) else return ""
+  join(runs[first..last + 1])
 }
 
 // ## What the claims mean
@@ -106,9 +125,22 @@ spec fn is_word_code(code: Int) -> Bool {
   u32.of(code) is some(number) and Char.of(number) is some(char) and is_word_char(char)
 }
 
-// The text isn't empty, and has only a word's characters, or else only a gap's.
-pub spec fn is_run_of(text: Str, is_word: Bool) -> Bool {
-  text.size > 0 and every code in utf8_chars(text) { is_word_code(code) == is_word }
+// The text isn't empty, and has only a word's characters, or else only a gap's. A dollar sign is a
+// gap's if there's another beside it.
+pub spec fn is_run_of(text: [u8], is_word: Bool) -> Bool {
+  text.size > 0
+    and (every code in utf8_chars(text) { code == Int('$') or is_word_code(code) == is_word })
+    and every at in 0..text.size {
+      text[at] != '$' or (text.get(at - 1) == '$' or text.get(at + 1) == '$') != is_word
+    }
+}
+
+// It may be empty.
+pub spec fn is_gap(text: [u8]) -> Bool { text.size == 0 or is_run_of(text, false) }
+
+// One ends with a dollar sign, and the next begins with one.
+pub spec fn share_dollars(left: [u8], right: [u8]) -> Bool {
+  left.size > 0 and right.size > 0 and left[left.size - 1] == '$' and right[0] == '$'
 }
 
 // They begin and end with a word, so no part of a word is beside them.
@@ -121,8 +153,28 @@ pub spec fn takes_turns(runs: [Run]) -> Bool {
   every i in 1..runs.size { runs[i - 1].is_word != runs[i].is_word }
 }
 
+// Dollar signs in a row are all in one run.
+pub spec fn keeps_dollars_together(runs: [Run]) -> Bool {
+  every i in 1..runs.size { not share_dollars(runs[i - 1].text, runs[i].text) }
+}
+
 pub spec fn is_split(runs: [Run]) -> Bool {
-  takes_turns(runs) and every run in runs { is_run_of(run.text, run.is_word) }
+  takes_turns(runs)
+    and keeps_dollars_together(runs)
+    and every run in runs { is_run_of(run.text, run.is_word) }
+}
+
+// The same, if the last run is given any dollar sign that follows its own.
+spec fn is_split_before(runs: [Run], rest: [u8]) -> Bool {
+  takes_turns(runs)
+    and keeps_dollars_together(runs)
+    and (every run in runs { run.text.size > 0 })
+    and (every i in 0..runs.size - 1 { is_run_of(runs[i].text, runs[i].is_word) })
+    and if runs.last() is some(last) { is_run_of(finished(last.text, rest), last.is_word) }
+}
+
+spec fn finished(text: [u8], rest: [u8]) -> [u8] {
+  if share_dollars(text, rest) { text + rest[..1] } else { text }
 }
 
 // A text can be split in only one way. So if some words are swapped for others, splitting the new
@@ -135,19 +187,81 @@ pub proof fn splits_one_way(first: [Run], second: [Run]) {
   if first.size == 0 or second.size == 0 { return }
   starts_with_first_run(first)
   starts_with_first_run(second)
-  utf8_back(first[0].text, second[0].text)
+  if first[0].text.size < second[0].text.size { runs_on(first, second) }
+  if second[0].text.size < first[0].text.size { runs_on(second, first) }
+  prove first[0].text == second[0].text
   splits_one_way(first[1..], second[1..])
 }
 
-// The first run is all of the text up to the first character of the other kind.
+spec fn begins_with_word(text: [u8]) -> Bool {
+  utf8_chars(text).first() is some(code)
+    and is_word_code(code)
+    and not (text.get(0) == '$' and text.get(1) == '$')
+}
+
 proof fn starts_with_first_run(runs: [Run]) {
   require is_split(runs), runs.size > 0
-
-  spec codes = utf8_chars(joined(runs))
-  spec run = utf8_chars(runs[0].text)
   claim joined(runs) == runs[0].text.bytes + joined(runs[1..])
-  claim 0 < run.size <= codes.size and codes[..run.size] == run
-  claim run.size == codes.size or is_word_code(codes[run.size]) != runs[0].is_word
+  claim not share_dollars(runs[0].text, joined(runs[1..]))
+  claim begins_with_word(joined(runs)) == runs[0].is_word
 
-  if runs.size > 1 { utf8_chars_join(runs[1].text, joined(runs[2..])) }
+  if runs.size > 1 {
+    prove joined(runs[1..]) == runs[1].text.bytes + joined(runs[2..])
+  }
+
+  begins_as_its_run(runs[0].text, runs[0].is_word, joined(runs[1..]))
+}
+
+proof fn begins_as_its_run(run: [u8], is_word: Bool, rest: [u8]) {
+  require is_utf8(run), is_run_of(run, is_word), not share_dollars(run, rest)
+  claim begins_with_word(run + rest) == is_word
+
+  utf8_chars_join(run, rest)
+  utf8_rest(run)
+  prove (utf8_chars(run)[0] == Int('$')) == (run[0] == '$')
+}
+
+// If the second's first run were longer, it would go on into a run of the other kind.
+proof fn runs_on(first: [Run], second: [Run]) {
+  require is_split(first), is_split(second), joined(first) == joined(second)
+  require first.size > 0, second.size > 0
+  claim first[0].text.size >= second[0].text.size
+
+  starts_with_first_run(first)
+  starts_with_first_run(second)
+  (short, long) = (first[0].text.bytes, second[0].text.bytes)
+  if short.size >= long.size { return }
+  starts_with_first_run(first[1..])
+  prove long == short + long[short.size..]
+  prove joined(first[1..]) == long[short.size..] + joined(second[1..])
+  cuts_into_runs(short, long[short.size..], second[0].is_word)
+  begins_as_its_run(long[short.size..], second[0].is_word, joined(second[1..]))
+}
+
+// A run can be cut anywhere but between dollar signs, and two of a kind can be joined likewise.
+pub proof fn cuts_into_runs(left: [u8], right: [u8], is_word: Bool) {
+  require is_utf8(left), not share_dollars(left, right), left.size > 0, right.size > 0
+  claim is_run_of(left + right, is_word) == (is_run_of(left, is_word) and is_run_of(right, is_word))
+
+  utf8_chars_join(left, right)
+  prove every at in 0..left.size { (left + right)[at] == left[at] }
+  prove every at in 0..right.size { (left + right)[left.size + at] == right[at] }
+}
+
+// No part of a word is a gap.
+pub proof fn parts_of_a_word(left: [u8], right: [u8]) {
+  require is_utf8(left)
+  claim if is_run_of(left + right, true) {
+    not is_run_of(left, false) and (right.size == 0 or is_run_of(right, true))
+  }
+
+  if not is_run_of(left + right, true) or left.size == 0 { return }
+  if right.size > 0 {
+    prove (left + right)[left.size] == right[0]
+      and (left + right)[left.size - 1] == left[left.size - 1]
+    cuts_into_runs(left, right, true)
+  }
+
+  begins_as_its_run(left, true, [])
+  if is_run_of(left, false) { begins_as_its_run(left, false, []) }
 }

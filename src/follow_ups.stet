@@ -70,10 +70,8 @@ pub fn claims_of_send(
       and access.own_glossary(old db, user, id) is some(was)
       and access.own_glossary(db, user, id) is some(saved) {
     (old db).tickets.row(id) is some(ticket)
-      and saved.restore(ticket.subject) == was.restore(ticket.subject)
-      and every (_, message) in threads.messages(old db, id) {
-        saved.restore(message.body) == was.restore(message.body)
-      }
+      and saved.reads_like(was, ticket.subject)
+      and every (_, message) in threads.messages(old db, id) { saved.reads_like(was, message.body) }
   }
 
   send(user, edit db, edit tx, id, added, body, previewed)
