@@ -1,5 +1,6 @@
 // These tests break each rule in `State.rules` on purpose. The mutations never do, so nothing else
 // would notice if a rule were weakened or removed.
+import random
 import ../share/names { tables }
 
 // Ann and Bo are customers, and Eve is an engineer. Ann has the tickets "open" and "closed", and
@@ -51,9 +52,12 @@ fn is_allowed(user_id: Str, make_edit: fn(edit State)) -> Bool {
   broken_rule(user_id, make_edit) is none
 }
 
-// The name of the first rule that the edit breaks.
+// The name of the first rule that the edit breaks, or its message if it has one.
 fn broken_rule(user_id: Str, make_edit: fn(edit State)) -> Text? {
-  before = sample_state()
+  broken_in(sample_state(), user_id, make_edit)
+}
+
+fn broken_in(before: State, user_id: Str, make_edit: fn(edit State)) -> Text? {
   role = if user_id == "eve" { Role.engineer } else { Role.customer }
   var after = copy before, tx = saved_state.fake_tx(user_id, Moment.epoch(), role.rank())
   make_edit(edit after)
@@ -207,4 +211,105 @@ test "a deleted ticket leaves nothing behind" {
     if left != "note" { db.notes.remove(("open", 0)) }
     if left != "names" { db.glossaries.remove("open") }
   })
+}
+
+// ## A customer's room
+
+const advice = "Open your tickets in another tab, delete an old ticket, and send this again."
+const over_tickets = "You have as many tickets as one account can keep. {advice}"
+const over_bytes = "Your account has no room for this. {advice}"
+
+// Ann has four tickets, which leave her `spare` bytes.
+fn nearly_full(spare: Int) -> State {
+  var db = sample_state()
+  counted = 3 * "table_1 is slow".size + 2 * "Hello".size + 4 * "patients".size
+  add_closed(edit db, "large", "ann", "", "x".repeat(50_000_000 - spare - counted))
+  db
+}
+
+fn add_closed(edit db: State, id: Str, owner: Str, subject: Str, question: Str) {
+  db.tickets.put(id, Ticket { ..ticket_of(owner, :closed), subject })
+  db.messages.put((id, 0), Message { ..message_from(owner, :customer), body: question })
+}
+
+// Adds a ticket with texts of any size, and returns how many of their bytes count toward Ann's
+// room.
+fn add_any_ticket(edit db: State, id: Str, edit rng: random.Rng) -> Int {
+  texts = List.filled_by(6, _ => "é".repeat(1 + rng.below(100)))
+  [subject, question, reply, note, name, spelling] = texts else panic("there are six")
+  (owner, is_erased): (Str, Bool) =
+    (if rng.below(3) == 0 { "bo" } else { "ann" }, rng.below(3) == 0)
+  add_closed(edit db, id, owner, subject, question)
+
+  // Ann may have been an engineer for a while.
+  db.messages.put((id, 1), Message { ..message_from("ann", :support), body: reply })
+  db.notes.put((id, 0), note_saying(note, by: "ann"))
+  var glossary = Glossary { names: names.that_cover(name, :other) }
+  glossary.swaps["table_1"] = spelling
+  db.glossaries.put(id, Private(owner, glossary))
+  if is_erased { db.glossaries.remove(id) }
+  if owner != "ann" { return 0 }
+  subject.size + question.size + if is_erased { 0 } else { name.size + spelling.size }
+}
+
+test "whatever is kept, a follow-up is refused just when it, its names and its spellings don't fit" {
+  var grown = Glossary { names: tables(["patients", "größe"]) }
+  grown.swaps["table_1"] = "patients"
+  grown.swaps["TABLE_1"] = "PATIENTS"
+  large = nearly_full(5_000)
+  var rng = random.new(1)
+  for _ in 0..200 {
+    var before = copy large, spare = 5_000 - "größe".size - "PATIENTS".size
+    for at in 0..rng.below(5) { spare -= add_any_ticket(edit before, "{at}", edit rng) }
+    for size in [spare, spare + 1] {
+      broken = broken_in(before, "ann", db => {
+        db.messages.put(("open", 1), Message {
+          ..message_from("ann", :customer),
+          body: "x".repeat(size),
+        })
+
+        save_glossary(edit db, grown)
+      })
+
+      expect broken == if size > spare { some(over_bytes) } else { none }
+    }
+  }
+}
+
+test "a ticket is refused just when it's one too many, or its subject and names don't fit" {
+  needed = "table_1 is slow".size + 2 * "patients".size
+  cases: [(Int, Int, Text?)] = [
+    (999, needed, none),
+    (1_000, needed, over_tickets),
+    (999, needed - 1, over_bytes),
+  ]
+  for (count, spare, broken) in cases {
+    before = with_tickets(nearly_full(spare), count)
+    for (user_id, expected) in [("ann", broken), ("bo", none)] {
+      expect expected == broken_in(before, user_id, db => {
+        db.tickets.put("new", ticket_of(user_id))
+        db.glossaries.put("new", glossary_of(user_id, "patients"))
+      })
+    }
+  }
+}
+
+fn with_tickets(take db: State, count: Int) -> State {
+  for at in db.tickets.size()..count { add_closed(edit db, "{at}", "ann", "", "") }
+  db
+}
+
+test "a customer who's over both limits can still close, erase, delete and be answered" {
+  before = with_tickets(nearly_full(-1_000), 1_200)
+  expect broken_in(before, "ann", db => db.tickets.put("open", ticket_of("ann", :closed))) is none
+  expect broken_in(before, "ann", db => db.glossaries.remove("closed")) is none
+  expect broken_in(before, "ann", db => delete(edit db, "open")) is none
+  expect broken_in(before, "eve", db => db.messages.put(("open", 1), message_from("eve", :support)))
+    is none
+  expect broken_in(before, "eve", db => db.notes.put(("open", 1), note_saying("Aha"))) is none
+  expect broken_in(
+    before,
+    "ann",
+    db => db.messages.put(("open", 1), message_from("ann", :customer)),
+  ) == over_bytes
 }
