@@ -2,7 +2,6 @@
 
 ## Open questions
 - **Should SQL without fences get a box when the line above may belong to it?** It does, as the rule says. So `EXPLAIN -- just the plan:` above `DELETE FROM t;` gives a box that copies just the DELETE, and so does EXPLAIN and a blank line. Fences avoid it. The alternative is no box after a statement that hasn't reached its semicolon, but then `use this:` couldn't lead in to a query.
-- **Should one account's use be limited?** It isn't, apart from 50 open tickets, and anyone can join. A full ticket keeps up to 18 MB in memory, and closing it makes room for another. A follow-up on one keeps others from saving for up to half a second, and can be repeated. A quota of bytes and `calls_per_tenant_per_second` would bound those, and so would joining by invitation only.
 - **Should stand-ins skip a listed name that looks like one?** They do, so that no word that engineers get is on the list. But if `column_1` is listed, the first column becomes `column_2`, and an engineer who sees no `column_1` can guess that it's on the list. If the name is used, the spec requires the skip. Random numbers would hide it, and be harder to read.
 
 ## Rules that always hold
@@ -30,6 +29,7 @@ Tickets:
 - A ticket stays its customer's.
 - A closed ticket stays closed, and takes no more messages.
 - Nobody answers or closes a ticket over a message that they haven't been shown.
+- No question or follow-up takes a customer over their limits, even when two are sent at once.
 
 Showing a message:
 - Copy gives exactly the lines that its box shows, with the names that the reader sees there.
@@ -65,6 +65,9 @@ Tickets:
 - If a ticket's texts come to over 40 KB, each message is only drawn while it's near the screen.
 - A closed ticket still takes notes. Deleting a ticket deletes its notes.
 - A subject has up to 150 characters, a message 20,000, and a name 128 and 10 words. A symbol that can be typed in two parts, such as ≠, counts as a word. A ticket has up to 500 names and 1,000 stand-ins, and takes no follow-up after 200 messages. A customer may have 50 open.
+- A customer may keep 1,000 tickets, open or closed, and 50,000,000 bytes in all. What counts is the UTF-8 size of their subjects, questions and follow-ups as engineers get them, and of the listed names and replaced spellings that they haven't erased. Replies and notes never count, and staff are shown nothing of the total.
+- A question or a follow-up that would go over is refused, with a message that says to delete an old ticket. Nothing of it is saved, and the typing stays on the page.
+- A customer who's at or over a limit can still read, close, erase, delete and be answered. Having too many tickets doesn't stop a follow-up whose bytes fit.
 
 Code in a question, follow-up, reply or note, whenever it was sent:
 - A fence is a line of three backticks, alone or followed by any one word with no backtick in it. Text is a box to copy from one fence to the next, or else to the end of the message.

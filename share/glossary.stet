@@ -43,6 +43,11 @@ pub fn Glossary.stand_ins(self) -> List<Text> {
   @swaps.keys().map(stand_in => Text(stand_in))
 }
 
+// The size of its listed names and its replaced spellings.
+pub fn Glossary.private_bytes(self) -> Size {
+  @names.sum(name => name.text.size) + @swaps.values().sum(real => real.size)
+}
+
 // A question or a follow-up as engineers get it, and the glossary that swaps it back.
 pub data HiddenQuestion { glossary: Glossary, subject: Text, body: Text }
 pub data HiddenFollowUp { glossary: Glossary, body: Text }

@@ -135,7 +135,7 @@ fn triples() -> List<List<Action>> {
 
 // Starts the calls `gap` apart, and returns whether each was accepted. One that wasn't has to get
 // a plain refusal.
-fn race<T: Owned>(racers: [(TestClient, ExportCall<T>)], gap: Duration = 0s) -> List<Bool> {
+pub fn race<T: Owned>(racers: [(TestClient, ExportCall<T>)], gap: Duration = 0s) -> List<Bool> {
   replies = tasks.map_index(racers.size, at => {
     wait(gap * at)
     racers[at].0.post_call(racers[at].1)

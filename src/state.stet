@@ -8,6 +8,7 @@ import ../share/glossary { Glossary }
 import ../share/terms { Side, Status, Topic, Urgency }
 import ../share/words { Dollars }
 import ./roles { Role }
+import ./room
 import ./rules
 
 // A form shows the message that follows each `where`.
@@ -44,6 +45,7 @@ pub data Note { author_id: Text, body: Text, written_at: Moment, messages_before
 // Notes belong to all the staff together. This is no member's id.
 pub const notes_owner = "support"
 
+// Each table's `customer` index adds up the bytes that count toward that customer's room.
 pub data TicketIndexes {
   customer: store.Index<Text>,
   status: store.Index<Int>,
@@ -52,9 +54,25 @@ pub data TicketIndexes {
 
 pub TicketIndexes is store.Indexes<Text, Ticket> {
   fn add_keys(edit self, _id: Text, ticket: Ticket) {
-    @customer.add(ticket.customer_id)
+    @customer.add_amount(ticket.customer_id, ticket.subject.size)
     @status.add(Int(ticket.status))
     if ticket.assignee_id is some(id) and ticket.status is not :closed { @open_with.add(id) }
+  }
+}
+
+pub data MessageIndexes { customer: store.Index<Text> }
+
+pub MessageIndexes is store.Indexes<(Text, Int), Message> {
+  fn add_keys(edit self, _key: (Text, Int), message: Message) {
+    if message.side is :customer { @customer.add_amount(message.author_id, message.body.size) }
+  }
+}
+
+pub data GlossaryIndexes { customer: store.Index<Text> }
+
+pub GlossaryIndexes is store.Indexes<Text, Private<Glossary>> {
+  fn add_keys(edit self, _id: Text, stored: Private<Glossary>) {
+    @customer.add_amount(stored.owner, stored.read_for_index(@customer).private_bytes())
   }
 }
 
@@ -64,12 +82,13 @@ pub type State {
   pub tickets: store.Table<Text, Ticket, store.InMemory, TicketIndexes> = store.Table(),
 
   // By ticket id and position. The first is the question.
-  pub messages: store.Table<(Text, Int), Message> = store.Table(),
+  pub messages: store.Table<(Text, Int), Message, store.InMemory, MessageIndexes> = store.Table(),
 
   pub notes: store.Table<(Text, Int), Private<Note>> = store.Table(),  // keyed in the same way
 
   // By ticket id. This is the only table that has private names, and each row is its customer's.
-  pub glossaries: store.Table<Text, Private<Glossary>> = store.Table(),
+  pub glossaries: store.Table<Text, Private<Glossary>, store.InMemory, GlossaryIndexes> =
+    store.Table(),
 }
 
 pub State is store.Tables
@@ -140,6 +159,19 @@ pub State is saved_state.Stored {
     stays_closed = rules.leaves_closed_tickets(before, after)
     kept_closed = tx.keeps_rule("a closed ticket stays closed, and takes no messages", stays_closed)
     proved require kept_closed
+
+    // No mutation tests these first, so this is where a question or a follow-up is refused.
+    tx.guard_rule(
+      "no change takes a customer over their number of tickets",
+      room.allows_tickets(before, after, tx.user_id),
+      message: "You have as many tickets as one account can keep. Open your tickets in another tab, delete an old ticket, and send this again.",
+    )
+
+    tx.guard_rule(
+      "no change takes a customer over their number of bytes",
+      room.allows_bytes(before, after, tx.user_id),
+      message: "Your account has no room for this. Open your tickets in another tab, delete an old ticket, and send this again.",
+    )
 
     own_glossaries = rules.changes_own_glossaries(before, after, tx.user_id)
     tx.guard_rule("only its customer changes a list of private names", own_glossaries)

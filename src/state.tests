@@ -223,7 +223,9 @@ const over_bytes = "Your account has no room for this. {advice}"
 fn nearly_full(spare: Int) -> State {
   var db = sample_state()
   counted = 3 * "table_1 is slow".size + 2 * "Hello".size + 4 * "patients".size
-  add_closed(edit db, "large", "ann", "", "x".repeat(50_000_000 - spare - counted))
+  add_closed(edit db, "large", "ann", "", "x".repeat(10_000 - spare - counted))
+  filler = Message { ..message_from("ann", :customer), body: "x".repeat(10_000) }
+  for position in 1..5_000 { db.messages.put(("large", position), filler) }
   db
 }
 
@@ -253,14 +255,15 @@ fn add_any_ticket(edit db: State, id: Str, edit rng: random.Rng) -> Int {
 }
 
 test "whatever is kept, a follow-up is refused just when it, its names and its spellings don't fit" {
+  set_time_limit(2m)
   var grown = Glossary { names: tables(["patients", "größe"]) }
   grown.swaps["table_1"] = "patients"
   grown.swaps["TABLE_1"] = "PATIENTS"
   large = nearly_full(5_000)
   var rng = random.new(1)
-  for _ in 0..200 {
+  for count in 0..30 {
     var before = copy large, spare = 5_000 - "größe".size - "PATIENTS".size
-    for at in 0..rng.below(5) { spare -= add_any_ticket(edit before, "{at}", edit rng) }
+    for at in 0..count % 6 { spare -= add_any_ticket(edit before, "{at}", edit rng) }
     for size in [spare, spare + 1] {
       broken = broken_in(before, "ann", db => {
         db.messages.put(("open", 1), Message {

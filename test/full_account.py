@@ -16,7 +16,7 @@ def follow_up(customer, ticket, body):
 
 def is_accepted(reply):
     status, result = reply
-    assert status < 300 or (status == 400 and "Delete an old ticket" in result["message"]), reply
+    assert status < 300 or (status == 409 and "delete an old ticket" in result["message"]), reply
     return status < 300
 
 
