@@ -1,8 +1,8 @@
 # Notes
 
 ## Open questions
-- **Should SQL without fences get a box when the line above may belong to it?** It does, as the rule says. So `EXPLAIN -- just the plan:` above `DELETE FROM t;` gives a box that copies just the DELETE, and so does EXPLAIN and a blank line. Fences avoid it. The alternative is no box after a statement that hasn't reached its semicolon, but then `use this:` couldn't lead in to a query.
-- **Should stand-ins skip a listed name that looks like one?** They do, so that no word that engineers get is on the list. But if `column_1` is listed, the first column becomes `column_2`, and an engineer who sees no `column_1` can guess that it's on the list. If the name is used, the spec requires the skip. Random numbers would hide it, and be harder to read.
+- **Should `Margin (%)` keep its signs?** It's listed as `Margin`, since that bracket's partner isn't between its words, and keeping just the `%` would leave half a pair. `Order (#)` is likewise `Order`, which also replaces the ORDER of ORDER BY. The alternative is to count a `#` or `%` as a word here.
+- **Should a dot inside brackets or quotes separate names?** In Tables and Columns it does, so `Amount (incl. VAT)` is listed as `Amount (incl` and `VAT`, and its last bracket stays outside their stand-ins. In Other names it's listed whole.
 
 ## Rules that always hold
 Who may do what:

@@ -10,20 +10,27 @@ Each query in a message gets a box with a Copy button. Lines between ``` fences 
 
 **Private names are hidden from everyone who uses the app, but not from whoever runs the server.** They're saved unencrypted, and a name that's erased may remain in the store's log and in backups.
 
+## Limits
+- A customer may keep 1,000 tickets and 50,000,000 bytes, and then has to delete an old ticket. NOTES.md says what counts.
+- A colon at the end of a trailing `--` comment ends a paragraph, so `EXPLAIN -- just the plan:` above a DELETE needs fences, or Copy gives only the DELETE.
+- Numbers aren't random, and skip a listed name that looks like a stand-in, so an engineer who sees no `column_1` may guess that it's listed.
+- Neither a change of script nor a tag such as `$body$` ends a word, so the name in `patientsが遅い` or `patients$body$` stays, with a warning.
+- Anyone may join, and calls aren't limited by rate, so staff have to disable an account that abuses the desk.
+
 ## What's proved
 `stet prove` shows these for every input, as long as memory doesn't run out. It takes the store's word for what its tables do.
 
 Swapping, in a subject, a question and a follow-up:
 - Swapping there and back returns the customer's text exactly.
 - No stand-in matches a word of the question, in any capitals. A follow-up's new stand-ins match no word of that follow-up, no word that was replaced before, and no word of the earlier texts that it's given, apart from their stand-ins.
-- All that's replaced is a whole listed name or, in a follow-up, a word that would be taken for an earlier stand-in.
-- Apart from stand-ins, no word of the swapped text is a listed name, and no words in a row make one. That leaves out a spelling with more words than the listed name has, as when ≠ is typed as = and a mark, which is only tested.
+- All that's replaced is a whole listed name, several that touch or, in a follow-up, a word that would be taken for an earlier stand-in.
+- Apart from stand-ins, no word of the swapped text is a listed name, and no words in a row make one. That leaves out a name with a sign at either end, such as `Order #`, and a spelling with more words than the listed name has, as when ≠ is typed as = and a mark. Finding those is only tested.
 - Each stand-in is in the text that brought it.
 - A follow-up keeps every earlier substitution.
 - Respelling an engineer's reply changes nothing but capitals. It changes them in just the words that are one of the ticket's stand-ins in other capitals, and makes each of those a stand-in.
 
 What's saved:
-- Opening a ticket and following up save the text that the customer previewed. By the glossary that's saved with it, that swaps back to what they wrote and has none of the names that they listed, in the sense above. After a follow-up, the subject and the earlier messages read as they did.
+- Opening a ticket and following up save the text that the customer previewed. By the glossary that's saved with it, that swaps back to what they wrote and has none of the names that they listed, in the sense above. After a follow-up, the subject and the earlier messages read as they did, even those that were saved while `$$` was part of a word.
 - A reply is saved as it was written, respelled.
 - A reply or a close is only accepted with the ticket's present number of messages. That the page sends the number that it showed is only tested.
 - No mutation, including any that's added later, does any of these:
@@ -31,12 +38,13 @@ What's saved:
   - edits what was sent, reopens or adds a message to a closed ticket, or leaves part of a deleted ticket behind
   - puts a ticket, a message or a note in someone else's name, changes whose a ticket is, or lets a customer set another's name
   - lets a customer change another's ticket, write on it, reply or add a note, or lets staff delete another's ticket
+  - saves a new text under the older rule for `$$`, or changes which rule a text has
   - edits a note, or removes one while its ticket is there
 
 Who can learn what, in src/privacy.stet:
 - No call about tickets by an engineer or an admin depends on any ticket's private names.
 - No call about tickets by a customer depends on notes, or on another's ticket. The exception is that a new ticket is refused if its random id is taken.
-- Those cover the reply, any refusal, and what the call saves in the desk's other rows. They're about the exports that are listed in that file, and trust the server to pass each the real caller. They leave out accounts, people, the list of colleagues, mail, the store's own checks and how long a call takes. They take the swapped text as it is, and NOTES.md has a case in which its numbers give a hint.
+- Those cover the reply, any refusal, and what the call saves in the desk's other rows. They're about the exports that are listed in that file, and trust the server to pass each the real caller. They leave out accounts, people, the list of colleagues, mail, the store's own checks, which include a customer's room, and how long a call takes. They take the swapped text as it is, though its numbers can give the hint that's under Limits.
 - Only one function reads a saved list of names for a caller. It only gives it to its owner, and never to an engineer or an admin.
 
 Showing a message:
@@ -46,7 +54,8 @@ Showing a message:
 These take as given what a word is and which spellings are one name (share/words.stet), and which lines are fences, end a paragraph or end in a semicolon (site/src/blocks.stet). Those are only tested. A server that refused everything would keep most of these rules, so that it accepts what it should is tested too.
 
 ## What's checked at run time
-- That a new stand-in is a single word.
+- That a new stand-in is a single word, and that none has a dollar sign.
+- That no change takes a customer over their tickets or their bytes. The store checks that as it saves, one change at a time, and its check is what refuses the call.
 - That only its customer changes a list of private names.
 - That no word of a customer's text is a listed name when it's saved. Today's mutations are proved to pass, and this check is for any that's added.
 
@@ -55,8 +64,11 @@ These take as given what a word is and which spellings are one name (share/words
 - The rest of who may do what, such as that a customer can't call what's for staff.
 - That a stand-in tells nothing of its name but its kind and its capitals, that a name which is never used makes no difference to the swapped text, and that the page swaps as the server does.
 - That a name is found in the capitals of any letter, and after any emoji.
+- Which signs a name keeps, and that such a name is replaced wherever it stands whole. share/whole_names.tests compares swapping with a plain model, among signs and dollar quotes.
+- That a ticket which was saved while `$$` was part of a word reads as it did then, and that its names are still replaced. src/older_tickets.tests opens a store from that build.
 - That the customer is warned of a name inside a longer word, and an engineer of a stand-in inside one.
-- That a text is only refused when it's over a limit. test/largest_ticket.py fills a ticket to those on the built server, and test/costly_follow_ups.py tries to keep it busy. Nothing limits how much one account stores.
+- That a text is only refused when it's over a limit. test/largest_ticket.py fills a ticket to those on the built server, and test/costly_follow_ups.py tries to keep it busy.
+- What counts toward a customer's room, and that nobody else's tickets do. test/full_account.py fills an account to the byte, and src/room.tests sends three calls at once for the last of it.
 - Races. src/races.tests takes any three of ten calls on a ticket, and compares how they end with a model. It overlaps them in all 720 orders of arrival, and also starts each three at the same instant, in a few orders of the server's tasks.
 - Which paragraphs are code, and that their lines make one box, by comparison with a slow model of the rule. That Copy gives what its box shows, in the reader's names.
 - The queue, assignment, mail, lost replies and restarts, and the rest of the page. The page's hints about unlisted names are guesses, and can miss one.
@@ -65,8 +77,8 @@ These take as given what a word is and which spellings are one name (share/words
 To check it all, run `stet prove --thorough` and `stet test --thorough --scripts`, which needs Chromium. Then run `stet build` and `slow/page_times.py`.
 
 ## Where things are
-- share/ does the swapping, for both the preview and the server. Read words, names, stand_ins, swapping and glossary in that order.
-- src/ is the server. state.stet has the data and its rules, access.stet says who may see what, and privacy.stet proves what they can't learn. After changing a saved type, run `stet accept`.
+- share/ does the swapping, for both the preview and the server. Read words, signs, names, stand_ins, swapping and glossary in that order.
+- src/ is the server. state.stet has the data and its rules, room.stet limits what a customer keeps, access.stet says who may see what, and privacy.stet proves what they can't learn. After changing a saved type, run `stet accept`.
 - site/ is the page, which starts in site/src/app.stet. blocks.stet there finds a message's boxes.
 
 The page uses Stet's data_table, code_view, MultiSelect, dialog, menus, tabs, toasts and tooltips. It leaves code_view's `CodeField`, since a question is mostly prose and that doesn't wrap lines. The preview isn't a code_view or a diff_view, since it has to mark single words and show nothing but what engineers get. The two columns aren't panes, since they stack on a phone and scroll with the page. There are too few commands to need shortcuts.

@@ -224,7 +224,7 @@ test "what engineers get is the same, whatever a name is" (
   expect seen[0] == seen[1]
 }
 
-// See the open question in NOTES.md.
+// README.md gives this among the limits.
 test "a listed name that looks like a stand-in is never made one, even if it isn't used" {
   expect hide_question(tables(["patients", "table_1"]), "", "patients").body == "table_2"
 }
