@@ -3,6 +3,7 @@
 import unicode
 import ./words { Run }
 
+// The name in a text, with the signs that it keeps. It's empty if the text has no word.
 pub fn trim(text: Str) -> Text {
   (start, end) = bounds(text) else return ""
   text[start..end]

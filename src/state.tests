@@ -149,6 +149,13 @@ test "$$ ends a word in every new text" {
   expect not may_open("ann", Ticket { ..ticket_of("ann"), subject_dollars: :continue_words })
 }
 
+test "an older subject keeps its rule for $$" {
+  var before = sample_state()
+  before.tickets.put("open", Ticket { ..ticket_of("ann"), subject_dollars: :continue_words })
+  expect broken_in(before, "ann", db => db.tickets.put("open", ticket_of("ann")))
+    == "what was sent is never edited, and only goes with its ticket"
+}
+
 test "a closed ticket stays closed, and takes no messages" {
   expect not is_allowed(each("ann", "eve"), db => db.tickets.put("closed", ticket_of("ann")))
   expect not may_post("ann", "closed", message_from("ann", :customer))
