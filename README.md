@@ -45,7 +45,7 @@ Who can learn what, in src/privacy.stet:
 - No call about tickets by an engineer or an admin depends on any ticket's private names.
 - No call about tickets by a customer depends on notes, or on another's ticket. The exception is that a new ticket is refused if its random id is taken.
 - Those cover the reply, any refusal, and what the call saves in the desk's other rows. They're about the exports that are listed in that file, and trust the server to pass each the real caller. They leave out accounts, people, the list of colleagues, mail, the store's own checks, which include a customer's room, and how long a call takes. They take the swapped text as it is, though its numbers can give the hint that's under Limits.
-- Only one function reads a saved list of names for a caller. It only gives it to its owner, and never to an engineer or an admin.
+- Only one function reads a saved list of names for a caller. It only gives it to its owner, and never to an engineer or an admin. An index also adds up their size, for the customer's room.
 
 Showing a message:
 - When a message is split into prose and boxes, every line comes out once and in order, apart from fences and blank lines.
