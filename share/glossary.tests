@@ -168,7 +168,8 @@ test "no listed name of any length is left whole, and nothing else is replaced" 
   set_time_limit(2m)
   (private, body) = (names_from(listed), text_from(picks))
   asked = hide_question(private, "", body)
-  expect private.all(name => not stands_whole(asked.body, name.text))
+  distinct = Set.of(private.map(name => Text(name.text))).keys()
+  expect distinct.all(name => not stands_whole(asked.body, name))
   for stand_in, real in asked.glossary.swaps {
     expect private.any(name => words.key(name.text) == words.key(real))
     expect stands_whole(body, real) and stands_whole(asked.body, stand_in)
