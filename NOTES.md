@@ -1,8 +1,7 @@
 # Notes
 
 ## Open questions
-- **Should `Margin (%)` keep its signs?** It's listed as `Margin`, since that bracket's partner isn't between its words, and keeping just the `%` would leave half a pair. `Order (#)` is likewise `Order`, which also replaces the ORDER of ORDER BY. The alternative is to count a `#` or `%` as a word here.
-- **Should a dot inside brackets or quotes separate names?** In Tables and Columns it does, so `Amount (incl. VAT)` is listed as `Amount (incl` and `VAT`, and its last bracket stays outside their stand-ins. In Other names it's listed whole.
+- **Should a dump's `ADD ssn text`, with no COLUMN, give a column?** That's how SQL Server adds one. It gives nothing, since only what follows ADD COLUMN was asked for.
 
 ## Rules that always hold
 Who may do what:
@@ -22,6 +21,13 @@ Private names:
 - Engineers get exactly what the customer previewed.
 - A stand-in keeps its meaning, and a listed name stays listed, until the ticket is closed.
 
+Saved names:
+- Nobody but its customer learns anything of a saved list, and they lose sight of it while they're staff.
+- Staff get exactly what they'd get if the saved names that were replaced had been listed by hand, and no others saved.
+- A saved name is replaced wherever it stands whole, in every subject and message that its customer sends.
+- Saving or removing a name changes no ticket, and nothing that's done to a ticket changes the saved list.
+- A dump is never sent to the server.
+
 Tickets:
 - Customers never see internal notes, and can't tell that there are any.
 - Nobody writes in someone else's name.
@@ -29,7 +35,7 @@ Tickets:
 - A ticket stays its customer's.
 - A closed ticket stays closed, and takes no more messages.
 - Nobody answers or closes a ticket over a message that they haven't been shown.
-- No question or follow-up takes a customer over their limits, even when two are sent at once.
+- No question, follow-up or addition to the saved list takes a customer over their limits, even when two are sent at once.
 
 Showing a message:
 - Copy gives exactly the lines that its box shows, with the names that the reader sees there.
@@ -46,7 +52,7 @@ Names and stand-ins:
 - A name that's listed late isn't taken out of earlier messages, since that would show engineers which word is on the list. The customer is told that it has already been sent, and can delete the ticket.
 - A name matches in any capitals, and wherever it stands, even in prose, in a string or as a keyword. So ß counts as ss, and ı and İ as i. Other accents have to match.
 - A name may have several words, such as `Order Details` or a host. Of names that overlap, the first wins, and then the longest. It's swapped back without adding quotes.
-- In the Tables and Columns fields, `schema.table` lists each part.
+- In the Tables and Columns fields, `schema.table` lists each part. A dot between a pair of round brackets separates nothing.
 - A listed name keeps a `#` or `%` that ends it, and a round or square bracket at either end whose partner lies between its words. Other signs around it are dropped, and so is a `#` or `%` that lies beyond half of a dropped pair, as in `Margin (%)`.
 - The signs that a name keeps are part of it, and have to be in the text. Where its words appear otherwise, they stay, and the preview warns of them. A name that's already saved stays as it was listed.
 - Names that touch, as in `Order #(net) total`, share one stand-in, `name_N`, since two in a row would be one word.
@@ -57,6 +63,26 @@ Names and stand-ins:
 - The preview is made in the browser, and Enter in a field never sends a question or a follow-up. What a customer has typed isn't kept on their device, so the page asks before they leave. It asks an engineer if the tab that isn't showing has a draft.
 - Engineers see a customer's own name and email address.
 
+The saved list:
+- Each customer has one, of up to 10,000 names. They add names as on a ticket, or save all of a ticket's with one button, and can search them and remove one or all.
+- A name that's already saved, in any capitals, keeps its kind and its spelling. An addition that would pass 10,000 names or the customer's bytes is refused whole.
+- An older ticket's names are saved as if they had just been typed, and one that can no longer be a name is left out.
+- Removing all is refused if the list has more or fewer names than the customer was shown.
+- Saved names are hidden as if they were listed, on older tickets too, and a ticket's own kind for a name wins. Each one that's replaced joins the ticket's list, within its 500, and stays there if it's removed from the saved list. One that isn't replaced doesn't join, and makes no number be skipped.
+- Using a saved name that an earlier message has in full counts as listing it late.
+- The forms say how many names are saved, and how many of them the text adds to the ticket's list.
+- A change to the list elsewhere only stops a text from being sent if it would then differ from its preview. The typing stays, and the preview catches up.
+- The preview warns of a saved name inside a longer word only where it's set off, as `age` is in `max_age` and `maxAge` but not in `average`. A name of several words counts if they're all there in a row, as in `PK_Order_Details` or `old_Order Details`. Once a name is on the ticket's list, the rule for listed names applies too.
+
+Reading a dump, of up to 1,000,000 characters:
+- Comments, strings and dollar-quoted bodies are skipped. A statement ends at a semicolon or at a line of just GO. Keywords match in any capitals, and extras such as OR REPLACE and IF NOT EXISTS are passed over. README.md gives what isn't read.
+- Tables are what CREATE TABLE or CREATE VIEW makes.
+- Columns are what follows ADD COLUMN, and the first name of each item in a CREATE TABLE's brackets, unless that's an unquoted CONSTRAINT, PRIMARY, FOREIGN, UNIQUE, CHECK, EXCLUDE, FULLTEXT, LIKE, KEY or INDEX.
+- Other names are one after CONSTRAINT, or after KEY or INDEX in an item that begins with one of those words; a created index, sequence, schema, type, function, procedure or trigger; and the qualifiers of any name found.
+- A name in double quotes, backticks or square brackets is one name, trimmed like a typed one. A repeat keeps its first kind.
+- A quote or a comment that never closes is reported with the line that it opens on, and nothing is found.
+- The customer reviews the names that aren't saved yet, and only those that are ticked are saved. SQL's own words, `public` and `dbo` start unticked. What can't be a name is shown, and can't be ticked.
+
 Tickets:
 - A follow-up puts a ticket in "Needs a reply", and a reply in "Waiting on customer". The queue has the most urgent first, and then the longest waiting. Adding to an unanswered question doesn't lose its place.
 - Any engineer may reply to, reassign or close any ticket. The first to reply gets a ticket that has nobody.
@@ -65,9 +91,9 @@ Tickets:
 - If a ticket's texts come to over 40 KB, each message is only drawn while it's near the screen.
 - A closed ticket still takes notes. Deleting a ticket deletes its notes.
 - A subject has up to 150 characters, a message 20,000, and a name 128 and 10 words. A symbol that can be typed in two parts, such as ≠, counts as a word. A ticket has up to 500 names and 1,000 stand-ins, and takes no follow-up after 200 messages. A customer may have 50 open.
-- A customer may keep 1,000 tickets, open or closed, and 50,000,000 bytes in all. What counts is the UTF-8 size of their subjects, questions and follow-ups as engineers get them, and of the listed names and replaced spellings that they haven't erased. Replies and notes never count, and staff are shown nothing of the total.
+- A customer may keep 1,000 tickets, open or closed, and 50,000,000 bytes in all. What counts is the UTF-8 size of their subjects, questions and follow-ups as engineers get them, of the listed names and replaced spellings that they haven't erased, and of their saved names. Replies and notes never count, and staff are shown nothing of the total.
 - A question or a follow-up that would go over is refused, with a message that says to delete an old ticket. Nothing of it is saved, and the typing stays on the page.
-- A customer who's at or over a limit can still read, close, erase, delete and be answered. Having too many tickets doesn't stop a follow-up whose bytes fit.
+- A customer who's at or over a limit can still read, close, erase, delete, remove saved names and be answered. Having too many tickets doesn't stop a follow-up whose bytes fit.
 
 Code in a question, follow-up, reply or note, whenever it was sent:
 - A fence is a line of three backticks, alone or followed by any one word with no backtick in it. Text is a box to copy from one fence to the next, or else to the end of the message.
