@@ -15,6 +15,7 @@ Each query in a message gets a box with a Copy button. Lines between ``` fences 
 - A colon at the end of a trailing `--` comment ends a paragraph, so `EXPLAIN -- just the plan:` above a DELETE needs fences, or Copy gives only the DELETE.
 - Numbers aren't random, and skip a listed name that looks like a stand-in, so an engineer who sees no `column_1` may guess that it's listed.
 - Neither a change of script nor a tag such as `$body$` ends a word, so the name in `patientsが遅い` or `patients$body$` stays, with a warning.
+- `Margin (%)` is listed as `Margin`, since that bracket's partner isn't between its words. `Order (#)` is likewise `Order`, which also replaces the ORDER of ORDER BY.
 - Anyone may join, and calls aren't limited by rate, so staff have to disable an account that abuses the desk.
 
 ## What's proved

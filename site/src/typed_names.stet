@@ -17,7 +17,7 @@ pub fn TypedName.of(name: PrivateName) -> TypedName {
 // Quotes and brackets around a name aren't part of it. A table or a column may be qualified, as in
 // billing.invoices, and each part is then listed by itself, since a query may use it alone.
 pub fn read(text: Str, kind: Kind) -> List<TypedName> {
-  parts: List<Str> = if kind is :other { [text] } else { text.split('.').list() }
+  parts: List<Str> = if kind is :other { [text] } else { split_at_dots(text) }
   found = parts.map(signs.trim).filter(part => not part.is_empty())
   if found.is_empty() { return [TypedName { text, kind }] }
 
@@ -28,6 +28,24 @@ pub fn read(text: Str, kind: Kind) -> List<TypedName> {
   }
 
   typed
+}
+
+// A dot between round brackets is part of a name, as in Amount (incl. VAT).
+fn split_at_dots(text: Str) -> List<Str> {
+  var dots = List<Size>(), dots_before_bracket = List<Size>()
+  for at, byte in text.bytes {
+    if byte == '.' { dots.push(at) }
+    if byte == '(' { dots_before_bracket.push(dots.size) }
+    if byte == ')' and dots_before_bracket.pop() is some(count) { dots.truncate(count) }
+  }
+
+  var parts = List<Str>(), start = 0
+  for end in dots + [text.size] {
+    parts.push(text[start..end])
+    start = end + 1
+  }
+
+  parts
 }
 
 // In schema.table.column, each part is one kind up from the next.

@@ -8,6 +8,21 @@ expect shown("\"billing\".\"orders\"", :of_table) == ["name billing", "table ord
 expect shown("billing.orders.total", :of_column) == ["name billing", "table orders", "column total"]
 expect shown("db1.example.com.", :other) == ["name db1.example.com"]
 
+test "a dot between round brackets doesn't separate names" {
+  expect shown("Amount (incl. VAT)", :of_column) == ["column Amount (incl. VAT)"]
+  expect shown("patients.dob", :of_column) == ["table patients", "column dob"]
+  expect shown("sales.Q1 (a. (b.c) d.e).net (v1.2)", :of_column)
+    == ["name sales", "table Q1 (a. (b.c) d.e)", "column net (v1.2)"]
+  expect shown("sales.Totals (incl. VAT)", :of_table) == ["name sales", "table Totals (incl. VAT)"]
+}
+
+test "but one after half of a pair does, and so does one between square brackets" {
+  expect shown(each("a (b.c", "a (b.c]"), :of_column) == ["table a (b", "column c"]
+  expect shown(each("a).(b", "[a.b]"), :of_column) == ["table a", "column b"]
+}
+
+expect shown("Margin (%)", :of_column) == ["column Margin"]
+
 test "what can't be a name is kept, so that the customer is told" {
   typed = read("orders", :of_table) + read(each("--", "x".repeat(129)[..]), :of_column)
   expect usable(typed).size == 1 and problem(typed) is not none and problem(typed[..1]) is none
