@@ -5,6 +5,7 @@ import server/backend { Staff, User }
 import server/members { Member }
 import server/private_rows { Private }
 import ../share/glossary { Glossary }
+import ../share/names { PrivateName }
 import ../share/terms { Status, Tray }
 import ./roles { Role }
 import ./state { Note, State, Ticket }
@@ -16,6 +17,10 @@ fn is_customer(user: User) -> Bool { user.role < Role.engineer.rank() }
 
 pub fn check_may_open(user: User) {
   if not is_customer(user) { fail calls.forbidden("Only customers can open tickets.") }
+}
+
+pub fn check_may_save_names(user: User) {
+  if not is_customer(user) { fail calls.forbidden("Only customers can save names.") }
 }
 
 // Each is paired with its id.
@@ -57,6 +62,16 @@ pub fn own_glossary(db: State, user: User, id: Str) -> Glossary? {
   if not is_customer(user) { return none }
   stored = try db.glossaries.get(id)
   stored.read(private_rows.read_as(user.id))
+}
+
+// The only way to a customer's saved names.
+pub fn own_saved_names(db: State, user: User) -> List<PrivateName> {
+  claim if not result.is_empty() { db.saved_lists.row(user.id)?.owner == user.id }
+  claim if roles.with_rank(user.role) is :engineer | :admin { result.is_empty() }
+
+  if not is_customer(user) { return [] }
+  stored = db.saved_lists.get(user.id) else return []
+  stored.read(private_rows.read_as(user.id))?.names else []
 }
 
 // ## Engineers and admins

@@ -13,6 +13,7 @@ import ./notes
 import ./opening { ask_about_patients, asking }
 import ./people { invited }
 import ./queue
+import ./saved_names
 import ./tickets
 import ./reset
 
@@ -77,6 +78,7 @@ test "a customer can't tell that another has a ticket" with scenarios {
       _ = outsider.post_call(opening)
       _ = outsider.post_call(Server.follow_ups.send(id, [], "patients", "table_1"))
       _ = outsider.post_call(Server.reset.set_password(id, "a-password"))
+      _ = outsider.post_call(Server.saved_names.remove_all(Seen.of(0)))
     }
   })
 }
@@ -94,6 +96,29 @@ test "only staff can tell what a member's email address is" with scenarios {
 
     _ = ask_about_patients(bo)
     _ = anonymous().post_call(asking([], "Slow", "Hello"))
+    for outsider in [copy bo, anonymous()] {
+      _ = outsider.post_call(Server.saved_names.remove_all(Seen.of(0)))
+    }
+  })
+}
+
+test "nobody else can tell what a customer has saved" with scenarios {
+  set_time_limit(5m)
+  two_worlds.run(play, worlds => {
+    (ann, bo, eve, admin) = (joined("ann"), invited("bo").0, engineer("eve"), signed_in("admin"))
+    _ = worlds.secretly(owner: ann, outsiders: [bo, eve, admin, anonymous()], () => {
+      ann.post_call(Server.saved_names.add(tables(["wards", "table_1", "column_1", "slow table"])))
+    })
+
+    id = ask_about_patients(ann)
+    eve.send(replying(eve, id, "Is it wards?"))
+    ann.send(following_up(ann, id, "No, visits."))
+    for outsider in [copy bo, copy eve, copy admin, anonymous()] {
+      _ = outsider.post_call(asking([], "wards", "wards"))
+      _ = outsider.post_call(Server.follow_ups.send(id, [], "wards", "table_3"))
+      _ = outsider.post_call(Server.saved_names.remove_all(Seen.of(0)))
+      _ = outsider.post_call(Server.saved_names.add(tables(["wards"])))
+    }
   })
 }
 
@@ -131,6 +156,10 @@ fn set_up_users(name: Str) -> Customer {
   closed = user.send(asking(listed, "Solved for {name}", "{name} had {name}_table"))
   user.send(Server.ending.close(closed, Seen.of(1)))
   user.send(Server.ending.erase_names(closed))
+  _ = user.send(Server.saved_names.add(tables(["{name}_dropped"])))
+  user.send(Server.saved_names.remove_all(Seen.of(1)))
+  _ = user.send(Server.saved_names.add(listed + tables(["{name}_saved"])))
+  user.send(Server.saved_names.remove("{name}_table"))
   Customer {
     people: [user],
     staff: [copy admin, copy clerk],  // They may see every user's data.

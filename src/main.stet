@@ -19,7 +19,12 @@ import ./routes
 import ./state { database }
 
 // Nothing else can look inside a saved list of private names, or a note.
-claim never uses private_rows.read_as except [access.own_glossary, access.notes, state.State.rules]
+claim never uses private_rows.read_as except [
+  access.own_glossary,
+  access.own_saved_names,
+  access.notes,
+  state.State.rules,
+]
 
 fn main() {
   system.private_file_modes()  // so that this machine's other users can't read what it saves

@@ -22,4 +22,5 @@ fn bytes_of(db: State, customer_id: Str) -> Int {
   Int(db.tickets.sum_by(it => it.customer, customer_id))
     + db.messages.sum_by(it => it.customer, customer_id)
     + db.glossaries.sum_by(it => it.customer, customer_id)
+    + db.saved_lists.sum_by(it => it.customer, customer_id)
 }

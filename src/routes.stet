@@ -13,6 +13,7 @@ import ./people
 import ./queue
 import ./reply_mail
 import ./reset
+import ./saved_names
 import ./state { database }
 import ./tickets
 
@@ -35,6 +36,9 @@ pub fn add(edit router: backend.Router) {
   people.add_routes(edit router)
   queue.add_routes(edit router)
   reset.add_routes(edit router)
+
+  // 10,000 of the longest names come to 5.5 MB.
+  router.with(http.Options { max_body: 6 << 20 }, group => saved_names.add_routes(edit group))
   tickets.add_routes(edit router)
   backend.add_sign_out(edit router, database)
   router.background(() => account_mail.send_codes(database))

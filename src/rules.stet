@@ -76,6 +76,12 @@ pub fn changes_own_glossaries(before: State, after: State, user_id: Str) -> Bool
   })
 }
 
+pub fn changes_own_saved_list(before: State, after: State, user_id: Str, is_staff: Bool) -> Bool {
+  after.saved_lists.all_changes(before.saved_lists, (customer_id, _, row) => {
+    not is_staff and customer_id == user_id and (row is none or row?.owner == user_id)
+  })
+}
+
 pub fn lists_agree(after: State, id: Str, reader: Reader) -> Bool {
   after.tickets.get(id) is some(ticket)
     and after.glossaries.get(id) is some(stored)

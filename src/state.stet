@@ -5,6 +5,7 @@ import server/private_rows { Private }
 import server/saved_state
 import server/store
 import ../share/glossary { Glossary }
+import ../share/names { PrivateName }
 import ../share/terms { Side, Status, Topic, Urgency }
 import ../share/words { Dollars }
 import ./roles { Role }
@@ -45,6 +46,10 @@ pub data Note { author_id: Text, body: Text, written_at: Moment, messages_before
 // Notes belong to all the staff together. This is no member's id.
 pub const notes_owner = "support"
 
+// The names that are hidden on all of a customer's tickets. They're one row, since a key for each
+// name could be read by any code.
+pub data SavedList { names: List<PrivateName> }
+
 // Each table's `customer` index adds up the bytes that count toward that customer's room.
 pub data TicketIndexes {
   customer: store.Index<Text>,
@@ -76,6 +81,15 @@ pub GlossaryIndexes is store.Indexes<Text, Private<Glossary>> {
   }
 }
 
+pub data SavedListIndexes { customer: store.Index<Text> }
+
+pub SavedListIndexes is store.Indexes<Text, Private<SavedList>> {
+  fn add_keys(edit self, _id: Text, stored: Private<SavedList>) {
+    size = stored.read_for_index(@customer).names.sum(name => name.text.size)
+    @customer.add_amount(stored.owner, size)
+  }
+}
+
 pub type State {
   // By user id. Show these to others, and not email addresses.
   pub names: store.Table<Text, UserName> = store.Table(),
@@ -86,8 +100,12 @@ pub type State {
 
   pub notes: store.Table<(Text, Int), Private<Note>> = store.Table(),  // keyed in the same way
 
-  // By ticket id. This is the only table that has private names, and each row is its customer's.
+  // Only these two tables have private names, and each row is its customer's. This is by ticket id.
   pub glossaries: store.Table<Text, Private<Glossary>, store.InMemory, GlossaryIndexes> =
+    store.Table(),
+
+  // By customer id.
+  pub saved_lists: store.Table<Text, Private<SavedList>, store.InMemory, SavedListIndexes> =
     store.Table(),
 }
 
@@ -115,7 +133,7 @@ pub State is saved_state.Stored {
   // nothing is saved. `stet prove` shows that no mutation breaks one that has a `proved require`.
   fn rules(before: State, after: State, edit tx: saved_state.Tx) {
     // A new table won't compile until it's listed here.
-    State { names, tickets, messages, notes: _, glossaries } = after
+    State { names, tickets, messages, notes: _, glossaries, saved_lists: _ } = after
     is_staff = tx.role >= Role.engineer.rank()
 
     only_own_name = names.all_changes(before.names, (member_id, _, _) => member_id == tx.user_id)
@@ -160,7 +178,7 @@ pub State is saved_state.Stored {
     kept_closed = tx.keeps_rule("a closed ticket stays closed, and takes no messages", stays_closed)
     proved require kept_closed
 
-    // No mutation tests these first, so this is where a question or a follow-up is refused.
+    // No mutation tests these first, so this is where a text or a name that has no room is refused.
     tx.guard_rule(
       "no change takes a customer over their number of tickets",
       room.allows_tickets(before, after, tx.user_id),
@@ -175,6 +193,9 @@ pub State is saved_state.Stored {
 
     own_glossaries = rules.changes_own_glossaries(before, after, tx.user_id)
     tx.guard_rule("only its customer changes a list of private names", own_glossaries)
+
+    own_saved_list = rules.changes_own_saved_list(before, after, tx.user_id, is_staff)
+    tx.guard_rule("only its customer changes a saved list", own_saved_list)
 
     // This looks inside private rows, so it isn't a function that a query could call.
     same_substitutions = glossaries.all_changes(before.glossaries, (id, old_row, new_row) => {

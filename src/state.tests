@@ -171,6 +171,24 @@ test "only its customer changes a list of private names" {
   )
 }
 
+fn saved_list_of(owner: Str) -> Private<SavedList> {
+  Private(owner, SavedList { names: tables(["größe", "dob"]) })
+}
+
+test "only its customer changes a saved list" {
+  expect is_allowed("ann", db => db.saved_lists.put("ann", saved_list_of("ann")))
+  for (user_id, key, owner) in [
+    ("bo", "ann", "ann"), ("bo", "ann", "bo"), ("bo", "bo", "ann"), ("eve", "eve", "eve"),
+  ] {
+    expect broken_rule(user_id, db => db.saved_lists.put(key, saved_list_of(owner)))
+      == "only its customer changes a saved list"
+  }
+
+  var before = sample_state()
+  before.saved_lists.put("ann", saved_list_of("ann"))
+  expect broken_in(before, each("bo", "eve"), db => db.saved_lists.remove("ann")) is not none
+}
+
 test "the substitutions stay the same until the ticket is closed" {
   var grown = Glossary { names: tables(["patients", "visits"]) }
   grown.swaps["table_1"] = "patients"
@@ -301,6 +319,20 @@ test "a ticket is refused just when it's one too many, or its subject and names 
         db.glossaries.put("new", glossary_of(user_id, "patients"))
       })
     }
+  }
+}
+
+test "saved names count toward their own customer's bytes, and can always be removed" {
+  for spare in [9, 10] {
+    var db = nearly_full(spare)
+    db.saved_lists.put("bo", saved_list_of("bo"))
+    expect broken_in(db, "ann", it => it.saved_lists.put("ann", saved_list_of("ann")))
+      == if spare < "größedob".size { some(over_bytes) } else { none }
+
+    db.saved_lists.put("ann", saved_list_of("ann"))
+    message = Message { ..message_from("ann", :customer), body: "x" }
+    expect broken_in(db, "ann", it => it.messages.put(("open", 1), message)) == over_bytes
+    expect broken_in(db, "ann", it => it.saved_lists.remove("ann")) is none
   }
 }
 

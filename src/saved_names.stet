@@ -1,0 +1,42 @@
+// How a customer keeps their list of saved names.
+import calls { Seen }
+import server/backend { User }
+import server/private_rows { Private }
+import ../share/limits { NamesToSave }
+import ../share/names { PrivateName }
+import ./access
+import ./state { SavedList, State }
+
+// It's empty for staff, since a refusal would take the place of a question that's being written.
+export query list(user: User, db: State) -> List<PrivateName> { access.own_saved_names(db, user) }
+
+// Returns how many of them weren't saved yet.
+export mutation add(user: User, edit db: State, added: NamesToSave) -> Int {
+  access.check_may_save_names(user)
+  saved = access.own_saved_names(db, user)
+  fresh = names.not_yet_in(saved, added)
+  if saved.size + fresh.size > limits.max_saved_names {
+    fail calls.invalid(limits.too_many_saved_names)
+  }
+
+  db.saved_lists.put(user.id, Private(user.id, SavedList { names: saved + fresh }))
+  fresh.size
+}
+
+// `text` is spelled as it is on the list.
+export mutation remove(user: User, edit db: State, text: Text) {
+  access.check_may_save_names(user)
+  kept = access.own_saved_names(db, user).filter(name => name.text != text)
+  db.saved_lists.put(user.id, Private(user.id, SavedList { names: kept }))
+}
+
+// `seen` is how many names they were shown.
+export mutation remove_all(user: User, edit db: State, seen: Seen<Int>) {
+  access.check_may_save_names(user)
+  seen.check_unchanged(
+    access.own_saved_names(db, user).size,
+    message: "Your saved names have changed. Look at them, and then try again.",
+  )
+
+  db.saved_lists.remove(user.id)
+}
