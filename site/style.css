@@ -31,7 +31,7 @@ mark {
 mark.is-table { background: var(--tint-1); color: var(--ink-1) }
 mark.is-column { background: var(--tint-3); color: var(--ink-3) }
 mark.is-other { background: var(--tint-5); color: var(--ink-5) }
-.glossary code { padding: 0; background: none; white-space: normal; overflow-wrap: anywhere }
+:is(.glossary, .saved-names) code { padding: 0; background: none; white-space: normal; overflow-wrap: anywhere }
 
 /* A ticket */
 h1 { overflow-wrap: anywhere; line-height: 1.35 }
@@ -228,6 +228,10 @@ button.word {
 p.alert { max-width: none; margin: 0; overflow-wrap: anywhere }
 .inserts { --gap: 0.4rem; max-height: 6.5rem; overflow-y: auto }
 .inserts .plain { width: auto }
+
+/* Saved names */
+form.panel { max-width: none }
+.saved-names h2 { margin: 0; font-size: 1rem }
 
 /* Lists of tickets */
 .count {

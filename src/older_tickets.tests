@@ -8,6 +8,7 @@ import ./desk { replying }
 import ./follow_ups { following_up }
 import ./main { play }
 import ./reset
+import ./saved_names { saved_by }
 import ./tickets
 
 with scenarios, test_tabs
@@ -97,5 +98,15 @@ test "older names stay as they were listed, and are still replaced" {
     tab.type("Question", "$$beds, wards$$")
     expect tab.texts(css(".sheet pre")) == ["$$table_1, table_2$$"]
     expect tab.has_text(css(".alert"), "can't be a name")
+  })
+}
+
+test "older names are saved as if they had just been typed, and the page says which can't be" {
+  play_on_older_store((ann, _) => {
+    tab = ann.open_tab("/tickets/{with_older_names}")
+    tab.click("Save these names")
+    expect saved_by(ann) == tables(["wards", "beds", "Amount (USD"])
+    expect tab.is_visible("“$$” can no longer be a name, so it wasn't saved.")
+    expect tab.is_visible("“{eleven_words}” can no longer be a name, so it wasn't saved.")
   })
 }

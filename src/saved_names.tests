@@ -1,11 +1,14 @@
 import tasks
-import server/scenarios { TestClient, anonymous, kill, set_disk_fault, start }
+import test_tabs { BrowserTab, css }
+import server/scenarios { TestClient, anonymous, becomes_true, kill, set_disk_fault, start }
 import ../share/names { columns, tables }
 import ./account { joined, signed_in }
+import ./ending
 import ./main { play }
+import ./opening { ask_about_patients, list_names }
 import ./people { invited }
 
-with scenarios
+with scenarios, test_tabs
 
 pub fn save(customer: TestClient, added: [PrivateName]) {
   _ = customer.send(Server.saved_names.add(added))
@@ -90,5 +93,80 @@ test "a customer who is made an engineer loses sight of their list, and can't ch
 
     admin.send(Server.people.set_role(ann_id, :customer))
     expect saved_by(ann) == tables(["patients"])
+  })
+}
+
+// ## Through the page
+
+fn rows_in(tab: BrowserTab) -> List<Text> { tab.texts(css(".saved-names td:not(:last-child)")) }
+
+test "a customer adds names as on a ticket, searches them, and removes one and then all" {
+  play(() => {
+    ann = joined("ann")
+    tab = ann.open_tab("/")
+    tab.click("Saved names")
+    expect tab.is_visible("You've saved no names.") and not tab.is_visible("Remove all")
+    list_names(tab, "Columns", "Amount (incl. VAT), patients.dob")
+    tab.click("Save names")
+    expect tab.is_visible("Saved 3 new names.") and tab.count(css(".chip")) == 0
+    list_names(tab, "Other names", "DOB, clinic")
+    tab.click("Save names")
+    expect tab.is_visible("Saved 1 new name.") and tab.is_visible("4 of 10,000 names")
+    expect rows_in(tab) == [
+      "Amount (incl. VAT)", "Columns", "clinic", "Other names", "dob", "Columns", "patients",
+      "Tables",
+    ]
+
+    tab.type("Search saved names", "PAT")
+    expect becomes_true(1s, () => rows_in(tab) == ["patients", "Tables"])
+    expect tab.address() == "/names"
+    tab.click("Remove patients")
+    expect saved_by(ann).map(name => name.text) == ["Amount (incl. VAT)", "dob", "clinic"]
+    tab.click("Remove all")
+    tab.click("Remove them")
+    expect saved_by(ann).is_empty() and tab.is_visible("0 of 10,000 names")
+  })
+}
+
+test "nothing is saved while one of the typed names can't be a name, and the typing stays" {
+  play(() => {
+    ann = joined("ann")
+    tab = ann.open_tab("/names")
+    list_names(tab, "Tables", "patients, {"x".repeat(129)}")
+    tab.click("Save names")
+    expect tab.has_text(css(".form-error"), "can't be a name")
+    expect saved_by(ann).is_empty() and tab.count(css(".chip")) == 2
+    tab.click("Tickets")
+    expect tab.address() == "/names"
+  })
+}
+
+test "one button saves a ticket's names, which outlast the ticket's own, as the page says" {
+  play(() => {
+    ann = joined("ann")
+    save(ann, columns(["Visits"]))
+    id = ask_about_patients(ann)
+    ann.send(Server.ending.close(id, Seen.of(1)))
+    tab = ann.open_tab("/tickets/{id}")
+    tab.click("Save these names")
+    expect tab.is_visible("Saved 2 new names.")
+    for (button, accept) in [("Erase my names", "Erase them"), ("Delete ticket", "Delete it")] {
+      tab.click(button)
+      expect tab.has_text(css("dialog"), "Your saved names stay on their list.")
+      tab.click(accept)
+      expect saved_by(ann) == columns(["Visits"]) + tables(["patients"]) + columns(["hiv_status"])
+    }
+  })
+}
+
+test "an open list goes from the screen when its customer is made an engineer" {
+  play(() => {
+    (ann, ann_id) = invited("ann")
+    save(ann, tables(["patients"]))
+    tab = ann.open_tab("/names")
+    expect tab.is_visible("patients")
+    signed_in("admin").send(Server.people.set_role(ann_id, :engineer))
+    expect becomes_true(15s, () => tab.is_visible("Only customers have saved names."))
+    expect not tab.screen().contains("patients")
   })
 }

@@ -11,6 +11,7 @@ import ./new_ticket_screen
 import ./people_screen
 import ./queue_screen
 import ./reset_screens
+import ./saved_names_screen
 import ./welcome { Welcome }
 
 // The page's settings, which an ordinary app leaves as they are.

@@ -29,7 +29,7 @@ pub view EraseNamesButton(id: Text) {
   action erase() {
     skip if running
 
-    detail = "You'll only be able to read this ticket with stand-ins, so copy what you need first."
+    detail = "You'll only be able to read this ticket with stand-ins, so copy what you need first. Your saved names stay on their list."
     question = "Erase this ticket's private names?"
     if await dialog.confirm(question, detail: detail, accept: "Erase them", is_destructive: true) {
       await Server.ending.erase_names(id)
@@ -43,7 +43,7 @@ pub view DeleteButton(id: Text) {
   action delete() {
     skip if running
 
-    detail = "Its messages and private names go too, for you and for the engineers."
+    detail = "Its messages and private names go too, for you and for the engineers. Your saved names stay on their list."
     question = "Delete this ticket?"
     if await dialog.confirm(question, detail: detail, accept: "Delete it", is_destructive: true) {
       await Server.ending.delete(id)

@@ -42,6 +42,9 @@ pub view Shell(children: view()) in Layout {
         } else {
           <a href="/" aria-current={current_if("")}><Icon name={icons.inbox}/>"Tickets"</a>
           <a href="/new" aria-current={current_if("new")}><Icon name={icons.plus}/>"New ticket"</a>
+          <a href="/names" aria-current={current_if("names")}>
+            <Icon name={icons.bookmark}/>"Saved names"
+          </a>
         }
       </nav>
       <div class="row">

@@ -9,6 +9,7 @@ import ./glossary_table { GlossaryTable }
 import ./layout { Shell }
 import ./marked_text
 import ./message_card { Card, Thread }
+import ./saving { SaveNamesButton }
 import ./ticket_heading { TicketHeading }
 
 view MyTicket(id: Text) at "/tickets/{id}" in Shell {
@@ -58,9 +59,10 @@ view Sidebar(ticket: tickets.OwnTicket) {
         <GlossaryTable glossary={glossary}/>
         if not glossary.names.is_empty() {
           <a href="/new?like={ticket.id}">"Ask another question with these names"</a>
+          <SaveNamesButton listed={glossary.names}/>
         }
       } else {
-        <p class="muted">"You've erased them, so this ticket now has only stand-ins."</p>
+        <p class="muted">"You've erased them, so this ticket now has only stand-ins. Your saved names are as they were."</p>
       }
     </section>
     <div class="row">
