@@ -132,6 +132,30 @@ pub fn Finder.split(self, text: Str) -> List<Run> {
   merged
 }
 
+// The names that `split` picks out of a text, as they're spelled there. Those that touch are given
+// one by one.
+pub fn Finder.names_in(self, text: Str) -> List<Text> {
+  runs = words.split(text)
+  var found = List<Text>(), at = 0, gap = ""
+  while at < runs.size {
+    invariant 0 <= at and words.is_gap(gap)
+
+    end = at + @runs_in_first_name(runs[at..])
+    if @signed_name_at(runs, at, end, room: gap) is some(name) {
+      found.push(name.text)
+      (at, gap) = (name.next, name.right)
+      continue
+    }
+
+    spelling = words.join(runs[at..end])
+    if runs[at].is_word and @kind_of(spelling) is not none { found.push(spelling) }
+    gap = if runs[at].is_word { "" } else { runs[at].text }
+    at = end
+  }
+
+  found
+}
+
 // A name with its signs, and what's left of the gap on each side. `next` is the run after those.
 data Signed { left: Text, text: Text, right: Text, next: Size }
 

@@ -1,0 +1,123 @@
+// Hides a customer's saved names as if they were listed. A text is swapped with every saved name
+// that it may have, and those that weren't replaced are then taken off the ticket's list again.
+import unicode
+import ./glossary { Glossary, HiddenFollowUp, HiddenQuestion }
+import ./limits
+import ./names { Finder, PrivateName }
+import ./words
+
+// The saved names that were replaced would take the ticket's list over its limit.
+pub data TooManyNames {}
+
+// A saved name, with what a text has to have for the name to be in it. The page works that out just
+// once, so that a key costs it only a lookup or two for each name.
+pub data SavedName { name: PrivateName, clue: Clue }
+
+// A name that's just a word has its `words.key`, and any other has the `core` of each of its words.
+pub type Clue = word(Text) | cores(List<Text>)
+
+pub fn prepare(saved: [PrivateName]) -> List<SavedName> {
+  saved.map(name => SavedName { name, clue: clue_to(name.text) })
+}
+
+fn clue_to(name: Str) -> Clue {
+  if words.is_word(name) { return :word(words.key(name)) }
+  :cores(words.all_in(name).map(word => core(words.key(word))).filter(it => not it.is_empty()))
+}
+
+// A word's key without the marks that begin it, since those may belong to a symbol before it, as
+// when ≠ is typed as = and a mark.
+fn core(key: Str) -> Text {
+  unicode.split_prefix_where(key, char => unicode.mark_category(char) is not none).1
+}
+
+// The `words.key` and the `core` of every word in some texts.
+pub type Vocabulary { keys: Set<Text>, cores: Set<Text> }
+
+pub fn Vocabulary.new(texts: [Text]) -> Vocabulary {
+  var keys = Set<Text>()
+  for text in texts {
+    for run in words.split(text) {
+      if run.is_word { keys.add(words.key(run.text)) }
+    }
+  }
+
+  Vocabulary { cores: Set.of(keys.keys().map(key => core(key))), keys }
+}
+
+// It has every name that stands whole in those texts. A name that's just a word is only there if
+// they have that word, so it can't make a stand-in's number be skipped.
+pub fn Vocabulary.may_have(self, saved: [SavedName]) -> List<PrivateName> {
+  saved.filter_map(it => if @has(it.clue) { some(it.name) } else { none })
+}
+
+fn Vocabulary.has(self, clue: Clue) -> Bool {
+  match clue {
+    :word(key) => @keys.has(key)
+    :cores(cores) => cores.all(it => @cores.has(it))
+  }
+}
+
+pub fn hide_question(
+  saved: [SavedName],
+  listed: [PrivateName],
+  subject: Str,
+  body: Str,
+) -> HiddenQuestion {
+  likely = likely_in([subject, body], saved, listed)
+  hidden = glossary.hide_question(listed + likely, subject, body)
+  kept = keep_replaced(hidden.glossary, listed, likely, [hidden.subject, hidden.body])
+  HiddenQuestion { ..hidden, glossary: kept }
+}
+
+// `earlier` is as for `Glossary.hide_follow_up`.
+pub fn hide_follow_up(
+  saved: [SavedName],
+  before: Glossary,
+  added: [PrivateName],
+  body: Str,
+  earlier: [Text],
+) -> HiddenFollowUp {
+  listed = before.names + added
+  likely = likely_in([body], saved, listed)
+  hidden = before.hide_follow_up(added + likely, body, earlier)
+  HiddenFollowUp {
+    ..hidden,
+    glossary: keep_replaced(hidden.glossary, listed, likely, [hidden.body]),
+  }
+}
+
+// It leaves out a name that's listed, whose own kind wins.
+fn likely_in(texts: [Text], saved: [SavedName], listed: [PrivateName]) -> List<PrivateName> {
+  if saved.is_empty() { return [] }
+  names.not_yet_in(listed, Vocabulary(texts).may_have(saved))
+}
+
+// `wide` lists all of `listed` and `likely`, and has made the `hidden` texts.
+fn keep_replaced(
+  wide: Glossary,
+  listed: [PrivateName],
+  likely: [PrivateName],
+  hidden: [Text],
+) -> Glossary {
+  joining = if likely.is_empty() { [] } else { replaced_in(hidden, wide, likely) }
+  if not joining.is_empty() and listed.size + joining.size > limits.max_names {
+    fail TooManyNames {}
+  }
+
+  Glossary { names: listed + joining, swaps: wide.swaps }
+}
+
+fn replaced_in(hidden: [Text], wide: Glossary, likely: [PrivateName]) -> List<PrivateName> {
+  shown = Set.of(hidden.flat_map(text => words.all_in(text)))
+  var spellings = wide.swaps.filter((stand_in, _) => shown.has(stand_in)).values()
+
+  // Names that touch share a stand-in, and each of them counts.
+  if not spellings.all(spelling => words.is_word(spelling)) {
+    finder = Finder(wide.names)
+    spellings = spellings.flat_map(spelling => finder.names_in(spelling))
+  }
+
+  keys = Set.of(spellings.map(spelling => words.key(spelling)))
+  likely.filter(name => keys.has(words.key(name.text)))
+}
