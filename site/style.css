@@ -230,6 +230,7 @@ p.alert { max-width: none; margin: 0; overflow-wrap: anywhere }
 .inserts .plain { width: auto }
 
 /* Saved names */
+.saved-count { margin: 0; font-size: 0.9em }
 form.panel { max-width: none }
 .saved-names h2 { margin: 0; font-size: 1rem }
 

@@ -4,6 +4,7 @@ import server/backend { Tx, User }
 import server/private_rows { Private }
 import ../share/limits { Body, NameList }
 import ../share/names
+import ../share/saved_hiding
 import ./access
 import ./refusals
 import ./state { State }
@@ -13,7 +14,8 @@ import ./threads
 const max_messages = 200
 
 // `added` are more private names, and `previewed` is what the customer was shown that engineers
-// would get. A message that has arrived since can change which stand-ins are free.
+// would get. A message that has arrived since can change which stand-ins are free, and the saved
+// names may have changed too.
 export mutation send(
   user: User,
   edit db: State,
@@ -34,7 +36,11 @@ export mutation send(
   glossary = access.own_glossary(db, user, id) else panic("an open ticket has its names")
   fresh = names.not_yet_in(glossary.names, added)
   if glossary.names.size + fresh.size > limits.max_names { fail refusals.too_many_names() }
-  hidden = glossary.hide_follow_up(fresh, body, earlier) catch _ { fail refusals.too_many_names() }
+  saved = saved_hiding.prepare(access.own_saved_names(db, user))
+  hidden = saved_hiding.hide_follow_up(saved, glossary, fresh, body, earlier) catch _ {
+    fail refusals.too_many_names()
+  }
+
   if hidden.body != previewed { fail refusals.not_as_previewed() }
 
   ticket.stand_ins = hidden.glossary.stand_ins()

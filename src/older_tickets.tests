@@ -8,7 +8,7 @@ import ./desk { replying }
 import ./follow_ups { following_up }
 import ./main { play }
 import ./reset
-import ./saved_names { saved_by }
+import ./saved_names { save, saved_by }
 import ./tickets
 
 with scenarios, test_tabs
@@ -108,5 +108,17 @@ test "older names are saved as if they had just been typed, and the page says wh
     expect saved_by(ann) == tables(["wards", "beds", "Amount (USD"])
     expect tab.is_visible("“$$” can no longer be a name, so it wasn't saved.")
     expect tab.is_visible("“{eleven_words}” can no longer be a name, so it wasn't saved.")
+  })
+}
+
+test "a saved name is hidden on an older ticket too, and the rest reads as it did" {
+  play_on_older_store((ann, admin) => {
+    save(ann, tables(["visits"]))
+    tab = ann.open_tab("/tickets/{about_patients}")
+    before = tab.texts(css(".prose"))
+    tab.type("Follow up", "patients, $$visits$$")
+    tab.click("Send follow-up")
+    expect admin.send(Server.desk.ticket(about_patients)).entries[2].body == "table_1, $$table_2$$"
+    expect tab.texts(css(".prose")) == before + ["patients, $$visits$$"]
   })
 }

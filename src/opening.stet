@@ -4,7 +4,8 @@ import server/backend { After, Tx, User }
 import server/private_rows { Private }
 import ../share/glossary { HiddenQuestion }
 import ../share/limits { Body, NameList, Subject }
-import ../share/names
+import ../share/names { PrivateName }
+import ../share/saved_hiding
 import ../share/terms { Topic, Urgency }
 import ./access
 import ./refusals
@@ -18,46 +19,58 @@ pub data Preview { subject: Text, body: Text }
 // This keeps one customer from burying the queue.
 const max_open_tickets = 50
 
-// Returns the new ticket's id. The names are swapped here, and the preview is only compared.
+// Returns the new ticket's id.
 export mutation open(user: User, question: Question, previewed: Preview) -> After<Opening, Text> {
+  claim if succeeds {
+    result.value.question == question and result.value.previewed == previewed
+  }
+
+  access.check_may_open(user)
+  After(Opening { id: new_reference(), question, previewed })
+}
+
+pub data Opening { id: Text, question: Question, previewed: Preview }
+
+// The names are swapped here, and the preview is only compared.
+fn Opening.hide(self, saved: [PrivateName]) -> HiddenQuestion {
   // What's to be saved is what the customer previewed.
   claim if succeeds {
-    result.value.hidden.subject == previewed.subject and result.value.hidden.body == previewed.body
+    result.subject == @previewed.subject and result.body == @previewed.body
   }
 
   // It swaps back to what they wrote, and has none of the names that they listed.
   claim if succeeds {
-    result.value.hidden.glossary.stands_for(previewed.subject, question.subject, question.names)
-      and result.value.hidden.glossary.stands_for(previewed.body, question.body, question.names)
+    result.glossary.stands_for(@previewed.subject, @question.subject, @question.names)
+      and result.glossary.stands_for(@previewed.body, @question.body, @question.names)
   }
 
-  access.check_may_open(user)
-  listed = names.not_yet_in([], question.names)
-  hidden = glossary.hide_question(listed, question.subject, question.body) catch _ {
+  (listed, prepared) = (names.not_yet_in([], @question.names), saved_hiding.prepare(saved))
+  hidden = saved_hiding.hide_question(prepared, listed, @question.subject, @question.body) catch _ {
     fail refusals.too_many_names()
   }
 
-  if hidden.subject != previewed.subject or hidden.body != previewed.body {
+  if hidden.subject != @previewed.subject or hidden.body != @previewed.body {
     fail refusals.not_as_previewed()
   }
 
-  After(Opening { id: new_reference(), topic: question.topic, urgency: question.urgency, hidden })
+  hidden
 }
 
-pub data Opening { id: Text, topic: Topic, urgency: Urgency, hidden: HiddenQuestion }
-
+// This swaps as it saves, so that the saved names can't change in between.
 pub Opening is backend.Change {
   fn save(self, user: User, edit db: State, edit tx: Tx) -> Text {
     claim if succeeds {
-      db.tickets.row(result)?.subject == @hidden.subject
-        and db.messages.row((result, 0))?.body == @hidden.body
-        and db.glossaries.row(result) == Private(tx.user_id, @hidden.glossary)
+      @hide(access.own_saved_names(old db, user)) returns hidden
+        and db.tickets.row(result)?.subject == hidden.subject
+        and db.messages.row((result, 0))?.body == hidden.body
+        and db.glossaries.row(result) == Private(tx.user_id, hidden.glossary)
     }
 
     claim db.tickets.differs_only_at(old db.tickets, @id)
       and db.messages.differs_only_at(old db.messages, (@id, 0))
 
     access.check_may_open(user)  // They may have been made an engineer meanwhile.
+    hidden = @hide(access.own_saved_names(db, user))
     check_room(db, user)
     if db.tickets.has(@id) {
       fail calls.invalid("That didn't go through. Please send it again.")
@@ -65,11 +78,11 @@ pub Opening is backend.Change {
 
     db.tickets.insert(@id, Ticket {
       customer_id: tx.user_id,
-      subject: @hidden.subject,
+      subject: hidden.subject,
       subject_dollars: :end_words,
-      topic: @topic,
-      urgency: @urgency,
-      stand_ins: @hidden.glossary.stand_ins(),
+      topic: @question.topic,
+      urgency: @question.urgency,
+      stand_ins: hidden.glossary.stand_ins(),
       status_since: tx.now,
       opened_at: tx.now,
       updated_at: tx.now,
@@ -78,13 +91,13 @@ pub Opening is backend.Change {
     question = Message {
       side: :customer,
       author_id: tx.user_id,
-      body: @hidden.body,
+      body: hidden.body,
       dollars: :end_words,
       sent_at: tx.now,
     }
 
     db.messages.insert((@id, 0), question)
-    db.glossaries.insert(@id, Private(tx.user_id, @hidden.glossary))
+    db.glossaries.insert(@id, Private(tx.user_id, hidden.glossary))
     @id
   }
 }

@@ -13,8 +13,12 @@ pub fn asking(
   subject: Subject,
   body: Body,
   urgency: Urgency = :normal,
+  saved: [PrivateName] = [],
 ) -> ExportCall<Text> {
-  hidden = glossary.hide_question(listed, subject, body) catch _ { panic("too many names") }
+  hidden = saved_hiding.hide_question(saved_hiding.prepare(saved), listed, subject, body) catch _ {
+    panic("too many names")
+  }
+
   question = Question { topic: :slow_query, urgency, names: listed, subject, body }
   Server.opening.open(question, Preview { subject: hidden.subject, body: hidden.body })
 }

@@ -4,24 +4,49 @@ import icons { Icon }
 import router
 import ../../share/glossary { Glossary, HiddenFollowUp }
 import ../../share/limits { Body }
-import ../../share/names { Finder }
+import ../../share/names { Finder, PrivateName }
+import ../../share/saved_hiding { SavedName, Vocabulary }
 import ../../share/words
 import ../../src/follow_ups
 import ./hint_list { HintList }
 import ./name_fields { NameFields }
 import ./preview { Preview }
+import ./saved_count { SavedCount }
 import ./typed_names { TypedName }
 
 // `earlier` is the ticket's subject and messages, as engineers see them.
-pub view FollowUpForm(id: Text, glossary: Glossary, earlier: List<Text>, is_closed: Bool) {
+pub view FollowUpForm(
+  id: Text,
+  glossary: Glossary,
+  saved: List<PrivateName>,
+  earlier: List<Text>,
+  is_closed: Bool,
+) {
   var typed = List<TypedName>()
   var draft = ""
   var is_adding_names = false
 
   // Only which words came earlier matters, so a long ticket isn't read again at every key.
   live earlier_words = Set.of(earlier.flat_map(text => words.all_in(text))).keys()
-  live hidden = preview_of(glossary, @typed, @draft, @earlier_words)
-  live too_late = already_sent(glossary, @typed, earlier)
+  live prepared = saved_hiding.prepare(saved)
+  live usable = typed_names.usable(@typed)
+  live fresh = names.not_yet_in(glossary.names, @usable)
+  live hidden = preview_of(@prepared, glossary, @fresh, @draft, @earlier_words)
+
+  // The saved names that the draft adds to the ticket's list, which counts as listing them late.
+  live joining: List<PrivateName> = match @hidden {
+    some(hidden) => hidden.glossary.names[glossary.names.size + @fresh.size..]
+    none => []
+  }
+
+  live earlier_vocabulary = Vocabulary(@earlier_words)
+  live maybe_sent: List<PrivateName> = if @joining.is_empty() {
+    []
+  } else {
+    @earlier_vocabulary.may_have(saved_hiding.prepare(@joining))
+  }
+
+  live too_late = already_sent(glossary, @usable + @maybe_sent, earlier, @earlier_words)
 
   task guard_typing {
     run while not @draft.is_blank() or not (@typed.is_empty() or is_closed)
@@ -59,6 +84,7 @@ pub view FollowUpForm(id: Text, glossary: Glossary, earlier: List<Text>, is_clos
       </label>
     </div>
     if @is_adding_names or not @typed.is_empty() { <NameFields typed={edit @typed}/> }
+    <SavedCount count={saved.size} joining={@joining.size}/>
     if not @too_late.is_empty() {
       <p class="alert warning" role="status">
         "Engineers can already read {@too_late.join(", ")} earlier in this ticket. Only what you send from now on is hidden. To take back the rest, delete the ticket."
@@ -82,25 +108,32 @@ pub view FollowUpForm(id: Text, glossary: Glossary, earlier: List<Text>, is_clos
   </form>
 }
 
-// Returns none if it's too long, or needs too many stand-ins.
+// Returns none if it's too long, or needs too many names or stand-ins.
 fn preview_of(
+  saved: [SavedName],
   glossary: Glossary,
-  typed: [TypedName],
+  added: [PrivateName],
   body: Str,
   earlier: [Text],
 ) -> HiddenFollowUp? {
   if preview.is_too_long(body) { return none }
-  glossary.hide_follow_up(typed_names.usable(typed), body, earlier) catch _ { return none }
+  saved_hiding.hide_follow_up(saved, glossary, added, body, earlier) catch _ { return none }
 }
 
 // Those of the names being added that earlier messages have in full.
-fn already_sent(glossary: Glossary, typed: [TypedName], earlier: [Text]) -> List<Text> {
-  if typed.is_empty() { return [] }
-  finder = Finder(typed_names.usable(typed))
+fn already_sent(
+  glossary: Glossary,
+  added: [PrivateName],
+  earlier: [Text],
+  earlier_words: [Text],
+) -> List<Text> {
+  if added.is_empty() { return [] }
+  finder = Finder(added)
 
   // Looking for whole names in every message of a full ticket would take half a minute.
-  keys = typed.map(name => words.key(name.text))
-  likely = earlier.filter(text => {
+  keys = added.map(name => words.key(name.text))
+  searched = if added.all(name => words.is_word(name.text)) { earlier_words } else { earlier }
+  likely = searched.filter(text => {
     folded = words.key(text)
     keys.any(key => folded.contains(key))
   })

@@ -1,6 +1,7 @@
 // One ticket, as its customer reads it.
 import icons { Icon }
 import ../../share/glossary { Glossary }
+import ../../src/saved_names
 import ../../src/tickets
 import ./badges { StatusBadge }
 import ./ending_buttons { CloseButton, DeleteButton, EraseNamesButton }
@@ -14,6 +15,7 @@ import ./ticket_heading { TicketHeading }
 
 view MyTicket(id: Text) at "/tickets/{id}" in Shell {
   live ticket = await Server.tickets.one(id)
+  live saved = await Server.saved_names.list()
   var shows_real = true
   live glossary = @ticket.glossary else Glossary {}
   live swaps = if @shows_real and @ticket.glossary is not none {
@@ -42,6 +44,7 @@ view MyTicket(id: Text) at "/tickets/{id}" in Shell {
       <FollowUpForm
         id={id}
         glossary={@glossary}
+        saved={@saved}
         earlier={[@ticket.subject] + @ticket.entries.map(entry => entry.body)}
         is_closed={@ticket.status is :closed}
       />
@@ -62,7 +65,9 @@ view Sidebar(ticket: tickets.OwnTicket) {
           <SaveNamesButton listed={glossary.names}/>
         }
       } else {
-        <p class="muted">"You've erased them, so this ticket now has only stand-ins. Your saved names are as they were."</p>
+        <p class="muted">
+          "You've erased them, so this ticket now has only stand-ins. Your saved names are as they were."
+        </p>
       }
     </section>
     <div class="row">

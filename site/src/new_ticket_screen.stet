@@ -4,8 +4,11 @@ import icons { Icon }
 import router
 import ../../share/glossary { HiddenQuestion }
 import ../../share/limits { Body, Subject }
+import ../../share/names { PrivateName }
+import ../../share/saved_hiding { SavedName }
 import ../../share/terms { Topic, Urgency }
 import ../../src/opening { Question }
+import ../../src/saved_names
 import ../../src/tickets
 import ./example
 import ./glossary_table { GlossaryTable }
@@ -13,16 +16,26 @@ import ./hint_list { HintList }
 import ./layout { Shell }
 import ./name_fields { NameFields }
 import ./preview { Preview }
+import ./saved_count { SavedCount }
 import ./typed_names { TypedName }
 
 // `like` is an earlier ticket, whose private names this one starts with.
 view NewTicket(like: Text? = none) at "/new" in Shell {
   live earlier_names = await Server.tickets.names_from(like)
-  var first_names = @earlier_names.map(listed => listed.map(TypedName.of))
+  live saved = await Server.saved_names.list()
+  var first_names = @earlier_names.map(earlier => earlier.map(TypedName.of))
   var typed = @first_names else []
   var subject_text = ""
   var body_text = ""
-  live hidden = preview_of(@typed, @subject_text, @body_text)
+  live prepared = saved_hiding.prepare(@saved)
+  live listed = typed_names.usable(@typed)
+  live hidden = preview_of(@prepared, @listed, @subject_text, @body_text)
+  live joining = if @hidden is some(hidden) {
+    hidden.glossary.names[@listed.size..].size
+  } else {
+    0
+  }
+
   live has_typed =
     @typed != (@first_names else []) or not @subject_text.is_blank() or not @body_text.is_blank()
 
@@ -35,10 +48,11 @@ view NewTicket(like: Text? = none) at "/new" in Shell {
   action send(subject: Subject, body: Body, topic: Topic, urgency: Urgency) {
     skip if running
 
-    names = typed_names.to_send(@typed)
+    to_send = typed_names.to_send(@typed)
     shown = @hidden else fail calls.invalid(limits.too_many_names)
     previewed = opening.Preview { subject: shown.subject, body: shown.body }
-    id = await Server.opening.open(Question { topic, urgency, names, subject, body }, previewed)
+    question = Question { topic, urgency, names: to_send, subject, body }
+    id = await Server.opening.open(question, previewed)
     router.push("/tickets/{id}")
   }
 
@@ -71,6 +85,7 @@ view NewTicket(like: Text? = none) at "/new" in Shell {
         </p>
       }
       <NameFields typed={edit @typed}/>
+      <SavedCount count={@saved.size} joining={@joining}/>
       <h2 class="step">"Write your question"</h2>
       <QuestionFields subject={edit @subject_text} body={edit @body_text}/>
     </div>
@@ -94,10 +109,15 @@ view NewTicket(like: Text? = none) at "/new" in Shell {
   </form>
 }
 
-// Returns none if it's too long, or needs too many stand-ins.
-fn preview_of(typed: [TypedName], subject: Str, body: Str) -> HiddenQuestion? {
+// Returns none if it's too long, or needs too many names or stand-ins.
+fn preview_of(
+  saved: [SavedName],
+  listed: [PrivateName],
+  subject: Str,
+  body: Str,
+) -> HiddenQuestion? {
   if preview.is_too_long(body) { return none }
-  glossary.hide_question(typed_names.usable(typed), subject, body) catch _ { return none }
+  saved_hiding.hide_question(saved, listed, subject, body) catch _ { return none }
 }
 
 view QuestionFields(edit subject: Text, edit body: Text) {

@@ -86,7 +86,12 @@ view SavedTable(saved: List<PrivateName>) {
         <RemoveAllButton count={saved.size}/>
       </div>
     }
-    <data_table.Table table={@table} label="Saved names" empty="You've saved no names." cards={false}>
+    <data_table.Table
+      table={@table}
+      label="Saved names"
+      empty="You've saved no names."
+      cards={false}
+    >
       view cell(row, field) {
         match field {
           "text" => <code>{row.text}</code>
