@@ -216,6 +216,20 @@ test "saving a name changes nothing that was sent, and using it then counts as l
   })
 }
 
+test "both previews warn of a saved name that's set off inside a longer word" {
+  play(() => {
+    ann = joined("ann")
+    save(ann, clinic_names())
+    written = "The average of patients_1 and max_age"
+    tab = write_question(ann, written)
+    expect tab.texts(css(".revealing .word")) == ["patients_1", "max_age"]
+    expect tab.count(css(".others")) == 0
+    _ = send_question(tab)
+    tab.type("Follow up", written)
+    expect tab.texts(css(".revealing .word")) == ["patients_1", "max_age"]
+  })
+}
+
 test "a ticket's own kind for a saved name wins" {
   play(() => {
     ann = joined("ann")

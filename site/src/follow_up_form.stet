@@ -9,6 +9,7 @@ import ../../share/saved_hiding { SavedName, Vocabulary }
 import ../../share/words
 import ../../src/follow_ups
 import ./hint_list { HintList }
+import ./hints { SavedSecrets }
 import ./name_fields { NameFields }
 import ./preview { Preview }
 import ./saved_count { SavedCount }
@@ -29,6 +30,7 @@ pub view FollowUpForm(
   // Only which words came earlier matters, so a long ticket isn't read again at every key.
   live earlier_words = Set.of(earlier.flat_map(text => words.all_in(text))).keys()
   live prepared = saved_hiding.prepare(saved)
+  live secrets = SavedSecrets(saved)
   live usable = typed_names.usable(@typed)
   live fresh = names.not_yet_in(glossary.names, @usable)
   live hidden = preview_of(@prepared, glossary, @fresh, @draft, @earlier_words)
@@ -92,7 +94,7 @@ pub view FollowUpForm(
     }
     if @hidden is some(hidden) and not @draft.is_blank() {
       <Preview glossary={hidden.glossary} body={hidden.body}/>
-      <HintList glossary={hidden.glossary} hidden={[hidden.body]} typed={edit @typed}/>
+      <HintList glossary={hidden.glossary} saved={@secrets} hidden={[hidden.body]} typed={edit @typed}/>
     } else if @hidden is none {
       <preview.Unavailable body={@draft}/>
     }

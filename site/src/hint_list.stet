@@ -1,11 +1,11 @@
 // Offers to hide the words that hints.stet has found.
 import icons { Icon }
 import ../../share/glossary { Glossary }
-import ./hints { Hint }
+import ./hints { Hint, SavedSecrets }
 import ./typed_names { TypedName }
 
-pub view HintList(glossary: Glossary, hidden: List<Text>, edit typed: List<TypedName>) {
-  live found = hints.find(glossary, hidden)
+pub view HintList(glossary: Glossary, saved: SavedSecrets, hidden: List<Text>, edit typed: List<TypedName>) {
+  live found = hints.find(glossary, saved, hidden)
   live revealing = @found.filter(hint => hint.is_revealing)
   live others = @found.filter(hint => not hint.is_revealing)
 

@@ -8,20 +8,22 @@ import ../../share/words { Run }
 import ./blocks { Block, Role }
 import ./sql_words
 
-// A word is revealing if it gives away some or all of a name that's listed.
+// A word is revealing if it gives away some or all of a name that's listed, or all of one
+// that's saved.
 pub data Hint { key text: Text, kind: Kind, is_revealing: Bool }
 
 // `hidden` are texts as engineers would get them. Each word is given once.
-pub fn find(glossary: Glossary, hidden: [Text]) -> List<Hint> {
+pub fn find(glossary: Glossary, saved: SavedSecrets, hidden: [Text]) -> List<Hint> {
   secrets = secrets_of(glossary.names)
   var hints = Map<Text, Hint>()
   for block in hidden.flat_map(text => passages(text)) {
     runs = runs_as_read(glossary, block.text())
+    with_saved = saved.positions_in(glossary, runs)
     for at, run in runs {
       if not run.is_word or glossary.swaps.has(run.text) { continue }
       key = words.key(run.text)
       if hints.has(key) or sql_words.has(key) { continue }
-      is_revealing = secrets.are_in(with_dollars(runs, at))
+      is_revealing = with_saved.has(at) or secrets.are_in(with_dollars(runs, at))
       if is_revealing or looks_like_a_name(runs, at, block.is_code) {
         hints[key] = Hint { text: run.text, kind: likely_kind(runs, at), is_revealing }
       }
@@ -104,6 +106,74 @@ fn Secrets.are_in(self, word: Str) -> Bool {
 fn is_set_off(part: Str, word: Str) -> Bool {
   text_search.find_all(word, part)
     .any(span => not runs_on(word, span.start) and not runs_on(word, span.end))
+}
+
+// The saved names, without capitals, accents or signs. They're sorted, so that ten thousand are
+// searched nearly as quickly as ten.
+pub type SavedSecrets { sorted: List<Text> }
+
+pub fn SavedSecrets.new(saved: [PrivateName]) -> SavedSecrets {
+  var spellings = List<Text>()
+  for name in saved {
+    parts = words.all_in(visible_part(text_search.fold(name.text)))
+    spellings.push(parts.join(" "))
+
+    // Order Details can also be read in PK_Order_Details and in OrderDetailsId.
+    if parts.size > 1 { spellings.extend([parts.join("_"), parts.join("")]) }
+  }
+
+  SavedSecrets { sorted: spellings.filter(text => text.size > 1).sorted() }
+}
+
+// The positions of the runs that have some of a saved name. So many names would be in most words,
+// so each has to be set off, whatever its length.
+fn SavedSecrets.positions_in(self, glossary: Glossary, runs: [Run]) -> Set<Size> {
+  var found = Set<Size>()
+  if @sorted.is_empty() { return found }
+  parts = parts_of(glossary, runs)
+  for start, first in parts {
+    if not runs[first.position].is_word { continue }
+    var stretch = ""
+    for part in parts[start..] {
+      stretch.add(part.folded)
+      next = @sorted.get(@sorted.partition_point(secret => secret < stretch)) else break
+      if not next.starts_with(stretch) { break }
+      if next == stretch {
+        for position in first.position..=part.position { found.add(position) }
+      }
+    }
+  }
+
+  found
+}
+
+// As much of the run at `position` as lies between two places where a name would be set off.
+data Part { position: Size, folded: Text }
+
+fn parts_of(glossary: Glossary, runs: [Run]) -> List<Part> {
+  var parts = List<Part>()
+  for position, run in runs {
+    if not run.is_word or glossary.swaps.has(run.text) {
+      // No name has a line break, so none is found in a stand-in or across one.
+      parts.push(Part { position, folded: if run.is_word { "\n" } else { " " } })
+      continue
+    }
+
+    word = visible_part(with_dollars(runs, position))
+    var start = 0, end = 0
+    for char in word.chars {
+      if end > 0 and not runs_on(word, end) and unicode.mark_category(char) is none {
+        parts.push(Part { position, folded: text_search.fold(word[start..end]) })
+        start = end
+      }
+
+      end += char.utf8_size()
+    }
+
+    parts.push(Part { position, folded: text_search.fold(word[start..]) })
+  }
+
+  parts
 }
 
 // Whether there are letters on both sides of this position, and the second doesn't begin a new part

@@ -1,9 +1,10 @@
 import ../../share/names { NameText }
+import ../../share/saved_hiding
 
 fn hints_for(listed: [NameText], text: Str) -> List<Text> {
   private = listed.map(name => PrivateName { text: name, kind: :of_table })
   hidden = glossary.hide_question(private, "", text)
-  find(hidden.glossary, [hidden.body]).map(hint => {
+  find(hidden.glossary, SavedSecrets([]), [hidden.body]).map(hint => {
     if hint.is_revealing { "{hint.text}!" } else { "{hint.kind.stem} {hint.text}" }
   })
 }
@@ -40,7 +41,7 @@ test "so is a name that has something invisible inside it" {
 fn after_warnings(name: NameText, text: Str) -> Text {
   listed: List<PrivateName> = [PrivateName { text: name, kind: :of_table }]
   first = glossary.hide_question(listed, "", text)
-  warned = find(first.glossary, [first.body]).filter(hint => hint.is_revealing)
+  warned = find(first.glossary, SavedSecrets([]), [first.body]).filter(hint => hint.is_revealing)
   added =
     warned.filter_map(hint => PrivateName { text: try NameText.of(hint.text), kind: hint.kind })
   copy glossary.hide_question(listed + added, "", text).body
@@ -121,3 +122,49 @@ test "the word after a fence's backticks is sent too, so it's searched like any 
 }
 
 test "any text can be searched" (text: Text) { _ = hints_for(["a b"], text) }
+
+// ## Saved names
+
+fn warnings_with_saved(texts: [NameText], text: Str) -> List<Text> {
+  saved = texts.map(name => PrivateName { text: name, kind: :of_column })
+  hidden = saved_hiding.hide_question(saved_hiding.prepare(saved), [], "", text)
+  find(hidden.glossary, SavedSecrets(saved), [hidden.body])
+    .filter(hint => hint.is_revealing)
+    .map(hint => hint.text)
+}
+
+test "a saved name inside a longer word is only pointed out where it's set off" {
+  expect warnings_with_saved(["patients", "age"], "The average of patients_1 and max_age")
+    == ["patients_1", "max_age"]
+  expect warnings_with_saved(["age"], "maxAge, AGEGroup, age2, AVERAGE, Ages, outpatients")
+    == ["maxAge", "AGEGroup", "age2"]
+  expect warnings_with_saved(["lab", "lab_results"], "old_lab_results, label, lab_resultset")
+    == ["old_lab_results", "lab_resultset"]
+  expect warnings_with_saved(["café", "obj$"], "cafe, x_cafe\u{301}, obj$$$")
+    == ["cafe", "x_cafe\u{301}", "obj"]
+  expect warnings_with_saved(["patients"], "pa\u{ad}tients") == ["pa\u{ad}tients"]
+}
+
+test "but not in a stand-in or a word of SQL's, nor if it has one letter" {
+  expect warnings_with_saved(["dob", "column", "mem", "a"], "dob work_mem a_1").is_empty()
+}
+
+test "once a saved name is on the ticket's list, it needn't be set off" {
+  expect warnings_with_saved(["age"], "The average age") == ["average"]
+}
+
+test "a saved name of several words is pointed out where they're all there in a row" {
+  saved: [NameText] = ["Unit Price", "ssn"]
+  expect warnings_with_saved(saved, "PK_Unit_Price, UnitPriceId, old_unit\n price2")
+    == ["PK_Unit_Price", "UnitPriceId", "old_unit", "price2"]
+  expect warnings_with_saved(saved, "price, unit_id, unit prices, unit ssn price").is_empty()
+}
+
+type Picks = List<u8> where it.size <= 8
+
+test "a saved name is set off just where a listed one of two letters is" (picks: Picks) {
+  pieces: [Str] = ["id", "ID", "Id", "i", "d", "x", "X", "_", "2", "$", "é", "e\u{301}", "表", " "]
+  text = picks.map(pick => pieces[Int(pick) % pieces.size]).join("")
+  listed = hints_for(["id"], text).filter_map(hint => Text(try hint.strip_suffix("!")))
+  expect warnings_with_saved(["id"], text) == listed
+}

@@ -13,6 +13,7 @@ import ../../src/tickets
 import ./example
 import ./glossary_table { GlossaryTable }
 import ./hint_list { HintList }
+import ./hints { SavedSecrets }
 import ./layout { Shell }
 import ./name_fields { NameFields }
 import ./preview { Preview }
@@ -28,6 +29,7 @@ view NewTicket(like: Text? = none) at "/new" in Shell {
   var subject_text = ""
   var body_text = ""
   live prepared = saved_hiding.prepare(@saved)
+  live secrets = SavedSecrets(@saved)
   live listed = typed_names.usable(@typed)
   live hidden = preview_of(@prepared, @listed, @subject_text, @body_text)
   live joining = if @hidden is some(hidden) {
@@ -95,6 +97,7 @@ view NewTicket(like: Text? = none) at "/new" in Shell {
         <Preview glossary={hidden.glossary} subject={hidden.subject} body={hidden.body}/>
         <HintList
           glossary={hidden.glossary}
+          saved={@secrets}
           hidden={[hidden.subject, hidden.body]}
           typed={edit @typed}
         />
