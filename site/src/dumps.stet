@@ -1,0 +1,129 @@
+// Finds the names that a schema dump defines. It runs in the browser, so a dump is never sent.
+import ../../share/names { Kind }
+import ../../share/signs
+import ./sql_tokens { Token }
+import ./typed_names { TypedName }
+
+// They're in the dump's order, and a repeat keeps its first kind. Some may not be usable as names.
+pub fn names_in(sql: Str) -> List<TypedName> {
+  var found = List<TypedName>()
+  for tokens in sql_tokens.statements(sql) {
+    // GRANT CREATE TABLE TO ann makes nothing.
+    if tokens[0].keyword is "GRANT" | "REVOKE" | "DENY" | "SHOW" { continue }
+    var parser = Parser { tokens }
+    parser.read_statement()
+    found.extend(parser.found)
+  }
+
+  typed_names.without_repeats(found)
+}
+
+type Parser { tokens: [Token], at: Int = 0, found: List<TypedName> = [] }
+
+// A CREATE counts anywhere, since a psql command or an IF may come before it with no semicolon.
+fn Parser.read_statement(edit self) {
+  while @at < @tokens.size {
+    match @next() {
+      "CREATE" => @read_created()
+      "ADD" => if @eat("COLUMN") { @read_name(:of_column) }
+      "CONSTRAINT" => @read_constraint_name()
+      else => {}
+    }
+  }
+}
+
+// Whatever comes before the kind of thing is an extra, such as OR REPLACE or DEFINER = root.
+fn Parser.read_created(edit self) {
+  while @at < @tokens.size and not ends_extras(@peek()) {
+    keyword = @next()
+    kind = kind_made_by(keyword) else continue
+    _ = @eat("CONCURRENTLY") or (keyword == "SCHEMA" and @eat("AUTHORIZATION"))
+    if keyword == "INDEX" and @peek() == "ON" { return }
+    @read_name(kind)
+    if keyword == "TABLE" and @eat("(") { @read_items() }
+    return
+  }
+}
+
+table kind_made_by(keyword: Str) -> Kind? {
+  "TABLE" or "VIEW"                           => :of_table
+  "INDEX" or "SEQUENCE" or "SCHEMA" or "TYPE" => :other
+  "FUNCTION" or "PROCEDURE" or "PROC" or "TRIGGER" => :other
+  else                                        => none
+}
+
+// These show that something else is being made, as in CREATE PUBLICATION p FOR TABLE t.
+fn ends_extras(keyword: Str) -> Bool {
+  keyword is "(" | "AS" | "FOR" | "FROM" | "ON" | "TO" | "WITH" | "CREATE"
+    or keyword is "ACCESS" | "DATABASE" | "DOMAIN" | "EXTENSION" | "ROLE" | "USER"
+}
+
+// Reads what's in a CREATE TABLE's brackets, and the one that closes them.
+fn Parser.read_items(edit self) {
+  loop {
+    is_column = not begins_constraint(@peek())
+    if is_column { @read_name(:of_column) }
+    var depth = 0
+    loop {
+      if @at == @tokens.size { return }
+      match @next() {
+        "," if depth == 0 => break
+        ")" if depth == 0 => return
+        "(" => depth += 1
+        ")" => depth -= 1
+        "CONSTRAINT" => @read_constraint_name()
+        "USING" => _ = @eat("INDEX")  // What follows are its options, as in USING INDEX TABLESPACE.
+        "KEY" | "INDEX" if depth == 0 and not is_column => @read_index_name()
+        else => {}
+      }
+    }
+  }
+}
+
+fn begins_constraint(keyword: Str) -> Bool {
+  keyword is "CONSTRAINT" | "PRIMARY" | "FOREIGN" | "UNIQUE" | "CHECK" | "EXCLUDE" | "FULLTEXT"
+    or keyword is "LIKE" | "KEY" | "INDEX"
+}
+
+// MySQL lets the name be left out.
+fn Parser.read_constraint_name(edit self) {
+  if @peek() is not "PRIMARY" | "FOREIGN" | "UNIQUE" | "CHECK" { @read_name(:other) }
+}
+
+fn Parser.read_index_name(edit self) {
+  if @peek() is not "CLUSTERED" | "NONCLUSTERED" | "USING" { @read_name(:other) }
+}
+
+// Reads a name and its qualifiers, if one is next.
+fn Parser.read_name(edit self, kind: Kind) {
+  if @peek() == "IF" and @peek(1) is "NOT" | "EXISTS" {
+    _ = @eat("IF") and (@eat("EXISTS") or (@eat("NOT") and @eat("EXISTS")))
+  }
+
+  while @tokens.get(@at) is some(token) and token.name is some(text) {
+    @at += 1
+    is_qualifier = @peek() == "."
+    trimmed = signs.trim(text)
+    @found.push(TypedName {
+      text: if trimmed.is_empty() { text } else { trimmed },
+      kind: if is_qualifier { :other } else { kind },
+    })
+
+    if not is_qualifier { return }
+    while @eat(".") {}  // SQL Server lets a schema be left out, as in shop..orders.
+  }
+}
+
+// It's empty after the last token.
+fn Parser.peek(self, ahead: Int = 0) -> Text { @tokens.get(@at + ahead)?.keyword else "" }
+
+fn Parser.next(edit self) -> Text {
+  @at += 1
+  @tokens[@at - 1].keyword
+}
+
+fn Parser.eat(edit self, keyword: Str) -> Bool {
+  if @peek() != keyword { return false }
+  @at += 1
+  true
+}
