@@ -54,6 +54,8 @@ table Place    | screen: Str | before: Str         | field: Str    | after: Str 
   others       | "new"       | ""                  | "Other names" | ""
   subject      | "new"       | ""                  | "Subject"     | ""
   question     | "new"       | ""                  | "Question"    | ""
+  saved_names  | "names"     | ""                  | "Tables"      | ""
+  dump         | "names"     | ""                  | "Schema dump" | ""
   follow_up    | "tickets"   | ""                  | "Follow up"   | ""
   late_names   | "tickets"   | "Add private names" | "Tables"      | ""
   reply        | "queue"     | ""                  | "Your reply"  | ""
@@ -75,7 +77,12 @@ test "whatever is typed, the page asks before it's left, or has it on the way ba
   play(() => {
     ann = joined("ann")
     id = ask_about_patients(ann)
-    address: Text = if place.screen == "new" { "/new?like={id}" } else { "/{place.screen}/{id}" }
+    address: Text = match place.screen {
+      "new" => "/new?like={id}"
+      "names" => "/names"
+      else => "/{place.screen}/{id}"
+    }
+
     tab = (if place.screen == "queue" { engineer("eve") } else { copy ann }).open_tab(address)
     expect not is_asked_at_a_link(tab)
     tab.back()

@@ -98,7 +98,7 @@ test "a customer who is made an engineer loses sight of their list, and can't ch
 
 // ## Through the page
 
-fn rows_in(tab: BrowserTab) -> List<Text> { tab.texts(css(".saved-names td:not(:last-child)")) }
+fn rows_in(tab: BrowserTab) -> List<Text> { tab.texts(css(".kept td:not(:last-child)")) }
 
 test "a customer adds names as on a ticket, searches them, and removes one and then all" {
   play(() => {

@@ -16,7 +16,7 @@ import ./tickets
 
 with scenarios, test_tabs
 
-// The names that start ticked in the dump of dumps.tests.
+// The names that start ticked in the first dump of reading_dumps.tests.
 pub fn clinic_names() -> List<PrivateName> {
   others: [names.NameText] = ["clinic", "patients_pkey", "patients_dob_idx", "touch"]
   tables(["patients"])

@@ -9,6 +9,7 @@ import ../../share/limits
 import ../../share/names { Kind, PrivateName }
 import ../../src/account
 import ../../src/saved_names
+import ./dump_form { DumpForm }
 import ./layout { Shell }
 import ./name_fields { NameFields }
 import ./saving
@@ -18,9 +19,10 @@ view SavedNames() at "/names" in Shell {
   live saved = await Server.saved_names.list()
   live is_staff = await Server.account.is_staff()
   var typed = List<TypedName>()
+  var dump = ""
 
   task guard_typing {
-    run while not @typed.is_empty()
+    run while not @typed.is_empty() or not @dump.is_blank()
 
     await router.ask_before_leaving("Leave without saving these names?")
   }
@@ -54,6 +56,7 @@ view SavedNames() at "/names" in Shell {
         <NameFields typed={edit @typed}/>
         <div class="row"><button class="primary">"Save names"</button></div>
       </form>
+      <DumpForm saved={@saved} dump={edit @dump}/>
     </div>
     <SavedTable saved={@saved}/>
   </div>
@@ -78,7 +81,7 @@ view SavedTable(saved: List<PrivateName>) {
   ]
   live table = data_table.table(@rows, row => row.text, @columns, default_sort: "text")
 
-  <section class="stack saved-names">
+  <section class="stack saved-names kept">
     <h2>"{saved.size.with_commas()} of {limits.max_saved_names.with_commas()} names"</h2>
     if not saved.is_empty() {
       <div class="row">

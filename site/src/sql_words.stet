@@ -20,5 +20,22 @@ const all = Set.of(listed.words().list().map(word => Text(word)))
 // `key` is in lower case.
 pub fn has(key: Str) -> Bool { all.has(key) }
 
+// More of SQL's words, which hints needn't pass over, and the schemas that a database comes with.
+const more_listed = """
+  as asymmetric at authorization binary bit blob both by character clustered collate columns cube
+  current current_role current_schema current_time current_user cursor database datetime dbo declare
+  deferrable describe do escape exclude exec execute following fulltext go grouping hour identity if
+  in is leading localtime localtimestamp lock matched minute money natural nchar next no nvarchar of
+  on or overlaps placing preceding precision procedure public range real rename restrict return
+  returns revoke rollup schema second sequence session_user show similar some spatial symmetric
+  tables tablesample temporary tinyint to top trailing transaction trigger type unbounded unsigned
+  use user varbinary variadic varying while within without zone
+  """
+
+const more = Set.of(more_listed.words().list().map(word => Text(word)))
+
+// Whether queries would be hard to read with this word replaced. `key` is in lower case.
+pub fn would_garble(key: Str) -> Bool { all.has(key) or more.has(key) }
+
 // Postgres begins its own names so, but a customer may too.
 pub fn is_like_a_catalog(word: Str) -> Bool { word.lower_ascii().starts_with("pg_") }

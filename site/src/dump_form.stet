@@ -1,0 +1,143 @@
+// Where a customer pastes a schema dump, and reviews its names before they're saved.
+import calls
+import fields
+import extra/data_table
+import ../../share/names { Kind, PrivateName }
+import ../../share/words
+import ./dumps
+import ./saving
+import ./sql_words
+import ./typed_names { TypedName }
+
+const max_dump = 1_000_000
+
+// `fresh` are the names that aren't saved yet, and `unusable` is what can't be a name.
+data Found { fresh: List<PrivateName>, saved_count: Int, unusable: List<Text> }
+
+pub view DumpForm(saved: List<PrivateName>, edit dump: Text) {
+  var found: Found? = none
+  var readings = 0  // Each starts with its own ticks.
+
+  fn read() {
+    @found = none
+    @readings += 1
+    @found = find(@dump, saved)
+  }
+
+  <form class="panel" on.submit={read()}>
+    <h2>"Read a schema dump"</h2>
+    <p class="muted">"It's read in your browser. Only the names that you save are sent."</p>
+
+    // It has no name, so that nothing could send it with its form.
+    <textarea
+      class="writing dump"
+      aria-label="Schema dump"
+      value={edit @dump}
+      wrap="off"
+      spellcheck="false"
+      autocomplete="off"
+      placeholder="CREATE TABLE patients (…);"
+    ></textarea>
+    <div class="row"><button>"Find names"</button></div>
+  </form>
+  if @found is some(found) {
+    <Review key={@readings} found={found} on.save={(@found, @dump) = (none, "")}/>
+  }
+}
+
+fn find(dump: Str, saved: [PrivateName]) -> Found {
+  size = dump.char_count()
+  if size > max_dump {
+    fail calls.invalid(
+      "That's {size.with_commas()} characters, and up to {max_dump.with_commas()} can be read at once."
+    )
+  }
+
+  all = dumps.names_in(dump) catch unclosed {
+    fail calls.invalid(
+      "The {unclosed.opener.name} that opens on line {unclosed.line} never closes, so nothing was found."
+    )
+  }
+
+  usable = typed_names.usable(all)
+  texts = Set.of(usable.map(name => Text(name.text)))
+  fresh = names.not_yet_in(saved, usable)
+  unusable = all.map(name => name.text).filter(text => not texts.has(text))
+  Found { fresh, saved_count: usable.size - fresh.size, unusable }
+}
+
+view Review(found: Found, on.save) {
+  <section class="stack saved-names review" aria-label="Names in the dump">
+    <h2 role="status">
+      "Found {found.fresh.size.with_noun("new name", "new names")}"
+      if found.saved_count > 0 { ", and {found.saved_count.with_commas()} already saved" }
+    </h2>
+    if not found.unusable.is_empty() {
+      <div class="alert warning unusable">
+        <p>
+          "These can't be saved, since a name needs a letter or a digit, and has up to 128 characters and 10 words:"
+        </p>
+        <ul>
+          for at, text in found.unusable key at { <li>"“{text.first_chars(200)}”"</li> }
+        </ul>
+      </div>
+    }
+    if not found.fresh.is_empty() { <Ticks fresh={found.fresh} on.save={on.save()}/> }
+  </section>
+}
+
+data Row { text: Text, kind: Kind, would_garble: Bool }
+
+Row is fields.Fields
+
+fn row_of(name: PrivateName) -> Row {
+  Row { text: name.text, kind: name.kind, would_garble: sql_words.would_garble(words.key(name.text)) }
+}
+
+// The ticks aren't the table's own selection, since a search drops the rows that it hides from that.
+view Ticks(fresh: List<PrivateName>, on.save) {
+  var ticked = Set.of(fresh.map(row_of).filter(row => not row.would_garble).map(row => row.text))
+  live rows = fresh.map(row_of)
+  live columns = [
+    data_table.column("text", "Name", cell_class: "wrap"),
+    data_table.column("kind", "Kind", searchable: false),
+  ]
+  live table = data_table.table(@rows, row => row.text, @columns)
+
+  fn tick(text: Str, is_ticked: Bool) {
+    if is_ticked { @ticked.add(text) } else { _ = @ticked.swap_remove(text) }
+  }
+
+  fn save_ticked() {
+    await saving.save(fresh.filter(name => @ticked.has(name.text)))
+    await on.save()
+  }
+
+  <data_table.Search table={@table} label="Search new names" spellcheck="false"/>
+  <data_table.Table table={@table} label="New names" cards={false}>
+    view cell(row, field) {
+      if field == "kind" {
+        "{row.kind.label}"
+      } else {
+        <label class="tick">
+          <input
+            type="checkbox"
+            aria-label="Save {row.text}"
+            checked={@ticked.has(row.text)}
+            on.change={tick(row.text, checked)}
+          />
+          <code>{row.text}</code>
+          if row.would_garble { <small>"would garble queries"</small> }
+        </label>
+      }
+    }
+  </data_table.Table>
+  if @table.page_count > 1 { <data_table.Footer table={@table}/> }
+  <form on.submit={await save_ticked()}>
+    <div class="row">
+      <button class="primary" disabled={@ticked.is_empty()}>
+        "Save {@ticked.size.with_noun("ticked name", "ticked names")}"
+      </button>
+    </div>
+  </form>
+}

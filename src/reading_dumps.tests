@@ -1,0 +1,134 @@
+// A customer pastes a dump, reviews its names and saves them.
+import test_tabs { BrowserTab, css }
+import server/scenarios { TestClient, becomes_true, count_writes_containing, wait }
+import ../share/limits
+import ../share/names { columns, tables }
+import ./account { joined }
+import ./main { play }
+import ./saved_names { numbered, save, saved_by }
+import ./saved_on_tickets { clinic_names }
+
+with scenarios, test_tabs
+
+const from_postgres = """
+  -- CREATE TABLE ghost (a int);
+  CREATE TABLE IF NOT EXISTS clinic.patients (
+    id bigint NOT NULL, dob date, age numeric(3, 0), "date" text DEFAULT 'secret; x, y',
+    "Amount (incl. VAT)" numeric, CONSTRAINT patients_pkey PRIMARY KEY (id), CHECK (age > 0)
+  );
+  create unique index patients_dob_idx on clinic.patients (dob);
+  ALTER TABLE ONLY clinic.patients ADD COLUMN ssn text;
+  CREATE OR REPLACE FUNCTION public.touch() RETURNS void AS $fn$ SELECT 1; CREATE TABLE ghost (b int); $fn$ LANGUAGE sql;
+  """
+
+const from_others = """
+  CREATE TABLE [dbo].[Order Details] ([OrderID] [int] NOT NULL, [Unit Price] [money]) ON [PRIMARY]
+  GO
+  CREATE TABLE `visits` (
+    `icd_code` varchar(8), `orderid` int, PRIMARY KEY (`orderid`), UNIQUE KEY `by_code` (`icd_code`)
+  ) ENGINE=InnoDB;
+  """
+
+fn reading(customer: TestClient, dump: Str) -> BrowserTab {
+  tab = customer.open_tab("/names")
+  tab.paste("Schema dump", dump)
+  tab.click("Find names")
+  tab
+}
+
+fn reviewed(tab: BrowserTab) -> List<Text> { tab.texts(css(".review td code")) }
+
+fn unticked(tab: BrowserTab) -> List<Text> {
+  reviewed(tab).filter(name => not tab.is_checked("Save {name}"))
+}
+
+test "a dump's ticked names are saved, and nothing else of it leaves the page" {
+  play(() => {
+    ann = joined("ann")
+    tab = ann.open_tab("/names")
+
+    // A request that had one of these words would never arrive, and would hold up the save.
+    tab.set_network(:lost_request(99), only: each("ghost", "secret"), optional: true)
+    tab.paste("Schema dump", from_postgres)
+    tab.click("Find names")
+    expect tab.is_visible("Found 12 new names") and unticked(tab) == ["date", "public"]
+    expect saved_by(ann).is_empty()
+    tab.click("Save 10 ticked names")
+    expect saved_by(ann).sorted_by(name => name.text) == clinic_names().sorted_by(name => name.text)
+    expect tab.value("Schema dump") == "" and tab.count(css(".review")) == 0
+  })
+}
+
+test "only what's new is reviewed, and the ticks decide what's saved" {
+  play(() => {
+    ann = joined("ann")
+    save(ann, columns(["VISITS"]))
+    tab = reading(ann, from_others)
+    expect tab.is_visible("Found 6 new names, and 1 already saved") and unticked(tab) == ["dbo"]
+    expect reviewed(tab) == ["dbo", "Order Details", "OrderID", "Unit Price", "icd_code", "by_code"]
+    for name in ["dbo", "OrderID", "by_code"] { tab.click("Save {name}") }
+
+    // A search hides rows, and leaves their ticks.
+    tab.type("Search new names", "unit")
+    expect becomes_true(1s, () => reviewed(tab) == ["Unit Price"])
+    tab.click("Save 4 ticked names")
+    expect saved_by(ann).map(name => "{name.kind.stem} {name.text}") == [
+      "column VISITS",
+      "name dbo",
+      "table Order Details",
+      "column Unit Price",
+      "column icd_code",
+    ]
+  })
+}
+
+test "a quote that never closes is reported with its line, and the last review goes" {
+  play(() => {
+    tab = reading(joined("ann"), from_others)
+    expect reviewed(tab).size == 7
+    tab.paste("Schema dump", "\nSELECT 'oops")
+    tab.click("Find names")
+    expect tab.texts(css(".form-error"))
+      == ["The quote that opens on line 6 never closes, so nothing was found."]
+    expect tab.count(css(".review")) == 0
+  })
+}
+
+test "SQL's own words start unticked, and what can't be a name is shown and isn't saved" {
+  play(() => {
+    ann = joined("ann")
+    long = "x".repeat(129)
+    tab = reading(ann, "CREATE TABLE \"Order\" (\"to\" int, \"?\" int, {long} int, order_id int)")
+    expect unticked(tab) == ["Order", "to"]
+    expect tab.texts(css(".unusable li")) == ["“?”", "“{long}”"]
+    tab.click("Save 1 ticked name")
+    expect saved_by(ann) == columns(["order_id"])
+  })
+}
+
+test "ticks on every page of a review are saved, unless they'd pass the limit" {
+  set_time_limit(2m)
+  play(() => {
+    ann = joined("ann")
+    save(ann, numbered(9_900))
+    tab = reading(ann, "CREATE TABLE t ({List.filled_by(100, i => "x{i} int").join(", ")})")
+    tab.click("Save 101 ticked names")
+    expect tab.texts(css(".form-error")) == [limits.too_many_saved_names]
+    expect saved_by(ann).size == 9_900
+    wait(1s)
+    tab.click("Save t")
+    tab.click("Save 100 ticked names")
+    expect saved_by(ann).size == 10_000
+  })
+}
+
+test "a dump may have 1,000,000 characters" {
+  set_time_limit(2m)
+  play(() => {
+    tab = reading(joined("ann"), "CREATE TABLE t -- " + "é".repeat(999_982))
+    expect reviewed(tab) == ["t"]
+    tab.paste("Schema dump", "x")
+    tab.click("Find names")
+    expect tab.has_text(css(".form-error"), "That's 1,000,001 characters")
+  })
+}
