@@ -233,7 +233,7 @@ p.alert { max-width: none; margin: 0; overflow-wrap: anywhere }
 .saved-count { margin: 0; font-size: 0.9em }
 form.panel { max-width: none }
 .saved-names h2 { margin: 0; font-size: 1rem }
-.writing.dump { field-sizing: fixed; height: 10rem }
+.writing.dump { field-sizing: fixed; height: 8rem; text-overflow: clip }
 .tick { display: flex; align-items: center; gap: 0.6rem; font-weight: 400 }
 .unusable { display: block; overflow-wrap: anywhere }
 .unusable p { margin: 0 }

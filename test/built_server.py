@@ -31,12 +31,17 @@ class Client:
             "cookie": self.cookie,
         }
         start = time.monotonic()
-        connection.request("POST", f"/_calls/{path}", json.dumps(arguments), headers)
+        connection.request("POST", f"/_calls/{path}", json.dumps(arguments, ensure_ascii=False).encode(), headers)
         reply = connection.getresponse()
         body = reply.read()
         slowest[path] = max(slowest.get(path, 0), time.monotonic() - start)
         self.cookie = (reply.getheader("set-cookie") or self.cookie).split(";")[0]
         return reply.status, json.loads(body) if body else None
+
+    def replace_saved_names(self, names):
+        """The names are columns."""
+        self.call("saved_names/remove_all", seen=len(self.call("saved_names/list")))
+        assert self.call("saved_names/add", added=[{"text": name, "kind": "of_column"} for name in names]) == len(names)
 
     def open_ticket(self, names, written, hidden):
         """The names are columns. `hidden` is the preview, which the server checks."""

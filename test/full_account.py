@@ -14,6 +14,10 @@ def follow_up(customer, ticket, body):
     return customer.post("follow_ups/send", id=ticket, added=[], body=body, previewed=body)
 
 
+def save(customer, *names):
+    return customer.post("saved_names/add", added=[{"text": name, "kind": "other"} for name in names])
+
+
 def is_accepted(reply):
     status, result = reply
     assert status < 300 or (status == 409 and "delete an old ticket" in result["message"]), reply
@@ -33,11 +37,20 @@ with built_server.running() as (customer, admin):
     status, last = ask(customer, EMOJI * 19_843 + "abc")
     assert status == 200, last
     assert not is_accepted(follow_up(customer, last, "x"))
+    assert not is_accepted(save(customer, "x"))
     admin.call("desk/reply", id=last, seen=1, body="Hello")
     admin.call("notes/add", id=last, body="Hmm")
     assert len(customer.call("tickets/mine")) == 625
     assert len(customer.call("tickets/one", id=last)["entries"]) == 2
 
     customer.call("ending/delete", id=closed.pop())
+    assert is_accepted(follow_up(customer, last, "x"))
+
+    # That leaves 80,000 bytes, which 200 of these names fill.
+    names = [chr(0x20000 + n) * 100 for n in range(200)]
+    assert not is_accepted(save(customer, *names, "x")) and customer.call("saved_names/list") == []
+    assert is_accepted(save(customer, *names)) and is_accepted(save(customer, names[0]))
+    assert not is_accepted(follow_up(customer, last, "x"))
+    customer.call("saved_names/remove", text=names[0])
     assert is_accepted(follow_up(customer, last, "x"))
     print({path: f"{seconds:.3f} s" for path, seconds in built_server.slowest.items()})
