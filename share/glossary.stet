@@ -81,6 +81,13 @@ pub fn hide_question(listed: [PrivateName], subject: Str, body: Str) -> HiddenQu
   }
 
   claim if succeeds { result.glossary.names == listed }
+  claim if succeeds {
+    swapping.adds_no_word(result.glossary.swaps, subject, result.subject)
+  }
+
+  claim if succeeds {
+    swapping.adds_no_word(result.glossary.swaps, body, result.body)
+  }
 
   // No word that engineers get is a private name.
   claim if succeeds and words.split(result.subject) returns runs { names_none(runs, listed) }
@@ -179,6 +186,9 @@ pub fn Glossary.hide_follow_up(
   }
 
   claim if succeeds { result.glossary.names == @names + added }
+  claim if succeeds {
+    swapping.adds_no_word(result.glossary.swaps, body, result.body)
+  }
 
   listed = @names + added
   var swaps = copy @swaps, taken = keys_of_names(listed)
@@ -270,7 +280,7 @@ pub spec fn Glossary.reads_like(self, other: Glossary, text: Str) -> Bool {
     and @restore(text, dollars: :continue_words) == other.restore(text, dollars: :continue_words)
 }
 
-spec fn is_spelling(run: words.Run, word: Str) -> Bool {
+pub spec fn is_spelling(run: words.Run, word: Str) -> Bool {
   run.is_word and words.key(run.text) == words.key(word)
 }
 

@@ -4,6 +4,8 @@ import unicode
 import ./glossary { Glossary, HiddenFollowUp, HiddenQuestion }
 import ./limits
 import ./names { Finder, PrivateName }
+import ./stand_ins { Swaps }
+import ./swapping
 import ./words
 
 // The saved names that were replaced would take the ticket's list over its limit.
@@ -11,12 +13,15 @@ pub data TooManyNames {}
 
 // A saved name, with what a text has to have for the name to be in it. The page works that out just
 // once, so that a key costs it only a lookup or two for each name.
-pub data SavedName { name: PrivateName, clue: Clue }
+pub type SavedName { pub readonly name: PrivateName, clue: Clue }
+  claim if words.is_run_of(@name.text, true) { @clue == :word(words.key(@name.text)) }
 
 // A name that's just a word has its `words.key`, and any other has the `core` of each of its words.
-pub type Clue = word(Text) | cores(List<Text>)
+type Clue = word(Text) | cores(List<Text>)
 
 pub fn prepare(saved: [PrivateName]) -> List<SavedName> {
+  claim result.size == saved.size and every at, name in saved { result[at].name == name }
+
   saved.map(name => SavedName { name, clue: clue_to(name.text) })
 }
 
@@ -35,6 +40,8 @@ fn core(key: Str) -> Text {
 pub type Vocabulary { keys: Set<Text>, cores: Set<Text> }
 
 pub fn Vocabulary.new(texts: [Text]) -> Vocabulary {
+  claim every text in texts { swapping.is_taken(result.keys, text) }
+
   var keys = Set<Text>()
   for text in texts {
     for run in words.split(text) {
@@ -64,8 +71,20 @@ pub fn hide_question(
   subject: Str,
   body: Str,
 ) -> HiddenQuestion {
+  // It swaps back to what was written, and has none of the names on the ticket's list.
+  claim if succeeds { result.glossary.stands_for(result.subject, subject, listed) }
+  claim if succeeds { result.glossary.stands_for(result.body, body, listed) }
+
+  // Nor is any word that engineers get a saved name.
+  claim if succeeds { shows_none(result.glossary.swaps, result.subject, saved) }
+  claim if succeeds { shows_none(result.glossary.swaps, result.body, saved) }
+
+  claim if succeeds { only_saved_join(listed, result.glossary.names, saved) }
+
   likely = likely_in([subject, body], saved, listed)
   hidden = glossary.hide_question(listed + likely, subject, body)
+  proof hides_saved_words(hidden.glossary, subject, hidden.subject, saved)
+  proof hides_saved_words(hidden.glossary, body, hidden.body, saved)
   kept = keep_replaced(hidden.glossary, listed, likely, [hidden.subject, hidden.body])
   HiddenQuestion { ..hidden, glossary: kept }
 }
@@ -78,9 +97,24 @@ pub fn hide_follow_up(
   body: Str,
   earlier: [Text],
 ) -> HiddenFollowUp {
+  // These are as for a question.
+  claim if succeeds { result.glossary.stands_for(result.body, body, added) }
+  claim if succeeds { shows_none(result.glossary.swaps, result.body, saved) }
+  claim if succeeds {
+    only_saved_join(before.names + added, result.glossary.names, saved)
+  }
+
+  // The substitutions stay the same, and everything that was sent before reads as it did.
+  claim if succeeds { result.glossary.extends(before) }
+  claim if succeeds {
+    every text in earlier { result.glossary.reads_like(before, text) }
+  }
+
   listed = before.names + added
   likely = likely_in([body], saved, listed)
   hidden = before.hide_follow_up(added + likely, body, earlier)
+  prove hidden.glossary.names == listed + likely
+  proof hides_saved_words(hidden.glossary, body, hidden.body, saved)
   HiddenFollowUp {
     ..hidden,
     glossary: keep_replaced(hidden.glossary, listed, likely, [hidden.body]),
@@ -89,6 +123,12 @@ pub fn hide_follow_up(
 
 // It leaves out a name that's listed, whose own kind wins.
 fn likely_in(texts: [Text], saved: [SavedName], listed: [PrivateName]) -> List<PrivateName> {
+  claim every name in result {
+    any it in saved { it.name == name }
+  }
+
+  claim every text in texts { has_saved_words(listed + result, text, saved) }
+
   if saved.is_empty() { return [] }
   names.not_yet_in(listed, Vocabulary(texts).may_have(saved))
 }
@@ -109,6 +149,8 @@ fn keep_replaced(
 }
 
 fn replaced_in(hidden: [Text], wide: Glossary, likely: [PrivateName]) -> List<PrivateName> {
+  claim every name in result { likely.has(name) }
+
   shown = Set.of(hidden.flat_map(text => words.all_in(text)))
   var spellings = wide.swaps.filter((stand_in, _) => shown.has(stand_in)).values()
 
@@ -120,4 +162,53 @@ fn replaced_in(hidden: [Text], wide: Glossary, likely: [PrivateName]) -> List<Pr
 
   keys = Set.of(spellings.map(spelling => words.key(spelling)))
   likely.filter(name => keys.has(words.key(name.text)))
+}
+
+// ## What the claims mean
+
+// Apart from its stand-ins, no word of the text is a saved name that's just a word.
+pub spec fn shows_none(swaps: Swaps, hidden: Str, saved: [SavedName]) -> Bool {
+  opaque
+
+  every run in words.split(hidden) {
+    swaps.has(run.text) or every it in saved { not is_saved_word(run, it.name) }
+  }
+}
+
+// Each word of the text that's a saved name is among `listed`.
+spec fn has_saved_words(listed: [PrivateName], text: Str, saved: [SavedName]) -> Bool {
+  every run in words.split(text) {
+    every it in saved {
+      not is_saved_word(run, it.name) or names.has_name(listed, run.text)
+    }
+  }
+}
+
+spec fn is_saved_word(run: words.Run, name: PrivateName) -> Bool {
+  run.is_word and words.is_run_of(name.text, true) and words.key(run.text) == words.key(name.text)
+}
+
+// The list keeps its own names and their kinds, and only grows by saved ones, within its limit.
+spec fn only_saved_join(listed: [PrivateName], after: [PrivateName], saved: [SavedName]) -> Bool {
+  opaque
+
+  listed.size <= after.size <= max(listed.size, limits.max_names)
+    and after[..listed.size] == listed
+    and every name in after[listed.size..] {
+      any it in saved { it.name == name }
+    }
+}
+
+// `wide` lists every saved word that was written, and leaves none of its own names.
+proof fn hides_saved_words(wide: Glossary, written: Str, hidden: Str, saved: [SavedName]) {
+  require swapping.adds_no_word(wide.swaps, written, hidden)
+  require has_saved_words(wide.names, written, saved)
+  require if words.split(hidden) returns runs {
+    every run in runs {
+      wide.swaps.has(run.text)
+        or every name in wide.names { not glossary.is_spelling(run, name.text) }
+    }
+  }
+
+  claim shows_none(wide.swaps, hidden, saved)
 }

@@ -47,6 +47,7 @@ pub fn hide(edit swaps: Swaps, plan: Plan, text: Str) -> Text {
   }
 
   claim if succeeds { replaces_as_planned(swaps, plan, result) }
+  claim if succeeds { adds_no_word(swaps, text, result) }
   claim if succeeds and words.split(result) returns found {
     every stand_in, _ in swaps { (old swaps).has(stand_in) or shows(found, stand_in) }
   }
@@ -212,6 +213,13 @@ pub spec fn leaves_no_name(swaps: Swaps, finder: Finder, runs: [Run]) -> Bool {
 
 pub spec fn has_stand_in(swaps: Swaps, runs: [Run]) -> Bool {
   any run in runs { run.is_word and swaps.has(run.text) }
+}
+
+// Apart from its stand-ins, each word of `hidden` is one that was written.
+pub spec fn adds_no_word(swaps: Swaps, written: Str, hidden: Str) -> Bool {
+  every run in words.split(hidden) {
+    not run.is_word or swaps.has(run.text) or words.split(written).has(run)
+  }
 }
 
 // No word of the text can become a stand-in later, since each is one already or is taken.

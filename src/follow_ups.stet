@@ -36,13 +36,13 @@ export mutation send(
   glossary = access.own_glossary(db, user, id) else panic("an open ticket has its names")
   fresh = names.not_yet_in(glossary.names, added)
   if glossary.names.size + fresh.size > limits.max_names { fail refusals.too_many_names() }
-  saved = saved_hiding.prepare(access.own_saved_names(db, user))
-  hidden = saved_hiding.hide_follow_up(saved, glossary, fresh, body, earlier) catch _ {
+  prepared = saved_hiding.prepare(access.own_saved_names(db, user))
+  hidden = saved_hiding.hide_follow_up(prepared, glossary, fresh, body, earlier) catch _ {
     fail refusals.too_many_names()
   }
 
   if hidden.body != previewed { fail refusals.not_as_previewed() }
-
+  prove hidden.glossary.stands_for(previewed, body, added)  // for `claims_of_send`
   ticket.stand_ins = hidden.glossary.stand_ins()
   db.glossaries.put(id, Private(user.id, hidden.glossary))
   threads.post(edit db, tx, id, ticket, :customer, hidden.body)
@@ -69,6 +69,13 @@ pub fn claims_of_send(
   // names that they've listed.
   claim if succeeds {
     access.own_glossary(db, user, id) is some(saved) and saved.stands_for(previewed, body, added)
+  }
+
+  // Nor is any of its words one of their saved names.
+  claim if succeeds
+      and access.own_glossary(db, user, id) is some(saved)
+      and saved_hiding.prepare(access.own_saved_names(old db, user)) returns all {
+    saved_hiding.shows_none(saved.swaps, previewed, all)
   }
 
   // The subject and every earlier message read as they did.

@@ -44,6 +44,12 @@ fn Opening.hide(self, saved: [PrivateName]) -> HiddenQuestion {
       and result.glossary.stands_for(@previewed.body, @question.body, @question.names)
   }
 
+  // Nor is any of its words a saved name.
+  claim if succeeds and saved_hiding.prepare(saved) returns all {
+    saved_hiding.shows_none(result.glossary.swaps, @previewed.subject, all)
+      and saved_hiding.shows_none(result.glossary.swaps, @previewed.body, all)
+  }
+
   (listed, prepared) = (names.not_yet_in([], @question.names), saved_hiding.prepare(saved))
   hidden = saved_hiding.hide_question(prepared, listed, @question.subject, @question.body) catch _ {
     fail refusals.too_many_names()
@@ -63,7 +69,7 @@ pub Opening is backend.Change {
       @hide(access.own_saved_names(old db, user)) returns hidden
         and db.tickets.row(result)?.subject == hidden.subject
         and db.messages.row((result, 0))?.body == hidden.body
-        and db.glossaries.row(result) == Private(tx.user_id, hidden.glossary)
+        and identical(db.glossaries.row(result), some(Private(tx.user_id, hidden.glossary)))
     }
 
     claim db.tickets.differs_only_at(old db.tickets, @id)

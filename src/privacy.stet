@@ -1,11 +1,12 @@
-// Proves that no call about tickets depends on what its caller may not know. Each proof makes a
-// call twice, with only a secret changed, and compares what comes of it. Nothing runs this code.
+// Proves that no call about tickets or saved names depends on what its caller may not know. Each
+// proof makes a call twice, with only a secret changed, and compares what comes of it. Nothing runs
+// this code.
 import calls { Seen }
 import extra/data_table { Query, ServerPage }
 import server/backend { Staff, Tx, User }
 import server/private_rows { Private }
 import ../share/glossary { Glossary }
-import ../share/limits { Body, NameList }
+import ../share/limits { Body, NameList, NamesToSave }
 import ../share/names { PrivateName }
 import ../share/terms { Tray }
 import ./access
@@ -17,12 +18,13 @@ import ./notes
 import ./opening { Opening }
 import ./queue
 import ./roles
+import ./saved_names
 import ./state { Message, State, Ticket }
 import ./threads
 import ./tickets
 
 // ## The calls
-// These are all the exports about tickets, with their arguments. Add a case for each new one.
+// These are all the exports about those, with their arguments. Add a case for each new one.
 
 pub type StaffQuery = ticket(id: Text) | notes(id: Text) | tray_sizes | queue(Tray, Query)
 
@@ -32,7 +34,7 @@ pub type StaffMutation =
   | assign(id: Text, seen: Seen<Text?>, assignee_id: Text?)
   | close(id: Text, seen: Seen<Int>)
 
-pub type UserQuery = mine | one(id: Text) | names_from(id: Text?)
+pub type UserQuery = mine | one(id: Text) | names_from(id: Text?) | saved_names
 
 // `opening.open` is given no data, so this has the change that it returns.
 pub type UserMutation =
@@ -41,6 +43,9 @@ pub type UserMutation =
   | close(id: Text, seen: Seen<Int>)
   | erase_names(id: Text)
   | delete(id: Text)
+  | save_names(added: NamesToSave)
+  | remove_name(text: Text)
+  | remove_all_names(seen: Seen<Int>)
 
 type Reply =
   | desk_ticket(desk.DeskTicket)
@@ -51,6 +56,7 @@ type Reply =
   | own_ticket(tickets.OwnTicket)
   | names(List<PrivateName>?)
   | id(Text)
+  | count(Int)
   | done(())
 
 fn StaffQuery.run(self, db: State, staff: Staff) -> Reply {
@@ -76,7 +82,14 @@ fn UserQuery.run(self, db: State, user: User) -> Reply {
     :mine => :own_tickets(tickets.mine(user, db))
     :one(id) => :own_ticket(tickets.one(user, db, id))
     :names_from(id) => :names(tickets.names_from(user, db, id))
+    :saved_names => :names(saved_names.list(user, db))
   }
+}
+
+// Opening a ticket and following up each have proofs of their own, since with the rest they'd take
+// too long.
+fn open(change: Opening, edit world: World, user: User) -> Reply {
+  :id(change.save(user, edit world.db, edit world.tx))
 }
 
 fn UserMutation.run(self, edit db: State, edit tx: Tx, user: User) -> Reply {
@@ -87,6 +100,9 @@ fn UserMutation.run(self, edit db: State, edit tx: Tx, user: User) -> Reply {
     :close(id, seen) => ending.close(user, edit db, edit tx, id, seen)
     :erase_names(id) => ending.erase_names(user, edit db, id)
     :delete(id) => ending.delete(user, edit db, id)
+    :save_names(added) => return :count(saved_names.add(user, edit db, added))
+    :remove_name(text) => saved_names.remove(user, edit db, text)
+    :remove_all_names(seen) => saved_names.remove_all(user, edit db, seen)
   })
 }
 
@@ -102,7 +118,7 @@ fn outcome<E>(call: fn() -> Reply fails E) -> Outcome<E> {
 pub type World { db: State, tx: Tx }
 
 // ## Staff can't tell anything about private names
-// The second call has any other table of glossaries at all.
+// The second call has any other glossaries and saved lists at all.
 
 pub fn names_change_no_staff_query(
   edit db: State,
@@ -113,7 +129,7 @@ pub fn names_change_no_staff_query(
   claim result
 
   before = outcome(() => query.run(db, staff))
-  db.glossaries = copy other.glossaries
+  (db.glossaries, db.saved_lists) = (copy other.glossaries, copy other.saved_lists)
   after = outcome(() => query.run(db, staff))
   proof_only(identical(before, after))
 }
@@ -127,7 +143,11 @@ pub fn names_change_no_staff_mutation(
   claim result
 
   second = World {
-    db: State { ..copy first.db, glossaries: copy second.db.glossaries },
+    db: State {
+      ..copy first.db,
+      glossaries: copy second.db.glossaries,
+      saved_lists: copy second.db.saved_lists,
+    },
     tx: copy first.tx,
   }
 
@@ -147,7 +167,7 @@ pub fn names_change_no_other_query_by_staff(
 
   if roles.with_rank(user.role) is :customer { return proof_only(true) }
   before = outcome(() => query.run(db, user))
-  db.glossaries = copy other.glossaries
+  (db.glossaries, db.saved_lists) = (copy other.glossaries, copy other.saved_lists)
   after = outcome(() => query.run(db, user))
   proof_only(identical(before, after))
 }
@@ -182,7 +202,21 @@ pub fn notes_change_no_customer_query(
   proof_only(identical(before, after))
 }
 
-pub fn notes_change_no_customer_mutation(
+pub fn notes_change_no_opening(
+  edit first: World,
+  edit second: World,
+  user: User,
+  change: Opening,
+) -> ProofOnly<Bool> fails nothing {
+  claim result
+
+  second = World { db: State { ..copy first.db, notes: copy second.db.notes }, tx: copy first.tx }
+  one = outcome(() => open(change, edit first, user))
+  other = outcome(() => open(change, edit second, user))
+  proof_only(identical(one, other) and agree_but_for_notes(first.db, second.db))
+}
+
+pub fn notes_change_no_follow_up(
   edit first: World,
   edit second: World,
   user: User,
@@ -190,6 +224,26 @@ pub fn notes_change_no_customer_mutation(
 ) -> ProofOnly<Bool> fails nothing {
   claim result
 
+  if mutation is not :follow_up(_, _, _, _) { return proof_only(true) }
+  second = World { db: State { ..copy first.db, notes: copy second.db.notes }, tx: copy first.tx }
+  one = outcome(() => mutation.run(edit first.db, edit first.tx, user))
+  other = outcome(() => mutation.run(edit second.db, edit second.tx, user))
+  prove identical(one, other)
+  prove identical(first.db.glossaries.contents(), second.db.glossaries.contents())
+  prove identical(first.db.tickets.contents(), second.db.tickets.contents())
+  prove identical(first.db.messages.contents(), second.db.messages.contents())
+  proof_only(identical(one, other) and agree_but_for_notes(first.db, second.db))
+}
+
+pub fn notes_change_no_other_mutation(
+  edit first: World,
+  edit second: World,
+  user: User,
+  mutation: UserMutation,
+) -> ProofOnly<Bool> fails nothing {
+  claim result
+
+  if mutation is :open(_) | :follow_up(_, _, _, _) { return proof_only(true) }
   second = World { db: State { ..copy first.db, notes: copy second.db.notes }, tx: copy first.tx }
   one = outcome(() => mutation.run(edit first.db, edit first.tx, user))
   other = outcome(() => mutation.run(edit second.db, edit second.tx, user))
@@ -241,7 +295,6 @@ pub fn other_tickets_change_no_query(
   proof_only(identical(before, after))
 }
 
-// This one has a proof of its own, since the two together take too long.
 pub fn other_tickets_change_no_follow_up(
   edit first: World,
   edit second: World,
@@ -266,6 +319,26 @@ pub fn other_tickets_change_no_follow_up(
   proof_only(identical(one, other) and agree_but_for_ticket(first.db, second.db, rows.id))
 }
 
+pub fn other_tickets_change_no_opening(
+  edit first: World,
+  edit second: World,
+  rows: Rows,
+  user: User,
+  change: Opening,
+) -> ProofOnly<Bool> fails nothing {
+  claim result
+
+  // A new ticket is refused if it has drawn another's id, which its customer is never told.
+  if rows.belong_to(first.db, user) or change.id == rows.id { return proof_only(true) }
+  second = copy first
+  rows.save(edit second.db)
+  proof finds_same_tickets(first.db, second.db, user)
+  one = outcome(() => open(change, edit first, user))
+  other = outcome(() => open(change, edit second, user))
+  prove identical(one, other)
+  proof_only(identical(one, other) and agree_but_for_ticket(first.db, second.db, rows.id))
+}
+
 pub fn other_tickets_change_no_other_mutation(
   edit first: World,
   edit second: World,
@@ -275,19 +348,94 @@ pub fn other_tickets_change_no_other_mutation(
 ) -> ProofOnly<Bool> fails nothing {
   claim result
 
-  if rows.belong_to(first.db, user) or mutation is :follow_up(_, _, _, _) {
+  if rows.belong_to(first.db, user) or mutation is :open(_) | :follow_up(_, _, _, _) {
     return proof_only(true)
   }
 
-  // A new ticket is refused if it has drawn another's id, which its customer is never told.
-  if mutation is :open(change) and change.id == rows.id { return proof_only(true) }
   second = copy first
   rows.save(edit second.db)
-  proof finds_same_tickets(first.db, second.db, user)
   one = outcome(() => mutation.run(edit first.db, edit first.tx, user))
   other = outcome(() => mutation.run(edit second.db, edit second.tx, user))
   prove identical(one, other) by { cases mutation }
   proof_only(identical(one, other) and agree_but_for_ticket(first.db, second.db, rows.id))
+}
+
+// ## Customers can't tell anything about another's saved names
+// The second call has any other saved lists at all, but for the caller's own.
+
+fn keeps_own_list(db: State, other: State, user: User) -> Bool {
+  db.saved_lists.get(user.id) == other.saved_lists.get(user.id)
+}
+
+fn World.with_lists_of(self, other: State) -> World {
+  World { db: State { ..copy @db, saved_lists: copy other.saved_lists }, tx: copy @tx }
+}
+
+pub fn other_lists_change_no_query(
+  edit db: State,
+  other: State,
+  user: User,
+  query: UserQuery,
+) -> ProofOnly<Bool> fails nothing {
+  claim result
+
+  if not keeps_own_list(db, other, user) { return proof_only(true) }
+  before = outcome(() => query.run(db, user))
+  db.saved_lists = copy other.saved_lists
+  after = outcome(() => query.run(db, user))
+  proof_only(identical(before, after))
+}
+
+pub fn other_lists_change_no_opening(
+  edit first: World,
+  edit second: World,
+  user: User,
+  change: Opening,
+) -> ProofOnly<Bool> fails nothing {
+  claim result
+
+  if not keeps_own_list(first.db, second.db, user) { return proof_only(true) }
+  second = first.with_lists_of(second.db)
+  one = outcome(() => open(change, edit first, user))
+  other = outcome(() => open(change, edit second, user))
+  proof_only(identical(one, other) and agree_but_for_lists(first.db, second.db, user))
+}
+
+pub fn other_lists_change_no_follow_up(
+  edit first: World,
+  edit second: World,
+  user: User,
+  mutation: UserMutation,
+) -> ProofOnly<Bool> fails nothing {
+  claim result
+
+  if not keeps_own_list(first.db, second.db, user) or mutation is not :follow_up(_, _, _, _) {
+    return proof_only(true)
+  }
+
+  second = first.with_lists_of(second.db)
+  one = outcome(() => mutation.run(edit first.db, edit first.tx, user))
+  other = outcome(() => mutation.run(edit second.db, edit second.tx, user))
+  proof_only(identical(one, other) and agree_but_for_lists(first.db, second.db, user))
+}
+
+pub fn other_lists_change_no_other_mutation(
+  edit first: World,
+  edit second: World,
+  user: User,
+  mutation: UserMutation,
+) -> ProofOnly<Bool> fails nothing {
+  claim result
+
+  if not keeps_own_list(first.db, second.db, user)
+      or mutation is :open(_) | :follow_up(_, _, _, _) {
+    return proof_only(true)
+  }
+
+  second = first.with_lists_of(second.db)
+  one = outcome(() => mutation.run(edit first.db, edit first.tx, user))
+  other = outcome(() => mutation.run(edit second.db, edit second.tx, user))
+  proof_only(identical(one, other) and agree_but_for_lists(first.db, second.db, user))
 }
 
 // ## What the claims mean
@@ -300,14 +448,22 @@ spec fn agree_but_for_names(first: State, second: State) -> Bool {
 spec fn agree_but_for_notes(first: State, second: State) -> Bool {
   have_same_tickets(first, second)
     and identical(first.glossaries.contents(), second.glossaries.contents())
+    and identical(first.saved_lists.contents(), second.saved_lists.contents())
+}
+
+spec fn agree_but_for_lists(first: State, second: State, user: User) -> Bool {
+  agree_but_for_names(first, second)
+    and identical(first.glossaries.contents(), second.glossaries.contents())
+    and identical(first.saved_lists.row(user.id), second.saved_lists.row(user.id))
 }
 
 spec fn agree_but_for_ticket(first: State, second: State, hidden_id: Text) -> Bool {
-  (every id: Text {
-    id == hidden_id
-      or (identical(first.tickets.row(id), second.tickets.row(id))
-        and identical(first.glossaries.row(id), second.glossaries.row(id)))
-  })
+  identical(first.saved_lists.contents(), second.saved_lists.contents())
+    and (every id: Text {
+      id == hidden_id
+        or (identical(first.tickets.row(id), second.tickets.row(id))
+          and identical(first.glossaries.row(id), second.glossaries.row(id)))
+    })
     and every key: (Text, Int) {
       key.0 == hidden_id or first.messages.row(key) == second.messages.row(key)
     }

@@ -82,6 +82,14 @@ pub fn changes_own_saved_list(before: State, after: State, user_id: Str, is_staf
   })
 }
 
+// So saving a name changes nothing that was sent, and erasing or deleting leaves the list alone.
+pub fn keeps_saved_names_apart(before: State, after: State) -> Bool {
+  after.saved_lists.all_changes(before.saved_lists, (_, _, _) => false)
+    or (after.tickets.all_changes(before.tickets, (_, _, _) => false)
+      and after.messages.all_changes(before.messages, (_, _, _) => false)
+      and after.glossaries.all_changes(before.glossaries, (_, _, _) => false))
+}
+
 pub fn lists_agree(after: State, id: Str, reader: Reader) -> Bool {
   after.tickets.get(id) is some(ticket)
     and after.glossaries.get(id) is some(stored)

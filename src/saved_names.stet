@@ -12,6 +12,18 @@ export query list(user: User, db: State) -> List<PrivateName> { access.own_saved
 
 // Returns how many of them weren't saved yet.
 export mutation add(user: User, edit db: State, added: NamesToSave) -> Int {
+  // Every name is then saved, those that already were keep their kinds, and there aren't too many.
+  claim if succeeds
+      and access.own_saved_names(old db, user) returns before
+      and access.own_saved_names(db, user) returns after {
+    (every name in added { names.has_name(after, name.text) })
+      and after.size == before.size + result
+      and after[..before.size] == before
+      and after.size <= 10_000
+  }
+
+  claim if fails { identical(db, old db) }
+
   access.check_may_save_names(user)
   saved = access.own_saved_names(db, user)
   fresh = names.not_yet_in(saved, added)

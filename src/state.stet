@@ -191,6 +191,10 @@ pub State is saved_state.Stored {
       message: "Your account has no room for this. Open your tickets in another tab, delete an old ticket, and send this again.",
     )
 
+    apart = rules.keeps_saved_names_apart(before, after)
+    kept_apart = tx.keeps_rule("no change is to both a saved list and a ticket", apart)
+    proved require kept_apart
+
     own_glossaries = rules.changes_own_glossaries(before, after, tx.user_id)
     tx.guard_rule("only its customer changes a list of private names", own_glossaries)
 

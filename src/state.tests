@@ -189,6 +189,16 @@ test "only its customer changes a saved list" {
   expect broken_in(before, each("bo", "eve"), db => db.saved_lists.remove("ann")) is not none
 }
 
+test "no change is to both a saved list and a ticket" {
+  changed = each("ticket", "message", "names")
+  expect "no change is to both a saved list and a ticket" == broken_rule("ann", db => {
+    db.saved_lists.put("ann", saved_list_of("ann"))
+    if changed == "ticket" { db.tickets.put("open", ticket_of("ann", :closed)) }
+    if changed == "message" { db.messages.put(("open", 1), message_from("ann", :customer)) }
+    if changed == "names" { db.glossaries.remove("closed") }
+  })
+}
+
 test "the substitutions stay the same until the ticket is closed" {
   var grown = Glossary { names: tables(["patients", "visits"]) }
   grown.swaps["table_1"] = "patients"

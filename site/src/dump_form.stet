@@ -91,10 +91,15 @@ data Row { text: Text, kind: Kind, would_garble: Bool }
 Row is fields.Fields
 
 fn row_of(name: PrivateName) -> Row {
-  Row { text: name.text, kind: name.kind, would_garble: sql_words.would_garble(words.key(name.text)) }
+  Row {
+    text: name.text,
+    kind: name.kind,
+    would_garble: sql_words.would_garble(words.key(name.text)),
+  }
 }
 
-// The ticks aren't the table's own selection, since a search drops the rows that it hides from that.
+// The ticks aren't the table's own selection, since a search drops the rows that it hides from
+// that.
 view Ticks(fresh: List<PrivateName>, on.save) {
   var ticked = Set.of(fresh.map(row_of).filter(row => not row.would_garble).map(row => row.text))
   live rows = fresh.map(row_of)

@@ -94,7 +94,12 @@ pub view FollowUpForm(
     }
     if @hidden is some(hidden) and not @draft.is_blank() {
       <Preview glossary={hidden.glossary} body={hidden.body}/>
-      <HintList glossary={hidden.glossary} saved={@secrets} hidden={[hidden.body]} typed={edit @typed}/>
+      <HintList
+        glossary={hidden.glossary}
+        saved={@secrets}
+        hidden={[hidden.body]}
+        typed={edit @typed}
+      />
     } else if @hidden is none {
       <preview.Unavailable body={@draft}/>
     }

@@ -4,7 +4,12 @@ import ../../share/glossary { Glossary }
 import ./hints { Hint, SavedSecrets }
 import ./typed_names { TypedName }
 
-pub view HintList(glossary: Glossary, saved: SavedSecrets, hidden: List<Text>, edit typed: List<TypedName>) {
+pub view HintList(
+  glossary: Glossary,
+  saved: SavedSecrets,
+  hidden: List<Text>,
+  edit typed: List<TypedName>,
+) {
   live found = hints.find(glossary, saved, hidden)
   live revealing = @found.filter(hint => hint.is_revealing)
   live others = @found.filter(hint => not hint.is_revealing)

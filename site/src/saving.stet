@@ -8,7 +8,7 @@ import ../../src/saved_names
 import ./typed_names { TypedName }
 
 // Tells the customer how many of them were new.
-pub fn save(chosen: [PrivateName]) {
+pub fn save(take chosen: List<PrivateName>) {
   added = NamesToSave.of(chosen) else fail calls.invalid(limits.too_many_saved_names)
   count = await Server.saved_names.add(added)
   outcome: Text = if count == 0 {
