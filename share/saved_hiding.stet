@@ -81,6 +81,18 @@ pub fn hide_question(
 
   claim if succeeds { only_saved_join(listed, result.glossary.names, saved) }
 
+  // Its texts and stand-ins are those that come of listing some of the saved names by hand, so
+  // what glossary.stet proves of those holds here too.
+  claim if succeeds {
+    any more: List<PrivateName> {
+      adds_saved(listed, more, saved)
+        and glossary.hide_question(more, subject, body) returns by_hand
+        and by_hand.subject == result.subject
+        and by_hand.body == result.body
+        and identical(by_hand.glossary.swaps, result.glossary.swaps)
+    }
+  }
+
   likely = likely_in([subject, body], saved, listed)
   hidden = glossary.hide_question(listed + likely, subject, body)
   proof hides_saved_words(hidden.glossary, subject, hidden.subject, saved)
@@ -102,6 +114,15 @@ pub fn hide_follow_up(
   claim if succeeds { shows_none(result.glossary.swaps, result.body, saved) }
   claim if succeeds {
     only_saved_join(before.names + added, result.glossary.names, saved)
+  }
+
+  claim if succeeds {
+    any more: List<PrivateName> {
+      adds_saved(added, more, saved)
+        and before.hide_follow_up(more, body, earlier) returns by_hand
+        and by_hand.body == result.body
+        and identical(by_hand.glossary.swaps, result.glossary.swaps)
+    }
   }
 
   // The substitutions stay the same, and everything that was sent before reads as it did.
@@ -188,15 +209,18 @@ spec fn is_saved_word(run: words.Run, name: PrivateName) -> Bool {
   run.is_word and words.is_run_of(name.text, true) and words.key(run.text) == words.key(name.text)
 }
 
-// The list keeps its own names and their kinds, and only grows by saved ones, within its limit.
+// The list keeps its own names and their kinds, and only grows by saved ones.
+spec fn adds_saved(listed: [PrivateName], after: [PrivateName], saved: [SavedName]) -> Bool {
+  listed.is_prefix_of(after) and every name in after[listed.size..] {
+    any it in saved { it.name == name }
+  }
+}
+
+// Nor do those take it over its limit.
 spec fn only_saved_join(listed: [PrivateName], after: [PrivateName], saved: [SavedName]) -> Bool {
   opaque
 
-  listed.size <= after.size <= max(listed.size, limits.max_names)
-    and after[..listed.size] == listed
-    and every name in after[listed.size..] {
-      any it in saved { it.name == name }
-    }
+  adds_saved(listed, after, saved) and after.size <= max(listed.size, 500)
 }
 
 // `wide` lists every saved word that was written, and leaves none of its own names.
