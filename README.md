@@ -1,6 +1,6 @@
 # Stand-in Desk
 
-A support desk for a database vendor. A customer lists their confidential table and column names, writes a question, and previews it with stand-ins such as `table_1`. Engineers read, take notes and reply with the stand-ins alone. The customer gets the answer in their own names, ready to copy. NOTES.md has the rules.
+A support desk for a database vendor. A customer lists their confidential table and column names, writes a question, and previews it with stand-ins such as `table_1`. Engineers read, take notes and reply with the stand-ins alone. The customer gets the answer in their own names, ready to copy. Names can also be saved once for all of a customer's tickets, by hand or from a schema dump. NOTES.md has the rules.
 
     ADMIN_EMAIL=you@example.com ADMIN_PASSWORD=a-long-password stet run --watch
 
@@ -18,6 +18,19 @@ Each query in a message gets a box with a Copy button. Lines between ``` fences 
 - `Margin (%)` is listed as `Margin`, since that bracket's partner isn't between its words. `Order (#)` is likewise `Order`, which also replaces the ORDER of ORDER BY.
 - Anyone may join, and calls aren't limited by rate, so staff have to disable an account that abuses the desk.
 
+## What isn't read from a dump
+Add these names by hand. NOTES.md says what is read.
+- Anything in a comment, a string or a dollar-quoted body. That includes an enum's values, and the views and triggers that mysqldump wraps in `/*!50001 … */`.
+- A name that's only used, such as the table of an ALTER TABLE, a REFERENCES or an index.
+- The columns of a view, a type or a CREATE TABLE … AS, a function's parameters, and an alias.
+- A column that's added without the word COLUMN, a name that RENAME or CHANGE gives, and a key or an index that ALTER TABLE adds without CONSTRAINT.
+- A database, role, domain, extension, policy, synonym or anything else that's created.
+- An unquoted column called `key` or `index`. MySQL's `SPATIAL KEY` is taken for a column, which starts unticked, and the key's name is missed.
+
+Dialects differ, so these are guesses, and a wrong one can lose names or report a quote that never closes:
+- A backslash only escapes in `E'…'`, and in any string once a name has been in backticks. Comments nest, and `#` only begins one at the start of a line.
+- MySQL's `DELIMITER $$` is taken for a dollar quote, and the rows after `COPY … FROM stdin` for SQL. So dump just the schema.
+
 ## What's proved
 `stet prove` shows these for every input, as long as memory doesn't run out. It takes the store's word for what its tables do.
 
@@ -30,8 +43,14 @@ Swapping, in a subject, a question and a follow-up:
 - A follow-up keeps every earlier substitution.
 - Respelling an engineer's reply changes nothing but capitals. It changes them in just the words that are one of the ticket's stand-ins in other capitals, and makes each of those a stand-in.
 
+Swapping with saved names:
+- The texts and their stand-ins are those that come of listing some of the saved names by hand, so all of the above holds. That those are just the ones which were replaced is only tested.
+- Apart from stand-ins, no word of the swapped text is a saved name that's a single word. Finding a saved name with several words or a sign is only tested.
+- The ticket keeps its own names and their kinds. Only saved names join its list, and they never take it past 500.
+
 What's saved:
-- Opening a ticket and following up save the text that the customer previewed. By the glossary that's saved with it, that swaps back to what they wrote and has none of the names that they listed, in the sense above. After a follow-up, the subject and the earlier messages read as they did, even those that were saved while `$$` was part of a word.
+- Opening a ticket and following up save the text that the customer previewed. By the glossary that's saved with it, that swaps back to what they wrote and has none of the names that they listed or saved, in the senses above. After a follow-up, the subject and the earlier messages read as they did, even those that were saved while `$$` was part of a word.
+- After an addition to the saved list, each of its names is saved, those that already were are unchanged, and there are at most 10,000. One that the mutation refuses saves nothing.
 - A reply is saved as it was written, respelled.
 - A reply or a close is only accepted with the ticket's present number of messages. That the page sends the number that it showed is only tested.
 - No mutation, including any that's added later, does any of these:
@@ -40,13 +59,14 @@ What's saved:
   - puts a ticket, a message or a note in someone else's name, changes whose a ticket is, or lets a customer set another's name
   - lets a customer change another's ticket, write on it, reply or add a note, or lets staff delete another's ticket
   - saves a new text under the older rule for `$$`, or changes which rule a text has
+  - changes both a saved list and a ticket, its messages or its names
   - edits a note, or removes one while its ticket is there
 
 Who can learn what, in src/privacy.stet:
-- No call about tickets by an engineer or an admin depends on any ticket's private names.
-- No call about tickets by a customer depends on notes, or on another's ticket. The exception is that a new ticket is refused if its random id is taken.
+- No call about tickets or saved names by an engineer or an admin depends on any ticket's private names, or on any saved list.
+- No such call by a customer depends on notes, on another's ticket or on another's saved list. The exception is that a new ticket is refused if its random id is taken.
 - Those cover the reply, any refusal, and what the call saves in the desk's other rows. They're about the exports that are listed in that file, and trust the server to pass each the real caller. They leave out accounts, people, the list of colleagues, mail, the store's own checks, which include a customer's room, and how long a call takes. They take the swapped text as it is, though its numbers can give the hint that's under Limits.
-- Only one function reads a saved list of names for a caller. It only gives it to its owner, and never to an engineer or an admin. An index also adds up their size, for the customer's room.
+- Only one function reads a ticket's names for a caller, and one a saved list. Each only gives them to their owner, and never to an engineer or an admin. Indexes also add up their size, for the customer's room.
 
 Showing a message:
 - When a message is split into prose and boxes, every line comes out once and in order, apart from fences and blank lines.
@@ -57,32 +77,35 @@ These take as given what a word is and which spellings are one name (share/words
 ## What's checked at run time
 - That a new stand-in is a single word, and that none has a dollar sign.
 - That no change takes a customer over their tickets or their bytes. The store checks that as it saves, one change at a time, and its check is what refuses the call.
-- That only its customer changes a list of private names.
-- That no word of a customer's text is a listed name when it's saved. Today's mutations are proved to pass, and this check is for any that's added.
+- That only its customer changes a ticket's private names or a saved list.
+- That no word of a customer's text is a listed name when it's saved. Today's mutations are proved to pass, and this check is for any that's added. It doesn't look at the saved list.
 
 ## What's only tested
-- That no route at all tells staff a private name, or tells a customer of a note or of another's ticket. Those tests find each export by themselves, play a scene with the secret and without it, and compare every reply.
+- That no route at all tells staff a private name, or tells a customer of a note or of another's ticket or saved names. Those tests find each export by themselves, play a scene with the secret and without it, and compare every reply.
 - The rest of who may do what, such as that a customer can't call what's for staff.
 - That a stand-in tells nothing of its name but its kind and its capitals, that a name which is never used makes no difference to the swapped text, and that the page swaps as the server does.
+- That staff get just what they'd get if the saved names that were replaced had been listed by hand, that those all join the ticket's list, and that listing every saved name would replace nothing more. share/saved_hiding.tests compares the three, on names that overlap, touch and look like stand-ins.
+- Which names a dump gives, which start unticked, and that nothing else of it is sent.
 - That a name is found in the capitals of any letter, and after any emoji.
 - Which signs a name keeps, and that such a name is replaced wherever it stands whole. share/whole_names.tests compares swapping with a plain model, among signs and dollar quotes.
 - That a ticket which was saved while `$$` was part of a word reads as it did then, and that its names are still replaced. src/older_tickets.tests opens a store from that build.
-- That the customer is warned of a name inside a longer word, and an engineer of a stand-in inside one.
+- That the customer is warned of a listed or saved name inside a longer word, and an engineer of a stand-in inside one.
 - That a text is only refused when it's over a limit. test/largest_ticket.py fills a ticket to those on the built server, and test/costly_follow_ups.py tries to keep it busy.
 - What counts toward a customer's room, and that nobody else's tickets do. test/full_account.py fills an account to the byte, and src/room.tests sends three calls at once for the last of it.
 - Races. src/races.tests takes any three of ten calls on a ticket, and compares how they end with a model. It overlaps them in all 720 orders of arrival, and also starts each three at the same instant, in a few orders of the server's tasks.
 - Which paragraphs are code, and that their lines make one box, by comparison with a slow model of the rule. That Copy gives what its box shows, in the reader's names.
 - The queue, assignment, mail, lost replies and restarts, and the rest of the page. The page's hints about unlisted names are guesses, and can miss one.
 - The page's speed. slow/page_times.py times it in Chromium on five kinds of ticket with 200 full messages. Each opened within about 2 s, and a key took up to about 1 s in a customer's full message. It doesn't time the browser's Find or printing, which draw every message, or listing a name late that's in every message, which can take tens of seconds.
+- Speed with 10,000 saved names. In slow/saved_times.py, names like a real schema's added under 0.02 s to a key or a send, and a dump of 1,000,000 characters was read in 0.2 s. The worst lists added 0.05 s to a key and 0.1 s to a send. In test/full_saved_list.py, a list of long names whose words are all in the text kept the server busy for about 0.4 s, which is ten times as long as the costliest message with no list.
 
-To check it all, run `stet prove --thorough` and `stet test --thorough --scripts`, which needs Chromium. Then run `stet build` and `slow/page_times.py`.
+To check it all, run `stet prove --thorough` and `stet test --thorough --scripts`, which needs Chromium. Then run `stet build` and the two timing scripts in slow/.
 
 ## Where things are
-- share/ does the swapping, for both the preview and the server. Read words, signs, names, stand_ins, swapping and glossary in that order.
+- share/ does the swapping, for both the preview and the server. Read words, signs, names, stand_ins, swapping, glossary and saved_hiding in that order.
 - src/ is the server. state.stet has the data and its rules, room.stet limits what a customer keeps, access.stet says who may see what, and privacy.stet proves what they can't learn. After changing a saved type, run `stet accept`.
-- site/ is the page, which starts in site/src/app.stet. blocks.stet there finds a message's boxes.
+- site/ is the page, which starts in site/src/app.stet. blocks.stet there finds a message's boxes, and dumps.stet a dump's names.
 
-The page uses Stet's data_table, code_view, MultiSelect, dialog, menus, tabs, toasts and tooltips. It leaves code_view's `CodeField`, since a question is mostly prose and that doesn't wrap lines. The preview isn't a code_view or a diff_view, since it has to mark single words and show nothing but what engineers get. The two columns aren't panes, since they stack on a phone and scroll with the page. There are too few commands to need shortcuts.
+The page uses Stet's data_table, code_view, MultiSelect, dialog, menus, tabs, toasts and tooltips. It leaves code_view's `CodeField`, since a question is mostly prose and that doesn't wrap lines, and a dump is only pasted and never edited. A dump's ticks aren't data_table's selection, since a search would drop them. The preview isn't a code_view or a diff_view, since it has to mark single words and show nothing but what engineers get. The two columns aren't panes, since they stack on a phone and scroll with the page. There are too few commands to need shortcuts.
 
 ## Putting it online
 For a hosting service, run `stet release --verify --target x86_64-linux-gnu` and then `stet deploy docker`, which adds a Dockerfile and out/backup. Ship everything in out/, and give it these settings. `stet doc DEPLOY BACKUPS` has the rest.
