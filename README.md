@@ -96,7 +96,7 @@ These take as given what a word is and which spellings are one name (share/words
 - Which paragraphs are code, and that their lines make one box, by comparison with a slow model of the rule. That Copy gives what its box shows, in the reader's names.
 - The queue, assignment, mail, lost replies and restarts, and the rest of the page. The page's hints about unlisted names are guesses, and can miss one.
 - The page's speed. slow/page_times.py times it in Chromium on five kinds of ticket with 200 full messages. Each opened within about 2 s, and a key took up to about 1 s in a customer's full message. It doesn't time the browser's Find or printing, which draw every message, or listing a name late that's in every message, which can take tens of seconds.
-- Speed with 10,000 saved names. In slow/saved_times.py, names like a real schema's added under 0.02 s to a key or a send, and a dump of 1,000,000 characters was read in 0.2 s. The worst lists added 0.05 s to a key and 0.1 s to a send. In test/full_saved_list.py, a list of long names whose words are all in the text kept the server busy for about 0.4 s, which is ten times as long as the costliest message with no list.
+- Speed with 10,000 saved names. In slow/saved_times.py, names like a real schema's added at most 0.03 s to a key or a send, and a dump of 1,000,000 characters was read in 0.2 s. The worst lists added 0.05 s to a key and 0.1 s to a send. In test/full_saved_list.py, a list of long names whose words are all in the text kept the server busy for about 0.4 s, which is ten times as long as the costliest message with no list.
 
 To check it all, run `stet prove --thorough` and `stet test --thorough --scripts`, which needs Chromium. Then run `stet build` and the two timing scripts in slow/.
 
