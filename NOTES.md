@@ -1,7 +1,7 @@
 # Notes
 
 ## Open questions
-- **Should a dump's `ADD ssn text`, with no COLUMN, give a column?** That's how SQL Server adds one. It gives nothing, since only what follows ADD COLUMN was asked for.
+None.
 
 ## Rules that always hold
 Who may do what:
@@ -27,6 +27,7 @@ Saved names:
 - A saved name is replaced wherever it stands whole, in every subject and message that its customer sends.
 - Saving or removing a name changes no ticket, and nothing that's done to a ticket changes the saved list.
 - A dump is never sent to the server.
+- A click on "Not private" frees no name but its own, and a click followed by Undo leaves the same names saved and typed as before.
 
 Tickets:
 - Customers never see internal notes, and can't tell that there are any.
@@ -65,7 +66,7 @@ Names and stand-ins:
 
 The saved list:
 - Each customer has one, of up to 10,000 names. They add names as on a ticket, or save all of a ticket's with one button, and can search them and remove one or all.
-- A name that's already saved, in any capitals, keeps its kind and its spelling. An addition that would pass 10,000 names or the customer's bytes is refused whole.
+- A name that's added again, in any capitals, keeps its kind and its spelling. An addition that would pass 10,000 names or the customer's bytes is refused whole.
 - An older ticket's names are saved as if they had just been typed, and one that can no longer be a name is left out.
 - Removing all is refused if the list has more or fewer names than the customer was shown.
 - Saved names are hidden as if they were listed, on older tickets too, and a ticket's own kind for a name wins. Each one that's replaced joins the ticket's list, within its 500, and stays there if it's removed from the saved list. One that isn't replaced doesn't join, and makes no number be skipped.
@@ -74,10 +75,20 @@ The saved list:
 - A change to the list elsewhere only stops a text from being sent if it would then differ from its preview. The typing stays, and the preview catches up.
 - The preview warns of a saved name inside a longer word only where it's set off, as `age` is in `max_age` and `maxAge` but not in `average`. A name of several words counts if they're all there in a row, as in `PK_Order_Details` or `old_Order Details`. Once a name is on the ticket's list, the rule for listed names applies too.
 
+"Not private", at the preview of a question or a follow-up:
+- It's offered once for each name that the preview replaces, in order of first use with the subject first, and spelled as it's listed. Names that touch each have their own. A word that's only replaced for being a stand-in has none.
+- A click takes the name, in any capitals, off the saved list and out of the form's name fields. Other names are replaced as usual, even inside it, and stand-ins that haven't been sent are numbered afresh. The page says which name it freed, and that it's no longer saved if it was.
+- A follow-up can't free a name that's already on its ticket's list, or one that's also a stand-in of that ticket, since either would still be replaced.
+- A name that's only typed is freed and put back without calling the server.
+- Undo takes back the clicks one at a time, latest first, until the text is sent or the customer leaves. It stays while there's no preview, and after a send that's refused.
+- Undo puts the name back in its field and on the saved list, wherever the click took it from, with the kind and spelling that it had there. Those replace any that it has been given there since. It's refused if the list is full or the customer has no room.
+- Where a name can't be freed or put back, the page says why, and nothing changes.
+- Neither button takes a click while the last one, or the text, is on its way to the server.
+
 Reading a dump, of up to 1,000,000 characters:
 - Comments, strings and dollar-quoted bodies are skipped. A statement ends at a semicolon or at a line of just GO. Keywords match in any capitals, and extras such as OR REPLACE and IF NOT EXISTS are passed over. README.md gives what isn't read.
 - Tables are what CREATE TABLE or CREATE VIEW makes.
-- Columns are what follows ADD COLUMN, and the first name of each item in a CREATE TABLE's brackets, unless that's an unquoted CONSTRAINT, PRIMARY, FOREIGN, UNIQUE, CHECK, EXCLUDE, FULLTEXT, LIKE, KEY or INDEX.
+- Columns are what follows ADD COLUMN, and the first name of each item in a CREATE TABLE's brackets, unless that's an unquoted CONSTRAINT, PRIMARY, FOREIGN, UNIQUE, CHECK, EXCLUDE, FULLTEXT, LIKE, KEY or INDEX. An ADD with no COLUMN gives no column.
 - Other names are one after CONSTRAINT, or after KEY or INDEX in an item that begins with one of those words; a created index, sequence, schema, type, function, procedure or trigger; and the qualifiers of any name found.
 - A name in double quotes, backticks or square brackets is one name, trimmed like a typed one. A repeat keeps its first kind.
 - A quote or a comment that never closes is reported with the line that it opens on, and nothing is found.
