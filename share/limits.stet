@@ -20,3 +20,5 @@ pub type NameList = List<PrivateName>
 pub type NamesToSave = List<PrivateName>
   where it.size <= max_saved_names and it.all(name => names.is_name(name.text)),
     "Save up to 10,000 names, each of up to 10 words."
+
+pub type NameToSave = PrivateName where names.is_name(it.text), "Save a name of up to 10 words."

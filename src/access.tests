@@ -116,6 +116,7 @@ test "nobody else can tell what a customer has saved" with scenarios {
     for outsider in [copy bo, copy eve, copy admin, anonymous()] {
       _ = outsider.post_call(asking([], "wards", "wards"))
       _ = outsider.post_call(Server.follow_ups.send(id, [], "wards", "table_3"))
+      _ = outsider.post_call(Server.saved_names.free("wards", id))
       _ = outsider.post_call(Server.saved_names.remove_all(Seen.of(0)))
       _ = outsider.post_call(Server.saved_names.add(tables(["wards"])))
     }
@@ -160,6 +161,8 @@ fn set_up_users(name: Str) -> Customer {
   user.send(Server.saved_names.remove_all(Seen.of(1)))
   _ = user.send(Server.saved_names.add(listed + tables(["{name}_saved"])))
   user.send(Server.saved_names.remove("{name}_table"))
+  _ = user.send(Server.saved_names.free("{name}_saved", id))
+  user.send(Server.saved_names.put_back(tables(["{name}_saved"])[0]))
   Customer {
     people: [user],
     staff: [copy admin, copy clerk],  // They may see every user's data.

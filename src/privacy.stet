@@ -6,7 +6,7 @@ import extra/data_table { Query, ServerPage }
 import server/backend { Staff, Tx, User }
 import server/private_rows { Private }
 import ../share/glossary { Glossary }
-import ../share/limits { Body, NameList, NamesToSave }
+import ../share/limits { Body, NameList, NameToSave, NamesToSave }
 import ../share/names { PrivateName }
 import ../share/terms { Tray }
 import ./access
@@ -46,6 +46,8 @@ pub type UserMutation =
   | save_names(added: NamesToSave)
   | remove_name(text: Text)
   | remove_all_names(seen: Seen<Int>)
+  | free_name(text: Text, id: Text?)
+  | put_name_back(name: NameToSave)
 
 type Reply =
   | desk_ticket(desk.DeskTicket)
@@ -55,6 +57,7 @@ type Reply =
   | own_tickets(List<tickets.Listed>)
   | own_ticket(tickets.OwnTicket)
   | names(List<PrivateName>?)
+  | name(PrivateName?)
   | id(Text)
   | count(Int)
   | done(())
@@ -103,6 +106,8 @@ fn UserMutation.run(self, edit db: State, edit tx: Tx, user: User) -> Reply {
     :save_names(added) => return :count(saved_names.add(user, edit db, added))
     :remove_name(text) => saved_names.remove(user, edit db, text)
     :remove_all_names(seen) => saved_names.remove_all(user, edit db, seen)
+    :free_name(text, id) => return :name(saved_names.free(user, edit db, text, id))
+    :put_name_back(name) => saved_names.put_back(user, edit db, name)
   })
 }
 

@@ -2,8 +2,10 @@
 import calls { Seen }
 import server/backend { User }
 import server/private_rows { Private }
-import ../share/limits { NamesToSave }
+import ../share/freeing
+import ../share/limits { NameToSave, NamesToSave }
 import ../share/names { PrivateName }
+import ../share/words
 import ./access
 import ./state { SavedList, State }
 
@@ -51,4 +53,44 @@ export mutation remove_all(user: User, edit db: State, seen: Seen<Int>) {
   )
 
   db.saved_lists.remove(user.id)
+}
+
+// ## "Not private", and its Undo
+
+// `text` may be in any capitals, and `id` is the ticket that's being followed up, if there is one.
+// Returns the name as it was saved, or none if it wasn't, since the page's list may be out of date.
+export mutation free(user: User, edit db: State, text: Text, id: Text?) -> PrivateName? {
+  access.check_may_save_names(user)
+  if id is some(ticket_id)
+      and access.own_glossary(db, user, ticket_id) is some(glossary)
+      and freeing.obstacle(glossary, text) is some(reason) {
+    fail calls.invalid(reason)
+  }
+
+  var saved = access.own_saved_names(db, user)
+  freed = saved.remove(try position_of(saved, text))
+  db.saved_lists.put(user.id, Private(user.id, SavedList { names: saved }))
+  freed
+}
+
+// Unlike `add`, this replaces the kind and the spelling of a name that has been saved again since.
+export mutation put_back(user: User, edit db: State, name: NameToSave) {
+  access.check_may_save_names(user)
+  var saved = access.own_saved_names(db, user)
+  if position_of(saved, name.text) is some(at) {
+    saved[at] = name
+  } else if saved.size < limits.max_saved_names {
+    saved.push(name)
+  } else {
+    fail calls.invalid(
+      "Your list of saved names is full. Remove one in another tab, and try again."
+    )
+  }
+
+  db.saved_lists.put(user.id, Private(user.id, SavedList { names: saved }))
+}
+
+fn position_of(saved: [PrivateName], text: Str) -> Size? {
+  key = words.key(text)
+  saved.find_where(name => words.key(name.text) == key)
 }

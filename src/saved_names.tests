@@ -91,8 +91,67 @@ test "a customer who is made an engineer loses sight of their list, and can't ch
       expect ann.send(call) fails e and e.kind is :forbidden
     }
 
+    expect ann.send(Server.saved_names.free("patients", none)) fails e and e.kind is :forbidden
+    expect ann.send(Server.saved_names.put_back(tables(["visits"])[0])) fails e
+      and e.kind is :forbidden
+
     admin.send(Server.people.set_role(ann_id, :customer))
     expect saved_by(ann) == tables(["patients"])
+  })
+}
+
+test "freeing a name gives it as it was saved, and putting it back restores that" {
+  play(() => {
+    ann = joined("ann")
+    (status, others) = (columns(["Status"])[0], tables(["status code", "statuses"]))
+    save(ann, others + [status])
+    expect ann.send(Server.saved_names.free("STATUS", none)) == status
+    expect ann.send(Server.saved_names.free("STATUS", none)) is none
+    expect saved_by(ann) == others
+
+    if each(false, true) { save(ann, tables(["status"])) }
+    ann.send(Server.saved_names.put_back(status))
+    expect saved_by(ann) == others + [status]
+  })
+}
+
+test "a name isn't freed for a ticket that lists it or has it as a stand-in" {
+  play(() => {
+    (ann, bo) = (joined("ann"), joined("bo"))
+    id = ask_about_patients(ann)
+    saved = tables(["VISITS", "Table_1"])
+    for customer in [copy ann, copy bo] { save(customer, saved) }
+    expect ann.send(Server.saved_names.free("VISITS", id)) fails e
+      and e.message.contains("already on this ticket's list")
+    expect ann.send(Server.saved_names.free("Table_1", id)) fails e
+      and e.message.contains("stand-ins")
+    expect saved_by(ann) == saved
+
+    // Someone else learns nothing of the ticket by naming it.
+    for name in saved {
+      expect bo.send(Server.saved_names.free(name.text, id)) == name
+    }
+  })
+}
+
+test "of two tabs that free a name at once only one gets it, and only one name takes its place" {
+  set_time_limit(2m)
+  play(() => {
+    ann = joined("ann")
+    save(ann, numbered(10_000))
+    set_disk_fault(:slow(50ms))
+    freed = tasks.map_index(2, _ => ann.post_call(Server.saved_names.free("c7", none)))
+    expect freed.count(reply => reply.contains("c7")) == 1
+
+    rivals = columns(["c7", "x1", "x2"])
+    statuses = tasks.map_index(3, at => match at {
+      1 => ann.post_call(Server.saved_names.add([rivals[at]])).status()
+      else => ann.post_call(Server.saved_names.put_back(rivals[at])).status()
+    })
+
+    saved = saved_by(ann)
+    expect saved.size == 10_000
+    expect statuses.map(status => status < 300) == rivals.map(name => saved.has(name))
   })
 }
 
