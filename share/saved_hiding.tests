@@ -55,13 +55,13 @@ const pieces: List<Text> = [
   "(=\u{338} a) b", "\u{338}table_1", "TABLE_1",
 ]
 
-type Picks = List<u8> where it.size <= 10
+pub type Picks = List<u8> where it.size <= 10
 
-fn names_from(picks: [u8], kind: Kind) -> List<PrivateName> {
+pub fn names_from(picks: [u8], kind: Kind) -> List<PrivateName> {
   names.not_yet_in([], picks.map(pick => PrivateName { text: pool[Int(pick) % pool.size], kind }))
 }
 
-fn text_from(picks: [u8], among: [PrivateName]) -> Text {
+pub fn text_from(picks: [u8], among: [PrivateName]) -> Text {
   choices = among.map(name => Text(name.text)) + among.map(name => "{name.text} ") + pieces
   picks.map(pick => choices[Int(pick) % choices.size]).join("")
 }
