@@ -24,7 +24,7 @@ pub fn clinic_names() -> List<PrivateName> {
     + others.map(text => PrivateName { text, kind: :other })
 }
 
-fn write_question(customer: TestClient, body: Str) -> BrowserTab {
+pub fn write_question(customer: TestClient, body: Str) -> BrowserTab {
   tab = customer.open_tab("/new")
   tab.type("Subject", "Slow")
   tab.paste("Question", body)
@@ -32,7 +32,7 @@ fn write_question(customer: TestClient, body: Str) -> BrowserTab {
 }
 
 // Returns the ticket's id.
-fn send_question(tab: BrowserTab) -> Text {
+pub fn send_question(tab: BrowserTab) -> Text {
   tab.click("Send to support")
   tab.address().strip_prefix("/tickets/") else panic("it wasn't sent")
 }
@@ -50,11 +50,11 @@ fn send_late(tab: BrowserTab, button: Str, change: fn()) {
   wait(4s)
 }
 
-fn read_by(staff: TestClient, id: Str) -> List<Text> {
+pub fn read_by(staff: TestClient, id: Str) -> List<Text> {
   staff.send(Server.desk.ticket(id)).entries.map(entry => entry.body)
 }
 
-fn listed_on(customer: TestClient, id: Str) -> List<Text> {
+pub fn listed_on(customer: TestClient, id: Str) -> List<Text> {
   glossary = customer.send(Server.tickets.one(id)).glossary else panic("it has its names")
   glossary.names.map(name => Text(name.text)).sorted()
 }

@@ -2,6 +2,7 @@
 import calls
 import icons { Icon }
 import router
+import ../../share/freeing
 import ../../share/glossary { Glossary, HiddenFollowUp }
 import ../../share/limits { Body }
 import ../../share/names { Finder, PrivateName }
@@ -11,6 +12,7 @@ import ../../src/follow_ups
 import ./hint_list { HintList }
 import ./hints { SavedSecrets }
 import ./name_fields { NameFields }
+import ./not_private { NotPrivate }
 import ./preview { Preview }
 import ./saved_count { SavedCount }
 import ./typed_names { TypedName }
@@ -26,6 +28,7 @@ pub view FollowUpForm(
   var typed = List<TypedName>()
   var draft = ""
   var is_adding_names = false
+  var sent_count = 0  // Each follow-up starts with no names freed.
 
   // Only which words came earlier matters, so a long ticket isn't read again at every key.
   live earlier_words = Set.of(earlier.flat_map(text => words.all_in(text))).keys()
@@ -38,6 +41,11 @@ pub view FollowUpForm(
   // The saved names that the draft adds to the ticket's list, which counts as listing them late.
   live joining: List<PrivateName> = match @hidden {
     some(hidden) => hidden.glossary.names[glossary.names.size + @fresh.size..]
+    none => []
+  }
+
+  live replaced: List<Text> = match @hidden {
+    some(hidden) => freeing.replaced_names(hidden.glossary, [hidden.body])
     none => []
   }
 
@@ -63,6 +71,7 @@ pub view FollowUpForm(
     shown = @hidden else fail calls.invalid(limits.too_many_names)
     await Server.follow_ups.send(id, added, body, shown.body)
     (@typed, @draft, @is_adding_names) = ([], "", false)
+    @sent_count += 1
   }
 
   if is_closed {
@@ -94,14 +103,25 @@ pub view FollowUpForm(
     }
     if @hidden is some(hidden) and not @draft.is_blank() {
       <Preview glossary={hidden.glossary} body={hidden.body}/>
+    } else if @hidden is none {
+      <preview.Unavailable body={@draft}/>
+    }
+    <NotPrivate
+      key={@sent_count}
+      replaced={@replaced}
+      saved={saved}
+      typed={edit @typed}
+      is_sending={send.running}
+      ticket_id={id}
+      glossary={glossary}
+    />
+    if @hidden is some(hidden) and not @draft.is_blank() {
       <HintList
         glossary={hidden.glossary}
         saved={@secrets}
         hidden={[hidden.body]}
         typed={edit @typed}
       />
-    } else if @hidden is none {
-      <preview.Unavailable body={@draft}/>
     }
     <footer>
       <button class="primary"><Icon name={icons.send}/>"Send follow-up"</button>

@@ -2,6 +2,7 @@
 import calls
 import icons { Icon }
 import router
+import ../../share/freeing
 import ../../share/glossary { HiddenQuestion }
 import ../../share/limits { Body, Subject }
 import ../../share/names { PrivateName }
@@ -16,6 +17,7 @@ import ./hint_list { HintList }
 import ./hints { SavedSecrets }
 import ./layout { Shell }
 import ./name_fields { NameFields }
+import ./not_private { NotPrivate }
 import ./preview { Preview }
 import ./saved_count { SavedCount }
 import ./typed_names { TypedName }
@@ -36,6 +38,11 @@ view NewTicket(like: Text? = none) at "/new" in Shell {
     hidden.glossary.names[@listed.size..].size
   } else {
     0
+  }
+
+  live replaced: List<Text> = match @hidden {
+    some(hidden) => freeing.replaced_names(hidden.glossary, [hidden.subject, hidden.body])
+    none => []
   }
 
   live has_typed =
@@ -95,14 +102,22 @@ view NewTicket(like: Text? = none) at "/new" in Shell {
       <h2 class="step">"Check it, and send it"</h2>
       if @hidden is some(hidden) {
         <Preview glossary={hidden.glossary} subject={hidden.subject} body={hidden.body}/>
+      } else {
+        <preview.Unavailable body={@body_text}/>
+      }
+      <NotPrivate
+        replaced={@replaced}
+        saved={@saved}
+        typed={edit @typed}
+        is_sending={send.running}
+      />
+      if @hidden is some(hidden) {
         <HintList
           glossary={hidden.glossary}
           saved={@secrets}
           hidden={[hidden.subject, hidden.body]}
           typed={edit @typed}
         />
-      } else {
-        <preview.Unavailable body={@body_text}/>
       }
       <button class="primary"><Icon name={icons.send}/>"Send to support"</button>
       if @hidden is some(hidden) and not hidden.glossary.names.is_empty() {

@@ -62,6 +62,12 @@ pub fn without_repeats(typed: [TypedName]) -> List<TypedName> {
   typed.filter(name => keys.add(words.key(name.text)))
 }
 
+// Leaves out a name, however it's capitalized. An older ticket's names can start a form with two
+// chips for one.
+pub fn without(typed: [TypedName], name: Str) -> List<TypedName> {
+  typed.filter(it => words.key(it.text) != words.key(name))
+}
+
 pub fn usable(typed: [TypedName]) -> List<PrivateName> {
   typed
     .filter(name => names.is_name(name.text))

@@ -1,0 +1,173 @@
+// "Not private" at the preview.
+import test_tabs { BrowserTab, css }
+import server/scenarios { TestClient, becomes_true, kill, start, wait }
+import ../share/names { PrivateName, columns, tables }
+import ./account { joined }
+import ./desk { engineer }
+import ./follow_ups
+import ./main { play }
+import ./opening { ask_about_patients, asking, list_names }
+import ./saved_names { save, saved_by }
+import ./saved_on_tickets { listed_on, read_by, send_question, write_question }
+import ./tickets
+
+with scenarios, test_tabs
+
+fn offers(tab: BrowserTab) -> List<Text> { tab.texts(css(".offers button")) }
+fn previewed(tab: BrowserTab) -> List<Text> { tab.texts(css(".sheet h3, .sheet pre")) }
+fn said(tab: BrowserTab) -> Text { tab.texts(css(".not-private p")).join(" ").trim() }
+
+fn free(tab: BrowserTab, name: Str) { tab.click("Not private: {name}") }
+
+const slow_query = "Since version 17 this QUERY is slow: SELECT dob FROM patients;"
+
+const all_hidden: List<Text> = [
+  "Slow column_1",
+  "Since column_2 17 this COLUMN_1 is slow: SELECT column_3 FROM table_1;",
+]
+
+fn free_query_and_version(customer: TestClient) -> BrowserTab {
+  save(customer, tables(["patients"]) + columns(["version", "query", "dob"]))
+  tab = write_question(customer, slow_query)
+  tab.type("Subject", "Slow query")
+  expect previewed(tab) == all_hidden and offers(tab) == ["query", "version", "dob", "patients"]
+  free(tab, "query")
+  expect said(tab) == "Freed “query”. It's no longer saved."
+  free(tab, "version")
+  tab
+}
+
+// The column Status is saved, if `is_saved`, and status is typed in Tables.
+fn write_about_status(customer: TestClient, is_saved: Bool = true) -> BrowserTab {
+  if is_saved { save(customer, columns(["Status"])) }
+  tab = write_question(customer, "status is wrong")
+  list_names(tab, "Tables", "status")
+  expect previewed(tab) == ["Slow", "table_1 is wrong"] and offers(tab) == ["status"]
+  tab
+}
+
+test "freed names are sent as they were typed, in a question and in a follow-up" {
+  play(() => {
+    (ann, eve) = (joined("ann"), engineer("eve"))
+    tab = free_query_and_version(ann)
+    sent: Text = "Since version 17 this QUERY is slow: SELECT column_1 FROM table_1;"
+    expect previewed(tab) == ["Slow query", sent] and tab.value("Question") == slow_query
+    expect ann.send(Server.tickets.mine()).is_empty()
+    id = send_question(tab)
+    kill()
+    start([])
+    expect eve.send(Server.desk.ticket(id)).subject == "Slow query" and read_by(eve, id) == [sent]
+    expect ann.send(Server.tickets.one(id)).glossary?.restore(sent) == slow_query
+    expect saved_by(ann) == tables(["patients"]) + columns(["dob"])
+    expect listed_on(ann, id) == ["dob", "patients"]
+
+    save(ann, columns(["plan"]))
+    tab.reload()
+    tab.type("Follow up", "The plan is attached")
+    expect previewed(tab) == ["The column_2 is attached"]
+    free(tab, "plan")
+    expect said(tab) == "Freed “plan”. It's no longer saved."
+    tab.click("Send follow-up")
+    expect read_by(eve, id) == [sent, "The plan is attached"] and said(tab) == ""
+    expect saved_by(ann) == tables(["patients"]) + columns(["dob"])
+    expect listed_on(ann, id) == ["dob", "patients"]
+  })
+}
+
+test "a click takes a name out of its field and off the saved list" {
+  play(() => {
+    (ann, is_saved) = (joined("ann"), each(true, false))
+    tab = write_about_status(ann, is_saved: is_saved)
+    if not is_saved { tab.set_network(:offline) }  // It needs no server then.
+    free(tab, "status")
+    expect previewed(tab) == ["Slow", "status is wrong"] and offers(tab).is_empty()
+    expect tab.count(css(".chip")) == 0 and saved_by(ann).is_empty()
+    expect said(tab)
+      == if is_saved { "Freed “status”. It's no longer saved." } else { "Freed “status”." }
+  })
+}
+
+test "a shorter name inside the freed one is replaced, and then offered" {
+  play(() => {
+    ann = joined("ann")
+    save(ann, tables(["Order Details"]) + columns(["details"]))
+    tab = write_question(ann, "See Order Details")
+    expect previewed(tab) == ["Slow", "See Table_1"] and offers(tab) == ["Order Details"]
+    free(tab, "Order Details")
+    expect previewed(tab) == ["Slow", "See Order Column_1"] and offers(tab) == ["details"]
+  })
+}
+
+test "a click that can't reach the server says so, and changes nothing" {
+  play(() => {
+    ann = joined("ann")
+    tab = write_about_status(ann)
+    tab.set_network(:offline)
+    free(tab, "status")
+    expect becomes_true(1m, () => said(tab).contains("wasn't freed. The server can't be reached"))
+    tab.set_network(:ok)
+    wait(1m)
+    expect previewed(tab) == ["Slow", "table_1 is wrong"] and tab.count(css(".chip")) == 1
+    expect saved_by(ann) == columns(["Status"])
+
+    free(tab, "status")
+    expect said(tab) == "Freed “status”. It's no longer saved."
+  })
+}
+
+test "a follow-up can't free a name that its ticket lists, or one that's also a stand-in" {
+  play(() => {
+    ann = joined("ann")
+    id = ask_about_patients(ann)
+    saved = tables(["patients", "table_1"])
+    save(ann, saved)
+    tab = ann.open_tab("/tickets/{id}")
+    tab.type("Follow up", "visits, table_1, column_1, patients")
+    shown: List<Text> = ["table_2, table_3, word_1, table_1"]
+    expect previewed(tab) == shown and offers(tab) == ["visits", "table_1", "patients"]
+    (name, reason) = each(("visits", "list"), ("patients", "list"), ("table_1", "stand-ins"))
+    free(tab, name)
+    expect said(tab).starts_with("“{name}” wasn't freed.")
+      and said(tab).contains("ticket's {reason}")
+    expect previewed(tab) == shown and saved_by(ann) == saved
+  })
+}
+
+test "nor one that another tab has only just sent" {
+  play(() => {
+    ann = joined("ann")
+    id = ann.send(asking([], "Slow", "Hello"))
+    save(ann, columns(["plan"]))
+    tab = ann.open_tab("/tickets/{id}")
+    tab.type("Follow up", "The plan")
+    tab.set_network(:late_request(1s))
+    free(tab, "plan")
+    ann.send(Server.follow_ups.send(id, [], "plan", "column_1"))
+    expect becomes_true(5s, () => said(tab).contains("already on this ticket's list"))
+    expect previewed(tab) == ["The column_1"] and saved_by(ann) == columns(["plan"])
+  })
+}
+
+test "a double click frees just one name, though the next takes its place" {
+  play(() => {
+    (ann, is_saved) = (joined("ann"), each(true, false))
+    if is_saved { save(ann, columns(["plan", "dob"])) }
+    tab = write_question(ann, "plan dob")
+    if not is_saved { list_names(tab, "Columns", "plan, dob") }
+    tab.double_click("Not private: plan")
+    expect previewed(tab) == ["Slow", "plan column_1"]
+  })
+}
+
+test "no name is freed while the text is on its way" {
+  play(() => {
+    (ann, eve) = (joined("ann"), engineer("eve"))
+    tab = write_about_status(ann)
+    tab.set_network(:late_request(1s))
+    tab.click("Send to support")
+    expect tab.is_disabled("Not private: status")
+    wait(5s)
+    expect read_by(eve, tab.address().trim_prefix("/tickets/")) == ["table_1 is wrong"]
+    expect saved_by(ann) == columns(["Status"])
+  })
+}
