@@ -194,9 +194,11 @@ h1 { overflow-wrap: anywhere; line-height: 1.35 }
 .sheet pre mark { font-size: 1em }
 
 .not-private { display: grid; grid-template-columns: minmax(0, 1fr); font-size: 0.92em; outline: 0 }
-.not-private .offers { --gap: 0.4rem; max-height: 6.5rem; margin: -0.25rem; padding: 0.25rem; overflow-y: auto }
-.not-private > p { max-width: none; margin: 0; overflow-wrap: anywhere }
-.not-private > p:not(:empty, :first-child) { margin-top: 0.5rem }
+.not-private .offers { --gap: 0.4rem; max-height: 7.25rem; margin: -0.25rem; padding: 0.25rem; overflow-y: auto }
+.not-private .word { height: auto; white-space: normal; overflow-wrap: anywhere; text-align: start }
+.not-private .freed { --gap: 0.2rem 0.5rem }
+.not-private .freed p { margin: 0; overflow-wrap: anywhere }
+.not-private > .offers + .freed:has(button), .not-private > .alert { margin-top: 0.5rem }
 
 .hints {
   display: grid;

@@ -1,13 +1,14 @@
-// "Not private" at the preview.
+// "Not private" at the preview, and its Undo.
 import test_tabs { BrowserTab, css }
 import server/scenarios { TestClient, becomes_true, kill, start, wait }
-import ../share/names { PrivateName, columns, tables }
+import ../share/limits
+import ../share/names { Kind, columns, tables }
 import ./account { joined }
 import ./desk { engineer }
 import ./follow_ups
 import ./main { play }
 import ./opening { ask_about_patients, asking, list_names }
-import ./saved_names { save, saved_by }
+import ./saved_names { numbered, save, saved_by }
 import ./saved_on_tickets { listed_on, read_by, send_question, write_question }
 import ./tickets
 
@@ -69,6 +70,7 @@ test "freed names are sent as they were typed, in a question and in a follow-up"
     expect said(tab) == "Freed “plan”. It's no longer saved."
     tab.click("Send follow-up")
     expect read_by(eve, id) == [sent, "The plan is attached"] and said(tab) == ""
+    expect not tab.is_visible("Undo")
     expect saved_by(ann) == tables(["patients"]) + columns(["dob"])
     expect listed_on(ann, id) == ["dob", "patients"]
   })
@@ -169,5 +171,154 @@ test "no name is freed while the text is on its way" {
     wait(5s)
     expect read_by(eve, tab.address().trim_prefix("/tickets/")) == ["table_1 is wrong"]
     expect saved_by(ann) == columns(["Status"])
+  })
+}
+
+// ## Undo
+
+// The page takes a second press within half a second for a double click.
+fn undo(tab: BrowserTab) {
+  wait(1s)
+  tab.click("Undo")
+}
+
+fn chips_in(tab: BrowserTab, kind: Kind) -> List<Text> {
+  tab.texts(css(".multi-select:has(#names-{kind.stem}) .chip")).map(text => text.replace(" ×", ""))
+}
+
+test "Undo takes back one click at a time, latest first" {
+  play(() => {
+    ann = joined("ann")
+    tab = free_query_and_version(ann)
+    undo(tab)
+    expect saved_by(ann) == tables(["patients"]) + columns(["dob", "version"])
+    expect previewed(tab)
+      == ["Slow query", "Since column_1 17 this QUERY is slow: SELECT column_2 FROM table_1;"]
+    expect said(tab) == "Freed “query”. It's no longer saved."
+    undo(tab)
+    expect saved_by(ann) == tables(["patients"]) + columns(["dob", "version", "query"])
+    expect previewed(tab) == all_hidden and said(tab) == "" and not tab.is_visible("Undo")
+    expect read_by(engineer("eve"), send_question(tab)) == [all_hidden[1]]
+  })
+}
+
+test "Undo puts a name back in its field and on the list, with the kind and spelling of each" {
+  play(() => {
+    (ann, is_saved) = (joined("ann"), each(true, false))
+    tab = write_about_status(ann, is_saved: is_saved)
+    free(tab, "status")
+    if each(false, true) { list_names(tab, "Other names", "STATUS") }
+    list_names(tab, "Columns", "ssn")
+    undo(tab)
+    expect Kind.all.map(kind => chips_in(tab, kind)) == [["status"], ["ssn"], []]
+    expect saved_by(ann) == if is_saved { columns(["Status"]) } else { [] }
+    expect previewed(tab) == ["Slow", "table_1 is wrong"]
+  })
+}
+
+test "Undo doesn't save a name that another tab had already removed" {
+  play(() => {
+    ann = joined("ann")
+    tab = write_about_status(ann)
+    tab.set_network(:late_request(1s))
+    free(tab, "status")
+    ann.send(Server.saved_names.remove("Status"))
+    expect becomes_true(5s, () => said(tab) == "Freed “status”.")
+    undo(tab)
+    expect chips_in(tab, :of_table) == ["status"] and saved_by(ann).is_empty()
+  })
+}
+
+test "a click and its Undo each count once, whatever the network does" {
+  play(() => {
+    ann = joined("ann")
+    tab = write_about_status(ann)
+    tab.set_network(each(:lost_request(1), :lost_reply(1), :repeat(20s), :late_request(20s)))
+    free(tab, "status")
+    expect becomes_true(10s, () => said(tab) == "Freed “status”. It's no longer saved.")
+    tab.set_network(each(:ok, :lost_reply(1)))
+    undo(tab)
+    wait(45s)
+    expect chips_in(tab, :of_table) == ["status"] and saved_by(ann) == columns(["Status"])
+    expect not tab.is_visible("Undo")
+  })
+}
+
+test "an Undo that can't reach the server says so, changes nothing and is still offered" {
+  play(() => {
+    ann = joined("ann")
+    tab = write_about_status(ann)
+    free(tab, "status")
+    tab.set_network(:offline)
+    undo(tab)
+    expect becomes_true(
+      1m,
+      () => said(tab).contains("wasn't put back. The server can't be reached"),
+    )
+    expect tab.count(css(".chip")) == 0 and saved_by(ann).is_empty()
+    tab.set_network(:ok)
+    undo(tab)
+    expect chips_in(tab, :of_table) == ["status"] and saved_by(ann) == columns(["Status"])
+  })
+}
+
+test "Undo says that the list is full, and works once there's room" {
+  set_time_limit(2m)
+  play(() => {
+    ann = joined("ann")
+    save(ann, numbered(10_000))
+    tab = write_question(ann, "c7 is slow")
+    free(tab, "c7")
+    save(ann, columns(["x1"]))
+    undo(tab)
+    expect said(tab).contains("“c7” wasn't put back. Your list of saved names is full.")
+    expect previewed(tab) == ["Slow", "c7 is slow"]
+    ann.send(Server.saved_names.remove("x1"))
+    undo(tab)
+    expect previewed(tab) == ["Slow", "column_1 is slow"] and said(tab) == ""
+  })
+}
+
+test "Undo outlasts the preview and a send that's refused, but not a visit to another screen" {
+  play(() => {
+    ann = joined("ann")
+    id = ann.send(asking([], "Slow", "Hello"))
+    save(ann, columns(["plan", "query"]))
+    (address, field, button) = each(
+      ("/new", "Question", "Send to support"),
+      ("/tickets/{id}", "Follow up", "Send follow-up"),
+    )
+    tab = ann.open_tab(address)
+    tab.type(field, "plan query")
+    free(tab, "plan")
+    free(tab, "query")
+    tab.paste(field, "x".repeat(limits.max_body))
+    tab.click(button)
+    expect previewed(tab).is_empty() and tab.is_visible("Write up to 20,000 characters.")
+    tab.type(field, "")
+    undo(tab)
+    expect saved_by(ann) == columns(["query"]) and tab.is_visible("Undo")
+
+    tab.click("Saved names")
+    tab.back()
+    expect tab.address() == address and not tab.is_visible("Undo")
+  })
+}
+
+test "a text that's sent while a click or an Undo is on its way goes as it was previewed, or not at all" {
+  play(() => {
+    (ann, eve) = (joined("ann"), engineer("eve"))
+    id = ann.send(asking([], "Slow", "Hello"))
+    save(ann, columns(["plan"]))
+    tab = ann.open_tab("/tickets/{id}")
+    tab.type("Follow up", "The plan")
+    is_undoing = each(false, true)
+    if is_undoing { free(tab, "plan") }
+    tab.set_network(:late_request(1s))
+    if is_undoing { undo(tab) } else { free(tab, "plan") }
+    tab.click("Send follow-up")
+    wait(5s)
+    expect tab.has_text(css(".form-error"), "Check the preview") and read_by(eve, id) == ["Hello"]
+    expect previewed(tab) == [if is_undoing { "The column_1" } else { "The plan" }]
   })
 }

@@ -1,4 +1,4 @@
-// Lets a customer free a name that the preview replaces.
+// Lets a customer free a name that the preview replaces, and take that back.
 import calls { CallError }
 import icons { Icon }
 import ../../share/freeing
@@ -8,8 +8,8 @@ import ../../share/words
 import ../../src/saved_names
 import ./typed_names { TypedName }
 
-// `saved` is the name as it was on the saved list.
-data Click { name: Text, saved: PrivateName? }
+// `saved` is the name as it was on the saved list, and `typed` is all that the fields had.
+data Click { name: Text, saved: PrivateName?, typed: List<TypedName> }
 
 // `replaced` are the names that the preview replaces. A follow-up has its `ticket_id`, and the
 // `glossary` of what has been sent.
@@ -23,7 +23,7 @@ pub view NotPrivate(
 ) {
   var clicks = List<Click>()
   var problem: Text? = none
-  live is_busy = is_sending or free.running
+  live is_busy = is_sending or free.running or undo.running
 
   action free(name: Text) {
     skip if running
@@ -34,7 +34,7 @@ pub view NotPrivate(
       return
     }
 
-    @clicks.push(Click { name, saved: was_saved })
+    @clicks.push(Click { name, saved: was_saved, typed: @typed })
     @typed = typed_names.without(@typed, name)
   }
 
@@ -46,11 +46,27 @@ pub view NotPrivate(
     await Server.saved_names.free(name, ticket_id)
   }
 
+  action undo() {
+    skip if running
+
+    click = copy @clicks.last() else return
+    @problem = none
+    if click.saved is some(name) {
+      await Server.saved_names.put_back(name) catch error {
+        @problem = explain("“{click.name}” wasn't put back.", error)
+        return
+      }
+    }
+
+    _ = @clicks.pop()
+    @typed = typed_names.put_back(@typed, click.name, click.typed)
+  }
+
   if replaced.is_empty() and @clicks.is_empty() and @problem is none { return }
   <div class="not-private" tabindex="-1">
     if not replaced.is_empty() {
       <div class="row offers">
-        <span class="muted">"Not private:"</span>
+        <span class="muted">"Not private? Free it:"</span>
         for name in replaced {
           <button
             type="button"
@@ -65,12 +81,24 @@ pub view NotPrivate(
         }
       </div>
     }
-    <p role="status">
-      if @clicks.last() is some(click) {
-        "Freed “{click.name}”."
-        if click.saved is not none { " It's no longer saved." }
+    <div class="row freed">
+      <p role="status">
+        if @clicks.last() is some(click) {
+          "Freed “{click.name}”."
+          if click.saved is not none { " It's no longer saved." }
+        }
+      </p>
+      if not @clicks.is_empty() {
+        <button
+          type="button"
+          class="link"
+          aria-disabled={@is_busy}
+          on.click={if not @is_busy { undo() }}
+        >
+          "Undo"
+        </button>
       }
-    </p>
+    </div>
     if @problem is some(problem) { <p class="alert danger" role="alert">{problem}</p> }
   </div>
 }

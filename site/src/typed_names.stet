@@ -68,6 +68,19 @@ pub fn without(typed: [TypedName], name: Str) -> List<TypedName> {
   typed.filter(it => words.key(it.text) != words.key(name))
 }
 
+// Gives a name the chips that it had in `before`, if it had any, in place of those that it has now.
+pub fn put_back(typed: [TypedName], name: Str, before: [TypedName]) -> List<TypedName> {
+  key = words.key(name)
+  if not before.any(it => words.key(it.text) == key) { return typed }
+  var restored = without(typed, name)
+  for at, chip in before {
+    // Other chips may have been removed since.
+    if words.key(chip.text) == key { restored.insert(min(at, restored.size), chip) }
+  }
+
+  restored
+}
+
 pub fn usable(typed: [TypedName]) -> List<PrivateName> {
   typed
     .filter(name => names.is_name(name.text))

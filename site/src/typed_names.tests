@@ -49,3 +49,10 @@ test "a name is listed with all its own signs, whatever it's wrapped in" {
     }
   }
 }
+
+test "a name that's put back has all the chips that it had, whatever was typed meanwhile" {
+  before = ["a", "Dob", "b", "dob"].flat_map(text => read(text, :of_table))
+  expect put_back(without(before, "DOB"), "DOB", before) == before
+  expect put_back(read("DOB", :other), "dob", before) == [before[1], before[3]]
+  expect put_back(read("c", :other), "c", before) == read("c", :other)
+}
