@@ -1,5 +1,5 @@
 #!/usr/bin/env python3
-"""Times typing and sending in Chromium with no saved names and with 10,000, and reads a full dump.
+"""Times typing and sending in Chromium with no saved names and with 10,000, frees a name, and reads a full dump.
 
 Run `stet build`, and then this.
 """
@@ -80,6 +80,23 @@ def time_a_ticket(customer, message):
     return times
 
 
+def free_one_of_500(customer):
+    names = LISTS["a real schema"]
+    customer.replace_saved_names(names)
+    message = (" = ".join(names[-500:]) + "; ").ljust(19_980, ".") + "now();"
+    offered = "document.querySelectorAll('.offers button:not([aria-disabled=true])').length"
+    with Tab(ORIGIN, customer.cookie, tempfile.mkdtemp(dir=".")) as tab:
+        tab.visit("/new")
+        tab.wait_for("document.querySelector('textarea')")
+        time.sleep(2)
+        print(f"{write(tab, message)[1]:5.2f} s for a key with 500 names to free", flush=True)
+        for label, step, count in [
+            ("free one", lambda: tab.click_button(names[-1]), 499),
+            ("undo that", lambda: tab.click_button("Undo"), 500),
+        ]:
+            print(f"{seconds_for(tab, step, f'{offered} == {count}'):5.2f} s to {label}", flush=True)
+
+
 def read_a_full_dump(customer):
     def columns(table):
         rest = "varchar(255) DEFAULT 'secret, é' NOT NULL, -- a ghost of some sort, which fills the line"
@@ -124,5 +141,6 @@ with tempfile.TemporaryDirectory(ignore_cleanup_errors=True) as folder:
                     allowance = KEY_ALLOWANCE if "key" in step else SEND_ALLOWANCE if "send" in step else MOST_SECONDS
                     if seconds > 1.5 * usual[step] + allowance:
                         too_slow.append((label, size, step))
+        free_one_of_500(customer)
         read_a_full_dump(customer)
 assert not too_slow, too_slow

@@ -53,4 +53,12 @@ with built_server.running() as (customer, admin):
     assert not is_accepted(follow_up(customer, last, "x"))
     customer.call("saved_names/remove", text=names[0])
     assert is_accepted(follow_up(customer, last, "x"))
+
+    # A name that's freed gives up its bytes, and can only be put back while they're still free.
+    freed = customer.call("saved_names/free", text=names[1], id=last)
+    assert is_accepted(follow_up(customer, last, "x" * 400))
+    assert not is_accepted(customer.post("saved_names/put_back", name=freed))
+    assert len(customer.call("saved_names/list")) == 198
+    customer.call("saved_names/remove", text=names[2])
+    assert is_accepted(customer.post("saved_names/put_back", name=freed))
     print({path: f"{seconds:.3f} s" for path, seconds in built_server.slowest.items()})

@@ -60,6 +60,7 @@ with built_server.running() as (customer, admin):
     too_slow = []
     for label, (names, body, most_times) in CASES.items():
         customer.replace_saved_names(names)
+        customer.call("saved_names/put_back", name=customer.call("saved_names/free", text=names[-1], id=ticket))
         assert [name["text"] for name in customer.call("saved_names/list")] == names
         seconds = seconds_for(customer, ticket, body, enough=most_times * costliest)
         print(f"{seconds:.3f} s with {label}")
