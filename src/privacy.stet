@@ -46,8 +46,9 @@ pub type UserMutation =
   | save_names(added: NamesToSave)
   | remove_name(text: Text)
   | remove_all_names(seen: Seen<Int>)
-  | free_name(text: Text, id: Text?)
-  | put_name_back(name: NameToSave)
+
+// These have proofs of their own, since with the rest they'd take too long.
+pub type Freeing = free(text: Text, id: Text?) | put_back(name: NameToSave)
 
 type Reply =
   | desk_ticket(desk.DeskTicket)
@@ -106,9 +107,14 @@ fn UserMutation.run(self, edit db: State, edit tx: Tx, user: User) -> Reply {
     :save_names(added) => return :count(saved_names.add(user, edit db, added))
     :remove_name(text) => saved_names.remove(user, edit db, text)
     :remove_all_names(seen) => saved_names.remove_all(user, edit db, seen)
-    :free_name(text, id) => return :name(saved_names.free(user, edit db, text, id))
-    :put_name_back(name) => saved_names.put_back(user, edit db, name)
   })
+}
+
+fn Freeing.run(self, edit db: State, user: User) -> Reply {
+  match self {
+    :free(text, id) => :name(saved_names.free(user, edit db, text, id))
+    :put_back(name) => :done(saved_names.put_back(user, edit db, name))
+  }
 }
 
 // A refusal can give a secret away too, so those are compared as well.
@@ -191,6 +197,20 @@ pub fn staff_are_refused_other_mutations(
   proof_only(one is :refused(_) and identical(one, other))
 }
 
+pub fn staff_are_refused_freeing(
+  edit first: State,
+  edit second: State,
+  user: User,
+  call: Freeing,
+) -> ProofOnly<Bool> fails nothing {
+  claim result
+
+  if roles.with_rank(user.role) is :customer { return proof_only(true) }
+  one = outcome(() => call.run(edit first, user))
+  other = outcome(() => call.run(edit second, user))
+  proof_only(one is :refused(_) and identical(one, other))
+}
+
 // ## Customers can't tell anything about notes
 
 pub fn notes_change_no_customer_query(
@@ -253,6 +273,20 @@ pub fn notes_change_no_other_mutation(
   one = outcome(() => mutation.run(edit first.db, edit first.tx, user))
   other = outcome(() => mutation.run(edit second.db, edit second.tx, user))
   proof_only(identical(one, other) and agree_but_for_notes(first.db, second.db))
+}
+
+pub fn notes_change_no_freeing(
+  edit first: State,
+  edit second: State,
+  user: User,
+  call: Freeing,
+) -> ProofOnly<Bool> fails nothing {
+  claim result
+
+  second = State { ..copy first, notes: copy second.notes }
+  one = outcome(() => call.run(edit first, user))
+  other = outcome(() => call.run(edit second, user))
+  proof_only(identical(one, other) and agree_but_for_notes(first, second))
 }
 
 // ## Customers can't tell anything about another's ticket
@@ -365,6 +399,28 @@ pub fn other_tickets_change_no_other_mutation(
   proof_only(identical(one, other) and agree_but_for_ticket(first.db, second.db, rows.id))
 }
 
+pub fn other_tickets_change_no_freeing(
+  edit first: State,
+  edit second: State,
+  rows: Rows,
+  user: User,
+  call: Freeing,
+) -> ProofOnly<Bool> fails nothing {
+  claim result
+
+  if rows.belong_to(first, user) { return proof_only(true) }
+  second = copy first
+  rows.save(edit second)
+  prove if call is :free(_, some(id)) {
+    identical(access.own_glossary(first, user, id), access.own_glossary(second, user, id))
+  }
+
+  one = outcome(() => call.run(edit first, user))
+  other = outcome(() => call.run(edit second, user))
+  prove identical(one, other) by { cases call }
+  proof_only(identical(one, other) and agree_but_for_ticket(first, second, rows.id))
+}
+
 // ## Customers can't tell anything about another's saved names
 // The second call has any other saved lists at all, but for the caller's own.
 
@@ -441,6 +497,21 @@ pub fn other_lists_change_no_other_mutation(
   one = outcome(() => mutation.run(edit first.db, edit first.tx, user))
   other = outcome(() => mutation.run(edit second.db, edit second.tx, user))
   proof_only(identical(one, other) and agree_but_for_lists(first.db, second.db, user))
+}
+
+pub fn other_lists_change_no_freeing(
+  edit first: State,
+  edit second: State,
+  user: User,
+  call: Freeing,
+) -> ProofOnly<Bool> fails nothing {
+  claim result
+
+  if not keeps_own_list(first, second, user) { return proof_only(true) }
+  second = State { ..copy first, saved_lists: copy second.saved_lists }
+  one = outcome(() => call.run(edit first, user))
+  other = outcome(() => call.run(edit second, user))
+  proof_only(identical(one, other) and agree_but_for_lists(first, second, user))
 }
 
 // ## What the claims mean

@@ -60,6 +60,21 @@ export mutation remove_all(user: User, edit db: State, seen: Seen<Int>) {
 // `text` may be in any capitals, and `id` is the ticket that's being followed up, if there is one.
 // Returns the name as it was saved, or none if it wasn't, since the page's list may be out of date.
 export mutation free(user: User, edit db: State, text: Text, id: Text?) -> PrivateName? {
+  // It takes off the name that it returns, which is this one, and changes no other.
+  claim if succeeds
+      and access.own_saved_names(old db, user) returns before
+      and access.own_saved_names(db, user) returns after {
+    if result is some(name) {
+      words.key(name.text) == words.key(text) and any at in 0..before.size {
+        before[at] == name and after == before[..at] + before[at + 1..]
+      }
+    } else {
+      after == before and not names.has_name(before, text)
+    }
+  }
+
+  claim if fails { identical(db, old db) }
+
   access.check_may_save_names(user)
   if id is some(ticket_id)
       and access.own_glossary(db, user, ticket_id) is some(glossary)
@@ -75,6 +90,18 @@ export mutation free(user: User, edit db: State, text: Text, id: Text?) -> Priva
 
 // Unlike `add`, this replaces the kind and the spelling of a name that has been saved again since.
 export mutation put_back(user: User, edit db: State, name: NameToSave) {
+  // It's then saved just as it's given, no other name is lost or added, and there aren't too many.
+  claim if succeeds
+      and access.own_saved_names(old db, user) returns before
+      and access.own_saved_names(db, user) returns after {
+    after.has(name)
+      and (every it in before { after.has(it) or words.key(it.text) == words.key(name.text) })
+      and (every it in after { before.has(it) or it == name })
+      and after.size <= max(before.size, 10_000)
+  }
+
+  claim if fails { identical(db, old db) }
+
   access.check_may_save_names(user)
   var saved = access.own_saved_names(db, user)
   if position_of(saved, name.text) is some(at) {
@@ -93,4 +120,24 @@ export mutation put_back(user: User, edit db: State, name: NameToSave) {
 fn position_of(saved: [PrivateName], text: Str) -> Size? {
   key = words.key(text)
   saved.find_where(name => words.key(name.text) == key)
+}
+
+// A click and its Undo leave the same names saved, each with its kind and its spelling. Nothing
+// calls this.
+pub fn claims_of_undo(user: User, edit db: State, text: Text, id: Text?) {
+  claim if succeeds
+      and access.own_saved_names(old db, user) returns before
+      and access.own_saved_names(db, user) returns after
+      and has_each_once(before) {
+    (every name in before { after.has(name) }) and every name in after { before.has(name) }
+  }
+
+  freed = free(user, edit db, text, id) else return
+  put_back(user, edit db, NameToSave.of(freed) else fail calls.invalid("That's not a name."))
+}
+
+spec fn has_each_once(saved: [PrivateName]) -> Bool {
+  every i, one in saved {
+    every j, other in saved { i == j or words.key(one.text) != words.key(other.text) }
+  }
 }

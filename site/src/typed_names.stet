@@ -65,20 +65,40 @@ pub fn without_repeats(typed: [TypedName]) -> List<TypedName> {
 // Leaves out a name, however it's capitalized. An older ticket's names can start a form with two
 // chips for one.
 pub fn without(typed: [TypedName], name: Str) -> List<TypedName> {
+  claim every chip in typed {
+    result.has(chip) == (words.key(chip.text) != words.key(name))
+  }
+
+  claim result == others(typed, words.key(name))
+
   typed.filter(it => words.key(it.text) != words.key(name))
 }
 
 // Gives a name the chips that it had in `before`, if it had any, in place of those that it has now.
 pub fn put_back(typed: [TypedName], name: Str, before: [TypedName]) -> List<TypedName> {
+  // It undoes `without` exactly, and loses no other name that has been typed since.
+  claim if without(before, name) returns freed and typed == freed { result == before }
+  claim every chip in typed { result.has(chip) or words.key(chip.text) == words.key(name) }
+
   key = words.key(name)
   if not before.any(it => words.key(it.text) == key) { return typed }
   var restored = without(typed, name)
+  spec is_untouched = typed == restored and typed == others(before, key)
   for at, chip in before {
+    invariant if is_untouched { restored == before[..at] + others(before[at..], key) }
+
+    prove before[at..] == [chip] + before[at + 1..] and before[..at + 1] == before[..at] + [chip]
+    prove others(before[at..], key) == others([chip], key) + others(before[at + 1..], key)
+
     // Other chips may have been removed since.
     if words.key(chip.text) == key { restored.insert(min(at, restored.size), chip) }
   }
 
   restored
+}
+
+spec fn others(typed: [TypedName], key: Str) -> [TypedName] {
+  typed.filter(it => words.key(it.text) != key)
 }
 
 pub fn usable(typed: [TypedName]) -> List<PrivateName> {
