@@ -17,6 +17,11 @@ test "names that touch come one by one, and one that's only inside another doesn
   expect offers_for(saved, "", "Order #(net) total, order") == ["Order #", "(net) total", "Order"]
 }
 
+test "a name that's listed twice, as an older ticket's may be, comes once" {
+  asked = hide_question([], tables(["dob", "dob"]), "", "dob")
+  expect replaced_names(asked.glossary, [asked.body]) == ["dob"]
+}
+
 test "a follow-up has its own order, and a word that's only taken for a stand-in is no name" {
   asked = hide_question([], tables(["a", "b", "c"]), "", "a b c")
   next = hide_follow_up(prepare(columns(["d"])), asked.glossary, [], "c table_2 d a", [asked.body])

@@ -216,6 +216,25 @@ test "Undo puts a name back in its field and on the list, with the kind and spel
   })
 }
 
+test "a name that came from an earlier ticket is freed for the new one alone, time after time" {
+  play(() => {
+    ann = joined("ann")
+    id = ask_about_patients(ann)
+    save(ann, tables(["visits"]))
+    tab = ann.open_tab("/new?like={id}")
+    tab.type("Question", "visits, patients")
+    for _ in 0..2 {
+      wait(1s)
+      free(tab, "visits")
+      expect previewed(tab) == ["visits, table_1"] and saved_by(ann).is_empty()
+      expect listed_on(ann, id).has("visits")
+      undo(tab)
+      expect chips_in(tab, :of_table) == ["visits", "patients"]
+      expect saved_by(ann) == tables(["visits"])
+    }
+  })
+}
+
 test "Undo doesn't save a name that another tab had already removed" {
   play(() => {
     ann = joined("ann")
