@@ -1,6 +1,6 @@
 # Stand-in Desk
 
-A support desk for a database vendor. A customer lists their confidential table and column names, writes a question, and previews it with stand-ins such as `table_1`. Engineers read, take notes and reply with the stand-ins alone. The customer gets the answer in their own names, ready to copy. Names can also be saved once for all of a customer's tickets, by hand or from a schema dump. NOTES.md has the rules.
+A support desk for a database vendor. A customer lists their confidential table and column names, writes a question, and previews it with stand-ins such as `table_1`. Engineers read, take notes and reply with the stand-ins alone. The customer gets the answer in their own names, ready to copy. Names can also be saved once for all of a customer's tickets, by hand or from a schema dump. One that's no secret can be freed at the preview, with "Not private". NOTES.md has the rules.
 
     ADMIN_EMAIL=you@example.com ADMIN_PASSWORD=a-long-password stet run --watch
 
@@ -16,6 +16,7 @@ Each query in a message gets a box with a Copy button. Lines between ``` fences 
 - Numbers aren't random, and skip a listed name that looks like a stand-in, so an engineer who sees no `column_1` may guess that it's listed.
 - Neither a change of script nor a tag such as `$body$` ends a word, so the name in `patientsが遅い` or `patients$body$` stays, with a warning.
 - `Margin (%)` is listed as `Margin`, since that bracket's partner isn't between its words. `Order (#)` is likewise `Order`, which also replaces the ORDER of ORDER BY.
+- A follow-up can't free a name that's already on its ticket's list, since a listed name stays listed.
 - Anyone may join, and calls aren't limited by rate, so staff have to disable an account that abuses the desk.
 
 ## What isn't read from a dump
@@ -23,7 +24,7 @@ Add these names by hand. NOTES.md says what is read.
 - Anything in a comment, a string or a dollar-quoted body. That includes an enum's values, and the views and triggers that mysqldump wraps in `/*!50001 … */`.
 - A name that's only used, such as the table of an ALTER TABLE, a REFERENCES or an index.
 - The columns of a view, a type or a CREATE TABLE … AS, a function's parameters, and an alias.
-- A column that's added without the word COLUMN, a name that RENAME or CHANGE gives, and a key or an index that ALTER TABLE adds without CONSTRAINT.
+- A column that's added without the word COLUMN, as in `ADD ssn text`, a name that RENAME or CHANGE gives, and a key or an index that ALTER TABLE adds without CONSTRAINT.
 - A database, role, domain, extension, policy, synonym or anything else that's created.
 - An unquoted column called `key` or `index`. MySQL's `SPATIAL KEY` is taken for a column, which starts unticked, and the key's name is missed.
 
@@ -47,6 +48,11 @@ Swapping with saved names:
 - The texts and their stand-ins are those that come of listing some of the saved names by hand, so all of the above holds. That those are just the ones which were replaced is only tested.
 - Apart from stand-ins, no word of the swapped text is a saved name that's a single word. Finding a saved name with several words or a sign is only tested.
 - The ticket keeps its own names and their kinds. Only saved names join its list, and they never take it past 500.
+
+Freeing a name, and Undo:
+- Freeing takes just that name off the saved list, and leaves the rest as they were. Putting it back saves it with the kind and spelling that it's given, loses and adds no other name, and never takes the list past 10,000. If the mutation refuses either, it saves nothing.
+- One after the other, they leave the same names saved, provided that none was saved in two spellings. That none is saved so is only tested.
+- Taking a name out of the name fields leaves every other. Putting it back gives the fields exactly as they were, or if more has been typed since, loses no other name. That the buttons pass these steps the right name, in the right order, is only tested.
 
 What's saved:
 - Opening a ticket and following up save the text that the customer previewed. By the glossary that's saved with it, that swaps back to what they wrote and has none of the names that they listed or saved, in the senses above. After a follow-up, the subject and the earlier messages read as they did, even those that were saved while `$$` was part of a word.
@@ -85,6 +91,7 @@ These take as given what a word is and which spellings are one name (share/words
 - The rest of who may do what, such as that a customer can't call what's for staff.
 - That a stand-in tells nothing of its name but its kind and its capitals, that a name which is never used makes no difference to the swapped text, and that the page swaps as the server does.
 - That staff get just what they'd get if the saved names that were replaced had been listed by hand, that those all join the ticket's list, and that listing every saved name would replace nothing more. share/saved_hiding.tests compares the three, on names that overlap, touch and look like stand-ins.
+- Which names "Not private" is offered for, in what order, and which can't be freed. share/freeing.tests checks on clashing names that just those would still be replaced. src/freeing_names.tests has the buttons, with lost replies, a second tab and a send at the same time.
 - Which names a dump gives, which start unticked, and that nothing else of it is sent.
 - That a name is found in the capitals of any letter, and after any emoji.
 - Which signs a name keeps, and that such a name is replaced wherever it stands whole. share/whole_names.tests compares swapping with a plain model, among signs and dollar quotes.
@@ -96,16 +103,16 @@ These take as given what a word is and which spellings are one name (share/words
 - Which paragraphs are code, and that their lines make one box, by comparison with a slow model of the rule. That Copy gives what its box shows, in the reader's names.
 - The queue, assignment, mail, lost replies and restarts, and the rest of the page. The page's hints about unlisted names are guesses, and can miss one.
 - The page's speed. slow/page_times.py times it in Chromium on five kinds of ticket with 200 full messages. Each opened within about 2 s, and a key took up to about 1 s in a customer's full message. It doesn't time the browser's Find or printing, which draw every message, or listing a name late that's in every message, which can take tens of seconds.
-- Speed with 10,000 saved names. In slow/saved_times.py, names like a real schema's added at most 0.03 s to a key or a send, and a dump of 1,000,000 characters was read in 0.2 s. The worst lists added 0.05 s to a key and 0.1 s to a send. In test/full_saved_list.py, a list of long names whose words are all in the text kept the server busy for about 0.4 s, which is ten times as long as the costliest message with no list.
+- Speed with 10,000 saved names. In slow/saved_times.py, names like a real schema's added at most 0.03 s to a key or a send, and a dump of 1,000,000 characters was read in 0.2 s. With 500 of them in a full message, freeing one or undoing that took about 0.4 s. The worst lists added 0.05 s to a key and 0.1 s to a send. In test/full_saved_list.py, a list of long names whose words are all in the text kept the server busy for about 0.4 s, which is ten times as long as the costliest message with no list.
 
 To check it all, run `stet prove --thorough` and `stet test --thorough --scripts`, which needs Chromium. Then run `stet build` and the two timing scripts in slow/.
 
 ## Where things are
-- share/ does the swapping, for both the preview and the server. Read words, signs, names, stand_ins, swapping, glossary and saved_hiding in that order.
+- share/ does the swapping, for both the preview and the server. Read words, signs, names, stand_ins, swapping, glossary, saved_hiding and freeing in that order.
 - src/ is the server. state.stet has the data and its rules, room.stet limits what a customer keeps, access.stet says who may see what, and privacy.stet proves what they can't learn. After changing a saved type, run `stet accept`.
 - site/ is the page, which starts in site/src/app.stet. blocks.stet there finds a message's boxes, and dumps.stet a dump's names.
 
-The page uses Stet's data_table, code_view, MultiSelect, dialog, menus, tabs, toasts and tooltips. It leaves code_view's `CodeField`, since a question is mostly prose and that doesn't wrap lines, and a dump is only pasted and never edited. A dump's ticks aren't data_table's selection, since a search would drop them. The preview isn't a code_view or a diff_view, since it has to mark single words and show nothing but what engineers get. The two columns aren't panes, since they stack on a phone and scroll with the page. There are too few commands to need shortcuts.
+The page uses Stet's data_table, code_view, MultiSelect, dialog, menus, tabs, toasts and tooltips. It leaves code_view's `CodeField`, since a question is mostly prose and that doesn't wrap lines, and a dump is only pasted and never edited. A dump's ticks aren't data_table's selection, since a search would drop them. The preview isn't a code_view or a diff_view, since it has to mark single words and show nothing but what engineers get. The two columns aren't panes, since they stack on a phone and scroll with the page. Undo isn't a toast's button, since it has to stay until the text is sent, and doesn't use extra/undo, since it mustn't take back later typing and the server can refuse it. There are too few commands to need shortcuts.
 
 ## Putting it online
 For a hosting service, run `stet release --verify --target x86_64-linux-gnu` and then `stet deploy docker`, which adds a Dockerfile and out/backup. Ship everything in out/, and give it these settings. `stet doc DEPLOY BACKUPS` has the rest.
