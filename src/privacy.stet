@@ -417,7 +417,7 @@ pub fn other_tickets_change_no_freeing(
 
   one = outcome(() => call.run(edit first, user))
   other = outcome(() => call.run(edit second, user))
-  prove identical(one, other) by { cases call }
+  prove identical(one, other)
   proof_only(identical(one, other) and agree_but_for_ticket(first, second, rows.id))
 }
 

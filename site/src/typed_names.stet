@@ -87,9 +87,6 @@ pub fn put_back(typed: [TypedName], name: Str, before: [TypedName]) -> List<Type
   for at, chip in before {
     invariant if is_untouched { restored == before[..at] + others(before[at..], key) }
 
-    prove before[at..] == [chip] + before[at + 1..] and before[..at + 1] == before[..at] + [chip]
-    prove others(before[at..], key) == others([chip], key) + others(before[at + 1..], key)
-
     // Other chips may have been removed since.
     if words.key(chip.text) == key { restored.insert(min(at, restored.size), chip) }
   }
