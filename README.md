@@ -33,52 +33,58 @@ Dialects differ, so these are guesses, and a wrong one can lose names or report 
 - MySQL's `DELIMITER $$` is taken for a dollar quote, and the rows after `COPY … FROM stdin` for SQL. So dump just the schema.
 
 ## What's proved
-`stet prove` shows these for every input, as long as memory doesn't run out. It takes the store's word for what its tables do.
+`stet prove` shows these for every input, as long as memory doesn't run out. Four gaps apply throughout:
+- They're about the names that end up listed or saved. That the name fields and a dump give the names that the customer meant is only tested.
+- What counts as a word, and which spellings are one name, is only tested (share/words.stet). A name inside a longer word, as in `idx_patients_dob`, isn't hidden.
+- That the page sends what it showed, and draws what the proved code gives it, is only tested.
+- They trust the store. A server that refused everything would keep most of them, so that it accepts what it should is only tested.
 
 Swapping, in a subject, a question and a follow-up:
 - Swapping there and back returns the customer's text exactly.
-- No stand-in matches a word of the question, in any capitals. A follow-up's new stand-ins match no word of that follow-up, no word that was replaced before, and no word of the earlier texts that it's given, apart from their stand-ins.
+- No stand-in matches a word of the question, in any capitals. A follow-up's new stand-ins match no word of that follow-up, no word that was replaced before, and no word of the earlier messages but their stand-ins.
 - All that's replaced is a whole listed name, several that touch or, in a follow-up, a word that would be taken for an earlier stand-in.
-- Apart from stand-ins, no word of the swapped text is a listed name, and no words in a row make one. That leaves out a name with a sign at either end, such as `Order #`, and a spelling with more words than the listed name has, as when ≠ is typed as = and a mark. Finding those is only tested.
-- Each stand-in is in the text that brought it.
+- Apart from stand-ins, no word of the swapped text is a listed name, and no words in a row make one. Two cases are only tested: a name with a sign at either end, such as `Order #`, and a name with a symbol such as ≠ that the text has as = and a mark.
+- Each stand-in appears in the text that it was made for.
 - A follow-up keeps every earlier substitution.
-- Respelling an engineer's reply changes nothing but capitals. It changes them in just the words that are one of the ticket's stand-ins in other capitals, and makes each of those a stand-in.
+- If an engineer's reply has one of the ticket's stand-ins in other capitals, those are corrected so that it swaps back. Nothing else in the reply changes.
 
 Swapping with saved names:
-- The texts and their stand-ins are those that come of listing some of the saved names by hand, so all of the above holds. That those are just the ones which were replaced is only tested.
-- Apart from stand-ins, no word of the swapped text is a saved name that's a single word. Finding a saved name with several words or a sign is only tested.
-- The ticket keeps its own names and their kinds. Only saved names join its list, and they never take it past 500.
+- A saved name that's a single word is hidden just as a listed one is. That one with several words or a sign is hidden, such as `Order Details`, is only tested.
+- The result is what listing some of the saved names by hand would give, so it still swaps back exactly, and listed names are still hidden.
+- The ticket keeps its own names and their kinds. Only saved names join its list, and they never take it past 500. That those which join are just the ones that were replaced is only tested.
 
-Freeing a name, and Undo:
-- Freeing takes just that name off the saved list, and leaves the rest as they were. Putting it back saves it with the kind and spelling that it's given, loses and adds no other name, and never takes the list past 10,000. If the mutation refuses either, it saves nothing.
-- One after the other, they leave the same names saved, provided that none was saved in two spellings. That none is saved so is only tested.
-- Taking a name out of the name fields leaves every other. Putting it back gives the fields exactly as they were, or if more has been typed since, loses no other name. That the buttons pass these steps the right name, in the right order, is only tested.
+The saved list, "Not private" and Undo:
+- After names are added, each of them is saved, those that already were are unchanged, and there are at most 10,000.
+- Freeing a name takes just that one off the saved list. Putting it back saves it with the kind and spelling that the page sends, loses and adds no other name, and never takes the list past 10,000.
+- If adding, freeing or putting back is refused, the list stays as it was.
+- Freeing a name and putting it straight back leaves the same names saved. That assumes that no name is saved twice, in different spellings, which is only tested.
+- Taking a name out of the name fields leaves every other, and putting it straight back gives the fields exactly as they were. If they've changed meanwhile, no other name is lost, but that this one returns is only tested.
+- That the buttons take these steps, with the right name and in the right order, is only tested. So are Remove and "Remove all".
 
-What's saved:
-- Opening a ticket and following up save the text that the customer previewed. By the glossary that's saved with it, that swaps back to what they wrote and has none of the names that they listed or saved, in the senses above. After a follow-up, the subject and the earlier messages read as they did, even those that were saved while `$$` was part of a word.
-- After an addition to the saved list, each of its names is saved, those that already were are unchanged, and there are at most 10,000. One that the mutation refuses saves nothing.
-- A reply is saved as it was written, respelled.
-- A reply or a close is only accepted with the ticket's present number of messages. That the page sends the number that it showed is only tested.
-- No mutation, including any that's added later, does any of these:
-  - changes a ticket's substitutions before it's closed, or makes its list of stand-ins differ from its glossary's
-  - edits what was sent, reopens or adds a message to a closed ticket, or leaves part of a deleted ticket behind
-  - puts a ticket, a message or a note in someone else's name, changes whose a ticket is, or lets a customer set another's name
+What's saved on a ticket:
+- A question or a follow-up is only saved if the server swaps it just as the preview did. What's saved swaps back to what the customer wrote, and hides their names as above.
+- After a follow-up, the subject and the earlier messages read as they did, even those that were saved while `$$` was part of a word.
+- A reply is saved as it was written, apart from the capitals of its stand-ins.
+- A reply or a close is refused unless the ticket has just as many messages as the page says that it showed.
+- No call, including any that's added later, does any of these:
+  - changes a ticket's substitutions before it's closed, or makes the engineers' list of its stand-ins differ from the customer's
+  - edits what was sent, reopens or adds a message to a closed ticket, or leaves a deleted ticket's messages, notes or names behind
+  - credits a ticket, a message or a note to someone else, changes whose a ticket is, or lets a customer rename another's account
   - lets a customer change another's ticket, write on it, reply or add a note, or lets staff delete another's ticket
   - saves a new text under the older rule for `$$`, or changes which rule a text has
   - changes both a saved list and a ticket, its messages or its names
   - edits a note, or removes one while its ticket is there
 
 Who can learn what, in src/privacy.stet:
-- No call about tickets or saved names by an engineer or an admin depends on any ticket's private names, or on any saved list.
-- No such call by a customer depends on notes, on another's ticket or on another's saved list. The exception is that a new ticket is refused if its random id is taken.
-- Those cover the reply, any refusal, and what the call saves in the desk's other rows. They're about the exports that are listed in that file, and trust the server to pass each the real caller. They leave out accounts, people, the list of colleagues, mail, the store's own checks, which include a customer's room, and how long a call takes. They take the swapped text as it is, though its numbers can give the hint that's under Limits.
-- Only one function reads a ticket's names for a caller, and one a saved list. Each only gives them to their owner, and never to an engineer or an admin. Indexes also add up their size, for the customer's room.
+- What an engineer or an admin gets from a call about tickets or saved names doesn't depend on any ticket's list of private names, or on any saved list. They do read the swapped text, whose stand-ins show each name's kind and capitals, and can give the hint that's under Limits.
+- What a customer gets from such a call doesn't depend on notes, on another's ticket or on another's saved list. The exception is that a new ticket is refused if its random id is taken.
+- Both cover the call's answer, its refusals and what it saves. They leave out any call that isn't listed in that file, such as those for accounts, people and the list of colleagues. They also leave out mail, how long a call takes, and the store's own checks, such as a customer's limit of bytes. They trust the server to know who is calling.
+- Only one function reads a ticket's names for a caller, and one a saved list. Each gives them only to their owner, and never to an engineer or an admin. Apart from those, only the store's own checks read them.
 
 Showing a message:
 - When a message is split into prose and boxes, every line comes out once and in order, apart from fences and blank lines.
-- Outside fences, the lines that are picked as code never begin in the middle of a paragraph. They end at a semicolon, and never leave a later line of that paragraph that ends in one.
-
-These take as given what a word is and which spellings are one name (share/words.stet), and which lines are fences, end a paragraph or end in a semicolon (site/src/blocks.stet). Those are only tested. A server that refused everything would keep most of these rules, so that it accepts what it should is tested too.
+- Outside fences, the lines that are picked as code never begin in the middle of a paragraph. They end at a semicolon, and take in every later line of that paragraph that ends in one. That doesn't make them a whole statement, as Limits shows.
+- The rest is only tested: which lines are fences, end a paragraph or end in a semicolon (site/src/blocks.stet), that a box has just the lines that were picked, and that Copy gives them.
 
 ## What's checked at run time
 - That a new stand-in is a single word, and that none has a dollar sign.
