@@ -71,6 +71,37 @@ test "each pair of fences makes a box, whatever they name" with scenarios, test_
   ])
 }
 
+test "a BEGIN that's straight after a fence's backticks is copied with the rest"
+    with scenarios, test_tabs {
+  play(() => {
+    (ann, eve) = (joined("ann"), engineer("eve"))
+    id = ask(ann, "SELECT 1 FROM patients;")
+    eve.send(replying(eve, id, "```BEGIN;\nDELETE FROM table_1;\nROLLBACK;\n```"))
+    expect parts_of(ann.open_tab("/tickets/{id}"), ".from-support")
+      == [:box("BEGIN;\nDELETE FROM patients;\nROLLBACK;")]
+    expect parts_of(eve.open_tab("/queue/{id}"), ".from-support")
+      == [:box("BEGIN;\nDELETE FROM table_1;\nROLLBACK;")]
+  })
+}
+
+test "so is an EXPLAIN in any capitals, but not a label" with scenarios, test_tabs {
+  reply = """
+    ```Explain
+    DELETE FROM table_1;
+    ```
+    Then:
+    ```postgresql
+    VACUUM table_1;
+    ```
+    """
+
+  expect_customer_gets(reply, [
+    :box("Explain\nDELETE FROM patients;"),
+    :prose("Then:"),
+    :box("VACUUM patients;"),
+  ])
+}
+
 test "a trial run is copied whole, with its comments" with scenarios, test_tabs {
   gap: Str = each("\n", "\n\n")
   trial = """
