@@ -15,8 +15,8 @@ const statement_words: List<Text> = [
 ]
 
 pub fn split(message: Str) -> List<Block> {
-  // Apart from fences and blank lines, every line is shown once, in order.
-  claim if message.lines() returns all { shown(result) == written(all) }
+  // Apart from blank lines and a fence's backticks and label, all of it is shown once, in order.
+  claim if message.lines() returns all { shown(result) == all.flat_map(content) }
 
   lines = message.lines()
   group(lines, roles_of(lines))
@@ -122,12 +122,17 @@ fn size_of_code(paragraph: [Str]) -> Size? {
   last + 1
 }
 
-// One word may follow the backticks, such as the name of a language or a database.
-fn is_fence(line: Str) -> Bool {
-  unicode.trim(line).strip_prefix("```") is some(label)
-    and not label.has('`')
-    and unicode.words(label).size <= 1
+fn is_fence(line: Str) -> Bool { fence_word(line) is not none }
+
+// One word may follow a fence's backticks. It's empty if none does, and none if this isn't a fence.
+fn fence_word(line: Str) -> Str? {
+  word = unicode.trim(try unicode.trim(line).strip_prefix("```"))
+  if word.has('`') or unicode.words(word).size > 1 { return none }
+  word
 }
+
+// Any other word after a fence is a label, such as the name of a language or a database.
+fn is_sql(word: Str) -> Bool { word.has(';') or statement_words.has(word.lower_ascii()) }
 
 fn is_comment(line: Str) -> Bool { unicode.trim(line).starts_with("--") }
 
@@ -182,4 +187,12 @@ spec fn shown(blocks: [Block]) -> [[u8]] { blocks.flat_map(block => written(bloc
 
 spec fn written(lines: [Str]) -> [[u8]] {
   lines.filter(line => not line.is_blank() and not is_fence(line)).map(line => line.bytes)
+}
+
+// What a reader has to be shown of a line.
+spec fn content(line: Str) -> [[u8]] {
+  match fence_word(line) {
+    some(word) => if is_sql(word) { [word.bytes] } else { [] }
+    none => if line.is_blank() { [] } else { [line.bytes] }
+  }
 }

@@ -14,12 +14,36 @@ expect shapes("```SELECT 1``` works") == ["```SELECT 1``` works"]
 
 type Few = Int where 0 <= it <= 2
 
-// Any text is made into a word, or into nothing, by dropping its backticks and its white space.
-data Fence { indent: Few, gap: Few, label: Text }
+const first_words = """
+  alter analyze begin call commit create declare delete describe do drop exec explain grant insert
+  merge refresh reindex rollback select set show truncate update use vacuum with
+  """
 
-fn Fence.line(self) -> Text {
-  word = unicode.words(@label.replace("`", "")).join("")
-  " ".repeat(@indent) + "```" + " ".repeat(@gap) + word
+// A keyword has a capital for each bit that's set, and any other text is made into a word, or into
+// nothing, by dropping its backticks and its white space.
+type Word = keyword(pick: u8, capitals: u8, suffix: Few) | other(Text)
+
+data Fence { indent: Few, gap: Few, after: Word }
+
+fn Fence.word(self) -> Text {
+  match @after {
+    :keyword(pick, capitals, suffix) => {
+      all = first_words.words().list()
+      var word = ""
+      for at, letter in all[Int(pick) % all.size].bytes {
+        word.push(if (Int(capitals) >> at) & 1 == 1 { letter - 32 } else { letter })
+      }
+
+      word + ["", ";", "s"][suffix]
+    }
+    :other(text) => unicode.words(text.replace("`", "")).join("")
+  }
+}
+
+fn Fence.line(self) -> Text { " ".repeat(@indent) + "```" + " ".repeat(@gap) + @word() }
+
+fn Fence.has_label(self) -> Bool {
+  not @word().contains(";") and not first_words.words().list().has(@word().lower_ascii())
 }
 
 // None of these is a fence, and none is code without one.
@@ -33,12 +57,12 @@ table Ordinary | line: Str {
   late         | "Use ```"
 }
 
-test "text is code from one fence to the next or to the end, whatever words follow them" (
+test "text is code from one fence to the next or to the end, whatever labels follow them" (
   first: Ordinary,
   rest: List<(Fence, Ordinary)>,
 ) {
   var message = Text(first.line), expected: List<Text> = [first.line]
-  for at, (fence, after) in rest {
+  for at, (fence, after) in rest.filter(((fence, _)) => fence.has_label()) {
     message.add("\n{fence.line()}\n{after.line}")
     expected.push(if at % 2 == 0 { "code: {after.line}" } else { after.line })
   }
@@ -107,12 +131,7 @@ test "a sentence or half of a statement isn't offered as code" {
 }
 
 test "each of the words begins a statement, in capitals or in small letters" {
-  listed = """
-    alter analyze begin call commit create declare delete describe do drop exec explain grant insert
-    merge refresh reindex rollback select set show truncate update use vacuum with
-    """
-
-  for word in listed.words() {
+  for word in first_words.words() {
     for statement in ["{word} a;", "{word.upper_ascii()} a;"] {
       expect shapes(statement) == ["code: {statement}"]
     }
@@ -194,6 +213,25 @@ test "so is every message of four such lines" {
       }
     }
   }
+}
+
+test "any word but a label counts as the line after its fence, so no other word is lost" (
+  pieces: List<(List<Line>, Fence)>,
+  last: List<Line>,
+) {
+  var message = "", spread_out = ""
+  for (lines, fence) in pieces {
+    before = lines.map(line => "{line.text}\n").join("")
+    message.add("{before}{fence.line()}\n")
+    spread_out.add(
+      if fence.has_label() { "{before}```\n" } else { "{before}```\n{fence.word()}\n" }
+    )
+  }
+
+  ending = last.map(line => line.text).join("\n")
+  expect shapes(message + ending) == shapes(spread_out + ending)
+  shown_text = split(message + ending).map(block => block.text()).join("\n")
+  expect unicode.words(shown_text) == unicode.words((spread_out + ending).replace("```", ""))
 }
 
 test "any message can be split, and no block is blank" (message: Text) {
