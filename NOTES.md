@@ -40,7 +40,7 @@ Tickets:
 
 Showing a message:
 - Copy gives exactly the lines that its box shows, with the names that the reader sees there.
-- Apart from fences and blank lines, every line of a message is shown once, in order.
+- Every word of a message is shown once, in order, apart from a fence's backticks and its label.
 - Without fences, a box never begins in the middle of a paragraph.
 
 ## Other rules
@@ -108,10 +108,11 @@ Tickets:
 
 Code in a question, follow-up, reply or note, whenever it was sent:
 - A fence is a line of three backticks, alone or followed by any one word with no backtick in it. Text is a box to copy from one fence to the next, or else to the end of the message.
+- The word after a fence's backticks counts as the line after that fence, whether it opens or closes a box, if it has a semicolon in it or is one of the words below, in any capitals.
 - Outside fences, a paragraph ends at a blank line, at a fence, or with a line that ends in a colon and isn't a `--` comment.
 - A paragraph has code only if its first line, `--` comment lines aside, begins with one of these, all in capitals or all in small letters: ALTER, ANALYZE, BEGIN, CALL, COMMIT, CREATE, DECLARE, DELETE, DESCRIBE, DO, DROP, EXEC, EXPLAIN, GRANT, INSERT, MERGE, REFRESH, REINDEX, ROLLBACK, SELECT, SET, SHOW, TRUNCATE, UPDATE, USE, VACUUM, WITH.
 - Its code runs from its very first line to its last line that ends in a semicolon, a trailing `--` comment aside. The rest is prose, and with no such line it all is.
 - Two dashes don't begin a comment if they're inside quotes or `/* */` that open and close on their line.
 - Pieces of such code with only blank lines or `--` comment lines between them are one box, with those lines in it.
 - Boxes are found in the text that has stand-ins, so a customer and an engineer get the same ones. A keyword that was replaced by a stand-in doesn't begin a statement.
-- The preview's hints cover the word after a fence, and a statement in the middle of a paragraph, though neither is in a box.
+- The preview's hints cover a fence's label, and a statement in the middle of a paragraph, though neither is in a box.

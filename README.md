@@ -12,6 +12,7 @@ Each query in a message gets a box with a Copy button. Lines between ``` fences 
 
 ## Limits
 - A customer may keep 1,000 tickets and 50,000,000 bytes, and then has to delete an old ticket. NOTES.md says what counts.
+- A word straight after a fence's backticks is taken for SQL if it has a semicolon in it, or is one of the words that begin a statement, which NOTES.md lists. Any other word there is a label, and isn't shown, even `START` or `EXPLAIN(COSTS)`.
 - A colon at the end of a trailing `--` comment ends a paragraph, so `EXPLAIN -- just the plan:` above a DELETE needs fences, or Copy gives only the DELETE.
 - Numbers aren't random, and skip a listed name that looks like a stand-in, so an engineer who sees no `column_1` may guess that it's listed.
 - Neither a change of script nor a tag such as `$body$` ends a word, so the name in `patientsが遅い` or `patients$body$` stays, with a warning.
@@ -82,9 +83,9 @@ Who can learn what, in src/privacy.stet:
 - Only one function reads a ticket's names for a caller, and one a saved list. Each gives them only to their owner, and never to an engineer or an admin. Apart from those, only the store's own checks read them.
 
 Showing a message:
-- When a message is split into prose and boxes, every line comes out once and in order, apart from fences and blank lines.
+- When a message is split into prose and boxes, every line comes out once and in order, apart from fences and blank lines. So does a fence's word, unless it's a label.
 - Outside fences, the lines that are picked as code never begin in the middle of a paragraph. They end at a semicolon, and take in every later line of that paragraph that ends in one. That doesn't make them a whole statement, as Limits shows.
-- The rest is only tested: which lines are fences, end a paragraph or end in a semicolon (site/src/blocks.stet), that a box has just the lines that were picked, and that Copy gives them.
+- The rest is only tested: which lines are fences, end a paragraph or end in a semicolon, which words are labels (site/src/blocks.stet), that a box has just the lines that were picked, and that Copy gives them.
 
 ## What's checked at run time
 - That a new stand-in is a single word, and that none has a dollar sign.

@@ -18,8 +18,27 @@ pub fn split(message: Str) -> List<Block> {
   // Apart from blank lines and a fence's backticks and label, all of it is shown once, in order.
   claim if message.lines() returns all { shown(result) == all.flat_map(content) }
 
-  lines = message.lines()
+  lines = lines_of(message)
   group(lines, roles_of(lines))
+}
+
+// SQL that's straight after a fence's backticks counts as the line after that fence.
+pub fn lines_of(message: Str) -> List<Str> {
+  claim if message.lines() returns typed { written(result) == typed.flat_map(content) }
+
+  all = message.lines()
+  var lines = List<Str>()
+  for at, line in all {
+    invariant written(lines) == all[..at].flat_map(content)
+
+    lines.push(line)
+    if fence_word(line) is some(word) and is_sql(word) {
+      proof sql_is_written(word)
+      lines.push(word)
+    }
+  }
+
+  lines
 }
 
 // Neighboring lines that have the same role make a block. Fences aren't shown.
@@ -195,4 +214,10 @@ spec fn content(line: Str) -> [[u8]] {
     some(word) => if is_sql(word) { [word.bytes] } else { [] }
     none => if line.is_blank() { [] } else { [line.bytes] }
   }
+}
+
+// SQL from after a fence is left out neither as a blank line nor as another fence.
+proof fn sql_is_written(word: Str) {
+  require is_sql(word), not word.has('`')
+  claim not word.is_blank() and not is_fence(word)
 }

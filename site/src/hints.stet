@@ -71,7 +71,7 @@ fn visible_part(text: Str) -> Text {
 // Engineers get every line, so a fence is searched too. A wrong guess at SQL only costs a needless
 // hint, so any statement counts, whether or not it's safe to offer for copying.
 fn passages(text: Str) -> List<Block> {
-  lines = text.lines()
+  lines = blocks.lines_of(text)
   var roles = blocks.roles_of(lines).map(role => if role is :fence { Role.prose } else { role })
   var start: Int? = none
   for at, line in lines {

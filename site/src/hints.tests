@@ -119,6 +119,7 @@ test "but not in a sentence that only begins like a statement" {
 test "the word after a fence's backticks is sent too, so it's searched like any other" {
   expect hints_for(["patients"], "```patients_db\n```") == ["patients_db!"]
   expect hints_for([], "```sql\ndob\n```") == ["column dob"]
+  expect hints_for([], "```\n```select\ndob;") == ["column dob"]
 }
 
 test "any text can be searched" (text: Text) { _ = hints_for(["a b"], text) }
