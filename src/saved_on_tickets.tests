@@ -222,11 +222,44 @@ test "both previews warn of a saved name that's set off inside a longer word" {
     save(ann, clinic_names())
     written = "The average of patients_1 and max_age"
     tab = write_question(ann, written)
-    expect tab.texts(css(".revealing .word")) == ["patients_1", "max_age"]
+    expect warnings(tab) == ["patients_1", "max_age"]
     expect tab.count(css(".others")) == 0
     _ = send_question(tab)
     tab.type("Follow up", written)
-    expect tab.texts(css(".revealing .word")) == ["patients_1", "max_age"]
+    expect warnings(tab) == ["patients_1", "max_age"]
+  })
+}
+
+fn with_patients_and_dob() -> TestClient {
+  ann = joined("ann")
+  save(ann, tables(["patients"]) + columns(["dob"]))
+  ann
+}
+
+fn warnings(tab: BrowserTab) -> List<Text> { tab.texts(css(".revealing .word")) }
+
+test "a saved name after an escape in a pasted log is warned of, and can be hidden" {
+  play(() => {
+    log = `{"sql":"SELECT\n\tdob\nFROM\n\tpatients"}`
+    tab = write_question(with_patients_and_dob(), log)
+    expect tab.texts(css(".sheet pre")) == [log] and warnings(tab) == ["tdob", "tpatients"]
+    tab.click("Hide tdob")
+    tab.click("Hide tpatients")
+    expect read_by(engineer("eve"), send_question(tab))
+      == [`{"sql":"SELECT\n\column_1\nFROM\n\column_2"}`]
+    expect tab.texts(css(".message .prose")) == [log]
+  })
+}
+
+test "only an escape sets it off, and a word that came earlier doesn't stop the warning" {
+  play(() => {
+    tab = write_question(with_patients_and_dob(), "inpatients and tdob")
+    expect warnings(tab).is_empty()
+    tab.type("Question", `tdob, then \tdob`)
+    expect warnings(tab) == ["tdob"]
+    _ = send_question(tab)
+    tab.type("Follow up", `FROM\r\npatients`)
+    expect warnings(tab) == ["npatients"]
   })
 }
 

@@ -161,6 +161,17 @@ test "a saved name of several words is pointed out where they're all there in a 
   expect warnings_with_saved(saved, "price, unit_id, unit prices, unit ssn price").is_empty()
 }
 
+test "a word is pointed out even if it came earlier with no name set off in it" {
+  query = "SELECT patientid FROM t;\nSELECT \"patientId\" FROM t;"
+  expect warnings_with_saved(["patient"], query) == ["patientId"]
+  expect warnings_with_saved(["dob"], `SELECT tdob, '\tdob';`) == ["tdob"]
+  expect hints_for(["id"], "SELECT userid, userId;") == ["userId!"]
+}
+
+test "an escape sets off a name that would otherwise make one of SQL's words" {
+  expect warnings_with_saved(["emp"], `FROM\n\temp`) == ["temp"]
+}
+
 type Picks = List<u8> where it.size <= 8
 
 test "a saved name is set off just where a listed one of two letters is" (picks: Picks) {
