@@ -175,8 +175,91 @@ test "an escape sets off a name that would otherwise make one of SQL's words" {
 type Picks = List<u8> where it.size <= 8
 
 test "a saved name is set off just where a listed one of two letters is" (picks: Picks) {
-  pieces: [Str] = ["id", "ID", "Id", "i", "d", "x", "X", "_", "2", "$", "é", "e\u{301}", "表", " "]
+  pieces: [Str] = [
+    "id",
+    "ID",
+    "Id",
+    "i",
+    "d",
+    "x",
+    "X",
+    "_",
+    "2",
+    "$",
+    "é",
+    "e\u{301}",
+    "表",
+    " ",
+    `\`,
+    `\t`,
+    "n",
+  ]
   text = picks.map(pick => pieces[Int(pick) % pieces.size]).join("")
   listed = hints_for(["id"], text).filter_map(hint => Text(try hint.strip_suffix("!")))
   expect warnings_with_saved(["id"], text) == listed
+}
+
+// What's written before a name, what that adds to the name's word, and whether it sets it off.
+table Lead     | written: Str | joined: Str | sets_off: Bool {
+  underscore   | "x_"         | "x_"        | true
+  digit        | "x2"         | "x2"        | true
+  line_break   | `x\n`        | "n"         | true
+  both_breaks  | `\n\r`       | "r"         | true
+  tab          | `\t`         | "t"         | true
+  escaped_tab  | `\\t`        | "t"         | true
+  letter_n     | "n"          | "n"         | false
+  letter_t     | `\ t`        | "t"         | false
+  other_escape | `\b`         | "b"         | false
+  two_letters  | `\tn`        | "tn"        | false
+}
+
+table Secret | text: NameText {
+  usual      | "dob"
+  short      | "id"
+  sql_word   | "date"
+  begins_so  | "notes"
+}
+
+// These decide which lines are taken for code.
+table Between | text: Str {
+  space       | " "
+  line        | "\n"
+  paragraph   | "\n\n"
+  statement   | "\nSELECT "
+  semicolon   | ";\n"
+  fence       | "\n```\n"
+}
+
+test "a word is pointed out once if a saved name is set off in it anywhere, and otherwise never" (
+  pieces: List<(Between, Lead, Secret)>,
+) {
+  var text = "", expected = Set<Text>()
+  for (between, lead, secret) in pieces {
+    text.add("{between.text}{lead.written}{secret.text}")
+    if lead.sets_off { expected.add("{lead.joined}{secret.text}") }
+  }
+
+  expect warnings_with_saved(Secret.all.map(secret => secret.text), text).sorted()
+    == expected.keys().sorted()
+}
+
+test "a name of several words is pointed out across escapes, and whatever is round it" (
+  before: List<Between>,
+  after: List<Between>,
+) {
+  // CALL is SQL's own word, and may begin a statement.
+  (gap, warned): (Str, List<Text>) = each(
+    ("\n", ["old_roll"]),
+    (` \t `, ["old_roll"]),
+    (`\n`, ["old_roll", "ncall"]),
+    (`\r\n\t`, ["old_roll", "tcall"]),
+  )
+  (head, tail) = (before.map(it => it.text).join(""), after.map(it => it.text).join(""))
+  expect warnings_with_saved(["roll call"], "{head}old_roll{gap}call date{tail}") == warned
+}
+
+test "a backslash only adds warnings, since it may not begin an escape" {
+  expect warnings_with_saved(["notes", `corp\tom`], `C:\notes_old x_corp\tom`)
+    == ["notes_old", "x_corp", "tom"]
+  expect warnings_with_saved(["wards", "able"], `\wards, C:\temp`).is_empty()
 }
