@@ -26,6 +26,7 @@ Saved names:
 - Staff get exactly what they'd get if the saved names that were replaced had been listed by hand, and no others saved.
 - A saved name is replaced wherever it stands whole, in every subject and message that its customer sends.
 - Saving or removing a name changes no ticket, and nothing that's done to a ticket changes the saved list.
+- A saved name that's set off inside a longer word always gets the warning, whatever else the text has. SQL's own words, such as `current_date`, and names of one letter are the exceptions.
 - A dump is never sent to the server.
 - A click on "Not private" frees no name but its own, and a click followed by Undo leaves the same names saved and typed as before.
 
@@ -74,6 +75,7 @@ The saved list:
 - The forms say how many names are saved, and how many of them the text adds to the ticket's list.
 - A change to the list elsewhere only stops a text from being sent if it would then differ from its preview. The typing stays, and the preview catches up.
 - The preview warns of a saved name inside a longer word only where it's set off, as `age` is in `max_age` and `maxAge` but not in `average`. A name of several words counts if they're all there in a row, as in `PK_Order_Details` or `old_Order Details`. Once a name is on the ticket's list, the rule for listed names applies too.
+- For the warning, `\n`, `\r` and `\t` set a saved or listed name off, as `_` does, and may lie between its words. A word that begins with such a letter isn't taken for SQL's own, so `\temp` is warned of for `emp`. Each word is warned of once, as it's spelled where it first gives a name away.
 
 "Not private", at the preview of a question or a follow-up:
 - It's offered once for each name that the preview replaces, in order of first use with the subject first, and spelled as it's listed. Names that touch each have their own. A word that's only replaced for being a stand-in has none.

@@ -16,6 +16,7 @@ Each query in a message gets a box with a Copy button. Lines between ``` fences 
 - A colon at the end of a trailing `--` comment ends a paragraph, so `EXPLAIN -- just the plan:` above a DELETE needs fences, or Copy gives only the DELETE.
 - Numbers aren't random, and skip a listed name that looks like a stand-in, so an engineer who sees no `column_1` may guess that it's listed.
 - Neither a change of script nor a tag such as `$body$` ends a word, so the name in `patientsが遅い` or `patients$body$` stays, with a warning.
+- A name straight after `\n`, `\r` or `\t`, as in a pasted log, is warned of, and isn't replaced. Hiding the longer word, such as `tdob`, takes the escape's letter into its stand-in.
 - `Margin (%)` is listed as `Margin`, since that bracket's partner isn't between its words. `Order (#)` is likewise `Order`, which also replaces the ORDER of ORDER BY.
 - A follow-up can't free a name that's already on its ticket's list, since a listed name stays listed.
 - Anyone may join, and calls aren't limited by rate, so staff have to disable an account that abuses the desk.
@@ -103,7 +104,7 @@ Showing a message:
 - That a name is found in the capitals of any letter, and after any emoji.
 - Which signs a name keeps, and that such a name is replaced wherever it stands whole. share/whole_names.tests compares swapping with a plain model, among signs and dollar quotes.
 - That a ticket which was saved while `$$` was part of a word reads as it did then, and that its names are still replaced. src/older_tickets.tests opens a store from that build.
-- That the customer is warned of a listed or saved name inside a longer word, and an engineer of a stand-in inside one.
+- That the customer is warned of a listed or saved name inside a longer word or after an escape, whatever else the text has, and an engineer of a stand-in inside a word.
 - That a text is only refused when it's over a limit. test/largest_ticket.py fills a ticket to those on the built server, and test/costly_follow_ups.py tries to keep it busy.
 - What counts toward a customer's room, and that nobody else's tickets do. test/full_account.py fills an account to the byte, and src/room.tests sends three calls at once for the last of it.
 - Races. src/races.tests takes any three of ten calls on a ticket, and compares how they end with a model. It overlaps them in all 720 orders of arrival, and also starts each three at the same instant, in a few orders of the server's tasks.

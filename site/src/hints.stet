@@ -12,25 +12,56 @@ import ./sql_words
 // that's saved.
 pub data Hint { key text: Text, kind: Kind, is_revealing: Bool }
 
-// `hidden` are texts as engineers would get them. Each word is given once.
+// `hidden` are texts as engineers would get them. Each word is given once. The warnings are found
+// first, and in whole texts, so that no guess at a name or at what's code can get in their way.
 pub fn find(glossary: Glossary, saved: SavedSecrets, hidden: [Text]) -> List<Hint> {
+  warnings = hidden.flat_map(text => warnings_in(glossary, saved, text))
+  guesses = hidden.flat_map(text => passages(text)).flat_map(block => guesses_in(glossary, block))
+  var keys = Set<Text>()
+  (warnings + guesses).filter(hint => keys.add(words.key(hint.text)))
+}
+
+fn warnings_in(glossary: Glossary, saved: SavedSecrets, text: Str) -> List<Hint> {
   secrets = secrets_of(glossary.names)
-  var hints = Map<Text, Hint>()
-  for block in hidden.flat_map(text => passages(text)) {
-    runs = runs_as_read(glossary, block.text())
-    with_saved = saved.positions_in(glossary, runs)
-    for at, run in runs {
-      if not run.is_word or glossary.swaps.has(run.text) { continue }
-      key = words.key(run.text)
-      if hints.has(key) or sql_words.has(key) { continue }
-      is_revealing = with_saved.has(at) or secrets.are_in(with_dollars(runs, at))
-      if is_revealing or looks_like_a_name(runs, at, block.is_code) {
-        hints[key] = Hint { text: run.text, kind: likely_kind(runs, at), is_revealing }
-      }
+  runs = runs_as_read(glossary, text)
+  with_saved = saved.positions_in(glossary, runs)
+  var hints = List<Hint>(), searched = Map<(Text, Bool), Bool>()
+  for at, run in runs {
+    if not run.is_word or glossary.swaps.has(run.text) { continue }
+
+    // \temp may be a tab and emp, so it isn't taken for SQL's own word.
+    is_escaped = begins_with_escape(runs, at)
+    if not is_escaped and sql_words.has(words.key(run.text)) { continue }
+
+    // A word is only searched once for all the listed names, however often it comes.
+    word = with_dollars(runs, at)
+    has_listed = searched.get((word, is_escaped))
+      else (secrets.are_in(word) or (is_escaped and secrets.are_in(word[1..])))
+    searched[(word, is_escaped)] = has_listed
+    if has_listed or with_saved.has(at) {
+      hints.push(Hint { text: run.text, kind: likely_kind(runs, at), is_revealing: true })
     }
   }
 
-  hints.values()
+  hints
+}
+
+fn guesses_in(glossary: Glossary, block: Block) -> List<Hint> {
+  runs = runs_as_read(glossary, block.text())
+  var hints = List<Hint>()
+  for at, run in runs {
+    if not run.is_word or glossary.swaps.has(run.text) { continue }
+    if looks_like_a_name(runs, at, block.is_code) and not sql_words.has(words.key(run.text)) {
+      hints.push(Hint { text: run.text, kind: likely_kind(runs, at), is_revealing: false })
+    }
+  }
+
+  hints
+}
+
+// Logs write line breaks and tabs as \n, \r and \t, whose letter then begins the next word.
+fn begins_with_escape(runs: [Run], at: Size) -> Bool {
+  words.text_at(runs, at - 1).ends_with("\\") and runs[at].text[0] is 'n' | 'r' | 't'
 }
 
 // In obj$$$ the word is obj, and yet the name obj$ can be read there.
@@ -130,36 +161,52 @@ pub fn SavedSecrets.new(saved: [PrivateName]) -> SavedSecrets {
 fn SavedSecrets.positions_in(self, glossary: Glossary, runs: [Run]) -> Set<Size> {
   var found = Set<Size>()
   if @sorted.is_empty() { return found }
-  parts = parts_of(glossary, runs)
-  for start, first in parts {
-    if not runs[first.position].is_word { continue }
-    var stretch = ""
-    for part in parts[start..] {
-      stretch.add(part.folded)
-      next = @sorted.get(@sorted.partition_point(secret => secret < stretch)) else break
-      if not next.starts_with(stretch) { break }
-      if next == stretch {
-        for position in first.position..=part.position { found.add(position) }
-      }
-    }
+  @add_positions(edit found, runs, parts_of(glossary, runs, skips_escapes: false))
+
+  // A backslash may or may not begin an escape, so such a text is read both ways.
+  if runs.any(run => run.text.has('\\')) {
+    @add_positions(edit found, runs, parts_of(glossary, runs, skips_escapes: true))
   }
 
   found
 }
 
+fn SavedSecrets.add_positions(self, edit found: Set<Size>, runs: [Run], parts: [Part]) {
+  for start, first in parts {
+    if not runs[first.position].is_word { continue }
+    var stretch = ""
+    for last in start..parts.size {
+      stretch.add(parts[last].folded)
+      next = @sorted.get(@sorted.partition_point(secret => secret < stretch)) else break
+      if not next.starts_with(stretch) { break }
+      if next == stretch {
+        for part in parts[start..last + 1] { found.add(part.position) }
+      }
+    }
+  }
+}
+
 // As much of the run at `position` as lies between two places where a name would be set off.
 data Part { position: Size, folded: Text }
 
-fn parts_of(glossary: Glossary, runs: [Run]) -> List<Part> {
+fn parts_of(glossary: Glossary, runs: [Run], skips_escapes: Bool) -> List<Part> {
   var parts = List<Part>()
   for position, run in runs {
-    if not run.is_word or glossary.swaps.has(run.text) {
-      // No name has a line break, so none is found in a stand-in or across one.
-      parts.push(Part { position, folded: if run.is_word { "\n" } else { " " } })
+    if not run.is_word {
+      // With its escapes skipped, \r\n is one gap.
+      if parts.last()?.folded != " " { parts.push(Part { position, folded: " " }) }
       continue
     }
 
-    word = visible_part(with_dollars(runs, position))
+    if glossary.swaps.has(run.text) {
+      // No name has a line break, so none is found in a stand-in or across one.
+      parts.push(Part { position, folded: "\n" })
+      continue
+    }
+
+    skipped = if skips_escapes and begins_with_escape(runs, position) { 1 } else { 0 }
+    word = visible_part(with_dollars(runs, position)[skipped..])
+    if skipped == 1 and word.is_empty() { continue }
     var start = 0, end = 0
     for char in word.chars {
       if end > 0 and not runs_on(word, end) and unicode.mark_category(char) is none {
