@@ -6,7 +6,7 @@ import ../share/names { columns, tables }
 import ./account { joined }
 import ./main { play }
 import ./saved_names { numbered, save, saved_by }
-import ./saved_on_tickets { clinic_names }
+import ./saved_on_tickets { clinic_names, write_question }
 
 with scenarios, test_tabs
 
@@ -103,6 +103,46 @@ test "SQL's own words start unticked, and what can't be a name is shown and isn'
     expect tab.texts(css(".unusable li")) == ["“?”", "“{long}”"]
     tab.click("Save 1 ticked name")
     expect saved_by(ann) == columns(["order_id"])
+  })
+}
+
+fn without_columns(tab: BrowserTab) -> List<Text> { tab.texts(css(".review .no-columns li")) }
+
+test "a clustered table's columns are saved and hidden, and it gets no notice" {
+  play(() => {
+    ann = joined("ann")
+    tab = reading(
+      ann,
+      "create or replace TABLE PATIENTS cluster by (DOB)(DOB DATE, PROGNOSIS TEXT);",
+    )
+    expect reviewed(tab) == ["PATIENTS", "DOB", "PROGNOSIS"] and tab.count(css(".no-columns")) == 0
+    tab.click("Save 3 ticked names")
+    expect write_question(ann, "Filtering patients by prognosis is slow").texts(css(".sheet pre"))
+      == ["Filtering table_1 by column_1 is slow"]
+  })
+}
+
+test "a table that gives no column is named in a notice, even once it's saved" {
+  play(() => {
+    ann = joined("ann")
+    dump = """
+      CREATE TABLE old_visits AS SELECT max(dob) FROM visits;
+      CREATE TABLE wards (bed int);
+      CREATE VIEW free_beds AS SELECT 1;
+      """
+
+    tab = reading(ann, dump)
+    expect without_columns(tab) == ["“old_visits”"]
+    notice = tab.texts(css(".no-columns"))
+    expect notice[0].contains("Add its columns by hand")
+    tab.click("Save 4 ticked names")
+    expect saved_by(ann)
+      == tables(["old_visits", "wards"]) + columns(["bed"]) + tables(["free_beds"])
+
+    tab.paste("Schema dump", dump)
+    tab.click("Find names")
+    expect tab.is_visible("Found 0 new names, and 4 already saved")
+    expect tab.texts(css(".no-columns")) == notice
   })
 }
 

@@ -46,6 +46,21 @@ test "extras are passed over" {
     == "column a, column b"
 }
 
+test "a table's columns are found after its clustering or its options" {
+  expect found("create or replace TABLE PATIENTS cluster by (DOB)(DOB DATE, PROGNOSIS TEXT);")
+    == "table PATIENTS, column DOB, column PROGNOSIS"
+  expect found(
+    each(
+      "CREATE TABLE clinic.patients ON CLUSTER main (dob Date, ssn String) ENGINE = MergeTree;",
+      "CREATE MULTISET TABLE clinic.patients ,NO FALLBACK , NO BEFORE JOURNAL (dob DATE, ssn CHAR(9)) PRIMARY INDEX (ssn);",
+    )
+  ) == "name clinic, table patients, column dob, column ssn"
+}
+
+test "ADD COLUMN may have several in brackets" {
+  expect found("ALTER TABLE patients ADD COLUMN (ssn text, dob date);") == "column ssn, column dob"
+}
+
 test "each other thing that's created is another name, and so are qualifiers" {
   made: Str =
     each("index", "SEQUENCE", "Schema", "TYPE", "FUNCTION", "PROCEDURE", "proc", "TRIGGER")
