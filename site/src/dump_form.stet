@@ -53,16 +53,16 @@ fn find(dump: Str, saved: [PrivateName]) -> Found {
     )
   }
 
-  all = dumps.names_in(dump) catch unclosed {
+  reading = dumps.read(dump) catch unclosed {
     fail calls.invalid(
       "The {unclosed.opener.name} that opens on line {unclosed.line} never closes, so nothing was found."
     )
   }
 
-  usable = typed_names.usable(all)
+  usable = typed_names.usable(reading.names)
   texts = Set.of(usable.map(name => Text(name.text)))
   fresh = names.not_yet_in(saved, usable)
-  unusable = all.map(name => name.text).filter(text => not texts.has(text))
+  unusable = reading.names.map(name => name.text).filter(text => not texts.has(text))
   Found { fresh, saved_count: usable.size - fresh.size, unusable }
 }
 

@@ -4,8 +4,15 @@ import ../../share/signs
 import ./sql_tokens { Token }
 import ./typed_names { TypedName }
 
-// They're in the dump's order, and a repeat keeps its first kind. Some may not be usable as names.
-pub fn names_in(sql: Str) -> List<TypedName> {
+pub data Reading {
+  // They're in the dump's order, and a repeat keeps its first kind. Some may not be usable.
+  names: List<TypedName>,
+
+  // The tables whose CREATE TABLE gave no column. One is none if its name wasn't read either.
+  without_columns: List<Text?>,
+}
+
+pub fn read(sql: Str) -> Reading {
   var found = List<TypedName>()
   for tokens in sql_tokens.statements(sql) {
     // GRANT CREATE TABLE TO ann makes nothing.
@@ -15,7 +22,7 @@ pub fn names_in(sql: Str) -> List<TypedName> {
     found.extend(parser.found)
   }
 
-  typed_names.without_repeats(found)
+  Reading { names: typed_names.without_repeats(found), without_columns: [] }
 }
 
 type Parser { tokens: [Token], at: Int = 0, found: List<TypedName> = [] }

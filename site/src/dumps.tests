@@ -1,5 +1,5 @@
 fn found(sql: Str) -> Text {
-  names_in(sql).map(name => "{name.kind.stem} {name.text}").join(", ")
+  read(sql).names.map(name => "{name.kind.stem} {name.text}").join(", ")
 }
 
 test "a dump from Postgres" {
@@ -32,7 +32,7 @@ test "a dump from SQL Server and MySQL, which gives nothing if a quote never clo
   expect found(dump)
     == "name dbo, table Order Details, column OrderID, column Unit Price, table visits, "
       + "column icd_code, name by_code"
-  expect names_in("{dump}\nSELECT 'oops") fails sql_tokens.Unclosed { opener: :quote, line: 6 }
+  expect read("{dump}\nSELECT 'oops") fails sql_tokens.Unclosed { opener: :quote, line: 6 }
 }
 
 test "extras are passed over" {
@@ -155,11 +155,64 @@ test "a table and its columns are found, however they're quoted and whatever is 
   expect found(sql) == expected.join(", ")
 }
 
+// What may follow a table's name. An x is never a name that the dump defines.
+table Clause | text: Str                             | is_known: Bool {
+  clustered  | "cluster by (x, to_date(x))"          | true
+  linear     | "CLUSTER BY LINEAR(x)"                | true
+  on_cluster | "ON CLUSTER x"                        | true
+  on_macro   | "on cluster '\{x}'"                   | true
+  options    | ",NO FALLBACK , WITH JOURNAL TABLE = x.x, MAP = x" | true
+  partition  | "PARTITION OF x FOR VALUES IN (1, 2)" | false
+  properties | "WITH (x = 'x')"                      | false
+  source     | "USING x OPTIONS (x 'x')"             | false
+  cloned     | "CLONE x AT (x => 1)"                 | false
+  engine     | "ENGINE = x(x) ORDER BY (x)"          | false
+}
+
+table Ending | text: Str                  | has_columns: Bool {
+  columns    | "(a int, b char(9)) x (x)" | true
+  no_items   | "()"                       | false
+  likeness   | "(LIKE x, CHECK (x > 0))"  | false
+  query      | "AS SELECT max(x) FROM x"  | false
+  bracketed  | "AS (SELECT x, x FROM x)"  | false
+  bare_query | "SELECT max(x), x FROM x"  | false
+  foreign    | "USING (x('x'))"           | false
+  nothing    | ""                         | false
+}
+
+test "every CREATE TABLE gives its own columns or else a notice, and nothing else is a column" (
+  tables: List<(Clause?, Ending)>,
+  has_semicolons: Bool,
+) {
+  var sql = "", expected = List<Text>(), noticed = List<Text?>()
+  for at, (clause, ending) in tables {
+    sql.add("CREATE TABLE t{at} {clause?.text else ""} {ending.text}")
+    sql.add(if has_semicolons { ";" } else { "\n" })
+    expected.push("table t{at}")
+    if ending.has_columns and clause?.is_known != false {
+      // Each table has the same two, which are only given once.
+      if not expected.has("column a") { expected.extend(["column a", "column b"]) }
+    } else {
+      noticed.push("t{at}")
+    }
+  }
+
+  expect found(sql) == expected.join(", ") and read(sql).without_columns == noticed
+}
+
+test "a notice is given once for a table, even one with no name, and never for a view" {
+  expect read(
+    "CREATE TABLE a.t LIKE x; CREATE TABLE b.t LIKE x; CREATE TABLE 'u' (c int)"
+  ).without_columns == [some("t"), none]
+  expect read("CREATE VIEW v AS SELECT 1; CREATE TYPE w AS TABLE (c int)").without_columns
+    .is_empty()
+}
+
 test "any text is read or reported" (picks: List<u8>) {
   pieces: [Str] = [
     "CREATE ", "TABLE ", "INDEX ", "ADD COLUMN ", "CONSTRAINT ", "KEY ", "IF ", "NOT ", "ARRAY",
     "é", "(", ")", "[", "]", ",", ".", ";", "'", "\"", "`", "$", "\\", "/*", "*/", "--", "#",
-    "\nGO", "\n",
+    "\nGO", "\n", "CLUSTER BY ", "ON CLUSTER ",
   ]
-  _ = names_in(picks.map(pick => pieces[Int(pick) % pieces.size]).join("")) catch _ { [] }
+  _ = read(picks.map(pick => pieces[Int(pick) % pieces.size]).join("")) catch _ { return }
 }
