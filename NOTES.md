@@ -28,6 +28,7 @@ Saved names:
 - Saving or removing a name changes no ticket, and nothing that's done to a ticket changes the saved list.
 - A saved name that's set off inside a longer word always gets the warning, whatever else the text has. SQL's own words, such as `current_date`, and names of one letter are the exceptions.
 - A dump is never sent to the server.
+- No CREATE TABLE that's found is left with neither a column nor a notice.
 - A click on "Not private" frees no name but its own, and a click followed by Undo leaves the same names saved and typed as before.
 
 Tickets:
@@ -88,12 +89,13 @@ The saved list:
 - Neither button takes a click while the last one, or the text, is on its way to the server.
 
 Reading a dump, of up to 1,000,000 characters:
-- Comments, strings and dollar-quoted bodies are skipped. A statement ends at a semicolon or at a line of just GO. Keywords match in any capitals, and extras such as OR REPLACE and IF NOT EXISTS are passed over. README.md gives what isn't read.
+- Comments, strings and dollar-quoted bodies are skipped. A statement ends at a semicolon or at a line of just GO. Keywords match in any capitals, and extras such as OR REPLACE and IF NOT EXISTS are passed over. README.md gives the forms that are read, and what isn't.
 - Tables are what CREATE TABLE or CREATE VIEW makes.
-- Columns are what follows ADD COLUMN, and the first name of each item in a CREATE TABLE's brackets, unless that's an unquoted CONSTRAINT, PRIMARY, FOREIGN, UNIQUE, CHECK, EXCLUDE, FULLTEXT, LIKE, KEY or INDEX. An ADD with no COLUMN gives no column.
+- Columns are what follows ADD COLUMN, and the first name of each item in its brackets or a CREATE TABLE's, unless that's an unquoted CONSTRAINT, PRIMARY, FOREIGN, UNIQUE, CHECK, EXCLUDE, FULLTEXT, LIKE, KEY or INDEX. An ADD with no COLUMN gives no column.
 - Other names are one after CONSTRAINT, or after KEY or INDEX in an item that begins with one of those words; a created index, sequence, schema, type, function, procedure or trigger; and the qualifiers of any name found.
 - A name in double quotes, backticks or square brackets is one name, trimmed like a typed one. A repeat keeps its first kind.
 - A quote or a comment that never closes is reported with the line that it opens on, and nothing is found.
+- The review names each table whose CREATE TABLE gives no column, once and without its qualifiers, even if it's already saved, and says to add its columns by hand. It also says if such a table's name couldn't be read. Views get no notice.
 - The customer reviews the names that aren't saved yet, and only those that are ticked are saved. SQL's own words, `public` and `dbo` start unticked. What can't be a name is shown, and can't be ticked.
 
 Tickets:

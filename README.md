@@ -21,8 +21,15 @@ Each query in a message gets a box with a Copy button. Lines between ``` fences 
 - A follow-up can't free a name that's already on its ticket's list, since a listed name stays listed.
 - Anyone may join, and calls aren't limited by rate, so staff have to disable an account that abuses the desk.
 
-## What isn't read from a dump
-Add these names by hand. NOTES.md says what is read.
+## What's read from a dump
+Columns are read from these forms. The review names any CREATE TABLE that gives none, so that its columns can be added by hand.
+- `CREATE TABLE t (…)`
+- Snowflake's `CREATE TABLE t CLUSTER BY (…) (…)`, with or without LINEAR
+- ClickHouse's `CREATE TABLE t ON CLUSTER c (…)`
+- Teradata's `CREATE TABLE t, NO FALLBACK, … (…)`, with any options that have no brackets
+- `ADD COLUMN a`, and MySQL's `ADD COLUMN (a …, b …)`
+
+NOTES.md has the other names that are read. These aren't, so add them by hand:
 - Anything in a comment, a string or a dollar-quoted body. That includes an enum's values, and the views and triggers that mysqldump wraps in `/*!50001 … */`.
 - A name that's only used, such as the table of an ALTER TABLE, a REFERENCES or an index.
 - The columns of a view, a type or a CREATE TABLE … AS, a function's parameters, and an alias.
@@ -100,7 +107,7 @@ Showing a message:
 - That a stand-in tells nothing of its name but its kind and its capitals, that a name which is never used makes no difference to the swapped text, and that the page swaps as the server does.
 - That staff get just what they'd get if the saved names that were replaced had been listed by hand, that those all join the ticket's list, and that listing every saved name would replace nothing more. share/saved_hiding.tests compares the three, on names that overlap, touch and look like stand-ins.
 - Which names "Not private" is offered for, in what order, and which can't be freed. share/freeing.tests checks on clashing names that just those would still be replaced. src/freeing_names.tests has the buttons, with lost replies, a second tab and a send at the same time.
-- Which names a dump gives, which start unticked, and that nothing else of it is sent.
+- Which names a dump gives, that each CREATE TABLE gives a column or a notice, which names start unticked, and that nothing else of it is sent.
 - That a name is found in the capitals of any letter, and after any emoji.
 - Which signs a name keeps, and that such a name is replaced wherever it stands whole. share/whole_names.tests compares swapping with a plain model, among signs and dollar quotes.
 - That a ticket which was saved while `$$` was part of a word reads as it did then, and that its names are still replaced. src/older_tickets.tests opens a store from that build.
@@ -111,7 +118,7 @@ Showing a message:
 - Which paragraphs are code, and that their lines make one box, by comparison with a slow model of the rule. That Copy gives what its box shows, in the reader's names.
 - The queue, assignment, mail, lost replies and restarts, and the rest of the page. The page's hints about unlisted names are guesses, and can miss one.
 - The page's speed. slow/page_times.py times it in Chromium on five kinds of ticket with 200 full messages. Each opened within about 2 s, and a key took up to about 1 s in a customer's full message. It doesn't time the browser's Find or printing, which draw every message, or listing a name late that's in every message, which can take tens of seconds.
-- Speed with 10,000 saved names. In slow/saved_times.py, names like a real schema's added at most 0.03 s to a key or a send, and a dump of 1,000,000 characters was read in 0.2 s. With 500 of them in a full message, freeing one or undoing that took about 0.4 s. The worst lists added 0.05 s to a key and 0.1 s to a send. In test/full_saved_list.py, a list of long names whose words are all in the text kept the server busy for about 0.4 s, which is ten times as long as the costliest message with no list.
+- Speed with 10,000 saved names. In slow/saved_times.py, names like a real schema's added at most 0.03 s to a key or a send, and a dump of 1,000,000 characters was read in 0.2 s, or in about 2 s if it was 50,000 tables with no columns. With 500 of them in a full message, freeing one or undoing that took about 0.4 s. The worst lists added 0.05 s to a key and 0.1 s to a send. In test/full_saved_list.py, a list of long names whose words are all in the text kept the server busy for about 0.4 s, which is ten times as long as the costliest message with no list.
 
 To check it all, run `stet prove --thorough` and `stet test --thorough --scripts`, which needs Chromium. Then run `stet build` and the two timing scripts in slow/.
 

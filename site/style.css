@@ -242,9 +242,9 @@ form.panel { max-width: none }
 .saved-names h2 { margin: 0; font-size: 1rem }
 .writing.dump { field-sizing: fixed; height: 8rem; text-overflow: clip }
 .tick { display: flex; align-items: center; gap: 0.6rem; font-weight: 400 }
-.unusable { display: block; overflow-wrap: anywhere }
-.unusable p { margin: 0 }
-.unusable ul { max-height: 10rem; margin: 0.5rem 0 0; overflow-y: auto }
+.review .alert { display: block; overflow-wrap: anywhere }
+.review .alert p { margin: 0 }
+.review .alert ul { max-height: 10rem; margin: 0.5rem 0 0; overflow-y: auto }
 
 /* Lists of tickets */
 .count {

@@ -126,6 +126,17 @@ def read_a_full_dump(customer):
         assert "secret" not in stored and "col 765" not in stored
 
 
+def read_tables_with_no_columns(customer):
+    dump = "".join(f"CREATE TABLE t{table:05};" for table in range(50_000))
+    assert len(dump) == 1_000_000
+    with Tab(ORIGIN, customer.cookie, tempfile.mkdtemp(dir=".")) as tab:
+        tab.visit("/names")
+        tab.wait_for("document.querySelector('textarea')")
+        tab.type("textarea", dump)
+        seconds = seconds_for(tab, lambda: tab.click_button("Find names"), shows(".no-columns", "t49999"))
+        print(f"{seconds:5.2f} s to name 50,000 tables that have no columns", flush=True)
+
+
 too_slow = []
 with tempfile.TemporaryDirectory(ignore_cleanup_errors=True) as folder:
     os.chdir(folder)
@@ -143,4 +154,5 @@ with tempfile.TemporaryDirectory(ignore_cleanup_errors=True) as folder:
                         too_slow.append((label, size, step))
         free_one_of_500(customer)
         read_a_full_dump(customer)
+        read_tables_with_no_columns(customer)
 assert not too_slow, too_slow

@@ -12,7 +12,12 @@ import ./typed_names { TypedName }
 const max_dump = 1_000_000
 
 // `fresh` are the names that aren't saved yet, and `unusable` is what can't be a name.
-data Found { fresh: List<PrivateName>, saved_count: Int, unusable: List<Text> }
+data Found {
+  fresh: List<PrivateName>,
+  saved_count: Int,
+  unusable: List<Text>,
+  without_columns: List<Text?>,
+}
 
 pub view DumpForm(saved: List<PrivateName>, edit dump: Text) {
   var found: Found? = none
@@ -63,7 +68,12 @@ fn find(dump: Str, saved: [PrivateName]) -> Found {
   texts = Set.of(usable.map(name => Text(name.text)))
   fresh = names.not_yet_in(saved, usable)
   unusable = reading.names.map(name => name.text).filter(text => not texts.has(text))
-  Found { fresh, saved_count: usable.size - fresh.size, unusable }
+  Found {
+    fresh,
+    saved_count: usable.size - fresh.size,
+    unusable,
+    without_columns: reading.without_columns,
+  }
 }
 
 view Review(found: Found, on.save) {
@@ -72,6 +82,7 @@ view Review(found: Found, on.save) {
       "Found {found.fresh.size.with_noun("new name", "new names")}"
       if found.saved_count > 0 { ", and {found.saved_count.with_commas()} already saved" }
     </h2>
+    if not found.without_columns.is_empty() { <NoColumns tables={found.without_columns}/> }
     if not found.unusable.is_empty() {
       <div class="alert warning unusable">
         <p>
@@ -84,6 +95,29 @@ view Review(found: Found, on.save) {
     }
     if not found.fresh.is_empty() { <Ticks fresh={found.fresh} on.save={on.save()}/> }
   </section>
+}
+
+view NoColumns(tables: List<Text?>) {
+  <div class="alert warning no-columns" role="status">
+    <p>
+      if tables.size == 1 {
+        "No columns were found for this table. Add its columns by hand, or they won't be hidden:"
+      } else {
+        "No columns were found for these tables. Add their columns by hand, or they won't be hidden:"
+      }
+    </p>
+    <ul>
+      for at, name in tables key at {
+        <li>
+          if name is some(text) {
+            "“{text.first_chars(200)}”"
+          } else {
+            "A table whose name couldn't be read"
+          }
+        </li>
+      }
+    </ul>
+  </div>
 }
 
 data Row { text: Text, kind: Kind, would_garble: Bool }

@@ -13,26 +13,32 @@ pub data Reading {
 }
 
 pub fn read(sql: Str) -> Reading {
-  var found = List<TypedName>()
+  var found = List<TypedName>(), without_columns = Set<Text?>()
   for tokens in sql_tokens.statements(sql) {
     // GRANT CREATE TABLE TO ann makes nothing.
     if tokens[0].keyword is "GRANT" | "REVOKE" | "DENY" | "SHOW" { continue }
     var parser = Parser { tokens }
     parser.read_statement()
     found.extend(parser.found)
+    for name in parser.without_columns { without_columns.add(name) }
   }
 
-  Reading { names: typed_names.without_repeats(found), without_columns: [] }
+  Reading { names: typed_names.without_repeats(found), without_columns: without_columns.keys() }
 }
 
-type Parser { tokens: [Token], at: Int = 0, found: List<TypedName> = [] }
+type Parser {
+  tokens: [Token],
+  at: Int = 0,
+  found: List<TypedName> = [],
+  without_columns: List<Text?> = [],
+}
 
 // A CREATE counts anywhere, since a psql command or an IF may come before it with no semicolon.
 fn Parser.read_statement(edit self) {
   while @at < @tokens.size {
     match @next() {
       "CREATE" => @read_created()
-      "ADD" => if @eat("COLUMN") { @read_name(:of_column) }
+      "ADD" => if @eat("COLUMN") { @read_added_columns() }
       "CONSTRAINT" => @read_constraint_name()
       else => {}
     }
@@ -46,8 +52,7 @@ fn Parser.read_created(edit self) {
     kind = kind_made_by(keyword) else continue
     _ = @eat("CONCURRENTLY") or (keyword == "SCHEMA" and @eat("AUTHORIZATION"))
     if keyword == "INDEX" and @peek() == "ON" { return }
-    @read_name(kind)
-    if keyword == "TABLE" and @eat("(") { @read_items() }
+    if keyword == "TABLE" { @read_table() } else { @read_name(kind) }
     return
   }
 }
@@ -65,7 +70,51 @@ fn ends_extras(keyword: Str) -> Bool {
     or keyword is "ACCESS" | "DATABASE" | "DOMAIN" | "EXTENSION" | "ROLE" | "USER"
 }
 
-// Reads what's in a CREATE TABLE's brackets, and the one that closes them.
+fn Parser.read_table(edit self) {
+  start = @found.size
+  @read_name(:of_table)
+  name = copy @found[start..].last()?.text
+  @skip_table_options()
+
+  // MySQL lets a query in brackets follow with no AS.
+  if @eat("(") and @peek() != "SELECT" { @read_items() }
+  if not @found[start..].any(it => it.kind is :of_column) { @without_columns.push(name) }
+}
+
+// Only forms that are known are passed over. Other brackets may hold anything, and a false column
+// would keep the customer from being told that the real ones are missing.
+fn Parser.skip_table_options(edit self) {
+  if @peek() == "CLUSTER" and @peek(1) == "BY" {
+    // Snowflake has CLUSTER BY LINEAR(a, f(b)).
+    @at += 2
+    _ = @eat("LINEAR")
+    var depth = if @eat("(") { 1 } else { 0 }
+    while depth > 0 and @has_more_of_table() {
+      match @next() {
+        "(" => depth += 1
+        ")" => depth -= 1
+        else => {}
+      }
+    }
+  } else if @peek() == "ON" and @peek(1) == "CLUSTER" {
+    // ClickHouse names the cluster, by a word or a string.
+    @at += 2
+    if @has_more_of_table() { @at += 1 }
+  } else if @eat(",") {
+    // Teradata has a list of options, such as NO FALLBACK.
+    while @has_more_of_table() and @peek() is not "(" | "AS" | "SELECT" | "USING" { @at += 1 }
+  }
+}
+
+fn Parser.has_more_of_table(self) -> Bool { @at < @tokens.size and @peek() != "CREATE" }
+
+// MySQL may put several in brackets.
+fn Parser.read_added_columns(edit self) {
+  @skip_if_exists()
+  if @eat("(") { @read_items() } else { @read_name(:of_column) }
+}
+
+// Reads what's in the brackets round a table's columns, and the one that closes them.
 fn Parser.read_items(edit self) {
   loop {
     is_column = not begins_constraint(@peek())
@@ -103,10 +152,7 @@ fn Parser.read_index_name(edit self) {
 
 // Reads a name and its qualifiers, if one is next.
 fn Parser.read_name(edit self, kind: Kind) {
-  if @peek() == "IF" and @peek(1) is "NOT" | "EXISTS" {
-    _ = @eat("IF") and (@eat("EXISTS") or (@eat("NOT") and @eat("EXISTS")))
-  }
-
+  @skip_if_exists()
   while @tokens.get(@at) is some(token) and token.name is some(text) {
     @at += 1
     is_qualifier = @peek() == "."
@@ -118,6 +164,12 @@ fn Parser.read_name(edit self, kind: Kind) {
 
     if not is_qualifier { return }
     while @eat(".") {}  // SQL Server lets a schema be left out, as in shop..orders.
+  }
+}
+
+fn Parser.skip_if_exists(edit self) {
+  if @peek() == "IF" and @peek(1) is "NOT" | "EXISTS" {
+    _ = @eat("IF") and (@eat("EXISTS") or (@eat("NOT") and @eat("EXISTS")))
   }
 }
 

@@ -58,6 +58,8 @@ test "a table's columns are found after its clustering or its options" {
 }
 
 test "ADD COLUMN may have several in brackets" {
+  expect found("ALTER TABLE t ADD COLUMN IF NOT EXISTS (a char(9), b int), ADD COLUMN c int")
+    == "column a, column b, column c"
   expect found("ALTER TABLE patients ADD COLUMN (ssn text, dob date);") == "column ssn, column dob"
 }
 
@@ -176,6 +178,7 @@ table Ending | text: Str                  | has_columns: Bool {
   query      | "AS SELECT max(x) FROM x"  | false
   bracketed  | "AS (SELECT x, x FROM x)"  | false
   bare_query | "SELECT max(x), x FROM x"  | false
+  without_as | "(SELECT x, x FROM x)"     | false
   foreign    | "USING (x('x'))"           | false
   nothing    | ""                         | false
 }
