@@ -172,3 +172,28 @@ test "a dump may have 1,000,000 characters" {
     expect tab.has_text(css(".form-error"), "That's 1,000,001 characters")
   })
 }
+
+fn says_unread(tab: BrowserTab) -> Bool { tab.screen().contains("hasn't been read") }
+
+const first_dump = "CREATE TABLE patients (dob date);"
+const second_dump = "CREATE TABLE referrals (prognosis text);"
+
+test "saving one dump's names leaves another that hasn't been read, and says so" {
+  unread: Text = each("{second_dump}", "{first_dump}\n{second_dump}")
+  play(() => {
+    ann = joined("ann")
+    tab = reading(ann, first_dump)
+    tab.type("Schema dump", unread)
+    tab.click("Save 2 ticked names")
+    expect saved_by(ann) == tables(["patients"]) + columns(["dob"])
+    expect tab.value("Schema dump") == unread and says_unread(tab)
+    tab.click("Tickets")
+    expect tab.address() == "/names"
+
+    tab.click("Find names")
+    expect reviewed(tab) == ["referrals", "prognosis"] and not says_unread(tab)
+    wait(1s)
+    tab.click("Save 2 ticked names")
+    expect saved_by(ann).size == 4 and tab.value("Schema dump") == "" and not says_unread(tab)
+  })
+}
