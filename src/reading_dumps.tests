@@ -197,3 +197,45 @@ test "saving one dump's names leaves another that hasn't been read, and says so"
     expect saved_by(ann).size == 4 and tab.value("Schema dump") == "" and not says_unread(tab)
   })
 }
+
+type Change = none_made | paste_over | paste_below | clear | paste_first_again
+
+// Returns what the field then has.
+fn make(tab: BrowserTab, change: Change, dump: Str) -> Text {
+  before = tab.value("Schema dump")
+  after: Text = match change {
+    :none_made => return before
+    :paste_over => dump
+    :paste_below => before + dump
+    :clear => ""
+    :paste_first_again => first_dump
+  }
+
+  tab.type("Schema dump", after)
+  after
+}
+
+test "the field only loses the text whose names were saved, whatever is done before or meanwhile" {
+  set_time_limit(2m)
+  (before, meanwhile, reads_meanwhile) = (each(Change.all), each(Change.all), each(false, true))
+  play(() => {
+    ann = joined("ann")
+    tab = reading(ann, first_dump)
+    _ = make(tab, before, second_dump)
+    tab.set_network(:lost_request(99))
+    tab.click("Save 2 ticked names")
+    typed = make(tab, meanwhile, "CREATE TABLE wards (bed int);")
+    if reads_meanwhile { tab.click("Find names") }
+    expect saved_by(ann).is_empty()
+    tab.set_network(:ok)
+    wait(15s)
+    expect saved_by(ann) == tables(["patients"]) + columns(["dob"])
+
+    left: Str = if typed == first_dump { "" } else { typed }
+    expect tab.value("Schema dump") == left
+    expect says_unread(tab) == (left != "" and not reads_meanwhile)
+    expect (tab.count(css(".review")) == 1) == (reads_meanwhile and typed != first_dump)
+    tab.click("Tickets")
+    expect (tab.address() == "/names") == (left != "")
+  })
+}
