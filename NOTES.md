@@ -28,6 +28,7 @@ Saved names:
 - Saving or removing a name changes no ticket, and nothing that's done to a ticket changes the saved list.
 - A saved name that's set off inside a longer word always gets the warning, whatever else the text has. SQL's own words, such as `current_date`, and names of one letter are the exceptions.
 - A dump is never sent to the server.
+- No text in the dump's field is thrown away unread without asking.
 - No CREATE TABLE that's found is left with neither a column nor a notice.
 - A click on "Not private" frees no name but its own, and a click followed by Undo leaves the same names saved and typed as before.
 
@@ -97,6 +98,7 @@ Reading a dump, of up to 1,000,000 characters:
 - A quote or a comment that never closes is reported with the line that it opens on, and nothing is found.
 - The review names each table whose CREATE TABLE gives no column, once and without its qualifiers, even if it's already saved, and says to add its columns by hand. It also says if such a table's name couldn't be read. Views get no notice.
 - The customer reviews the names that aren't saved yet, and only those that are ticked are saved. SQL's own words, `public` and `dbo` start unticked. What can't be a name is shown, and can't be ticked.
+- Saving empties the field only if, once the save is answered, it has exactly the text that those names were read from. Any other text stays, and the page says that it hasn't been read, until it is.
 
 Tickets:
 - A follow-up puts a ticket in "Needs a reply", and a reply in "Waiting on customer". The queue has the most urgent first, and then the longest waiting. Adding to an unanswered question doesn't lose its place.

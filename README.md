@@ -107,7 +107,7 @@ Showing a message:
 - That a stand-in tells nothing of its name but its kind and its capitals, that a name which is never used makes no difference to the swapped text, and that the page swaps as the server does.
 - That staff get just what they'd get if the saved names that were replaced had been listed by hand, that those all join the ticket's list, and that listing every saved name would replace nothing more. share/saved_hiding.tests compares the three, on names that overlap, touch and look like stand-ins.
 - Which names "Not private" is offered for, in what order, and which can't be freed. share/freeing.tests checks on clashing names that just those would still be replaced. src/freeing_names.tests has the buttons, with lost replies, a second tab and a send at the same time.
-- Which names a dump gives, that each CREATE TABLE gives a column or a notice, which names start unticked, and that nothing else of it is sent.
+- Which names a dump gives, that each CREATE TABLE gives a column or a notice, which names start unticked, that nothing else of it is sent, and that saving them empties the field of no other text.
 - That a name is found in the capitals of any letter, and after any emoji.
 - Which signs a name keeps, and that such a name is replaced wherever it stands whole. share/whole_names.tests compares swapping with a plain model, among signs and dollar quotes.
 - That a ticket which was saved while `$$` was part of a word reads as it did then, and that its names are still replaced. src/older_tickets.tests opens a store from that build.

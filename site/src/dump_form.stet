@@ -11,8 +11,10 @@ import ./typed_names { TypedName }
 
 const max_dump = 1_000_000
 
-// `fresh` are the names that aren't saved yet, and `unusable` is what can't be a name.
+// `dump` is the text that was read. `fresh` are its names that aren't saved yet, and `unusable` is
+// what can't be a name.
 data Found {
+  dump: Text,
   fresh: List<PrivateName>,
   saved_count: Int,
   unusable: List<Text>,
@@ -22,11 +24,21 @@ data Found {
 pub view DumpForm(saved: List<PrivateName>, edit dump: Text) {
   var found: Found? = none
   var readings = 0  // Each starts with its own ticks.
+  var is_left_unread = false
 
   fn read() {
     @found = none
     @readings += 1
     @found = find(@dump, saved)
+    @is_left_unread = false
+  }
+
+  // Another dump may have been pasted since `source` was read, and even read during the wait.
+  fn save(take chosen: List<PrivateName>, take source: Text) {
+    await saving.save(chosen)
+    if @found?.dump == source { @found = none }
+    if @dump == source { @dump = "" }
+    @is_left_unread = not @dump.is_blank() and @found?.dump != @dump
   }
 
   <form class="panel" on.submit={read()}>
@@ -43,10 +55,15 @@ pub view DumpForm(saved: List<PrivateName>, edit dump: Text) {
       autocomplete="off"
       placeholder="CREATE TABLE patients (…);"
     ></textarea>
+    if @is_left_unread and not @dump.is_blank() {
+      <p class="alert warning" role="status">
+        "This text hasn't been read, so it may have names that aren't saved. Press “Find names” to read it."
+      </p>
+    }
     <div class="row"><button>"Find names"</button></div>
   </form>
   if @found is some(found) {
-    <Review key={@readings} found={found} on.save={(@found, @dump) = (none, "")}/>
+    <Review key={@readings} found={found} on.save={await save(value, found.dump)}/>
   }
 }
 
@@ -69,6 +86,7 @@ fn find(dump: Str, saved: [PrivateName]) -> Found {
   fresh = names.not_yet_in(saved, usable)
   unusable = reading.names.map(name => name.text).filter(text => not texts.has(text))
   Found {
+    dump,
     fresh,
     saved_count: usable.size - fresh.size,
     unusable,
@@ -76,7 +94,7 @@ fn find(dump: Str, saved: [PrivateName]) -> Found {
   }
 }
 
-view Review(found: Found, on.save) {
+view Review(found: Found, on.save: List<PrivateName>) {
   <section class="stack saved-names review" aria-label="Names in the dump">
     <h2 role="status">
       "Found {found.fresh.size.with_noun("new name", "new names")}"
@@ -93,7 +111,7 @@ view Review(found: Found, on.save) {
         </ul>
       </div>
     }
-    if not found.fresh.is_empty() { <Ticks fresh={found.fresh} on.save={on.save()}/> }
+    if not found.fresh.is_empty() { <Ticks fresh={found.fresh} on.save={await on.save(value)}/> }
   </section>
 }
 
@@ -134,7 +152,7 @@ fn row_of(name: PrivateName) -> Row {
 
 // The ticks aren't the table's own selection, since a search drops the rows that it hides from
 // that.
-view Ticks(fresh: List<PrivateName>, on.save) {
+view Ticks(fresh: List<PrivateName>, on.save: List<PrivateName>) {
   var ticked = Set.of(fresh.map(row_of).filter(row => not row.would_garble).map(row => row.text))
   live rows = fresh.map(row_of)
   live columns = [
@@ -145,11 +163,6 @@ view Ticks(fresh: List<PrivateName>, on.save) {
 
   fn tick(text: Str, is_ticked: Bool) {
     if is_ticked { @ticked.add(text) } else { _ = @ticked.swap_remove(text) }
-  }
-
-  fn save_ticked() {
-    await saving.save(fresh.filter(name => @ticked.has(name.text)))
-    await on.save()
   }
 
   <data_table.Search table={@table} label="Search new names" spellcheck="false"/>
@@ -172,7 +185,7 @@ view Ticks(fresh: List<PrivateName>, on.save) {
     }
   </data_table.Table>
   if @table.page_count > 1 { <data_table.Footer table={@table}/> }
-  <form on.submit={await save_ticked()}>
+  <form on.submit={await on.save(fresh.filter(name => @ticked.has(name.text)))}>
     <div class="row">
       <button class="primary" disabled={@ticked.is_empty()}>
         "Save {@ticked.size.with_noun("ticked name", "ticked names")}"
