@@ -6,11 +6,12 @@ import shutil
 import signal
 import time
 
+PROGRAM = os.environ.get("CHROME_PATH") or shutil.which("chromium")
+
 
 class Tab:
     def __init__(self, origin, cookie, profile):
         (their_input, self.output), (self.input, their_output) = os.pipe(), os.pipe()
-        program = os.environ.get("CHROME_PATH") or shutil.which("chromium")
         flags = ["--headless", "--remote-debugging-pipe", f"--user-data-dir={profile}", "--window-size=1280,900"]
         if os.environ.get("STET_NO_BROWSER_SANDBOX"):
             flags.append("--no-sandbox")
@@ -20,7 +21,7 @@ class Tab:
             (os.POSIX_SPAWN_DUP2, 99, 4),
             (os.POSIX_SPAWN_OPEN, 2, os.devnull, os.O_WRONLY, 0),
         ]
-        self.process = os.posix_spawn(program, [program, *flags], os.environ, file_actions=files, setpgroup=0)
+        self.process = os.posix_spawn(PROGRAM, [PROGRAM, *flags], os.environ, file_actions=files, setpgroup=0)
         os.close(their_input)
         os.close(their_output)
         self.origin, self.unread, self.last_id, self.session = origin, b"", 0, {}
@@ -35,6 +36,12 @@ class Tab:
     def __exit__(self, *_):
         os.killpg(self.process, signal.SIGKILL)
         os.waitpid(self.process, 0)
+
+    def close_browser(self):
+        """Closes it as a person would, so that it finishes writing its profile."""
+        self.session = {}
+        self.send("Browser.close")
+        os.waitid(os.P_PID, self.process, os.WEXITED | os.WNOWAIT)
 
     def send(self, method, **params):
         self.last_id += 1
@@ -76,9 +83,15 @@ class Tab:
             field.dispatchEvent(new InputEvent("input", {{bubbles: true}}));
         }}""")
 
+    def type_by_keyboard(self, selector, text):
+        """The browser only remembers what a person has typed."""
+        self.wait_for(f"document.querySelector({json.dumps(selector)})")
+        self.run(f"document.querySelector({json.dumps(selector)}).focus()")
+        self.send("Input.insertText", text=text)
+
     def click_button(self, label):
         self.run(f"[...document.querySelectorAll('button')].find(it => it.textContent == {json.dumps(label)}).click()")
 
     def press_enter(self, selector):
         self.run(f"document.querySelector({json.dumps(selector)}).focus()")
-        self.send("Input.dispatchKeyEvent", type="keyDown", key="Enter", code="Enter", windowsVirtualKeyCode=13)
+        self.send("Input.dispatchKeyEvent", type="keyDown", key="Enter", code="Enter", windowsVirtualKeyCode=13, text="\r")
