@@ -19,6 +19,7 @@ Private names:
 - Respelling a reply changes only the capitals of a stand-in.
 - Swapping there and back returns the customer's text exactly.
 - Engineers get exactly what the customer previewed.
+- Nothing is kept on a customer's device from any field in which they may type a private name, searches included.
 - A stand-in keeps its meaning, and a listed name stays listed, until the ticket is closed.
 
 Saved names:
@@ -64,7 +65,7 @@ Names and stand-ins:
 - Each spelling of a name has its own stand-in, with the same number and similar capitals: `table_1`, `TABLE_1`, `Table_1`, and then `Table_1_2`.
 - If a follow-up has a word that's already a stand-in, the stand-in keeps its meaning, and that word gets one of its own, `word_N`.
 - In a reply, a stand-in in other capitals is respelled so that it's swapped back. One that's unknown, or inside a longer word, stays as it is, and the engineer is warned.
-- The preview is made in the browser, and Enter in a field never sends a question or a follow-up. What a customer has typed isn't kept on their device, so the page asks before they leave. It asks an engineer if the tab that isn't showing has a draft.
+- The preview is made in the browser, and Enter in a field never sends a question or a follow-up. The page asks before a customer leaves their typing, since it isn't kept. It asks an engineer if the tab that isn't showing has a draft.
 - Engineers see a customer's own name and email address.
 
 The saved list:

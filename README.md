@@ -116,6 +116,7 @@ Showing a message:
 - What counts toward a customer's room, and that nobody else's tickets do. test/full_account.py fills an account to the byte, and src/room.tests sends three calls at once for the last of it.
 - Races. src/races.tests takes any three of ten calls on a ticket, and compares how they end with a model. It overlaps them in all 720 orders of arrival, and also starts each three at the same instant, in a few orders of the server's tasks.
 - Which paragraphs are code, and that their lines make one box, by comparison with a slow model of the rule. That Copy gives what its box shows, in the reader's names.
+- That a customer's typing isn't kept on their device. src/on_device.tests checks how each of their fields is marked, and test/left_on_device.py searches a real Chromium profile. No other browser is tried.
 - The queue, assignment, mail, lost replies and restarts, and the rest of the page. The page's hints about unlisted names are guesses, and can miss one.
 - The page's speed. slow/page_times.py times it in Chromium on five kinds of ticket with 200 full messages. Each opened within about 2 s, and a key took up to about 1 s in a customer's full message. It doesn't time the browser's Find or printing, which draw every message, or listing a name late that's in every message, which can take tens of seconds.
 - Speed with 10,000 saved names. In slow/saved_times.py, names like a real schema's added at most 0.03 s to a key or a send, and a dump of 1,000,000 characters was read in 0.2 s, or in about 2 s if it was 50,000 tables with no columns. With 500 of them in a full message, freeing one or undoing that took about 0.4 s. The worst lists added 0.05 s to a key and 0.1 s to a send. In test/full_saved_list.py, a list of long names whose words are all in the text kept the server busy for about 0.4 s, which is ten times as long as the costliest message with no list.

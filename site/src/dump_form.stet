@@ -111,7 +111,9 @@ view Review(found: Found, on.save: List<PrivateName>) {
         </ul>
       </div>
     }
-    if not found.fresh.is_empty() { <Ticks fresh={found.fresh} on.save={await on.save(value)}/> }
+    if not found.fresh.is_empty() {
+      <Ticks fresh={found.fresh} on.save={await on.save(value)}/>
+    }
   </section>
 }
 
@@ -165,7 +167,7 @@ view Ticks(fresh: List<PrivateName>, on.save: List<PrivateName>) {
     if is_ticked { @ticked.add(text) } else { _ = @ticked.swap_remove(text) }
   }
 
-  <data_table.Search table={@table} label="Search new names" spellcheck="false"/>
+  <data_table.Search table={@table} label="Search new names" autocomplete="off" spellcheck="false"/>
   <data_table.Table table={@table} label="New names" cards={false}>
     view cell(row, field) {
       if field == "kind" {

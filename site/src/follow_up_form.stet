@@ -89,6 +89,7 @@ pub view FollowUpForm(
           class="writing"
           name="body"
           value={edit @draft}
+          autocomplete="off"
           spellcheck="false"
           placeholder="Write with your real names. They get the same stand-ins as before."
         ></textarea>

@@ -48,7 +48,8 @@ view TicketTable(rows: List<tickets.Listed>) {
   ]
   live table = data_table.table(rows, row => row.id, @columns, default_sort: "-updated_at")
 
-  <data_table.Search table={@table}/>
+  // Subjects have real names, so a search may too.
+  <data_table.Search table={@table} data-never-store="" autocomplete="off" spellcheck="false"/>
   <data_table.Table class="ticket-list" table={@table} label="Your tickets">
     view cell(row, field) {
       match field {

@@ -169,6 +169,7 @@ view QuestionFields(edit subject: Text, edit body: Text) {
         class="writing tall"
         name="body"
         value={edit @body}
+        autocomplete="off"
         spellcheck="false"
         placeholder="Say what's wrong, and paste the query, its plan or the error."
       ></textarea>

@@ -85,7 +85,12 @@ view SavedTable(saved: List<PrivateName>) {
     <h2>"{saved.size.with_commas()} of {limits.max_saved_names.with_commas()} names"</h2>
     if not saved.is_empty() {
       <div class="row">
-        <data_table.Search table={@table} label="Search saved names" spellcheck="false"/>
+        <data_table.Search
+          table={@table}
+          label="Search saved names"
+          autocomplete="off"
+          spellcheck="false"
+        />
         <RemoveAllButton count={saved.size}/>
       </div>
     }
