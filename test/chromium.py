@@ -48,15 +48,18 @@ class Tab:
         request = json.dumps({"id": self.last_id, "method": method, "params": params} | self.session)
         os.write(self.output, request.encode() + b"\0")
         while True:
-            while b"\0" not in self.unread:
-                if not select.select([self.input], [], [], 60)[0]:
-                    raise TimeoutError("the tab didn't answer for a minute")
-                self.unread += os.read(self.input, 1 << 20)
-            message, self.unread = self.unread.split(b"\0", 1)
-            reply = json.loads(message)
+            reply = self.receive()
             if reply.get("id") == self.last_id:
                 assert "result" in reply, reply
                 return reply["result"]
+
+    def receive(self):
+        while b"\0" not in self.unread:
+            if not select.select([self.input], [], [], 60)[0]:
+                raise TimeoutError("the tab didn't answer for a minute")
+            self.unread += os.read(self.input, 1 << 20)
+        message, self.unread = self.unread.split(b"\0", 1)
+        return json.loads(message)
 
     def run(self, script):
         reply = self.send("Runtime.evaluate", expression=script, awaitPromise=True, returnByValue=True)
@@ -91,6 +94,13 @@ class Tab:
 
     def click_button(self, label):
         self.run(f"[...document.querySelectorAll('button')].find(it => it.textContent == {json.dumps(label)}).click()")
+
+    def click_to_load(self, label):
+        """Waits for the new page, since a script that's run before then may be cut off."""
+        self.send("Page.enable")
+        self.click_button(label)
+        while self.receive().get("method") != "Page.loadEventFired":
+            pass
 
     def press_enter(self, selector):
         self.run(f"document.querySelector({json.dumps(selector)}).focus()")

@@ -22,7 +22,7 @@ def files_with(word):
     def has_word(file):
         try:
             return any(word.encode(encoding) in file.read_bytes() for encoding in ["utf-8", "utf-16-le", "utf-16-be"])
-        except (FileNotFoundError, IsADirectoryError):
+        except FileNotFoundError:  # The browser may still be running.
             return False
 
     return [str(file.relative_to(PROFILE)) for file in PROFILE.rglob("*") if file.is_file() and has_word(file)]
@@ -62,7 +62,7 @@ def use_the_desk(tab):
     enter(tab, "textarea", "zqpayroll", "{} too", press_enter=False)
     linger()
     tab.click_button("Send follow-up")
-    tab.wait_for("document.querySelectorAll('.message').length == 2")
+    tab.wait_for("document.querySelectorAll('.message').length == 2 && !document.querySelector('.sheet')")
 
     follow_link(tab, "/")
     enter(tab, "input[type=search]", "zqbonus")
@@ -78,10 +78,9 @@ def use_the_desk(tab):
     tab.click_button("Save 2 ticked names")
     tab.wait_for("!document.querySelector('.review')")
     tab.click_button("Save names")
-    tab.wait_for("document.querySelector('.kept h2').textContent.startsWith('4 of')")
+    tab.wait_for("!document.querySelector('.chip')")
 
-    tab.click_button("Sign out")
-    time.sleep(1)
+    tab.click_to_load("Sign out")
     tab.wait_for("document.querySelector('.sign-in')")
 
 
