@@ -175,13 +175,14 @@ fn trial_on(name: Str) -> Text { "BEGIN;\n-- a trial\nDELETE FROM {name};\nROLLB
 
 test "every kind of message has the same boxes, which copy the names that their reader sees"
     with scenarios, test_tabs {
+  fence: Str = each("", "```")
   play(() => {
     (ann, eve) = (joined("ann"), engineer("eve"))
     (real, hidden) = (trial_on("patients"), trial_on("table_1"))
-    id = ask(ann, "Is this safe:\n{real}")
-    ann.send(following_up(ann, id, "Is this safe:\n{real}"))
-    eve.send(replying(eve, id, "Is this safe:\n{hidden}"))
-    eve.send(Server.notes.add(id, "Is this safe:\n{hidden}"))
+    id = ask(ann, "Is this safe:\n{fence}{real}")
+    ann.send(following_up(ann, id, "Is this safe:\n{fence}{real}"))
+    eve.send(replying(eve, id, "Is this safe:\n{fence}{hidden}"))
+    eve.send(Server.notes.add(id, "Is this safe:\n{fence}{hidden}"))
 
     (theirs, ours) = (ann.open_tab("/tickets/{id}"), eve.open_tab("/queue/{id}"))
     messages = [1, 2, 3, 4].map(position => ".message:nth-child({position})")

@@ -46,21 +46,31 @@ test "extras are passed over" {
     == "column a, column b"
 }
 
+fn expect_with_no_notice(sql: Str, expected: Str) {
+  expect found(sql) == expected and read(sql).without_columns.is_empty()
+}
+
 test "a table's columns are found after its clustering or its options" {
-  expect found("create or replace TABLE PATIENTS cluster by (DOB)(DOB DATE, PROGNOSIS TEXT);")
-    == "table PATIENTS, column DOB, column PROGNOSIS"
-  expect found(
+  expect_with_no_notice(
+    "create or replace TABLE PATIENTS cluster by (DOB)(DOB DATE, PROGNOSIS TEXT);",
+    "table PATIENTS, column DOB, column PROGNOSIS",
+  )
+  expect_with_no_notice(
     each(
       "CREATE TABLE clinic.patients ON CLUSTER main (dob Date, ssn String) ENGINE = MergeTree;",
       "CREATE MULTISET TABLE clinic.patients ,NO FALLBACK , NO BEFORE JOURNAL (dob DATE, ssn CHAR(9)) PRIMARY INDEX (ssn);",
-    )
-  ) == "name clinic, table patients, column dob, column ssn"
+    ),
+    "name clinic, table patients, column dob, column ssn",
+  )
 }
 
 test "ADD COLUMN may have several in brackets" {
+  expect_with_no_notice(
+    "ALTER TABLE patients ADD COLUMN (ssn text, dob date);",
+    "column ssn, column dob",
+  )
   expect found("ALTER TABLE t ADD COLUMN IF NOT EXISTS (a char(9), b int), ADD COLUMN c int")
     == "column a, column b, column c"
-  expect found("ALTER TABLE patients ADD COLUMN (ssn text, dob date);") == "column ssn, column dob"
 }
 
 test "each other thing that's created is another name, and so are qualifiers" {
