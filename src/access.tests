@@ -5,12 +5,12 @@ import server/scenarios { anonymous }
 import server/two_worlds
 import ../share/names { Kind, PrivateName, tables }
 import ./account { joined, signed_in }
-import ./desk { engineer, replying }
+import ./call_helpers { ask_about_patients, asking, engineer, following_up, replying }
+import ./desk
 import ./ending
-import ./follow_ups { following_up }
+import ./follow_ups
 import ./main { play }
 import ./notes
-import ./opening { ask_about_patients, asking }
 import ./people { invited }
 import ./queue
 import ./saved_names

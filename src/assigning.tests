@@ -2,9 +2,9 @@ import tasks
 import test_tabs { css }
 import server/scenarios { TestClient }
 import ./account { joined, signed_in }
-import ./desk { engineer, replying }
+import ./call_helpers { ask_about_patients, engineer, replying }
+import ./desk
 import ./main { play }
-import ./opening { ask_about_patients }
 import ./people { invited }
 
 fn assignee_of(staff: TestClient, id: Str) -> Text? {

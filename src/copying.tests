@@ -4,10 +4,9 @@ import server/scenarios
 import ../share/limits { Body }
 import ../share/names { columns, tables }
 import ./account { joined }
-import ./desk { engineer, replying }
-import ./follow_ups { following_up }
+import ./call_helpers { asking, engineer, following_up, read_by, replying }
 import ./main { play }
-import ./opening { asking, list_names }
+import ./opening { list_names }
 import ./notes
 import ./tickets
 
@@ -218,8 +217,7 @@ test "a name's signs go into its stand-in, and come back with it" with scenarios
     tab.type("Question", `SELECT sum("Amount (USD)"), [Order #] FROM t ORDER BY 2;`)
     tab.click("Send to support")
     id = copy ann.send(Server.tickets.mine())[0].id
-    expect eve.send(Server.desk.ticket(id)).entries[0].body
-      == `SELECT sum("Column_1"), [Column_2] FROM t ORDER BY 2;`
+    expect read_by(eve, id)[0] == `SELECT sum("Column_1"), [Column_2] FROM t ORDER BY 2;`
 
     eve.send(replying(eve, id, `CREATE INDEX ON t ("Column_1");`))
     tab.reload()

@@ -3,18 +3,9 @@ import test_tabs { css }
 import server/scenarios { TestClient, becomes_true }
 import ../share/names { tables }
 import ./account { joined }
-import ./follow_ups { following_up }
+import ./call_helpers { ask_about_patients, asking, engineer, following_up, read_by, replying }
 import ./main { play }
 import ./notes
-import ./opening { ask_about_patients, asking }
-import ./people { invited }
-
-pub fn engineer(name: Str) -> TestClient { invited(name, :engineer).0 }
-
-// A reply from someone who has read the whole ticket.
-pub fn replying(staff: TestClient, id: Str, body: Body) -> ExportCall<()> {
-  Server.desk.reply(id, Seen.of(Int(staff.send(Server.desk.ticket(id)).entries.size)), body)
-}
 
 test "an engineer answers in stand-ins, and the customer copies it with their names"
     with scenarios, test_tabs {
@@ -77,7 +68,7 @@ test "a reply that guesses at a private name is saved as it was written" with sc
   play(() => {
     (id, eve) = (ask_about_patients(joined("ann")), engineer("eve"))
     eve.send(replying(eve, id, "Is it patients, visits or orders?"))
-    expect eve.send(Server.desk.ticket(id)).entries[1].body == "Is it patients, visits or orders?"
+    expect read_by(eve, id)[1] == "Is it patients, visits or orders?"
   })
 }
 

@@ -3,11 +3,10 @@ import test_tabs { css }
 import server/scenarios { becomes_true }
 import ./account { joined }
 import ./assigning
-import ./desk { engineer, replying }
-import ./follow_ups { following_up }
+import ./call_helpers { ask_about_patients, engineer, following_up, replying }
+import ./desk
 import ./main { play }
 import ./notes
-import ./opening { ask_about_patients }
 import ./queue
 import ./tickets
 

@@ -3,28 +3,11 @@ import test_tabs { css }
 import server/scenarios { TestClient, becomes_true, kill, start }
 import ../share/names { PrivateName, tables }
 import ./account { joined }
-import ./desk { engineer, replying }
+import ./call_helpers { ask_about_patients, engineer, following_up, read_by, replying, save }
+import ./desk
 import ./main { play }
-import ./opening { ask_about_patients, list_names }
+import ./opening { list_names }
 import ./tickets
-
-// The call that the page would make now, with its preview.
-pub fn following_up(
-  customer: TestClient,
-  id: Str,
-  body: Body,
-  added: [PrivateName] = [],
-) -> ExportCall<()> {
-  ticket = customer.send(Server.tickets.one(id))
-  glossary = ticket.glossary else panic("it has its names")
-  earlier = [ticket.subject] + ticket.entries.map(entry => entry.body)
-  hidden = glossary.hide_follow_up(added, body, earlier) catch _ { panic("too many names") }
-  Server.follow_ups.send(id, added, body, hidden.body)
-}
-
-fn last_read_by(staff: TestClient, id: Str) -> Text? {
-  staff.send(Server.desk.ticket(id)).entries.last().map(entry => entry.body)
-}
 
 test "a follow-up has the same stand-ins after a restart, and goes back in the queue"
     with scenarios, test_tabs {
@@ -41,7 +24,7 @@ test "a follow-up has the same stand-ins after a restart, and goes back in the q
     sent = "TABLE_1_2 joins table_3 on column_2, and word_1 is ours."
     expect tab.texts(css(".sheet pre")) == [sent]
     tab.click("Send follow-up")
-    expect last_read_by(eve, id) == sent and tab.value("Follow up") == ""
+    expect read_by(eve, id).last() == sent and tab.value("Follow up") == ""
     on_desk = eve.send(Server.desk.ticket(id))
     expect on_desk.status is :needs_reply
     expect on_desk.stand_ins
@@ -82,9 +65,19 @@ test "a follow-up isn't sent if another has taken the stand-in that it previewed
     from_phone = following_up(ann, id, "wards", added: tables(["wards"]))
     ann.send(following_up(ann, id, "visits"))
     expect ann.send(from_phone) fails e and e.message.contains("Check the preview")
-    expect last_read_by(eve, id) == "table_2"
+    expect read_by(eve, id).last() == "table_2"
     ann.send(following_up(ann, id, "wards visits", added: tables(["wards"])))
-    expect last_read_by(eve, id) == "table_3 table_2"
+    expect read_by(eve, id).last() == "table_3 table_2"
+  })
+}
+
+test "a follow-up hides a saved name that its ticket doesn't list yet" with scenarios {
+  play(() => {
+    ann = joined("ann")
+    id = ask_about_patients(ann)
+    save(ann, tables(["wards"]))
+    ann.send(following_up(ann, id, "wards and patients"))
+    expect read_by(engineer("eve"), id).last() == "table_2 and table_1"
   })
 }
 

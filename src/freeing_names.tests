@@ -4,12 +4,15 @@ import server/scenarios { TestClient, becomes_true, kill, start, wait }
 import ../share/limits
 import ../share/names { Kind, columns, tables }
 import ./account { joined }
-import ./desk { engineer }
+import ./call_helpers {
+  ask_about_patients, asking, engineer, listed_on, numbered, read_by, save, saved_by,
+}
+import ./desk
 import ./follow_ups
 import ./main { play }
-import ./opening { ask_about_patients, asking, list_names }
-import ./saved_names { numbered, save, saved_by }
-import ./saved_on_tickets { listed_on, read_by, send_question, write_question }
+import ./opening { list_names }
+import ./saved_names
+import ./saved_on_tickets { send_question, write_question }
 import ./tickets
 
 with scenarios, test_tabs

@@ -4,11 +4,10 @@ import test_tabs { BrowserTab }
 import server/scenarios { wait }
 import ../share/names { tables }
 import ./account { joined }
-import ./desk { engineer }
+import ./call_helpers { ask_about_patients, engineer, following_up }
 import ./ending
-import ./follow_ups { following_up }
 import ./main { play }
-import ./opening { ask_about_patients, list_names }
+import ./opening { list_names }
 
 test "a customer who has only listed names is asked before they leave" with scenarios, test_tabs {
   play(() => {

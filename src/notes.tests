@@ -1,9 +1,8 @@
 import test_tabs { css }
 import server/scenarios
 import ./account { joined }
-import ./desk { engineer, replying }
+import ./call_helpers { ask_about_patients, engineer, replying }
 import ./main { play }
-import ./opening { ask_about_patients }
 
 test "a note is shown to engineers where it was written, and never to the customer"
     with scenarios, test_tabs {

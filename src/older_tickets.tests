@@ -4,11 +4,9 @@ import test_tabs { css }
 import server/scenarios { TestClient, anonymous, checkpoint, kill, start, write_file }
 import ../share/names { tables }
 import ./account { mailed_code, signed_in }
-import ./desk { replying }
-import ./follow_ups { following_up }
+import ./call_helpers { following_up, read_by, replying, save, saved_by }
 import ./main { play }
 import ./reset
-import ./saved_names { save, saved_by }
 import ./tickets
 
 with scenarios, test_tabs
@@ -68,8 +66,7 @@ test "what's added to an older ticket follows today's rule, and the rest reads a
     admin.send(replying(admin, about_patients, "Try $$TABLE_1$$ or $$word_1$$"))
     kill()
     start([])
-    expect admin.send(Server.desk.ticket(about_patients)).entries[2].body
-      == "$$table_1$$ isn't $$word_1$$"
+    expect read_by(admin, about_patients)[2] == "$$table_1$$ isn't $$word_1$$"
     expect ann.open_tab("/tickets/{about_patients}").texts(css("h1, .prose")) == [
       "patients or $$table_1$$?",
       "patients and $$table_1$$",
@@ -91,8 +88,7 @@ test "older names stay as they were listed, and are still replaced" {
         `wards$$ $$beds a$$b$$c$$d$$e$$f$$g$$h$$i$$j$$k "Amount (USD)"`,
       )
     )
-    expect admin.send(Server.desk.ticket(with_older_names)).entries.map(entry => entry.body)
-      == List.filled(2, `table_1 table_2 table_3 "Table_4)"`)
+    expect read_by(admin, with_older_names) == List.filled(2, `table_1 table_2 table_3 "Table_4)"`)
 
     tab = ann.open_tab("/new?like={with_older_names}")
     tab.type("Question", "$$beds, wards$$")
@@ -118,7 +114,7 @@ test "a saved name is hidden on an older ticket too, and the rest reads as it di
     before = tab.texts(css(".prose"))
     tab.type("Follow up", "patients, $$visits$$")
     tab.click("Send follow-up")
-    expect admin.send(Server.desk.ticket(about_patients)).entries[2].body == "table_1, $$table_2$$"
+    expect read_by(admin, about_patients)[2] == "table_1, $$table_2$$"
     expect tab.texts(css(".prose")) == before + ["patients, $$visits$$"]
   })
 }

@@ -2,9 +2,8 @@
 import test_tabs { BrowserTab, css }
 import server/scenarios
 import ./account { joined }
+import ./call_helpers { ask_about_patients, numbered, save }
 import ./main { play }
-import ./opening { ask_about_patients }
-import ./saved_names { numbered, save }
 
 with scenarios, test_tabs
 

@@ -1,34 +1,11 @@
 import calls { ExportCall, Seen }
 import test_tabs { BrowserTab, css }
 import server/scenarios { TestClient, anonymous, kill, start, wait }
-import ../share/names { PrivateName, columns, tables }
 import ./account { joined, signed_in }
+import ./call_helpers { ask_about_patients }
 import ./ending
 import ./main { play }
 import ./tickets
-
-// The call that the page would make, with its preview.
-pub fn asking(
-  listed: [PrivateName],
-  subject: Subject,
-  body: Body,
-  urgency: Urgency = :normal,
-  saved: [PrivateName] = [],
-) -> ExportCall<Text> {
-  hidden = saved_hiding.hide_question(saved_hiding.prepare(saved), listed, subject, body) catch _ {
-    panic("too many names")
-  }
-
-  question = Question { topic: :slow_query, urgency, names: listed, subject, body }
-  Server.opening.open(question, Preview { subject: hidden.subject, body: hidden.body })
-}
-
-// Opens the ticket that most scenes start from, and returns its id. Engineers get "table_1 is slow"
-// and "SELECT column_1 FROM table_1;". It doesn't use the name `visits`, which is listed too.
-pub fn ask_about_patients(customer: TestClient) -> Text {
-  listed = tables(["visits", "patients"]) + columns(["hiv_status"])
-  customer.send(asking(listed, "patients is slow", "SELECT hiv_status FROM patients;"))
-}
 
 test "a question is saved with stand-ins, and only once if it's sent again after a crash"
     with scenarios {

@@ -2,10 +2,8 @@ import test_tabs { BrowserTab, css }
 import server/scenarios { TestClient, becomes_true, wait }
 import ../share/names { tables }
 import ./account { joined }
-import ./desk { engineer, replying }
-import ./follow_ups { following_up }
+import ./call_helpers { ask_about_patients, asking, engineer, following_up, replying }
 import ./main { play }
-import ./opening { ask_about_patients, asking }
 
 // Four tickets are opened an hour apart, and Eve, whom it returns, answers the last.
 fn busy_morning() -> TestClient {

@@ -7,12 +7,12 @@ import ../share/names { tables }
 import ../share/terms
 import ./account { joined, signed_in }
 import ./assigning
-import ./desk { engineer }
+import ./call_helpers { ask_about_patients, asking, engineer, race }
+import ./desk
 import ./ending
 import ./follow_ups
 import ./main { play }
 import ./notes
-import ./opening { ask_about_patients, asking }
 import ./people { invited }
 import ./tickets
 
@@ -131,18 +131,6 @@ fn triples() -> List<List<Action>> {
   }
 
   found
-}
-
-// Starts the calls `gap` apart, and returns whether each was accepted. One that wasn't has to get
-// a plain refusal.
-pub fn race<T: Owned>(racers: [(TestClient, ExportCall<T>)], gap: Duration = 0s) -> List<Bool> {
-  replies = tasks.map_index(racers.size, at => {
-    wait(gap * at)
-    racers[at].0.post_call(racers[at].1)
-  })
-
-  expect replies.all(reply => reply.status() < 500)
-  replies.map(reply => reply.status() < 300)
 }
 
 fn Cast.new() -> Cast {

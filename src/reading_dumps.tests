@@ -4,9 +4,9 @@ import server/scenarios { TestClient, becomes_true, count_writes_containing, wai
 import ../share/limits
 import ../share/names { columns, tables }
 import ./account { joined }
+import ./call_helpers { clinic_names, numbered, save, saved_by }
 import ./main { play }
-import ./saved_names { numbered, save, saved_by }
-import ./saved_on_tickets { clinic_names, write_question }
+import ./saved_on_tickets { write_question }
 
 with scenarios, test_tabs
 

@@ -1,9 +1,8 @@
 import server/scenarios { checkpoint, last_as_reply, wait }
 import ./account { joined }
-import ./desk { engineer, replying }
+import ./call_helpers { ask_about_patients, engineer, replying }
 import ./main { play }
 import ./notes
-import ./opening { ask_about_patients }
 
 test "a reply mails the customer a link and none of its text, and a note mails nothing"
     with scenarios {

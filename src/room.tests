@@ -5,11 +5,10 @@ import server/scenarios { TestClient, kill, set_disk_fault, start }
 import ../share/limits { Body }
 import ../share/names { tables }
 import ./account { joined }
+import ./call_helpers { asking, following_up, race }
 import ./ending
-import ./follow_ups { following_up }
 import ./main { play }
-import ./opening { asking, list_names }
-import ./races { race }
+import ./opening { list_names }
 import ./tickets
 
 with scenarios, test_tabs

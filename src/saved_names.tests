@@ -3,25 +3,13 @@ import test_tabs { BrowserTab, css }
 import server/scenarios { TestClient, anonymous, becomes_true, kill, set_disk_fault, start }
 import ../share/names { columns, tables }
 import ./account { joined, signed_in }
+import ./call_helpers { ask_about_patients, numbered, save, saved_by }
 import ./ending
 import ./main { play }
-import ./opening { ask_about_patients, list_names }
+import ./opening { list_names }
 import ./people { invited }
 
 with scenarios, test_tabs
-
-pub fn save(customer: TestClient, added: [PrivateName]) {
-  _ = customer.send(Server.saved_names.add(added))
-}
-
-pub fn saved_by(customer: TestClient) -> List<PrivateName> {
-  customer.send(Server.saved_names.list())
-}
-
-// The columns c1, c2 and so on.
-pub fn numbered(count: Size) -> List<PrivateName> {
-  columns(List.filled_by(count, i => "c{i + 1}"))
-}
 
 test "a saved name keeps its kind, and lasts until it's removed" {
   play(() => {

@@ -6,23 +6,18 @@ import server/scenarios { TestClient, becomes_true, kill, set_disk_fault, start,
 import ../share/limits
 import ../share/names { PrivateName, columns, tables }
 import ./account { joined }
-import ./desk { engineer, replying }
+import ./call_helpers {
+  asking, clinic_names, engineer, listed_on, numbered, read_by, replying, save, saved_by,
+}
+import ./desk
 import ./ending
 import ./follow_ups
 import ./main { play }
-import ./opening { Preview, Question, asking, list_names }
-import ./saved_names { numbered, save, saved_by }
+import ./opening { Preview, Question, list_names }
+import ./saved_names
 import ./tickets
 
 with scenarios, test_tabs
-
-// The names that start ticked in the first dump of reading_dumps.tests.
-pub fn clinic_names() -> List<PrivateName> {
-  others: [names.NameText] = ["clinic", "patients_pkey", "patients_dob_idx", "touch"]
-  tables(["patients"])
-    + columns(["id", "dob", "age", "Amount (incl. VAT)", "ssn"])
-    + others.map(text => PrivateName { text, kind: :other })
-}
 
 pub fn write_question(customer: TestClient, body: Str) -> BrowserTab {
   tab = customer.open_tab("/new")
@@ -48,15 +43,6 @@ fn send_late(tab: BrowserTab, button: Str, change: fn()) {
   tab.click(button)
   change()
   wait(4s)
-}
-
-pub fn read_by(staff: TestClient, id: Str) -> List<Text> {
-  staff.send(Server.desk.ticket(id)).entries.map(entry => entry.body)
-}
-
-pub fn listed_on(customer: TestClient, id: Str) -> List<Text> {
-  glossary = customer.send(Server.tickets.one(id)).glossary else panic("it has its names")
-  glossary.names.map(name => Text(name.text)).sorted()
 }
 
 test "saved names that are replaced join the ticket's list, and stay when they're no longer saved" {

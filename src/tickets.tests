@@ -3,10 +3,9 @@ import test_tabs { css, open_tab }
 import server/scenarios { anonymous, wait }
 import ../share/names { tables }
 import ./account { join_by_form, joined }
-import ./desk { engineer, replying }
+import ./call_helpers { ask_about_patients, asking, engineer, replying }
 import ./ending
 import ./main { play }
-import ./opening { ask_about_patients, asking }
 
 test "a new customer has no tickets, and a sign-out clears every tab" with scenarios, test_tabs {
   play(() => {
