@@ -1,5 +1,6 @@
+import ./clash_helpers { Picks, names_from, text_from }
 import ./names { PrivateName, columns, tables }
-import ./saved_hiding { Picks, hide_follow_up, hide_question, names_from, prepare, text_from }
+import ./saved_hiding { hide_follow_up, hide_question, prepare }
 
 fn offers_for(saved: [PrivateName], subject: Str, body: Str) -> List<Text> {
   asked = hide_question(prepare(saved), [], subject, body)

@@ -1,4 +1,5 @@
-import ./names { Kind, NameText, columns, tables }
+import ./clash_helpers { Picks, names_from, pieces, pool, text_from }
+import ./names { columns, tables }
 
 test "saved names are hidden, a ticket's own kind wins, and only those replaced join its list" {
   saved = prepare(columns(["ssn", "dob", "patients", "order", "order details"]))
@@ -42,29 +43,6 @@ test "the saved names that are replaced have to fit among a ticket's 500" {
 }
 
 // ## Compared with listing by hand
-// These names are meant to clash: they overlap, touch, look like stand-ins or have several
-// spellings.
-
-const pool: List<NameText> = [
-  "a", "b", "a b", "b a", "a #", "a#", "a (b)", "(a) b", "a (b", "b) a", "a$", "a$$b", "table_1",
-  "column_1", "word_1", "name_1", "table_1 b", "é", "ß b", "a ≠b", "a =\u{338} b", "(≠ a) b",
-]
-
-const pieces: List<Text> = [
-  " ", " ", "\n ", ",", "(", ")", "#", "$", "$$", "A", "e\u{301}", "SS B", "a =\u{338}b", "a ≠ b",
-  "(=\u{338} a) b", "\u{338}table_1", "TABLE_1",
-]
-
-pub type Picks = List<u8> where it.size <= 10
-
-pub fn names_from(picks: [u8], kind: Kind) -> List<PrivateName> {
-  names.not_yet_in([], picks.map(pick => PrivateName { text: pool[Int(pick) % pool.size], kind }))
-}
-
-pub fn text_from(picks: [u8], among: [PrivateName]) -> Text {
-  choices = among.map(name => Text(name.text)) + among.map(name => "{name.text} ") + pieces
-  picks.map(pick => choices[Int(pick) % choices.size]).join("")
-}
 
 // What each stand-in of a text stands for, with a mark in the stand-in's place.
 fn replaced(glossary: Glossary, hidden: Str) -> List<Text> {

@@ -6,8 +6,8 @@ import ../share/names { columns, tables }
 import ./account { joined }
 import ./call_helpers { asking, engineer, following_up, read_by, replying }
 import ./main { play }
-import ./opening { list_names }
 import ./notes
+import ./page_helpers { list_names }
 import ./tickets
 
 type Part = prose(Text) | box(Text)

@@ -6,7 +6,7 @@ import ./account { joined }
 import ./call_helpers { ask_about_patients, engineer, following_up, read_by, replying, save }
 import ./desk
 import ./main { play }
-import ./opening { list_names }
+import ./page_helpers { list_names, previewed }
 import ./tickets
 
 test "a follow-up has the same stand-ins after a restart, and goes back in the queue"
@@ -22,7 +22,7 @@ test "a follow-up has the same stand-ins after a restart, and goes back in the q
     tab.type("Follow up", "PATIENTS joins visits on ward_code, and table_1 is ours.")
     tab.click("Hide ward_code")
     sent = "TABLE_1_2 joins table_3 on column_2, and word_1 is ours."
-    expect tab.texts(css(".sheet pre")) == [sent]
+    expect previewed(tab) == [sent]
     tab.click("Send follow-up")
     expect read_by(eve, id).last() == sent and tab.value("Follow up") == ""
     on_desk = eve.send(Server.desk.ticket(id))

@@ -10,18 +10,13 @@ import ./call_helpers {
 import ./desk
 import ./follow_ups
 import ./main { play }
-import ./opening { list_names }
+import ./page_helpers { free, list_names, offers, previewed, send_question, undo, write_question }
 import ./saved_names
-import ./saved_on_tickets { send_question, write_question }
 import ./tickets
 
 with scenarios, test_tabs
 
-fn offers(tab: BrowserTab) -> List<Text> { tab.texts(css(".offers button")) }
-fn previewed(tab: BrowserTab) -> List<Text> { tab.texts(css(".sheet h3, .sheet pre")) }
 fn said(tab: BrowserTab) -> Text { tab.texts(css(".not-private p")).join(" ").trim() }
-
-fn free(tab: BrowserTab, name: Str) { tab.click("Not private: {name}") }
 
 const slow_query = "Since version 17 this QUERY is slow: SELECT dob FROM patients;"
 
@@ -178,12 +173,6 @@ test "no name is freed while the text is on its way" {
 }
 
 // ## Undo
-
-// The page takes a second press within half a second for a double click.
-fn undo(tab: BrowserTab) {
-  wait(1s)
-  tab.click("Undo")
-}
 
 fn chips_in(tab: BrowserTab, kind: Kind) -> List<Text> {
   tab.texts(css(".multi-select:has(#names-{kind.stem}) .chip")).map(text => text.replace(" ×", ""))

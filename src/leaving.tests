@@ -7,7 +7,7 @@ import ./account { joined }
 import ./call_helpers { ask_about_patients, engineer, following_up }
 import ./ending
 import ./main { play }
-import ./opening { list_names }
+import ./page_helpers { list_names }
 
 test "a customer who has only listed names is asked before they leave" with scenarios, test_tabs {
   play(() => {

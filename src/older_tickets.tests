@@ -6,6 +6,7 @@ import ../share/names { tables }
 import ./account { mailed_code, signed_in }
 import ./call_helpers { following_up, read_by, replying, save, saved_by }
 import ./main { play }
+import ./page_helpers { previewed }
 import ./reset
 import ./tickets
 
@@ -92,7 +93,7 @@ test "older names stay as they were listed, and are still replaced" {
 
     tab = ann.open_tab("/new?like={with_older_names}")
     tab.type("Question", "$$beds, wards$$")
-    expect tab.texts(css(".sheet pre")) == ["$$table_1, table_2$$"]
+    expect previewed(tab) == ["$$table_1, table_2$$"]
     expect tab.has_text(css(".alert"), "can't be a name")
   })
 }

@@ -5,6 +5,7 @@ import ./account { joined, signed_in }
 import ./call_helpers { ask_about_patients }
 import ./ending
 import ./main { play }
+import ./page_helpers { guesses, list_names, previewed, warnings }
 import ./tickets
 
 test "a question is saved with stand-ins, and only once if it's sent again after a crash"
@@ -29,11 +30,11 @@ test "a question that wouldn't go out as it was previewed isn't saved" with scen
   play(() => {
     ann = joined("ann")
     question = Question { topic: :other, urgency: :low, names: [], subject: "a", body: "b" }
-    for previewed in [
+    for shown in [
       Preview { subject: "table_1", body: "b" },
       Preview { subject: "a", body: "table_1" },
     ] {
-      expect ann.send(Server.opening.open(question, previewed)) fails e
+      expect ann.send(Server.opening.open(question, shown)) fails e
         and e.message.contains("Check the preview")
     }
 
@@ -67,11 +68,6 @@ test "a customer can have fifty tickets open" with scenarios {
 
 // ## Through the page
 
-pub fn list_names(tab: BrowserTab, field: Str, text: Str) {
-  tab.type(field, text)
-  tab.press_in(field, "enter")
-}
-
 test "a customer previews a question, and nothing is sent until they send it"
     with scenarios, test_tabs {
   play(() => {
@@ -85,9 +81,8 @@ test "a customer previews a question, and nothing is sent until they send it"
     list_names(tab, "Tables", "clinic.patients")
     list_names(tab, "Columns", "dob, ssn")
     tab.press_in("Subject", "enter")
-    expect tab.texts(css(".sheet h3")) == ["Why is Table_2 slow?"]
-    expect tab.texts(css(".sheet pre"))
-      == ["SELECT column_1 FROM name_1.table_2, patients_old, table_1;"]
+    expect previewed(tab)
+      == ["Why is Table_2 slow?", "SELECT column_1 FROM name_1.table_2, patients_old, table_1;"]
     expect tab.is_visible("4 replacements")
     expect ann.send(Server.tickets.mine()).is_empty()
 
@@ -136,13 +131,13 @@ test "a word that would give a name away is pointed out, and one press hides it"
   play(() => {
     tab = joined("ann").open_tab("/new")
     tab.click("Try an example")
-    expect tab.texts(css(".revealing .word")) == ["idx_lab_results_taken"]
-    expect tab.texts(css(".others .word")) == ["patient_ref", "taken_at"]
+    expect warnings(tab) == ["idx_lab_results_taken"]
+    expect guesses(tab) == ["patient_ref", "taken_at"]
     tab.click("Hide idx_lab_results_taken")
     tab.click("Hide all 2")
     expect tab.count(css(".hints")) == 0
-    expect tab.has_text(css(".sheet"), "JOIN table_2 r ON r.column_3 = p.id")
-    expect tab.has_text(css(".sheet"), "We have name_1, but")
+    expect previewed(tab)[1].contains("JOIN table_2 r ON r.column_3 = p.id")
+    expect previewed(tab)[1].contains("We have name_1, but")
   })
 }
 

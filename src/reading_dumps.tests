@@ -6,7 +6,7 @@ import ../share/names { columns, tables }
 import ./account { joined }
 import ./call_helpers { clinic_names, numbered, save, saved_by }
 import ./main { play }
-import ./saved_on_tickets { write_question }
+import ./page_helpers { previewed, write_question }
 
 with scenarios, test_tabs
 
@@ -117,8 +117,8 @@ test "a clustered table's columns are saved and hidden, and it gets no notice" {
     )
     expect reviewed(tab) == ["PATIENTS", "DOB", "PROGNOSIS"] and tab.count(css(".no-columns")) == 0
     tab.click("Save 3 ticked names")
-    expect write_question(ann, "Filtering patients by prognosis is slow").texts(css(".sheet pre"))
-      == ["Filtering table_1 by column_1 is slow"]
+    expect previewed(write_question(ann, "Filtering patients by prognosis is slow"))
+      == ["Slow", "Filtering table_1 by column_1 is slow"]
   })
 }
 

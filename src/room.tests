@@ -8,7 +8,7 @@ import ./account { joined }
 import ./call_helpers { asking, following_up, race }
 import ./ending
 import ./main { play }
-import ./opening { list_names }
+import ./page_helpers { list_names, previewed }
 import ./tickets
 
 with scenarios, test_tabs
@@ -85,7 +85,7 @@ test "only one of a question and two follow-ups gets the last bytes, and erasing
     tab.type("Follow up", "a ward")
     tab.click("Send follow-up")
     expect tab.has_text(css(".form-error"), "delete an old ticket")
-    expect tab.value("Follow up") == "a ward" and tab.texts(css(".sheet pre")) == ["a table_1"]
+    expect tab.value("Follow up") == "a ward" and previewed(tab) == ["a table_1"]
     expect ann.send(Server.tickets.one(id)) == before
 
     // That frees 16 bytes, and the follow-up needs 17.

@@ -6,7 +6,7 @@ import ./account { joined, signed_in }
 import ./call_helpers { ask_about_patients, numbered, save, saved_by }
 import ./ending
 import ./main { play }
-import ./opening { list_names }
+import ./page_helpers { list_names }
 import ./people { invited }
 
 with scenarios, test_tabs

@@ -13,24 +13,12 @@ import ./desk
 import ./ending
 import ./follow_ups
 import ./main { play }
-import ./opening { Preview, Question, list_names }
+import ./opening { Preview, Question }
+import ./page_helpers { list_names, previewed, send_question, warnings, write_question }
 import ./saved_names
 import ./tickets
 
 with scenarios, test_tabs
-
-pub fn write_question(customer: TestClient, body: Str) -> BrowserTab {
-  tab = customer.open_tab("/new")
-  tab.type("Subject", "Slow")
-  tab.paste("Question", body)
-  tab
-}
-
-// Returns the ticket's id.
-pub fn send_question(tab: BrowserTab) -> Text {
-  tab.click("Send to support")
-  tab.address().strip_prefix("/tickets/") else panic("it wasn't sent")
-}
 
 fn follow_up(tab: BrowserTab, body: Str) {
   tab.type("Follow up", body)
@@ -109,7 +97,7 @@ test "a question whose preview is out of date is refused, and the page catches u
     expect tab.has_text(css(".form-error"), "Check the preview")
     expect ann.send(Server.tickets.mine()).is_empty()
     expect tab.value("Question") == "prognosis is slow"
-    expect tab.texts(css(".sheet pre")) == ["column_1 is slow"]
+    expect previewed(tab) == ["Slow", "column_1 is slow"]
 
     send_late(tab, "Send to support", () => save(ann, columns(["unrelated"])))
     expect read_by(eve, tab.address().trim_prefix("/tickets/")) == ["column_1 is slow"]
@@ -123,7 +111,7 @@ test "an open preview follows a name that's saved in another tab" {
     other = ann.open_tab("/names")
     list_names(other, "Columns", "prognosis")
     other.click("Save names")
-    expect becomes_true(15s, () => tab.texts(css(".sheet pre")) == ["column_1 is slow"])
+    expect becomes_true(15s, () => previewed(tab) == ["Slow", "column_1 is slow"])
   })
 }
 
@@ -145,7 +133,7 @@ test "a follow-up whose preview is out of date is refused, whether a name was sa
 
     sent: Text = if is_saving { "column_1, column_2" } else { "dob, ssn" }
     expect tab.has_text(css(".form-error"), "Check the preview") and read_by(eve, id) == ["Hello"]
-    expect tab.value("Follow up") == "dob, ssn" and tab.texts(css(".sheet pre")) == [sent]
+    expect tab.value("Follow up") == "dob, ssn" and previewed(tab) == [sent]
     tab.click("Send follow-up")
     expect read_by(eve, id) == ["Hello", sent]
   })
@@ -222,13 +210,11 @@ fn with_patients_and_dob() -> TestClient {
   ann
 }
 
-fn warnings(tab: BrowserTab) -> List<Text> { tab.texts(css(".revealing .word")) }
-
 test "a saved name after an escape in a pasted log is warned of, and can be hidden" {
   play(() => {
     log = `{"sql":"SELECT\n\tdob\nFROM\n\tpatients"}`
     tab = write_question(with_patients_and_dob(), log)
-    expect tab.texts(css(".sheet pre")) == [log] and warnings(tab) == ["tdob", "tpatients"]
+    expect previewed(tab) == ["Slow", log] and warnings(tab) == ["tdob", "tpatients"]
     tab.click("Hide tdob")
     tab.click("Hide tpatients")
     expect read_by(engineer("eve"), send_question(tab))
@@ -274,8 +260,8 @@ test "a question may use 500 saved names, but not 501" {
     // The server refuses it too, with the preview that it would have had.
     body = written.join(" ")
     question = Question { topic: :other, urgency: :low, names: [], subject: "Slow", body }
-    previewed = Preview { subject: "Slow", body: body.replace("c", "column_") }
-    expect ann.send(Server.opening.open(question, previewed)) fails e
+    shown = Preview { subject: "Slow", body: body.replace("c", "column_") }
+    expect ann.send(Server.opening.open(question, shown)) fails e
       and e.message == limits.too_many_names
 
     id = send_question(write_question(ann, written[..500].join(" ")))

@@ -6,6 +6,7 @@ import ./account { join_by_form, joined }
 import ./call_helpers { ask_about_patients, asking, engineer, replying }
 import ./ending
 import ./main { play }
+import ./page_helpers { previewed }
 
 test "a new customer has no tickets, and a sign-out clears every tab" with scenarios, test_tabs {
   play(() => {
@@ -57,7 +58,7 @@ test "a new question can start with the names of one's own earlier ticket"
     tab = ann.open_tab("/tickets/{id}")
     tab.click("Ask another question with these names")
     tab.type("Question", "SELECT hiv_status FROM visits, patients")
-    expect tab.texts(css(".sheet pre")) == ["SELECT column_1 FROM table_1, table_2"]
+    expect previewed(tab) == ["SELECT column_1 FROM table_1, table_2"]
     expect joined("bo").send(Server.tickets.names_from(id)) is none
     ann.send(Server.ending.delete(id))
     expect ann.open_tab("/new?like={id}").has_text(css(".alert"), "are no longer here")
