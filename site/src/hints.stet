@@ -5,7 +5,8 @@ import unicode
 import ../../share/glossary { Glossary }
 import ../../share/names { Kind, PrivateName }
 import ../../share/words { Run }
-import ./blocks { Block, Role }
+import ./guesses
+import ./readings { visible_part }
 import ./sql_words
 
 // A word is revealing if it gives away some or all of a name that's listed, or all of one
@@ -16,14 +17,14 @@ pub data Hint { key text: Text, kind: Kind, is_revealing: Bool }
 // first, and in whole texts, so that no guess at a name or at what's code can get in their way.
 pub fn find(glossary: Glossary, saved: SavedSecrets, hidden: [Text]) -> List<Hint> {
   warnings = hidden.flat_map(text => warnings_in(glossary, saved, text))
-  guesses = hidden.flat_map(text => passages(text)).flat_map(block => guesses_in(glossary, block))
+  guessed = hidden.flat_map(text => guesses.find(glossary, text))
   var keys = Set<Text>()
-  (warnings + guesses).filter(hint => keys.add(words.key(hint.text)))
+  (warnings + guessed).filter(hint => keys.add(words.key(hint.text)))
 }
 
 fn warnings_in(glossary: Glossary, saved: SavedSecrets, text: Str) -> List<Hint> {
   secrets = secrets_of(glossary.names)
-  runs = runs_as_read(glossary, text)
+  runs = readings.runs_of(glossary, text)
   with_saved = saved.positions_in(glossary, runs)
   var hints = List<Hint>(), searched = Map<(Text, Bool), Bool>()
   for at, run in runs {
@@ -39,20 +40,7 @@ fn warnings_in(glossary: Glossary, saved: SavedSecrets, text: Str) -> List<Hint>
       else (secrets.are_in(word) or (is_escaped and secrets.are_in(word[1..])))
     searched[(word, is_escaped)] = has_listed
     if has_listed or with_saved.has(at) {
-      hints.push(Hint { text: run.text, kind: likely_kind(runs, at), is_revealing: true })
-    }
-  }
-
-  hints
-}
-
-fn guesses_in(glossary: Glossary, block: Block) -> List<Hint> {
-  runs = runs_as_read(glossary, block.text())
-  var hints = List<Hint>()
-  for at, run in runs {
-    if not run.is_word or glossary.swaps.has(run.text) { continue }
-    if looks_like_a_name(runs, at, block.is_code) and not sql_words.has(words.key(run.text)) {
-      hints.push(Hint { text: run.text, kind: likely_kind(runs, at), is_revealing: false })
+      hints.push(Hint { text: run.text, kind: guesses.likely_kind(runs, at), is_revealing: true })
     }
   }
 
@@ -69,52 +57,6 @@ fn with_dollars(runs: [Run], at: Size) -> Text {
   before = if words.text_at(runs, at - 1).ends_with("$") { "$" } else { "" }
   after = if words.text_at(runs, at + 1).starts_with("$") { "$" } else { "" }
   "{before}{runs[at].text}{after}"
-}
-
-// Two words with only something invisible between them, such as a soft hyphen, read as one.
-fn runs_as_read(glossary: Glossary, text: Str) -> List<Run> {
-  var runs = List<Run>()
-  for run in words.split(text) {
-    if run.is_word
-        and runs.size >= 2
-        and visible_part(runs[runs.size - 1].text).is_empty()
-        and not glossary.swaps.has(runs[runs.size - 2].text)
-        and not glossary.swaps.has(run.text) {
-      gap = runs.remove(runs.size - 1)
-      runs[runs.size - 1].text.add(gap.text + run.text)
-    } else {
-      runs.push(run)
-    }
-  }
-
-  runs
-}
-
-fn visible_part(text: Str) -> Text {
-  var visible = ""
-  for char in text.chars {
-    if not unicode.is_default_ignorable(char) { visible.push_char(char) }
-  }
-
-  visible
-}
-
-// Engineers get every line, so a fence is searched too. A wrong guess at SQL only costs a needless
-// hint, so any statement counts, whether or not it's safe to offer for copying.
-fn passages(text: Str) -> List<Block> {
-  lines = blocks.lines_of(text)
-  var roles = blocks.roles_of(lines).map(role => if role is :fence { Role.prose } else { role })
-  var start: Int? = none
-  for at, line in lines {
-    if start is none and blocks.begins_statement(line) { start = at }
-    if blocks.ends_statement(line) and start.take() is some(first) {
-      roles[first..at + 1].fill(:code)
-    }
-
-    if blocks.ends_paragraph(line) { start = none }
-  }
-
-  blocks.group(lines, roles)
 }
 
 // The words of the listed names, without capitals or accents.
@@ -231,46 +173,5 @@ fn runs_on(word: Str, at: Size) -> Bool {
     ['A'..='Z', 'A'..='Z', 'a'..='z', ..] => false
     ['A'..='Z', 'A'..='Z', ..] | ['a'..='z' | 'A'..='Z', 'a'..='z', ..] => true
     else => false
-  }
-}
-
-fn looks_like_a_name(runs: [Run], at: Size, is_code: Bool) -> Bool {
-  word = runs[at].text
-  is_call = runs.get(at + 1)?.text.starts_with("(") == true
-  if word.char_count() < 3 or word[0] is '0'..='9' | '$' or not names.is_name(word) { return false }
-  if sql_words.is_like_a_catalog(word) { return false }
-  if is_call and likely_kind(runs, at) is not :of_table { return false }
-  is_code or word.has('_') or is_camel_case(word) or introduces_a_table(word_before(runs, at))
-}
-
-fn is_camel_case(word: Str) -> Bool {
-  chars = word.char_list()
-  chars.find_where(unicode.is_lower) is some(first) and chars[first..].any(unicode.is_upper)
-}
-
-fn word_before(runs: [Run], at: Size) -> Text { runs.get(at - 2)?.text else "" }
-
-// Only capitals count outside of code, where "from" is usually English.
-fn introduces_a_table(word: Str) -> Bool { word is "FROM" | "JOIN" | "INTO" | "UPDATE" | "TABLE" }
-
-fn likely_kind(runs: [Run], at: Size) -> Kind {
-  before = word_before(runs, at).upper_ascii()
-  is_qualifier = runs.get(at + 1)?.text == "." and at + 2 < runs.size
-  if introduces_a_table(before) {
-    return if is_qualifier { :other } else { :of_table }
-  }
-
-  if runs.get(at - 1)?.text == "."
-      and introduces_a_table(word_before(runs, max(at - 2, 0)).upper_ascii()) {
-    return :of_table
-  }
-
-  is_index =
-    runs[at].text.lower_ascii().split('_').any(part => part is "idx" | "ix" | "pkey" | "fkey")
-  is_value = runs.get(at - 1)?.text.ends_with("'") == true
-  if is_index or is_value or before is "INDEX" | "USING" | "CONSTRAINT" {
-    :other
-  } else {
-    :of_column
   }
 }
