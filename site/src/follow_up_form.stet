@@ -10,11 +10,11 @@ import ../../share/saved_hiding { SavedName, Vocabulary }
 import ../../share/words
 import ../../src/follow_ups
 import ./hint_list { HintList }
-import ./hints { SavedSecrets }
 import ./name_fields { NameFields }
 import ./not_private { NotPrivate }
 import ./preview { Preview }
 import ./saved_count { SavedCount }
+import ./saved_warning { SavedSpellings }
 import ./typed_names { TypedName }
 
 // `earlier` is the ticket's subject and messages, as engineers see them.
@@ -33,7 +33,7 @@ pub view FollowUpForm(
   // Only which words came earlier matters, so a long ticket isn't read again at every key.
   live earlier_words = Set.of(earlier.flat_map(text => words.all_in(text))).keys()
   live prepared = saved_hiding.prepare(saved)
-  live secrets = SavedSecrets(saved)
+  live spellings = SavedSpellings(saved)
   live usable = typed_names.usable(@typed)
   live fresh = names.not_yet_in(glossary.names, @usable)
   live hidden = preview_of(@prepared, glossary, @fresh, @draft, @earlier_words)
@@ -119,7 +119,7 @@ pub view FollowUpForm(
     if @hidden is some(hidden) and not @draft.is_blank() {
       <HintList
         glossary={hidden.glossary}
-        saved={@secrets}
+        saved={@spellings}
         hidden={[hidden.body]}
         typed={edit @typed}
       />

@@ -1,12 +1,13 @@
 // Offers to hide the words that hints.stet has found.
 import icons { Icon }
 import ../../share/glossary { Glossary }
-import ./hints { Hint, SavedSecrets }
+import ./hints { Hint }
+import ./saved_warning { SavedSpellings }
 import ./typed_names { TypedName }
 
 pub view HintList(
   glossary: Glossary,
-  saved: SavedSecrets,
+  saved: SavedSpellings,
   hidden: List<Text>,
   edit typed: List<TypedName>,
 ) {

@@ -1,10 +1,10 @@
-import ../../share/names { NameText }
+import ../../share/names { NameText, PrivateName }
 import ../../share/saved_hiding
 
 fn hints_for(listed: [NameText], text: Str) -> List<Text> {
   private = listed.map(name => PrivateName { text: name, kind: :of_table })
   hidden = glossary.hide_question(private, "", text)
-  find(hidden.glossary, SavedSecrets([]), [hidden.body]).map(hint => {
+  find(hidden.glossary, SavedSpellings([]), [hidden.body]).map(hint => {
     if hint.is_revealing { "{hint.text}!" } else { "{hint.kind.stem} {hint.text}" }
   })
 }
@@ -41,7 +41,7 @@ test "so is a name that has something invisible inside it" {
 fn after_warnings(name: NameText, text: Str) -> Text {
   listed: List<PrivateName> = [PrivateName { text: name, kind: :of_table }]
   first = glossary.hide_question(listed, "", text)
-  warned = find(first.glossary, SavedSecrets([]), [first.body]).filter(hint => hint.is_revealing)
+  warned = find(first.glossary, SavedSpellings([]), [first.body]).filter(hint => hint.is_revealing)
   added =
     warned.filter_map(hint => PrivateName { text: try NameText.of(hint.text), kind: hint.kind })
   copy glossary.hide_question(listed + added, "", text).body
@@ -129,7 +129,7 @@ test "any text can be searched" (text: Text) { _ = hints_for(["a b"], text) }
 fn warnings_with_saved(texts: [NameText], text: Str) -> List<Text> {
   saved = texts.map(name => PrivateName { text: name, kind: :of_column })
   hidden = saved_hiding.hide_question(saved_hiding.prepare(saved), [], "", text)
-  find(hidden.glossary, SavedSecrets(saved), [hidden.body])
+  find(hidden.glossary, SavedSpellings(saved), [hidden.body])
     .filter(hint => hint.is_revealing)
     .map(hint => hint.text)
 }
@@ -199,6 +199,14 @@ test "a saved name is set off just where a listed one of two letters is" (picks:
   expect warnings_with_saved(["id"], text) == listed
 }
 
+// These aren't meant, and no rule asks for them.
+test "the two searches differ where a name overlaps itself, is before a mark or is half of a letter" {
+  (name, word, if_listed): (NameText, Text, Bool) =
+    each(("aa", "aAA", false), ("id", "id\u{93e}", true), ("se", "ße", true))
+  expect hints_for([name], word).has("{word}!") == if_listed
+  expect warnings_with_saved([name], word).has(word) != if_listed
+}
+
 // What's written before a name, what that adds to the name's word, and whether it sets it off.
 table Lead     | written: Str | joined: Str | sets_off: Bool {
   underscore   | "x_"         | "x_"        | true
@@ -213,7 +221,7 @@ table Lead     | written: Str | joined: Str | sets_off: Bool {
   two_letters  | `\tn`        | "tn"        | false
 }
 
-table Secret | text: NameText {
+table Sample | text: NameText {
   usual      | "dob"
   short      | "id"
   sql_word   | "date"
@@ -231,15 +239,15 @@ table Between | text: Str {
 }
 
 test "a word is pointed out once if a saved name is set off in it anywhere, and otherwise never" (
-  pieces: List<(Between, Lead, Secret)>,
+  pieces: List<(Between, Lead, Sample)>,
 ) {
   var text = "", expected = Set<Text>()
-  for (between, lead, secret) in pieces {
-    text.add("{between.text}{lead.written}{secret.text}")
-    if lead.sets_off { expected.add("{lead.joined}{secret.text}") }
+  for (between, lead, sample) in pieces {
+    text.add("{between.text}{lead.written}{sample.text}")
+    if lead.sets_off { expected.add("{lead.joined}{sample.text}") }
   }
 
-  expect warnings_with_saved(Secret.all.map(secret => secret.text), text).sorted()
+  expect warnings_with_saved(Sample.all.map(sample => sample.text), text).sorted()
     == expected.keys().sorted()
 }
 

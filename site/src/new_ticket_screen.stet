@@ -14,12 +14,12 @@ import ../../src/tickets
 import ./example
 import ./glossary_table { GlossaryTable }
 import ./hint_list { HintList }
-import ./hints { SavedSecrets }
 import ./layout { Shell }
 import ./name_fields { NameFields }
 import ./not_private { NotPrivate }
 import ./preview { Preview }
 import ./saved_count { SavedCount }
+import ./saved_warning { SavedSpellings }
 import ./typed_names { TypedName }
 
 // `like` is an earlier ticket, whose private names this one starts with.
@@ -31,7 +31,7 @@ view NewTicket(like: Text? = none) at "/new" in Shell {
   var subject_text = ""
   var body_text = ""
   live prepared = saved_hiding.prepare(@saved)
-  live secrets = SavedSecrets(@saved)
+  live spellings = SavedSpellings(@saved)
   live listed = typed_names.usable(@typed)
   live hidden = preview_of(@prepared, @listed, @subject_text, @body_text)
   live joining = if @hidden is some(hidden) {
@@ -114,7 +114,7 @@ view NewTicket(like: Text? = none) at "/new" in Shell {
       if @hidden is some(hidden) {
         <HintList
           glossary={hidden.glossary}
-          saved={@secrets}
+          saved={@spellings}
           hidden={[hidden.subject, hidden.body]}
           typed={edit @typed}
         />

@@ -30,3 +30,58 @@ pub fn visible_part(text: Str) -> Text {
 
   visible
 }
+
+// One way to read a text, with a piece for each of its runs that shows. `position` is that run's.
+pub type Reading = List<Piece>
+pub data Piece { position: Size, content: Content }
+pub type Content = gap | stand_in | word(Text)
+
+// A backslash may or may not begin an escape. So a text that seems to have one is read as it's
+// written, and then again without its escapes' letters.
+pub fn all_ways(glossary: Glossary, runs: [Run]) -> List<Reading> {
+  var as_written = Reading(), has_escapes = false
+  for position, run in runs {
+    as_written.push(Piece { position, content: content_at(glossary, runs, position) })
+    has_escapes = has_escapes or begins_with_escape(runs, position)
+  }
+
+  if not has_escapes { return [as_written] }
+  unescaped = as_written.filter_map(piece => without_escape(runs, piece))
+  [as_written, unescaped]
+}
+
+fn content_at(glossary: Glossary, runs: [Run], at: Size) -> Content {
+  if not runs[at].is_word { return :gap }
+  if glossary.swaps.has(runs[at].text) { return :stand_in }
+  :word(visible_part(with_dollars(runs, at)))
+}
+
+// In obj$$$ the word is obj, and yet the name obj$ can be read there.
+fn with_dollars(runs: [Run], at: Size) -> Text {
+  before = if words.text_at(runs, at - 1).ends_with("$") { "$" } else { "" }
+  after = if words.text_at(runs, at + 1).starts_with("$") { "$" } else { "" }
+  "{before}{runs[at].text}{after}"
+}
+
+// Returns none if the escape's letter was all of its word.
+fn without_escape(runs: [Run], piece: Piece) -> Piece? {
+  :word(word) = piece.content else return piece
+  if not begins_with_escape(runs, piece.position) { return piece }
+  if word.size == 1 { none } else { Piece { ..piece, content: :word(word[1..]) } }
+}
+
+// Logs write line breaks and tabs as \n, \r and \t, whose letter then begins the next word.
+pub fn begins_with_escape(runs: [Run], at: Size) -> Bool {
+  words.text_at(runs, at - 1).ends_with("\\") and runs[at].text[0] is 'n' | 'r' | 't'
+}
+
+// A name is set off in a word if it begins and ends at an edge. That's anywhere but between two
+// letters, unless the second begins a new part by its capital, as in userId or IDCard.
+pub fn is_edge(word: Str, at: Size) -> Bool {
+  if at == 0 { return true }
+  match word.bytes[at - 1..] {
+    ['A'..='Z', 'A'..='Z', 'a'..='z', ..] => true
+    ['A'..='Z', 'A'..='Z', ..] | ['a'..='z' | 'A'..='Z', 'a'..='z', ..] => false
+    else => true
+  }
+}
