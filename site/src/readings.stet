@@ -40,7 +40,7 @@ pub type Content = gap | stand_in | word(Text)
 // written, and then again without its escapes' letters.
 pub fn all_ways(glossary: Glossary, runs: [Run]) -> List<Reading> {
   var as_written = Reading(), has_escapes = false
-  for position, run in runs {
+  for position in 0..runs.size {
     as_written.push(Piece { position, content: content_at(glossary, runs, position) })
     has_escapes = has_escapes or begins_with_escape(runs, position)
   }
