@@ -1,6 +1,6 @@
 // Which names a customer may call not private while they write on a ticket.
+import ./finding { Finder }
 import ./glossary { Glossary }
-import ./names { Finder }
 import ./words
 
 // The names that are replaced in the `hidden` texts, as they're listed and in order of first use.

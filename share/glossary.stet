@@ -2,7 +2,8 @@
 // page previews with these functions, and the server saves what they return.
 import bytes
 import json { Json }
-import ./names { Finder, Kind, PrivateName }
+import ./finding { Finder }
+import ./names { Kind, PrivateName }
 import ./stand_ins { Swaps }
 import ./swapping { Plan }
 import ./words { Dollars }

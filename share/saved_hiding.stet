@@ -1,9 +1,10 @@
 // Hides a customer's saved names as if they were listed. A text is swapped with every saved name
 // that it may have, and those that weren't replaced are then taken off the ticket's list again.
 import unicode
+import ./finding { Finder }
 import ./glossary { Glossary, HiddenFollowUp, HiddenQuestion }
 import ./limits
-import ./names { Finder, PrivateName }
+import ./names { PrivateName }
 import ./stand_ins { Swaps }
 import ./swapping
 import ./words

@@ -1,5 +1,5 @@
 // Swaps the private names in one text for stand-ins, and swaps them back.
-import ./names { Finder }
+import ./finding { Finder }
 import ./stand_ins { Chooser, StandIn, Swaps }
 import ./words { Dollars, Run }
 

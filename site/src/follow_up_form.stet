@@ -2,10 +2,11 @@
 import calls
 import icons { Icon }
 import router
+import ../../share/finding { Finder }
 import ../../share/freeing
 import ../../share/glossary { Glossary, HiddenFollowUp }
 import ../../share/limits { Body }
-import ../../share/names { Finder, PrivateName }
+import ../../share/names { PrivateName }
 import ../../share/saved_hiding { SavedName, Vocabulary }
 import ../../share/words
 import ../../src/follow_ups
