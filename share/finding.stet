@@ -51,6 +51,23 @@ pub fn Finder.split(self, text: Str) -> List<Run> {
 
   claim @leaves_no_name(result)
 
+  @walk(text, _ => {})
+}
+
+// The names that `split` picks out of a text, as they're spelled there. Those that touch are given
+// one by one.
+pub fn Finder.names_in(self, text: Str) -> List<Text> {
+  var found = List<Text>()
+  _ = @walk(text, spelling => {
+    if @kind_of(spelling) is not none { found.push(spelling) }
+  })
+
+  found
+}
+
+// Returns what `split` does. `visit` is given each name or other word, before any that touch are
+// joined.
+fn Finder.walk(self, text: Str, visit: fn(Str)) -> List<Run> {
   runs = words.split(text)
   var merged = List<Run>(), at = 0
   spec var plain = 0  // How many runs there have been since the last name.
@@ -65,6 +82,7 @@ pub fn Finder.split(self, text: Str) -> List<Run> {
 
     end = at + @runs_in_first_name(runs[at..])
     if @signed_name_at(runs, at, end, room: merged.last()?.text else "") is some(name) {
+      visit(name.text)
       @add_signed(edit merged, name)
       prove words.joined(runs[..name.next])
         == words.joined(runs[..at]) + words.joined(runs[at..name.next])
@@ -74,6 +92,7 @@ pub fn Finder.split(self, text: Str) -> List<Run> {
     }
 
     run = Run { text: words.join(runs[at..end]), is_word: runs[at].is_word }
+    if run.is_word { visit(run.text) }
     proof if end > at + 1 { is_listed(self, run.text) }
     proof passes_one_more(self, runs, at, merged, plain, run, end)
     spec plain = if @is_name(run) { 0 } else { plain + 1 }
@@ -82,30 +101,6 @@ pub fn Finder.split(self, text: Str) -> List<Run> {
   }
 
   merged
-}
-
-// The names that `split` picks out of a text, as they're spelled there. Those that touch are given
-// one by one.
-pub fn Finder.names_in(self, text: Str) -> List<Text> {
-  runs = words.split(text)
-  var found = List<Text>(), at = 0, gap = ""
-  while at < runs.size {
-    invariant 0 <= at and words.is_gap(gap)
-
-    end = at + @runs_in_first_name(runs[at..])
-    if @signed_name_at(runs, at, end, room: gap) is some(name) {
-      found.push(name.text)
-      (at, gap) = (name.next, name.right)
-      continue
-    }
-
-    spelling = words.join(runs[at..end])
-    if runs[at].is_word and @kind_of(spelling) is not none { found.push(spelling) }
-    gap = if runs[at].is_word { "" } else { runs[at].text }
-    at = end
-  }
-
-  found
 }
 
 // A name with its signs, and what's left of the gap on each side. `next` is the run after those.

@@ -1,23 +1,6 @@
 // Which names a customer may call not private while they write on a ticket.
-import ./finding { Finder }
 import ./glossary { Glossary }
 import ./words
-
-// The names that are replaced in the `hidden` texts, as they're listed and in order of first use.
-pub fn replaced_names(glossary: Glossary, hidden: [Text]) -> List<Text> {
-  if glossary.swaps.is_empty() { return [] }
-  listed = Map.of(glossary.names, name => (words.key(name.text), Text(name.text)))
-  shown = Set.of(hidden.flat_map(text => words.all_in(text))).keys()
-  var spellings = shown.filter_map(word => glossary.swaps.get(word))
-
-  // Names that touch share a stand-in, and a word that's only taken for a stand-in is no name.
-  if not spellings.all(spelling => listed.has(words.key(spelling))) {
-    finder = Finder(glossary.names)
-    spellings = spellings.flat_map(spelling => finder.names_in(spelling))
-  }
-
-  Set.of(spellings.filter_map(spelling => listed.get(words.key(spelling)))).keys()
-}
 
 // Says why a ticket with this glossary would go on replacing the name, or returns none if it
 // wouldn't.

@@ -49,6 +49,26 @@ pub fn Glossary.private_bytes(self) -> Size {
   @names.sum(name => name.text.size) + @swaps.values().sum(real => real.size)
 }
 
+// The names that are replaced in the `hidden` texts, as they're listed and in order of first use.
+pub fn Glossary.replaced_in(self, hidden: [Text]) -> List<Text> {
+  if @swaps.is_empty() { return [] }
+  listed = Map.of(@names, name => (words.key(name.text), Text(name.text)))
+  shown = Set.of(hidden.flat_map(text => words.all_in(text))).keys()
+  var spellings = shown.filter_map(word => @swaps.get(word))
+
+  // What's neither a word nor a name is several names that touch. That's rare, and a Finder for a
+  // long list is slow to make.
+  if spellings.any(
+    spelling => not words.is_word(spelling) and not listed.has(words.key(spelling))
+  ) {
+    finder = Finder(@names)
+    spellings = spellings.flat_map(spelling => finder.names_in(spelling))
+  }
+
+  // This leaves out a word that was only replaced for looking like a stand-in.
+  Set.of(spellings.filter_map(spelling => listed.get(words.key(spelling)))).keys()
+}
+
 // A question or a follow-up as engineers get it, and the glossary that swaps it back.
 pub data HiddenQuestion { glossary: Glossary, subject: Text, body: Text }
 pub data HiddenFollowUp { glossary: Glossary, body: Text }

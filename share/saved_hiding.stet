@@ -1,7 +1,6 @@
 // Hides a customer's saved names as if they were listed. A text is swapped with every saved name
 // that it may have, and those that weren't replaced are then taken off the ticket's list again.
 import unicode
-import ./finding { Finder }
 import ./glossary { Glossary, HiddenFollowUp, HiddenQuestion }
 import ./limits
 import ./names { PrivateName }
@@ -162,7 +161,7 @@ fn keep_replaced(
   likely: [PrivateName],
   hidden: [Text],
 ) -> Glossary {
-  joining = if likely.is_empty() { [] } else { replaced_in(hidden, wide, likely) }
+  joining = replaced_among(likely, wide, hidden)
   if not joining.is_empty() and listed.size + joining.size > limits.max_names {
     fail TooManyNames {}
   }
@@ -170,20 +169,12 @@ fn keep_replaced(
   Glossary { names: listed + joining, swaps: wide.swaps }
 }
 
-fn replaced_in(hidden: [Text], wide: Glossary, likely: [PrivateName]) -> List<PrivateName> {
+fn replaced_among(likely: [PrivateName], wide: Glossary, hidden: [Text]) -> List<PrivateName> {
   claim every name in result { likely.has(name) }
 
-  shown = Set.of(hidden.flat_map(text => words.all_in(text)))
-  var spellings = wide.swaps.filter((stand_in, _) => shown.has(stand_in)).values()
-
-  // Names that touch share a stand-in, and each of them counts.
-  if not spellings.all(spelling => words.is_word(spelling)) {
-    finder = Finder(wide.names)
-    spellings = spellings.flat_map(spelling => finder.names_in(spelling))
-  }
-
-  keys = Set.of(spellings.map(spelling => words.key(spelling)))
-  likely.filter(name => keys.has(words.key(name.text)))
+  if likely.is_empty() { return [] }
+  replaced = Set.of(wide.replaced_in(hidden))
+  likely.filter(name => replaced.has(name.text))
 }
 
 // ## What the claims mean

@@ -46,7 +46,7 @@ pub view FollowUpForm(
   }
 
   live replaced: List<Text> = match @hidden {
-    some(hidden) => freeing.replaced_names(hidden.glossary, [hidden.body])
+    some(hidden) => hidden.glossary.replaced_in([hidden.body])
     none => []
   }
 

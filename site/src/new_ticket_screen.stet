@@ -41,7 +41,7 @@ view NewTicket(like: Text? = none) at "/new" in Shell {
   }
 
   live replaced: List<Text> = match @hidden {
-    some(hidden) => freeing.replaced_names(hidden.glossary, [hidden.subject, hidden.body])
+    some(hidden) => hidden.glossary.replaced_in([hidden.subject, hidden.body])
     none => []
   }
 
