@@ -1,7 +1,7 @@
 // Hides a customer's saved names as if they were listed. A text is swapped with every saved name
 // that it may have, and those that weren't replaced are then taken off the ticket's list again.
 import unicode
-import ./glossary { Glossary, HiddenFollowUp, HiddenQuestion }
+import ./glossary { Glossary }
 import ./limits
 import ./names { PrivateName }
 import ./stand_ins { Swaps }
@@ -65,12 +65,11 @@ fn Vocabulary.has(self, clue: Clue) -> Bool {
   }
 }
 
-pub fn hide_question(
-  saved: [SavedName],
-  listed: [PrivateName],
-  subject: Str,
-  body: Str,
-) -> HiddenQuestion {
+// A question or a follow-up as engineers get it, and the glossary that swaps it back. `joining` are
+// the saved names that it adds to the ticket's list. A follow-up has no subject.
+pub data Hidden { glossary: Glossary, subject: Text = "", body: Text, joining: List<PrivateName> }
+
+pub fn hide_question(saved: [SavedName], listed: [PrivateName], subject: Str, body: Str) -> Hidden {
   // It swaps back to what was written, and has none of the names on the ticket's list.
   claim if succeeds { result.glossary.stands_for(result.subject, subject, listed) }
   claim if succeeds { result.glossary.stands_for(result.body, body, listed) }
@@ -80,6 +79,7 @@ pub fn hide_question(
   claim if succeeds { shows_none(result.glossary.swaps, result.body, saved) }
 
   claim if succeeds { only_saved_join(listed, result.glossary.names, saved) }
+  claim if succeeds { result.glossary.names == listed + result.joining }
 
   // Its texts and stand-ins are those that come of listing some of the saved names by hand, so
   // what glossary.stet proves of those holds here too.
@@ -97,8 +97,9 @@ pub fn hide_question(
   hidden = glossary.hide_question(listed + likely, subject, body)
   proof hides_saved_words(hidden.glossary, subject, hidden.subject, saved)
   proof hides_saved_words(hidden.glossary, body, hidden.body, saved)
-  kept = keep_replaced(hidden.glossary, listed, likely, [hidden.subject, hidden.body])
-  HiddenQuestion { ..hidden, glossary: kept }
+  joining = replaced_among(likely, hidden.glossary, [hidden.subject, hidden.body])
+  kept = glossary_with(listed, joining, hidden.glossary.swaps)
+  Hidden { glossary: kept, subject: hidden.subject, body: hidden.body, joining }
 }
 
 // `earlier` is as for `Glossary.hide_follow_up`.
@@ -108,12 +109,16 @@ pub fn hide_follow_up(
   added: [PrivateName],
   body: Str,
   earlier: [Text],
-) -> HiddenFollowUp {
+) -> Hidden {
   // These are as for a question.
   claim if succeeds { result.glossary.stands_for(result.body, body, added) }
   claim if succeeds { shows_none(result.glossary.swaps, result.body, saved) }
   claim if succeeds {
     only_saved_join(before.names + added, result.glossary.names, saved)
+  }
+
+  claim if succeeds {
+    result.glossary.names == before.names + added + result.joining
   }
 
   claim if succeeds {
@@ -136,10 +141,9 @@ pub fn hide_follow_up(
   hidden = before.hide_follow_up(added + likely, body, earlier)
   prove hidden.glossary.names == listed + likely
   proof hides_saved_words(hidden.glossary, body, hidden.body, saved)
-  HiddenFollowUp {
-    ..hidden,
-    glossary: keep_replaced(hidden.glossary, listed, likely, [hidden.body]),
-  }
+  joining = replaced_among(likely, hidden.glossary, [hidden.body])
+  kept = glossary_with(listed, joining, hidden.glossary.swaps)
+  Hidden { glossary: kept, body: hidden.body, joining }
 }
 
 // It leaves out a name that's listed, whose own kind wins.
@@ -154,27 +158,21 @@ fn likely_in(texts: [Text], saved: [SavedName], listed: [PrivateName]) -> List<P
   names.not_yet_in(listed, Vocabulary(texts).may_have(saved))
 }
 
-// `wide` lists all of `listed` and `likely`, and has made the `hidden` texts.
-fn keep_replaced(
-  wide: Glossary,
-  listed: [PrivateName],
-  likely: [PrivateName],
-  hidden: [Text],
-) -> Glossary {
-  joining = replaced_among(likely, wide, hidden)
-  if not joining.is_empty() and listed.size + joining.size > limits.max_names {
-    fail TooManyNames {}
-  }
-
-  Glossary { names: listed + joining, swaps: wide.swaps }
-}
-
+// `wide` lists all of `likely`, and has made the `hidden` texts.
 fn replaced_among(likely: [PrivateName], wide: Glossary, hidden: [Text]) -> List<PrivateName> {
   claim every name in result { likely.has(name) }
 
   if likely.is_empty() { return [] }
   replaced = Set.of(wide.replaced_in(hidden))
   likely.filter(name => replaced.has(name.text))
+}
+
+fn glossary_with(listed: [PrivateName], joining: [PrivateName], swaps: Swaps) -> Glossary {
+  if not joining.is_empty() and listed.size + joining.size > limits.max_names {
+    fail TooManyNames {}
+  }
+
+  Glossary { names: listed + joining, swaps }
 }
 
 // ## What the claims mean

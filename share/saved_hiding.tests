@@ -6,6 +6,7 @@ test "saved names are hidden, a ticket's own kind wins, and only those replaced 
   asked = hide_question(saved, tables(["Patients"]), "dob", "patients, order details, ssn2")
   expect (asked.subject, asked.body) == ("column_1", "table_1, column_2, ssn2")
   expect asked.glossary.names == tables(["Patients"]) + columns(["dob", "order details"])
+  expect asked.joining == columns(["dob", "order details"])
 }
 
 test "a saved name that looks like a stand-in makes no difference until it's used" {
@@ -81,7 +82,7 @@ fn check_against_listing(
   }
 }
 
-fn check_question(saved: [PrivateName], listed: [PrivateName], body: Str) -> HiddenQuestion {
+fn check_question(saved: [PrivateName], listed: [PrivateName], body: Str) -> Hidden {
   asked = hide_question(prepare(saved), listed, "", body)
   check_against_listing(asked.glossary, asked.body, listed, saved, more => {
     by_hand = glossary.hide_question(listed + more, "", body)

@@ -2,10 +2,9 @@
 import calls
 import server/backend { After, Tx, User }
 import server/private_rows { Private }
-import ../share/glossary { HiddenQuestion }
 import ../share/limits { Body, NameList, Subject }
 import ../share/names { PrivateName }
-import ../share/saved_hiding
+import ../share/saved_hiding { Hidden }
 import ../share/terms { Topic, Urgency }
 import ./access
 import ./refusals
@@ -32,7 +31,7 @@ export mutation open(user: User, question: Question, previewed: Preview) -> Afte
 pub data Opening { id: Text, question: Question, previewed: Preview }
 
 // The names are swapped here, and the preview is only compared.
-fn Opening.hide(self, saved: [PrivateName]) -> HiddenQuestion {
+fn Opening.hide(self, saved: [PrivateName]) -> Hidden {
   // What's to be saved is what the customer previewed.
   claim if succeeds {
     result.subject == @previewed.subject and result.body == @previewed.body

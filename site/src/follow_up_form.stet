@@ -4,10 +4,10 @@ import icons { Icon }
 import router
 import ../../share/finding { Finder }
 import ../../share/freeing
-import ../../share/glossary { Glossary, HiddenFollowUp }
+import ../../share/glossary { Glossary }
 import ../../share/limits { Body }
 import ../../share/names { PrivateName }
-import ../../share/saved_hiding { SavedName, Vocabulary }
+import ../../share/saved_hiding { Hidden, SavedName, Vocabulary }
 import ../../share/words
 import ../../src/follow_ups
 import ./hint_list { HintList }
@@ -40,10 +40,7 @@ pub view FollowUpForm(
   live hidden = preview_of(@prepared, glossary, @fresh, @draft, @earlier_words)
 
   // The saved names that the draft adds to the ticket's list, which counts as listing them late.
-  live joining: List<PrivateName> = match @hidden {
-    some(hidden) => hidden.glossary.names[glossary.names.size + @fresh.size..]
-    none => []
-  }
+  live joining: List<PrivateName> = @hidden?.joining else []
 
   live replaced: List<Text> = match @hidden {
     some(hidden) => hidden.glossary.replaced_in([hidden.body])
@@ -144,7 +141,7 @@ fn preview_of(
   added: [PrivateName],
   body: Str,
   earlier: [Text],
-) -> HiddenFollowUp? {
+) -> Hidden? {
   if preview.is_too_long(body) { return none }
   saved_hiding.hide_follow_up(saved, glossary, added, body, earlier) catch _ { return none }
 }

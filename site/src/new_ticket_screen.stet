@@ -3,10 +3,9 @@ import calls
 import icons { Icon }
 import router
 import ../../share/freeing
-import ../../share/glossary { HiddenQuestion }
 import ../../share/limits { Body, Subject }
 import ../../share/names { PrivateName }
-import ../../share/saved_hiding { SavedName }
+import ../../share/saved_hiding { Hidden, SavedName }
 import ../../share/terms { Topic, Urgency }
 import ../../src/opening { Question }
 import ../../src/saved_names
@@ -34,12 +33,7 @@ view NewTicket(like: Text? = none) at "/new" in Shell {
   live spellings = SavedSpellings(@saved)
   live listed = typed_names.usable(@typed)
   live hidden = preview_of(@prepared, @listed, @subject_text, @body_text)
-  live joining = if @hidden is some(hidden) {
-    hidden.glossary.names[@listed.size..].size
-  } else {
-    0
-  }
-
+  live joining = @hidden?.joining.size else 0
   live replaced: List<Text> = match @hidden {
     some(hidden) => hidden.glossary.replaced_in([hidden.subject, hidden.body])
     none => []
@@ -128,12 +122,7 @@ view NewTicket(like: Text? = none) at "/new" in Shell {
 }
 
 // Returns none if it's too long, or needs too many names or stand-ins.
-fn preview_of(
-  saved: [SavedName],
-  listed: [PrivateName],
-  subject: Str,
-  body: Str,
-) -> HiddenQuestion? {
+fn preview_of(saved: [SavedName], listed: [PrivateName], subject: Str, body: Str) -> Hidden? {
   if preview.is_too_long(body) { return none }
   saved_hiding.hide_question(saved, listed, subject, body) catch _ { return none }
 }
