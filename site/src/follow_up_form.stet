@@ -3,19 +3,16 @@ import calls
 import icons { Icon }
 import router
 import ../../share/finding { Finder }
-import ../../share/freeing
 import ../../share/glossary { Glossary }
 import ../../share/limits { Body }
 import ../../share/names { PrivateName }
-import ../../share/saved_hiding { Hidden, SavedName, Vocabulary }
+import ../../share/saved_hiding { Vocabulary }
 import ../../share/words
 import ../../src/follow_ups
-import ./hint_list { HintList }
+import ./drafts { DraftChecks }
 import ./name_fields { NameFields }
-import ./not_private { NotPrivate }
-import ./preview { Preview }
+import ./preview
 import ./saved_count { SavedCount }
-import ./saved_warning { SavedSpellings }
 import ./typed_names { TypedName }
 
 // `earlier` is the ticket's subject and messages, as engineers see them.
@@ -29,23 +26,17 @@ pub view FollowUpForm(
   var typed = List<TypedName>()
   var draft = ""
   var is_adding_names = false
-  var sent_count = 0  // Each follow-up starts with no names freed.
+  var sent_count = 0
 
   // Only which words came earlier matters, so a long ticket isn't read again at every key.
   live earlier_words = Set.of(earlier.flat_map(text => words.all_in(text))).keys()
   live prepared = saved_hiding.prepare(saved)
-  live spellings = SavedSpellings(saved)
   live usable = typed_names.usable(@typed)
   live fresh = names.not_yet_in(glossary.names, @usable)
-  live hidden = preview_of(@prepared, glossary, @fresh, @draft, @earlier_words)
+  live hidden = drafts.hide(@prepared, @fresh, @draft, :follow_up(glossary, @earlier_words))
 
   // The saved names that the draft adds to the ticket's list, which counts as listing them late.
   live joining: List<PrivateName> = @hidden?.joining else []
-
-  live replaced: List<Text> = match @hidden {
-    some(hidden) => hidden.glossary.replaced_in([hidden.body])
-    none => []
-  }
 
   live earlier_vocabulary = Vocabulary(@earlier_words)
   live maybe_sent: List<PrivateName> = if @joining.is_empty() {
@@ -100,28 +91,16 @@ pub view FollowUpForm(
         "Engineers can already read {@too_late.join(", ")} earlier in this ticket. Only what you send from now on is hidden. To take back the rest, delete the ticket."
       </p>
     }
-    if @hidden is some(hidden) and not @draft.is_blank() {
-      <Preview glossary={hidden.glossary} body={hidden.body}/>
-    } else if @hidden is none {
-      <preview.Unavailable body={@draft}/>
-    }
-    <NotPrivate
-      key={@sent_count}
-      replaced={@replaced}
+    <DraftChecks
+      hidden={@hidden}
+      body={@draft}
       saved={saved}
       typed={edit @typed}
       is_sending={send.running}
       ticket_id={id}
-      glossary={glossary}
+      ticket={glossary}
+      sent_count={@sent_count}
     />
-    if @hidden is some(hidden) and not @draft.is_blank() {
-      <HintList
-        glossary={hidden.glossary}
-        saved={@spellings}
-        hidden={[hidden.body]}
-        typed={edit @typed}
-      />
-    }
     <footer>
       <button class="primary"><Icon name={icons.send}/>"Send follow-up"</button>
       if not @is_adding_names and @typed.is_empty() {
@@ -132,18 +111,6 @@ pub view FollowUpForm(
       }
     </footer>
   </form>
-}
-
-// Returns none if it's too long, or needs too many names or stand-ins.
-fn preview_of(
-  saved: [SavedName],
-  glossary: Glossary,
-  added: [PrivateName],
-  body: Str,
-  earlier: [Text],
-) -> Hidden? {
-  if preview.is_too_long(body) { return none }
-  saved_hiding.hide_follow_up(saved, glossary, added, body, earlier) catch _ { return none }
 }
 
 // Those of the names being added that earlier messages have in full.

@@ -2,23 +2,19 @@
 import calls
 import icons { Icon }
 import router
-import ../../share/freeing
 import ../../share/limits { Body, Subject }
-import ../../share/names { PrivateName }
-import ../../share/saved_hiding { Hidden, SavedName }
+import ../../share/saved_hiding
 import ../../share/terms { Topic, Urgency }
 import ../../src/opening { Question }
 import ../../src/saved_names
 import ../../src/tickets
+import ./drafts { DraftChecks }
 import ./example
 import ./glossary_table { GlossaryTable }
-import ./hint_list { HintList }
 import ./layout { Shell }
 import ./name_fields { NameFields }
-import ./not_private { NotPrivate }
-import ./preview { Preview }
+import ./preview
 import ./saved_count { SavedCount }
-import ./saved_warning { SavedSpellings }
 import ./typed_names { TypedName }
 
 // `like` is an earlier ticket, whose private names this one starts with.
@@ -30,15 +26,8 @@ view NewTicket(like: Text? = none) at "/new" in Shell {
   var subject_text = ""
   var body_text = ""
   live prepared = saved_hiding.prepare(@saved)
-  live spellings = SavedSpellings(@saved)
   live listed = typed_names.usable(@typed)
-  live hidden = preview_of(@prepared, @listed, @subject_text, @body_text)
-  live joining = @hidden?.joining.size else 0
-  live replaced: List<Text> = match @hidden {
-    some(hidden) => hidden.glossary.replaced_in([hidden.subject, hidden.body])
-    none => []
-  }
-
+  live hidden = drafts.hide(@prepared, @listed, @body_text, :question(@subject_text))
   live has_typed =
     @typed != (@first_names else []) or not @subject_text.is_blank() or not @body_text.is_blank()
 
@@ -88,43 +77,25 @@ view NewTicket(like: Text? = none) at "/new" in Shell {
         </p>
       }
       <NameFields typed={edit @typed}/>
-      <SavedCount count={@saved.size} joining={@joining}/>
+      <SavedCount count={@saved.size} joining={@hidden?.joining.size else 0}/>
       <h2 class="step">"Write your question"</h2>
       <QuestionFields subject={edit @subject_text} body={edit @body_text}/>
     </div>
     <div class="stack">
       <h2 class="step">"Check it, and send it"</h2>
-      if @hidden is some(hidden) {
-        <Preview glossary={hidden.glossary} subject={hidden.subject} body={hidden.body}/>
-      } else {
-        <preview.Unavailable body={@body_text}/>
-      }
-      <NotPrivate
-        replaced={@replaced}
+      <DraftChecks
+        hidden={@hidden}
+        body={@body_text}
         saved={@saved}
         typed={edit @typed}
         is_sending={send.running}
       />
-      if @hidden is some(hidden) {
-        <HintList
-          glossary={hidden.glossary}
-          saved={@spellings}
-          hidden={[hidden.subject, hidden.body]}
-          typed={edit @typed}
-        />
-      }
       <button class="primary"><Icon name={icons.send}/>"Send to support"</button>
       if @hidden is some(hidden) and not hidden.glossary.names.is_empty() {
         <GlossaryTable glossary={hidden.glossary}/>
       }
     </div>
   </form>
-}
-
-// Returns none if it's too long, or needs too many names or stand-ins.
-fn preview_of(saved: [SavedName], listed: [PrivateName], subject: Str, body: Str) -> Hidden? {
-  if preview.is_too_long(body) { return none }
-  saved_hiding.hide_question(saved, listed, subject, body) catch _ { return none }
 }
 
 view QuestionFields(edit subject: Text, edit body: Text) {

@@ -18,8 +18,8 @@ pub view NotPrivate(
   saved: List<PrivateName>,
   edit typed: List<TypedName>,
   is_sending: Bool,
-  ticket_id: Text? = none,
-  glossary: Glossary = Glossary {},
+  ticket_id: Text?,
+  glossary: Glossary,
 ) {
   var clicks = List<Click>()
   var problem: Text? = none

@@ -6,8 +6,8 @@ import ../../share/limits
 import ../../share/words
 import ./marked_text { MarkedText }
 
-// The texts have stand-ins, and `glossary` has all of those. A follow-up has no subject.
-pub view Preview(glossary: Glossary, subject: Str = "", body: Str) {
+// The texts have stand-ins, and `glossary` has all of those. A follow-up's subject is empty.
+pub view Preview(glossary: Glossary, subject: Str, body: Str) {
   live swaps = marked_text.unswapped(glossary.stand_ins())
   live count = (words.all_in(subject) + words.all_in(body)).count(word => @swaps.has(word))
 
