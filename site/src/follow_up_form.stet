@@ -2,13 +2,13 @@
 import calls
 import icons { Icon }
 import router
-import ../../share/finding { Finder }
 import ../../share/glossary { Glossary }
 import ../../share/limits { Body }
 import ../../share/names { PrivateName }
-import ../../share/saved_hiding { Vocabulary }
+import ../../share/saved_hiding
 import ../../share/words
 import ../../src/follow_ups
+import ./already_read { AlreadyRead }
 import ./drafts { DraftChecks }
 import ./name_fields { NameFields }
 import ./preview
@@ -34,18 +34,7 @@ pub view FollowUpForm(
   live usable = typed_names.usable(@typed)
   live fresh = names.not_yet_in(glossary.names, @usable)
   live hidden = drafts.hide(@prepared, @fresh, @draft, :follow_up(glossary, @earlier_words))
-
-  // The saved names that the draft adds to the ticket's list, which counts as listing them late.
-  live joining: List<PrivateName> = @hidden?.joining else []
-
-  live earlier_vocabulary = Vocabulary(@earlier_words)
-  live maybe_sent: List<PrivateName> = if @joining.is_empty() {
-    []
-  } else {
-    @earlier_vocabulary.may_have(saved_hiding.prepare(@joining))
-  }
-
-  live too_late = already_sent(glossary, @usable + @maybe_sent, earlier, @earlier_words)
+  live joining = @hidden?.joining else []
 
   task guard_typing {
     run while not @draft.is_blank() or not (@typed.is_empty() or is_closed)
@@ -86,11 +75,13 @@ pub view FollowUpForm(
     </div>
     if @is_adding_names or not @typed.is_empty() { <NameFields typed={edit @typed}/> }
     <SavedCount count={saved.size} joining={@joining.size}/>
-    if not @too_late.is_empty() {
-      <p class="alert warning" role="status">
-        "Engineers can already read {@too_late.join(", ")} earlier in this ticket. Only what you send from now on is hidden. To take back the rest, delete the ticket."
-      </p>
-    }
+    <AlreadyRead
+      glossary={glossary}
+      typed={@usable}
+      joining={@joining}
+      earlier={earlier}
+      earlier_words={@earlier_words}
+    />
     <DraftChecks
       hidden={@hidden}
       body={@draft}
@@ -111,27 +102,4 @@ pub view FollowUpForm(
       }
     </footer>
   </form>
-}
-
-// Those of the names being added that earlier messages have in full.
-fn already_sent(
-  glossary: Glossary,
-  added: [PrivateName],
-  earlier: [Text],
-  earlier_words: [Text],
-) -> List<Text> {
-  if added.is_empty() { return [] }
-  finder = Finder(added)
-
-  // Looking for whole names in every message of a full ticket would take half a minute.
-  keys = added.map(name => words.key(name.text))
-  searched = if added.all(name => words.is_word(name.text)) { earlier_words } else { earlier }
-  likely = searched.filter(text => {
-    folded = words.key(text)
-    keys.any(key => folded.contains(key))
-  })
-
-  found =
-    likely.flat_map(text => finder.split(text)).filter(run => finder.kind_of_run(run) is not none)
-  Set.of(found.map(run => run.text).filter(text => not glossary.swaps.has(text))).keys()
 }
