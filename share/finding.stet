@@ -342,34 +342,34 @@ proof fn is_listed(finder: Finder, spelling: Text) {
   claim finder.lists(spelling) and finder.covers(spelling)
 }
 
-proof fn touch(finder: Finder, earlier: [u8], name: [u8]) {
-  require finder.covers(earlier), is_utf8(earlier)
+proof fn touch(finder: Finder, left: [u8], name: [u8]) {
+  require finder.covers(left), is_utf8(left)
   require finder.lists(name), not words.is_run_of(name, true), name.size > 0
-  claim finder.covers(earlier + name) and not words.is_run_of(earlier + name, true)
+  claim finder.covers(left + name) and not words.is_run_of(left + name, true)
 
-  words.parts_of_a_word(earlier, name)
-  if finder.lists(earlier) {
-    are_parts(finder, Parts { texts: [earlier, name] }, earlier + name)
+  words.parts_of_a_word(left, name)
+  if finder.lists(left) {
+    are_parts(finder, Parts { texts: [left, name] }, left + name)
   }
 
   prove every parts: Parts {
-    if parts.make(earlier) and every part in parts.texts { finder.lists(part) } {
-      finder.covers(earlier + name)
+    if parts.make(left) and every part in parts.texts { finder.lists(part) } {
+      finder.covers(left + name)
     }
   } by {
-    adds_a_part(finder, parts, earlier, name)
+    adds_a_part(finder, parts, left, name)
   }
 }
 
-proof fn adds_a_part(finder: Finder, parts: Parts, earlier: [u8], name: [u8]) {
-  require parts.make(earlier), finder.lists(name), not words.is_run_of(earlier + name, true)
+proof fn adds_a_part(finder: Finder, parts: Parts, left: [u8], name: [u8]) {
+  require parts.make(left), finder.lists(name), not words.is_run_of(left + name, true)
   require every part in parts.texts { finder.lists(part) }
-  claim finder.covers(earlier + name)
+  claim finder.covers(left + name)
 
   spec more = Parts { texts: parts.texts + [name] }
-  prove more.make(earlier + name)
+  prove more.make(left + name)
   prove every at in 0..more.texts.size { finder.lists(more.texts[at]) }
-  are_parts(finder, more, earlier + name)
+  are_parts(finder, more, left + name)
 }
 
 proof fn are_parts(finder: Finder, parts: Parts, text: [u8]) {

@@ -27,8 +27,8 @@ data PrivateNameV1 { text: Text, kind: Kind }
 
 pub GlossaryV1 is bytes.Bytes<bytes.InStore>
 
-fn relisted(saved: [PrivateNameV1]) -> List<PrivateName> {
-  names.not_yet_in([], saved.flat_map(name => names.that_cover(name.text, name.kind)))
+fn relisted(stored: [PrivateNameV1]) -> List<PrivateName> {
+  names.not_yet_in([], stored.flat_map(name => names.that_cover(name.text, name.kind)))
 }
 
 pub fn Glossary.restore(self, text: Str, dollars: Dollars = :end_words) -> Text {
@@ -217,7 +217,7 @@ pub fn Glossary.hide_follow_up(
   take_words(edit taken, body)
   for text in earlier { take_words(edit taken, text, except: @swaps) }
   stand_in_keys = Set.of(swaps.keys().map(stand_in => words.key(stand_in)))
-  plan = Plan { finder: Finder(listed), earlier: stand_in_keys, taken }
+  plan = Plan { finder: Finder(listed), stand_in_keys, taken }
   hidden = swapping.hide(edit swaps, plan, body)
   glossary = Glossary { names: listed, swaps }
   prove every text in earlier { glossary.reads_like(self, text) } by {
@@ -230,18 +230,18 @@ pub fn Glossary.hide_follow_up(
 }
 
 // Whether every name is still listed, and every stand-in still has its meaning.
-pub fn Glossary.extends(self, earlier: Glossary) -> Bool {
+pub fn Glossary.extends(self, before: Glossary) -> Bool {
   // The store's rule and the claim above both call this, so only these would notice a slip in it.
   claim if result {
-    every name in earlier.names { @names.has(name) }
+    every name in before.names { @names.has(name) }
   }
 
   claim if result {
-    every stand_in, real in earlier.swaps { @swaps.get(stand_in) == real }
+    every stand_in, real in before.swaps { @swaps.get(stand_in) == real }
   }
 
-  earlier.names.all(name => @names.has(name))
-    and earlier.swaps.all((stand_in, real) => @swaps.get(stand_in) == real)
+  before.names.all(name => @names.has(name))
+    and before.swaps.all((stand_in, real) => @swaps.get(stand_in) == real)
 }
 
 // Whether a word of the text, apart from its stand-ins, is a listed name.
@@ -278,7 +278,7 @@ fn take_words(edit taken: Set<Text>, text: Str, except: Swaps = Map()) {
   }
 }
 
-// A name of several words may have one that looks like a stand-in, and no saved text shows that.
+// A name of several words may have one that looks like a stand-in, and no stored text shows that.
 fn take_replaced_words(edit taken: Set<Text>, swaps: Swaps) {
   claim every _, real in swaps { swapping.is_taken(taken, real) }
   claim every key in old taken { taken.has(key) }

@@ -97,8 +97,8 @@ pub fn respell(used: [Text], reply: Str) -> Text {
   claim result.lower_ascii() == reply.lower_ascii()
 
   // Those only change in a word that becomes a stand-in, and every word that can become one does.
-  claim if words.split(reply) returns written and words.split(result) returns saved {
-    saved.size == written.size and every at, run in written { is_respelled(used, run, saved[at]) }
+  claim if words.split(reply) returns written and words.split(result) returns sent {
+    sent.size == written.size and every at, run in written { is_respelled(used, run, sent[at]) }
   }
 
   firsts = first_spellings(used)
@@ -106,7 +106,7 @@ pub fn respell(used: [Text], reply: Str) -> Text {
   var respelled = List<Run>()
   for at, run in runs {
     invariant respelled.size == at
-      and every i, saved in respelled { is_respelled(used, runs[i], saved) }
+      and every i, sent in respelled { is_respelled(used, runs[i], sent) }
 
     if run.is_word
         and firsts.get(run.text.lower_ascii()) is some(known)
@@ -166,40 +166,40 @@ fn has_stem_and_number(lower: Str) -> Bool {
 
 // ## What the claims mean
 
-// A word that's a stand-in in other capitals is saved as that stand-in, and all else as it was.
-spec fn is_respelled(used: [Text], written: Run, saved: Run) -> Bool {
+// A word that's a stand-in in other capitals is sent as that stand-in, and all else as it was.
+spec fn is_respelled(used: [Text], written: Run, sent: Run) -> Bool {
   lower = written.text.lower_ascii()
   is_misspelled = written.is_word and not used.has(written.text) and any stand_in in used {
     words.is_run_of(stand_in, true) and stand_in.lower_ascii() == lower
   }
 
   if is_misspelled {
-    saved.is_word
-      and words.is_run_of(saved.text, true)
-      and used.has(saved.text)
-      and saved.text.lower_ascii() == lower
+    sent.is_word
+      and words.is_run_of(sent.text, true)
+      and used.has(sent.text)
+      and sent.text.lower_ascii() == lower
   } else {
-    saved == written
+    sent == written
   }
 }
 
-proof fn only_capitals_differ(used: [Text], written: [Run], saved: [Run]) {
-  require saved.size == written.size, every i, run in saved { is_respelled(used, written[i], run) }
-  claim words.joined(saved).map(byte => byte.lower_ascii())
+proof fn only_capitals_differ(used: [Text], written: [Run], sent: [Run]) {
+  require sent.size == written.size, every i, run in sent { is_respelled(used, written[i], run) }
+  claim words.joined(sent).map(byte => byte.lower_ascii())
     == words.joined(written).map(byte => byte.lower_ascii())
   decreases written.size
 
   if written.size == 0 { return }
-  only_capitals_differ(used, written[1..], saved[1..])
-  prove words.joined(saved) == saved[0].text.bytes + words.joined(saved[1..])
+  only_capitals_differ(used, written[1..], sent[1..])
+  prove words.joined(sent) == sent[0].text.bytes + words.joined(sent[1..])
 }
 
-proof fn keeps_dollars_in_place(used: [Text], written: [Run], saved: [Run]) {
-  require saved.size == written.size, every i, run in saved { is_respelled(used, written[i], run) }
+proof fn keeps_dollars_in_place(used: [Text], written: [Run], sent: [Run]) {
+  require sent.size == written.size, every i, run in sent { is_respelled(used, written[i], run) }
   require words.keeps_dollars_together(written)
-  claim words.keeps_dollars_together(saved)
+  claim words.keeps_dollars_together(sent)
 
-  prove every i, run in saved {
+  prove every i, run in sent {
     run.text.size == written[i].text.size
       and every at in 0..run.text.size { (run.text[at] == '$') == (written[i].text[at] == '$') }
   } by {

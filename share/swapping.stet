@@ -10,11 +10,11 @@ pub data TooManySwaps {}
 
 // Replaces each word that's a stand-in with what it stands for, and changes nothing else.
 pub fn restore(swaps: Swaps, text: Str, dollars: Dollars = :end_words) -> Text {
-  claim words.split(text) returns _ and words.split_saved(text, dollars) returns _
-  claim result == meaning(swaps, words.split_saved(text, dollars))
+  claim words.split(text) returns _ and words.split_stored(text, dollars) returns _
+  claim result == meaning(swaps, words.split_stored(text, dollars))
 
   var restored = ""
-  for run in words.split_saved(text, dollars) { restored.add(restore_run(swaps, run).text) }
+  for run in words.split_stored(text, dollars) { restored.add(restore_run(swaps, run).text) }
   restored
 }
 
@@ -26,9 +26,9 @@ pub fn restore_run(swaps: Swaps, run: Run) -> Run {
 pub data Plan {
   finder: Finder,
 
-  // The ticket's earlier stand-ins. A follow-up may have a word, such as table_1, that was made one
+  // The ticket's stand-ins so far. A follow-up may have a word, such as table_1, that was made one
   // before it was written. It would come back as a private name, so it gets a stand-in of its own.
-  earlier: Set<Text> = Set(),
+  stand_in_keys: Set<Text> = Set(),
 
   // The words that a new stand-in mustn't match, which include the text's own.
   taken: Set<Text>,
@@ -92,7 +92,7 @@ fn hide_run(edit swaps: Swaps, edit chooser: Chooser, plan: Plan, run: Run) -> R
 
   if not run.is_word { return run }
   kind = plan.finder.kind_of_run(run)
-  if kind is none and not plan.earlier.has(words.key(run.text)) { return run }
+  if kind is none and not plan.stand_in_keys.has(words.key(run.text)) { return run }
   stem = kind?.stem else stand_ins.literal_stem
   stand_in = stand_in_for(edit swaps, edit chooser, run.text, stem, plan.taken)
   if stand_in.has('$') { panic("a stand-in has to stay a word of its own beside $$") }
@@ -165,10 +165,10 @@ pub spec fn has_grown(before: Swaps, after: Swaps, taken: Set<Text>) -> Bool {
     }
 }
 
-// A stand-in that's also a word of the text is among the plan's earlier ones.
+// A stand-in that's also a word of the text is among those that the plan has.
 pub spec fn knows_stand_ins(plan: Plan, swaps: Swaps) -> Bool {
   every stand_in, _ in swaps {
-    plan.earlier.has(words.key(stand_in)) or not plan.taken.has(words.key(stand_in))
+    plan.stand_in_keys.has(words.key(stand_in)) or not plan.taken.has(words.key(stand_in))
   }
 }
 
@@ -187,7 +187,7 @@ pub spec fn replaces_as_planned(swaps: Swaps, plan: Plan, text: Str) -> Bool {
 pub spec fn is_planned(plan: Plan, real: Str) -> Bool {
   plan.finder.has_key(words.key(real))
     or plan.finder.are_touching(real)
-    or plan.earlier.has(words.key(real))
+    or plan.stand_in_keys.has(words.key(real))
 }
 
 // Whether one of the runs is this word, in just these capitals.
@@ -238,8 +238,8 @@ pub proof fn reads_the_same(
   dollars: Dollars,
 ) {
   require is_settled(before, taken, text), has_grown(before, after, taken)
-  claim meaning(after, words.split_saved(text, dollars))
-    == meaning(before, words.split_saved(text, dollars))
+  claim meaning(after, words.split_stored(text, dollars))
+    == meaning(before, words.split_stored(text, dollars))
 }
 
 // No stand-in runs into what's beside it.

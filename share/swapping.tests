@@ -2,8 +2,8 @@ import ./names { PrivateName, columns, tables }
 
 fn hidden(edit swaps: Swaps, listed: [PrivateName], text: Str) -> Text {
   taken = Set.of(words.all_in(text).map(words.key))
-  earlier = Set.of(swaps.keys().map(stand_in => words.key(stand_in)))
-  result = hide(edit swaps, Plan { finder: Finder(listed), earlier, taken }, text)
+  stand_in_keys = Set.of(swaps.keys().map(stand_in => words.key(stand_in)))
+  result = hide(edit swaps, Plan { finder: Finder(listed), stand_in_keys, taken }, text)
   expect restore(swaps, result) == text
   result
 }

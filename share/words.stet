@@ -49,12 +49,12 @@ pub fn split(text: Str) -> List<Run> {
   runs
 }
 
-// What two dollar signs in a row did when a text was saved. It goes on being read that way, since
+// What two dollar signs in a row did when a text was stored. It goes on being read that way, since
 // in an older question $$table_1$$ is what the customer typed, and not a stand-in.
 pub type Dollars = continue_words | end_words
 
-// Splits a saved text. What was only part of a word when it was saved doesn't count as one.
-pub fn split_saved(text: Str, dollars: Dollars) -> List<Run> {
+// Splits a stored text. What was only part of a word when it was stored doesn't count as one.
+pub fn split_stored(text: Str, dollars: Dollars) -> List<Run> {
   claim split(text) returns _
   claim if dollars is :end_words { identical(result, split(text)) }
   claim every run in result { not run.is_word or split(text).has(run) }

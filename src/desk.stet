@@ -27,18 +27,18 @@ pub data DeskTicket {
 }
 
 export query ticket(staff: Staff, db: State, id: Text) -> DeskTicket {
-  saved = access.desk_ticket(db, staff, id)
+  stored = access.desk_ticket(db, staff, id)
   DeskTicket {
     id,
-    subject: saved.subject,
-    subject_dollars: saved.subject_dollars,
-    customer: account.name_of(db, saved.customer_id),
-    topic: saved.topic,
-    urgency: saved.urgency,
-    status: saved.status,
-    assignee: saved.assignee_id.map(it => assigning.colleague(db, staff, it)),
-    opened_at: saved.opened_at,
-    stand_ins: saved.stand_ins,
+    subject: stored.subject,
+    subject_dollars: stored.subject_dollars,
+    customer: account.name_of(db, stored.customer_id),
+    topic: stored.topic,
+    urgency: stored.urgency,
+    status: stored.status,
+    assignee: stored.assignee_id.map(it => assigning.colleague(db, staff, it)),
+    opened_at: stored.opened_at,
+    stand_ins: stored.stand_ins,
     entries: threads.entries(db, id),
   }
 }
@@ -64,17 +64,17 @@ export mutation reply(
       and db.messages.row((id, position))?.body == stand_ins.respell(ticket.stand_ins, body)
   }
 
-  var saved = access.desk_ticket(db, staff, id)
-  threads.check_open(saved)
+  var stored = access.desk_ticket(db, staff, id)
+  threads.check_open(stored)
   threads.check_all_seen(db, id, seen)
-  if saved.assignee_id is none { saved.assignee_id = staff.id }
-  reply_mail.add(edit tx, saved.customer_id, id)
-  threads.post(edit db, tx, id, saved, :support, stand_ins.respell(saved.stand_ins, body))
+  if stored.assignee_id is none { stored.assignee_id = staff.id }
+  reply_mail.add(edit tx, stored.customer_id, id)
+  threads.post(edit db, tx, id, stored, :support, stand_ins.respell(stored.stand_ins, body))
 }
 
 export mutation close(staff: Staff, edit db: State, edit tx: Tx, id: Text, seen: Seen<Int>) {
   claim if succeeds { seen.value == (old db).messages.count_under(id) }
 
-  saved = access.desk_ticket(db, staff, id)
-  threads.close(edit db, tx, id, saved, seen)
+  stored = access.desk_ticket(db, staff, id)
+  threads.close(edit db, tx, id, stored, seen)
 }

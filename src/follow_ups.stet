@@ -68,23 +68,26 @@ pub fn claims_of_send(
   // By the glossary that's saved with it, it swaps back to what they wrote, and has none of the
   // names that they've listed.
   claim if succeeds {
-    access.own_glossary(db, user, id) is some(saved) and saved.stands_for(previewed, body, added)
+    access.own_glossary(db, user, id) is some(glossary)
+      and glossary.stands_for(previewed, body, added)
   }
 
   // Nor is any of its words one of their saved names.
   claim if succeeds
-      and access.own_glossary(db, user, id) is some(saved)
+      and access.own_glossary(db, user, id) is some(glossary)
       and saved_hiding.prepare(access.own_saved_names(old db, user)) returns all {
-    saved_hiding.shows_none(saved.swaps, previewed, all)
+    saved_hiding.shows_none(glossary.swaps, previewed, all)
   }
 
   // The subject and every earlier message read as they did.
   claim if succeeds
       and access.own_glossary(old db, user, id) is some(was)
-      and access.own_glossary(db, user, id) is some(saved) {
+      and access.own_glossary(db, user, id) is some(glossary) {
     (old db).tickets.row(id) is some(ticket)
-      and saved.reads_like(was, ticket.subject)
-      and every (_, message) in threads.messages(old db, id) { saved.reads_like(was, message.body) }
+      and glossary.reads_like(was, ticket.subject)
+      and every (_, message) in threads.messages(old db, id) {
+        glossary.reads_like(was, message.body)
+      }
   }
 
   send(user, edit db, edit tx, id, added, body, previewed)

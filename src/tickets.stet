@@ -61,6 +61,6 @@ export query one(user: User, db: State, id: Text) -> OwnTicket {
 // The names that a new question starts with, which are an earlier ticket's if one is given. Returns
 // none if those have gone, since a refusal would take the place of a question that's being written.
 export query names_from(user: User, db: State, id: Text?) -> List<PrivateName>? {
-  earlier = id else return some([])
-  access.own_glossary(db, user, earlier)?.names
+  ticket_id = id else return some([])
+  access.own_glossary(db, user, ticket_id)?.names
 }

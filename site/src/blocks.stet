@@ -50,7 +50,7 @@ pub fn group(lines: [Str], roles: [Role]) -> List<Block> {
   var blocks = List<Block>(), start = 0
   for at, role in roles {
     invariant 0 <= start <= at and shown(blocks) == written(lines[..start])
-    invariant every earlier in start..at { at < roles.size and roles[earlier] == roles[at] }
+    invariant every other in start..at { at < roles.size and roles[other] == roles[at] }
 
     if roles.get(at + 1) == role { continue }
     if role is not :fence {

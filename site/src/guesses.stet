@@ -18,7 +18,7 @@ fn in_passage(glossary: Glossary, block: Block) -> List<Hint> {
   var hints = List<Hint>()
   for at, run in runs {
     if not run.is_word or glossary.swaps.has(run.text) { continue }
-    if looks_like_a_name(runs, at, block.is_code) and not sql_words.has(words.key(run.text)) {
+    if looks_like_a_name(runs, at, block.is_code) and not sql_words.is_common(words.key(run.text)) {
       hints.push(Hint { text: run.text, kind: likely_kind(runs, at), is_revealing: false })
     }
   }

@@ -50,5 +50,5 @@ fn warnings_in(
 
 // \temp may be a tab and emp, so it isn't taken for SQL's own word.
 fn is_sql_word(runs: [Run], at: Size) -> Bool {
-  sql_words.has(words.key(runs[at].text)) and not readings.begins_with_escape(runs, at)
+  sql_words.is_common(words.key(runs[at].text)) and not readings.begins_with_escape(runs, at)
 }

@@ -38,7 +38,7 @@ fn color_of(stand_in: Str) -> Literal {
 // All that lies between two stand-ins is one piece, so that a long text makes few elements.
 fn pieces(text: Str, swaps: Swaps, dollars: Dollars) -> List<Piece> {
   var found: List<Piece> = [Piece { text: "" }]
-  for run in words.split_saved(text, dollars) {
+  for run in words.split_stored(text, dollars) {
     if run.is_word and swaps.has(run.text) {
       found.push(Piece { text: swapping.restore_run(swaps, run).text, stand_in: run.text })
       found.push(Piece { text: "" })

@@ -19,9 +19,9 @@ import ./typed_names { TypedName }
 
 // `like` is an earlier ticket, whose private names this one starts with.
 view NewTicket(like: Text? = none) at "/new" in Shell {
-  live earlier_names = await Server.tickets.names_from(like)
+  live like_names = await Server.tickets.names_from(like)
   live saved = await Server.saved_names.list()
-  var first_names = @earlier_names.map(earlier => earlier.map(TypedName.of))
+  var first_names = @like_names.map(listed => listed.map(TypedName.of))
   var typed = @first_names else []
   var subject_text = ""
   var body_text = ""

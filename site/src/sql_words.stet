@@ -1,6 +1,7 @@
-// Words that are the database's own, in queries and in their plans, and so are nobody's secret.
+// Words that are the database's own, in queries and in their plans, and so are not the customer's.
 
-const listed = """
+// The hints pass over these.
+const common_words = """
   actual add aggregate all alter analyze and any append array asc avg begin between bigint bigserial
   bitmap boolean btree buffers call cascade case cast char check column commit concurrently cond
   conflict constraint cost count create cross current_date current_timestamp date day days decimal
@@ -15,13 +16,13 @@ const listed = """
   work_mem year
   """
 
-const all = Set.of(listed.words().list().map(word => Text(word)))
+const common = Set.of(common_words.words().list().map(word => Text(word)))
 
 // `key` is in lower case.
-pub fn has(key: Str) -> Bool { all.has(key) }
+pub fn is_common(key: Str) -> Bool { common.has(key) }
 
 // More of SQL's words, which hints needn't pass over, and the schemas that a database comes with.
-const more_listed = """
+const other_words = """
   as asymmetric at authorization binary bit blob both by character clustered collate columns cube
   current current_role current_schema current_time current_user cursor database datetime dbo declare
   deferrable describe do escape exclude exec execute following fulltext go grouping hour identity if
@@ -32,10 +33,10 @@ const more_listed = """
   use user varbinary variadic varying while within without zone
   """
 
-const more = Set.of(more_listed.words().list().map(word => Text(word)))
+const others = Set.of(other_words.words().list().map(word => Text(word)))
 
 // Whether queries would be hard to read with this word replaced. `key` is in lower case.
-pub fn would_garble(key: Str) -> Bool { all.has(key) or more.has(key) }
+pub fn would_garble(key: Str) -> Bool { common.has(key) or others.has(key) }
 
 // Postgres begins its own names so, but a customer may too.
 pub fn is_like_a_catalog(word: Str) -> Bool { word.lower_ascii().starts_with("pg_") }
