@@ -1,10 +1,8 @@
 // Swaps the private names in one text for stand-ins, and swaps them back.
 import ./finding { Finder }
+import ./limits
 import ./stand_ins { Chooser, StandIn, Swaps }
 import ./words { Dollars, Run }
-
-// This bounds the work that one ticket can ask of the server.
-pub const max_swaps = 1_000
 
 pub data TooManySwaps {}
 
@@ -53,7 +51,7 @@ pub fn hide(edit swaps: Swaps, plan: Plan, text: Str) -> Text {
   }
 
   claim has_grown(old swaps, swaps, plan.taken) and follows(plan, old swaps, swaps)
-  claim if fails { swaps.size >= max_swaps }
+  claim if fails { swaps.size >= limits.max_stand_ins }
 
   spec before = swaps
   runs = plan.finder.split(text)
@@ -88,7 +86,7 @@ fn hide_run(edit swaps: Swaps, edit chooser: Chooser, plan: Plan, run: Run) -> R
   }
 
   claim has_grown(old swaps, swaps, plan.taken) and follows(plan, old swaps, swaps)
-  claim if fails { swaps.size >= max_swaps }
+  claim if fails { swaps.size >= limits.max_stand_ins }
 
   if not run.is_word { return run }
   kind = plan.finder.kind_of_run(run)
@@ -114,13 +112,13 @@ fn stand_in_for(
 
   claim every stand_in, real in swaps { (old swaps).has(stand_in) or real == spelling }
   claim has_grown(old swaps, swaps, taken)
-  claim if fails { swaps.size >= max_swaps }
+  claim if fails { swaps.size >= limits.max_stand_ins }
 
   for stand_in, real in swaps {
     if real == spelling { return stand_in }
   }
 
-  if swaps.size >= max_swaps { fail TooManySwaps {} }
+  if swaps.size >= limits.max_stand_ins { fail TooManySwaps {} }
   stand_in = chooser.choose(swaps, spelling, stem, taken)
   swaps[stand_in] = spelling
   stand_in

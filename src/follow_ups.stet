@@ -10,9 +10,6 @@ import ./refusals
 import ./state { State }
 import ./threads
 
-// Each follow-up is checked against all that came before it, and this bounds that work.
-const max_messages = 200
-
 // `added` are more private names, and `previewed` is what the customer was shown that engineers
 // would get. A message that has arrived since can change which stand-ins are free, and the saved
 // names may have changed too.
@@ -29,16 +26,16 @@ export mutation send(
   threads.check_open(ticket)
   earlier = [ticket.subject] + threads.messages(db, id).map(((_, message)) => message.body)
   prove earlier[0] == ticket.subject and earlier.has(ticket.subject)  // for `claims_of_send`
-  if earlier.size > max_messages {
-    fail calls.invalid("This ticket has {max_messages} messages. Please open a new one.")
+  if earlier.size > limits.max_messages {
+    fail calls.invalid("This ticket has {limits.max_messages} messages. Please open a new one.")
   }
 
   glossary = access.own_glossary(db, user, id) else panic("an open ticket has its names")
   fresh = names.not_yet_in(glossary.names, added)
-  if glossary.names.size + fresh.size > limits.max_names { fail refusals.too_many_names() }
+  if glossary.names.size + fresh.size > limits.max_names { fail refusals.too_much_to_hide() }
   prepared = saved_hiding.prepare(access.own_saved_names(db, user))
   hidden = saved_hiding.hide_follow_up(prepared, glossary, fresh, body, earlier) catch _ {
-    fail refusals.too_many_names()
+    fail refusals.too_much_to_hide()
   }
 
   if hidden.body != previewed { fail refusals.not_as_previewed() }

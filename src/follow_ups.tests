@@ -120,7 +120,7 @@ test "a ticket holds 500 names and 200 messages" with scenarios {
     id = ask_about_patients(ann)
     more = tables(List.filled_by(498, i => "n{i}"))
     expect ann.send(following_up(ann, id, "Hi", added: more)) fails e
-      and e.message == limits.too_many_names
+      and e.message == limits.too_much_to_hide
     ann.send(following_up(ann, id, "Hi", added: more[1..]))
     for _ in 2..200 { ann.send(Server.follow_ups.send(id, [], "Hi", "Hi")) }
     expect ann.send(Server.follow_ups.send(id, [], "Hi", "Hi")) fails e

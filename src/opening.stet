@@ -15,9 +15,6 @@ pub data Question { topic: Topic, urgency: Urgency, names: NameList, subject: Su
 // What the customer was shown that engineers would get.
 pub data Preview { subject: Text, body: Text }
 
-// This keeps one customer from burying the queue.
-const max_open_tickets = 50
-
 // Returns the new ticket's id.
 export mutation open(user: User, question: Question, previewed: Preview) -> After<Opening, Text> {
   claim if succeeds {
@@ -51,7 +48,7 @@ fn Opening.hide(self, saved: [PrivateName]) -> Hidden {
 
   (listed, prepared) = (names.not_yet_in([], @question.names), saved_hiding.prepare(saved))
   hidden = saved_hiding.hide_question(prepared, listed, @question.subject, @question.body) catch _ {
-    fail refusals.too_many_names()
+    fail refusals.too_much_to_hide()
   }
 
   if hidden.subject != @previewed.subject or hidden.body != @previewed.body {
@@ -76,7 +73,7 @@ pub Opening is backend.Change {
 
     access.check_may_open(user)  // They may have been made an engineer meanwhile.
     hidden = @hide(access.own_saved_names(db, user))
-    check_room(db, user)
+    check_open_count(db, user)
     if db.tickets.has(@id) {
       fail calls.invalid("That didn't go through. Please send it again.")
     }
@@ -107,10 +104,12 @@ pub Opening is backend.Change {
   }
 }
 
-fn check_room(db: State, user: User) {
+fn check_open_count(db: State, user: User) {
   open_count = access.own_tickets(db, user).count(((_, ticket)) => ticket.status is not :closed)
-  if open_count >= max_open_tickets {
-    fail calls.invalid("You have {max_open_tickets} open tickets. Close one to open another.")
+  if open_count >= limits.max_open_tickets {
+    fail calls.invalid(
+      "You have {limits.max_open_tickets} open tickets. Close one to open another."
+    )
   }
 }
 

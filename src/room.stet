@@ -1,16 +1,14 @@
 // How much one customer may keep, so that no account can fill the server. Someone who was over a
 // limit before there was one can still make any change that adds nothing to it.
+import ../share/limits
 import ./state { State }
 
-const max_tickets = 1_000
-const max_bytes = 50_000_000
-
 pub fn allows_tickets(before: State, after: State, customer_id: Str) -> Bool {
-  tickets_of(after, customer_id) <= max(tickets_of(before, customer_id), max_tickets)
+  tickets_of(after, customer_id) <= max(tickets_of(before, customer_id), limits.max_tickets)
 }
 
 pub fn allows_bytes(before: State, after: State, customer_id: Str) -> Bool {
-  bytes_of(after, customer_id) <= max(bytes_of(before, customer_id), max_bytes)
+  bytes_of(after, customer_id) <= max(bytes_of(before, customer_id), limits.max_bytes)
 }
 
 fn tickets_of(db: State, customer_id: Str) -> Int {

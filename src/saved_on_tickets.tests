@@ -253,20 +253,20 @@ test "a question may use 500 saved names, but not 501" {
     save(ann, numbered(10_000))
     written = numbered(501).map(name => Text(name.text))
     tab = write_question(ann, written.join(" "))
-    expect tab.texts(css(".alert")) == [limits.too_many_names]
+    expect tab.texts(css(".alert")) == [limits.too_much_to_hide]
     tab.click("Send to support")
-    expect tab.texts(css(".form-error")) == [limits.too_many_names]
+    expect tab.texts(css(".form-error")) == [limits.too_much_to_hide]
 
     // The server refuses it too, with the preview that it would have had.
     body = written.join(" ")
     question = Question { topic: :other, urgency: :low, names: [], subject: "Slow", body }
     shown = Preview { subject: "Slow", body: body.replace("c", "column_") }
     expect ann.send(Server.opening.open(question, shown)) fails e
-      and e.message == limits.too_many_names
+      and e.message == limits.too_much_to_hide
 
     id = send_question(write_question(ann, written[..500].join(" ")))
     expect listed_on(ann, id).size == 500
     expect ann.send(Server.follow_ups.send(id, [], "c501", "column_501")) fails e
-      and e.message == limits.too_many_names
+      and e.message == limits.too_much_to_hide
   })
 }

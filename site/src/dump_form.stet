@@ -2,14 +2,13 @@
 import calls
 import fields
 import extra/data_table
+import ../../share/limits
 import ../../share/names { Kind, PrivateName }
 import ../../share/words
 import ./dumps
 import ./saving
 import ./sql_words
 import ./typed_names { TypedName }
-
-const max_dump = 1_000_000
 
 // `dump` is the text that was read. `fresh` are its names that aren't saved yet, and `unusable` is
 // what can't be a name.
@@ -69,9 +68,9 @@ pub view DumpForm(saved: List<PrivateName>, edit dump: Text) {
 
 fn find(dump: Str, saved: [PrivateName]) -> Found {
   size = dump.char_count()
-  if size > max_dump {
+  if size > limits.max_dump {
     fail calls.invalid(
-      "That's {size.with_commas()} characters, and up to {max_dump.with_commas()} can be read at once."
+      "That's {size.with_commas()} characters, and up to {limits.max_dump.with_commas()} can be read at once."
     )
   }
 

@@ -46,7 +46,7 @@ pub view FollowUpForm(
     skip if running
 
     added = typed_names.to_send(@typed)
-    shown = @hidden else fail calls.invalid(limits.too_many_names)
+    shown = @hidden else fail calls.invalid(limits.too_much_to_hide)
     await Server.follow_ups.send(id, added, body, shown.body)
     (@typed, @draft, @is_adding_names) = ([], "", false)
     @sent_count += 1

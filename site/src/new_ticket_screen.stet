@@ -41,7 +41,7 @@ view NewTicket(like: Text? = none) at "/new" in Shell {
     skip if running
 
     to_send = typed_names.to_send(@typed)
-    shown = @hidden else fail calls.invalid(limits.too_many_names)
+    shown = @hidden else fail calls.invalid(limits.too_much_to_hide)
     previewed = opening.Preview { subject: shown.subject, body: shown.body }
     question = Question { topic, urgency, names: to_send, subject, body }
     id = await Server.opening.open(question, previewed)

@@ -45,7 +45,7 @@ pub view Unavailable(body: Str) {
     if is_too_long(body) {
       "That's {body.char_count().with_commas()} characters, and one message holds {limits.max_body.with_commas()}."
     } else {
-      "{limits.too_many_names}"
+      "{limits.too_much_to_hide}"
     }
   </p>
 }

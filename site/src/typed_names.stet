@@ -107,7 +107,7 @@ pub fn usable(typed: [TypedName]) -> List<PrivateName> {
 // A name that can't be used wouldn't be hidden, so nothing is sent while there is one.
 pub fn to_send(typed: [TypedName]) -> NameList {
   if problem(typed) is some(message) { fail calls.invalid(message) }
-  NameList.of(usable(typed)) else fail calls.invalid(limits.too_many_names)
+  NameList.of(usable(typed)) else fail calls.invalid(limits.too_much_to_hide)
 }
 
 pub fn problem(typed: [TypedName]) -> Text? {
