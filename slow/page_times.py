@@ -3,20 +3,8 @@
 
 Run `stet build`, and then this. It takes a few minutes, so it isn't among the scripts in test/.
 """
-import os
-import sys
-import tempfile
-import time
+from timing import previews, running, seconds_for, shows, tab_for
 
-PROJECT = os.path.dirname(os.path.dirname(os.path.abspath(__file__)))
-os.environ.setdefault("PROGRAM", f"{PROJECT}/tmp/main")
-os.environ.setdefault("PORT", "18431")
-sys.path.append(f"{PROJECT}/test")
-
-import built_server
-from chromium import Tab
-
-MOST_SECONDS = 10
 LAST = "This is the last one that Ann has ever sent"  # It's also listed, as a name of ten words.
 SHORT_NAMES = [f"secret_{i:03}" for i in range(500)]
 LONG_NAMES = [f"name_{i:06}" + " abcdefghijkl" * 9 for i in range(500)]
@@ -37,17 +25,7 @@ SHAPES = {
 
 
 def timed(label, tab, step, condition):
-    start = time.monotonic()
-    step()
-    tab.wait_for(condition)
-    seconds = time.monotonic() - start
-    print(f"  {seconds:5.1f} s  {label}", flush=True)
-    if seconds > MOST_SECONDS:
-        too_slow.append(label)
-
-
-def shows(selector, text):
-    return f"[...document.querySelectorAll({selector!r})].some(it => it.textContent.includes({text!r}))"
+    print(f"  {seconds_for(tab, step, condition):5.1f} s  {label}", flush=True)
 
 
 def read(tab, reader, path):
@@ -57,8 +35,8 @@ def read(tab, reader, path):
 
 
 def write(tab, what, written, hidden):
-    timed(f"pastes {what}", tab, lambda: tab.type("textarea", written), shows(".sheet", hidden))
-    timed("types one more key", tab, lambda: tab.type("textarea", "z"), shows(".sheet", hidden + "z"))
+    timed(f"pastes {what}", tab, lambda: tab.type("textarea", written), previews(hidden))
+    timed("types one more key", tab, lambda: tab.type("textarea", "z"), previews(hidden + "z"))
 
 
 def list_a_name_late(tab):
@@ -74,27 +52,22 @@ def time_a_ticket(customer, admin, names, written, hidden):
         customer.call("follow_ups/send", id=ticket, added=[], body=written, previewed=hidden)
     customer.call("follow_ups/send", id=ticket, added=[], body=LAST, previewed=LAST)
 
-    origin = f"http://127.0.0.1:{built_server.PORT}"
-    with Tab(origin, admin.cookie, tempfile.mkdtemp(dir=".")) as tab:
+    with tab_for(admin) as tab:
         read(tab, "an engineer", f"/queue/{ticket}")
         timed("pastes a reply", tab, lambda: tab.type("textarea", hidden[:19_000] + " table_9"), shows(".alert", "table_9"))
 
-    with Tab(origin, customer.cookie, tempfile.mkdtemp(dir=".")) as tab:
+    with tab_for(customer) as tab:
         tab.visit(f"/new?like={ticket}")
         tab.wait_for("document.querySelector('textarea')")
         write(tab, "a question", written, hidden)
 
-    with Tab(origin, customer.cookie, tempfile.mkdtemp(dir=".")) as tab:
+    with tab_for(customer) as tab:
         read(tab, "its customer", f"/tickets/{ticket}")
         list_a_name_late(tab)
         write(tab, "a follow-up", written, hidden)
 
 
-too_slow = []
-with tempfile.TemporaryDirectory(ignore_cleanup_errors=True) as folder:
-    os.chdir(folder)
-    with built_server.running() as (customer, admin):
-        for shape, texts in SHAPES.items():
-            print(shape)
-            time_a_ticket(customer, admin, *texts)
-assert not too_slow, f"these took over {MOST_SECONDS} s: {too_slow}"
+with running() as (customer, admin):
+    for shape, texts in SHAPES.items():
+        print(shape)
+        time_a_ticket(customer, admin, *texts)

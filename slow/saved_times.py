@@ -5,22 +5,10 @@ Run `stet build`, and then this.
 """
 import itertools
 import json
-import os
 import statistics
-import sys
-import tempfile
 import time
 
-PROJECT = os.path.dirname(os.path.dirname(os.path.abspath(__file__)))
-os.environ.setdefault("PROGRAM", f"{PROJECT}/tmp/main")
-os.environ.setdefault("PORT", "18432")
-sys.path.append(f"{PROJECT}/test")
-
-import built_server
-from chromium import Tab
-
-ORIGIN = f"http://127.0.0.1:{built_server.PORT}"
-MOST_SECONDS = 10
+from timing import MOST_SECONDS, PREVIEW, previews, running, seconds_for, shows, tab_for
 
 # A full list may add half, and then this many seconds, to a key and to a send.
 KEY_ALLOWANCE, SEND_ALLOWANCE = 0.1, 0.3
@@ -46,36 +34,23 @@ RECORD_CALLS = """{
 }"""
 
 
-def seconds_for(tab, step, condition):
-    start = time.monotonic()
-    step()
-    tab.wait_for(condition)
-    seconds = time.monotonic() - start
-    assert seconds < MOST_SECONDS, f"{condition} took {seconds:.1f} s"
-    return seconds
-
-
-def shows(selector, text):
-    return f"[...document.querySelectorAll({selector!r})].some(it => it.textContent.includes({text!r}))"
-
-
 def write(tab, message):
     """Returns how long the paste took, and a usual key."""
-    paste = seconds_for(tab, lambda: tab.type("textarea", message), shows(".sheet", "now();"))
-    keys = [seconds_for(tab, lambda: tab.type("textarea", "z"), shows(".sheet", "z" * (n + 1))) for n in range(9)]
+    paste = seconds_for(tab, lambda: tab.type("textarea", message), previews("now();"))
+    keys = [seconds_for(tab, lambda: tab.type("textarea", "z"), previews("z" * (n + 1))) for n in range(9)]
     return paste, statistics.median(keys)
 
 
 def time_a_ticket(customer, message):
     times = {}
-    with Tab(ORIGIN, customer.cookie, tempfile.mkdtemp(dir=".")) as tab:
+    with tab_for(customer) as tab:
         times["open"] = seconds_for(tab, lambda: tab.visit("/new"), "document.querySelector('textarea')")
         time.sleep(2)
         tab.type("[name=subject]", "Slow")
         times["paste"], times["key"] = write(tab, message)
         times["send"] = seconds_for(tab, lambda: tab.click_button("Send to support"), shows(".message", "zzz"))
         times["follow-up paste"], times["follow-up key"] = write(tab, message)
-        sent = "document.querySelectorAll('.message').length == 2 && !document.querySelector('.sheet')"
+        sent = f"document.querySelectorAll('.message').length == 2 && !document.querySelector('{PREVIEW}')"
         times["follow-up send"] = seconds_for(tab, lambda: tab.click_button("Send follow-up"), sent)
     return times
 
@@ -85,7 +60,7 @@ def free_one_of_500(customer):
     customer.replace_saved_names(names)
     message = (" = ".join(names[-500:]) + "; ").ljust(19_980, ".") + "now();"
     offered = "document.querySelectorAll('.offers button:not([aria-disabled=true])').length"
-    with Tab(ORIGIN, customer.cookie, tempfile.mkdtemp(dir=".")) as tab:
+    with tab_for(customer) as tab:
         tab.visit("/new")
         tab.wait_for("document.querySelector('textarea')")
         time.sleep(2)
@@ -106,7 +81,7 @@ def read_a_full_dump(customer):
     dump += "SELECT 1;" * ((1_000_000 - len(dump)) // 9)
     assert 999_990 < len(dump) <= 1_000_000
     customer.replace_saved_names([])
-    with Tab(ORIGIN, customer.cookie, tempfile.mkdtemp(dir=".")) as tab:
+    with tab_for(customer) as tab:
         tab.visit("/names")
         tab.wait_for("document.querySelector('textarea')")
         time.sleep(2)
@@ -129,7 +104,7 @@ def read_a_full_dump(customer):
 def read_tables_with_no_columns(customer):
     dump = "".join(f"CREATE TABLE t{table:05};" for table in range(50_000))
     assert len(dump) == 1_000_000
-    with Tab(ORIGIN, customer.cookie, tempfile.mkdtemp(dir=".")) as tab:
+    with tab_for(customer) as tab:
         tab.visit("/names")
         tab.wait_for("document.querySelector('textarea')")
         tab.type("textarea", dump)
@@ -138,21 +113,19 @@ def read_tables_with_no_columns(customer):
 
 
 too_slow = []
-with tempfile.TemporaryDirectory(ignore_cleanup_errors=True) as folder:
-    os.chdir(folder)
-    with built_server.running() as (customer, _):
-        with_none = {}
-        for label, names in LISTS.items():
-            customer.replace_saved_names(names)
-            for size, message in MESSAGES.items():
-                times = time_a_ticket(customer, message)
-                print(f"{label}, {size}:", ", ".join(f"{step} {seconds:.2f}" for step, seconds in times.items()), flush=True)
-                usual = with_none.setdefault(size, times)
-                for step, seconds in times.items():
-                    allowance = KEY_ALLOWANCE if "key" in step else SEND_ALLOWANCE if "send" in step else MOST_SECONDS
-                    if seconds > 1.5 * usual[step] + allowance:
-                        too_slow.append((label, size, step))
-        free_one_of_500(customer)
-        read_a_full_dump(customer)
-        read_tables_with_no_columns(customer)
+with running() as (customer, _):
+    with_none = {}
+    for label, names in LISTS.items():
+        customer.replace_saved_names(names)
+        for size, message in MESSAGES.items():
+            times = time_a_ticket(customer, message)
+            print(f"{label}, {size}:", ", ".join(f"{step} {seconds:.2f}" for step, seconds in times.items()), flush=True)
+            usual = with_none.setdefault(size, times)
+            for step, seconds in times.items():
+                allowance = KEY_ALLOWANCE if "key" in step else SEND_ALLOWANCE if "send" in step else MOST_SECONDS
+                if seconds > 1.5 * usual[step] + allowance:
+                    too_slow.append((label, size, step))
+    free_one_of_500(customer)
+    read_a_full_dump(customer)
+    read_tables_with_no_columns(customer)
 assert not too_slow, too_slow

@@ -9,9 +9,22 @@ import time
 import uuid
 
 PORT = int(os.environ["PORT"])
+ORIGIN = f"http://127.0.0.1:{PORT}"
 
 # The longest that each call has taken, in seconds.
 slowest = {}
+
+
+def columns(names):
+    return [{"text": name, "kind": "of_column"} for name in names]
+
+
+def question(names, written, hidden, subject="s"):
+    """The arguments of opening/open. The names are columns, and `hidden` is the preview, which the server checks."""
+    return {
+        "question": {"topic": "other", "urgency": "low", "names": columns(names), "subject": subject, "body": written},
+        "previewed": {"subject": subject, "body": hidden},
+    }
 
 
 class Client:
@@ -26,7 +39,7 @@ class Client:
         connection = http.client.HTTPConnection("127.0.0.1", PORT, timeout=60)
         headers = {
             "content-type": "application/json",
-            "origin": f"http://127.0.0.1:{PORT}",
+            "origin": ORIGIN,
             "idempotency-key": str(uuid.uuid4()),
             "cookie": self.cookie,
         }
@@ -41,18 +54,10 @@ class Client:
     def replace_saved_names(self, names):
         """The names are columns."""
         self.call("saved_names/remove_all", seen=len(self.call("saved_names/list")))
-        assert self.call("saved_names/add", added=[{"text": name, "kind": "of_column"} for name in names]) == len(names)
+        assert self.call("saved_names/add", added=columns(names)) == len(names)
 
     def open_ticket(self, names, written, hidden):
-        """The names are columns. `hidden` is the preview, which the server checks."""
-        question = {
-            "topic": "other",
-            "urgency": "low",
-            "names": [{"text": name, "kind": "of_column"} for name in names],
-            "subject": "Large",
-            "body": written,
-        }
-        return self.call("opening/open", question=question, previewed={"subject": "Large", "body": hidden})
+        return self.call("opening/open", **question(names, written, hidden, subject="Large"))
 
 
 def wait_for_log(pattern):

@@ -8,6 +8,9 @@ import time
 
 PROGRAM = os.environ.get("CHROME_PATH") or shutil.which("chromium")
 
+# The selector of what the page says that engineers will see.
+PREVIEW = ".sheet"
+
 
 class Tab:
     def __init__(self, origin, cookie, profile):

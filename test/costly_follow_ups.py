@@ -58,7 +58,7 @@ def seconds_for(customer, ticket, names, body, enough=0, short=SHORT):
 
     The preview is wrong, so all the work is done and nothing is saved.
     """
-    added = [{"text": name, "kind": "of_column"} for name in short + names]
+    added = built_server.columns(short + names)
     times = []
     for _ in range(3):
         start = time.monotonic()

@@ -6,8 +6,7 @@ EMOJI = "\U0001f600"
 
 
 def ask(customer, body):
-    question = {"topic": "other", "urgency": "low", "names": [], "subject": "s", "body": body}
-    return customer.post("opening/open", question=question, previewed={"subject": "s", "body": body})
+    return customer.post("opening/open", **built_server.question([], body, body))
 
 
 def follow_up(customer, ticket, body):

@@ -34,11 +34,9 @@ def seconds_for(customer, ticket, body, added=(), enough=0):
 
     The preview is wrong, so all the work is done and nothing is saved.
     """
-    names = [{"text": name, "kind": "of_column"} for name in added]
-    question = {"topic": "other", "urgency": "low", "names": names, "subject": "s", "body": body}
     calls = {
-        "opening/open": {"question": question, "previewed": {"subject": "", "body": ""}},
-        "follow_ups/send": {"id": ticket, "added": names, "body": body, "previewed": ""},
+        "opening/open": built_server.question(added, body, ""),
+        "follow_ups/send": {"id": ticket, "added": built_server.columns(added), "body": body, "previewed": ""},
     }
 
     def best(path):

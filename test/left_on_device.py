@@ -62,7 +62,7 @@ def use_the_desk(tab):
     enter(tab, "textarea", "zqpayroll", "{} too", press_enter=False)
     linger()
     tab.click_button("Send follow-up")
-    tab.wait_for("document.querySelectorAll('.message').length == 2 && !document.querySelector('.sheet')")
+    tab.wait_for(f"document.querySelectorAll('.message').length == 2 && !document.querySelector('{chromium.PREVIEW}')")
 
     follow_link(tab, "/")
     enter(tab, "input[type=search]", "zqbonus")
@@ -90,7 +90,7 @@ if not chromium.PROGRAM:
 
 with built_server.running() as (customer, _):
     customer.replace_saved_names(["dob"])
-    with chromium.Tab(f"http://127.0.0.1:{built_server.PORT}", customer.cookie, PROFILE) as tab:
+    with chromium.Tab(built_server.ORIGIN, customer.cookie, PROFILE) as tab:
         use_the_desk(tab)
         tab.close_browser()
 
