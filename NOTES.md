@@ -20,7 +20,7 @@ Private names, which are listed on one ticket or saved for all of a customer's:
 - Respelling a reply changes only the capitals of a stand-in.
 - A stand-in keeps its meaning, and a listed name stays listed, until the ticket is closed.
 - Saving or removing a name changes no ticket, and nothing that's done to a ticket changes the saved list.
-- A listed or saved name that's set off inside a longer word always gets the warning, whatever else the text has. The two exceptions are SQL's own words, such as `current_date`, and names of one letter.
+- A saved name that's set off inside a longer word always gets the warning, whatever else the text has. The warning has two exceptions, for listed names too: SQL's own words, such as `current_date`, and names of one letter.
 - A click on "Not private" frees no name but its own, and a click followed by Undo leaves the same names saved and typed as before.
 - Nothing is kept on a customer's device from any field in which they may type a private name, searches included.
 
@@ -76,7 +76,7 @@ The saved list:
 - A customer adds names as on a ticket, or saves all of a ticket's with one button, and can search them and remove one or all.
 - A name that's added again, in any capitals, keeps its kind and its spelling. An addition that would pass 10,000 names or the customer's bytes is refused whole.
 - Removing all is refused if the list has more or fewer names than the customer was shown.
-- A saved name that's replaced joins the ticket's list, unless that has it already, with a kind of its own. One that isn't replaced doesn't join, and makes no number be skipped.
+- A saved name that's replaced joins the ticket's list. If it's there already, the ticket's own kind wins. One that isn't replaced doesn't join, and makes no number be skipped.
 
 "Not private":
 - It's offered once for each name that the preview replaces, in order of first use with the subject first, and spelled as it's listed. Names that touch each have their own. A word that's only replaced for being a stand-in has none.

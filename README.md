@@ -30,7 +30,7 @@ You need Stet, and Node 22.15 or later. Start the desk from this folder:
 Ann can follow up with the same stand-ins until the ticket is closed. On the "Saved names" screen, she can save one list of names for all of her tickets, by hand or from a schema dump. If the preview replaces a name that's no secret, "Not private" frees it. The admin invites engineers on the People screen, and admins can demote or disable each other.
 
 ## How far you can trust it
-It's proved that swapping a text there and back returns it exactly, that a listed name which is a whole word never stays in the text, and that a stand-in keeps its meaning until the ticket is closed. It's also proved that what staff get from the calls about tickets and saved names doesn't depend on anyone's list of names, and that what a customer gets doesn't depend on notes.
+It's proved that swapping a text there and back returns it exactly, that every word which is a listed name is replaced, and that a stand-in keeps its meaning until the ticket is closed. It's also proved that the calls about tickets and saved names tell staff nothing of a customer's lists beyond the swapped text, and tell a customer nothing of the engineers' notes.
 
 What counts as a word is only tested. So are hiding a name with a sign, such as `Order #`, hiding a saved name of several words, reading a dump, the preview's warnings, and nearly all else that the page does. A name that's neither listed nor saved isn't hidden at all, so read the preview before you send it.
 
@@ -38,7 +38,7 @@ The sections below give the limits, and then the detail of what's proved and tes
 
 ## Limits
 These affect what's hidden:
-- A name inside a longer word stays, as `patients` does in `idx_patients_dob`. The preview warns of it, within the rules in NOTES.md.
+- A name inside a longer word stays, as `patients` does in `idx_patients_dob`. The preview warns of it by the rules in NOTES.md, but misses a listed name of two letters that overlaps itself, such as `aa` in `aAA`.
 - Neither a change of script nor a tag such as `$body$` ends a word, so the name in `patientsが遅い` or `patients$body$` stays, with a warning.
 - A name straight after `\n`, `\r` or `\t`, as in a pasted log, is warned of, and isn't replaced. Hiding the longer word, such as `tdob`, takes the escape's letter into its stand-in.
 - A name of several words matches across a line break, and comes back with that break wherever a reply uses its stand-in.
